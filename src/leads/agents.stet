@@ -1,0 +1,57 @@
+// An agent's languages, hours, cap and time away.
+import json { Json }
+import time
+import zone
+
+pub type Name = Text where not it.is_blank(), "can't be blank"
+pub type Cap = Int where it >= 0, "can't be negative"
+pub type Weekday = mon | tue | wed | thu | fri | sat | sun
+
+// A shift starts on each of its days. Unless `until` is later than `from`, it ends on the next day.
+pub data Shift { days: List<Weekday>, from: time.TimeOfDay, until: time.TimeOfDay }
+
+// `pause` is an absence that the agent asked for. `outage` is any other, such as a fault of the
+// site.
+pub type AbsenceKind = pause | outage
+
+pub data Absence { kind: AbsenceKind, from: Moment, until: Moment }
+  where from < until, "an absence has to end after it starts"
+
+pub data Agent {
+  languages: List<Name>,
+  hours: List<Shift>? = none,  // An agent who gives no hours takes leads at any time.
+  daily_cap: Cap? = none,
+  absences: List<Absence> = [],
+}
+
+pub Agent is Json
+
+fn Shift.covers(self, wall: zone.LocalTime) -> Bool {
+  today = wall.date.weekday() - 1
+  starts_today = @days.any(day => Int(day) == today)
+  started_yesterday = @days.any(day => (Int(day) + 1) % 7 == today)
+  now = wall.time.ms_since_midnight()
+  from = @from.ms_since_midnight()
+  until = @until.ms_since_midnight()
+  if from < until { return starts_today and from <= now < until }
+  (starts_today and from <= now) or (started_yesterday and now < until)
+}
+
+pub fn Agent.is_in_hours(self, wall: zone.LocalTime) -> Bool {
+  shifts = @hours else return true
+  shifts.any(shift => shift.covers(wall))
+}
+
+pub fn Agent.is_away(self, at: Moment) -> Bool {
+  @absences.any(absence => absence.from <= at < absence.until)
+}
+
+pub fn Agent.is_paused(self, at: Moment) -> Bool {
+  @absences.any(absence => absence.kind is :pause and absence.from <= at < absence.until)
+}
+
+// A buyer who names no language can talk to anyone.
+pub fn Agent.speaks(self, language: Name?) -> Bool {
+  wanted = language else return true
+  @languages.any(spoken => spoken.equals_no_case_ascii(wanted))
+}
