@@ -1,0 +1,78 @@
+// What the site supplies for a month, apart from the inquiries themselves.
+import json { Json }
+import time
+import ./agents { Agent, Name }
+
+pub type Money = Decimal(2)
+pub type Price = Money where it >= 0, "can't be negative"
+pub type Hundredths = Decimal(2)
+pub type Percent = Hundredths where 0 < it <= 100, "must be above 0 and at most 100"
+pub type Points = Int where it >= 1, "must be at least 1"
+
+// An agent paid `price` for `percent` of the month's inquiries in a neighborhood.
+pub data Share { agent: Name, neighborhood: Name, percent: Percent, price: Price }
+
+pub data Plan {
+  month: time.YearMonth,
+  time_zone: Text,                       // The month, hours and daily caps go by its clocks.
+  grades: Map<Name, Points>,             // What a lead of each grade is worth beside the others.
+  neighborhoods: Map<Name, List<Name>>,  // The areas in each. Two overlap where they share an area.
+  agents: Map<Name, Agent>,
+  shares: List<Share>,
+}
+
+pub Plan is Json
+
+pub type PlanError =
+  | unknown_time_zone(Text)
+  | unknown_agent(Text)
+  | unknown_neighborhood(Text)
+  | repeated_share(agent: Text, neighborhood: Text)
+  | oversold(neighborhood: Text)
+  | prices_too_large
+
+pub PlanError is Shown {
+  fn text(self) -> Text {
+    match self {
+      :unknown_time_zone(name) => "there's no time zone named {name}"
+      :unknown_agent(name) => "there's no agent named {name}"
+      :unknown_neighborhood(name) => "there's no neighborhood named {name}"
+      :repeated_share(agent, neighborhood) => "{agent} has two shares of {neighborhood}"
+      :oversold(neighborhood) => "the shares of {neighborhood} add up to more than 100%"
+      :prices_too_large => "the prices are too large to add up"
+    }
+  }
+}
+
+// Fails if the plan names something that it doesn't have, or sells more than it could.
+pub fn Plan.validate(self) {
+  var holders = Set<(Text, Text)>(), sold = Map<Text, Hundredths>(), paid: Money = 0
+  for share in @shares {
+    if not @agents.has(share.agent) { fail PlanError.unknown_agent(share.agent) }
+    if not @neighborhoods.has(share.neighborhood) {
+      fail PlanError.unknown_neighborhood(share.neighborhood)
+    }
+
+    if not holders.add((share.agent, share.neighborhood)) {
+      fail PlanError.repeated_share(share.agent, share.neighborhood)
+    }
+
+    edit percent = sold.get_or_insert(share.neighborhood, 0)
+    percent += share.percent
+    if percent > 100 { fail PlanError.oversold(share.neighborhood) }
+
+    // No credit is above its price, so after this the credits can be added up too.
+    paid = paid.checked_add(share.price) else fail PlanError.prices_too_large
+  }
+}
+
+// Returns, for each area, the positions in `shares` of those that cover it, in order.
+pub fn Plan.shares_by_area(self) -> Map<Text, List<Size>> {
+  var by_area = Map<Text, List<Size>>()
+  for position, share in @shares {
+    areas = @neighborhoods.get(share.neighborhood) else panic("the plan has been validated")
+    for area in areas { by_area.get_or_insert(area, []).push_unique(position) }
+  }
+
+  by_area
+}

@@ -1,0 +1,33 @@
+import ./samples { plan_with, share }
+
+test "a share has to name an agent and a neighborhood of the plan" {
+  expect plan_with([share("Zed", "East", 10)]).validate() fails PlanError.unknown_agent("Zed")
+  expect plan_with([share("Ana", "North", 10)]).validate() fails PlanError.unknown_neighborhood(
+    "North"
+  )
+}
+
+test "an agent has at most one share of a neighborhood" {
+  plan_with([share("Ana", "East", 10), share("Ana", "West", 10)]).validate()
+  expect plan_with([share("Ana", "East", 10), share("Ana", "East", 5)])
+    .validate() fails PlanError.repeated_share("Ana", "East")
+}
+
+test "a neighborhood can be sold up to 100%, whatever overlaps it" {
+  plan_with([share("Ana", "East", 60), share("Ben", "East", 40), share("Cy", "West", 100)])
+    .validate()
+  expect plan_with([share("Ana", "East", 60), share("Ben", "East", 40.01)])
+    .validate() fails PlanError.oversold("East")
+}
+
+test "prices that can't be added up are refused" {
+  dear = Share { ..share("Ana", "East", 10), price: Money.units(Int.max_value()) }
+  expect plan_with([dear, share("Ben", "East", 10)]).validate() fails PlanError.prices_too_large
+}
+
+test "an area is covered once by each share of each neighborhood that lists it" {
+  var plan = plan_with([share("Ana", "East", 50), share("Ben", "West", 50)])
+  plan.neighborhoods["West"].push("west")
+  expect plan.shares_by_area()
+    == Map<Text, List<Size>>.of_pairs([("east", [0]), ("middle", [0, 1]), ("west", [1])])
+}
