@@ -1,0 +1,38 @@
+// What one share has earned and received. Each grade is counted apart, so that poor leads can't
+// stand in for good ones.
+import ./agents { Name }
+import ./plans { Percent, Points, Share }
+
+// A hundredth of a percent of an inquiry is 0.0001 leads, so entitlements are never rounded.
+pub type Leads = Decimal(4)
+pub type Amount = Leads where it >= 0
+
+pub data Tally {
+  grade: Name,
+  points: Points,
+  earned: Amount = 0,
+  waived: Amount = 0,  // What the share would have earned during pauses.
+  received: Amount = 0,
+}
+
+// A grade is passed to its methods as a position in `tallies`, which follows the plan's order.
+pub type Account { pub readonly share: Share, pub readonly tallies: List<Tally> }
+
+pub fn part_of_a_lead(percent: Percent) -> Amount { Leads.units(percent.units) }
+
+pub fn Account.new(take share: Share, grades: Map<Name, Points>) -> Account {
+  Account { share, tallies: grades.map((grade, points) => Tally { grade, points }) }
+}
+
+// Counts an inquiry in the share's neighborhood, whoever gets it.
+pub fn Account.accrue(edit self, grade: Size, is_paused: Bool) {
+  part = part_of_a_lead(@share.percent)
+  if is_paused { @tallies[grade].waived += part } else { @tallies[grade].earned += part }
+}
+
+pub fn Account.receive(edit self, grade: Size) { @tallies[grade].received += 1 }
+
+// This is negative if the share is ahead.
+pub fn Tally.behind(self) -> Leads { @earned - @received }
+
+pub fn Account.behind_in_all(self) -> Leads { @tallies.sum(tally => tally.behind()) }
