@@ -1,0 +1,116 @@
+import ./agents { Absence, AbsenceKind, Shift }
+import ./samples { inquiry, moment, noon, plan_with, share }
+
+fn halves() -> Plan {
+  plan_with([share("Ana", "East", 50), share("Ben", "East", 50)])
+}
+
+// Deals inquiries from new buyers, and returns the initial of each one's agent, or "-" for none.
+fn Dealer.deal_many(
+  edit self,
+  count: Int,
+  at: Moment = noon(4),
+  area: Str = "east",
+  grade: Str = "hot",
+) -> Text {
+  var initials = ""
+  for _ in 0..count {
+    outcome = @deal(Inquiry { ..inquiry(@logbook.entries.size, at), area, grade })
+    initials.add((outcome.agent() else "-")[..1])
+  }
+
+  initials
+}
+
+test "leads follow the shares, evenly spread" {
+  var dealer = Dealer.new(plan_with([
+    share("Ana", "East", 50),
+    share("Ben", "East", 30),
+    share("Cy", "East", 20),
+  ]))
+  expect dealer.deal_many(20) == "ABCAABACBA".repeat(2)
+}
+
+test "when hot and cold inquiries alternate, nobody gets only the cold ones" {
+  var dealer = Dealer.new(halves()), hot = "", cold = ""
+  for _ in 0..4 {
+    hot.add(dealer.deal_many(1, grade: "hot"))
+    cold.add(dealer.deal_many(1, grade: "cold"))
+  }
+
+  expect hot == "ABAB" and cold == "BABA"
+}
+
+test "an overlap is shared, and the rest of each neighborhood isn't" {
+  var dealer = Dealer.new(plan_with([share("Ana", "East", 75), share("Ben", "West", 25)]))
+  expect dealer.deal_many(8, area: "middle") == "AABAAABA"
+  expect dealer.deal_many(2, area: "east") == "AA" and dealer.deal_many(2, area: "west") == "BB"
+}
+
+test "a lead counts toward just one of an agent's overlapping shares" {
+  var dealer = Dealer.new(plan_with([share("Ana", "East", 40), share("Ana", "West", 60)]))
+  _ = dealer.deal_many(10, area: "middle")
+  expect dealer.accounts.map(account => account.tallies[0].received) == [4, 6]
+}
+
+test "a cap covers all of an agent's shares, and starts again at local midnight" {
+  var plan = plan_with([share("Ana", "East", 50), share("Ana", "West", 50)])
+  plan.agents["Ana"].daily_cap = 2
+  var dealer = Dealer.new(plan)
+  expect dealer.deal_many(1) == "A" and dealer.deal_many(2, area: "west") == "A-"
+  expect dealer.deal_many(1, at: moment("2027-01-05T05:59:59Z")) == "-"
+  expect dealer.deal_many(3, at: moment("2027-01-05T06:00:00Z")) == "AA-"
+
+  // A late arrival still counts against its own day.
+  expect dealer.deal_many(1, at: noon(4)) == "-"
+}
+
+test "an agent who's away gets nothing, and earns unless they asked for the pause" {
+  kind = each(AbsenceKind.all)
+  var plan = halves()
+  plan.agents["Ana"].absences = [Absence { kind, from: noon(4), until: noon(5) }]
+  var dealer = Dealer.new(plan)
+  expect dealer.deal_many(4) == "BBBB"
+  expect dealer.accounts[0].tallies[0].earned == if kind is :pause { 0 } else { 2 }
+}
+
+test "an unassigned inquiry is explained by the agent who came closest" {
+  var plan = halves()
+  plan.agents["Ana"].absences = [Absence { kind: :outage, from: noon(4), until: noon(9) }]
+  plan.agents["Ana"].languages.push("es")
+  plan.agents["Ben"].daily_cap = 0
+  midnight = time.time_of_day(Moment.epoch())
+  plan.agents["Ben"].hours = [Shift { days: [:mon], from: midnight, until: midnight }]
+  var dealer = Dealer.new(plan)
+  expect dealer.deal(Inquiry { ..inquiry(1, noon(4)), area: "west" }) == :unassigned(:no_share)
+  expect dealer.deal(Inquiry { ..inquiry(2, noon(4)), language: "vi" }) == :unassigned(:language)
+  expect dealer.deal(Inquiry { ..inquiry(3, noon(4)), language: "es" }) == :unassigned(:away)
+  expect dealer.deal(inquiry(4, noon(5))) == :unassigned(:off_hours)
+  expect dealer.deal(inquiry(5, noon(4))) == :unassigned(:at_cap)
+}
+
+test "a bad inquiry is refused, and changes nothing" {
+  var dealer = Dealer.new(halves())
+  _ = dealer.deal(inquiry(1, noon(4)))
+  accounts = dealer.accounts
+  expect dealer.deal(inquiry(1, noon(5))) fails InquiryError { problem: :repeated_id, .. }
+  expect dealer.deal(Inquiry { ..inquiry(2, noon(4)), grade: "tepid" }) fails InquiryError {
+    problem: :unknown_grade,
+    ..,
+  }
+
+  for at in [
+    "2027-01-01T05:59:59Z", "2027-02-01T06:00:00Z", "0000-01-01T00:00:00Z", "9999-12-31T23:59:59Z",
+  ] {
+    expect dealer.deal(inquiry(2, moment(at))) fails InquiryError { problem: :outside_month, .. }
+  }
+
+  expect dealer.accounts == accounts and dealer.logbook.entries.size == 1
+}
+
+test "a dealer needs a valid plan and a real time zone" {
+  expect Dealer.new(plan_with([share("Zed", "East", 10)])) fails PlanError.unknown_agent("Zed")
+  expect Dealer.new(Plan { ..halves(), time_zone: "Mars" }) fails PlanError.unknown_time_zone(
+    "Mars"
+  )
+}
