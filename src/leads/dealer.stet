@@ -43,17 +43,18 @@ pub fn Dealer.deal(edit self, take inquiry: Inquiry) -> Outcome {
     account.accrue(lead.grade, @plan.agents[account.share.agent].is_paused(inquiry.at))
   }
 
-  eligible = lead.covering.filter(position => @obstacle(position, inquiry) is none)
-  winner = furthest_behind(@accounts, eligible, lead.grade)
-  if winner is some(position) { @accounts[position].receive(lead.grade) }
-  outcome: Outcome = match winner {
-    some(position) =>
-      :dealt(@accounts[position].share.agent, @accounts[position].share.neighborhood)
-    none => :unassigned(@closest_obstacle(lead.covering, inquiry))
+  outcome = match @agent_of(inquiry.buyer) {
+    some(agent) if @unavailability(agent, inquiry.at) is none => @keep_with(agent, lead)
+    else => @deal_afresh(inquiry, lead)
   }
 
   @logbook.record(Entry { inquiry, day: lead.wall.date, outcome })
   outcome
+}
+
+// Returns the agent whom the buyer would go back to, or none for a new buyer.
+pub fn Dealer.agent_of(self, buyer: Str) -> Text? {
+  @logbook.latest_agent(buyer) else try @plan.buyers.get(buyer)
 }
 
 // Where an inquiry falls in the plan: its local time, the position of its grade, and the positions
@@ -68,6 +69,22 @@ fn Dealer.admit(self, inquiry: Inquiry) -> Lead {
   wall = @clocks.to_local(inquiry.at)
   if wall.date.year_month() != @plan.month { fail InquiryError { id, problem: :outside_month } }
   Lead { wall, grade, covering: @accounts_by_area.get(inquiry.area) else [] }
+}
+
+fn Dealer.keep_with(edit self, agent: Str, lead: Lead) -> Outcome {
+  own = lead.covering.filter(position => @accounts[position].share.agent == agent)
+  position = furthest_behind(@accounts, own, lead.grade) else return :kept(agent, none)
+  @accounts[position].receive(lead.grade)
+  :kept(agent, @accounts[position].share.neighborhood)
+}
+
+fn Dealer.deal_afresh(edit self, inquiry: Inquiry, lead: Lead) -> Outcome {
+  eligible = lead.covering.filter(position => @obstacle(position, inquiry) is none)
+  winner = furthest_behind(@accounts, eligible, lead.grade)
+    else return :unassigned(@closest_obstacle(lead.covering, inquiry))
+  @accounts[winner].receive(lead.grade)
+  share = @accounts[winner].share
+  :dealt(share.agent, share.neighborhood)
 }
 
 // Returns why the agent can't take any lead at this time, or none if they're available.

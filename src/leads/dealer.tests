@@ -114,3 +114,41 @@ test "a dealer needs a valid plan and a real time zone" {
     "Mars"
   )
 }
+
+fn from_kim(number: Int, day: Int) -> Inquiry {
+  Inquiry { ..inquiry(number, noon(day)), buyer: "Kim" }
+}
+
+test "a returning buyer stays with their agent, and counts toward the share" {
+  var dealer = Dealer.new(halves())
+  expect dealer.deal(from_kim(0, 4)) == :dealt("Ana", "East")
+  for number in 1..3 {
+    expect dealer.deal(from_kim(number, 4)) == :kept("Ana", "East")
+  }
+
+  expect dealer.deal_many(4) == "BBBA"
+}
+
+test "a buyer from an earlier month stays too, in any area and any language" {
+  var dealer = Dealer.new(Plan { ..halves(), buyers: Map.of_pairs([("Kim", "Cy")]) })
+  expect dealer.deal(Inquiry { ..from_kim(0, 4), language: "vi" }) == :kept("Cy", none)
+  expect dealer.accounts.map(account => account.behind_in_all()) == [0.5, 0.5]
+}
+
+test "a buyer whose agent is at their cap moves to another, and stays there" {
+  var plan = Plan { ..halves(), buyers: Map.of_pairs([("Kim", "Ana")]) }
+  plan.agents["Ana"].daily_cap = 1
+  var dealer = Dealer.new(plan)
+  expect dealer.deal(from_kim(0, 4)) == :kept("Ana", "East")
+  expect dealer.deal(from_kim(1, 4)) == :dealt("Ben", "East")
+  expect dealer.deal(from_kim(2, 5)) == :kept("Ben", "East")
+}
+
+test "an unassigned inquiry doesn't cost a buyer their agent" {
+  var plan = plan_with([share("Ana", "East", 50)])
+  plan.agents["Ana"].absences = [Absence { kind: :pause, from: noon(5), until: noon(6) }]
+  var dealer = Dealer.new(plan)
+  expect dealer.deal(from_kim(0, 4)) == :dealt("Ana", "East")
+  expect dealer.deal(from_kim(1, 5)) == :unassigned(:away)
+  expect dealer.deal(from_kim(2, 6)) == :kept("Ana", "East")
+}

@@ -19,6 +19,7 @@ pub data Plan {
   neighborhoods: Map<Name, List<Name>>,  // The areas in each. Two overlap where they share an area.
   agents: Map<Name, Agent>,
   shares: List<Share>,
+  buyers: Map<Name, Name> = Map(),  // Each earlier buyer's agent, as the month begins.
 }
 
 pub Plan is Json
@@ -63,6 +64,10 @@ pub fn Plan.validate(self) {
 
     // No credit is above its price, so after this the credits can be added up too.
     paid = paid.checked_add(share.price) else fail PlanError.prices_too_large
+  }
+
+  for _, agent in @buyers {
+    if not @agents.has(agent) { fail PlanError.unknown_agent(agent) }
   }
 }
 

@@ -31,3 +31,8 @@ test "an area is covered once by each share of each neighborhood that lists it" 
   expect plan.shares_by_area()
     == Map<Text, List<Size>>.of_pairs([("east", [0]), ("middle", [0, 1]), ("west", [1])])
 }
+
+test "an earlier buyer's agent has to be in the plan" {
+  plan = Plan { ..plan_with([]), buyers: Map.of_pairs([("Kim", "Zed")]) }
+  expect plan.validate() fails PlanError.unknown_agent("Zed")
+}
