@@ -1,10 +1,8 @@
 // What one share has earned and received. Each grade is counted apart, so that poor leads can't
 // stand in for good ones.
 import ./agents { Name }
-import ./plans { Percent, Points, Share }
+import ./plans { Leads, Percent, Points, Share }
 
-// A hundredth of a percent of an inquiry is 0.0001 leads, so entitlements are never rounded.
-pub type Leads = Decimal(4)
 pub type Amount = Leads where it >= 0
 
 pub data Tally {
@@ -16,7 +14,11 @@ pub data Tally {
 }
 
 // A grade is passed to its methods as a position in `tallies`, which follows the plan's order.
-pub type Account { pub readonly share: Share, pub readonly tallies: List<Tally> }
+pub type Account {
+  pub readonly share: Share,
+  pub readonly tallies: List<Tally>,
+  pub burst: Amount = 0,  // See catch_up.stet.
+}
 
 pub fn part_of_a_lead(percent: Percent) -> Amount { Leads.units(percent.units) }
 

@@ -2,7 +2,8 @@
 import time
 import tzdata
 import zone
-import ./accounts { Account, Leads }
+import ./accounts { Account, Amount, part_of_a_lead }
+import ./catch_up
 import ./logbook { Entry, Inquiry, Logbook, Obstacle, Outcome }
 import ./plans { Plan, PlanError }
 
@@ -80,11 +81,38 @@ fn Dealer.keep_with(edit self, agent: Str, lead: Lead) -> Outcome {
 
 fn Dealer.deal_afresh(edit self, inquiry: Inquiry, lead: Lead) -> Outcome {
   eligible = lead.covering.filter(position => @obstacle(position, inquiry) is none)
-  winner = furthest_behind(@accounts, eligible, lead.grade)
-    else return :unassigned(@closest_obstacle(lead.covering, inquiry))
+  winner =
+    @choose(eligible, lead.grade) else return :unassigned(@closest_obstacle(lead.covering, inquiry))
+  at_stake = @at_stake(eligible)
+  for position in eligible {
+    pace = @pace(position, at_stake)
+    edit burst = @accounts[position].burst
+    burst = catch_up.burst_after(burst, pace, takes_lead: position == winner)
+  }
+
   @accounts[winner].receive(lead.grade)
   share = @accounts[winner].share
   :dealt(share.agent, share.neighborhood)
+}
+
+// The limit on bursts only decides between agents. It never leaves a buyer without one.
+fn Dealer.choose(self, eligible: [Size], grade: Size) -> Size? {
+  at_stake = @at_stake(eligible)
+  within_limit = eligible.filter(position => {
+    catch_up.allows(@plan.catch_up, @accounts[position].burst, @pace(position, at_stake))
+  })
+
+  furthest_behind(@accounts, within_limit, grade) else furthest_behind(@accounts, eligible, grade)
+}
+
+// Returns how much of one lead these accounts have paid for between them.
+fn Dealer.at_stake(self, eligible: [Size]) -> Amount {
+  eligible.sum(position => part_of_a_lead(@accounts[position].share.percent))
+}
+
+fn Dealer.pace(self, position: Size, at_stake: Amount) -> Amount {
+  percent = @accounts[position].share.percent
+  catch_up.pace_of(@plan.catch_up, percent, rivals: at_stake - part_of_a_lead(percent))
 }
 
 // Returns why the agent can't take any lead at this time, or none if they're available.

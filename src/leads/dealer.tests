@@ -1,4 +1,5 @@
 import ./agents { Absence, AbsenceKind, Shift }
+import ./plans { CatchUp }
 import ./samples { inquiry, moment, noon, plan_with, share }
 
 fn halves() -> Plan {
@@ -151,4 +152,43 @@ test "an unassigned inquiry doesn't cost a buyer their agent" {
   expect dealer.deal(from_kim(0, 4)) == :dealt("Ana", "East")
   expect dealer.deal(from_kim(1, 5)) == :unassigned(:away)
   expect dealer.deal(from_kim(2, 6)) == :kept("Ana", "East")
+}
+
+// Ana has 20% and Ben has 80%, and Ben takes 50 leads while she's away.
+fn after_absence(kind: AbsenceKind, limit: CatchUp) -> Dealer {
+  var plan = plan_with([share("Ana", "East", 20), share("Ben", "East", 80)])
+  plan.catch_up = limit
+  plan.agents["Ana"].absences = [Absence { kind, from: noon(4), until: noon(5) }]
+  var dealer = Dealer.new(plan)
+  expect dealer.deal_many(50) == "B".repeat(50)
+  dealer
+}
+
+test "after an absence of either kind, a short burst is followed by one lead in three" {
+  var dealer = after_absence(each(AbsenceKind.all), CatchUp {})
+  expect dealer.deal_many(15, at: noon(5)) == "AAA" + "BBA".repeat(4)
+}
+
+test "the limit delays a catch-up, and doesn't cancel it" {
+  var dealer = after_absence(:outage, CatchUp {})
+  _ = dealer.deal_many(100, at: noon(5))
+  expect dealer.accounts.map(account => account.behind_in_all()) == [0, 0]
+}
+
+test "a plan can loosen the limit" {
+  var dealer = after_absence(:outage, CatchUp { burst: 100 })
+  expect dealer.deal_many(14, at: noon(5)) == "A".repeat(13) + "B"
+}
+
+test "an agent at the limit still takes a lead that nobody else can" {
+  var dealer = after_absence(:outage, CatchUp {})
+  dealer.plan.agents["Ana"].languages.push("es")
+  expect dealer.deal_many(3, at: noon(5)) == "AAA"
+  expect dealer.deal(Inquiry { ..inquiry(99, noon(5)), language: "es" }) == :dealt("Ana", "East")
+}
+
+test "if every eligible agent is at the limit, the one furthest behind gets the lead" {
+  var dealer = Dealer.new(plan_with([share("Ana", "East", 20), share("Ben", "East", 30)]))
+  for edit account in dealer.accounts { account.burst = 2 }
+  expect dealer.deal_many(2) == "BA"
 }

@@ -7,10 +7,20 @@ pub type Money = Decimal(2)
 pub type Price = Money where it >= 0, "can't be negative"
 pub type Hundredths = Decimal(2)
 pub type Percent = Hundredths where 0 < it <= 100, "must be above 0 and at most 100"
+
+// A hundredth of a percent of an inquiry is 0.0001 leads, so entitlements are never rounded.
+pub type Leads = Decimal(4)
 pub type Points = Int where it >= 1, "must be at least 1"
 
 // An agent paid `price` for `percent` of the month's inquiries in a neighborhood.
 pub data Share { agent: Name, neighborhood: Name, percent: Percent, price: Price }
+
+pub type Factor = Int where it >= 1, "must be at least 1"
+pub type BurstLimit = Leads where it >= 1, "must be at least 1"
+
+// A share that's behind is dealt leads as if it were at most `factor` times its size, and can run
+// `burst` leads ahead of that pace.
+pub data CatchUp { factor: Factor = 2, burst: BurstLimit = 2 }
 
 pub data Plan {
   month: time.YearMonth,
@@ -20,6 +30,7 @@ pub data Plan {
   agents: Map<Name, Agent>,
   shares: List<Share>,
   buyers: Map<Name, Name> = Map(),  // Each earlier buyer's agent, as the month begins.
+  catch_up: CatchUp = CatchUp {},
 }
 
 pub Plan is Json

@@ -1,0 +1,41 @@
+// The limit on bursts. Left alone, an agent who is far behind would take every lead until level.
+//
+// Each share has a pace, which is the part of the contested leads that it may take, and a burst,
+// which is how many leads it has lately taken beyond that pace. It's a leaky bucket.
+import ./accounts { Amount, part_of_a_lead }
+import ./plans { CatchUp, Leads, Percent }
+
+// Returns what the share would get of a lead if it were `factor` times its size, and the lead were
+// split by size with `rivals`, the other eligible shares. That always leaves the rivals something.
+// But where an area is oversold, it could be less than was paid for, so that's the least.
+pub fn pace_of(limit: CatchUp, percent: Percent, rivals: Amount) -> Amount {
+  own = part_of_a_lead(percent)
+  enlarged = i128(own.units) * limit.factor
+  whole = enlarged + rivals.units
+  max(Leads.units(Int((enlarged * Leads(1).units + whole - 1) / whole)), own)
+}
+
+pub fn burst_after(burst: Amount, pace: Amount, takes_lead: Bool) -> Amount {
+  taken: Leads = if takes_lead { 1 } else { 0 }
+  max(burst + taken - pace, 0)
+}
+
+// Returns true if the share can take one more lead and stay within the limit.
+pub fn allows(limit: CatchUp, burst: Amount, pace: Amount) -> Bool {
+  burst_after(burst, pace, takes_lead: true) <= limit.burst
+}
+
+test "a doubled share still leaves its rivals something" {
+  expect pace_of(CatchUp {}, 10, rivals: 0.9) == 0.1819
+  expect pace_of(CatchUp {}, 50, rivals: 0.5) == 0.6667
+  expect pace_of(CatchUp {}, 90, rivals: 0.1) == 0.9474
+  expect pace_of(CatchUp {}, 10, rivals: 0) == 1
+}
+
+test "an oversold area doesn't hold a share below its percentage" {
+  expect pace_of(CatchUp {}, 100, rivals: 0.6) == 1
+}
+
+test "the largest factor lifts the limit" {
+  expect pace_of(CatchUp { factor: Int.max_value() }, 0.01, rivals: 5) == 1
+}
