@@ -1,4 +1,5 @@
 // The inquiries that have been dealt, and where each went.
+import csv
 import time
 import ./agents { Name }
 
@@ -10,6 +11,8 @@ pub data Inquiry {
   grade: Name,
   language: Name? = none,
 }
+
+pub Inquiry is csv.Csv
 
 // What keeps an agent from taking a lead. The later cases come closer to taking it.
 pub type Obstacle = no_share | language | away | off_hours | at_cap
