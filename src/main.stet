@@ -8,11 +8,13 @@ import ./leads/dealer { InquiryError }
 import ./leads/logbook { Inquiry }
 import ./leads/plans { Plan, PlanError }
 import ./leads/report { deal_month }
+import ./tables
 
 // Deals a month of buyer inquiries among agents, and reports the assignments and the credits owed.
 data Options {
   plan: cli.File,       // the month's shares and agents, as JSON
   inquiries: cli.File,  // the month's inquiries, as CSV
+  json: Bool,           // print the report as JSON
 }
 
 Options is cli.Cli { plan as "PLAN", inquiries as "INQUIRIES" }
@@ -38,7 +40,7 @@ fn read_inquiries(file: cli.File) -> List<Inquiry> {
 fn run(options: Options) -> Text {
   plan = read_plan(options.plan)
   report = deal_month(plan, read_inquiries(options.inquiries))
-  json.encode(report) + "\n"
+  if options.json { json.encode(report) + "\n" } else { tables.render(report) }
 }
 
 fn complain(exit_code: u8, message: Str) -> u8 {

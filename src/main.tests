@@ -3,15 +3,22 @@ import server/scenarios { CommandResult, run_command, start_command, write_file 
 
 const demo_plan: Str = embed "../demo/plan.json"
 const demo_inquiries: Str = embed "../demo/inquiries.csv"
+const demo_report: Str = embed "../demo/report.txt"
 
 fn with_demo(scene: fn()) {
   files = [("plan", demo_plan.bytes), ("inquiries", demo_inquiries.bytes)]
   scenarios.run(main, autostart: false, files: files, scene)
 }
 
+test "the demo's report is printed as tables" with scenarios {
+  with_demo(() => {
+    expect run_command("plan inquiries") == CommandResult { stdout: demo_report }
+  })
+}
+
 test "the demo's report reads back as JSON" with scenarios {
   with_demo(() => {
-    printed = json.decode_strict<report.Report>(run_command("plan inquiries").stdout)
+    printed = json.decode_strict<report.Report>(run_command("--json plan inquiries").stdout)
     expect printed
       == deal_month(json.decode<Plan>(demo_plan), csv.decode<Inquiry>(demo_inquiries, ','))
     expect printed.assignments.size == 6 and printed.unassigned.size == 4

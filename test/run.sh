@@ -4,6 +4,9 @@ set -eu
 demo=$(dirname "$0")/../demo
 
 "$PROGRAM" "$demo/plan.json" "$demo/inquiries.csv" > out
+diff "$demo/report.txt" out
+
+"$PROGRAM" --json "$demo/plan.json" "$demo/inquiries.csv" > out
 grep -qF '"total_credit":134.07' out
 
 code=0
