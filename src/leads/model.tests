@@ -1,0 +1,247 @@
+// Compares the library with a slow model on random months. The model calls none of the library's
+// functions, and works out each balance again from the history.
+import random
+import time
+import ./agents { Absence, AbsenceKind, Agent, Shift, Weekday }
+import ./logbook { Inquiry }
+import ./plans { CatchUp, Hundredths, Leads, Money, Plan, Share }
+import ./report { deal_month }
+import ./samples { inquiry, moment, plan_with, share }
+
+const one_lead = 10_000
+
+// Every time in these tests is a whole number of hours after this local midnight, on a Monday.
+fn hour(number: Int) -> Moment { moment("2027-01-04T00:00:00-06:00") + 1h * number }
+fn hour_of(at: Moment) -> Int { (at - hour(0)).seconds() / 3600 }
+
+fn pick(edit rng: random.Rng, words: Str) -> Text {
+  choices = words.words().list()
+  choices[rng.below(choices.size)]
+}
+
+fn random_clock(edit rng: random.Rng) -> time.TimeOfDay {
+  time.TimeOfDay { hour: rng.below(24), minute: 0, second: 0, ms: 0 }
+}
+
+fn random_agent(edit rng: random.Rng) -> Agent {
+  var agent = Agent { languages: ["en", pick(edit rng, "en es")] }
+  if rng.below(2) == 0 { agent.daily_cap = rng.below(6) }
+  if rng.below(2) == 0 {
+    days = Weekday.all.filter(_ => rng.below(4) > 0)
+    agent.hours = [Shift { days, from: random_clock(edit rng), until: random_clock(edit rng) }]
+  }
+
+  for _ in 0..rng.below(3) {
+    from = hour(rng.below(72))
+    kind = AbsenceKind.all[rng.below(2)]
+    agent.absences.push(Absence { kind, from, until: from + 1h * (1 + rng.below(30)) })
+  }
+
+  agent
+}
+
+fn random_plan(edit rng: random.Rng) -> Plan {
+  var plan = plan_with([])
+  for name in ["Ana", "Ben", "Cy"] { plan.agents[name] = random_agent(edit rng) }
+  for neighborhood in ["East", "West"] {
+    var unsold = 100
+    for agent in ["Ana", "Ben", "Cy"] {
+      percent = min(rng.below(7) * 10, unsold)
+      if percent == 0 { continue }
+      unsold -= percent
+      plan.shares.push(Share {
+        agent,
+        neighborhood,
+        percent: Hundredths(percent),
+        price: Money.units(rng.below(100_000)),
+      })
+    }
+  }
+
+  plan.buyers["buyer 0"] = pick(edit rng, "Ana Ben Cy")
+  plan.catch_up = CatchUp { factor: 1 + rng.below(3), burst: Leads(1 + rng.below(2)) }
+  plan
+}
+
+fn random_inquiry(edit rng: random.Rng, number: Int) -> Inquiry {
+  Inquiry {
+    id: "q{number}",
+    at: hour(rng.below(96)),
+    buyer: "buyer {rng.below(60)}",
+    area: pick(edit rng, "east east middle middle middle west north"),
+    grade: pick(edit rng, "hot warm cold"),
+    language: if rng.below(4) == 0 { pick(edit rng, "en es") } else { none },
+  }
+}
+
+// `share` is the position in the plan of the share that the lead counted toward.
+data Past { inquiry: Inquiry, agent: Text? = none, share: Int? = none }
+data Model { plan: Plan, history: List<Past> = [], bursts: List<Int> }
+
+fn Model.covers(self, share: Int, inquiry: Inquiry) -> Bool {
+  @plan.neighborhoods[@plan.shares[share].neighborhood].has(inquiry.area)
+}
+
+fn Model.absences(self, name: Str, at: Moment) -> List<AbsenceKind> {
+  @plan.agents[name].absences.filter(away => away.from <= at < away.until).map(away => away.kind)
+}
+
+fn works_at(shift: Shift, now: Int) -> Bool {
+  length = (shift.until.hour - shift.from.hour + 23) % 24 + 1
+  for day in -1..4 {
+    start = day * 24 + shift.from.hour
+    if shift.days.has(Weekday.all[day.floor_mod(7)]) and start <= now < start + length {
+      return true
+    }
+  }
+
+  false
+}
+
+fn Model.is_available(self, name: Str, at: Moment) -> Bool {
+  agent = @plan.agents[name]
+  now = hour_of(at)
+  today = @history.count(past => past.agent == name and hour_of(past.inquiry.at) / 24 == now / 24)
+  if agent.hours is some(shifts) and not shifts.any(shift => works_at(shift, now)) { return false }
+  if agent.daily_cap is some(cap) and today == cap { return false }
+  @absences(name, at).is_empty()
+}
+
+// Counts only inquiries of `grade`, if there is one.
+fn Model.behind(self, share: Int, grade: Text?) -> Int {
+  bought = @plan.shares[share]
+  var total = 0
+  for past in @history {
+    if grade is some(wanted) and past.inquiry.grade != wanted { continue }
+    if @covers(share, past.inquiry) and not @absences(bought.agent, past.inquiry.at).has(:pause) {
+      total += bought.percent.units
+    }
+
+    if past.share == share { total -= one_lead }
+  }
+
+  total
+}
+
+fn Model.neediest(self, shares: [Int], grade: Text) -> Int? {
+  shares.sorted_by(share => (-@behind(share, grade), -@behind(share, none), share)).first()
+}
+
+fn Model.contest(edit self, eligible: [Int], grade: Text) -> Int? {
+  var paces = Map<Int, Int>()
+  for share in eligible {
+    size = @plan.shares[share].percent.units
+    rivals =
+      eligible.sum(other => if other == share { 0 } else { @plan.shares[other].percent.units })
+    enlarged = size * @plan.catch_up.factor
+    paces[share] = max(size, (enlarged * one_lead).ceil_div(enlarged + rivals))
+  }
+
+  calm =
+    eligible.filter(share => @bursts[share] + one_lead - paces[share] <= @plan.catch_up.burst.units)
+  winner = try @neediest(if calm.is_empty() { eligible } else { calm }, grade)
+  @bursts[winner] += one_lead
+  for share, pace in paces { @bursts[share] = max(@bursts[share] - pace, 0) }
+  winner
+}
+
+fn Model.deal(edit self, inquiry: Inquiry) {
+  var usual: Text? = @plan.buyers.get(inquiry.buyer)
+  for past in @history {
+    if past.inquiry.buyer == inquiry.buyer and past.agent is not none { usual = past.agent }
+  }
+
+  @history.push(Past { inquiry })
+  covering =
+    List.filled_by(@plan.shares.size, share => Int(share)).filter(share => @covers(share, inquiry))
+  if usual is some(agent) and @is_available(agent, inquiry.at) {
+    share = @neediest(covering.filter(own => @plan.shares[own].agent == agent), inquiry.grade)
+    @history[@history.size - 1] = Past { inquiry, agent, share }
+    return
+  }
+
+  eligible = covering.filter(share => {
+    name = @plan.shares[share].agent
+    @is_available(name, inquiry.at) and @plan.agents[name].languages.has(inquiry.language else "en")
+  })
+
+  share = @contest(eligible, inquiry.grade) else return
+  @history[@history.size - 1] = Past { inquiry, agent: @plan.shares[share].agent, share }
+}
+
+// Goes from the best grade to the poorest, carrying a surplus down and settling a lack at once.
+fn Model.credit_in_cents(self, share: Int) -> Int {
+  var surplus = 0, lack = 0, bought = 0
+  for grade, points in @plan.grades {
+    surplus -= @behind(share, grade) * points
+    if surplus < 0 { lack -= replace(edit surplus, 0) }
+    inquiries = @history.count(past => past.inquiry.grade == grade and @covers(share, past.inquiry))
+    bought += inquiries * @plan.shares[share].percent.units * points
+  }
+
+  if bought == 0 {
+    0
+  } else {
+    (2 * @plan.shares[share].price.units * lack + bought) / (2 * bought)
+  }
+}
+
+test "a random month is dealt and credited as the model says" (seed: u32, size: u8) {
+  var rng = random.new(seed)
+  plan = random_plan(edit rng)
+  inquiries = List.filled_by(size, number => random_inquiry(edit rng, number))
+  var model = Model { plan, bursts: List.filled(plan.shares.size, 0) }
+  for inquiry in inquiries.sorted_by(inquiry => inquiry.at) { model.deal(inquiry) }
+
+  month = deal_month(plan, inquiries)
+  expect month.assignments.map(made => (made.inquiry, made.agent, made.neighborhood))
+    == model.history.filter_map(
+      past => (
+        past.inquiry,
+        try past.agent,
+        past.share.map(share => Text(plan.shares[share].neighborhood)),
+      )
+    )
+  expect month.unassigned.map(left => left.inquiry)
+    == model.history.filter(past => past.agent is none).map(past => past.inquiry)
+  expect month.statements.map(statement => statement.credit.units)
+    == List.filled_by(plan.shares.size, share => model.credit_in_cents(share))
+}
+
+// These two don't use the model. They're about the harm that the rules are meant to prevent.
+
+test "agents who are always there end within two leads of their share of every grade" (seed: u32) {
+  var rng = random.new(seed)
+  first = 1 + rng.below(98)
+  second = 1 + rng.below(99 - first)
+  plan = plan_with([
+    share("Ana", "East", Hundredths(first)),
+    share("Ben", "East", Hundredths(second)),
+    share("Cy", "East", Hundredths(100 - first - second)),
+  ])
+  inquiries = List.filled_by(300, number => {
+    Inquiry { ..inquiry(number, hour(0)), grade: pick(edit rng, "hot warm warm cold cold cold") }
+  })
+
+  for statement in deal_month(plan, inquiries).statements {
+    for tally in statement.grades { expect (tally.earned - tally.received).abs() < 2 }
+  }
+}
+
+test "however long Ana was away, Ben isn't shut out when she's back" {
+  percent = each(5, 30, 50, 70)
+  var plan = plan_with([
+    share("Ana", "East", Hundredths(percent)),
+    share("Ben", "East", Hundredths(100 - percent)),
+  ])
+  plan.agents["Ana"].absences = [
+    Absence { kind: each(AbsenceKind.all), from: hour(0), until: hour(1) },
+  ]
+  inquiries = List.filled_by(1100, number => inquiry(number, hour(number / 1000)))
+  afterward = deal_month(plan, inquiries).assignments[1000..].map(made => made.agent)
+
+  // He gets at least half of his percentage of any 50 leads, less her burst.
+  for start in 0..=50 {
+    expect afterward[start..start + 50].count(agent => agent == "Ben") >= (100 - percent) / 4 - 2
+  }
+}
