@@ -1,0 +1,93 @@
+#!/usr/bin/env python3
+"""Deals a large month with the built program, and checks the spec's rules on what it prints.
+
+The optional argument is the number of inquiries.
+"""
+import collections, datetime, decimal, json, os, random, subprocess, sys, time
+
+COUNT = int(sys.argv[1]) if len(sys.argv) > 1 else 200_000
+NEIGHBORHOODS, AGENTS = 500, 2_000
+START = datetime.datetime.fromisoformat("2027-01-01T00:00:00-06:00")
+WEEK = ["mon", "tue", "wed", "thu", "fri", "sat", "sun"]
+rng = random.Random(1)
+
+
+def stamp(second):
+    return (START + datetime.timedelta(seconds=second)).isoformat()
+
+
+def make_agent():
+    start = rng.randrange(25) * 86_400
+    return {
+        "languages": rng.choice([["en"], ["en", "es"]]),
+        "hours": [{"days": rng.sample(WEEK, 6), "from": "07:00", "until": "22:00"}],
+        "daily_cap": rng.randint(1, 3 + COUNT // 20_000),
+        "absences": [{"kind": rng.choice(["pause", "outage"]), "from": stamp(start),
+                      "until": stamp(start + 4 * 86_400)}],
+    }
+
+
+# Each neighborhood overlaps the next in one of its five areas.
+neighborhoods = {f"n{n}": [f"z{4 * n + k}" for k in range(5)] for n in range(NEIGHBORHOODS)}
+agents = {f"a{n}": make_agent() for n in range(AGENTS)}
+shares = [{"agent": agent, "neighborhood": name, "percent": rng.randint(2, 10), "price": 500}
+          for name in neighborhoods for agent in rng.sample(list(agents), 10)]
+inquiries = [(f"q{n}", rng.randrange(31 * 86_400), f"b{rng.randrange(COUNT * 2)}",
+              f"z{rng.randrange(4 * NEIGHBORHOODS)}", rng.choice("ABBCCC"),
+              rng.choice(["en", "en", "es", ""])) for n in range(COUNT)]
+
+with open("plan.json", "w") as file:
+    json.dump({"month": "2027-01", "time_zone": "America/Chicago", "grades": {"A": 5, "B": 2, "C": 1},
+               "neighborhoods": neighborhoods, "agents": agents, "shares": shares}, file)
+with open("inquiries.csv", "w") as file:
+    file.write("id,at,buyer,area,grade,language\n")
+    for name, second, *rest in inquiries:
+        file.write(",".join([name, stamp(second), *rest]) + "\n")
+
+command = [os.environ["PROGRAM"], "plan.json", "inquiries.csv"]
+began = time.monotonic()
+printed = subprocess.run(command + ["--json"], stdout=subprocess.PIPE, check=True).stdout
+print(f"dealt {COUNT} inquiries in {time.monotonic() - began:.1f} s")
+report = json.loads(printed, parse_float=decimal.Decimal)
+
+listed = [item["inquiry"]["id"] for item in report["assignments"] + report["unassigned"]]
+assert sorted(listed) == sorted(inquiry[0] for inquiry in inquiries)
+
+given = {item["inquiry"]["id"]: item["agent"] for item in report["assignments"]}
+daily, usual = collections.Counter(), {}
+times_by_area = collections.defaultdict(list)
+
+
+def absence_at(name, at):
+    absence = agents[name]["absences"][0]
+    return absence["kind"] if absence["from"] <= at < absence["until"] else None
+
+
+def is_available(name, at):
+    wall = datetime.datetime.fromisoformat(at)
+    return (absence_at(name, at) is None and 7 <= wall.hour < 22
+            and WEEK[wall.weekday()] in agents[name]["hours"][0]["days"]
+            and daily[name, at[:10]] < agents[name]["daily_cap"])
+
+
+for name, second, buyer, area, _, _ in sorted(inquiries, key=lambda inquiry: inquiry[1]):
+    at, agent = stamp(second), given.get(name)
+    times_by_area[area].append(at)
+    if buyer in usual and is_available(usual[buyer], at):
+        assert agent == usual[buyer], name
+    if agent:
+        assert is_available(agent, at), name
+        daily[agent, at[:10]] += 1
+        usual[buyer] = agent
+
+assert report["buyers"] == usual
+for share, statement in zip(shares, report["statements"], strict=True):
+    counted = sum(absence_at(share["agent"], at) != "pause"
+                  for area in neighborhoods[share["neighborhood"]] for at in times_by_area[area])
+    assert sum(grade["earned"] for grade in statement["grades"]) * 100 == counted * share["percent"]
+    assert 0 <= statement["credit"] <= share["price"]
+assert report["total_credit"] == sum(statement["credit"] for statement in report["statements"])
+
+# The tables have a line for each inquiry and share, two lines above each table, and two blank ones.
+tables = subprocess.run(command, stdout=subprocess.PIPE, check=True).stdout
+assert tables.count(b"\n") == COUNT + len(shares) + 8
