@@ -4,7 +4,7 @@ import tzdata
 import zone
 import ./accounts { Account, Amount, part_of_a_lead }
 import ./catch_up
-import ./logbook { Entry, Inquiry, Logbook, Obstacle, Outcome }
+import ./logbook { Entry, Inquiry, Logbook, Obstacle, Outcome, count_leads, last_agent }
 import ./plans { Plan, PlanError }
 
 pub type Dealer {
@@ -14,6 +14,13 @@ pub type Dealer {
   clocks: zone.Zone,
   accounts_by_area: Map<Text, List<Size>>,
 }
+  // No daily cap is exceeded.
+  claim every name, agent in @plan.agents {
+    every day: time.Date {
+      if agent.daily_cap is some(cap) { count_leads(@logbook.entries, name, day) <= cap }
+    }
+  }
+  claim every entry in @logbook.entries { entry.day == @clocks.to_local(entry.inquiry.at).date }
 
 pub table InquiryProblem | message: Str {
   repeated_id            | "another inquiry has the same id"
@@ -38,12 +45,28 @@ pub fn Dealer.new(take plan: Plan) -> Dealer {
 // Gives the inquiry to an agent or leaves it unassigned, and records that in the logbook. An
 // inquiry that fails changes nothing.
 pub fn Dealer.deal(edit self, take inquiry: Inquiry) -> Outcome {
-  lead = @admit(inquiry)
-  for position in lead.covering {
-    edit account = @accounts[position]
-    account.accrue(lead.grade, @plan.agents[account.share.agent].is_paused(inquiry.at))
+  claim if fails { identical(self, old self) }
+  claim identical(@plan, old @plan)
+
+  // The inquiry is recorded once, with the outcome that's returned.
+  claim if succeeds {
+    day = @clocks.to_local(old inquiry.at).date
+    @logbook.entries
+      == old @logbook.entries + [Entry { inquiry: old inquiry, day, outcome: result }]
   }
 
+  // Only an agent who is available gets a lead.
+  claim if succeeds and result.agent() is some(agent) {
+    (old self).is_available(agent, old inquiry.at)
+  }
+
+  // A returning buyer stays with their agent while that agent is available.
+  claim if succeeds and (old self).usual_agent(old inquiry.buyer) is some(agent) {
+    if (old self).is_available(agent, old inquiry.at) { result.agent() == agent }
+  }
+
+  lead = @admit(inquiry)
+  accrue(edit @accounts, @plan, inquiry.at, lead)
   outcome = match @agent_of(inquiry.buyer) {
     some(agent) if @unavailability(agent, inquiry.at) is none => @keep_with(agent, lead)
     else => @deal_afresh(inquiry, lead)
@@ -53,8 +76,25 @@ pub fn Dealer.deal(edit self, take inquiry: Inquiry) -> Outcome {
   outcome
 }
 
+spec fn Dealer.is_available(self, name: Text, at: Moment) -> Bool {
+  agent = @plan.agents.get(name) else return false
+  wall = @clocks.to_local(at)
+  if any absence in agent.absences { absence.from <= at < absence.until } { return false }
+  if agent.daily_cap is some(cap) and count_leads(@logbook.entries, name, wall.date) >= cap {
+    return false
+  }
+
+  agent.is_in_hours(wall)
+}
+
+spec fn Dealer.usual_agent(self, buyer: Text) -> Text? {
+  last_agent(@logbook.entries, buyer) else try @plan.buyers.get(buyer)
+}
+
 // Returns the agent whom the buyer would go back to, or none for a new buyer.
 pub fn Dealer.agent_of(self, buyer: Str) -> Text? {
+  claim result == @usual_agent(buyer)
+
   @logbook.latest_agent(buyer) else try @plan.buyers.get(buyer)
 }
 
@@ -72,7 +112,17 @@ fn Dealer.admit(self, inquiry: Inquiry) -> Lead {
   Lead { wall, grade, covering: @accounts_by_area.get(inquiry.area) else [] }
 }
 
+fn accrue(edit accounts: List<Account>, plan: Plan, at: Moment, lead: Lead) {
+  for position in lead.covering {
+    edit account = accounts[position]
+    account.accrue(lead.grade, plan.agents[account.share.agent].is_paused(at))
+  }
+}
+
 fn Dealer.keep_with(edit self, agent: Str, lead: Lead) -> Outcome {
+  claim identical(self, Dealer { ..old self, accounts: @accounts })
+  claim result is :kept(keeper, _) and keeper == agent
+
   own = lead.covering.filter(position => @accounts[position].share.agent == agent)
   position = furthest_behind(@accounts, own, lead.grade) else return :kept(agent, none)
   @accounts[position].receive(lead.grade)
@@ -80,9 +130,14 @@ fn Dealer.keep_with(edit self, agent: Str, lead: Lead) -> Outcome {
 }
 
 fn Dealer.deal_afresh(edit self, inquiry: Inquiry, lead: Lead) -> Outcome {
+  claim identical(self, Dealer { ..old self, accounts: @accounts })
+  claim if result.agent() is some(agent) { (old self).is_available(agent, inquiry.at) }
+
   eligible = lead.covering.filter(position => @obstacle(position, inquiry) is none)
   winner =
     @choose(eligible, lead.grade) else return :unassigned(@closest_obstacle(lead.covering, inquiry))
+  share = @accounts[winner].share
+  outcome = Outcome.dealt(share.agent, share.neighborhood)
   at_stake = @at_stake(eligible)
   for position in eligible {
     pace = @pace(position, at_stake)
@@ -91,12 +146,13 @@ fn Dealer.deal_afresh(edit self, inquiry: Inquiry, lead: Lead) -> Outcome {
   }
 
   @accounts[winner].receive(lead.grade)
-  share = @accounts[winner].share
-  :dealt(share.agent, share.neighborhood)
+  outcome
 }
 
 // The limit on bursts only decides between agents. It never leaves a buyer without one.
 fn Dealer.choose(self, eligible: [Size], grade: Size) -> Size? {
+  claim if result is some(winner) { eligible.has(winner) } else { eligible.is_empty() }
+
   at_stake = @at_stake(eligible)
   within_limit = eligible.filter(position => {
     catch_up.allows(@plan.catch_up, @accounts[position].burst, @pace(position, at_stake))
@@ -117,6 +173,8 @@ fn Dealer.pace(self, position: Size, at_stake: Amount) -> Amount {
 
 // Returns why the agent can't take any lead at this time, or none if they're available.
 fn Dealer.unavailability(self, name: Str, at: Moment) -> Obstacle? {
+  claim (result is none) == @is_available(name, at)
+
   agent = @plan.agents[name]
   wall = @clocks.to_local(at)
   if agent.is_away(at) { return :away }
@@ -141,6 +199,8 @@ fn Dealer.closest_obstacle(self, covering: [Size], inquiry: Inquiry) -> Obstacle
 // A tie goes to the account that's further behind over all grades, so that the first in the plan
 // doesn't get the first lead of every grade.
 fn furthest_behind(accounts: [Account], candidates: [Size], grade: Size) -> Size? {
+  claim if result is some(winner) { candidates.has(winner) } else { candidates.is_empty() }
+
   candidates.max_by(position => {
     account = accounts[position]
     (account.tallies[grade].behind(), account.behind_in_all())

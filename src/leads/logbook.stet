@@ -41,20 +41,46 @@ pub type Logbook {
   daily_counts: Map<(Text, time.Date), Int> = Map(),
   latest_agents: Map<Text, Text> = Map(),
 }
+  // No inquiry is in the logbook twice.
+  claim every i in 0..@entries.size {
+    every j in 0..i { @entries[i].inquiry.id != @entries[j].inquiry.id }
+  }
+  claim every entry in @entries { @ids.has(entry.inquiry.id) }
+  claim every key: (Text, time.Date) {
+    (@daily_counts.get(key) else 0) == count_leads(@entries, key.0, key.1)
+  }
+  claim every buyer: Text { @latest_agents.get(buyer) == last_agent(@entries, buyer) }
+
+pub spec fn count_leads(entries: [Entry], agent: Text, day: time.Date) -> Int {
+  entries.count(entry => entry.outcome.agent() == agent and entry.day == day)
+}
+
+pub spec fn last_agent(entries: [Entry], buyer: Text) -> Text? {
+  last = try entries.last()
+  if last.inquiry.buyer == buyer and last.outcome.agent() is some(agent) { return Text(agent) }
+  last_agent(entries[..entries.size - 1], buyer)
+}
 
 pub fn Logbook.new() -> Logbook { Logbook {} }
 
 pub fn Logbook.has(self, id: Str) -> Bool { @ids.has(id) }
 
 pub fn Logbook.leads_on(self, agent: Str, day: time.Date) -> Int {
+  claim result == count_leads(@entries, agent, day)
+
   @daily_counts.get((Text(agent), day)) else 0
 }
 
 // Returns the agent who got the buyer's latest assigned inquiry.
-pub fn Logbook.latest_agent(self, buyer: Str) -> Str? { try @latest_agents.get(buyer) }
+pub fn Logbook.latest_agent(self, buyer: Str) -> Text? {
+  claim result == last_agent(@entries, buyer)
+
+  try @latest_agents.get(buyer)
+}
 
 pub fn Logbook.record(edit self, take entry: Entry) {
   require not @has(entry.inquiry.id)
+  claim @entries == old @entries + [old entry]
 
   @ids.add(entry.inquiry.id)
   if entry.outcome.agent() is some(agent) {
