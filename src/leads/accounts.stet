@@ -20,6 +20,8 @@ pub type Account {
   pub burst: Amount = 0,  // See catch_up.stet.
 }
 
+pub spec fn Account.entitlement(self) -> [Amount] { @tallies.map(tally => tally.earned) }
+
 pub fn part_of_a_lead(percent: Percent) -> Amount { Leads.units(percent.units) }
 
 pub fn Account.new(take share: Share, grades: Map<Name, Points>) -> Account {
@@ -28,11 +30,18 @@ pub fn Account.new(take share: Share, grades: Map<Name, Points>) -> Account {
 
 // Counts an inquiry in the share's neighborhood, whoever gets it.
 pub fn Account.accrue(edit self, grade: Size, is_paused: Bool) {
+  claim @share == old @share
+  claim if is_paused { @entitlement() == (old self).entitlement() }
+
   part = part_of_a_lead(@share.percent)
   if is_paused { @tallies[grade].waived += part } else { @tallies[grade].earned += part }
 }
 
-pub fn Account.receive(edit self, grade: Size) { @tallies[grade].received += 1 }
+pub fn Account.receive(edit self, grade: Size) {
+  claim @share == old @share and @entitlement() == (old self).entitlement()
+
+  @tallies[grade].received += 1
+}
 
 // This is negative if the share is ahead.
 pub fn Tally.behind(self) -> Leads { @earned - @received }

@@ -35,6 +35,10 @@ pub InquiryError is Shown {
 }
 
 pub fn Dealer.new(take plan: Plan) -> Dealer {
+  claim if succeeds {
+    result.logbook.entries.is_empty() and identical(result.plan, old plan)
+  }
+
   plan.validate()
   clocks = tzdata.load(plan.time_zone) else fail PlanError.unknown_time_zone(plan.time_zone)
   accounts = plan.shares.map(share => Account.new(share, plan.grades))
@@ -65,6 +69,14 @@ pub fn Dealer.deal(edit self, take inquiry: Inquiry) -> Outcome {
     if (old self).is_available(agent, old inquiry.at) { result.agent() == agent }
   }
 
+  // Nobody earns anything, of any grade, during a pause that they asked for.
+  claim @accounts.size == old @accounts.size
+  claim every i, before in old @accounts {
+    if asked_for_pause(@plan, before.share.agent, old inquiry.at) {
+      @accounts[i].entitlement() == before.entitlement()
+    }
+  }
+
   lead = @admit(inquiry)
   accrue(edit @accounts, @plan, inquiry.at, lead)
   outcome = match @agent_of(inquiry.buyer) {
@@ -85,6 +97,21 @@ spec fn Dealer.is_available(self, name: Text, at: Moment) -> Bool {
   }
 
   agent.is_in_hours(wall)
+}
+
+spec fn asked_for_pause(plan: Plan, name: Text, at: Moment) -> Bool {
+  agent = plan.agents.get(name) else return false
+  any absence in agent.absences {
+    absence.kind == :pause and absence.from <= at < absence.until
+  }
+}
+
+spec fn have_same_shares(a: [Account], b: [Account]) -> Bool {
+  a.size == b.size and every i in 0..a.size { a[i].share == b[i].share }
+}
+
+spec fn have_same_entitlements(a: [Account], b: [Account]) -> Bool {
+  have_same_shares(a, b) and every i in 0..a.size { a[i].entitlement() == b[i].entitlement() }
 }
 
 spec fn Dealer.usual_agent(self, buyer: Text) -> Text? {
@@ -113,6 +140,13 @@ fn Dealer.admit(self, inquiry: Inquiry) -> Lead {
 }
 
 fn accrue(edit accounts: List<Account>, plan: Plan, at: Moment, lead: Lead) {
+  claim have_same_shares(accounts, old accounts)
+  claim every i, before in old accounts {
+    if asked_for_pause(plan, before.share.agent, at) {
+      accounts[i].entitlement() == before.entitlement()
+    }
+  }
+
   for position in lead.covering {
     edit account = accounts[position]
     account.accrue(lead.grade, plan.agents[account.share.agent].is_paused(at))
@@ -121,6 +155,7 @@ fn accrue(edit accounts: List<Account>, plan: Plan, at: Moment, lead: Lead) {
 
 fn Dealer.keep_with(edit self, agent: Str, lead: Lead) -> Outcome {
   claim identical(self, Dealer { ..old self, accounts: @accounts })
+  claim have_same_entitlements(@accounts, old @accounts)
   claim result is :kept(keeper, _) and keeper == agent
 
   own = lead.covering.filter(position => @accounts[position].share.agent == agent)
@@ -131,6 +166,7 @@ fn Dealer.keep_with(edit self, agent: Str, lead: Lead) -> Outcome {
 
 fn Dealer.deal_afresh(edit self, inquiry: Inquiry, lead: Lead) -> Outcome {
   claim identical(self, Dealer { ..old self, accounts: @accounts })
+  claim have_same_entitlements(@accounts, old @accounts)
   claim if result.agent() is some(agent) { (old self).is_available(agent, inquiry.at) }
 
   eligible = lead.covering.filter(position => @obstacle(position, inquiry) is none)

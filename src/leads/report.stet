@@ -23,19 +23,48 @@ pub data Report {
 
 pub Report is Json
 
+spec fn mentions(assignments: [Assignment], unassigned: [Unassigned], inquiry: Inquiry) -> Int {
+  assignments.count(item => item.inquiry == inquiry)
+    + unassigned.count(item => item.inquiry == inquiry)
+}
+
+spec fn times_logged(entries: [Entry], inquiry: Inquiry) -> Int {
+  entries.count(entry => entry.inquiry == inquiry)
+}
+
 // Deals the inquiries in order of time. Those with the same time keep the order that they're given
 // in.
 pub fn deal_month(take plan: Plan, take inquiries: List<Inquiry>) -> Report {
+  // Each inquiry is in one of the two lists, as often as it was given. The logbook makes that once.
+  claim if succeeds {
+    every inquiry: Inquiry {
+      mentions(result.assignments, result.unassigned, inquiry)
+        == (old inquiries).count(given => given == inquiry)
+    }
+  }
+
   var dealer = Dealer.new(plan)
   inquiries.sort_by(inquiry => inquiry.at)
-  for inquiry in take inquiries { _ = dealer.deal(inquiry) }
+  for at, next in inquiries {
+    invariant every inquiry: Inquiry {
+      times_logged(dealer.logbook.entries, inquiry)
+        == inquiries[..at].count(given => given == inquiry)
+    }
+
+    _ = dealer.deal(next)
+  }
+
   Report.of(dealer)
 }
 
 // Reports on what has been dealt so far, with credits as if the month ended there.
 pub fn Report.of(dealer: Dealer) -> Report {
-  assignments = dealer.logbook.entries.filter_map(entry => assignment_in(entry))
-  unassigned = dealer.logbook.entries.filter_map(entry => unassigned_in(entry))
+  claim every inquiry: Inquiry {
+    mentions(result.assignments, result.unassigned, inquiry)
+      == times_logged(dealer.logbook.entries, inquiry)
+  }
+
+  (assignments, unassigned) = sort_out(dealer.logbook.entries)
   statements = dealer.accounts.map(account => statement_of(account))
   total_credit = statements.sum(statement => statement.credit)
 
@@ -46,18 +75,28 @@ pub fn Report.of(dealer: Dealer) -> Report {
   Report { month: dealer.plan.month, assignments, unassigned, statements, total_credit, buyers }
 }
 
-fn assignment_in(entry: Entry) -> Assignment? {
-  inquiry = entry.inquiry
-  match entry.outcome {
-    :dealt(agent, neighborhood) => Assignment { inquiry, agent, neighborhood, is_kept: false }
-    :kept(agent, neighborhood) => Assignment { inquiry, agent, neighborhood, is_kept: true }
-    :unassigned(_) => none
+fn sort_out(entries: [Entry]) -> (List<Assignment>, List<Unassigned>) {
+  claim every inquiry: Inquiry {
+    mentions(result.0, result.1, inquiry) == times_logged(entries, inquiry)
   }
-}
 
-fn unassigned_in(entry: Entry) -> Unassigned? {
-  :unassigned(reason) = entry.outcome else return none
-  Unassigned { inquiry: entry.inquiry, reason }
+  var assignments = List<Assignment>(), unassigned = List<Unassigned>()
+  for at, entry in entries {
+    invariant every inquiry: Inquiry {
+      mentions(assignments, unassigned, inquiry) == times_logged(entries[..at], inquiry)
+    }
+
+    inquiry = entry.inquiry
+    match entry.outcome {
+      :dealt(agent, neighborhood) =>
+        assignments.push(Assignment { inquiry, agent, neighborhood, is_kept: false })
+      :kept(agent, neighborhood) =>
+        assignments.push(Assignment { inquiry, agent, neighborhood, is_kept: true })
+      :unassigned(reason) => unassigned.push(Unassigned { inquiry, reason })
+    }
+  }
+
+  (assignments, unassigned)
 }
 
 fn statement_of(account: Account) -> Statement {
