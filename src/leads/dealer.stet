@@ -5,7 +5,7 @@ import zone
 import ./accounts { Account, Amount, part_of_a_lead }
 import ./catch_up
 import ./logbook { Entry, Inquiry, Logbook, Obstacle, Outcome, count_leads, last_agent }
-import ./plans { Plan, PlanError }
+import ./plans { Plan, PlanError, Share, is_listed }
 
 pub type Dealer {
   pub readonly plan: Plan,
@@ -21,6 +21,9 @@ pub type Dealer {
     }
   }
   claim every entry in @logbook.entries { entry.day == @clocks.to_local(entry.inquiry.at).date }
+  claim @accounts.size == @plan.shares.size
+  claim every i in 0..@accounts.size { @accounts[i].share == @plan.shares[i] }
+  claim @plan.is_indexed_by(@accounts_by_area, @plan.shares.size)
 
 pub table InquiryProblem | message: Str {
   repeated_id            | "another inquiry has the same id"
@@ -64,6 +67,20 @@ pub fn Dealer.deal(edit self, take inquiry: Inquiry) -> Outcome {
     (old self).is_available(agent, old inquiry.at)
   }
 
+  // No inquiry is left unassigned while an agent is eligible for it.
+  claim if succeeds and result is :unassigned(_) {
+    every share in @plan.shares { not (old self).is_eligible(share, old inquiry) }
+  }
+
+  // A lead that's dealt afresh goes to a share that's eligible for it.
+  claim if succeeds and result is :dealt(agent, neighborhood) {
+    any share in @plan.shares {
+      share.agent == agent
+        and share.neighborhood == neighborhood
+        and (old self).is_eligible(share, old inquiry)
+    }
+  }
+
   // A returning buyer stays with their agent while that agent is available.
   claim if succeeds and (old self).usual_agent(old inquiry.buyer) is some(agent) {
     if (old self).is_available(agent, old inquiry.at) { result.agent() == agent }
@@ -99,6 +116,14 @@ spec fn Dealer.is_available(self, name: Text, at: Moment) -> Bool {
   agent.is_in_hours(wall)
 }
 
+spec fn Dealer.is_eligible(self, share: Share, inquiry: Inquiry) -> Bool {
+  @plan.covers(share, inquiry.area) and @can_serve(share.agent, inquiry)
+}
+
+spec fn Dealer.can_serve(self, name: Text, inquiry: Inquiry) -> Bool {
+  @is_available(name, inquiry.at) and @plan.agents[name].speaks(inquiry.language)
+}
+
 spec fn asked_for_pause(plan: Plan, name: Text, at: Moment) -> Bool {
   agent = plan.agents.get(name) else return false
   any absence in agent.absences {
@@ -130,6 +155,23 @@ pub fn Dealer.agent_of(self, buyer: Str) -> Text? {
 data Lead { wall: zone.LocalTime, grade: Size, covering: List<Size> }
 
 fn Dealer.admit(self, inquiry: Inquiry) -> Lead {
+  claim if succeeds { result.wall == @clocks.to_local(inquiry.at) }
+  claim if succeeds {
+    every position in result.covering {
+      position < @accounts.size and @plan.covers(@plan.shares[position], inquiry.area)
+    }
+  } by {
+    prove is_listed(@accounts_by_area, inquiry.area, position)
+  }
+
+  claim if succeeds {
+    every position, share in @plan.shares {
+      if @plan.covers(share, inquiry.area) { result.covering.has(position) }
+    }
+  } by {
+    prove is_listed(@accounts_by_area, inquiry.area, position)
+  }
+
   id = inquiry.id
   if @logbook.has(id) { fail InquiryError { id, problem: :repeated_id } }
   grade = @plan.grades.keys().find(inquiry.grade)
@@ -168,6 +210,18 @@ fn Dealer.deal_afresh(edit self, inquiry: Inquiry, lead: Lead) -> Outcome {
   claim identical(self, Dealer { ..old self, accounts: @accounts })
   claim have_same_entitlements(@accounts, old @accounts)
   claim if result.agent() is some(agent) { (old self).is_available(agent, inquiry.at) }
+  claim result is not :kept(_, _)
+  claim if result is :unassigned(_) {
+    every position in lead.covering {
+      not (old self).can_serve(@plan.shares[position].agent, inquiry)
+    }
+  }
+
+  claim if result is :dealt(agent, neighborhood) {
+    (old self).can_serve(agent, inquiry) and any position in lead.covering {
+      @plan.shares[position].agent == agent and @plan.shares[position].neighborhood == neighborhood
+    }
+  }
 
   eligible = lead.covering.filter(position => @obstacle(position, inquiry) is none)
   winner =
@@ -221,6 +275,8 @@ fn Dealer.unavailability(self, name: Str, at: Moment) -> Obstacle? {
 
 // Returns why an account that covers the inquiry's area isn't eligible for it, or none if it is.
 fn Dealer.obstacle(self, position: Size, inquiry: Inquiry) -> Obstacle? {
+  claim (result is none) == @can_serve(@accounts[position].share.agent, inquiry)
+
   name = @accounts[position].share.agent
   if not @plan.agents[name].speaks(inquiry.language) { return :language }
   @unavailability(name, inquiry.at)
@@ -236,6 +292,11 @@ fn Dealer.closest_obstacle(self, covering: [Size], inquiry: Inquiry) -> Obstacle
 // doesn't get the first lead of every grade.
 fn furthest_behind(accounts: [Account], candidates: [Size], grade: Size) -> Size? {
   claim if result is some(winner) { candidates.has(winner) } else { candidates.is_empty() }
+  claim if result is some(winner) {
+    every rival in candidates {
+      accounts[rival].tallies[grade].behind() <= accounts[winner].tallies[grade].behind()
+    }
+  }
 
   candidates.max_by(position => {
     account = accounts[position]

@@ -82,13 +82,57 @@ pub fn Plan.validate(self) {
   }
 }
 
+pub spec fn Plan.covers(self, share: Share, area: Text) -> Bool {
+  @neighborhoods.get(share.neighborhood) is some(areas) and areas.any(name => name == area)
+}
+
+pub spec fn is_listed(by_area: Map<Text, List<Size>>, area: Text, position: Int) -> Bool {
+  by_area.get(area) is some(positions) and any listed in positions { listed == position }
+}
+
+// Says that `by_area` is right for the plan's first `count` shares, and lists no others.
+pub spec fn Plan.is_indexed_by(self, by_area: Map<Text, List<Size>>, count: Int) -> Bool {
+  count <= @shares.size and every area: Text {
+    every position: Int {
+      is_listed(by_area, area, position)
+        == (0 <= position < count and @covers(@shares[position], area))
+    }
+  }
+}
+
 // Returns, for each area, the positions in `shares` of those that cover it, in order.
 pub fn Plan.shares_by_area(self) -> Map<Text, List<Size>> {
+  claim @is_indexed_by(result, @shares.size)
+
   var by_area = Map<Text, List<Size>>()
   for position, share in @shares {
+    invariant @is_indexed_by(by_area, position)
+
     areas = @neighborhoods.get(share.neighborhood) else panic("the plan has been validated")
-    for area in areas { by_area.get_or_insert(area, []).push_unique(position) }
+    list_under(edit by_area, areas, position)
   }
 
   by_area
+}
+
+fn list_under(edit by_area: Map<Text, List<Size>>, areas: [Name], position: Size) {
+  claim every area: Text {
+    every other: Int {
+      is_listed(by_area, area, other)
+        == (is_listed(old by_area, area, other)
+          or (other == position and areas.any(name => name == area)))
+    }
+  }
+
+  for at, next in areas {
+    invariant every area: Text {
+      every other: Int {
+        is_listed(by_area, area, other)
+          == (is_listed(old by_area, area, other)
+            or (other == position and areas[..at].any(name => name == area)))
+      }
+    }
+
+    by_area.get_or_insert(next, []).push_unique(position)
+  }
 }
