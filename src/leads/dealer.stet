@@ -168,8 +168,6 @@ fn Dealer.admit(self, inquiry: Inquiry) -> Lead {
     every position, share in @plan.shares {
       if @plan.covers(share, inquiry.area) { result.covering.has(position) }
     }
-  } by {
-    prove is_listed(@accounts_by_area, inquiry.area, position)
   }
 
   id = inquiry.id

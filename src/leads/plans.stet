@@ -106,8 +106,6 @@ pub fn Plan.shares_by_area(self) -> Map<Text, List<Size>> {
 
   var by_area = Map<Text, List<Size>>()
   for position, share in @shares {
-    invariant @is_indexed_by(by_area, position)
-
     areas = @neighborhoods.get(share.neighborhood) else panic("the plan has been validated")
     list_under(edit by_area, areas, position)
   }

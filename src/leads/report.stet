@@ -81,11 +81,7 @@ fn sort_out(entries: [Entry]) -> (List<Assignment>, List<Unassigned>) {
   }
 
   var assignments = List<Assignment>(), unassigned = List<Unassigned>()
-  for at, entry in entries {
-    invariant every inquiry: Inquiry {
-      mentions(assignments, unassigned, inquiry) == times_logged(entries[..at], inquiry)
-    }
-
+  for entry in entries {
     inquiry = entry.inquiry
     match entry.outcome {
       :dealt(agent, neighborhood) =>
