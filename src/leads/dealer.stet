@@ -52,6 +52,7 @@ pub fn Dealer.new(take plan: Plan) -> Dealer {
 // Gives the inquiry to an agent or leaves it unassigned, and records that in the logbook. An
 // inquiry that fails changes nothing.
 pub fn Dealer.deal(edit self, take inquiry: Inquiry) -> Outcome {
+  claim succeeds == (old self).accepts(old inquiry)
   claim if fails { identical(self, old self) }
   claim identical(@plan, old @plan)
 
@@ -86,6 +87,11 @@ pub fn Dealer.deal(edit self, take inquiry: Inquiry) -> Outcome {
     if (old self).is_available(agent, old inquiry.at) { result.agent() == agent }
   }
 
+  // Nobody else is treated as a returning buyer.
+  claim if succeeds and result is :kept(agent, _) {
+    (old self).usual_agent(old inquiry.buyer) == agent
+  }
+
   // Nobody earns anything, of any grade, during a pause that they asked for.
   claim @accounts.size == old @accounts.size
   claim every i, before in old @accounts {
@@ -103,6 +109,14 @@ pub fn Dealer.deal(edit self, take inquiry: Inquiry) -> Outcome {
 
   @logbook.record(Entry { inquiry, day: lead.wall.date, outcome })
   outcome
+}
+
+spec fn Dealer.accepts(self, inquiry: Inquiry) -> Bool {
+  date = @clocks.to_local(inquiry.at).date
+  date.year == @plan.month.year
+    and date.month == @plan.month.month
+    and @plan.grades.has(inquiry.grade)
+    and every entry in @logbook.entries { entry.inquiry.id != inquiry.id }
 }
 
 spec fn Dealer.is_available(self, name: Text, at: Moment) -> Bool {
@@ -155,6 +169,7 @@ pub fn Dealer.agent_of(self, buyer: Str) -> Text? {
 data Lead { wall: zone.LocalTime, grade: Size, covering: List<Size> }
 
 fn Dealer.admit(self, inquiry: Inquiry) -> Lead {
+  claim succeeds == @accepts(inquiry)
   claim if succeeds { result.wall == @clocks.to_local(inquiry.at) }
   claim if succeeds {
     every position in result.covering {

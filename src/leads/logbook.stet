@@ -45,7 +45,9 @@ pub type Logbook {
   claim every i in 0..@entries.size {
     every j in 0..i { @entries[i].inquiry.id != @entries[j].inquiry.id }
   }
-  claim every entry in @entries { @ids.has(entry.inquiry.id) }
+  claim every id: Text {
+    @ids.has(id) == @entries.any(entry => entry.inquiry.id == id)
+  }
   claim every key: (Text, time.Date) {
     (@daily_counts.get(key) else 0) == count_leads(@entries, key.0, key.1)
   }
