@@ -22,3 +22,27 @@
    left with only the poor ones.
 6. An agent who comes back from an absence catches up gradually, and doesn't take every lead.
 7. I'm credited for what I paid for and didn't get, and never for more than I paid.
+
+## Other rules
+- Each share is an account of its own. Being ahead in one neighborhood doesn't cost an agent leads
+  or credit in another, and a lead in an overlap counts toward just one share, the furthest behind.
+- Being ahead counts for the rest of the month. So agents who covered for a paused one get fewer
+  leads afterward, within the limit on bursts, although the paused one earned nothing meanwhile.
+- A tie goes to the share that's further behind over all grades, and then to the first in the plan.
+- The limit on bursts applies whatever put a share behind. It never holds a share below its own
+  percentage or leaves an inquiry unassigned, and returning buyers don't count toward it.
+- A returning buyer stays with their agent in any area and any language. The lead counts toward the
+  agent's cap, and toward their share if they have one that covers the area.
+- An unassigned inquiry isn't offered again, and doesn't change who the buyer's agent is. Its reason
+  is that of the agent who came closest, in the order language, away, off hours, at cap.
+- Shifts and absences include their start and not their end. A shift whose `until` isn't after its
+  `from` ends on the next day, so 00:00 to 00:00 is a whole day. Where a pause and an outage
+  overlap, the time counts as a pause.
+- A credit is the price times the shortfall, over what the share would have earned with no pause.
+  Parts of a lead count, and it's rounded to the nearest cent, with a half going to the agent.
+- Nothing carries over to the next month but the buyers' agents.
+- A plan is refused if one neighborhood is sold above 100%, an agent has two shares of it, or it has
+  a field or names an agent, a neighborhood or a time zone that isn't known.
+- One bad inquiry fails the whole month. Inquiries with the same time are dealt in the order given.
+- Languages match in any case. All other names have to match exactly, apart from spaces around a
+  CSV cell.
