@@ -11,6 +11,9 @@
    agent even if all of them are ahead, so that no buyer is left waiting.
 4. **Does a buyer go back to their first agent after another has stood in?** No. A buyer's agent is
    the one who got their latest assigned inquiry.
+5. **May an agent who bought 100% of an area take every lead there while catching up, if an overlap
+   sold it to others too?** They may, since a share is never held below its own percentage. It's an
+   exception to rule 6 below, and goes away if overlaps aren't sold above 100%.
 
 ## Rules that must always hold
 1. Each inquiry goes to exactly one agent or to the unassigned list, and it's unassigned only if
@@ -30,7 +33,10 @@
   leads afterward, within the limit on bursts, although the paused one earned nothing meanwhile.
 - A tie goes to the share that's further behind over all grades, and then to the first in the plan.
 - The limit on bursts applies whatever put a share behind. It never holds a share below its own
-  percentage or leaves an inquiry unassigned, and returning buyers don't count toward it.
+  percentage or leaves an inquiry unassigned, and returning buyers don't count toward it. If every
+  eligible share is at the limit, the lead goes to the furthest behind of them all.
+- An agent's eligible shares aren't each other's rivals. They divide the pace that one share of their
+  joint size would have, and each has its own burst.
 - A returning buyer stays with their agent in any area and any language. The lead counts toward the
   agent's cap, and toward their share if they have one that covers the area.
 - An unassigned inquiry isn't offered again, and doesn't change who the buyer's agent is. Its reason

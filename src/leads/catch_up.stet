@@ -5,13 +5,15 @@
 import ./accounts { Amount, part_of_a_lead }
 import ./plans { CatchUp, Leads, Percent }
 
-// Returns what the share would get of a lead if it were `factor` times its size, and the lead were
-// split by size with `rivals`, the other eligible shares. That always leaves the rivals something.
-// But where an area is oversold, it could be less than was paid for, so that's the least.
-pub fn pace_of(limit: CatchUp, percent: Percent, rivals: Amount) -> Amount {
+// Returns what the share would get of a lead if its agent were `factor` times their size, and the
+// lead were split by size. `held` is all of that agent's eligible shares, and `rivals` is the other
+// agents'. An agent's shares are enlarged together, or between them they could take every lead.
+// Where an area is oversold, the result could be less than was paid for, so that's the least.
+pub fn pace_of(limit: CatchUp, percent: Percent, held: Amount, rivals: Amount) -> Amount {
+  if rivals == 0 { return 1 }
   own = part_of_a_lead(percent)
   enlarged = i128(own.units) * limit.factor
-  whole = enlarged + rivals.units
+  whole = i128(held.units) * limit.factor + rivals.units
   max(Leads.units(Int((enlarged * Leads(1).units + whole - 1) / whole)), own)
 }
 
@@ -26,16 +28,24 @@ pub fn allows(limit: CatchUp, burst: Amount, pace: Amount) -> Bool {
 }
 
 test "a doubled share still leaves its rivals something" {
-  expect pace_of(CatchUp {}, 10, rivals: 0.9) == 0.1819
-  expect pace_of(CatchUp {}, 50, rivals: 0.5) == 0.6667
-  expect pace_of(CatchUp {}, 90, rivals: 0.1) == 0.9474
-  expect pace_of(CatchUp {}, 10, rivals: 0) == 1
+  expect pace_of(CatchUp {}, 10, held: 0.1, rivals: 0.9) == 0.1819
+  expect pace_of(CatchUp {}, 50, held: 0.5, rivals: 0.5) == 0.6667
+  expect pace_of(CatchUp {}, 90, held: 0.9, rivals: 0.1) == 0.9474
+  expect pace_of(CatchUp {}, 10, held: 0.1, rivals: 0) == 1
+}
+
+test "two shares of one agent divide the pace that one of their joint size would have" {
+  expect pace_of(CatchUp {}, 45, held: 0.9, rivals: 0.1) == 0.4737
+}
+
+test "an agent's own shares don't hold each other back" {
+  expect pace_of(CatchUp {}, 10, held: 0.9, rivals: 0) == 1
 }
 
 test "an oversold area doesn't hold a share below its percentage" {
-  expect pace_of(CatchUp {}, 100, rivals: 0.6) == 1
+  expect pace_of(CatchUp {}, 100, held: 1, rivals: 0.6) == 1
 }
 
 test "the largest factor lifts the limit" {
-  expect pace_of(CatchUp { factor: Int.max_value() }, 0.01, rivals: 5) == 1
+  expect pace_of(CatchUp { factor: Int.max_value() }, 0.01, held: 0.0001, rivals: 5) == 1
 }

@@ -237,41 +237,56 @@ fn Dealer.deal_afresh(edit self, inquiry: Inquiry, lead: Lead) -> Outcome {
   }
 
   eligible = lead.covering.filter(position => @obstacle(position, inquiry) is none)
-  winner =
-    @choose(eligible, lead.grade) else return :unassigned(@closest_obstacle(lead.covering, inquiry))
+  contenders = @with_paces(eligible)
+  winner = @choose(contenders, lead.grade)
+    else return :unassigned(@closest_obstacle(lead.covering, inquiry))
   share = @accounts[winner].share
   outcome = Outcome.dealt(share.agent, share.neighborhood)
-  at_stake = @at_stake(eligible)
-  for position in eligible {
-    pace = @pace(position, at_stake)
-    edit burst = @accounts[position].burst
-    burst = catch_up.burst_after(burst, pace, takes_lead: position == winner)
+  for contender in contenders {
+    edit burst = @accounts[contender.position].burst
+    burst = catch_up.burst_after(burst, contender.pace, takes_lead: contender.position == winner)
   }
 
   @accounts[winner].receive(lead.grade)
   outcome
 }
 
-// The limit on bursts only decides between agents. It never leaves a buyer without one.
-fn Dealer.choose(self, eligible: [Size], grade: Size) -> Size? {
-  claim if result is some(winner) { eligible.has(winner) } else { eligible.is_empty() }
+// An account that's eligible for a lead, and its pace against the others that are.
+data Contender { position: Size, pace: Amount }
 
-  at_stake = @at_stake(eligible)
-  within_limit = eligible.filter(position => {
-    catch_up.allows(@plan.catch_up, @accounts[position].burst, @pace(position, at_stake))
+fn Dealer.with_paces(self, eligible: [Size]) -> List<Contender> {
+  claim result.size == eligible.size
+  claim every at, contender in result { contender.position == eligible[at] }
+
+  var held = Map<Str, Amount>(), at_stake: Amount = 0
+  for position in eligible {
+    share = @accounts[position].share
+    held.get_or_insert(share.agent, 0) += part_of_a_lead(share.percent)
+    at_stake += part_of_a_lead(share.percent)
+  }
+
+  eligible.map(position => {
+    share = @accounts[position].share
+    own = held[share.agent]
+    pace = catch_up.pace_of(@plan.catch_up, share.percent, held: own, rivals: at_stake - own)
+    Contender { position, pace }
+  })
+}
+
+// The limit on bursts only decides between agents. It never leaves a buyer without one.
+fn Dealer.choose(self, contenders: [Contender], grade: Size) -> Size? {
+  claim if result is some(winner) {
+    contenders.any(contender => contender.position == winner)
+  } else {
+    contenders.is_empty()
+  }
+
+  within_limit = contenders.filter(contender => {
+    catch_up.allows(@plan.catch_up, @accounts[contender.position].burst, contender.pace)
   })
 
-  furthest_behind(@accounts, within_limit, grade) else furthest_behind(@accounts, eligible, grade)
-}
-
-// Returns how much of one lead these accounts have paid for between them.
-fn Dealer.at_stake(self, eligible: [Size]) -> Amount {
-  eligible.sum(position => part_of_a_lead(@accounts[position].share.percent))
-}
-
-fn Dealer.pace(self, position: Size, at_stake: Amount) -> Amount {
-  percent = @accounts[position].share.percent
-  catch_up.pace_of(@plan.catch_up, percent, rivals: at_stake - part_of_a_lead(percent))
+  pool = if within_limit.is_empty() { contenders } else { within_limit[..] }
+  furthest_behind(@accounts, pool.map(contender => contender.position), grade)
 }
 
 // Returns why the agent can't take any lead at this time, or none if they're available.

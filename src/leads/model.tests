@@ -131,10 +131,19 @@ fn Model.contest(edit self, eligible: [Int], grade: Text) -> Int? {
   var paces = Map<Int, Int>()
   for share in eligible {
     size = @plan.shares[share].percent.units
-    rivals =
-      eligible.sum(other => if other == share { 0 } else { @plan.shares[other].percent.units })
+    var whole = 0, has_rival = false
+    for other in eligible {
+      is_rival = @plan.shares[other].agent != @plan.shares[share].agent
+      whole += @plan.shares[other].percent.units * if is_rival { 1 } else { @plan.catch_up.factor }
+      if is_rival { has_rival = true }
+    }
+
     enlarged = size * @plan.catch_up.factor
-    paces[share] = max(size, (enlarged * one_lead).ceil_div(enlarged + rivals))
+    paces[share] = if has_rival {
+      max(size, (enlarged * one_lead).ceil_div(whole))
+    } else {
+      one_lead
+    }
   }
 
   calm =
@@ -208,7 +217,7 @@ test "a random month is dealt and credited as the model says" (seed: u32, size: 
     == List.filled_by(plan.shares.size, share => model.credit_in_cents(share))
 }
 
-// These two don't use the model. They're about the harm that the rules are meant to prevent.
+// These don't use the model. They're about the harm that the rules are meant to prevent.
 
 test "agents who are always there end within two leads of their share of every grade" (seed: u32) {
   var rng = random.new(seed)
@@ -243,5 +252,27 @@ test "however long Ana was away, Ben isn't shut out when she's back" {
   // He gets at least half of his percentage of any 50 leads, less her burst.
   for start in 0..=50 {
     expect afterward[start..start + 50].count(agent => agent == "Ben") >= (100 - percent) / 4 - 2
+  }
+}
+
+test "nor is Ben shut out if Ana has two shares of the same area" {
+  percent = each(20, 30, 40, 45)
+  var plan = plan_with([
+    share("Ana", "East", Hundredths(percent)),
+    share("Ana", "West", Hundredths(percent)),
+    share("Ben", "East", Hundredths(100 - 2 * percent)),
+  ])
+  plan.agents["Ana"].absences = [
+    Absence { kind: each(AbsenceKind.all), from: hour(0), until: hour(1) },
+  ]
+  inquiries = List.filled_by(1200, number => {
+    Inquiry { ..inquiry(number, hour(number / 1000)), area: "middle" }
+  })
+
+  afterward = deal_month(plan, inquiries).assignments[1000..].map(made => made.agent)
+
+  // He gets at least half of his percentage of any 100 leads, less her two bursts.
+  for start in 0..=100 {
+    expect afterward[start..start + 100].count(agent => agent == "Ben") >= 50 - percent - 4
   }
 }
