@@ -1,6 +1,7 @@
 // An agent's languages, hours, cap and time away.
 import json { Json }
 import time
+import unicode
 import zone
 
 pub type Name = Text where not it.is_blank(), "can't be blank"
@@ -53,5 +54,5 @@ pub fn Agent.is_paused(self, at: Moment) -> Bool {
 // A buyer who names no language can talk to anyone.
 pub fn Agent.speaks(self, language: Name?) -> Bool {
   wanted = language else return true
-  @languages.any(spoken => spoken.equals_no_case_ascii(wanted))
+  @languages.any(spoken => unicode.equals_no_case(spoken, wanted))
 }

@@ -49,6 +49,11 @@ test "languages match in any case" {
   expect ana.speaks("es") and ana.speaks("EN") and ana.speaks(none) and not ana.speaks("vi")
 }
 
+test "a language's accented letters match in any case too" {
+  ana = Agent { languages: ["Español", "Русский"] }
+  expect ana.speaks("ESPAÑOL") and ana.speaks("русский") and not ana.speaks("Espanol")
+}
+
 test "a negative cap and a backward absence are refused" {
   expect agent(`, "daily_cap": -1`) fails json.Error { path: "daily_cap", .. }
   span = `"from": "2027-01-05T00:00:00Z", "until": "2027-01-04T00:00:00Z"`
