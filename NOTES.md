@@ -44,6 +44,8 @@
 - Shifts and absences include their start and not their end. A shift whose `until` isn't after its
   `from` ends on the next day, so 00:00 to 00:00 is a whole day. Where a pause and an outage
   overlap, the time counts as a pause.
+- Hours and caps go by the plan's clocks even when those change. A day of 23 or 25 hours has one cap,
+  a skipped hour isn't worked, and a repeated one is worked twice. Absences go by the exact moment.
 - A credit is the price times the shortfall, over what the share would have earned with no pause.
   Parts of a lead count, and it's rounded to the nearest cent, with a half going to the agent.
 - Nothing carries over to the next month but the buyers' agents.

@@ -10,9 +10,25 @@ import ./samples { inquiry, moment, plan_with, share }
 
 const one_lead = 10_000
 
-// Every time in these tests is a whole number of hours after this local midnight, on a Monday.
-fn hour(number: Int) -> Moment { moment("2027-01-04T00:00:00-06:00") + 1h * number }
-fn hour_of(at: Moment) -> Int { (at - hour(0)).seconds() / 3600 }
+// Every time in these tests is a whole number of hours after a setting's `start`, which is a local
+// midnight on its `first_day`. After `change` hours, its clocks go forward by `jump` hours.
+table Setting    | zone: Str          | start: Str                  | first_day: Weekday | change: Int | jump: Int {
+  january        | "America/Chicago"  | "2027-01-04T00:00:00-06:00" | :mon               | 0           | 0
+  chicago_spring | "America/Chicago"  | "2027-03-13T00:00:00-06:00" | :sat               | 26          | 1
+  chicago_fall   | "America/Chicago"  | "2027-11-06T00:00:00-05:00" | :sat               | 26          | -1
+  beirut_spring  | "Asia/Beirut"      | "2027-03-27T00:00:00+02:00" | :sat               | 24          | 1
+  beirut_fall    | "Asia/Beirut"      | "2027-10-28T00:00:00+03:00" | :thu               | 72          | -1
+  sydney_fall    | "Australia/Sydney" | "2027-04-01T00:00:00+11:00" | :thu               | 75          | -1
+  kathmandu      | "Asia/Kathmandu"   | "2027-06-01T00:00:00+05:45" | :tue               | 0           | 0
+}
+
+fn hour(number: Int, setting: Setting = :january) -> Moment { moment(setting.start) + 1h * number }
+
+// Returns how many hours after `start` it is by the local clocks.
+fn Setting.hour_of(self, at: Moment) -> Int {
+  elapsed = (at - hour(0, self)).seconds() / 3600
+  if elapsed >= @change { elapsed + @jump } else { elapsed }
+}
 
 fn pick(edit rng: random.Rng, words: Str) -> Text {
   choices = words.words().list()
@@ -23,7 +39,7 @@ fn random_clock(edit rng: random.Rng) -> time.TimeOfDay {
   time.TimeOfDay { hour: rng.below(24), minute: 0, second: 0, ms: 0 }
 }
 
-fn random_agent(edit rng: random.Rng) -> Agent {
+fn random_agent(edit rng: random.Rng, setting: Setting) -> Agent {
   var agent = Agent { languages: ["en", pick(edit rng, "en es")] }
   if rng.below(2) == 0 { agent.daily_cap = rng.below(6) }
   if rng.below(2) == 0 {
@@ -32,7 +48,7 @@ fn random_agent(edit rng: random.Rng) -> Agent {
   }
 
   for _ in 0..rng.below(3) {
-    from = hour(rng.below(72))
+    from = hour(rng.below(72), setting)
     kind = AbsenceKind.all[rng.below(2)]
     agent.absences.push(Absence { kind, from, until: from + 1h * (1 + rng.below(30)) })
   }
@@ -40,9 +56,10 @@ fn random_agent(edit rng: random.Rng) -> Agent {
   agent
 }
 
-fn random_plan(edit rng: random.Rng) -> Plan {
-  var plan = plan_with([])
-  for name in ["Ana", "Ben", "Cy"] { plan.agents[name] = random_agent(edit rng) }
+fn random_plan(edit rng: random.Rng, setting: Setting) -> Plan {
+  month = time.YearMonth.read(setting.start[..7]) else panic("not a month")
+  var plan = Plan { ..plan_with([]), month, time_zone: setting.zone }
+  for name in ["Ana", "Ben", "Cy"] { plan.agents[name] = random_agent(edit rng, setting) }
   for neighborhood in ["East", "West"] {
     var unsold = 100
     for agent in ["Ana", "Ben", "Cy"] {
@@ -63,10 +80,10 @@ fn random_plan(edit rng: random.Rng) -> Plan {
   plan
 }
 
-fn random_inquiry(edit rng: random.Rng, number: Int) -> Inquiry {
+fn random_inquiry(edit rng: random.Rng, setting: Setting, number: Int) -> Inquiry {
   Inquiry {
     id: "q{number}",
-    at: hour(rng.below(96)),
+    at: hour(rng.below(96), setting),
     buyer: "buyer {rng.below(60)}",
     area: pick(edit rng, "east east middle middle middle west north"),
     grade: pick(edit rng, "hot warm cold"),
@@ -76,7 +93,7 @@ fn random_inquiry(edit rng: random.Rng, number: Int) -> Inquiry {
 
 // `share` is the position in the plan of the share that the lead counted toward.
 data Past { inquiry: Inquiry, agent: Text? = none, share: Int? = none }
-data Model { plan: Plan, history: List<Past> = [], bursts: List<Int> }
+data Model { setting: Setting, plan: Plan, history: List<Past> = [], bursts: List<Int> }
 
 fn Model.covers(self, share: Int, inquiry: Inquiry) -> Bool {
   @plan.neighborhoods[@plan.shares[share].neighborhood].has(inquiry.area)
@@ -86,11 +103,12 @@ fn Model.absences(self, name: Str, at: Moment) -> List<AbsenceKind> {
   @plan.agents[name].absences.filter(away => away.from <= at < away.until).map(away => away.kind)
 }
 
-fn works_at(shift: Shift, now: Int) -> Bool {
+fn Model.works_at(self, shift: Shift, now: Int) -> Bool {
   length = (shift.until.hour - shift.from.hour + 23) % 24 + 1
-  for day in -1..4 {
+  for day in -1..=4 {
     start = day * 24 + shift.from.hour
-    if shift.days.has(Weekday.all[day.floor_mod(7)]) and start <= now < start + length {
+    if shift.days.has(Weekday.all[(Int(@setting.first_day) + day).floor_mod(7)])
+        and start <= now < start + length {
       return true
     }
   }
@@ -100,9 +118,11 @@ fn works_at(shift: Shift, now: Int) -> Bool {
 
 fn Model.is_available(self, name: Str, at: Moment) -> Bool {
   agent = @plan.agents[name]
-  now = hour_of(at)
-  today = @history.count(past => past.agent == name and hour_of(past.inquiry.at) / 24 == now / 24)
-  if agent.hours is some(shifts) and not shifts.any(shift => works_at(shift, now)) { return false }
+  now = @setting.hour_of(at)
+  today = @history.count(
+    past => past.agent == name and @setting.hour_of(past.inquiry.at) / 24 == now / 24
+  )
+  if agent.hours is some(shifts) and not shifts.any(shift => @works_at(shift, now)) { return false }
   if agent.daily_cap is some(cap) and today == cap { return false }
   @absences(name, at).is_empty()
 }
@@ -196,10 +216,11 @@ fn Model.credit_in_cents(self, share: Int) -> Int {
 }
 
 test "a random month is dealt and credited as the model says" (seed: u32, size: u8) {
+  setting = each(Setting.all)
   var rng = random.new(seed)
-  plan = random_plan(edit rng)
-  inquiries = List.filled_by(size, number => random_inquiry(edit rng, number))
-  var model = Model { plan, bursts: List.filled(plan.shares.size, 0) }
+  plan = random_plan(edit rng, setting)
+  inquiries = List.filled_by(size, number => random_inquiry(edit rng, setting, number))
+  var model = Model { setting, plan, bursts: List.filled(plan.shares.size, 0) }
   for inquiry in inquiries.sorted_by(inquiry => inquiry.at) { model.deal(inquiry) }
 
   month = deal_month(plan, inquiries)

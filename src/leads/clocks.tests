@@ -1,0 +1,112 @@
+// Hours, caps and months on days when the clocks change, and east of UTC.
+import time
+import ./agents { Absence, Agent, Shift, Weekday }
+import ./dealer { Dealer, InquiryError }
+import ./plans { Plan }
+import ./samples { inquiry, moment, plan_with, share }
+
+// Ana has all of the East, for a month of 2027.
+fn dealer_in(time_zone: Str, month: Int, ana: Agent) -> Dealer {
+  var plan = Plan {
+    ..plan_with([share("Ana", "East", 100)]),
+    time_zone,
+    month: time.YearMonth { year: 2027, month },
+  }
+
+  plan.agents["Ana"] = ana
+  Dealer.new(plan)
+}
+
+fn working(day: Weekday, from: Str, until: Str) -> Agent {
+  Agent {
+    languages: ["en"],
+    hours: [Shift { days: [day], from: clock(from), until: clock(until) }],
+  }
+}
+
+fn clock(text: Str) -> time.TimeOfDay { time.TimeOfDay.read(text) else panic("not a time of day") }
+
+fn capped(daily_cap: Int) -> Agent { Agent { languages: ["en"], daily_cap } }
+
+// Deals `count` inquiries, a `step` apart. Returns an "A" for each that Ana got, or else a "-".
+fn deal_from(edit dealer: Dealer, start: Str, step: Duration, count: Int) -> Text {
+  var marks = ""
+  for number in 0..count {
+    outcome = dealer.deal(inquiry(dealer.logbook.entries.size, moment(start) + step * number))
+    marks.add(if outcome.agent() is none { "-" } else { "A" })
+  }
+
+  marks
+}
+
+// In Chicago, 02:00 becomes 03:00 on Sunday 14 March, and 01:00 on Sunday 7 November.
+
+test "a shift follows the clocks on the day that they change" {
+  var spring = dealer_in("America/Chicago", 3, working(:sun, "09:00", "11:00"))
+  expect deal_from(edit spring, "2027-03-07T13:00:00Z", 1h, 5) == "--AA-"
+  expect deal_from(edit spring, "2027-03-14T13:00:00Z", 1h, 5) == "-AA--"
+
+  var fall = dealer_in("America/Chicago", 11, working(:sun, "09:00", "11:00"))
+  expect deal_from(edit fall, "2027-11-07T13:00:00Z", 1h, 5) == "--AA-"
+}
+
+test "a night shift is an hour shorter in spring, and an hour longer in fall" {
+  ana = working(:sat, "22:00", "04:00")
+  var spring = dealer_in("America/Chicago", 3, ana), fall = dealer_in("America/Chicago", 11, ana)
+  expect deal_from(edit spring, "2027-03-13T21:00:00-06:00", 1h, 9) == "-AAAAA---"
+  expect deal_from(edit fall, "2027-11-06T21:00:00-05:00", 1h, 9) == "-AAAAAAA-"
+}
+
+test "a shift inside the skipped hour doesn't happen, and one in the repeated hour happens twice" {
+  var spring = dealer_in("America/Chicago", 3, working(:sun, "02:00", "02:30"))
+  expect deal_from(edit spring, "2027-03-14T01:00:00-06:00", 30m, 6) == "------"
+
+  var fall = dealer_in("America/Chicago", 11, working(:sun, "01:00", "01:30"))
+  expect deal_from(edit fall, "2027-11-07T00:30:00-05:00", 30m, 6) == "-A-A--"
+}
+
+test "a day of 23 or 25 hours has one cap" {
+  (time_zone, month, start, hours) = each(
+    ("America/Chicago", 3, "2027-03-14T00:00:00-06:00", 23),
+    ("America/Chicago", 11, "2027-11-07T00:00:00-05:00", 25),
+    ("Australia/Sydney", 4, "2027-04-04T00:00:00+11:00", 25),
+    ("Australia/Sydney", 10, "2027-10-03T00:00:00+10:00", 23),
+    ("Asia/Beirut", 3, "2027-03-28T01:00:00+03:00", 23),      // This day has no midnight.
+    ("America/Havana", 11, "2027-11-07T00:00:00-04:00", 25),  // And this one has two.
+  )
+  var dealer = dealer_in(time_zone, month, capped(1))
+  expect deal_from(edit dealer, start, 1h, hours + 2) == "A" + "-".repeat(hours - 1) + "A-"
+}
+
+test "east of UTC, a cap starts again at local midnight and not at UTC's" {
+  var dealer = dealer_in("Asia/Kathmandu", 6, capped(1))
+  expect deal_from(edit dealer, "2027-06-09T23:59:59Z", 1s, 2) == "A-"
+  expect deal_from(edit dealer, "2027-06-10T18:14:59Z", 1s, 3) == "-A-"
+}
+
+test "east of UTC, a shift goes by the local day of the week" {
+  var dealer = dealer_in("Pacific/Auckland", 1, working(:mon, "09:00", "10:00"))
+  expect deal_from(edit dealer, "2027-01-03T19:30:00Z", 30m, 4) == "-AA-"  // It's Sunday in UTC.
+  expect deal_from(edit dealer, "2027-01-04T19:30:00Z", 30m, 4) == "----"
+}
+
+test "east of UTC, the month runs between local midnights, even if the clocks change in it" {
+  var dealer = dealer_in("Australia/Sydney", 10, Agent { languages: ["en"] })
+  first = moment("2027-09-30T14:00:00Z")
+  last = moment("2027-10-31T12:59:59.999Z")
+  for number, at in [first, last] {
+    expect dealer.deal(inquiry(number, at)) == :dealt("Ana", "East")
+  }
+
+  for at in [first - 1ms, last + 1ms] {
+    expect dealer.deal(inquiry(2, at)) fails InquiryError { problem: :outside_month, .. }
+  }
+}
+
+test "a pause in the repeated hour covers it just once" {
+  from = moment("2027-11-07T01:00:00-06:00")
+  ana = Agent { languages: ["en"], absences: [Absence { kind: :pause, from, until: from + 1h }] }
+  var dealer = dealer_in("America/Chicago", 11, ana)
+  expect deal_from(edit dealer, "2027-11-07T01:00:00-05:00", 30m, 5) == "AA--A"
+  expect dealer.accounts[0].tallies[0].earned == 3 and dealer.accounts[0].tallies[0].waived == 2
+}
