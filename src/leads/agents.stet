@@ -27,7 +27,27 @@ pub data Agent {
 
 pub Agent is Json
 
+const day_ms = 86_400_000
+
+// The claims think of a shift as a stretch of a week that repeats. Its length is above zero, and at
+// most a day.
+spec fn Shift.includes(self, wall: zone.LocalTime) -> Bool {
+  length = (@until.ms_since_midnight() - @from.ms_since_midnight() - 1).floor_mod(day_ms) + 1
+  now = (wall.date.weekday() - 1) * day_ms + wall.time.ms_since_midnight()
+  any day in @days {
+    start = Int(day) * day_ms + @from.ms_since_midnight()
+    (now - start).floor_mod(7 * day_ms) < length
+  }
+}
+
+pub spec fn Agent.works_at(self, wall: zone.LocalTime) -> Bool {
+  shifts = @hours else return true
+  any shift in shifts { shift.includes(wall) }
+}
+
 fn Shift.covers(self, wall: zone.LocalTime) -> Bool {
+  claim result == @includes(wall)
+
   today = wall.date.weekday() - 1
   starts_today = @days.any(day => Int(day) == today)
   started_yesterday = @days.any(day => (Int(day) + 1) % 7 == today)
@@ -39,6 +59,8 @@ fn Shift.covers(self, wall: zone.LocalTime) -> Bool {
 }
 
 pub fn Agent.is_in_hours(self, wall: zone.LocalTime) -> Bool {
+  claim result == @works_at(wall)
+
   shifts = @hours else return true
   shifts.any(shift => shift.covers(wall))
 }

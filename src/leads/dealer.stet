@@ -127,7 +127,7 @@ spec fn Dealer.is_available(self, name: Text, at: Moment) -> Bool {
     return false
   }
 
-  agent.is_in_hours(wall)
+  agent.works_at(wall)
 }
 
 spec fn Dealer.is_eligible(self, share: Share, inquiry: Inquiry) -> Bool {
