@@ -4,8 +4,9 @@ import tzdata
 import zone
 import ./accounts { Account, Amount, part_of_a_lead }
 import ./catch_up
-import ./logbook { Entry, Inquiry, Logbook, Obstacle, Outcome, count_leads, last_agent }
-import ./plans { Plan, PlanError, Share, is_listed }
+import ./logbook { Entry, Inquiry, Logbook, Obstacle, Outcome, count_leads }
+import ./plans { Plan, PlanError, is_listed }
+import ./rules { History, asked_for_pause, local_time }
 
 pub type Dealer {
   pub readonly plan: Plan,
@@ -14,6 +15,9 @@ pub type Dealer {
   clocks: zone.Zone,
   accounts_by_area: Map<Text, List<Size>>,
 }
+  // Every inquiry so far went where the rules in rules.stet allowed.
+  claim History { plan: @plan, entries: @logbook.entries }.is_fair()
+
   // No daily cap is exceeded.
   claim every name, agent in @plan.agents {
     every day: time.Date {
@@ -21,9 +25,12 @@ pub type Dealer {
     }
   }
   claim every entry in @logbook.entries { entry.day == @clocks.to_local(entry.inquiry.at).date }
+  claim every at: Moment { local_time(@plan, at) == @clocks.to_local(at) }
   claim @accounts.size == @plan.shares.size
   claim every i in 0..@accounts.size { @accounts[i].share == @plan.shares[i] }
   claim @plan.is_indexed_by(@accounts_by_area, @plan.shares.size)
+
+pub spec fn Dealer.history(self) -> History { History { plan: @plan, entries: @logbook.entries } }
 
 pub table InquiryProblem | message: Str {
   repeated_id            | "another inquiry has the same id"
@@ -63,33 +70,11 @@ pub fn Dealer.deal(edit self, take inquiry: Inquiry) -> Outcome {
       == old @logbook.entries + [Entry { inquiry: old inquiry, day, outcome: result }]
   }
 
+  claim if succeeds { (old self).history().allows(old inquiry, result) }
+
   // Only an agent who is available gets a lead.
   claim if succeeds and result.agent() is some(agent) {
-    (old self).is_available(agent, old inquiry.at)
-  }
-
-  // No inquiry is left unassigned while an agent is eligible for it.
-  claim if succeeds and result is :unassigned(_) {
-    every share in @plan.shares { not (old self).is_eligible(share, old inquiry) }
-  }
-
-  // A lead that's dealt afresh goes to a share that's eligible for it.
-  claim if succeeds and result is :dealt(agent, neighborhood) {
-    any share in @plan.shares {
-      share.agent == agent
-        and share.neighborhood == neighborhood
-        and (old self).is_eligible(share, old inquiry)
-    }
-  }
-
-  // A returning buyer stays with their agent while that agent is available.
-  claim if succeeds and (old self).usual_agent(old inquiry.buyer) is some(agent) {
-    if (old self).is_available(agent, old inquiry.at) { result.agent() == agent }
-  }
-
-  // Nobody else is treated as a returning buyer.
-  claim if succeeds and result is :kept(agent, _) {
-    (old self).usual_agent(old inquiry.buyer) == agent
+    (old self).history().is_available(agent, old inquiry.at)
   }
 
   // Nobody earns anything, of any grade, during a pause that they asked for.
@@ -119,32 +104,6 @@ spec fn Dealer.accepts(self, inquiry: Inquiry) -> Bool {
     and every entry in @logbook.entries { entry.inquiry.id != inquiry.id }
 }
 
-spec fn Dealer.is_available(self, name: Text, at: Moment) -> Bool {
-  agent = @plan.agents.get(name) else return false
-  wall = @clocks.to_local(at)
-  if any absence in agent.absences { absence.from <= at < absence.until } { return false }
-  if agent.daily_cap is some(cap) and count_leads(@logbook.entries, name, wall.date) >= cap {
-    return false
-  }
-
-  agent.works_at(wall)
-}
-
-spec fn Dealer.is_eligible(self, share: Share, inquiry: Inquiry) -> Bool {
-  @plan.covers(share, inquiry.area) and @can_serve(share.agent, inquiry)
-}
-
-spec fn Dealer.can_serve(self, name: Text, inquiry: Inquiry) -> Bool {
-  @is_available(name, inquiry.at) and @plan.agents[name].speaks(inquiry.language)
-}
-
-spec fn asked_for_pause(plan: Plan, name: Text, at: Moment) -> Bool {
-  agent = plan.agents.get(name) else return false
-  any absence in agent.absences {
-    absence.kind == :pause and absence.from <= at < absence.until
-  }
-}
-
 spec fn have_same_shares(a: [Account], b: [Account]) -> Bool {
   a.size == b.size and every i in 0..a.size { a[i].share == b[i].share }
 }
@@ -153,13 +112,9 @@ spec fn have_same_entitlements(a: [Account], b: [Account]) -> Bool {
   have_same_shares(a, b) and every i in 0..a.size { a[i].entitlement() == b[i].entitlement() }
 }
 
-spec fn Dealer.usual_agent(self, buyer: Text) -> Text? {
-  last_agent(@logbook.entries, buyer) else try @plan.buyers.get(buyer)
-}
-
 // Returns the agent whom the buyer would go back to, or none for a new buyer.
 pub fn Dealer.agent_of(self, buyer: Str) -> Text? {
-  claim result == @usual_agent(buyer)
+  claim result == @history().usual_agent(buyer)
 
   @logbook.latest_agent(buyer) else try @plan.buyers.get(buyer)
 }
@@ -222,16 +177,16 @@ fn Dealer.keep_with(edit self, agent: Str, lead: Lead) -> Outcome {
 fn Dealer.deal_afresh(edit self, inquiry: Inquiry, lead: Lead) -> Outcome {
   claim identical(self, Dealer { ..old self, accounts: @accounts })
   claim have_same_entitlements(@accounts, old @accounts)
-  claim if result.agent() is some(agent) { (old self).is_available(agent, inquiry.at) }
+  claim if result.agent() is some(agent) { (old self).history().is_available(agent, inquiry.at) }
   claim result is not :kept(_, _)
   claim if result is :unassigned(_) {
     every position in lead.covering {
-      not (old self).can_serve(@plan.shares[position].agent, inquiry)
+      not (old self).history().can_serve(@plan.shares[position].agent, inquiry)
     }
   }
 
   claim if result is :dealt(agent, neighborhood) {
-    (old self).can_serve(agent, inquiry) and any position in lead.covering {
+    (old self).history().can_serve(agent, inquiry) and any position in lead.covering {
       @plan.shares[position].agent == agent and @plan.shares[position].neighborhood == neighborhood
     }
   }
@@ -291,7 +246,7 @@ fn Dealer.choose(self, contenders: [Contender], grade: Size) -> Size? {
 
 // Returns why the agent can't take any lead at this time, or none if they're available.
 fn Dealer.unavailability(self, name: Str, at: Moment) -> Obstacle? {
-  claim (result is none) == @is_available(name, at)
+  claim (result is none) == @history().is_available(name, at)
 
   agent = @plan.agents[name]
   wall = @clocks.to_local(at)
@@ -303,7 +258,7 @@ fn Dealer.unavailability(self, name: Str, at: Moment) -> Obstacle? {
 
 // Returns why an account that covers the inquiry's area isn't eligible for it, or none if it is.
 fn Dealer.obstacle(self, position: Size, inquiry: Inquiry) -> Obstacle? {
-  claim (result is none) == @can_serve(@accounts[position].share.agent, inquiry)
+  claim (result is none) == @history().can_serve(@accounts[position].share.agent, inquiry)
 
   name = @accounts[position].share.agent
   if not @plan.agents[name].speaks(inquiry.language) { return :language }

@@ -1,0 +1,87 @@
+// The rules of dealing, for claims to use. They go by the plan and by where earlier inquiries went,
+// and never by the dealer's own balances or indexes. None of this is built into the program.
+import tzdata
+import zone
+import ./logbook { Entry, Inquiry, Outcome, count_leads, last_agent }
+import ./plans { Plan, Share }
+
+pub spec data History { plan: Plan, entries: List<Entry> }
+
+// The history as it was when the entry at this position came to be dealt.
+pub spec fn History.before(self, at: Int) -> History {
+  require 0 <= at <= @entries.size
+
+  History { plan: @plan, entries: @entries[..at] }
+}
+
+// Every inquiry went where the rules allowed at the time.
+pub spec fn History.is_fair(self) -> Bool {
+  every at in 0..@entries.size {
+    @before(at).allows(@entries[at].inquiry, @entries[at].outcome)
+  }
+}
+
+pub spec fn History.allows(self, inquiry: Inquiry, outcome: Outcome) -> Bool {
+  opaque
+  keeper = @keeper(inquiry)
+  match outcome {
+    // A returning buyer stays with their agent while that agent is available, and nobody else is
+    // treated as one.
+    :kept(agent, _) => keeper == agent
+
+    // Any other lead goes to a share that's eligible for it.
+    :dealt(agent, neighborhood) => keeper is none and any share in @plan.shares {
+      share.agent == agent and share.neighborhood == neighborhood and @is_eligible(share, inquiry)
+    }
+
+    // No inquiry is left unassigned while an agent could take it.
+    :unassigned(_) => keeper is none
+      and every share in @plan.shares { not @is_eligible(share, inquiry) }
+  }
+}
+
+pub spec fn History.usual_agent(self, buyer: Text) -> Text? {
+  last_agent(@entries, buyer) else try @plan.buyers.get(buyer)
+}
+
+// The agent who has to get this inquiry because its buyer is theirs, if there's one.
+pub spec fn History.keeper(self, inquiry: Inquiry) -> Text? {
+  agent = try @usual_agent(inquiry.buyer)
+  if @is_available(agent, inquiry.at) { agent } else { none }
+}
+
+pub spec fn History.is_eligible(self, share: Share, inquiry: Inquiry) -> Bool {
+  @plan.covers(share, inquiry.area) and @can_serve(share.agent, inquiry)
+}
+
+pub spec fn History.can_serve(self, name: Text, inquiry: Inquiry) -> Bool {
+  @is_available(name, inquiry.at) and @plan.agents[name].speaks(inquiry.language)
+}
+
+pub spec fn History.is_available(self, name: Text, at: Moment) -> Bool {
+  agent = @plan.agents.get(name) else return false
+  wall = local_time(@plan, at) else return false
+  if agent.daily_cap is some(cap) and count_leads(@entries, name, wall.date) >= cap { return false }
+  is_at_work(@plan, name, at)
+}
+
+pub spec fn is_at_work(plan: Plan, name: Text, at: Moment) -> Bool {
+  agent = plan.agents.get(name) else return false
+  wall = local_time(plan, at) else return false
+  agent.works_at(wall)
+    and every absence in agent.absences { not (absence.from <= at < absence.until) }
+}
+
+pub spec fn asked_for_pause(plan: Plan, name: Text, at: Moment) -> Bool {
+  agent = plan.agents.get(name) else return false
+  any absence in agent.absences {
+    absence.kind == :pause and absence.from <= at < absence.until
+  }
+}
+
+// This is none only if the plan's time zone isn't known.
+pub spec fn local_time(plan: Plan, at: Moment) -> zone.LocalTime? {
+  opaque
+  clocks = try tzdata.load(plan.time_zone)
+  clocks.to_local(at)
+}
