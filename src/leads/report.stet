@@ -6,6 +6,7 @@ import ./credits
 import ./dealer { Dealer }
 import ./logbook { Entry, Inquiry, Obstacle }
 import ./plans { Money, Plan, Share }
+import ./rules { History }
 
 // `neighborhood` names the share that the lead counted toward, if any did.
 pub data Assignment { inquiry: Inquiry, agent: Text, neighborhood: Text?, is_kept: Bool }
@@ -32,6 +33,48 @@ spec fn times_logged(entries: [Entry], inquiry: Inquiry) -> Int {
   entries.count(entry => entry.inquiry == inquiry)
 }
 
+// The report tells of a month in which these inquiries, in order of time, all went by the rules.
+pub spec fn Report.is_fair(self, plan: Plan, inquiries: [Inquiry]) -> Bool {
+  any history: History {
+    identical(history.plan, plan)
+      and is_in_order_of_time(history.entries.map(entry => entry.inquiry), inquiries)
+      and history.is_fair()
+      and @tells(history)
+  }
+}
+
+spec fn is_in_order_of_time(dealt: [Inquiry], given: [Inquiry]) -> Bool {
+  is_permutation(dealt, given) and every at in 1..dealt.size { dealt[at - 1].at <= dealt[at].at }
+}
+
+// The report says just what happened in `history`.
+pub spec fn Report.tells(self, history: History) -> Bool {
+  opaque
+  @month == history.plan.month
+    and lists_assigned(@assignments, history.entries)
+    and lists_unassigned(@unassigned, history.entries)
+    and every buyer: Text { @buyers.get(buyer) == history.usual_agent(buyer) }
+}
+
+spec fn lists_assigned(assignments: [Assignment], entries: [Entry]) -> Bool {
+  assigned = entries.filter(entry => entry.outcome is not :unassigned(_))
+  assignments.size == assigned.size and every at, item in assignments {
+    item.inquiry == assigned[at].inquiry and match assigned[at].outcome {
+      :dealt(agent, share) =>
+        item.agent == agent and item.neighborhood == share and not item.is_kept
+      :kept(agent, share) => item.agent == agent and item.neighborhood == share and item.is_kept
+      :unassigned(_) => false
+    }
+  }
+}
+
+spec fn lists_unassigned(unassigned: [Unassigned], entries: [Entry]) -> Bool {
+  left = entries.filter(entry => entry.outcome is :unassigned(_))
+  unassigned.size == left.size and every at, item in unassigned {
+    item.inquiry == left[at].inquiry and left[at].outcome == :unassigned(item.reason)
+  }
+}
+
 // Deals the inquiries in order of time. Those with the same time keep the order that they're given
 // in.
 pub fn deal_month(take plan: Plan, take inquiries: List<Inquiry>) -> Report {
@@ -43,9 +86,14 @@ pub fn deal_month(take plan: Plan, take inquiries: List<Inquiry>) -> Report {
     }
   }
 
+  claim if succeeds { result.is_fair(old plan, old inquiries) }
+
   var dealer = Dealer.new(plan)
   inquiries.sort_by(inquiry => inquiry.at)
+  prove is_in_order_of_time(inquiries, old inquiries)
   for at, next in inquiries {
+    invariant identical(dealer.plan, old plan)
+    invariant dealer.logbook.entries.map(entry => entry.inquiry) == inquiries[..at]
     invariant every inquiry: Inquiry {
       times_logged(dealer.logbook.entries, inquiry)
         == inquiries[..at].count(given => given == inquiry)
@@ -54,11 +102,14 @@ pub fn deal_month(take plan: Plan, take inquiries: List<Inquiry>) -> Report {
     _ = dealer.deal(next)
   }
 
-  Report.of(dealer)
+  report = Report.of(dealer)
+  proof fair_if_told(report, dealer.history(), old inquiries)
+  report
 }
 
 // Reports on what has been dealt so far, with credits as if the month ended there.
 pub fn Report.of(dealer: Dealer) -> Report {
+  claim result.tells(dealer.history())
   claim every inquiry: Inquiry {
     mentions(result.assignments, result.unassigned, inquiry)
       == times_logged(dealer.logbook.entries, inquiry)
@@ -67,21 +118,39 @@ pub fn Report.of(dealer: Dealer) -> Report {
   (assignments, unassigned) = sort_out(dealer.logbook.entries)
   statements = dealer.accounts.map(account => statement_of(account))
   total_credit = statements.sum(statement => statement.credit)
-
-  var buyers = Map<Text, Text>()
-  for buyer, agent in dealer.plan.buyers { buyers[buyer] = agent }
-  for assignment in assignments { buyers[assignment.inquiry.buyer] = assignment.agent }
-
+  buyers = buyers_after(dealer.plan, dealer.logbook.entries)
   Report { month: dealer.plan.month, assignments, unassigned, statements, total_credit, buyers }
 }
 
+fn buyers_after(plan: Plan, entries: [Entry]) -> Map<Text, Text> {
+  claim every buyer: Text {
+    result.get(buyer) == History { plan, entries }.usual_agent(buyer)
+  }
+
+  var buyers = Map<Text, Text>()
+  for buyer, agent in plan.buyers { buyers[buyer] = agent }
+  for at, entry in entries {
+    invariant every buyer: Text {
+      buyers.get(buyer) == History { plan, entries: entries[..at] }.usual_agent(buyer)
+    }
+
+    if entry.outcome.agent() is some(agent) { buyers[entry.inquiry.buyer] = agent }
+  }
+
+  buyers
+}
+
 fn sort_out(entries: [Entry]) -> (List<Assignment>, List<Unassigned>) {
+  claim lists_assigned(result.0, entries) and lists_unassigned(result.1, entries)
   claim every inquiry: Inquiry {
     mentions(result.0, result.1, inquiry) == times_logged(entries, inquiry)
   }
 
   var assignments = List<Assignment>(), unassigned = List<Unassigned>()
-  for entry in entries {
+  for at, entry in entries {
+    invariant lists_assigned(assignments, entries[..at])
+    invariant lists_unassigned(unassigned, entries[..at])
+
     inquiry = entry.inquiry
     match entry.outcome {
       :dealt(agent, neighborhood) =>
@@ -98,4 +167,10 @@ fn sort_out(entries: [Entry]) -> (List<Assignment>, List<Unassigned>) {
 fn statement_of(account: Account) -> Statement {
   credit = credits.credit(account.share.price, account.tallies)
   Statement { share: account.share, grades: account.tallies, credit }
+}
+
+proof fn fair_if_told(report: Report, history: History, inquiries: [Inquiry]) {
+  require is_in_order_of_time(history.entries.map(entry => entry.inquiry), inquiries)
+  require history.is_fair() and report.tells(history)
+  claim report.is_fair(history.plan, inquiries)
 }

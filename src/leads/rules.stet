@@ -16,6 +16,7 @@ pub spec fn History.before(self, at: Int) -> History {
 
 // Every inquiry went where the rules allowed at the time.
 pub spec fn History.is_fair(self) -> Bool {
+  opaque
   every at in 0..@entries.size {
     @before(at).allows(@entries[at].inquiry, @entries[at].outcome)
   }
