@@ -47,3 +47,9 @@ pub fn Account.receive(edit self, grade: Size) {
 pub fn Tally.behind(self) -> Leads { @earned - @received }
 
 pub fn Account.behind_in_all(self) -> Leads { @tallies.sum(tally => tally.behind()) }
+
+// Returns how far behind the share will be on a grade, once it has earned its part of one more
+// lead.
+pub fn Account.behind_with_lead(self, grade: Size) -> Leads {
+  @tallies[grade].behind() + part_of_a_lead(@share.percent)
+}

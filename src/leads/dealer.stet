@@ -86,14 +86,16 @@ pub fn Dealer.deal(edit self, take inquiry: Inquiry) -> Outcome {
   }
 
   lead = @admit(inquiry)
-  accrue(edit @accounts, @plan, inquiry.at, lead)
-  outcome = match @agent_of(inquiry.buyer) {
+  decision = match @agent_of(inquiry.buyer) {
     some(agent) if @unavailability(agent, inquiry.at) is none => @keep_with(agent, lead)
     else => @deal_afresh(inquiry, lead)
   }
 
-  @logbook.record(Entry { inquiry, day: lead.wall.date, outcome })
-  outcome
+  accrue(edit @accounts, @plan, inquiry.at, lead)
+  if decision.receiver is some(position) { @accounts[position].receive(lead.grade) }
+  update_bursts(edit @accounts, decision)
+  @logbook.record(Entry { inquiry, day: lead.wall.date, outcome: decision.outcome })
+  decision.outcome
 }
 
 spec fn Dealer.accepts(self, inquiry: Inquiry) -> Bool {
@@ -163,47 +165,48 @@ fn accrue(edit accounts: List<Account>, plan: Plan, at: Moment, lead: Lead) {
   }
 }
 
-fn Dealer.keep_with(edit self, agent: Str, lead: Lead) -> Outcome {
-  claim identical(self, Dealer { ..old self, accounts: @accounts })
-  claim have_same_entitlements(@accounts, old @accounts)
-  claim result is :kept(keeper, _) and keeper == agent
+fn update_bursts(edit accounts: List<Account>, decision: Decision) {
+  claim have_same_entitlements(accounts, old accounts)
 
-  own = lead.covering.filter(position => @accounts[position].share.agent == agent)
-  position = furthest_behind(@accounts, own, lead.grade) else return :kept(agent, none)
-  @accounts[position].receive(lead.grade)
-  :kept(agent, @accounts[position].share.neighborhood)
+  for contender in decision.contenders {
+    takes_lead = decision.receiver == contender.position
+    edit burst = accounts[contender.position].burst
+    burst = catch_up.burst_after(burst, contender.pace, takes_lead)
+  }
 }
 
-fn Dealer.deal_afresh(edit self, inquiry: Inquiry, lead: Lead) -> Outcome {
-  claim identical(self, Dealer { ..old self, accounts: @accounts })
-  claim have_same_entitlements(@accounts, old @accounts)
-  claim if result.agent() is some(agent) { (old self).history().is_available(agent, inquiry.at) }
-  claim result is not :kept(_, _)
-  claim if result is :unassigned(_) {
+// Where an inquiry is to go. `receiver` is the position of the account that it counts toward.
+data Decision { outcome: Outcome, receiver: Size? = none, contenders: List<Contender> = [] }
+
+fn Dealer.keep_with(self, agent: Str, lead: Lead) -> Decision {
+  claim result.outcome is :kept(keeper, _) and keeper == agent
+
+  own = lead.covering.filter(position => @accounts[position].share.agent == agent)
+  receiver = furthest_behind(@accounts, own, lead.grade)
+    else return Decision { outcome: :kept(agent, none) }
+  Decision { outcome: :kept(agent, @accounts[receiver].share.neighborhood), receiver }
+}
+
+fn Dealer.deal_afresh(self, inquiry: Inquiry, lead: Lead) -> Decision {
+  claim result.outcome is not :kept(_, _)
+  claim if result.outcome is :unassigned(_) {
     every position in lead.covering {
-      not (old self).history().can_serve(@plan.shares[position].agent, inquiry)
+      not @history().can_serve(@plan.shares[position].agent, inquiry)
     }
   }
 
-  claim if result is :dealt(agent, neighborhood) {
-    (old self).history().can_serve(agent, inquiry) and any position in lead.covering {
+  claim if result.outcome is :dealt(agent, neighborhood) {
+    @history().can_serve(agent, inquiry) and any position in lead.covering {
       @plan.shares[position].agent == agent and @plan.shares[position].neighborhood == neighborhood
     }
   }
 
   eligible = lead.covering.filter(position => @obstacle(position, inquiry) is none)
   contenders = @with_paces(eligible)
-  winner = @choose(contenders, lead.grade)
-    else return :unassigned(@closest_obstacle(lead.covering, inquiry))
-  share = @accounts[winner].share
-  outcome = Outcome.dealt(share.agent, share.neighborhood)
-  for contender in contenders {
-    edit burst = @accounts[contender.position].burst
-    burst = catch_up.burst_after(burst, contender.pace, takes_lead: contender.position == winner)
-  }
-
-  @accounts[winner].receive(lead.grade)
-  outcome
+  receiver = @choose(contenders, lead.grade)
+    else return Decision { outcome: :unassigned(@closest_obstacle(lead.covering, inquiry)) }
+  share = @accounts[receiver].share
+  Decision { outcome: :dealt(share.agent, share.neighborhood), receiver, contenders }
 }
 
 // An account that's eligible for a lead, and its pace against the others that are.
@@ -271,18 +274,20 @@ fn Dealer.closest_obstacle(self, covering: [Size], inquiry: Inquiry) -> Obstacle
   obstacles.max_by(obstacle => Int(obstacle)) else :no_share
 }
 
-// A tie goes to the account that's further behind over all grades, so that the first in the plan
-// doesn't get the first lead of every grade.
+// Each candidate is about to earn its part of the lead, so that's counted. A tie goes to the
+// account that's further behind over all grades, so that the first in the plan doesn't get the
+// first lead of every grade.
 fn furthest_behind(accounts: [Account], candidates: [Size], grade: Size) -> Size? {
   claim if result is some(winner) { candidates.has(winner) } else { candidates.is_empty() }
   claim if result is some(winner) {
     every rival in candidates {
-      accounts[rival].tallies[grade].behind() <= accounts[winner].tallies[grade].behind()
+      accounts[rival].behind_with_lead(grade) <= accounts[winner].behind_with_lead(grade)
     }
   }
 
   candidates.max_by(position => {
     account = accounts[position]
-    (account.tallies[grade].behind(), account.behind_in_all())
+    part = part_of_a_lead(account.share.percent)
+    (account.behind_with_lead(grade), account.behind_in_all() + part)
   })
 }
