@@ -22,6 +22,28 @@ pub type Account {
 
 pub spec fn Account.entitlement(self) -> [Amount] { @tallies.map(tally => tally.earned) }
 
+// `after` is `before` with these amounts added to one grade, in ten-thousandths of a lead.
+pub spec fn has_grown(
+  after: [Tally],
+  before: [Tally],
+  grade: Int,
+  earned: Int,
+  waived: Int,
+  received: Int,
+) -> Bool {
+  after.size == before.size and every at, tally in after {
+    if at == grade {
+      tally.grade == before[at].grade
+        and tally.points == before[at].points
+        and tally.earned.units == before[at].earned.units + earned
+        and tally.waived.units == before[at].waived.units + waived
+        and tally.received.units == before[at].received.units + received
+    } else {
+      tally == before[at]
+    }
+  }
+}
+
 pub fn part_of_a_lead(percent: Percent) -> Amount { Leads.units(percent.units) }
 
 pub fn Account.new(take share: Share, grades: Map<Name, Points>) -> Account {
@@ -30,7 +52,13 @@ pub fn Account.new(take share: Share, grades: Map<Name, Points>) -> Account {
 
 // Counts an inquiry in the share's neighborhood, whoever gets it.
 pub fn Account.accrue(edit self, grade: Size, is_paused: Bool) {
-  claim @share == old @share
+  claim @share == old @share and @burst == old @burst
+  claim if is_paused {
+    has_grown(@tallies, old @tallies, grade, earned: 0, waived: @share.percent.units, received: 0)
+  } else {
+    has_grown(@tallies, old @tallies, grade, earned: @share.percent.units, waived: 0, received: 0)
+  }
+
   claim if is_paused { @entitlement() == (old self).entitlement() }
 
   part = part_of_a_lead(@share.percent)
@@ -39,6 +67,8 @@ pub fn Account.accrue(edit self, grade: Size, is_paused: Bool) {
 
 pub fn Account.receive(edit self, grade: Size) {
   claim @share == old @share and @entitlement() == (old self).entitlement()
+  claim @burst == old @burst
+    and has_grown(@tallies, old @tallies, grade, earned: 0, waived: 0, received: Leads(1).units)
 
   @tallies[grade].received += 1
 }

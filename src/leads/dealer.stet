@@ -2,11 +2,13 @@
 import time
 import tzdata
 import zone
-import ./accounts { Account, Amount, part_of_a_lead }
+import ./accounts { Account, Amount, Tally, has_grown, part_of_a_lead }
 import ./catch_up
 import ./logbook { Entry, Inquiry, Logbook, Obstacle, Outcome, count_leads }
-import ./plans { Plan, PlanError, is_listed }
-import ./rules { History, asked_for_pause, local_time }
+import ./plans { Plan, PlanError, Share, are_distinct, is_in_order, is_listed, is_rising }
+import ./rules { History, asked_for_pause, earns, local_time, receives, waives }
+
+part proofs/dealer
 
 pub type Dealer {
   pub readonly plan: Plan,
@@ -18,6 +20,11 @@ pub type Dealer {
   // Every inquiry so far went where the rules in rules.stet allowed.
   claim History { plan: @plan, entries: @logbook.entries }.is_fair()
 
+  // Each account holds just what its share has earned, waived and received of those inquiries.
+  claim every account in @accounts {
+    History { plan: @plan, entries: @logbook.entries }.adds_up_to(account.share, account.tallies)
+  }
+
   // No daily cap is exceeded.
   claim every name, agent in @plan.agents {
     every day: time.Date {
@@ -28,7 +35,8 @@ pub type Dealer {
   claim every at: Moment { local_time(@plan, at) == @clocks.to_local(at) }
   claim @accounts.size == @plan.shares.size
   claim every i in 0..@accounts.size { @accounts[i].share == @plan.shares[i] }
-  claim @plan.is_indexed_by(@accounts_by_area, @plan.shares.size)
+  claim are_distinct(@plan.shares)
+  claim @plan.is_indexed_by(@accounts_by_area, @plan.shares.size) and is_in_order(@accounts_by_area)
 
 pub spec fn Dealer.history(self) -> History { History { plan: @plan, entries: @logbook.entries } }
 
@@ -86,15 +94,11 @@ pub fn Dealer.deal(edit self, take inquiry: Inquiry) -> Outcome {
   }
 
   lead = @admit(inquiry)
-  decision = match @agent_of(inquiry.buyer) {
-    some(agent) if @unavailability(agent, inquiry.at) is none => @keep_with(agent, lead)
-    else => @deal_afresh(inquiry, lead)
-  }
-
-  accrue(edit @accounts, @plan, inquiry.at, lead)
-  if decision.receiver is some(position) { @accounts[position].receive(lead.grade) }
-  update_bursts(edit @accounts, decision)
-  @logbook.record(Entry { inquiry, day: lead.wall.date, outcome: decision.outcome })
+  decision = @decide(inquiry, lead)
+  entry = Entry { inquiry, day: lead.wall.date, outcome: decision.outcome }
+  proof stays_fair(@history(), entry)
+  settle(edit @accounts, @plan, entry, lead, decision, proof_only(@logbook.entries))
+  @logbook.record(entry)
   decision.outcome
 }
 
@@ -104,14 +108,6 @@ spec fn Dealer.accepts(self, inquiry: Inquiry) -> Bool {
     and date.month == @plan.month.month
     and @plan.grades.has(inquiry.grade)
     and every entry in @logbook.entries { entry.inquiry.id != inquiry.id }
-}
-
-spec fn have_same_shares(a: [Account], b: [Account]) -> Bool {
-  a.size == b.size and every i in 0..a.size { a[i].share == b[i].share }
-}
-
-spec fn have_same_entitlements(a: [Account], b: [Account]) -> Bool {
-  have_same_shares(a, b) and every i in 0..a.size { a[i].entitlement() == b[i].entitlement() }
 }
 
 // Returns the agent whom the buyer would go back to, or none for a new buyer.
@@ -125,19 +121,27 @@ pub fn Dealer.agent_of(self, buyer: Str) -> Text? {
 // of the accounts that cover its area.
 data Lead { wall: zone.LocalTime, grade: Size, covering: List<Size> }
 
+spec fn Lead.places(self, inquiry: Inquiry, plan: Plan) -> Bool {
+  @grade < plan.grades.size
+    and plan.grades.entry_list()[@grade].key == inquiry.grade
+    and is_rising(@covering)
+    and (every position in @covering { position < plan.shares.size })
+    and every position, share in plan.shares {
+      @covering.has(position) == plan.covers(share, inquiry.area)
+    }
+}
+
 fn Dealer.admit(self, inquiry: Inquiry) -> Lead {
   claim succeeds == @accepts(inquiry)
   claim if succeeds { result.wall == @clocks.to_local(inquiry.at) }
-  claim if succeeds {
-    every position in result.covering {
+  claim if succeeds { result.places(inquiry, @plan) } by {
+    prove every position in result.covering {
       position < @accounts.size and @plan.covers(@plan.shares[position], inquiry.area)
+    } by {
+      prove is_listed(@accounts_by_area, inquiry.area, position)
     }
-  } by {
-    prove is_listed(@accounts_by_area, inquiry.area, position)
-  }
 
-  claim if succeeds {
-    every position, share in @plan.shares {
+    prove every position, share in @plan.shares {
       if @plan.covers(share, inquiry.area) { result.covering.has(position) }
     }
   }
@@ -151,22 +155,95 @@ fn Dealer.admit(self, inquiry: Inquiry) -> Lead {
   Lead { wall, grade, covering: @accounts_by_area.get(inquiry.area) else [] }
 }
 
-fn accrue(edit accounts: List<Account>, plan: Plan, at: Moment, lead: Lead) {
-  claim have_same_shares(accounts, old accounts)
+// Brings the accounts up to date with an entry that's about to follow the `earlier` ones.
+fn settle(
+  edit accounts: List<Account>,
+  plan: Plan,
+  entry: Entry,
+  lead: Lead,
+  decision: Decision,
+  earlier: ProofOnly<List<Entry>>,
+) {
+  spec history = History { plan, entries: earlier }
+
+  proved require belong_to(accounts, plan) and lead.places(entry.inquiry, plan)
+  proved require entry.outcome == decision.outcome and decision.has_right_receiver(plan)
+  proved require every account in accounts { history.adds_up_to(account.share, account.tallies) }
+  claim belong_to(accounts, plan)
+  claim every account in accounts {
+    history.followed_by(entry).adds_up_to(account.share, account.tallies)
+  }
+
   claim every i, before in old accounts {
-    if asked_for_pause(plan, before.share.agent, at) {
+    if asked_for_pause(plan, before.share.agent, entry.inquiry.at) {
       accounts[i].entitlement() == before.entitlement()
     }
   }
 
-  for position in lead.covering {
+  accrue(edit accounts, plan, entry.inquiry, lead)
+  if decision.receiver is some(position) { accounts[position].receive(lead.grade) }
+  update_bursts(edit accounts, decision)
+  prove every i, account in accounts {
+    history.followed_by(entry).adds_up_to(account.share, account.tallies)
+  } by {
+    still_adds_up(
+      history,
+      entry,
+      account.share,
+      lead.grade,
+      (old accounts)[i].tallies,
+      account.tallies,
+    )
+  }
+}
+
+spec fn belong_to(accounts: [Account], plan: Plan) -> Bool {
+  accounts.size == plan.shares.size
+    and every i in 0..accounts.size { accounts[i].share == plan.shares[i] }
+}
+
+spec fn has_accrued(
+  after: Account,
+  before: Account,
+  plan: Plan,
+  inquiry: Inquiry,
+  grade: Int,
+) -> Bool {
+  earned = earns(plan, before.share, inquiry)
+  waived = waives(plan, before.share, inquiry)
+  after.share == before.share
+    and after.burst == before.burst
+    and has_grown(after.tallies, before.tallies, grade, earned, waived, received: 0)
+}
+
+fn accrue(edit accounts: List<Account>, plan: Plan, inquiry: Inquiry, lead: Lead) {
+  proved require belong_to(accounts, plan) and lead.places(inquiry, plan)
+  claim accounts.size == old accounts.size
+  claim every i, before in old accounts {
+    has_accrued(accounts[i], before, plan, inquiry, lead.grade)
+  }
+
+  for at, position in lead.covering {
+    invariant accounts.size == old accounts.size
+    invariant every i, before in old accounts {
+      if lead.covering[..at].has(i) {
+        has_accrued(accounts[i], before, plan, inquiry, lead.grade)
+      } else {
+        accounts[i] == before
+      }
+    }
+
+    prove not lead.covering[..at].has(position)
     edit account = accounts[position]
-    account.accrue(lead.grade, plan.agents[account.share.agent].is_paused(at))
+    account.accrue(lead.grade, plan.agents[account.share.agent].is_paused(inquiry.at))
   }
 }
 
 fn update_bursts(edit accounts: List<Account>, decision: Decision) {
-  claim have_same_entitlements(accounts, old accounts)
+  claim accounts.size == old accounts.size
+  claim every i, before in old accounts {
+    accounts[i].share == before.share and accounts[i].tallies == before.tallies
+  }
 
   for contender in decision.contenders {
     takes_lead = decision.receiver == contender.position
@@ -178,8 +255,23 @@ fn update_bursts(edit accounts: List<Account>, decision: Decision) {
 // Where an inquiry is to go. `receiver` is the position of the account that it counts toward.
 data Decision { outcome: Outcome, receiver: Size? = none, contenders: List<Contender> = [] }
 
-fn Dealer.keep_with(self, agent: Str, lead: Lead) -> Decision {
-  claim result.outcome is :kept(keeper, _) and keeper == agent
+spec fn Decision.has_right_receiver(self, plan: Plan) -> Bool {
+  every position, share in plan.shares { (@receiver == position) == @outcome.counts_toward(share) }
+}
+
+fn Dealer.decide(self, inquiry: Inquiry, lead: Lead) -> Decision {
+  proved require lead.places(inquiry, @plan)
+  claim @history().allows(inquiry, result.outcome) and result.has_right_receiver(@plan)
+
+  match @agent_of(inquiry.buyer) {
+    some(agent) if @unavailability(agent, inquiry.at) is none => @keep_with(agent, inquiry, lead)
+    else => @deal_afresh(inquiry, lead)
+  }
+}
+
+fn Dealer.keep_with(self, agent: Str, _inquiry: Inquiry, lead: Lead) -> Decision {
+  proved require lead.places(_inquiry, @plan) and @history().keeper(_inquiry) == agent
+  claim @history().allows(_inquiry, result.outcome) and result.has_right_receiver(@plan)
 
   own = lead.covering.filter(position => @accounts[position].share.agent == agent)
   receiver = furthest_behind(@accounts, own, lead.grade)
@@ -188,18 +280,8 @@ fn Dealer.keep_with(self, agent: Str, lead: Lead) -> Decision {
 }
 
 fn Dealer.deal_afresh(self, inquiry: Inquiry, lead: Lead) -> Decision {
-  claim result.outcome is not :kept(_, _)
-  claim if result.outcome is :unassigned(_) {
-    every position in lead.covering {
-      not @history().can_serve(@plan.shares[position].agent, inquiry)
-    }
-  }
-
-  claim if result.outcome is :dealt(agent, neighborhood) {
-    @history().can_serve(agent, inquiry) and any position in lead.covering {
-      @plan.shares[position].agent == agent and @plan.shares[position].neighborhood == neighborhood
-    }
-  }
+  proved require lead.places(inquiry, @plan) and @history().keeper(inquiry) is none
+  claim @history().allows(inquiry, result.outcome) and result.has_right_receiver(@plan)
 
   eligible = lead.covering.filter(position => @obstacle(position, inquiry) is none)
   contenders = @with_paces(eligible)

@@ -2,6 +2,7 @@
 import csv
 import time
 import ./agents { Name }
+import ./plans { Share }
 
 pub data Inquiry {
   id: Name,
@@ -28,6 +29,14 @@ pub fn Outcome.agent(self) -> Str? {
   match self {
     :dealt(agent, _) | :kept(agent, _) => agent
     :unassigned(_) => none
+  }
+}
+
+pub spec fn Outcome.counts_toward(self, share: Share) -> Bool {
+  match self {
+    :dealt(agent, neighborhood) => share.agent == agent and share.neighborhood == neighborhood
+    :kept(agent, neighborhood) => share.agent == agent and neighborhood == share.neighborhood
+    :unassigned(_) => false
   }
 }
 

@@ -58,8 +58,15 @@ pub PlanError is Shown {
 
 // Fails if the plan names something that it doesn't have, or sells more than it could.
 pub fn Plan.validate(self) {
+  claim if succeeds { are_distinct(@shares) }
+
   var holders = Set<(Text, Text)>(), sold = Map<Text, Hundredths>(), paid: Money = 0
-  for share in @shares {
+  for at, share in @shares {
+    invariant are_distinct(@shares[..at])
+    invariant every done in 0..at {
+      holders.has((@shares[done].agent, @shares[done].neighborhood))
+    }
+
     if not @agents.has(share.agent) { fail PlanError.unknown_agent(share.agent) }
     if not @neighborhoods.has(share.neighborhood) {
       fail PlanError.unknown_neighborhood(share.neighborhood)
@@ -79,6 +86,28 @@ pub fn Plan.validate(self) {
 
   for _, agent in @buyers {
     if not @agents.has(agent) { fail PlanError.unknown_agent(agent) }
+  }
+}
+
+// No agent has two shares of one neighborhood, so those two names pick out a share.
+pub spec fn are_distinct(shares: [Share]) -> Bool {
+  every i in 0..shares.size {
+    every j in 0..i {
+      shares[i].agent != shares[j].agent or shares[i].neighborhood != shares[j].neighborhood
+    }
+  }
+}
+
+pub spec fn is_rising(positions: [Size]) -> Bool {
+  every i in 0..positions.size {
+    every j in 0..i { positions[j] < positions[i] }
+  }
+}
+
+// No share is listed twice for an area, where it would earn twice.
+pub spec fn is_in_order(by_area: Map<Text, List<Size>>) -> Bool {
+  every area: Text {
+    if by_area.get(area) is some(positions) { is_rising(positions) }
   }
 }
 
@@ -102,10 +131,12 @@ pub spec fn Plan.is_indexed_by(self, by_area: Map<Text, List<Size>>, count: Int)
 
 // Returns, for each area, the positions in `shares` of those that cover it, in order.
 pub fn Plan.shares_by_area(self) -> Map<Text, List<Size>> {
-  claim @is_indexed_by(result, @shares.size)
+  claim @is_indexed_by(result, @shares.size) and is_in_order(result)
 
   var by_area = Map<Text, List<Size>>()
   for position, share in @shares {
+    invariant @is_indexed_by(by_area, position) and is_in_order(by_area)
+
     areas = @neighborhoods.get(share.neighborhood) else panic("the plan has been validated")
     list_under(edit by_area, areas, position)
   }
@@ -114,6 +145,14 @@ pub fn Plan.shares_by_area(self) -> Map<Text, List<Size>> {
 }
 
 fn list_under(edit by_area: Map<Text, List<Size>>, areas: [Name], position: Size) {
+  proved require is_in_order(by_area)
+  proved require every area: Text {
+    every other: Int {
+      if is_listed(by_area, area, other) { other < position }
+    }
+  }
+
+  claim is_in_order(by_area)
   claim every area: Text {
     every other: Int {
       is_listed(by_area, area, other)
@@ -123,6 +162,7 @@ fn list_under(edit by_area: Map<Text, List<Size>>, areas: [Name], position: Size
   }
 
   for at, next in areas {
+    invariant is_in_order(by_area)
     invariant every area: Text {
       every other: Int {
         is_listed(by_area, area, other)
@@ -131,6 +171,13 @@ fn list_under(edit by_area: Map<Text, List<Size>>, areas: [Name], position: Size
       }
     }
 
+    spec before = by_area.get(next) else []
+    prove every listed in before { listed <= position } by {
+      prove is_listed(by_area, next, listed)
+    }
+
     by_area.get_or_insert(next, []).push_unique(position)
+    prove by_area[next] == if before.has(position) { before } else { before + [position] }
+    prove is_rising(by_area[next])
   }
 }

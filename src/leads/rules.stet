@@ -2,8 +2,12 @@
 // and never by the dealer's own balances or indexes. None of this is built into the program.
 import tzdata
 import zone
+import ./accounts { Tally }
 import ./logbook { Entry, Inquiry, Outcome, count_leads, last_agent }
 import ./plans { Plan, Share }
+
+// Amounts here are in ten-thousandths of a lead, which are also hundredths of a percent.
+pub const one_lead = 10_000
 
 pub spec data History { plan: Plan, entries: List<Entry> }
 
@@ -12,6 +16,10 @@ pub spec fn History.before(self, at: Int) -> History {
   require 0 <= at <= @entries.size
 
   History { plan: @plan, entries: @entries[..at] }
+}
+
+pub spec fn History.followed_by(self, entry: Entry) -> History {
+  History { plan: @plan, entries: @entries + [entry] }
 }
 
 // Every inquiry went where the rules allowed at the time.
@@ -27,17 +35,81 @@ pub spec fn History.allows(self, inquiry: Inquiry, outcome: Outcome) -> Bool {
   keeper = @keeper(inquiry)
   match outcome {
     // A returning buyer stays with their agent while that agent is available, and nobody else is
-    // treated as one.
-    :kept(agent, _) => keeper == agent
+    // treated as one. The lead counts toward a share of theirs, if one covers the area.
+    :kept(agent, neighborhood) => keeper == agent
+      and if neighborhood is none {
+        every share in @plan.shares {
+          share.agent != agent or not @plan.covers(share, inquiry.area)
+        }
+      } else {
+        any share in @plan.shares {
+          outcome.counts_toward(share) and @plan.covers(share, inquiry.area)
+        }
+      }
 
     // Any other lead goes to a share that's eligible for it.
-    :dealt(agent, neighborhood) => keeper is none and any share in @plan.shares {
-      share.agent == agent and share.neighborhood == neighborhood and @is_eligible(share, inquiry)
+    :dealt(_, _) => keeper is none and any share in @plan.shares {
+      outcome.counts_toward(share) and @is_eligible(share, inquiry)
     }
 
     // No inquiry is left unassigned while an agent could take it.
     :unassigned(_) => keeper is none
       and every share in @plan.shares { not @is_eligible(share, inquiry) }
+  }
+}
+
+// A share earns its percentage of each inquiry in its neighborhood, unless its agent asked for a
+// pause at that time. Then it waives as much.
+pub spec fn earns(plan: Plan, share: Share, inquiry: Inquiry) -> Int {
+  if asked_for_pause(plan, share.agent, inquiry.at) { 0 } else { part_in(plan, share, inquiry) }
+}
+
+pub spec fn waives(plan: Plan, share: Share, inquiry: Inquiry) -> Int {
+  if asked_for_pause(plan, share.agent, inquiry.at) { part_in(plan, share, inquiry) } else { 0 }
+}
+
+spec fn part_in(plan: Plan, share: Share, inquiry: Inquiry) -> Int {
+  if plan.covers(share, inquiry.area) { share.percent.units } else { 0 }
+}
+
+pub spec fn receives(share: Share, outcome: Outcome) -> Int {
+  if outcome.counts_toward(share) { one_lead } else { 0 }
+}
+
+pub spec fn History.earned(self, share: Share, grade: Text) -> Int {
+  @entries.sum(entry => if entry.inquiry.grade == grade {
+    earns(@plan, share, entry.inquiry)
+  } else {
+    0
+  })
+}
+
+pub spec fn History.waived(self, share: Share, grade: Text) -> Int {
+  @entries.sum(entry => if entry.inquiry.grade == grade {
+    waives(@plan, share, entry.inquiry)
+  } else {
+    0
+  })
+}
+
+pub spec fn History.received(self, share: Share, grade: Text) -> Int {
+  @entries.sum(entry => if entry.inquiry.grade == grade {
+    receives(share, entry.outcome)
+  } else {
+    0
+  })
+}
+
+// The share has a tally for each of the plan's grades, in order, and all of them are right.
+pub spec fn History.adds_up_to(self, share: Share, tallies: [Tally]) -> Bool {
+  opaque
+  grades = @plan.grades.entry_list()
+  tallies.size == grades.size and every at, tally in tallies {
+    tally.grade == grades[at].key
+      and tally.points == grades[at].value
+      and tally.earned.units == @earned(share, tally.grade)
+      and tally.waived.units == @waived(share, tally.grade)
+      and tally.received.units == @received(share, tally.grade)
   }
 }
 
