@@ -4,12 +4,18 @@
 // which is how many leads it has lately taken beyond that pace. It's a leaky bucket.
 import ./accounts { Amount, part_of_a_lead }
 import ./plans { CatchUp, Leads, Percent }
+import ./rules { exact_pace }
 
 // Returns what the share would get of a lead if its agent were `factor` times their size, and the
 // lead were split by size. `held` is all of that agent's eligible shares, and `rivals` is the other
 // agents'. An agent's shares are enlarged together, or between them they could take every lead.
 // Where an area is oversold, the result could be less than was paid for, so that's the least.
 pub fn pace_of(limit: CatchUp, percent: Percent, held: Amount, rivals: Amount) -> Amount {
+  claim result.units == exact_pace(limit.factor, percent.units, held.units, rivals.units)
+
+  // The limit never holds a share below its own percentage.
+  claim result.units >= percent.units
+
   if rivals == 0 { return 1 }
   own = part_of_a_lead(percent)
   enlarged = i128(own.units) * limit.factor

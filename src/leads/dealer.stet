@@ -6,7 +6,9 @@ import ./accounts { Account, Amount, Tally, has_grown, part_of_a_lead }
 import ./catch_up
 import ./logbook { Entry, Inquiry, Logbook, Obstacle, Outcome, count_leads }
 import ./plans { Plan, PlanError, Share, are_distinct, is_in_order, is_listed, is_rising }
-import ./rules { History, asked_for_pause, earns, local_time, receives, waives }
+import ./rules {
+  History, asked_for_pause, earns, exact_pace, local_time, one_lead, receives, waives,
+}
 
 part proofs/dealer
 
@@ -23,6 +25,10 @@ pub type Dealer {
   // Each account holds just what its share has earned, waived and received of those inquiries.
   claim every account in @accounts {
     History { plan: @plan, entries: @logbook.entries }.adds_up_to(account.share, account.tallies)
+  }
+
+  claim every account in @accounts {
+    account.burst.units == History { plan: @plan, entries: @logbook.entries }.burst(account.share)
   }
 
   // No daily cap is exceeded.
@@ -169,7 +175,13 @@ fn settle(
   proved require belong_to(accounts, plan) and lead.places(entry.inquiry, plan)
   proved require entry.outcome == decision.outcome and decision.has_right_receiver(plan)
   proved require every account in accounts { history.adds_up_to(account.share, account.tallies) }
+  proved require decision.has_right_contenders(history, entry.inquiry)
+  proved require every account in accounts { account.burst.units == history.burst(account.share) }
   claim belong_to(accounts, plan)
+  claim every account in accounts {
+    account.burst.units == history.followed_by(entry).burst(account.share)
+  }
+
   claim every account in accounts {
     history.followed_by(entry).adds_up_to(account.share, account.tallies)
   }
@@ -183,6 +195,15 @@ fn settle(
   accrue(edit accounts, plan, entry.inquiry, lead)
   if decision.receiver is some(position) { accounts[position].receive(lead.grade) }
   update_bursts(edit accounts, decision)
+  prove every i, account in accounts {
+    account.burst.units == history.followed_by(entry).burst(account.share)
+  } by {
+    burst_grows(history, entry, account.share)
+    if decision.contenders.first_where(contender => contender.position == i) is some(contender) {
+      prove contender.pace.units == history.pace(account.share, entry.inquiry)
+    }
+  }
+
   prove every i, account in accounts {
     history.followed_by(entry).adds_up_to(account.share, account.tallies)
   } by {
@@ -239,13 +260,41 @@ fn accrue(edit accounts: List<Account>, plan: Plan, inquiry: Inquiry, lead: Lead
   }
 }
 
+spec fn have_bursts_after(
+  after: [Account],
+  before: [Account],
+  contenders: [Contender],
+  receiver: Size?,
+) -> Bool {
+  after.size == before.size and every i, account in after {
+    taken = if receiver == i { one_lead } else { 0 }
+    (has_contender(contenders, i) or account.burst == before[i].burst)
+      and every contender in contenders {
+        if contender.position == i {
+          account.burst.units == max(before[i].burst.units + taken - contender.pace.units, 0)
+        }
+      }
+  }
+}
+
 fn update_bursts(edit accounts: List<Account>, decision: Decision) {
+  proved require are_apart(decision.contenders)
+  proved require every contender in decision.contenders { contender.position < accounts.size }
   claim accounts.size == old accounts.size
   claim every i, before in old accounts {
     accounts[i].share == before.share and accounts[i].tallies == before.tallies
   }
 
-  for contender in decision.contenders {
+  claim have_bursts_after(accounts, old accounts, decision.contenders, decision.receiver)
+
+  for at, contender in decision.contenders {
+    invariant have_bursts_after(
+      accounts,
+      old accounts,
+      decision.contenders[..at],
+      decision.receiver,
+    )
+
     takes_lead = decision.receiver == contender.position
     edit burst = accounts[contender.position].burst
     burst = catch_up.burst_after(burst, contender.pace, takes_lead)
@@ -259,9 +308,18 @@ spec fn Decision.has_right_receiver(self, plan: Plan) -> Bool {
   every position, share in plan.shares { (@receiver == position) == @outcome.counts_toward(share) }
 }
 
+spec fn Decision.has_right_contenders(self, history: History, inquiry: Inquiry) -> Bool {
+  if @outcome is :dealt(_, _) {
+    are_eligible(@contenders, history, inquiry)
+  } else {
+    @contenders.is_empty()
+  }
+}
+
 fn Dealer.decide(self, inquiry: Inquiry, lead: Lead) -> Decision {
   proved require lead.places(inquiry, @plan)
   claim @history().allows(inquiry, result.outcome) and result.has_right_receiver(@plan)
+  claim result.has_right_contenders(@history(), inquiry)
 
   match @agent_of(inquiry.buyer) {
     some(agent) if @unavailability(agent, inquiry.at) is none => @keep_with(agent, inquiry, lead)
@@ -272,6 +330,7 @@ fn Dealer.decide(self, inquiry: Inquiry, lead: Lead) -> Decision {
 fn Dealer.keep_with(self, agent: Str, _inquiry: Inquiry, lead: Lead) -> Decision {
   proved require lead.places(_inquiry, @plan) and @history().keeper(_inquiry) == agent
   claim @history().allows(_inquiry, result.outcome) and result.has_right_receiver(@plan)
+  claim result.has_right_contenders(@history(), _inquiry)
 
   own = lead.covering.filter(position => @accounts[position].share.agent == agent)
   receiver = furthest_behind(@accounts, own, lead.grade)
@@ -282,9 +341,10 @@ fn Dealer.keep_with(self, agent: Str, _inquiry: Inquiry, lead: Lead) -> Decision
 fn Dealer.deal_afresh(self, inquiry: Inquiry, lead: Lead) -> Decision {
   proved require lead.places(inquiry, @plan) and @history().keeper(inquiry) is none
   claim @history().allows(inquiry, result.outcome) and result.has_right_receiver(@plan)
+  claim result.has_right_contenders(@history(), inquiry)
 
   eligible = lead.covering.filter(position => @obstacle(position, inquiry) is none)
-  contenders = @with_paces(eligible)
+  contenders = @with_paces(eligible, inquiry)
   receiver = @choose(contenders, lead.grade)
     else return Decision { outcome: :unassigned(@closest_obstacle(lead.covering, inquiry)) }
   share = @accounts[receiver].share
@@ -294,23 +354,80 @@ fn Dealer.deal_afresh(self, inquiry: Inquiry, lead: Lead) -> Decision {
 // An account that's eligible for a lead, and its pace against the others that are.
 data Contender { position: Size, pace: Amount }
 
-fn Dealer.with_paces(self, eligible: [Size]) -> List<Contender> {
-  claim result.size == eligible.size
-  claim every at, contender in result { contender.position == eligible[at] }
+spec fn has_contender(contenders: [Contender], position: Int) -> Bool {
+  any contender in contenders { contender.position == position }
+}
+
+spec fn are_apart(contenders: [Contender]) -> Bool {
+  every i in 0..contenders.size {
+    every j in 0..i { contenders[j].position != contenders[i].position }
+  }
+}
+
+// The contenders are just the eligible shares, each once and with its pace.
+spec fn are_eligible(contenders: [Contender], history: History, inquiry: Inquiry) -> Bool {
+  shares = history.plan.shares
+  are_apart(contenders)
+    and (every contender in contenders {
+      contender.position < shares.size
+        and contender.pace.units == history.pace(shares[contender.position], inquiry)
+    })
+    and every position, share in shares {
+      has_contender(contenders, position) == history.is_eligible(share, inquiry)
+    }
+}
+
+spec fn lists_eligible(positions: [Size], history: History, inquiry: Inquiry) -> Bool {
+  is_rising(positions)
+    and (every position in positions { position < history.plan.shares.size })
+    and every position, share in history.plan.shares {
+      positions.has(position) == history.is_eligible(share, inquiry)
+    }
+}
+
+// Adds up the percentages of the shares at these positions, or of those that are one agent's.
+spec fn stake_of(positions: [Size], shares: [Share], agent: Text?) -> Int {
+  positions.sum(position => {
+    if shares.get(position) is some(share) and (agent is none or agent == share.agent) {
+      share.percent.units
+    } else {
+      0
+    }
+  })
+}
+
+fn Dealer.with_paces(self, eligible: [Size], _inquiry: Inquiry) -> List<Contender> {
+  proved require lists_eligible(eligible, @history(), _inquiry)
+  claim are_eligible(result, @history(), _inquiry)
 
   var held = Map<Str, Amount>(), at_stake: Amount = 0
-  for position in eligible {
+  for at, position in eligible {
+    invariant at_stake.units == stake_of(eligible[..at], @plan.shares, none)
+    invariant every agent: Text {
+      (held.get(agent) else 0).units == stake_of(eligible[..at], @plan.shares, agent)
+    }
+
     share = @accounts[position].share
     held.get_or_insert(share.agent, 0) += part_of_a_lead(share.percent)
     at_stake += part_of_a_lead(share.percent)
   }
 
-  eligible.map(position => {
+  contenders = eligible.map(position => {
     share = @accounts[position].share
     own = held[share.agent]
     pace = catch_up.pace_of(@plan.catch_up, share.percent, held: own, rivals: at_stake - own)
     Contender { position, pace }
   })
+
+  prove contenders.size == eligible.size
+    and every at, contender in contenders { contender.position == eligible[at] }
+  prove every contender in contenders {
+    contender.pace.units == @history().pace(@plan.shares[contender.position], _inquiry)
+  } by {
+    pace_by_positions(@history(), _inquiry, eligible, @plan.shares[contender.position])
+  }
+
+  contenders
 }
 
 // The limit on bursts only decides between agents. It never leaves a buyer without one.

@@ -113,6 +113,48 @@ pub spec fn History.adds_up_to(self, share: Share, tallies: [Tally]) -> Bool {
   }
 }
 
+// How far the share has lately run ahead of its pace. It never goes below zero, so a share can't
+// save up its pace while it's away or ahead.
+pub spec fn History.burst(self, share: Share) -> Int {
+  decreases @entries.size
+  claim result >= 0
+
+  last = @entries.last() else return 0
+  earlier = @before(@entries.size - 1)
+  max(earlier.burst(share) + earlier.excess(share, last), 0)
+}
+
+// What the share took of this entry's lead beyond its pace, which is negative if a rival got it.
+pub spec fn History.excess(self, share: Share, entry: Entry) -> Int {
+  if entry.outcome is :dealt(_, _) and @is_eligible(share, entry.inquiry) {
+    receives(share, entry.outcome) - @pace(share, entry.inquiry)
+  } else {
+    0
+  }
+}
+
+// The part of a lead that an eligible share may take.
+pub spec fn History.pace(self, share: Share, inquiry: Inquiry) -> Int {
+  opaque
+  held =
+    @plan.shares.sum(other => if other.agent == share.agent { @stake(other, inquiry) } else { 0 })
+  everyone = @plan.shares.sum(other => @stake(other, inquiry))
+  exact_pace(@plan.catch_up.factor, share.percent.units, held, rivals: everyone - held)
+}
+
+pub spec fn History.stake(self, share: Share, inquiry: Inquiry) -> Int {
+  if @is_eligible(share, inquiry) { share.percent.units } else { 0 }
+}
+
+// The share's part of a lead that's split by size, once its agent's shares are `factor` times as
+// large. That's rounded up, and is never below the share's `own` percentage.
+pub spec fn exact_pace(factor: Int, own: Int, held: Int, rivals: Int) -> Int {
+  opaque
+  whole = held * factor + rivals
+  if rivals <= 0 or whole <= 0 { return one_lead }
+  max((own * factor * one_lead + whole - 1) / whole, own)
+}
+
 pub spec fn History.usual_agent(self, buyer: Text) -> Text? {
   last_agent(@entries, buyer) else try @plan.buyers.get(buyer)
 }
@@ -128,6 +170,7 @@ pub spec fn History.is_eligible(self, share: Share, inquiry: Inquiry) -> Bool {
 }
 
 pub spec fn History.can_serve(self, name: Text, inquiry: Inquiry) -> Bool {
+  opaque
   @is_available(name, inquiry.at) and @plan.agents[name].speaks(inquiry.language)
 }
 

@@ -27,3 +27,56 @@ proof fn still_adds_up(
   )
   claim history.followed_by(entry).adds_up_to(share, after)
 }
+
+proof fn burst_grows(history: History, entry: Entry, share: Share) {
+  claim history.followed_by(entry).burst(share)
+    == max(history.burst(share) + history.excess(share, entry), 0)
+
+  prove identical(history.followed_by(entry).before(history.entries.size), history)
+}
+
+proof fn pace_by_positions(history: History, inquiry: Inquiry, eligible: [Size], share: Share) {
+  spec shares = history.plan.shares
+  spec held = stake_of(eligible, shares, share.agent)
+  spec rivals = stake_of(eligible, shares, none) - held
+
+  require lists_eligible(eligible, history, inquiry)
+
+  claim history.pace(share, inquiry)
+    == exact_pace(history.plan.catch_up.factor, share.percent.units, held, rivals)
+
+  stake_by_positions(history, inquiry, eligible, shares.size, share.agent)
+}
+
+// A sum over the positions of the first `count` shares that are eligible is a sum over those
+// shares.
+proof fn stake_by_positions(
+  history: History,
+  inquiry: Inquiry,
+  eligible: [Size],
+  count: Int,
+  agent: Text,
+) {
+  spec shares = history.plan.shares
+
+  require 0 <= count <= shares.size and is_rising(eligible)
+  require every position in eligible { position < count }
+  require every position in 0..count {
+    eligible.has(position) == history.is_eligible(shares[position], inquiry)
+  }
+
+  decreases count
+
+  claim stake_of(eligible, shares, none)
+    == shares[..count].sum(other => history.stake(other, inquiry))
+  claim stake_of(eligible, shares, agent) == shares[..count].sum(other => if other.agent == agent {
+    history.stake(other, inquiry)
+  } else {
+    0
+  })
+
+  if count > 0 {
+    rest = if eligible.last() == count - 1 { eligible[..eligible.size - 1] } else { eligible }
+    stake_by_positions(history, inquiry, rest, count - 1, agent)
+  }
+}
