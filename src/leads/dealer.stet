@@ -332,6 +332,7 @@ fn Dealer.keep_with(self, agent: Str, _inquiry: Inquiry, lead: Lead) -> Decision
   claim @history().allows(_inquiry, result.outcome) and result.has_right_receiver(@plan)
   claim result.has_right_contenders(@history(), _inquiry)
 
+  proof ranks_as_history(self, _inquiry, lead)
   own = lead.covering.filter(position => @accounts[position].share.agent == agent)
   receiver = furthest_behind(@accounts, own, lead.grade)
     else return Decision { outcome: :kept(agent, none) }
@@ -345,7 +346,7 @@ fn Dealer.deal_afresh(self, inquiry: Inquiry, lead: Lead) -> Decision {
 
   eligible = lead.covering.filter(position => @obstacle(position, inquiry) is none)
   contenders = @with_paces(eligible, inquiry)
-  receiver = @choose(contenders, lead.grade)
+  receiver = @choose(contenders, inquiry, lead)
     else return Decision { outcome: :unassigned(@closest_obstacle(lead.covering, inquiry)) }
   share = @accounts[receiver].share
   Decision { outcome: :dealt(share.agent, share.neighborhood), receiver, contenders }
@@ -431,19 +432,21 @@ fn Dealer.with_paces(self, eligible: [Size], _inquiry: Inquiry) -> List<Contende
 }
 
 // The limit on bursts only decides between agents. It never leaves a buyer without one.
-fn Dealer.choose(self, contenders: [Contender], grade: Size) -> Size? {
+fn Dealer.choose(self, contenders: [Contender], _inquiry: Inquiry, lead: Lead) -> Size? {
+  proved require lead.places(_inquiry, @plan) and are_eligible(contenders, @history(), _inquiry)
   claim if result is some(winner) {
-    contenders.any(contender => contender.position == winner)
+    has_contender(contenders, winner) and @history().is_next(@plan.shares[winner], _inquiry)
   } else {
     contenders.is_empty()
   }
 
+  proof ranks_as_history(self, _inquiry, lead)
   within_limit = contenders.filter(contender => {
     catch_up.allows(@plan.catch_up, @accounts[contender.position].burst, contender.pace)
   })
 
   pool = if within_limit.is_empty() { contenders } else { within_limit[..] }
-  furthest_behind(@accounts, pool.map(contender => contender.position), grade)
+  furthest_behind(@accounts, pool.map(contender => contender.position), lead.grade)
 }
 
 // Returns why the agent can't take any lead at this time, or none if they're available.

@@ -36,26 +36,55 @@ pub spec fn History.allows(self, inquiry: Inquiry, outcome: Outcome) -> Bool {
   match outcome {
     // A returning buyer stays with their agent while that agent is available, and nobody else is
     // treated as one. The lead counts toward a share of theirs, if one covers the area.
-    :kept(agent, neighborhood) => keeper == agent
-      and if neighborhood is none {
-        every share in @plan.shares {
-          share.agent != agent or not @plan.covers(share, inquiry.area)
-        }
-      } else {
-        any share in @plan.shares {
-          outcome.counts_toward(share) and @plan.covers(share, inquiry.area)
-        }
-      }
+    :kept(agent, none) => keeper == agent and every share in @plan.shares {
+      share.agent != agent or not @plan.covers(share, inquiry.area)
+    }
+    :kept(agent, some(_)) => keeper == agent and any share in @plan.shares {
+      outcome.counts_toward(share) and @is_agents_furthest_behind(share, inquiry)
+    }
 
-    // Any other lead goes to a share that's eligible for it.
+    // Any other lead goes to the eligible share that's next in line.
     :dealt(_, _) => keeper is none and any share in @plan.shares {
-      outcome.counts_toward(share) and @is_eligible(share, inquiry)
+      outcome.counts_toward(share) and @is_eligible(share, inquiry) and @is_next(share, inquiry)
     }
 
     // No inquiry is left unassigned while an agent could take it.
     :unassigned(_) => keeper is none
       and every share in @plan.shares { not @is_eligible(share, inquiry) }
   }
+}
+
+// A share that's within the limit on bursts comes before one that isn't. Otherwise the one that's
+// further behind on the inquiry's grade comes first.
+pub spec fn History.is_next(self, share: Share, inquiry: Inquiry) -> Bool {
+  every rival in @plan.shares {
+    if @is_eligible(rival, inquiry) {
+      if @is_within_limit(rival, inquiry) == @is_within_limit(share, inquiry) {
+        @behind(rival, inquiry) <= @behind(share, inquiry)
+      } else {
+        @is_within_limit(share, inquiry)
+      }
+    }
+  }
+}
+
+spec fn History.is_agents_furthest_behind(self, share: Share, inquiry: Inquiry) -> Bool {
+  @plan.covers(share, inquiry.area) and every other in @plan.shares {
+    if other.agent == share.agent and @plan.covers(other, inquiry.area) {
+      @behind(other, inquiry) <= @behind(share, inquiry)
+    }
+  }
+}
+
+// How far behind a share that could take the inquiry is on its grade, counting its part of this
+// one.
+pub spec fn History.behind(self, share: Share, inquiry: Inquiry) -> Int {
+  opaque
+  @earned(share, inquiry.grade) + share.percent.units - @received(share, inquiry.grade)
+}
+
+pub spec fn History.is_within_limit(self, share: Share, inquiry: Inquiry) -> Bool {
+  @burst(share) + one_lead - @pace(share, inquiry) <= @plan.catch_up.burst.units
 }
 
 // A share earns its percentage of each inquiry in its neighborhood, unless its agent asked for a

@@ -80,3 +80,14 @@ proof fn stake_by_positions(
     stake_by_positions(history, inquiry, rest, count - 1, agent)
   }
 }
+
+proof fn ranks_as_history(dealer: Dealer, inquiry: Inquiry, lead: Lead) {
+  require lead.places(inquiry, dealer.plan)
+  claim every account in dealer.accounts {
+    lead.grade < account.tallies.size and {
+      tally = account.tallies[lead.grade]
+      tally.earned.units - tally.received.units + account.share.percent.units
+        == dealer.history().behind(account.share, inquiry)
+    }
+  }
+}
