@@ -165,10 +165,18 @@ pub spec fn History.excess(self, share: Share, entry: Entry) -> Int {
 // The part of a lead that an eligible share may take.
 pub spec fn History.pace(self, share: Share, inquiry: Inquiry) -> Int {
   opaque
-  held =
-    @plan.shares.sum(other => if other.agent == share.agent { @stake(other, inquiry) } else { 0 })
-  everyone = @plan.shares.sum(other => @stake(other, inquiry))
-  exact_pace(@plan.catch_up.factor, share.percent.units, held, rivals: everyone - held)
+  held = @held(share.agent, inquiry)
+  exact_pace(@plan.catch_up.factor, share.percent.units, held, rivals: @at_stake(inquiry) - held)
+}
+
+// How much of the inquiry one agent's eligible shares have paid for.
+pub spec fn History.held(self, agent: Text, inquiry: Inquiry) -> Int {
+  @plan.shares.sum(share => if share.agent == agent { @stake(share, inquiry) } else { 0 })
+}
+
+// How much of it all the eligible shares have.
+pub spec fn History.at_stake(self, inquiry: Inquiry) -> Int {
+  @plan.shares.sum(share => @stake(share, inquiry))
 }
 
 pub spec fn History.stake(self, share: Share, inquiry: Inquiry) -> Int {

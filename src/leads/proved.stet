@@ -1,0 +1,118 @@
+// Harm that can't come of dealing by the rules in rules.stet, which every Dealer does.
+import ./logbook { Inquiry, Outcome }
+import ./plans { Share, are_distinct }
+import ./rules { History, exact_pace, one_lead }
+
+// A lead that's dealt afresh is counted as received by exactly one share, and no lead is by two.
+pub proof fn is_received_once(history: History, inquiry: Inquiry, outcome: Outcome) {
+  spec receivers = history.plan.shares.count(share => outcome.counts_toward(share))
+
+  require are_distinct(history.plan.shares) and history.allows(inquiry, outcome)
+
+  claim receivers == if outcome is :dealt(_, _) | :kept(_, some(_)) { 1 } else { 0 }
+
+  has_one_receiver_at_most(history.plan.shares, outcome)
+}
+
+// Take any stretch of the month that ends with a lead that's dealt to a share. However far behind
+// the share was, it took no more in that stretch than its pace and the plan's burst. This leaves
+// out a stretch whose last lead found every eligible share at the limit, since somebody has to take
+// it.
+pub proof fn catches_up_gradually(history: History, share: Share, from: Int, last: Int) {
+  require history.is_fair() and are_distinct(history.plan.shares) and history.plan.shares.has(share)
+  require 0 <= from <= last < history.entries.size
+  require history.entries[last].outcome is :dealt(_, _)
+  require history.entries[last].outcome.counts_toward(share)
+  require has_choice(history.before(last), history.entries[last].inquiry)
+  claim excess_between(history, share, from, last + 1) <= history.plan.catch_up.burst.units
+
+  spec entry = history.entries[last]
+  prove history.before(last).allows(entry.inquiry, entry.outcome)
+  prove history.before(last).is_eligible(share, entry.inquiry)
+  prove history.before(last).is_within_limit(share, entry.inquiry)
+  burst_covers_excess(history, share, from, last)
+}
+
+// Unless an area is oversold, the paces of an agent's shares leave their rivals part of each lead,
+// however many shares they have. That's before each is rounded up by less than 0.0001.
+pub proof fn rivals_are_left_something(history: History, agent: Text, inquiry: Inquiry) {
+  require history.held(agent, inquiry) < history.at_stake(inquiry) <= one_lead
+  claim paces_rounded_down(history, agent, inquiry, history.plan.shares) < one_lead
+
+  prove history.held(agent, inquiry) >= 0
+
+  paces_add_up(history, agent, inquiry, history.plan.shares)
+}
+
+spec fn paces_rounded_down(
+  history: History,
+  agent: Text,
+  inquiry: Inquiry,
+  shares: [Share],
+) -> Int {
+  shares.sum(share => {
+    is_counted = share.agent == agent and history.is_eligible(share, inquiry)
+    if is_counted { history.pace(share, inquiry) - 1 } else { 0 }
+  })
+}
+
+spec fn has_choice(history: History, inquiry: Inquiry) -> Bool {
+  any share in history.plan.shares {
+    history.is_eligible(share, inquiry) and history.is_within_limit(share, inquiry)
+  }
+}
+
+// The leads that were dealt to the share, less its pace in each one that it was eligible for.
+spec fn excess_between(history: History, share: Share, from: Int, until: Int) -> Int {
+  require 0 <= from <= until <= history.entries.size
+  decreases until
+
+  if until == from { return 0 }
+  excess_between(history, share, from, until - 1)
+    + history.before(until - 1).excess(share, history.entries[until - 1])
+}
+
+proof fn burst_covers_excess(history: History, share: Share, from: Int, until: Int) {
+  require 0 <= from <= until <= history.entries.size
+  decreases until
+  claim excess_between(history, share, from, until) <= history.before(until).burst(share)
+
+  if until > from {
+    burst_covers_excess(history, share, from, until - 1)
+    prove identical(history.before(until).before(until - 1), history.before(until - 1))
+  }
+}
+
+proof fn has_one_receiver_at_most(shares: [Share], outcome: Outcome) {
+  require are_distinct(shares)
+  claim shares.count(share => outcome.counts_toward(share)) <= 1
+
+  if shares.size > 0 { has_one_receiver_at_most(shares[..shares.size - 1], outcome) }
+}
+
+proof fn paces_add_up(history: History, agent: Text, inquiry: Inquiry, shares: [Share]) {
+  spec factor = history.plan.catch_up.factor
+  spec held = history.held(agent, inquiry)
+  spec rivals = history.at_stake(inquiry) - held
+  spec own =
+    shares.sum(share => if share.agent == agent { history.stake(share, inquiry) } else { 0 })
+
+  require held >= 0 and rivals > 0 and held + rivals <= one_lead
+
+  claim (held * factor + rivals) * paces_rounded_down(history, agent, inquiry, shares)
+    <= factor * one_lead * own
+
+  if shares.last() is some(last) {
+    paces_add_up(history, agent, inquiry, shares[..shares.size - 1])
+    pace_is_in_proportion(factor, last.percent.units, held, rivals)
+  }
+}
+
+proof fn pace_is_in_proportion(factor: Int, own: Int, held: Int, rivals: Int) {
+  require factor >= 1 and own > 0 and held >= 0 and rivals > 0 and held + rivals <= one_lead
+  claim (held * factor + rivals) * (exact_pace(factor, own, held, rivals) - 1)
+    <= factor * one_lead * own
+
+  prove held * factor + rivals <= factor * one_lead
+  prove (held * factor + rivals) * own <= factor * one_lead * own
+}
