@@ -6,7 +6,9 @@ import ./credits
 import ./dealer { Dealer }
 import ./logbook { Entry, Inquiry, Obstacle }
 import ./plans { Money, Plan, Share }
-import ./rules { History }
+import ./rules { History, is_at_work, is_on }
+
+part proofs/report
 
 // `neighborhood` names the share that the lead counted toward, if any did.
 pub data Assignment { inquiry: Inquiry, agent: Text, neighborhood: Text?, is_kept: Bool }
@@ -53,7 +55,17 @@ pub spec fn Report.tells(self, history: History) -> Bool {
   @month == history.plan.month
     and lists_assigned(@assignments, history.entries)
     and lists_unassigned(@unassigned, history.entries)
+    and states_accounts(@statements, history)
+    and @total_credit.units == @statements.sum(statement => statement.credit.units)
     and every buyer: Text { @buyers.get(buyer) == history.usual_agent(buyer) }
+}
+
+spec fn states_accounts(statements: [Statement], history: History) -> Bool {
+  statements.size == history.plan.shares.size and every at, statement in statements {
+    statement.share == history.plan.shares[at]
+      and history.adds_up_to(statement.share, statement.grades)
+      and statement.credit.units == credits.cents_owed(statement.share.price, statement.grades)
+  }
 }
 
 spec fn lists_assigned(assignments: [Assignment], entries: [Entry]) -> Bool {
@@ -75,6 +87,20 @@ spec fn lists_unassigned(unassigned: [Unassigned], entries: [Entry]) -> Bool {
   }
 }
 
+spec fn spares_agents(assignments: [Assignment], plan: Plan) -> Bool {
+  opaque
+  (every item in assignments { is_at_work(plan, item.agent, item.inquiry.at) })
+    and every name, agent in plan.agents {
+      every day: time.Date {
+        if agent.daily_cap is some(cap) { count_assigned(assignments, plan, name, day) <= cap }
+      }
+    }
+}
+
+spec fn count_assigned(assignments: [Assignment], plan: Plan, agent: Text, day: time.Date) -> Int {
+  assignments.count(item => item.agent == agent and is_on(day, plan, item.inquiry.at))
+}
+
 // Deals the inquiries in order of time. Those with the same time keep the order that they're given
 // in.
 pub fn deal_month(take plan: Plan, take inquiries: List<Inquiry>) -> Report {
@@ -87,6 +113,10 @@ pub fn deal_month(take plan: Plan, take inquiries: List<Inquiry>) -> Report {
   }
 
   claim if succeeds { result.is_fair(old plan, old inquiries) }
+
+  // By the report's own list, nobody got more than their cap on any day of the plan's time zone, or
+  // any lead while they were away or off hours.
+  claim if succeeds { spares_agents(result.assignments, old plan) }
 
   var dealer = Dealer.new(plan)
   inquiries.sort_by(inquiry => inquiry.at)
@@ -110,6 +140,7 @@ pub fn deal_month(take plan: Plan, take inquiries: List<Inquiry>) -> Report {
 // Reports on what has been dealt so far, with credits as if the month ended there.
 pub fn Report.of(dealer: Dealer) -> Report {
   claim result.tells(dealer.history())
+  claim spares_agents(result.assignments, dealer.plan) by { spared(dealer, result.assignments) }
   claim every inquiry: Inquiry {
     mentions(result.assignments, result.unassigned, inquiry)
       == times_logged(dealer.logbook.entries, inquiry)
@@ -165,12 +196,9 @@ fn sort_out(entries: [Entry]) -> (List<Assignment>, List<Unassigned>) {
 }
 
 fn statement_of(account: Account) -> Statement {
+  claim result.share == account.share and result.grades == account.tallies
+  claim result.credit.units == credits.cents_owed(account.share.price, account.tallies)
+
   credit = credits.credit(account.share.price, account.tallies)
   Statement { share: account.share, grades: account.tallies, credit }
-}
-
-proof fn fair_if_told(report: Report, history: History, inquiries: [Inquiry]) {
-  require is_in_order_of_time(history.entries.map(entry => entry.inquiry), inquiries)
-  require history.is_fair() and report.tells(history)
-  claim report.is_fair(history.plan, inquiries)
 }

@@ -1,5 +1,6 @@
 // The rules of dealing, for claims to use. They go by the plan and by where earlier inquiries went,
 // and never by the dealer's own balances or indexes. None of this is built into the program.
+import time
 import tzdata
 import zone
 import ./accounts { Tally }
@@ -22,11 +23,11 @@ pub spec fn History.followed_by(self, entry: Entry) -> History {
   History { plan: @plan, entries: @entries + [entry] }
 }
 
-// Every inquiry went where the rules allowed at the time.
+// Every inquiry went where the rules allowed at the time, and was counted on its own day.
 pub spec fn History.is_fair(self) -> Bool {
   opaque
-  every at in 0..@entries.size {
-    @before(at).allows(@entries[at].inquiry, @entries[at].outcome)
+  every at, entry in @entries {
+    @before(at).allows(entry.inquiry, entry.outcome) and is_on(entry.day, @plan, entry.inquiry.at)
   }
 }
 
@@ -230,6 +231,10 @@ pub spec fn asked_for_pause(plan: Plan, name: Text, at: Moment) -> Bool {
   any absence in agent.absences {
     absence.kind == :pause and absence.from <= at < absence.until
   }
+}
+
+pub spec fn is_on(day: time.Date, plan: Plan, at: Moment) -> Bool {
+  local_time(plan, at) is some(wall) and wall.date == day
 }
 
 // This is none only if the plan's time zone isn't known.

@@ -3,6 +3,7 @@ part of dealer
 
 proof fn stays_fair(history: History, entry: Entry) {
   require history.is_fair() and history.allows(entry.inquiry, entry.outcome)
+  require rules.is_on(entry.day, history.plan, entry.inquiry.at)
   claim history.followed_by(entry).is_fair()
 }
 
