@@ -33,6 +33,26 @@ test "spaces around a cell don't matter" with scenarios {
   })
 }
 
+test "a buyer in one month's report stays with their agent in the next month" with scenarios {
+  with_demo(() => {
+    printed = json.decode<report.Report>(run_command("--json plan inquiries").stdout)
+    february = demo_plan.replace(`"2027-01"`, `"2027-02"`)
+    write_file("plan", february.replace(`{"kim": "Ben"}`, json.encode(printed.buyers)))
+    write_file(
+      "inquiries",
+      """
+        id,at,buyer,area,grade,language
+        r1,2027-02-01T10:00:00-06:00,kim,78702,hot,en
+        r2,2027-02-01T10:00:00-06:00,quy,78702,hot,en
+        r3,2027-02-01T10:00:00-06:00,lee,78702,hot,en
+        """,
+    )
+    next = json.decode<report.Report>(run_command("--json plan inquiries").stdout)
+    expect next.assignments.map(made => "{made.agent} {made.is_kept}")
+      == ["Ben true", "Cy true", "Ana true"]
+  })
+}
+
 // Changes some text in one of the demo's files, and expects the command to refuse it.
 fn expect_refusal(file: Str, good: Str, bad: Str, message: Str) {
   original = if file == "plan" { demo_plan } else { demo_inquiries }

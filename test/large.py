@@ -91,3 +91,14 @@ assert report["total_credit"] == sum(statement["credit"] for statement in report
 # The tables have a line for each inquiry and share, two lines above each table, and two blank ones.
 tables = subprocess.run(command, stdout=subprocess.PIPE, check=True).stdout
 assert tables.count(b"\n") == COUNT + len(shares) + 8
+
+# They name the same agents, shares and credits as the JSON.
+assigned, unassigned, credits = ([line.split() for line in table.splitlines()[2:]]
+                                 for table in tables.decode().split("\n\n"))
+assert [(row[0], row[4], row[5], row[-1] == "buyer") for row in assigned] == [
+    (item["inquiry"]["id"], item["agent"], item.get("neighborhood") or "-", item["is_kept"])
+    for item in report["assignments"]]
+assert [row[0] for row in unassigned] == [item["inquiry"]["id"] for item in report["unassigned"]]
+assert [(row[0], row[3], decimal.Decimal(row[5])) for row in credits] == [
+    (share["agent"], share["neighborhood"], statement["credit"])
+    for share, statement in zip(shares, report["statements"])]
