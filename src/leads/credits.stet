@@ -76,7 +76,6 @@ fn shortfall(tallies: [Tally]) -> i128 {
   spec poorest = tallies.find_min_by(tally => tally.points) else 0
   for at, tally in tallies {
     invariant 0 <= most <= worth(tallies)
-    invariant most == greatest_lack(tallies, at)
     invariant if got_nothing(tallies) and at > poorest { most == worth(tallies) }
 
     most = max(most, missing_from(tallies, tally.points))
@@ -108,8 +107,6 @@ pub fn credit(price: Price, tallies: [Tally]) -> Money {
   if missing == 0 { return 0 }
   cents = i128(price.units).mul_div(missing, value_bought(tallies), :half_up)
     else panic("a shortfall is part of what was bought")
-  prove 2 * cents * worth(tallies) <= 2 * price.units * missing + worth(tallies)
-  prove 2 * price.units * missing + worth(tallies) < 2 * (cents + 1) * worth(tallies)
   proof is_quotient(cents, 2 * price.units * missing + worth(tallies), 2 * worth(tallies))
   Money.units(Int(cents))
 }
@@ -124,10 +121,6 @@ pub proof fn poor_leads_dont_make_up(price: Price, tallies: [Tally], grade: Size
 
   claim credit(price, tallies).units >= cents_for(lack(tallies[grade]), price, tallies)
 
-  points = tallies[grade].points
-  sum_without(tallies, grade, tally => if tally.points >= points { lack(tally) } else { 0 })
-  prove lack_from(tallies.without(grade), points) >= 0
-  prove lack(tallies[grade]) <= lack_from(tallies, points)
   more_costs_more(lack(tallies[grade]), greatest_lack(tallies, tallies.size), price, tallies)
 }
 

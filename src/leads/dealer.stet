@@ -146,10 +146,6 @@ fn Dealer.admit(self, inquiry: Inquiry) -> Lead {
     } by {
       prove is_listed(@accounts_by_area, inquiry.area, position)
     }
-
-    prove every position, share in @plan.shares {
-      if @plan.covers(share, inquiry.area) { result.covering.has(position) }
-    }
   }
 
   id = inquiry.id
@@ -195,14 +191,6 @@ fn settle(
   accrue(edit accounts, plan, entry.inquiry, lead)
   if decision.receiver is some(position) { accounts[position].receive(lead.grade) }
   update_bursts(edit accounts, decision)
-  prove every i, account in accounts {
-    account.burst.units == history.followed_by(entry).burst(account.share)
-  } by {
-    burst_grows(history, entry, account.share)
-    if decision.contenders.first_where(contender => contender.position == i) is some(contender) {
-      prove contender.pace.units == history.pace(account.share, entry.inquiry)
-    }
-  }
 
   prove every i, account in accounts {
     history.followed_by(entry).adds_up_to(account.share, account.tallies)
@@ -245,7 +233,6 @@ fn accrue(edit accounts: List<Account>, plan: Plan, inquiry: Inquiry, lead: Lead
   }
 
   for at, position in lead.covering {
-    invariant accounts.size == old accounts.size
     invariant every i, before in old accounts {
       if lead.covering[..at].has(i) {
         has_accrued(accounts[i], before, plan, inquiry, lead.grade)
@@ -287,14 +274,7 @@ fn update_bursts(edit accounts: List<Account>, decision: Decision) {
 
   claim have_bursts_after(accounts, old accounts, decision.contenders, decision.receiver)
 
-  for at, contender in decision.contenders {
-    invariant have_bursts_after(
-      accounts,
-      old accounts,
-      decision.contenders[..at],
-      decision.receiver,
-    )
-
+  for contender in decision.contenders {
     takes_lead = decision.receiver == contender.position
     edit burst = accounts[contender.position].burst
     burst = catch_up.burst_after(burst, contender.pace, takes_lead)

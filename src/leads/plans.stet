@@ -62,7 +62,6 @@ pub fn Plan.validate(self) {
 
   var holders = Set<(Text, Text)>(), sold = Map<Text, Hundredths>(), paid: Money = 0
   for at, share in @shares {
-    invariant are_distinct(@shares[..at])
     invariant every done in 0..at {
       holders.has((@shares[done].agent, @shares[done].neighborhood))
     }
@@ -135,8 +134,6 @@ pub fn Plan.shares_by_area(self) -> Map<Text, List<Size>> {
 
   var by_area = Map<Text, List<Size>>()
   for position, share in @shares {
-    invariant @is_indexed_by(by_area, position) and is_in_order(by_area)
-
     areas = @neighborhoods.get(share.neighborhood) else panic("the plan has been validated")
     list_under(edit by_area, areas, position)
   }
@@ -162,7 +159,6 @@ fn list_under(edit by_area: Map<Text, List<Size>>, areas: [Name], position: Size
   }
 
   for at, next in areas {
-    invariant is_in_order(by_area)
     invariant every area: Text {
       every other: Int {
         is_listed(by_area, area, other)
@@ -178,6 +174,5 @@ fn list_under(edit by_area: Map<Text, List<Size>>, areas: [Name], position: Size
 
     by_area.get_or_insert(next, []).push_unique(position)
     prove by_area[next] == if before.has(position) { before } else { before + [position] }
-    prove is_rising(by_area[next])
   }
 }

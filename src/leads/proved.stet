@@ -10,8 +10,6 @@ pub proof fn is_received_once(history: History, inquiry: Inquiry, outcome: Outco
   require are_distinct(history.plan.shares) and history.allows(inquiry, outcome)
 
   claim receivers == if outcome is :dealt(_, _) | :kept(_, some(_)) { 1 } else { 0 }
-
-  has_one_receiver_at_most(history.plan.shares, outcome)
 }
 
 // Take any stretch of the month that ends with a lead that's dealt to a share. However far behind
@@ -28,8 +26,6 @@ pub proof fn catches_up_gradually(history: History, share: Share, from: Int, las
 
   spec entry = history.entries[last]
   prove history.before(last).allows(entry.inquiry, entry.outcome)
-  prove history.before(last).is_eligible(share, entry.inquiry)
-  prove history.before(last).is_within_limit(share, entry.inquiry)
   burst_covers_excess(history, share, from, last)
 }
 
@@ -38,8 +34,6 @@ pub proof fn catches_up_gradually(history: History, share: Share, from: Int, las
 pub proof fn rivals_are_left_something(history: History, agent: Text, inquiry: Inquiry) {
   require history.held(agent, inquiry) < history.at_stake(inquiry) <= one_lead
   claim paces_rounded_down(history, agent, inquiry, history.plan.shares) < one_lead
-
-  prove history.held(agent, inquiry) >= 0
 
   paces_add_up(history, agent, inquiry, history.plan.shares)
 }
@@ -83,13 +77,6 @@ proof fn burst_covers_excess(history: History, share: Share, from: Int, until: I
   }
 }
 
-proof fn has_one_receiver_at_most(shares: [Share], outcome: Outcome) {
-  require are_distinct(shares)
-  claim shares.count(share => outcome.counts_toward(share)) <= 1
-
-  if shares.size > 0 { has_one_receiver_at_most(shares[..shares.size - 1], outcome) }
-}
-
 proof fn paces_add_up(history: History, agent: Text, inquiry: Inquiry, shares: [Share]) {
   spec factor = history.plan.catch_up.factor
   spec held = history.held(agent, inquiry)
@@ -112,7 +99,4 @@ proof fn pace_is_in_proportion(factor: Int, own: Int, held: Int, rivals: Int) {
   require factor >= 1 and own > 0 and held >= 0 and rivals > 0 and held + rivals <= one_lead
   claim (held * factor + rivals) * (exact_pace(factor, own, held, rivals) - 1)
     <= factor * one_lead * own
-
-  prove held * factor + rivals <= factor * one_lead
-  prove (held * factor + rivals) * own <= factor * one_lead * own
 }

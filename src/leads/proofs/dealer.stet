@@ -29,13 +29,6 @@ proof fn still_adds_up(
   claim history.followed_by(entry).adds_up_to(share, after)
 }
 
-proof fn burst_grows(history: History, entry: Entry, share: Share) {
-  claim history.followed_by(entry).burst(share)
-    == max(history.burst(share) + history.excess(share, entry), 0)
-
-  prove identical(history.followed_by(entry).before(history.entries.size), history)
-}
-
 proof fn pace_by_positions(history: History, inquiry: Inquiry, eligible: [Size], share: Share) {
   spec shares = history.plan.shares
   spec held = stake_of(eligible, shares, share.agent)

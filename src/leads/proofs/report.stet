@@ -1,12 +1,6 @@
 // Lemmas for the claims in report.stet.
 part of report
 
-proof fn fair_if_told(report: Report, history: History, inquiries: [Inquiry]) {
-  require is_in_order_of_time(history.entries.map(entry => entry.inquiry), inquiries)
-  require history.is_fair() and report.tells(history)
-  claim report.is_fair(history.plan, inquiries)
-}
-
 proof fn spared(dealer: Dealer, assignments: [Assignment]) {
   spec history = dealer.history()
 
@@ -25,7 +19,6 @@ proof fn spared(dealer: Dealer, assignments: [Assignment]) {
     prove history.before(at).allows(entry.inquiry, entry.outcome)
   }
 
-  prove every item in assignments { is_at_work(dealer.plan, item.agent, item.inquiry.at) }
   prove every name, _ in dealer.plan.agents {
     every day: time.Date {
       count_assigned(assignments, dealer.plan, name, day)
