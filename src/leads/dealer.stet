@@ -127,16 +127,6 @@ pub fn Dealer.agent_of(self, buyer: Str) -> Text? {
 // of the accounts that cover its area.
 data Lead { wall: zone.LocalTime, grade: Size, covering: List<Size> }
 
-spec fn Lead.places(self, inquiry: Inquiry, plan: Plan) -> Bool {
-  @grade < plan.grades.size
-    and plan.grades.entry_list()[@grade].key == inquiry.grade
-    and is_rising(@covering)
-    and (every position in @covering { position < plan.shares.size })
-    and every position, share in plan.shares {
-      @covering.has(position) == plan.covers(share, inquiry.area)
-    }
-}
-
 fn Dealer.admit(self, inquiry: Inquiry) -> Lead {
   claim succeeds == @accepts(inquiry)
   claim if succeeds { result.wall == @clocks.to_local(inquiry.at) }
@@ -206,25 +196,6 @@ fn settle(
   }
 }
 
-spec fn belong_to(accounts: [Account], plan: Plan) -> Bool {
-  accounts.size == plan.shares.size
-    and every i in 0..accounts.size { accounts[i].share == plan.shares[i] }
-}
-
-spec fn has_accrued(
-  after: Account,
-  before: Account,
-  plan: Plan,
-  inquiry: Inquiry,
-  grade: Int,
-) -> Bool {
-  earned = earns(plan, before.share, inquiry)
-  waived = waives(plan, before.share, inquiry)
-  after.share == before.share
-    and after.burst == before.burst
-    and has_grown(after.tallies, before.tallies, grade, earned, waived, received: 0)
-}
-
 fn accrue(edit accounts: List<Account>, plan: Plan, inquiry: Inquiry, lead: Lead) {
   proved require belong_to(accounts, plan) and lead.places(inquiry, plan)
   claim accounts.size == old accounts.size
@@ -247,23 +218,6 @@ fn accrue(edit accounts: List<Account>, plan: Plan, inquiry: Inquiry, lead: Lead
   }
 }
 
-spec fn have_bursts_after(
-  after: [Account],
-  before: [Account],
-  contenders: [Contender],
-  receiver: Size?,
-) -> Bool {
-  after.size == before.size and every i, account in after {
-    taken = if receiver == i { one_lead } else { 0 }
-    (has_contender(contenders, i) or account.burst == before[i].burst)
-      and every contender in contenders {
-        if contender.position == i {
-          account.burst.units == max(before[i].burst.units + taken - contender.pace.units, 0)
-        }
-      }
-  }
-}
-
 fn update_bursts(edit accounts: List<Account>, decision: Decision) {
   proved require are_apart(decision.contenders)
   proved require every contender in decision.contenders { contender.position < accounts.size }
@@ -283,18 +237,6 @@ fn update_bursts(edit accounts: List<Account>, decision: Decision) {
 
 // Where an inquiry is to go. `receiver` is the position of the account that it counts toward.
 data Decision { outcome: Outcome, receiver: Size? = none, contenders: List<Contender> = [] }
-
-spec fn Decision.has_right_receiver(self, plan: Plan) -> Bool {
-  every position, share in plan.shares { (@receiver == position) == @outcome.counts_toward(share) }
-}
-
-spec fn Decision.has_right_contenders(self, history: History, inquiry: Inquiry) -> Bool {
-  if @outcome is :dealt(_, _) {
-    are_eligible(@contenders, history, inquiry)
-  } else {
-    @contenders.is_empty()
-  }
-}
 
 fn Dealer.decide(self, inquiry: Inquiry, lead: Lead) -> Decision {
   proved require lead.places(inquiry, @plan)
@@ -334,48 +276,6 @@ fn Dealer.deal_afresh(self, inquiry: Inquiry, lead: Lead) -> Decision {
 
 // An account that's eligible for a lead, and its pace against the others that are.
 data Contender { position: Size, pace: Amount }
-
-spec fn has_contender(contenders: [Contender], position: Int) -> Bool {
-  any contender in contenders { contender.position == position }
-}
-
-spec fn are_apart(contenders: [Contender]) -> Bool {
-  every i in 0..contenders.size {
-    every j in 0..i { contenders[j].position != contenders[i].position }
-  }
-}
-
-// The contenders are just the eligible shares, each once and with its pace.
-spec fn are_eligible(contenders: [Contender], history: History, inquiry: Inquiry) -> Bool {
-  shares = history.plan.shares
-  are_apart(contenders)
-    and (every contender in contenders {
-      contender.position < shares.size
-        and contender.pace.units == history.pace(shares[contender.position], inquiry)
-    })
-    and every position, share in shares {
-      has_contender(contenders, position) == history.is_eligible(share, inquiry)
-    }
-}
-
-spec fn lists_eligible(positions: [Size], history: History, inquiry: Inquiry) -> Bool {
-  is_rising(positions)
-    and (every position in positions { position < history.plan.shares.size })
-    and every position, share in history.plan.shares {
-      positions.has(position) == history.is_eligible(share, inquiry)
-    }
-}
-
-// Adds up the percentages of the shares at these positions, or of those that are one agent's.
-spec fn stake_of(positions: [Size], shares: [Share], agent: Text?) -> Int {
-  positions.sum(position => {
-    if shares.get(position) is some(share) and (agent is none or agent == share.agent) {
-      share.percent.units
-    } else {
-      0
-    }
-  })
-}
 
 fn Dealer.with_paces(self, eligible: [Size], _inquiry: Inquiry) -> List<Contender> {
   proved require lists_eligible(eligible, @history(), _inquiry)

@@ -1,5 +1,105 @@
-// Lemmas for the claims in dealer.stet.
+// The terms that the claims of the dealer's helpers use, and the lemmas that their proofs need.
 part of dealer
+
+spec fn Lead.places(self, inquiry: Inquiry, plan: Plan) -> Bool {
+  @grade < plan.grades.size
+    and plan.grades.entry_list()[@grade].key == inquiry.grade
+    and is_rising(@covering)
+    and (every position in @covering { position < plan.shares.size })
+    and every position, share in plan.shares {
+      @covering.has(position) == plan.covers(share, inquiry.area)
+    }
+}
+
+spec fn belong_to(accounts: [Account], plan: Plan) -> Bool {
+  accounts.size == plan.shares.size
+    and every i in 0..accounts.size { accounts[i].share == plan.shares[i] }
+}
+
+spec fn has_accrued(
+  after: Account,
+  before: Account,
+  plan: Plan,
+  inquiry: Inquiry,
+  grade: Int,
+) -> Bool {
+  earned = earns(plan, before.share, inquiry)
+  waived = waives(plan, before.share, inquiry)
+  after.share == before.share
+    and after.burst == before.burst
+    and has_grown(after.tallies, before.tallies, grade, earned, waived, received: 0)
+}
+
+spec fn have_bursts_after(
+  after: [Account],
+  before: [Account],
+  contenders: [Contender],
+  receiver: Size?,
+) -> Bool {
+  after.size == before.size and every i, account in after {
+    taken = if receiver == i { one_lead } else { 0 }
+    (has_contender(contenders, i) or account.burst == before[i].burst)
+      and every contender in contenders {
+        if contender.position == i {
+          account.burst.units == max(before[i].burst.units + taken - contender.pace.units, 0)
+        }
+      }
+  }
+}
+
+spec fn Decision.has_right_receiver(self, plan: Plan) -> Bool {
+  every position, share in plan.shares { (@receiver == position) == @outcome.counts_toward(share) }
+}
+
+spec fn Decision.has_right_contenders(self, history: History, inquiry: Inquiry) -> Bool {
+  if @outcome is :dealt(_, _) {
+    are_eligible(@contenders, history, inquiry)
+  } else {
+    @contenders.is_empty()
+  }
+}
+
+spec fn has_contender(contenders: [Contender], position: Int) -> Bool {
+  any contender in contenders { contender.position == position }
+}
+
+spec fn are_apart(contenders: [Contender]) -> Bool {
+  every i in 0..contenders.size {
+    every j in 0..i { contenders[j].position != contenders[i].position }
+  }
+}
+
+// The contenders are just the eligible shares, each once and with its pace.
+spec fn are_eligible(contenders: [Contender], history: History, inquiry: Inquiry) -> Bool {
+  shares = history.plan.shares
+  are_apart(contenders)
+    and (every contender in contenders {
+      contender.position < shares.size
+        and contender.pace.units == history.pace(shares[contender.position], inquiry)
+    })
+    and every position, share in shares {
+      has_contender(contenders, position) == history.is_eligible(share, inquiry)
+    }
+}
+
+spec fn lists_eligible(positions: [Size], history: History, inquiry: Inquiry) -> Bool {
+  is_rising(positions)
+    and (every position in positions { position < history.plan.shares.size })
+    and every position, share in history.plan.shares {
+      positions.has(position) == history.is_eligible(share, inquiry)
+    }
+}
+
+// Adds up the percentages of the shares at these positions, or of those that are one agent's.
+spec fn stake_of(positions: [Size], shares: [Share], agent: Text?) -> Int {
+  positions.sum(position => {
+    if shares.get(position) is some(share) and (agent is none or agent == share.agent) {
+      share.percent.units
+    } else {
+      0
+    }
+  })
+}
 
 proof fn stays_fair(history: History, entry: Entry) {
   require history.is_fair() and history.allows(entry.inquiry, entry.outcome)
