@@ -2,6 +2,8 @@ import ./agents { Absence, AbsenceKind, Shift }
 import ./plans { CatchUp }
 import ./samples { inquiry, moment, noon, plan_with, share }
 
+// The time limits here are for `stet test --coverage`, which replays the rules at each deal.
+
 fn halves() -> Plan {
   plan_with([share("Ana", "East", 50), share("Ben", "East", 50)])
 }
@@ -24,6 +26,7 @@ fn Dealer.deal_many(
 }
 
 test "leads follow the shares, evenly spread" {
+  set_time_limit(120s)
   var dealer = Dealer.new(plan_with([
     share("Ana", "East", 50),
     share("Ben", "East", 30),
@@ -165,22 +168,26 @@ fn after_absence(kind: AbsenceKind, limit: CatchUp) -> Dealer {
 }
 
 test "after an absence of either kind, a short burst is followed by one lead in three" {
+  set_time_limit(120s)
   var dealer = after_absence(each(AbsenceKind.all), CatchUp {})
   expect dealer.deal_many(15, at: noon(5)) == "AAA" + "BBA".repeat(4)
 }
 
 test "the limit delays a catch-up, and doesn't cancel it" {
+  set_time_limit(120s)
   var dealer = after_absence(:outage, CatchUp {})
   _ = dealer.deal_many(100, at: noon(5))
   expect dealer.accounts.map(account => account.behind_in_all()) == [0, 0]
 }
 
 test "a plan can loosen the limit" {
+  set_time_limit(120s)
   var dealer = after_absence(:outage, CatchUp { burst: 100 })
   expect dealer.deal_many(14, at: noon(5)) == "A".repeat(13) + "B"
 }
 
 test "an agent at the limit still takes a lead that nobody else can" {
+  set_time_limit(120s)
   var dealer = after_absence(:outage, CatchUp {})
   dealer.plan.agents["Ana"].languages.push("es")
   expect dealer.deal_many(3, at: noon(5)) == "AAA"
@@ -188,7 +195,26 @@ test "an agent at the limit still takes a lead that nobody else can" {
 }
 
 test "if every eligible agent is at the limit, the one furthest behind gets the lead" {
-  var dealer = Dealer.new(plan_with([share("Ana", "East", 20), share("Ben", "East", 30)]))
-  for edit account in dealer.accounts { account.burst = 2 }
-  expect dealer.deal_many(2) == "BA"
+  set_time_limit(120s)
+  (missed_by_ana, expected) = each((10, "BA"), (20, "AB"))
+  var plan = plan_with([
+    share("Ana", "East", 20),
+    share("Ben", "West", 30),
+    share("Cy", "East", 80),
+    share("Cy", "West", 70),
+  ])
+  plan.catch_up = CatchUp { factor: 1, burst: 1 }
+  for (name, day) in [("Ana", 4), ("Ben", 4), ("Cy", 6)] {
+    plan.agents[name].absences = [Absence { kind: :outage, from: noon(day), until: noon(day + 1) }]
+  }
+
+  var dealer = Dealer.new(plan)
+  _ = dealer.deal_many(missed_by_ana)
+  _ = dealer.deal_many(10, area: "west")
+
+  // Each of them reaches the limit against Cy, and then they meet while he's away.
+  expect dealer.deal_many(1, at: noon(5)) == "A"
+  expect dealer.deal_many(1, at: noon(5), area: "west") == "B"
+  expect dealer.accounts[0].burst == 0.8 and dealer.accounts[1].burst == 0.7
+  expect dealer.deal_many(2, at: noon(6), area: "middle") == expected
 }
