@@ -244,7 +244,8 @@ fn Dealer.decide(self, inquiry: Inquiry, lead: Lead) -> Decision {
   claim result.has_right_contenders(@history(), inquiry)
 
   match @agent_of(inquiry.buyer) {
-    some(agent) if @unavailability(agent, inquiry.at) is none => @keep_with(agent, inquiry, lead)
+    some(agent) if @unavailability(agent, inquiry.at, lead.wall) is none =>
+      @keep_with(agent, inquiry, lead)
     else => @deal_afresh(inquiry, lead)
   }
 }
@@ -266,10 +267,10 @@ fn Dealer.deal_afresh(self, inquiry: Inquiry, lead: Lead) -> Decision {
   claim @history().allows(inquiry, result.outcome) and result.has_right_receiver(@plan)
   claim result.has_right_contenders(@history(), inquiry)
 
-  eligible = lead.covering.filter(position => @obstacle(position, inquiry) is none)
+  eligible = lead.covering.filter(position => @obstacle(position, inquiry, lead.wall) is none)
   contenders = @with_paces(eligible, inquiry)
   receiver = @choose(contenders, inquiry, lead)
-    else return Decision { outcome: :unassigned(@closest_obstacle(lead.covering, inquiry)) }
+    else return Decision { outcome: :unassigned(@closest_obstacle(inquiry, lead)) }
   share = @accounts[receiver].share
   Decision { outcome: :dealt(share.agent, share.neighborhood), receiver, contenders }
 }
@@ -330,11 +331,10 @@ fn Dealer.choose(self, contenders: [Contender], _inquiry: Inquiry, lead: Lead) -
 }
 
 // Returns why the agent can't take any lead at this time, or none if they're available.
-fn Dealer.unavailability(self, name: Str, at: Moment) -> Obstacle? {
-  claim (result is none) == @history().is_available(name, at)
+fn Dealer.unavailability(self, name: Str, at: Moment, wall: zone.LocalTime) -> Obstacle? {
+  claim if local_time(@plan, at) == wall { (result is none) == @history().is_available(name, at) }
 
   agent = @plan.agents[name]
-  wall = @clocks.to_local(at)
   if agent.is_away(at) { return :away }
   if not agent.is_in_hours(wall) { return :off_hours }
   if agent.daily_cap is some(cap) and @logbook.leads_on(name, wall.date) >= cap { return :at_cap }
@@ -342,17 +342,19 @@ fn Dealer.unavailability(self, name: Str, at: Moment) -> Obstacle? {
 }
 
 // Returns why an account that covers the inquiry's area isn't eligible for it, or none if it is.
-fn Dealer.obstacle(self, position: Size, inquiry: Inquiry) -> Obstacle? {
-  claim (result is none) == @history().can_serve(@accounts[position].share.agent, inquiry)
+fn Dealer.obstacle(self, position: Size, inquiry: Inquiry, wall: zone.LocalTime) -> Obstacle? {
+  claim if local_time(@plan, inquiry.at) == wall {
+    (result is none) == @history().can_serve(@accounts[position].share.agent, inquiry)
+  }
 
   name = @accounts[position].share.agent
   if not @plan.agents[name].speaks(inquiry.language) { return :language }
-  @unavailability(name, inquiry.at)
+  @unavailability(name, inquiry.at, wall)
 }
 
 // Explains an unassigned inquiry by the agent who came closest to taking it.
-fn Dealer.closest_obstacle(self, covering: [Size], inquiry: Inquiry) -> Obstacle {
-  obstacles = covering.filter_map(position => @obstacle(position, inquiry))
+fn Dealer.closest_obstacle(self, inquiry: Inquiry, lead: Lead) -> Obstacle {
+  obstacles = lead.covering.filter_map(position => @obstacle(position, inquiry, lead.wall))
   obstacles.max_by(obstacle => Int(obstacle)) else :no_share
 }
 

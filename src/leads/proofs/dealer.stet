@@ -2,7 +2,8 @@
 part of dealer
 
 spec fn Lead.places(self, inquiry: Inquiry, plan: Plan) -> Bool {
-  @grade < plan.grades.size
+  local_time(plan, inquiry.at) == @wall
+    and @grade < plan.grades.size
     and plan.grades.entry_list()[@grade].key == inquiry.grade
     and is_rising(@covering)
     and (every position in @covering { position < plan.shares.size })
