@@ -11,9 +11,9 @@
    agent even if all of them are ahead, so that no buyer is left waiting.
 4. **Does a buyer go back to their first agent after another has stood in?** No. A buyer's agent is
    the one who got their latest assigned inquiry.
-5. **May an agent who bought 100% of an area take every lead there while catching up, if an overlap
-   sold it to others too?** They may, since a share is never held below its own percentage. It's an
-   exception to rule 6 below, and goes away if overlaps aren't sold above 100%.
+5. **May an agent who bought 100% or more of an area take every lead there while catching up, if an
+   overlap sold it to others too?** They may, since a share is never held below its own percentage.
+   It's an exception to rule 6 below, and goes away if overlaps aren't sold above 100%.
 
 ## Rules that must always hold
 1. Each inquiry goes to exactly one agent or to the unassigned list, and it's unassigned only if

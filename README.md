@@ -23,7 +23,7 @@ output was lost. A month of a million inquiries takes about 5 seconds and 750 MB
 4. **Catching up is gradual.** Against its eligible rivals, a share is dealt leads as if it were at
    most twice its size, and can run two leads ahead of that pace. Beyond that, it's passed over for
    one that's within the limit. So a 20% share that's far behind an 80% one takes three leads in a
-   row, and then one in three.
+   row, and then one in three. An agent's shares of the same area are enlarged together.
 5. **Credits.** A shortfall is valued by the grades' points, and the same part of the price is owed
    back. Extra leads make up for missing ones of a poorer grade, but never for better ones.
 
@@ -72,21 +72,46 @@ test "deal one inquiry, and report so far" {
 ```
 
 ## What's proved, and what's tested
-Proved for every plan and every sequence of inquiries:
-- An inquiry is refused only if its id is repeated, its grade is unknown or it's outside the month,
-  and then nothing changes. Every other is recorded once, and a report has it in exactly one of its
-  two lists.
-- No daily cap is exceeded, and only an available agent is given a lead.
-- A returning buyer stays with their agent while that agent is available. Any other lead goes to an
-  eligible share, and an inquiry is unassigned only if there's none.
-- An agent earns no entitlement, of any grade, during a pause that they asked for.
-- A share's credit is between zero and its price. It's zero if the share got all it earned of every
-  grade, and the whole price if it earned something, waived nothing in a pause and got nothing.
+The rules are stated in [rules.stet](src/leads/rules.stet), in terms of the plan and of where earlier
+inquiries went. These are proved for every plan and every sequence of inquiries:
+- **Nothing is lost.** A `Dealer` refuses an inquiry only if its id is repeated, its grade is unknown
+  or it's outside the month, and then nothing changes. Every other is recorded once.
+- **Caps and time off.** No daily cap is exceeded, and nobody gets a lead while away or outside their
+  hours. Days and hours are those of the plan's time zone.
+- **Returning buyers** stay with their agent while that agent is available.
+- **Furthest behind.** Any other lead goes to the share that's furthest behind on its grade, of those
+  that are eligible and within the limit on bursts, or of all the eligible ones if none is within it.
+  An inquiry is unassigned only if no share is eligible.
+- **Entitlement.** A share earns exactly its percentage of each inquiry in its neighborhood, under
+  that inquiry's grade, and nothing during a pause that its agent asked for.
+- **Leads received.** A lead is counted once, under its grade, by one share of the agent who got it.
+  Only a returning buyer outside all of their agent's neighborhoods counts toward none.
+- **Catching up.** In any stretch of the month that ends with a lead dealt to a share, the share took
+  no more than its pace and the plan's `burst`, returning buyers apart. That leaves out a stretch
+  whose last lead found every eligible share at the limit. A pace is never below the share's
+  percentage. Unless an area is sold above 100%, an agent's paces add up to less than a whole lead
+  while they have a rival, before each is rounded up to 0.0001.
+- **Credits.** A credit is exactly what step 5 and NOTES.md say, to the cent. It's between zero and
+  the price, and never more than was paid for the leads that were earned and not received. Missing
+  leads of a grade are paid for in full, however many poorer ones the share got, unless it's ahead
+  on another grade that's at least as good.
+- **The report** has each inquiry in exactly one of its two lists, with the agent and the share that
+  it went to. Its statements have those amounts and credits, its total is their sum, and it hands on
+  each buyer's latest agent. `deal_month` deals in order of time.
 
-Those proofs take as given which times fall within an agent's hours and which languages match. Both
-are only tested. So are the amount that a share earns and is counted as receiving, the choice of the
-share that's furthest behind, the limit on bursts, the exact credit, the agent that the report names
-for each lead, and reading and printing. The tests compare the library with a slow model on random
-months, and check the spec's rules on a month of 200,000 inquiries through the built command.
+The proofs stop at the `Report` value, and are about calls that return. They take the time zone
+database and the library that reads it as given. Arithmetic and lookups that aren't proved safe are
+checked at run time.
 
-Arithmetic and lookups that aren't proved safe are checked at run time.
+These are only tested:
+- which languages match
+- who wins a tie, and that inquiries with the same time are dealt in the order given
+- the reason that's given for an unassigned inquiry
+- which plans are refused, and that `deal_month` accepts a valid month
+- that dealing this way keeps agents near their shares, and doesn't shut out the rival of one who's
+  back from an absence
+- reading the files, and printing the tables and the JSON
+
+The tests compare the library with a slow model on random months, which include changes of the clocks
+and zones east of UTC. They also check the spec's rules on a month of 200,000 inquiries through the
+built command.
