@@ -218,3 +218,14 @@ test "if every eligible agent is at the limit, the one furthest behind gets the 
   expect dealer.accounts[0].burst == 0.8 and dealer.accounts[1].burst == 0.7
   expect dealer.deal_many(2, at: noon(6), area: "middle") == expected
 }
+
+test "two agents who come back together don't take every lead between them" {
+  set_time_limit(120s)
+  var plan =
+    plan_with([share("Ana", "East", 40), share("Ben", "East", 20), share("Cy", "East", 40)])
+  absence = Absence { kind: each(AbsenceKind.all), from: noon(4), until: noon(5) }
+  for name in ["Ana", "Cy"] { plan.agents[name].absences = [absence] }
+  var dealer = Dealer.new(plan)
+  expect dealer.deal_many(50) == "B".repeat(50)
+  expect dealer.deal_many(45, at: noon(5)).contains("B")
+}
