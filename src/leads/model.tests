@@ -297,3 +297,48 @@ test "nor is Ben shut out if Ana has two shares of the same area" {
     expect afterward[start..start + 100].count(agent => agent == "Ben") >= 50 - percent - 4
   }
 }
+
+// The shares overlap and may oversell the area, and any of the agents may be away at the start.
+test "whoever was away, nobody is shut out once they're back" (seed: u32) {
+  var rng = random.new(seed), plan = plan_with([])
+  plan.catch_up.factor = 1 + rng.below(3)
+  names: List<Text> = ["Ana", "Ben", "Cy", "Di", "Ed"]
+  for neighborhood in ["East", "West"] {
+    var unsold = 100
+    for name in names {
+      percent = min(rng.below(11) * rng.below(2) * 10, unsold)
+      unsold -= percent
+      if percent > 0 {
+        plan.shares.push(share(name, neighborhood, Hundredths(percent)))
+      }
+    }
+  }
+
+  for name in names {
+    plan.agents[name] = Agent { languages: ["en"] }
+    if rng.below(2) == 0 { continue }
+    kind = AbsenceKind.all[rng.below(2)]
+    plan.agents[name].absences = [Absence { kind, from: hour(rng.below(4)), until: hour(4) }]
+  }
+
+  // If no shareholder was away, there's nothing to catch up on.
+  if plan.shares.all(bought => plan.agents[bought.agent].absences.is_empty()) { return }
+  inquiries = List.filled_by(800, number => Inquiry {
+    ..inquiry(number, hour(number / 100)),
+    area: "middle",
+    grade: pick(edit rng, "hot warm cold"),
+  })
+
+  afterward = deal_month(plan, inquiries).assignments.filter(made => made.inquiry.at >= hour(4))
+  sold = plan.shares.sum(bought => bought.percent.units)
+
+  // Of any 200 leads, an agent gets their part by size over the factor, less three for each share.
+  for name in names {
+    least = plan.shares
+      .filter(bought => bought.agent == name)
+      .sum(bought => 200 * bought.percent.units / (sold * plan.catch_up.factor) - 3)
+    for start in 0..=200 by 20 {
+      expect afterward[start..start + 200].count(made => made.agent == name) >= least
+    }
+  }
+}
