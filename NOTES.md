@@ -11,9 +11,6 @@
    agent even if all of them are ahead, so that no buyer is left waiting.
 4. **Does a buyer go back to their first agent after another has stood in?** No. A buyer's agent is
    the one who got their latest assigned inquiry.
-5. **May an agent who bought 100% or more of an area take every lead there while catching up, if an
-   overlap sold it to others too?** They may, since a share is never held below its own percentage.
-   It's an exception to rule 6 below, and goes away if overlaps aren't sold above 100%.
 
 ## Rules that must always hold
 1. Each inquiry goes to exactly one agent or to the unassigned list, and it's unassigned only if
@@ -23,7 +20,8 @@
 4. I earn no entitlement, and so no credit, during a pause that I asked for.
 5. A lead goes to the eligible agent who is furthest behind on leads of that grade, so nobody is
    left with only the poor ones.
-6. An agent who comes back from an absence catches up gradually, and doesn't take every lead.
+6. Agents who come back from an absence catch up gradually. They don't take every lead, alone or
+   between them.
 7. I'm credited for what I paid for and didn't get, and never for more than I paid.
 
 ## Other rules
@@ -32,9 +30,14 @@
 - Being ahead counts for the rest of the month. So agents who covered for a paused one get fewer
   leads afterward, within the limit on bursts, although the paused one earned nothing meanwhile.
 - A tie goes to the share that's further behind over all grades, and then to the first in the plan.
-- The limit on bursts applies whatever put a share behind. It never holds a share below its own
-  percentage or leaves an inquiry unassigned, and returning buyers don't count toward it. If every
-  eligible share is at the limit, the lead goes to the furthest behind of them all.
+- The limit on bursts applies whatever put a share behind. It never leaves an inquiry unassigned,
+  and returning buyers don't count toward it. If every eligible share is at the limit, the lead is
+  dealt as if none were.
+- A pace is never below the share's own percentage of the leads that it's eligible for. But where an
+  area is sold above 100%, the other shares' floors can hold it below that.
+- Floors apply to a lead if any of its eligible agents has an absence in the plan that has ended, so
+  they last for the rest of the month. Returning buyers don't count toward them. A share that's at
+  the limit on bursts is passed over even if it's overdue.
 - An agent's eligible shares aren't each other's rivals. They divide the pace that one share of their
   joint size would have, and each has its own burst.
 - A returning buyer stays with their agent in any area and any language. The lead counts toward the

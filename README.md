@@ -24,7 +24,11 @@ output was lost. A month of a million inquiries takes about 5 seconds and 750 MB
    most twice its size, and can run two leads ahead of that pace. Beyond that, it's passed over for
    one that's within the limit. So a 20% share that's far behind an 80% one takes three leads in a
    row, and then one in three. An agent's shares of the same area are enlarged together.
-5. **Credits.** A shortfall is valued by the grades' points, and the same part of the price is owed
+5. **Nobody is shut out.** Once an eligible agent is back from an absence, each share has a *floor*,
+   which is what it would get if all its rivals were twice their size. A share that would fall more
+   than two leads short of that is *overdue*, and the most overdue goes first. So a 20% share gets
+   one lead in nine while two of 40% catch up.
+6. **Credits.** A shortfall is valued by the grades' points, and the same part of the price is owed
    back. Extra leads make up for missing ones of a poorer grade, but never for better ones.
 
 [NOTES.md](NOTES.md) has the finer rules, and the questions that the spec left open.
@@ -40,7 +44,7 @@ The plan is JSON, as in [demo/plan.json](demo/plan.json).
 | `agents` | Each one's `languages`, and optionally `hours`, `daily_cap` and `absences` |
 | `shares` | An `agent`, a `neighborhood`, a `percent` and the `price` paid for the month |
 | `buyers` (optional) | Each earlier buyer's agent. Last month's JSON report has this field, ready to use |
-| `catch_up` (optional) | The limit in step 4, which is `{"factor": 2, "burst": 2}` by default |
+| `catch_up` (optional) | The limit in steps 4 and 5, which is `{"factor": 2, "burst": 2}` by default |
 
 An absence's `kind` is `pause` if the agent asked for it, and otherwise `outage`. An agent with no
 `hours` takes leads at any time, and one with no `daily_cap` takes any number.
@@ -79,9 +83,9 @@ inquiries went. These are proved for every plan and every sequence of inquiries:
 - **Caps and time off.** No daily cap is exceeded, and nobody gets a lead while away or outside their
   hours. Days and hours are those of the plan's time zone.
 - **Returning buyers** stay with their agent while that agent is available.
-- **Furthest behind.** Any other lead goes to the share that's furthest behind on its grade, of those
-  that are eligible and within the limit on bursts, or of all the eligible ones if none is within it.
-  An inquiry is unassigned only if no share is eligible.
+- **Furthest behind.** Any other lead goes to an eligible share that's within the limit on bursts, or
+  to any eligible one if none is. Of those, it goes to the most overdue, and otherwise to the one
+  that's furthest behind on its grade. An inquiry is unassigned only if no share is eligible.
 - **Entitlement.** A share earns exactly its percentage of each inquiry in its neighborhood, under
   that inquiry's grade, and nothing during a pause that its agent asked for.
 - **Leads received.** A lead is counted once, under its grade, by one share of the agent who got it.
@@ -91,7 +95,7 @@ inquiries went. These are proved for every plan and every sequence of inquiries:
   whose last lead found every eligible share at the limit. A pace is never below the share's
   percentage. Unless an area is sold above 100%, an agent's paces add up to less than a whole lead
   while they have a rival, before each is rounded up to 0.0001.
-- **Credits.** A credit is exactly what step 5 and NOTES.md say, to the cent. It's between zero and
+- **Credits.** A credit is exactly what step 6 and NOTES.md say, to the cent. It's between zero and
   the price, and never more than was paid for the leads that were earned and not received. Missing
   leads of a grade are paid for in full, however many poorer ones the share got, unless it's ahead
   on another grade that's at least as good.

@@ -17,7 +17,8 @@ pub data Tally {
 pub type Account {
   pub readonly share: Share,
   pub readonly tallies: List<Tally>,
-  pub burst: Amount = 0,  // See catch_up.stet.
+  pub burst: Amount = 0,  // See catch_up.stet for these two.
+  pub drought: Amount = 0,
 }
 
 pub spec fn Account.entitlement(self) -> [Amount] { @tallies.map(tally => tally.earned) }
@@ -52,7 +53,7 @@ pub fn Account.new(take share: Share, grades: Map<Name, Points>) -> Account {
 
 // Counts an inquiry in the share's neighborhood, whoever gets it.
 pub fn Account.accrue(edit self, grade: Size, is_paused: Bool) {
-  claim @share == old @share and @burst == old @burst
+  claim @share == old @share and @burst == old @burst and @drought == old @drought
   claim if is_paused {
     has_grown(@tallies, old @tallies, grade, earned: 0, waived: @share.percent.units, received: 0)
   } else {
@@ -67,8 +68,8 @@ pub fn Account.accrue(edit self, grade: Size, is_paused: Bool) {
 
 pub fn Account.receive(edit self, grade: Size) {
   claim @share == old @share and @entitlement() == (old self).entitlement()
-  claim @burst == old @burst
-    and has_grown(@tallies, old @tallies, grade, earned: 0, waived: 0, received: Leads(1).units)
+  claim @burst == old @burst and @drought == old @drought
+  claim has_grown(@tallies, old @tallies, grade, earned: 0, waived: 0, received: Leads(1).units)
 
   @tallies[grade].received += 1
 }

@@ -69,6 +69,10 @@ pub fn Agent.is_away(self, at: Moment) -> Bool {
   @absences.any(absence => absence.from <= at < absence.until)
 }
 
+pub fn Agent.has_come_back(self, at: Moment) -> Bool {
+  @absences.any(absence => absence.until <= at)
+}
+
 pub fn Agent.is_paused(self, at: Moment) -> Bool {
   @absences.any(absence => absence.kind is :pause and absence.from <= at < absence.until)
 }

@@ -2,9 +2,14 @@
 //
 // Each share has a pace, which is the part of the contested leads that it may take, and a burst,
 // which is how many leads it has lately taken beyond that pace. It's a leaky bucket.
+//
+// Paces hold back one agent at a time, so several who come back together could still take every
+// lead between them. So once an agent is back from an absence, each share also has a floor, which
+// is the part of the contested leads that it has to get, and a drought, which is how many leads it
+// has lately fallen short of that.
 import ./accounts { Amount, part_of_a_lead }
 import ./plans { CatchUp, Leads, Percent }
-import ./rules { exact_pace }
+import ./rules { exact_floor, exact_pace }
 
 // Returns what the share would get of a lead if its agent were `factor` times their size, and the
 // lead were split by size. `held` is all of that agent's eligible shares, and `rivals` is the other
@@ -13,7 +18,7 @@ import ./rules { exact_pace }
 pub fn pace_of(limit: CatchUp, percent: Percent, held: Amount, rivals: Amount) -> Amount {
   claim result.units == exact_pace(limit.factor, percent.units, held.units, rivals.units)
 
-  // The limit never holds a share below its own percentage.
+  // A pace is never below the share's own percentage.
   claim result.units >= percent.units
 
   if rivals == 0 { return 1 }
@@ -33,6 +38,26 @@ pub fn allows(limit: CatchUp, burst: Amount, pace: Amount) -> Bool {
   burst_after(burst, pace, takes_lead: true) <= limit.burst
 }
 
+// Returns what the share would get of a lead if all its rivals were `factor` times their size, and
+// the lead were split by size.
+pub fn floor_of(limit: CatchUp, percent: Percent, held: Amount, rivals: Amount) -> Amount {
+  claim result.units == exact_floor(limit.factor, percent.units, held.units, rivals.units)
+
+  if rivals == 0 { return 0 }
+  whole = i128(rivals.units) * limit.factor + held.units
+  Leads.units(Int(i128(percent.units) * Leads(1).units / whole))
+}
+
+pub fn drought_after(drought: Amount, floor: Amount, takes_lead: Bool) -> Amount {
+  taken: Leads = if takes_lead { 1 } else { 0 }
+  max(drought + floor - taken, 0)
+}
+
+// Returns how far beyond the limit the share's drought would be if it were passed over once more.
+pub fn overdue(limit: CatchUp, drought: Amount, floor: Amount) -> Amount {
+  max(drought_after(drought, floor, takes_lead: false) - limit.burst, 0)
+}
+
 test "a doubled share still leaves its rivals something" {
   expect pace_of(CatchUp {}, 10, held: 0.1, rivals: 0.9) == 0.1819
   expect pace_of(CatchUp {}, 50, held: 0.5, rivals: 0.5) == 0.6667
@@ -48,10 +73,17 @@ test "an agent's own shares don't hold each other back" {
   expect pace_of(CatchUp {}, 10, held: 0.9, rivals: 0) == 1
 }
 
-test "an oversold area doesn't hold a share below its percentage" {
+test "an oversold area doesn't put a share's pace below its percentage" {
   expect pace_of(CatchUp {}, 100, held: 1, rivals: 0.6) == 1
 }
 
 test "the largest factor lifts the limit" {
   expect pace_of(CatchUp { factor: Int.max_value() }, 0.01, held: 0.0001, rivals: 5) == 1
+  expect floor_of(CatchUp { factor: Int.max_value() }, 100, held: 5, rivals: 0.0001) == 0
+}
+
+test "a share's floor is what a single rival's pace would leave it" {
+  expect floor_of(CatchUp {}, 90, held: 0.9, rivals: 0.1) == 0.8181
+  expect floor_of(CatchUp {}, 10, held: 0.1, rivals: 0.9) == 0.0526
+  expect floor_of(CatchUp {}, 10, held: 0.9, rivals: 0) == 0
 }

@@ -7,7 +7,7 @@ import ./catch_up
 import ./logbook { Entry, Inquiry, Logbook, Obstacle, Outcome, count_leads }
 import ./plans { Plan, PlanError, Share, are_distinct, is_in_order, is_listed, is_rising }
 import ./rules {
-  History, asked_for_pause, earns, exact_pace, local_time, one_lead, receives, waives,
+  History, asked_for_pause, earns, exact_floor, exact_pace, local_time, one_lead, receives, waives,
 }
 
 part proofs/dealer
@@ -29,6 +29,11 @@ pub type Dealer {
 
   claim every account in @accounts {
     account.burst.units == History { plan: @plan, entries: @logbook.entries }.burst(account.share)
+  }
+
+  claim every account in @accounts {
+    account.drought.units
+      == History { plan: @plan, entries: @logbook.entries }.drought(account.share)
   }
 
   // No daily cap is exceeded.
@@ -163,9 +168,17 @@ fn settle(
   proved require every account in accounts { history.adds_up_to(account.share, account.tallies) }
   proved require decision.has_right_contenders(history, entry.inquiry)
   proved require every account in accounts { account.burst.units == history.burst(account.share) }
+  proved require every account in accounts {
+    account.drought.units == history.drought(account.share)
+  }
+
   claim belong_to(accounts, plan)
   claim every account in accounts {
     account.burst.units == history.followed_by(entry).burst(account.share)
+  }
+
+  claim every account in accounts {
+    account.drought.units == history.followed_by(entry).drought(account.share)
   }
 
   claim every account in accounts {
@@ -180,7 +193,7 @@ fn settle(
 
   accrue(edit accounts, plan, entry.inquiry, lead)
   if decision.receiver is some(position) { accounts[position].receive(lead.grade) }
-  update_bursts(edit accounts, decision)
+  update_limits(edit accounts, decision)
 
   prove every i, account in accounts {
     history.followed_by(entry).adds_up_to(account.share, account.tallies)
@@ -218,7 +231,7 @@ fn accrue(edit accounts: List<Account>, plan: Plan, inquiry: Inquiry, lead: Lead
   }
 }
 
-fn update_bursts(edit accounts: List<Account>, decision: Decision) {
+fn update_limits(edit accounts: List<Account>, decision: Decision) {
   proved require are_apart(decision.contenders)
   proved require every contender in decision.contenders { contender.position < accounts.size }
   claim accounts.size == old accounts.size
@@ -227,11 +240,13 @@ fn update_bursts(edit accounts: List<Account>, decision: Decision) {
   }
 
   claim have_bursts_after(accounts, old accounts, decision.contenders, decision.receiver)
+  claim have_droughts_after(accounts, old accounts, decision.contenders, decision.receiver)
 
   for contender in decision.contenders {
     takes_lead = decision.receiver == contender.position
-    edit burst = accounts[contender.position].burst
-    burst = catch_up.burst_after(burst, contender.pace, takes_lead)
+    edit account = accounts[contender.position]
+    account.burst = catch_up.burst_after(account.burst, contender.pace, takes_lead)
+    account.drought = catch_up.drought_after(account.drought, contender.floor, takes_lead)
   }
 }
 
@@ -268,19 +283,19 @@ fn Dealer.deal_afresh(self, inquiry: Inquiry, lead: Lead) -> Decision {
   claim result.has_right_contenders(@history(), inquiry)
 
   eligible = lead.covering.filter(position => @obstacle(position, inquiry, lead.wall) is none)
-  contenders = @with_paces(eligible, inquiry)
+  contenders = @with_limits(eligible, inquiry)
   receiver = @choose(contenders, inquiry, lead)
     else return Decision { outcome: :unassigned(@closest_obstacle(inquiry, lead)) }
   share = @accounts[receiver].share
   Decision { outcome: :dealt(share.agent, share.neighborhood), receiver, contenders }
 }
 
-// An account that's eligible for a lead, and its pace against the others that are.
-data Contender { position: Size, pace: Amount }
+// An account that's eligible for a lead, and its pace and floor against the others that are.
+data Contender { position: Size, pace: Amount, floor: Amount, overdue: Amount }
 
-fn Dealer.with_paces(self, eligible: [Size], _inquiry: Inquiry) -> List<Contender> {
-  proved require lists_eligible(eligible, @history(), _inquiry)
-  claim are_eligible(result, @history(), _inquiry)
+fn Dealer.with_limits(self, eligible: [Size], inquiry: Inquiry) -> List<Contender> {
+  proved require lists_eligible(eligible, @history(), inquiry)
+  claim are_eligible(result, @history(), inquiry)
 
   var held = Map<Str, Amount>(), at_stake: Amount = 0
   for at, position in eligible {
@@ -294,22 +309,39 @@ fn Dealer.with_paces(self, eligible: [Size], _inquiry: Inquiry) -> List<Contende
     at_stake += part_of_a_lead(share.percent)
   }
 
+  follows_absence = @follows_absence(eligible, inquiry)
   contenders = eligible.map(position => {
     share = @accounts[position].share
     own = held[share.agent]
-    pace = catch_up.pace_of(@plan.catch_up, share.percent, held: own, rivals: at_stake - own)
-    Contender { position, pace }
+    rivals = at_stake - own
+    pace = catch_up.pace_of(@plan.catch_up, share.percent, held: own, rivals)
+    floor: Amount = if follows_absence {
+      catch_up.floor_of(@plan.catch_up, share.percent, held: own, rivals)
+    } else {
+      0
+    }
+
+    overdue = catch_up.overdue(@plan.catch_up, @accounts[position].drought, floor)
+    Contender { position, pace, floor, overdue }
   })
 
   prove contenders.size == eligible.size
     and every at, contender in contenders { contender.position == eligible[at] }
   prove every contender in contenders {
-    contender.pace.units == @history().pace(@plan.shares[contender.position], _inquiry)
+    contender.pace.units == @history().pace(@plan.shares[contender.position], inquiry)
+      and contender.floor.units == @history().floor(@plan.shares[contender.position], inquiry)
   } by {
-    pace_by_positions(@history(), _inquiry, eligible, @plan.shares[contender.position])
+    limits_by_positions(@history(), inquiry, eligible, @plan.shares[contender.position])
   }
 
   contenders
+}
+
+fn Dealer.follows_absence(self, eligible: [Size], inquiry: Inquiry) -> Bool {
+  proved require lists_eligible(eligible, @history(), inquiry)
+  claim result == @history().follows_absence(inquiry)
+
+  eligible.any(position => @plan.agents[@plan.shares[position].agent].has_come_back(inquiry.at))
 }
 
 // The limit on bursts only decides between agents. It never leaves a buyer without one.
@@ -327,7 +359,23 @@ fn Dealer.choose(self, contenders: [Contender], _inquiry: Inquiry, lead: Lead) -
   })
 
   pool = if within_limit.is_empty() { contenders } else { within_limit[..] }
-  furthest_behind(@accounts, pool.map(contender => contender.position), lead.grade)
+  furthest_behind(@accounts, most_overdue(pool), lead.grade)
+}
+
+// Returns the positions of the contenders that are most overdue, which is all of them if none is.
+fn most_overdue(pool: [Contender]) -> List<Size> {
+  claim result.is_empty() == pool.is_empty()
+  claim every position in result {
+    any first in pool {
+      first.position == position and every other in pool {
+        other.overdue < first.overdue
+          or (other.overdue == first.overdue and result.has(other.position))
+      }
+    }
+  }
+
+  most = pool.map(contender => contender.overdue).max() else return []
+  pool.filter(contender => contender.overdue == most).map(contender => contender.position)
 }
 
 // Returns why the agent can't take any lead at this time, or none if they're available.

@@ -227,5 +227,26 @@ test "two agents who come back together don't take every lead between them" {
   for name in ["Ana", "Cy"] { plan.agents[name].absences = [absence] }
   var dealer = Dealer.new(plan)
   expect dealer.deal_many(50) == "B".repeat(50)
-  expect dealer.deal_many(45, at: noon(5)).contains("B")
+
+  // Ben's floor is 20 in 180, and he can fall two leads short of it.
+  expect dealer.deal_many(45, at: noon(5)) == "AC".repeat(9) + "BACACACAC".repeat(3)
+}
+
+test "nor does an agent who bought all of an oversold area" {
+  set_time_limit(120s)
+  var plan = plan_with([share("Ana", "East", 100), share("Ben", "West", 50)])
+  plan.agents["Ana"].absences = [Absence { kind: :outage, from: noon(4), until: noon(5) }]
+  var dealer = Dealer.new(plan)
+  expect dealer.deal_many(30, area: "middle") == "B".repeat(30)
+  expect dealer.deal_many(25, at: noon(5), area: "middle") == "A".repeat(10) + "BAAAA".repeat(3)
+}
+
+test "until someone is back from an absence, an agent who's ahead has no floor" {
+  set_time_limit(120s)
+  var plan =
+    plan_with([share("Ana", "West", 40), share("Ben", "East", 20), share("Cy", "West", 40)])
+  plan.agents["Ana"].absences = [Absence { kind: :pause, from: noon(5), until: noon(6) }]
+  var dealer = Dealer.new(plan)
+  expect dealer.deal_many(30) == "B".repeat(30)
+  expect dealer.deal_many(30, area: "middle") == "AC".repeat(15)
 }

@@ -93,7 +93,14 @@ fn random_inquiry(edit rng: random.Rng, setting: Setting, number: Int) -> Inquir
 
 // `share` is the position in the plan of the share that the lead counted toward.
 data Past { inquiry: Inquiry, agent: Text? = none, share: Int? = none }
-data Model { setting: Setting, plan: Plan, history: List<Past> = [], bursts: List<Int> }
+
+data Model {
+  setting: Setting,
+  plan: Plan,
+  history: List<Past> = [],
+  bursts: List<Int>,
+  droughts: List<Int>,
+}
 
 fn Model.covers(self, share: Int, inquiry: Inquiry) -> Bool {
   @plan.neighborhoods[@plan.shares[share].neighborhood].has(inquiry.area)
@@ -147,7 +154,20 @@ fn Model.neediest(self, shares: [Int], grade: Text) -> Int? {
   shares.sorted_by(share => (-@behind(share, grade), -@behind(share, none), share)).first()
 }
 
-fn Model.contest(edit self, eligible: [Int], grade: Text) -> Int? {
+fn Model.floor(self, share: Int, eligible: [Int], at: Moment) -> Int {
+  mine = @plan.shares[share]
+  bought = eligible.map(other => @plan.shares[other])
+  absences = bought.flat_map(other => copy @plan.agents[other.agent].absences)
+  if absences.all(away => at < away.until) { return 0 }
+  if bought.all(other => other.agent == mine.agent) { return 0 }
+  mine.percent.units * one_lead
+    / bought.sum(
+      other => other.percent.units
+        * if other.agent == mine.agent { 1 } else { @plan.catch_up.factor }
+    )
+}
+
+fn Model.contest(edit self, eligible: [Int], inquiry: Inquiry) -> Int? {
   var paces = Map<Int, Int>()
   for share in eligible {
     size = @plan.shares[share].percent.units
@@ -168,7 +188,15 @@ fn Model.contest(edit self, eligible: [Int], grade: Text) -> Int? {
 
   calm =
     eligible.filter(share => @bursts[share] + one_lead - paces[share] <= @plan.catch_up.burst.units)
-  winner = try @neediest(if calm.is_empty() { eligible } else { calm }, grade)
+  allowed = if calm.is_empty() { eligible } else { calm[..] }
+  for share in eligible { @droughts[share] += @floor(share, eligible, inquiry.at) }
+  overdue = allowed.filter(share => {
+    @droughts[share] > @plan.catch_up.burst.units
+      and allowed.all(other => @droughts[other] <= @droughts[share])
+  })
+
+  winner = try @neediest(if overdue.is_empty() { allowed } else { overdue[..] }, inquiry.grade)
+  @droughts[winner] = max(@droughts[winner] - one_lead, 0)
   @bursts[winner] += one_lead
   for share, pace in paces { @bursts[share] = max(@bursts[share] - pace, 0) }
   winner
@@ -194,7 +222,7 @@ fn Model.deal(edit self, inquiry: Inquiry) {
     @is_available(name, inquiry.at) and @plan.agents[name].languages.has(inquiry.language else "en")
   })
 
-  share = @contest(eligible, inquiry.grade) else return
+  share = @contest(eligible, inquiry) else return
   @history[@history.size - 1] = Past { inquiry, agent: @plan.shares[share].agent, share }
 }
 
@@ -220,7 +248,8 @@ test "a random month is dealt and credited as the model says" (seed: u32, size: 
   var rng = random.new(seed)
   plan = random_plan(edit rng, setting)
   inquiries = List.filled_by(size, number => random_inquiry(edit rng, setting, number))
-  var model = Model { setting, plan, bursts: List.filled(plan.shares.size, 0) }
+  zeros = List.filled(plan.shares.size, 0)
+  var model = Model { setting, plan, bursts: zeros, droughts: zeros }
   for inquiry in inquiries.sorted_by(inquiry => inquiry.at) { model.deal(inquiry) }
 
   month = deal_month(plan, inquiries)

@@ -55,15 +55,17 @@ pub spec fn History.allows(self, inquiry: Inquiry, outcome: Outcome) -> Bool {
   }
 }
 
-// A share that's within the limit on bursts comes before one that isn't. Otherwise the one that's
-// further behind on the inquiry's grade comes first.
+// A share that's within the limit on bursts comes before one that isn't. Then the one that's more
+// overdue comes first, and otherwise the one that's further behind on the inquiry's grade.
 pub spec fn History.is_next(self, share: Share, inquiry: Inquiry) -> Bool {
   every rival in @plan.shares {
     if @is_eligible(rival, inquiry) {
-      if @is_within_limit(rival, inquiry) == @is_within_limit(share, inquiry) {
-        @behind(rival, inquiry) <= @behind(share, inquiry)
-      } else {
+      if @is_within_limit(rival, inquiry) != @is_within_limit(share, inquiry) {
         @is_within_limit(share, inquiry)
+      } else if @overdue(rival, inquiry) != @overdue(share, inquiry) {
+        @overdue(rival, inquiry) < @overdue(share, inquiry)
+      } else {
+        @behind(rival, inquiry) <= @behind(share, inquiry)
       }
     }
   }
@@ -86,6 +88,11 @@ pub spec fn History.behind(self, share: Share, inquiry: Inquiry) -> Int {
 
 pub spec fn History.is_within_limit(self, share: Share, inquiry: Inquiry) -> Bool {
   @burst(share) + one_lead - @pace(share, inquiry) <= @plan.catch_up.burst.units
+}
+
+// This is zero unless passing the share over would leave it more than the burst short of its floor.
+pub spec fn History.overdue(self, share: Share, inquiry: Inquiry) -> Int {
+  max(@drought(share) + @floor(share, inquiry) - @plan.catch_up.burst.units, 0)
 }
 
 // A share earns its percentage of each inquiry in its neighborhood, unless its agent asked for a
@@ -170,6 +177,40 @@ pub spec fn History.pace(self, share: Share, inquiry: Inquiry) -> Int {
   exact_pace(@plan.catch_up.factor, share.percent.units, held, rivals: @at_stake(inquiry) - held)
 }
 
+// How far the share has lately fallen short of its floor.
+pub spec fn History.drought(self, share: Share) -> Int {
+  decreases @entries.size
+  claim result >= 0
+
+  last = @entries.last() else return 0
+  earlier = @before(@entries.size - 1)
+  max(earlier.drought(share) + earlier.missed(share, last), 0)
+}
+
+// What the share missed of its floor in this entry's lead, which is negative if it got the lead.
+pub spec fn History.missed(self, share: Share, entry: Entry) -> Int {
+  if entry.outcome is :dealt(_, _) and @is_eligible(share, entry.inquiry) {
+    @floor(share, entry.inquiry) - receives(share, entry.outcome)
+  } else {
+    0
+  }
+}
+
+// The part of a lead that an eligible share has to get.
+pub spec fn History.floor(self, share: Share, inquiry: Inquiry) -> Int {
+  opaque
+  if not @follows_absence(inquiry) { return 0 }
+  held = @held(share.agent, inquiry)
+  exact_floor(@plan.catch_up.factor, share.percent.units, held, rivals: @at_stake(inquiry) - held)
+}
+
+// An agent who could take the inquiry has come back from an absence.
+pub spec fn History.follows_absence(self, inquiry: Inquiry) -> Bool {
+  any share in @plan.shares {
+    @is_eligible(share, inquiry) and has_come_back(@plan, share.agent, inquiry.at)
+  }
+}
+
 // How much of the inquiry one agent's eligible shares have paid for.
 pub spec fn History.held(self, agent: Text, inquiry: Inquiry) -> Int {
   @plan.shares.sum(share => if share.agent == agent { @stake(share, inquiry) } else { 0 })
@@ -191,6 +232,14 @@ pub spec fn exact_pace(factor: Int, own: Int, held: Int, rivals: Int) -> Int {
   whole = held * factor + rivals
   if rivals <= 0 or whole <= 0 { return one_lead }
   max((own * factor * one_lead + whole - 1) / whole, own)
+}
+
+// The share's part of a lead that's split by size, once all its rivals are `factor` times as large.
+// That's rounded down. With no rivals, there's nobody to be shut out by.
+pub spec fn exact_floor(factor: Int, own: Int, held: Int, rivals: Int) -> Int {
+  opaque
+  whole = held + rivals * factor
+  if rivals <= 0 or whole <= 0 { 0 } else { own * one_lead / whole }
 }
 
 pub spec fn History.usual_agent(self, buyer: Text) -> Text? {
@@ -231,6 +280,11 @@ pub spec fn asked_for_pause(plan: Plan, name: Text, at: Moment) -> Bool {
   any absence in agent.absences {
     absence.kind == :pause and absence.from <= at < absence.until
   }
+}
+
+pub spec fn has_come_back(plan: Plan, name: Text, at: Moment) -> Bool {
+  agent = plan.agents.get(name) else return false
+  any absence in agent.absences { absence.until <= at }
 }
 
 pub spec fn is_on(day: time.Date, plan: Plan, at: Moment) -> Bool {

@@ -28,6 +28,7 @@ spec fn has_accrued(
   waived = waives(plan, before.share, inquiry)
   after.share == before.share
     and after.burst == before.burst
+    and after.drought == before.drought
     and has_grown(after.tallies, before.tallies, grade, earned, waived, received: 0)
 }
 
@@ -43,6 +44,23 @@ spec fn have_bursts_after(
       and every contender in contenders {
         if contender.position == i {
           account.burst.units == max(before[i].burst.units + taken - contender.pace.units, 0)
+        }
+      }
+  }
+}
+
+spec fn have_droughts_after(
+  after: [Account],
+  before: [Account],
+  contenders: [Contender],
+  receiver: Size?,
+) -> Bool {
+  after.size == before.size and every i, account in after {
+    taken = if receiver == i { one_lead } else { 0 }
+    (has_contender(contenders, i) or account.drought == before[i].drought)
+      and every contender in contenders {
+        if contender.position == i {
+          account.drought.units == max(before[i].drought.units + contender.floor.units - taken, 0)
         }
       }
   }
@@ -70,13 +88,15 @@ spec fn are_apart(contenders: [Contender]) -> Bool {
   }
 }
 
-// The contenders are just the eligible shares, each once and with its pace.
+// The contenders are just the eligible shares, each once and with its pace and floor.
 spec fn are_eligible(contenders: [Contender], history: History, inquiry: Inquiry) -> Bool {
   shares = history.plan.shares
   are_apart(contenders)
     and (every contender in contenders {
       contender.position < shares.size
         and contender.pace.units == history.pace(shares[contender.position], inquiry)
+        and contender.floor.units == history.floor(shares[contender.position], inquiry)
+        and contender.overdue.units == history.overdue(shares[contender.position], inquiry)
     })
     and every position, share in shares {
       has_contender(contenders, position) == history.is_eligible(share, inquiry)
@@ -130,7 +150,7 @@ proof fn still_adds_up(
   claim history.followed_by(entry).adds_up_to(share, after)
 }
 
-proof fn pace_by_positions(history: History, inquiry: Inquiry, eligible: [Size], share: Share) {
+proof fn limits_by_positions(history: History, inquiry: Inquiry, eligible: [Size], share: Share) {
   spec shares = history.plan.shares
   spec held = stake_of(eligible, shares, share.agent)
   spec rivals = stake_of(eligible, shares, none) - held
@@ -139,6 +159,12 @@ proof fn pace_by_positions(history: History, inquiry: Inquiry, eligible: [Size],
 
   claim history.pace(share, inquiry)
     == exact_pace(history.plan.catch_up.factor, share.percent.units, held, rivals)
+  claim history.floor(share, inquiry)
+    == if history.follows_absence(inquiry) {
+      exact_floor(history.plan.catch_up.factor, share.percent.units, held, rivals)
+    } else {
+      0
+    }
 
   stake_by_positions(history, inquiry, eligible, shares.size, share.agent)
 }
