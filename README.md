@@ -95,6 +95,10 @@ inquiries went. These are proved for every plan and every sequence of inquiries:
   whose last lead found every eligible share at the limit. A pace is never below the share's
   percentage. Unless an area is sold above 100%, an agent's paces add up to less than a whole lead
   while they have a rival, before each is rounded up to 0.0001.
+- **Floors.** In any stretch of the month that ends with a share being passed over, it got no less
+  than its floor, give or take the plan's `burst`. That leaves out a stretch whose last lead went to
+  another overdue share, or found this one at its own limit on bursts. Unless an area is sold above
+  100%, a floor is at least the share's percentage over the `factor`, rounded down to 0.01%.
 - **Credits.** A credit is exactly what step 6 and NOTES.md say, to the cent. It's between zero and
   the price, and never more than was paid for the leads that were earned and not received. Missing
   leads of a grade are paid for in full, however many poorer ones the share got, unless it's ahead
@@ -112,8 +116,8 @@ These are only tested:
 - who wins a tie, and that inquiries with the same time are dealt in the order given
 - the reason that's given for an unassigned inquiry
 - which plans are refused, and that `deal_month` accepts a valid month
-- that dealing this way keeps agents near their shares, and doesn't shut out the rival of one who's
-  back from an absence
+- that agents who can all take every lead end the month near their shares
+- that paces and floors together leave every agent a fair part of the leads after absences
 - reading the files, and printing the tables and the JSON
 
 The tests compare the library with a slow model on random months, which include changes of the clocks

@@ -1,7 +1,7 @@
 // Harm that can't come of dealing by the rules in rules.stet, which every Dealer does.
-import ./logbook { Inquiry, Outcome }
+import ./logbook { Entry, Inquiry, Outcome }
 import ./plans { Share, are_distinct }
-import ./rules { History, exact_pace, one_lead }
+import ./rules { History, exact_floor, exact_pace, one_lead }
 
 // A lead that's dealt afresh is counted as received by exactly one share, and no lead is by two.
 pub proof fn is_received_once(history: History, inquiry: Inquiry, outcome: Outcome) {
@@ -36,6 +36,71 @@ pub proof fn rivals_are_left_something(history: History, agent: Text, inquiry: I
   claim paces_rounded_down(history, agent, inquiry, history.plan.shares) < one_lead
 
   paces_add_up(history, agent, inquiry, history.plan.shares)
+}
+
+// Take any stretch of the month that ends with a lead that a share was passed over for. However
+// far ahead the share was, it got no less in that stretch than its floor less the plan's burst.
+// This leaves out a stretch whose last lead found the share at its own limit on bursts, or went to
+// another that was overdue.
+pub proof fn is_not_shut_out(history: History, share: Share, from: Int, last: Int) {
+  require history.is_fair() and history.plan.shares.has(share)
+  require 0 <= from <= last < history.entries.size
+  require is_passed_over(history.before(last), share, history.entries[last])
+  claim missed_between(history, share, from, last + 1) <= history.plan.catch_up.burst.units
+
+  spec entry = history.entries[last]
+  prove history.before(last).allows(entry.inquiry, entry.outcome)
+  drought_covers_missed(history, share, from, last)
+}
+
+// Unless an area is oversold, a floor is at least the share's percentage over the plan's factor,
+// however many rivals are catching up.
+pub proof fn floor_is_worth_having(history: History, share: Share, inquiry: Inquiry) {
+  spec factor = history.plan.catch_up.factor
+  spec held = history.held(share.agent, inquiry)
+
+  require history.follows_absence(inquiry)
+  require 0 <= held < history.at_stake(inquiry) <= one_lead
+
+  claim history.floor(share, inquiry) >= share.percent.units / factor
+
+  floor_is_in_proportion(factor, share.percent.units, held, history.at_stake(inquiry) - held)
+}
+
+spec fn is_passed_over(history: History, share: Share, entry: Entry) -> Bool {
+  entry.outcome is :dealt(_, _)
+    and not entry.outcome.counts_toward(share)
+    and history.is_eligible(share, entry.inquiry)
+    and history.is_within_limit(share, entry.inquiry)
+    and every other in history.plan.shares {
+      if entry.outcome.counts_toward(other) { history.overdue(other, entry.inquiry) == 0 }
+    }
+}
+
+// The share's floor in each lead that it was eligible for, less the leads that were dealt to it.
+spec fn missed_between(history: History, share: Share, from: Int, until: Int) -> Int {
+  require 0 <= from <= until <= history.entries.size
+  decreases until
+
+  if until == from { return 0 }
+  missed_between(history, share, from, until - 1)
+    + history.before(until - 1).missed(share, history.entries[until - 1])
+}
+
+proof fn drought_covers_missed(history: History, share: Share, from: Int, until: Int) {
+  require 0 <= from <= until <= history.entries.size
+  decreases until
+  claim missed_between(history, share, from, until) <= history.before(until).drought(share)
+
+  if until > from {
+    drought_covers_missed(history, share, from, until - 1)
+    prove identical(history.before(until).before(until - 1), history.before(until - 1))
+  }
+}
+
+proof fn floor_is_in_proportion(factor: Int, own: Int, held: Int, rivals: Int) {
+  require factor >= 1 and own > 0 and held >= 0 and rivals > 0 and held + rivals <= one_lead
+  claim exact_floor(factor, own, held, rivals) >= own / factor
 }
 
 spec fn paces_rounded_down(
