@@ -98,6 +98,19 @@ test "a bad inquiry is refused with the reason" with scenarios {
   })
 }
 
+test "a name in the plan that ends in a space is refused, since no cell could match it"
+    with scenarios {
+  with_demo(() => {
+    write_file("inquiries", demo_inquiries.replace("kim", "kim "))
+    expect_refusal(
+      "plan",
+      `"kim"`,
+      `"kim "`,
+      `in the plan: "buyers.*, line 28": can't begin or end with a space`,
+    )
+  })
+}
+
 test "a missing file or operand exits with 2" with scenarios {
   with_demo(() => {
     expect run_command("plan x")
