@@ -111,6 +111,21 @@ test "a name in the plan that ends in a space is refused, since no cell could ma
   })
 }
 
+test "a space around a name, in either file or both, never changes the report" with scenarios {
+  name = each("kim", "78702", "hot", "vi", "Ben", "Downtown")
+  space = each(" ", "\u{a0}")
+  padded = each(space + name, name + space)
+  (in_plan, in_inquiries) = each((padded, name), (name, padded), (padded, padded))
+  with_demo(() => {
+    write_file("plan", demo_plan.replace("\"{name}\"", "\"{in_plan}\""))
+    write_file("inquiries", demo_inquiries.replace(",{name}", ",{in_inquiries}"))
+    ran = run_command("plan inquiries")
+    if ran != (CommandResult { stdout: demo_report }) {
+      expect ran.stdout == "" and ran.exit_code == 1 and ran.stderr.contains("with a space")
+    }
+  })
+}
+
 test "a missing file or operand exits with 2" with scenarios {
   with_demo(() => {
     expect run_command("plan x")
