@@ -106,7 +106,7 @@ test "a name in the plan that ends in a space is refused, since no cell could ma
       "plan",
       `"kim"`,
       `"kim "`,
-      `in the plan: "buyers.*, line 28": can't begin or end with a space`,
+      `in the plan: "buyers.*, line 28": its name can't begin or end with a space`,
     )
   })
 }

@@ -4,7 +4,11 @@ import time
 import unicode
 import zone
 
-pub type Name = Text where not it.is_blank(), "can't be blank"
+// Names are compared as they're spelled, so a stray space would quietly make another name.
+pub type Name = Text
+  where not it.is_blank(), "can't be blank",
+    unicode.trim(it) == it, "can't begin or end with a space"
+
 pub type Cap = Int where it >= 0, "can't be negative"
 pub type Weekday = mon | tue | wed | thu | fri | sat | sun
 
