@@ -54,6 +54,11 @@ test "a language's accented letters match in any case too" {
   expect ana.speaks("ESPAÑOL") and ana.speaks("русский") and not ana.speaks("Espanol")
 }
 
+test "an accented letter matches whether it's written as one character or two" {
+  ana = Agent { languages: [each("Espa\u{f1}ol", "Espan\u{303}ol")] }
+  expect ana.speaks(each("ESPA\u{d1}OL", "ESPAN\u{303}OL")) and not ana.speaks("Espanol")
+}
+
 test "a negative cap and a backward absence are refused" {
   expect agent(`, "daily_cap": -1`) fails json.Error { path: "daily_cap", .. }
   span = `"from": "2027-01-05T00:00:00Z", "until": "2027-01-04T00:00:00Z"`
