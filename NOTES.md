@@ -55,5 +55,6 @@
 - A plan is refused if one neighborhood is sold above 100%, an agent has two shares of it, or it has
   a field or names an agent, a neighborhood or a time zone that isn't known.
 - One bad inquiry fails the whole month. Inquiries with the same time are dealt in the order given.
-- Languages match in any case. All other names have to match exactly, apart from plain spaces
-  and tabs around a CSV cell. Any other name that begins or ends with a space of any kind is refused.
+- Languages match in any case, and whether an accented letter is one character or two. All other
+  names have to match exactly, apart from plain spaces and tabs around a CSV cell. Otherwise a name
+  that begins or ends with a space of any kind is refused.

@@ -83,6 +83,6 @@ pub fn Agent.is_paused(self, at: Moment) -> Bool {
 
 // A buyer who names no language can talk to anyone.
 pub fn Agent.speaks(self, language: Name?) -> Bool {
-  wanted = language else return true
-  @languages.any(spoken => unicode.equals_no_case(spoken, wanted))
+  wanted = unicode.name_key(language else return true)
+  @languages.any(spoken => unicode.name_key(spoken) == wanted)
 }
