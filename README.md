@@ -53,16 +53,15 @@ The inquiries are CSV, in any order, as in [demo/inquiries.csv](demo/inquiries.c
 its offset from UTC. An empty `language` means that any agent will do.
 
 ## Using the library
-`deal_month(plan, inquiries)` in src/leads/report.stet returns a month's `Report`. To deal inquiries
-as they arrive, keep a `Dealer`. Neither reads a file or a clock.
+In another project, run `stet add DIR site/leads`, and write `import site/leads` where the example
+has `import leads`. [leads.stet](leads.stet) lists what you get. `deal_month(plan, inquiries)` returns
+a month's `Report`. To deal inquiries as they arrive, keep a `Dealer`. Neither reads a file or a
+clock. Check a name from outside with `Name.of`, since a blank or padded one is a panic.
 
 ```stet
 import json
+import leads { Dealer, Inquiry, Plan, Report }
 import time
-import ./leads/dealer { Dealer }
-import ./leads/logbook { Inquiry }
-import ./leads/plans { Plan }
-import ./leads/report { Report }
 
 const plan_json: Str = embed "../demo/plan.json"
 

@@ -1,10 +1,7 @@
 // The example in README.md.
 import json
+import leads { Dealer, Inquiry, Plan, Report }
 import time
-import ./leads/dealer { Dealer }
-import ./leads/logbook { Inquiry }
-import ./leads/plans { Plan }
-import ./leads/report { Report }
 
 const plan_json: Str = embed "../demo/plan.json"
 

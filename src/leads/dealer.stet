@@ -14,8 +14,8 @@ part proofs/dealer
 
 pub type Dealer {
   pub readonly plan: Plan,
-  pub readonly accounts: List<Account>,  // One for each of the plan's shares, in the same order.
-  pub readonly logbook: Logbook,
+  internal readonly accounts: List<Account>,  // One for each of the plan's shares, in order.
+  internal readonly logbook: Logbook,
   clocks: zone.Zone,
   accounts_by_area: Map<Text, List<Size>>,
 }
@@ -49,7 +49,9 @@ pub type Dealer {
   claim are_distinct(@plan.shares)
   claim @plan.is_indexed_by(@accounts_by_area, @plan.shares.size) and is_in_order(@accounts_by_area)
 
-pub spec fn Dealer.history(self) -> History { History { plan: @plan, entries: @logbook.entries } }
+internal spec fn Dealer.history(self) -> History {
+  History { plan: @plan, entries: @logbook.entries }
+}
 
 pub table InquiryProblem | message: Str {
   repeated_id            | "another inquiry has the same id"
@@ -63,7 +65,7 @@ pub InquiryError is Shown {
   fn text(self) -> Text { "inquiry {@id}: {@problem.message}" }
 }
 
-pub fn Dealer.new(take plan: Plan) -> Dealer {
+pub fn Dealer.new(take plan: Plan) -> Dealer fails PlanError {
   claim if succeeds {
     result.logbook.entries.is_empty() and identical(result.plan, old plan)
   }
@@ -77,7 +79,7 @@ pub fn Dealer.new(take plan: Plan) -> Dealer {
 
 // Gives the inquiry to an agent or leaves it unassigned, and records that in the logbook. An
 // inquiry that fails changes nothing.
-pub fn Dealer.deal(edit self, take inquiry: Inquiry) -> Outcome {
+pub fn Dealer.deal(edit self, take inquiry: Inquiry) -> Outcome fails InquiryError {
   claim succeeds == (old self).accepts(old inquiry)
   claim if fails { identical(self, old self) }
   claim identical(@plan, old @plan)

@@ -58,7 +58,7 @@ pub PlanError is Shown {
 }
 
 // Fails if the plan names something that it doesn't have, or sells more than it could.
-pub fn Plan.validate(self) {
+pub fn Plan.validate(self) fails PlanError {
   claim if succeeds { are_distinct(@shares) }
 
   var holders = Set<(Text, Text)>(), sold = Map<Text, Hundredths>(), paid: Money = 0
@@ -129,8 +129,9 @@ pub spec fn Plan.is_indexed_by(self, by_area: Map<Text, List<Size>>, count: Int)
   }
 }
 
-// Returns, for each area, the positions in `shares` of those that cover it, in order.
-pub fn Plan.shares_by_area(self) -> Map<Text, List<Size>> {
+// Returns, for each area, the positions in `shares` of those that cover it, in order. The plan
+// has to be valid.
+internal fn Plan.shares_by_area(self) -> Map<Text, List<Size>> {
   claim @is_indexed_by(result, @shares.size) and is_in_order(result)
 
   var by_area = Map<Text, List<Size>>()

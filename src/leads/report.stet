@@ -50,7 +50,7 @@ spec fn is_in_order_of_time(dealt: [Inquiry], given: [Inquiry]) -> Bool {
 }
 
 // The report says just what happened in `history`.
-pub spec fn Report.tells(self, history: History) -> Bool {
+internal spec fn Report.tells(self, history: History) -> Bool {
   opaque
   @month == history.plan.month
     and lists_assigned(@assignments, history.entries)
