@@ -9,7 +9,7 @@ credits owed for shortfalls. A small command drives it.
     tmp/main demo/plan.json demo/inquiries.csv --json
 
 The command exits with 1 for bad input, 2 for a wrong argument or a file it can't read, and 3 if
-output was lost. A month of a million inquiries takes about 5 seconds and 750 MB.
+output was lost, as on a full disk. A month of a million inquiries takes about 6 seconds and 750 MB.
 
 ## How leads are dealt
 1. **Entitlement.** A share earns its percentage of each inquiry in its neighborhood, unless its
@@ -43,7 +43,7 @@ The plan is JSON, as in [demo/plan.json](demo/plan.json).
 | `neighborhoods` | Each one's areas, such as ZIP codes. Two overlap where they list the same area |
 | `agents` | Each one's `languages`, and optionally `hours`, `daily_cap` and `absences` |
 | `shares` | An `agent`, a `neighborhood`, a `percent` and the `price` paid for the month |
-| `buyers` (optional) | Each earlier buyer's agent. Last month's JSON report has this field, ready to use |
+| `buyers` (optional) | Each earlier buyer's agent. Last month's JSON report has this field. Take out the buyers of agents who have left |
 | `catch_up` (optional) | The limit in steps 4 and 5, which is `{"factor": 2, "burst": 2}` by default |
 
 An absence's `kind` is `pause` if the agent asked for it, and otherwise `outage`. An agent with no
