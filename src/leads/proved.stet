@@ -1,7 +1,7 @@
 // Harm that can't come of dealing by the rules in rules.stet, which every Dealer does.
 import ./logbook { Entry, Inquiry, Outcome }
 import ./plans { Share, are_distinct }
-import ./rules { History, exact_floor, exact_pace, one_lead }
+import ./rules { History, exact_pace, one_lead }
 
 // A lead that's dealt afresh is counted as received by exactly one share, and no lead is by two.
 pub proof fn is_received_once(history: History, inquiry: Inquiry, outcome: Outcome) {
@@ -63,8 +63,6 @@ pub proof fn floor_is_worth_having(history: History, share: Share, inquiry: Inqu
   require 0 <= held < history.at_stake(inquiry) <= one_lead
 
   claim history.floor(share, inquiry) >= share.percent.units / factor
-
-  floor_is_in_proportion(factor, share.percent.units, held, history.at_stake(inquiry) - held)
 }
 
 spec fn is_passed_over(history: History, share: Share, entry: Entry) -> Bool {
@@ -96,11 +94,6 @@ proof fn drought_covers_missed(history: History, share: Share, from: Int, until:
     drought_covers_missed(history, share, from, until - 1)
     prove identical(history.before(until).before(until - 1), history.before(until - 1))
   }
-}
-
-proof fn floor_is_in_proportion(factor: Int, own: Int, held: Int, rivals: Int) {
-  require factor >= 1 and own > 0 and held >= 0 and rivals > 0 and held + rivals <= one_lead
-  claim exact_floor(factor, own, held, rivals) >= own / factor
 }
 
 spec fn paces_rounded_down(

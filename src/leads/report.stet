@@ -120,7 +120,6 @@ pub fn deal_month(take plan: Plan, take inquiries: List<Inquiry>) -> Report {
 
   var dealer = Dealer.new(plan)
   inquiries.sort_by(inquiry => inquiry.at)
-  prove is_in_order_of_time(inquiries, old inquiries)
   for at, next in inquiries {
     invariant dealer.logbook.entries.map(entry => entry.inquiry) == inquiries[..at]
     invariant every inquiry: Inquiry {
