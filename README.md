@@ -95,9 +95,10 @@ inquiries went. These are proved for every plan and every sequence of inquiries:
   percentage. Unless an area is sold above 100%, an agent's paces add up to less than a whole lead
   while they have a rival, before each is rounded up to 0.0001.
 - **Floors.** In any stretch of the month that ends with a share being passed over, it got no less
-  than its floor, give or take the plan's `burst`. That leaves out a stretch whose last lead went to
-  another overdue share, or found this one at its own limit on bursts. Unless an area is sold above
-  100%, a floor is at least the share's percentage over the `factor`, rounded down to 0.01%.
+  than its floor minus the plan's `burst`. That leaves out a stretch whose last lead went to another
+  overdue share or a returning buyer's agent, or found this one at its own limit on bursts. Once an
+  eligible agent is back from an absence, a share with a rival has a floor of at least its percentage
+  over the `factor`, rounded down to 0.01%, unless the area is sold above 100%.
 - **Credits.** A credit is exactly what step 6 and NOTES.md say, to the cent. It's between zero and
   the price, and never more than was paid for the leads that were earned and not received. Missing
   leads of a grade are paid for in full, however many poorer ones the share got, unless it's ahead
