@@ -1,12 +1,12 @@
-// The limit on bursts. Left alone, an agent who is far behind would take every lead until level.
+// The limit on bursts. Left alone, an agent who is back from an absence would take every lead until
+// level. It only applies to leads that such an agent could take.
 //
 // Each share has a pace, which is the part of the contested leads that it may take, and a burst,
 // which is how many leads it has lately taken beyond that pace. It's a leaky bucket.
 //
 // Paces hold back one agent at a time, so several who come back together could still take every
-// lead between them. So once an agent is back from an absence, each share also has a floor, which
-// is the part of the contested leads that it has to get, and a drought, which is how many leads it
-// has lately fallen short of that.
+// lead between them. So each share also has a floor, which is the part of the contested leads that
+// it has to get, and a drought, which is how many leads it has lately fallen short of that.
 import ./accounts { Amount, part_of_a_lead }
 import ./plans { CatchUp, Leads, Percent }
 import ./rules { exact_floor, exact_pace }

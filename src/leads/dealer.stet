@@ -17,6 +17,7 @@ pub type Dealer {
   internal readonly accounts: List<Account>,  // One for each of the plan's shares, in order.
   internal readonly logbook: Logbook,
   clocks: zone.Zone,
+  month_start: Moment,
   accounts_by_area: Map<Text, List<Size>>,
 }
   // Every inquiry so far went where the rules in rules.stet allowed.
@@ -44,6 +45,7 @@ pub type Dealer {
   }
   claim every entry in @logbook.entries { entry.day == @clocks.to_local(entry.inquiry.at).date }
   claim every at: Moment { local_time(@plan, at) == @clocks.to_local(at) }
+  claim rules.first_moment(@plan) == @month_start
   claim @accounts.size == @plan.shares.size
   claim every i in 0..@accounts.size { @accounts[i].share == @plan.shares[i] }
   claim are_distinct(@plan.shares)
@@ -72,9 +74,10 @@ pub fn Dealer.new(take plan: Plan) -> Dealer fails PlanError {
 
   plan.validate()
   clocks = tzdata.load(plan.time_zone) else fail PlanError.unknown_time_zone(plan.time_zone)
+  month_start = clocks.start_of_day(plan.month.first_day())
   accounts = plan.shares.map(share => Account.new(share, plan.grades))
   accounts_by_area = plan.shares_by_area()
-  Dealer { plan, accounts, logbook: Logbook.new(), clocks, accounts_by_area }
+  Dealer { plan, accounts, logbook: Logbook.new(), clocks, month_start, accounts_by_area }
 }
 
 // Gives the inquiry to an agent or leaves it unassigned, and records that in the logbook. An
@@ -241,19 +244,32 @@ fn update_limits(edit accounts: List<Account>, decision: Decision) {
     accounts[i].share == before.share and accounts[i].tallies == before.tallies
   }
 
-  claim have_bursts_after(accounts, old accounts, decision.contenders, decision.receiver)
+  claim if decision.is_limited {
+    have_bursts_after(accounts, old accounts, decision.contenders, decision.receiver)
+  } else {
+    every i, before in old accounts { accounts[i].burst == before.burst }
+  }
+
   claim have_droughts_after(accounts, old accounts, decision.contenders, decision.receiver)
 
   for contender in decision.contenders {
     takes_lead = decision.receiver == contender.position
     edit account = accounts[contender.position]
-    account.burst = catch_up.burst_after(account.burst, contender.pace, takes_lead)
+    if decision.is_limited {
+      account.burst = catch_up.burst_after(account.burst, contender.pace, takes_lead)
+    }
+
     account.drought = catch_up.drought_after(account.drought, contender.floor, takes_lead)
   }
 }
 
 // Where an inquiry is to go. `receiver` is the position of the account that it counts toward.
-data Decision { outcome: Outcome, receiver: Size? = none, contenders: List<Contender> = [] }
+data Decision {
+  outcome: Outcome,
+  receiver: Size? = none,
+  contenders: List<Contender> = [],
+  is_limited: Bool = false,  // The limit on bursts and the floors apply to this lead.
+}
 
 fn Dealer.decide(self, inquiry: Inquiry, lead: Lead) -> Decision {
   proved require lead.places(inquiry, @plan)
@@ -285,19 +301,32 @@ fn Dealer.deal_afresh(self, inquiry: Inquiry, lead: Lead) -> Decision {
   claim result.has_right_contenders(@history(), inquiry)
 
   eligible = lead.covering.filter(position => @obstacle(position, inquiry, lead.wall) is none)
-  contenders = @with_limits(eligible, inquiry)
-  receiver = @choose(contenders, inquiry, lead)
-    else return Decision { outcome: :unassigned(@closest_obstacle(inquiry, lead)) }
+  is_limited = @follows_absence(eligible, inquiry)
+  contenders = @with_limits(eligible, inquiry, is_limited)
+  proof ranks_as_history(self, inquiry, lead)
+  next = if is_limited {
+    @choose(contenders, inquiry, lead)
+  } else {
+    furthest_behind(@accounts, eligible, lead.grade)
+  }
+
+  receiver = next else return Decision { outcome: :unassigned(@closest_obstacle(inquiry, lead)) }
   share = @accounts[receiver].share
-  Decision { outcome: :dealt(share.agent, share.neighborhood), receiver, contenders }
+  Decision { outcome: :dealt(share.agent, share.neighborhood), receiver, contenders, is_limited }
 }
 
 // An account that's eligible for a lead, and its pace and floor against the others that are.
 data Contender { position: Size, pace: Amount, floor: Amount, overdue: Amount }
 
-fn Dealer.with_limits(self, eligible: [Size], inquiry: Inquiry) -> List<Contender> {
-  proved require lists_eligible(eligible, @history(), inquiry)
-  claim are_eligible(result, @history(), inquiry)
+fn Dealer.with_limits(
+  self,
+  eligible: [Size],
+  _inquiry: Inquiry,
+  is_limited: Bool,
+) -> List<Contender> {
+  proved require lists_eligible(eligible, @history(), _inquiry)
+  proved require is_limited == @history().follows_absence(_inquiry)
+  claim are_eligible(result, @history(), _inquiry)
 
   var held = Map<Str, Amount>(), at_stake: Amount = 0
   for at, position in eligible {
@@ -311,13 +340,12 @@ fn Dealer.with_limits(self, eligible: [Size], inquiry: Inquiry) -> List<Contende
     at_stake += part_of_a_lead(share.percent)
   }
 
-  follows_absence = @follows_absence(eligible, inquiry)
   contenders = eligible.map(position => {
     share = @accounts[position].share
     own = held[share.agent]
     rivals = at_stake - own
     pace = catch_up.pace_of(@plan.catch_up, share.percent, held: own, rivals)
-    floor: Amount = if follows_absence {
+    floor: Amount = if is_limited {
       catch_up.floor_of(@plan.catch_up, share.percent, held: own, rivals)
     } else {
       0
@@ -330,10 +358,10 @@ fn Dealer.with_limits(self, eligible: [Size], inquiry: Inquiry) -> List<Contende
   prove contenders.size == eligible.size
     and every at, contender in contenders { contender.position == eligible[at] }
   prove every contender in contenders {
-    contender.pace.units == @history().pace(@plan.shares[contender.position], inquiry)
-      and contender.floor.units == @history().floor(@plan.shares[contender.position], inquiry)
+    contender.pace.units == @history().pace(@plan.shares[contender.position], _inquiry)
+      and contender.floor.units == @history().floor(@plan.shares[contender.position], _inquiry)
   } by {
-    limits_by_positions(@history(), inquiry, eligible, @plan.shares[contender.position])
+    limits_by_positions(@history(), _inquiry, eligible, @plan.shares[contender.position])
   }
 
   contenders
@@ -343,12 +371,18 @@ fn Dealer.follows_absence(self, eligible: [Size], inquiry: Inquiry) -> Bool {
   proved require lists_eligible(eligible, @history(), inquiry)
   claim result == @history().follows_absence(inquiry)
 
-  eligible.any(position => @plan.agents[@plan.shares[position].agent].has_come_back(inquiry.at))
+  eligible.any(
+    position => @plan.agents[@plan.shares[position].agent].has_come_back(
+      after: @month_start,
+      inquiry.at,
+    )
+  )
 }
 
 // The limit on bursts only decides between agents. It never leaves a buyer without one.
 fn Dealer.choose(self, contenders: [Contender], _inquiry: Inquiry, lead: Lead) -> Size? {
   proved require lead.places(_inquiry, @plan) and are_eligible(contenders, @history(), _inquiry)
+  proved require @history().follows_absence(_inquiry)
   claim if result is some(winner) {
     has_contender(contenders, winner) and @history().is_next(@plan.shares[winner], _inquiry)
   } else {

@@ -250,3 +250,52 @@ test "until someone is back from an absence, an agent who's ahead has no floor" 
   expect dealer.deal_many(30) == "B".repeat(30)
   expect dealer.deal_many(30, area: "middle") == "AC".repeat(15)
 }
+
+test "only an absence that ended after the month's first moment, by the plan's clocks, sets a limit" {
+  set_time_limit(120s)
+  (time_zone, first_moment) = each(
+    ("America/Chicago", moment("2027-01-01T00:00:00-06:00")),
+    ("Asia/Tokyo", moment("2027-01-01T00:00:00+09:00")),
+  )
+  (until, expected) = each((first_moment, "BBBBBBBB"), (first_moment + 1ms, "BBBBBBAB"))
+  var plan = Plan { ..plan_with([share("Ana", "West", 50), share("Ben", "East", 50)]), time_zone }
+  plan.agents["Ana"].absences = [Absence { kind: each(AbsenceKind.all), from: until - 24h, until }]
+  var dealer = Dealer.new(plan)
+  expect dealer.deal_many(20, area: "west") == "A".repeat(20)
+  expect dealer.deal_many(8, area: "middle") == expected
+}
+
+// Ana and Ben are rivals in the middle, and Cy, who's back from an outage, only works on Mondays.
+fn beside_cy() -> Dealer {
+  var plan =
+    plan_with([share("Ana", "West", 40), share("Ben", "East", 40), share("Cy", "East", 20)])
+  midnight = time.time_of_day(Moment.epoch())
+  plan.agents["Cy"].hours = [Shift { days: [:mon], from: midnight, until: midnight }]
+  plan.agents["Cy"].absences = [Absence { kind: :outage, from: noon(2), until: noon(3) }]
+  plan.catch_up.factor = 1
+  var dealer = Dealer.new(plan)
+  expect dealer.deal_many(30, area: "west") == "A".repeat(30)
+  dealer
+}
+
+test "a lead that the agent who's back can't take isn't limited, and changes no burst" {
+  set_time_limit(120s)
+  var dealer = beside_cy()
+  expect dealer.deal_many(5, at: noon(4), area: "middle") == "BCBCB"
+  bursts = dealer.accounts.map(account => account.burst)
+  expect bursts == [0, 1, 1.2] and dealer.accounts[0].drought == 2
+  expect dealer.deal_many(10, at: noon(5), area: "middle") == "B".repeat(10)
+  expect dealer.accounts.map(account => account.burst) == bursts
+}
+
+test "a lead that isn't limited still makes up for one that a share was short of its floor" {
+  set_time_limit(120s)
+  var dealer = beside_cy()
+  expect dealer.deal_many(5, at: noon(4), area: "middle") == "BCBCB"
+  if each(false, true) {
+    expect dealer.deal_many(1, at: noon(5), area: "west") == "A"
+    expect dealer.deal_many(1, at: noon(11), area: "middle") == "B"
+  } else {
+    expect dealer.deal_many(1, at: noon(11), area: "middle") == "A"
+  }
+}

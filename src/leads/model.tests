@@ -24,6 +24,9 @@ table Setting    | zone: Str          | start: Str                  | first_day:
 
 fn hour(number: Int, setting: Setting = :january) -> Moment { moment(setting.start) + 1h * number }
 
+// No setting's clocks change between the first of its month and its `start`.
+fn Setting.first_moment(self) -> Moment { moment("{@start[..8]}01{@start[10..]}") }
+
 // Returns how many hours after `start` it is by the local clocks.
 fn Setting.hour_of(self, at: Moment) -> Int {
   elapsed = (at - hour(0, self)).seconds() / 3600
@@ -51,6 +54,12 @@ fn random_agent(edit rng: random.Rng, setting: Setting) -> Agent {
     from = hour(rng.below(72), setting)
     kind = AbsenceKind.all[rng.below(2)]
     agent.absences.push(Absence { kind, from, until: from + 1h * (1 + rng.below(30)) })
+  }
+
+  // This one ends within an hour of the month's first moment.
+  if rng.below(4) == 0 {
+    until = setting.first_moment() + 1h * (rng.below(3) - 1)
+    agent.absences.push(Absence { kind: AbsenceKind.all[rng.below(2)], from: until - 24h, until })
   }
 
   agent
@@ -154,11 +163,15 @@ fn Model.neediest(self, shares: [Int], grade: Text) -> Int? {
   shares.sorted_by(share => (-@behind(share, grade), -@behind(share, none), share)).first()
 }
 
-fn Model.floor(self, share: Int, eligible: [Int], at: Moment) -> Int {
+fn Model.is_anyone_back(self, eligible: [Int], at: Moment) -> Bool {
+  eligible
+    .flat_map(share => copy @plan.agents[@plan.shares[share].agent].absences)
+    .any(away => away.until > @setting.first_moment() and away.until <= at)
+}
+
+fn Model.floor(self, share: Int, eligible: [Int]) -> Int {
   mine = @plan.shares[share]
   bought = eligible.map(other => @plan.shares[other])
-  absences = bought.flat_map(other => copy @plan.agents[other.agent].absences)
-  if absences.all(away => at < away.until) { return 0 }
   if bought.all(other => other.agent == mine.agent) { return 0 }
   mine.percent.units * one_lead
     / bought.sum(
@@ -168,6 +181,12 @@ fn Model.floor(self, share: Int, eligible: [Int], at: Moment) -> Int {
 }
 
 fn Model.contest(edit self, eligible: [Int], inquiry: Inquiry) -> Int? {
+  if not @is_anyone_back(eligible, inquiry.at) {
+    neediest = try @neediest(eligible, inquiry.grade)
+    @droughts[neediest] = max(@droughts[neediest] - one_lead, 0)
+    return neediest
+  }
+
   var paces = Map<Int, Int>()
   for share in eligible {
     size = @plan.shares[share].percent.units
@@ -189,7 +208,7 @@ fn Model.contest(edit self, eligible: [Int], inquiry: Inquiry) -> Int? {
   calm =
     eligible.filter(share => @bursts[share] + one_lead - paces[share] <= @plan.catch_up.burst.units)
   allowed = if calm.is_empty() { eligible } else { calm[..] }
-  for share in eligible { @droughts[share] += @floor(share, eligible, inquiry.at) }
+  for share in eligible { @droughts[share] += @floor(share, eligible) }
   overdue = allowed.filter(share => {
     @droughts[share] > @plan.catch_up.burst.units
       and allowed.all(other => @droughts[other] <= @droughts[share])

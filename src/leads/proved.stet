@@ -12,15 +12,16 @@ pub proof fn is_received_once(history: History, inquiry: Inquiry, outcome: Outco
   claim receivers == if outcome is :dealt(_, _) | :kept(_, some(_)) { 1 } else { 0 }
 }
 
-// Take any stretch of the month that ends with a lead that's dealt to a share. However far behind
-// the share was, it took no more in that stretch than its pace and the plan's burst. This leaves
-// out a stretch whose last lead found every eligible share at the limit, since somebody has to take
-// it.
+// Take any stretch of the month that ends with a lead that's dealt to a share after an absence.
+// However far behind the share was, it took no more of such leads in that stretch than its pace and
+// the plan's burst. This leaves out a stretch whose last lead found every eligible share at the
+// limit, since somebody has to take it.
 pub proof fn catches_up_gradually(history: History, share: Share, from: Int, last: Int) {
   require history.is_fair() and are_distinct(history.plan.shares) and history.plan.shares.has(share)
   require 0 <= from <= last < history.entries.size
   require history.entries[last].outcome is :dealt(_, _)
   require history.entries[last].outcome.counts_toward(share)
+  require history.before(last).follows_absence(history.entries[last].inquiry)
   require has_choice(history.before(last), history.entries[last].inquiry)
   claim excess_between(history, share, from, last + 1) <= history.plan.catch_up.burst.units
 
@@ -38,13 +39,14 @@ pub proof fn rivals_are_left_something(history: History, agent: Text, inquiry: I
   paces_add_up(history, agent, inquiry, history.plan.shares)
 }
 
-// Take any stretch of the month that ends with a lead that a share was passed over for. However
-// far ahead the share was, it got no less in that stretch than its floor less the plan's burst.
-// This leaves out a stretch whose last lead found the share at its own limit on bursts, or went to
-// another that was overdue.
+// Take any stretch of the month that ends with a lead that a share was passed over for after an
+// absence. However far ahead the share was, it got no less in that stretch than its floor less the
+// plan's burst. This leaves out a stretch whose last lead found the share at its own limit on
+// bursts, or went to another that was overdue.
 pub proof fn is_not_shut_out(history: History, share: Share, from: Int, last: Int) {
   require history.is_fair() and history.plan.shares.has(share)
   require 0 <= from <= last < history.entries.size
+  require history.before(last).follows_absence(history.entries[last].inquiry)
   require is_passed_over(history.before(last), share, history.entries[last])
   claim missed_between(history, share, from, last + 1) <= history.plan.catch_up.burst.units
 
@@ -114,7 +116,8 @@ spec fn has_choice(history: History, inquiry: Inquiry) -> Bool {
   }
 }
 
-// The leads that were dealt to the share, less its pace in each one that it was eligible for.
+// Of the leads that followed an absence, those that were dealt to the share, less its pace in each
+// one that it was eligible for.
 spec fn excess_between(history: History, share: Share, from: Int, until: Int) -> Int {
   require 0 <= from <= until <= history.entries.size
   decreases until

@@ -55,12 +55,14 @@ pub spec fn History.allows(self, inquiry: Inquiry, outcome: Outcome) -> Bool {
   }
 }
 
-// A share that's within the limit on bursts comes before one that isn't. Then the one that's more
-// overdue comes first, and otherwise the one that's further behind on the inquiry's grade.
+// The share that's further behind on the inquiry's grade comes first. But after an absence, one
+// that's within the limit on bursts comes before one that isn't, and then the more overdue does.
 pub spec fn History.is_next(self, share: Share, inquiry: Inquiry) -> Bool {
   every rival in @plan.shares {
     if @is_eligible(rival, inquiry) {
-      if @is_within_limit(rival, inquiry) != @is_within_limit(share, inquiry) {
+      if not @follows_absence(inquiry) {
+        @behind(rival, inquiry) <= @behind(share, inquiry)
+      } else if @is_within_limit(rival, inquiry) != @is_within_limit(share, inquiry) {
         @is_within_limit(share, inquiry)
       } else if @overdue(rival, inquiry) != @overdue(share, inquiry) {
         @overdue(rival, inquiry) < @overdue(share, inquiry)
@@ -162,8 +164,11 @@ pub spec fn History.burst(self, share: Share) -> Int {
 }
 
 // What the share took of this entry's lead beyond its pace, which is negative if a rival got it.
+// Only a lead that follows an absence counts.
 pub spec fn History.excess(self, share: Share, entry: Entry) -> Int {
-  if entry.outcome is :dealt(_, _) and @is_eligible(share, entry.inquiry) {
+  if entry.outcome is :dealt(_, _)
+      and @is_eligible(share, entry.inquiry)
+      and @follows_absence(entry.inquiry) {
     receives(share, entry.outcome) - @pace(share, entry.inquiry)
   } else {
     0
@@ -204,7 +209,7 @@ pub spec fn History.floor(self, share: Share, inquiry: Inquiry) -> Int {
   exact_floor(@plan.catch_up.factor, share.percent.units, held, rivals: @at_stake(inquiry) - held)
 }
 
-// An agent who could take the inquiry has come back from an absence.
+// An agent who could take the inquiry has come back from an absence this month.
 pub spec fn History.follows_absence(self, inquiry: Inquiry) -> Bool {
   any share in @plan.shares {
     @is_eligible(share, inquiry) and has_come_back(@plan, share.agent, inquiry.at)
@@ -284,7 +289,15 @@ pub spec fn asked_for_pause(plan: Plan, name: Text, at: Moment) -> Bool {
 
 pub spec fn has_come_back(plan: Plan, name: Text, at: Moment) -> Bool {
   agent = plan.agents.get(name) else return false
-  any absence in agent.absences { absence.until <= at }
+  start = first_moment(plan) else return false
+  any absence in agent.absences { start < absence.until <= at }
+}
+
+// When the plan's month begins. This is none only if its time zone isn't known.
+pub spec fn first_moment(plan: Plan) -> Moment? {
+  opaque
+  clocks = try tzdata.load(plan.time_zone)
+  clocks.start_of_day(plan.month.first_day())
 }
 
 pub spec fn is_on(day: time.Date, plan: Plan, at: Moment) -> Bool {

@@ -72,7 +72,7 @@ spec fn Decision.has_right_receiver(self, plan: Plan) -> Bool {
 
 spec fn Decision.has_right_contenders(self, history: History, inquiry: Inquiry) -> Bool {
   if @outcome is :dealt(_, _) {
-    are_eligible(@contenders, history, inquiry)
+    are_eligible(@contenders, history, inquiry) and @is_limited == history.follows_absence(inquiry)
   } else {
     @contenders.is_empty()
   }

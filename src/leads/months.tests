@@ -1,0 +1,95 @@
+// The owner's worked examples. Each is January 2027 in UTC, with one area and one grade.
+import time
+import ./agents { Absence, AbsenceKind, Agent, Shift, Weekday }
+import ./logbook { Inquiry }
+import ./plans { Hundredths, Money, Plan, Share }
+import ./report { Report, deal_month }
+import ./samples { inquiry, moment, plan_with }
+
+const names: List<Text> = ["Ana", "Ben", "Cy"]
+
+// The percentages are Ana's, Ben's and Cy's, in that order.
+fn plan_of(percents: [Int]) -> Plan {
+  var plan = Plan {
+    ..plan_with([]),
+    time_zone: "UTC",
+    grades: Map.of_pairs([("hot", 1)]),
+    neighborhoods: Map.of_pairs([("East", ["east"])]),
+    agents: Map(),
+  }
+
+  for at, percent in percents {
+    plan.agents[names[at]] = Agent { languages: ["en"] }
+    plan.shares.push(Share {
+      agent: names[at],
+      neighborhood: "East",
+      percent: Hundredths(percent),
+      price: Money(10 * percent),
+    })
+  }
+
+  plan
+}
+
+fn hour(number: Int) -> Moment { moment("2027-01-01T00:00:00Z") + 1h * number }
+
+fn hourly(count: Int) -> List<Inquiry> {
+  List.filled_by(count, number => inquiry(number, hour(number)))
+}
+
+fn away_for(kind: AbsenceKind, hours: Int) -> List<Absence> {
+  [Absence { kind, from: hour(0), until: hour(hours) }]
+}
+
+// Counts the leads of each share's agent, from this hour on.
+fn leads(month: Report, from: Int = 0) -> List<Int> {
+  month.statements.map(
+    statement => month.assignments.count(
+      made => made.agent == statement.share.agent and made.inquiry.at >= hour(from)
+    )
+  )
+}
+
+fn credits(month: Report) -> List<Money> { month.statements.map(statement => statement.credit) }
+
+test "an agent with fewer languages isn't held back" {
+  set_time_limit(120s)
+  var plan = plan_of([50, 50]), inquiries = hourly(300)
+  plan.agents["Ana"].languages.push("es")
+  if each(false, true) {
+    plan.agents["Ben"].absences = [Absence { kind: :outage, from: hour(-48), until: hour(0) }]
+  }
+
+  for number in 0..300 {
+    inquiries[number].language = if number % 2 == 0 { "en" } else { "es" }
+  }
+
+  month = deal_month(plan, inquiries)
+  expect leads(month) == [151, 149] and credits(month) == [0, 3.33]
+}
+
+test "nor is an agent with shorter hours" {
+  set_time_limit(120s)
+  var plan = plan_of([50, 50])
+  from = time.time_of_day(hour(8))
+  plan.agents["Ben"].hours = [Shift { days: Weekday.all, from, until: time.time_of_day(hour(20)) }]
+  month = deal_month(plan, hourly(720))
+  expect leads(month) == [362, 358] and credits(month) == [0, 2.78]
+}
+
+test "what's missed in an outage is caught up gradually" {
+  set_time_limit(120s)
+  var plan = plan_of([50, 50])
+  plan.agents["Ana"].absences = away_for(:outage, 100)
+  month = deal_month(plan, hourly(300))
+  expect leads(month, from: 100) == [135, 65] and credits(month) == [50, 0]
+  initials = month.assignments.map(made => made.agent[..1]).join("")
+  expect initials.contains("A".repeat(6)) and not initials.contains("A".repeat(7))
+}
+
+test "two outages are caught up together, and don't shut out the agent who stayed" {
+  set_time_limit(120s)
+  var plan = plan_of([40, 20, 40])
+  for name in ["Ana", "Cy"] { plan.agents[name].absences = away_for(:outage, 100) }
+  expect leads(deal_month(plan, hourly(300)), from: 100) == [90, 21, 89]
+}
