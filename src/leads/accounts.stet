@@ -17,6 +17,10 @@ pub data Tally {
 pub type Account {
   pub readonly share: Share,
   pub readonly tallies: List<Tally>,
+
+  // What each grade's received leads count for in deciding who's furthest behind. That's less than
+  // the tally says where a paused agent gave up part of a lead.
+  pub readonly counted: List<Amount>,
   pub burst: Amount = 0,  // See catch_up.stet for these two.
   pub drought: Amount = 0,
 }
@@ -45,15 +49,24 @@ pub spec fn has_grown(
   }
 }
 
+// `after` is `before` with this much added to one grade, in ten-thousandths of a lead.
+pub spec fn has_counted(after: [Amount], before: [Amount], grade: Int, added: Int) -> Bool {
+  after.size == before.size and every at, amount in after {
+    amount.units == before[at].units + if at == grade { added } else { 0 }
+  }
+}
+
 pub fn part_of_a_lead(percent: Percent) -> Amount { Leads.units(percent.units) }
 
 pub fn Account.new(take share: Share, grades: Map<Name, Points>) -> Account {
-  Account { share, tallies: grades.map((grade, points) => Tally { grade, points }) }
+  tallies = grades.map((grade, points) => Tally { grade, points })
+  Account { share, tallies, counted: List.filled(grades.size, Amount(0)) }
 }
 
 // Counts an inquiry in the share's neighborhood, whoever gets it.
 pub fn Account.accrue(edit self, grade: Size, is_paused: Bool) {
   claim @share == old @share and @burst == old @burst and @drought == old @drought
+  claim @counted == old @counted
   claim if is_paused {
     has_grown(@tallies, old @tallies, grade, earned: 0, waived: @share.percent.units, received: 0)
   } else {
@@ -66,21 +79,24 @@ pub fn Account.accrue(edit self, grade: Size, is_paused: Bool) {
   if is_paused { @tallies[grade].waived += part } else { @tallies[grade].earned += part }
 }
 
-pub fn Account.receive(edit self, grade: Size) {
+// `weight` is what the lead counts for in deciding who's furthest behind.
+pub fn Account.receive(edit self, grade: Size, weight: Amount) {
   claim @share == old @share and @entitlement() == (old self).entitlement()
   claim @burst == old @burst and @drought == old @drought
   claim has_grown(@tallies, old @tallies, grade, earned: 0, waived: 0, received: Leads(1).units)
+  claim has_counted(@counted, old @counted, grade, weight.units)
 
   @tallies[grade].received += 1
+  @counted[grade] += weight
 }
 
 // This is negative if the share is ahead.
 pub fn Tally.behind(self) -> Leads { @earned - @received }
 
-pub fn Account.behind_in_all(self) -> Leads { @tallies.sum(tally => tally.behind()) }
+pub fn Account.behind_in_all(self) -> Leads { @tallies.sum(tally => tally.earned) - @counted.sum() }
 
 // Returns how far behind the share will be on a grade, once it has earned its part of one more
 // lead.
 pub fn Account.behind_with_lead(self, grade: Size) -> Leads {
-  @tallies[grade].behind() + part_of_a_lead(@share.percent)
+  @tallies[grade].earned - @counted[grade] + part_of_a_lead(@share.percent)
 }

@@ -10,7 +10,7 @@ fn account_of(percent: Percent) -> Account {
 test "a share earns its exact percentage of each inquiry, by grade" {
   var account = account_of(33.33)
   for _ in 0..3 { account.accrue(hot, is_paused: false) }
-  account.receive(cold)
+  account.receive(cold, weight: 1)
   expect account.tallies.map(tally => "{tally.grade} {tally.behind()}")
     == ["hot 0.9999", "warm 0.0000", "cold -1.0000"]
   expect account.behind_in_all() == -0.0001
@@ -20,4 +20,12 @@ test "an inquiry during a pause is waived and not earned" {
   var account = account_of(25)
   account.accrue(hot, is_paused: true)
   expect account.tallies[hot] == Tally { grade: "hot", points: 5, waived: 0.25 }
+}
+
+test "a lead's weight counts in the line, and the tally has the whole lead" {
+  var account = account_of(25)
+  account.receive(hot, weight: 0.6)
+  expect account.tallies[hot].received == 1
+  expect account.behind_with_lead(hot) == -0.35 and account.behind_with_lead(cold) == 0.25
+  expect account.behind_in_all() == -0.6
 }

@@ -2,7 +2,7 @@
 import time
 import tzdata
 import zone
-import ./accounts { Account, Amount, Tally, has_grown, part_of_a_lead }
+import ./accounts { Account, Amount, Tally, has_counted, has_grown, part_of_a_lead }
 import ./catch_up
 import ./logbook { Entry, Inquiry, Logbook, Obstacle, Outcome, count_leads }
 import ./plans { Plan, PlanError, Share, are_distinct, is_in_order, is_listed, is_rising }
@@ -26,6 +26,10 @@ pub type Dealer {
   // Each account holds just what its share has earned, waived and received of those inquiries.
   claim every account in @accounts {
     History { plan: @plan, entries: @logbook.entries }.adds_up_to(account.share, account.tallies)
+  }
+
+  claim every account in @accounts {
+    History { plan: @plan, entries: @logbook.entries }.counts_as(account.share, account.counted)
   }
 
   claim every account in @accounts {
@@ -171,6 +175,7 @@ fn settle(
   proved require belong_to(accounts, plan) and lead.places(entry.inquiry, plan)
   proved require entry.outcome == decision.outcome and decision.has_right_receiver(plan)
   proved require every account in accounts { history.adds_up_to(account.share, account.tallies) }
+  proved require every account in accounts { history.counts_as(account.share, account.counted) }
   proved require decision.has_right_contenders(history, entry.inquiry)
   proved require every account in accounts { account.burst.units == history.burst(account.share) }
   proved require every account in accounts {
@@ -190,14 +195,18 @@ fn settle(
     history.followed_by(entry).adds_up_to(account.share, account.tallies)
   }
 
+  claim every account in accounts {
+    history.followed_by(entry).counts_as(account.share, account.counted)
+  }
+
   claim every i, before in old accounts {
     if asked_for_pause(plan, before.share.agent, entry.inquiry.at) {
       accounts[i].entitlement() == before.entitlement()
     }
   }
 
-  accrue(edit accounts, plan, entry.inquiry, lead)
-  if decision.receiver is some(position) { accounts[position].receive(lead.grade) }
+  weight = accrue(edit accounts, plan, entry.inquiry, lead)
+  if decision.receiver is some(position) { accounts[position].receive(lead.grade, weight) }
   update_limits(edit accounts, decision)
 
   prove every i, account in accounts {
@@ -214,13 +223,17 @@ fn settle(
   }
 }
 
-fn accrue(edit accounts: List<Account>, plan: Plan, inquiry: Inquiry, lead: Lead) {
+// Gives each share its part of the inquiry, and returns the lead's weight. If any part was waived,
+// that's only what was earned, or the agent who paused would win it back from whoever covered.
+fn accrue(edit accounts: List<Account>, plan: Plan, inquiry: Inquiry, lead: Lead) -> Amount {
   proved require belong_to(accounts, plan) and lead.places(inquiry, plan)
+  claim result.units == rules.weight(plan, inquiry)
   claim accounts.size == old accounts.size
   claim every i, before in old accounts {
     has_accrued(accounts[i], before, plan, inquiry, lead.grade)
   }
 
+  var earned: Amount = 0, is_any_paused = false
   for at, position in lead.covering {
     invariant every i, before in old accounts {
       if lead.covering[..at].has(i) {
@@ -232,8 +245,12 @@ fn accrue(edit accounts: List<Account>, plan: Plan, inquiry: Inquiry, lead: Lead
 
     prove not lead.covering[..at].has(position)
     edit account = accounts[position]
-    account.accrue(lead.grade, plan.agents[account.share.agent].is_paused(inquiry.at))
+    is_paused = plan.agents[account.share.agent].is_paused(inquiry.at)
+    account.accrue(lead.grade, is_paused)
+    if is_paused { is_any_paused = true } else { earned += part_of_a_lead(account.share.percent) }
   }
+
+  if is_any_paused { min(earned, 1) } else { 1 }
 }
 
 fn update_limits(edit accounts: List<Account>, decision: Decision) {
@@ -241,7 +258,9 @@ fn update_limits(edit accounts: List<Account>, decision: Decision) {
   proved require every contender in decision.contenders { contender.position < accounts.size }
   claim accounts.size == old accounts.size
   claim every i, before in old accounts {
-    accounts[i].share == before.share and accounts[i].tallies == before.tallies
+    accounts[i].share == before.share
+      and accounts[i].tallies == before.tallies
+      and accounts[i].counted == before.counted
   }
 
   claim if decision.is_limited {

@@ -1,5 +1,5 @@
 import ./agents { Absence, AbsenceKind, Shift }
-import ./plans { CatchUp }
+import ./plans { CatchUp, Hundredths, Leads }
 import ./samples { inquiry, moment, noon, plan_with, share }
 
 // The time limits here are for `stet test --coverage`, which replays the rules at each deal.
@@ -167,10 +167,16 @@ fn after_absence(kind: AbsenceKind, limit: CatchUp) -> Dealer {
   dealer
 }
 
-test "after an absence of either kind, a short burst is followed by one lead in three" {
+test "after an outage, a short burst is followed by one lead in three" {
   set_time_limit(120s)
-  var dealer = after_absence(each(AbsenceKind.all), CatchUp {})
+  var dealer = after_absence(:outage, CatchUp {})
   expect dealer.deal_many(15, at: noon(5)) == "AAA" + "BBA".repeat(4)
+}
+
+test "after a pause, there's nothing to catch up on" {
+  set_time_limit(120s)
+  var dealer = after_absence(:pause, CatchUp {})
+  expect dealer.deal_many(15, at: noon(5)) == "BBABB".repeat(3)
 }
 
 test "the limit delays a catch-up, and doesn't cancel it" {
@@ -223,13 +229,17 @@ test "two agents who come back together don't take every lead between them" {
   set_time_limit(120s)
   var plan =
     plan_with([share("Ana", "East", 40), share("Ben", "East", 20), share("Cy", "East", 40)])
-  absence = Absence { kind: each(AbsenceKind.all), from: noon(4), until: noon(5) }
+  kind = each(AbsenceKind.all)
+  absence = Absence { kind, from: noon(4), until: noon(5) }
   for name in ["Ana", "Cy"] { plan.agents[name].absences = [absence] }
   var dealer = Dealer.new(plan)
   expect dealer.deal_many(50) == "B".repeat(50)
 
-  // Ben's floor is 20 in 180, and he can fall two leads short of it.
-  expect dealer.deal_many(45, at: noon(5)) == "AC".repeat(9) + "BACACACAC".repeat(3)
+  expect dealer.deal_many(45, at: noon(5)) == match kind {
+    // Ben's floor is 20 in 180, and he can fall two leads short of it.
+    :outage => "AC".repeat(9) + "BACACACAC".repeat(3)
+    :pause => "ACBAC".repeat(9)
+  }
 }
 
 test "nor does an agent who bought all of an oversold area" {
@@ -298,4 +308,63 @@ test "a lead that isn't limited still makes up for one that a share was short of
   } else {
     expect dealer.deal_many(1, at: noon(11), area: "middle") == "A"
   }
+}
+
+fn pausing(agent: Str, shares: [Share]) -> Plan {
+  var plan = plan_with(shares)
+  plan.agents[agent].absences = [Absence { kind: :pause, from: noon(4), until: noon(5) }]
+  plan
+}
+
+test "a lead during a pause counts as the shares of its area that aren't paused, up to one lead" {
+  (area, percent, weight) = each(
+    ("east", 20, Leads(0.3)),
+    ("middle", 20, Leads(0.5)),
+    ("middle", 90, Leads(1)),
+    ("west", 20, Leads(1)),  // Nobody who covers the west is paused.
+  )
+  var dealer = Dealer.new(pausing("Ana", [
+    share("Ana", "East", 40),
+    share("Ben", "East", 30),
+    share("Cy", "West", Hundredths(percent)),
+  ]))
+  _ = dealer.deal_many(1, area: area)
+  expect dealer.accounts.sum(account => account.counted[0]) == weight
+  expect dealer.accounts.sum(account => account.tallies[0].received) == 1
+}
+
+test "covering a pause doesn't lose an agent a tie on another grade" {
+  var dealer = Dealer.new(pausing("Ben", halves().shares))
+  expect dealer.deal_many(4, grade: "cold") == "AAAA"
+  expect dealer.deal_many(2, at: noon(5)) == "AB"
+}
+
+test "nor does a returning buyer during a pause put their agent back" {
+  var dealer = Dealer.new(pausing("Ben", halves().shares))
+  expect dealer.deal(from_kim(0, 4)) == :dealt("Ana", "East")
+  for number in 1..6 {
+    expect dealer.deal(from_kim(number, 4)) == :kept("Ana", "East")
+  }
+
+  expect dealer.deal_many(4, at: noon(5)) == "ABAB"
+}
+
+test "a lead during a pause is a whole one toward a cap" {
+  var plan = pausing("Ben", halves().shares)
+  plan.agents["Ana"].daily_cap = 2
+  var dealer = Dealer.new(plan)
+  expect dealer.deal_many(4) == "AA--"
+}
+
+test "an outage is still caught up if it came during someone else's pause" {
+  set_time_limit(120s)
+  var plan =
+    pausing("Ana", [share("Ana", "East", 40), share("Ben", "East", 20), share("Cy", "East", 40)])
+  plan.agents["Ben"].absences = [Absence { kind: :outage, from: noon(4), until: noon(5) }]
+  var dealer = Dealer.new(plan)
+  expect dealer.deal_many(20) == "C".repeat(20)
+
+  // Ben missed four leads, and they come from Cy, who got them.
+  afterward = dealer.deal_many(50, at: noon(5))
+  expect ["A", "B", "C"].map(initial => afterward.count(initial)) == [20, 10 + 4, 20 - 4]
 }

@@ -159,8 +159,23 @@ fn Model.behind(self, share: Int, grade: Text?) -> Int {
   total
 }
 
+// The part of an inquiry's lead that isn't held against whoever got it, because of a pause.
+fn Model.forgiven(self, inquiry: Inquiry) -> Int {
+  here = @plan.shares.filter(bought => @plan.neighborhoods[bought.neighborhood].has(inquiry.area))
+  present = here.filter(bought => not @absences(bought.agent, inquiry.at).has(:pause))
+  if present.size == here.size { return 0 }
+  max(one_lead - present.sum(bought => bought.percent.units), 0)
+}
+
+fn Model.need(self, share: Int, grade: Text?) -> Int {
+  @behind(share, grade) + @history.sum(past => {
+    is_counted = past.share == share and (grade is none or grade == past.inquiry.grade)
+    if is_counted { @forgiven(past.inquiry) } else { 0 }
+  })
+}
+
 fn Model.neediest(self, shares: [Int], grade: Text) -> Int? {
-  shares.sorted_by(share => (-@behind(share, grade), -@behind(share, none), share)).first()
+  shares.sorted_by(share => (-@need(share, grade), -@need(share, none), share)).first()
 }
 
 fn Model.is_anyone_back(self, eligible: [Int], at: Moment) -> Bool {

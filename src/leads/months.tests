@@ -1,5 +1,6 @@
 // The owner's worked examples. Each is January 2027 in UTC, with one area and one grade.
 import time
+import ./accounts { Tally }
 import ./agents { Absence, AbsenceKind, Agent, Shift, Weekday }
 import ./logbook { Inquiry }
 import ./plans { Hundredths, Money, Plan, Share }
@@ -92,4 +93,38 @@ test "two outages are caught up together, and don't shut out the agent who staye
   var plan = plan_of([40, 20, 40])
   for name in ["Ana", "Cy"] { plan.agents[name].absences = away_for(:outage, 100) }
   expect leads(deal_month(plan, hourly(300)), from: 100) == [90, 21, 89]
+}
+
+test "a pause isn't won back, and the statements count whole leads" {
+  set_time_limit(120s)
+  var plan = plan_of([50, 50])
+  plan.agents["Ana"].absences = away_for(:pause, 100)
+  month = deal_month(plan, hourly(300))
+  expect leads(month, from: 100) == [100, 100] and credits(month) == [0, 0]
+  expect month.statements.map(statement => statement.grades[0]) == [
+    Tally { grade: "hot", points: 1, earned: 100, waived: 50, received: 100 },
+    Tally { grade: "hot", points: 1, earned: 150, received: 200 },
+  ]
+}
+
+test "nor is it where part of the neighborhood is unsold" {
+  set_time_limit(120s)
+  var plan = plan_of([30, 30])
+  plan.agents["Ana"].absences = away_for(:pause, 100)
+  expect leads(deal_month(plan, hourly(300)), from: 100) == [100, 100]
+}
+
+test "those who cover a pause divide its leads by size, and keep their places" {
+  set_time_limit(120s)
+  var plan = plan_of([40, 20, 40])
+  plan.agents["Ana"].absences = away_for(:pause, 90)
+  month = deal_month(plan, hourly(290))
+  expect leads(month) == [80, 30 + 40, 60 + 80] and leads(month, from: 90) == [80, 40, 80]
+}
+
+test "an agent who covers two pauses keeps their place" {
+  set_time_limit(120s)
+  var plan = plan_of([40, 20, 40])
+  for name in ["Ana", "Cy"] { plan.agents[name].absences = away_for(:pause, 100) }
+  expect leads(deal_month(plan, hourly(300)), from: 100) == [80, 40, 80]
 }

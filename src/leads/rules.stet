@@ -3,7 +3,7 @@
 import time
 import tzdata
 import zone
-import ./accounts { Tally }
+import ./accounts { Amount, Tally }
 import ./logbook { Entry, Inquiry, Outcome, count_leads, last_agent }
 import ./plans { Plan, Share }
 
@@ -85,7 +85,7 @@ spec fn History.is_agents_furthest_behind(self, share: Share, inquiry: Inquiry) 
 // one.
 pub spec fn History.behind(self, share: Share, inquiry: Inquiry) -> Int {
   opaque
-  @earned(share, inquiry.grade) + share.percent.units - @received(share, inquiry.grade)
+  @earned(share, inquiry.grade) + share.percent.units - @counted(share, inquiry.grade)
 }
 
 pub spec fn History.is_within_limit(self, share: Share, inquiry: Inquiry) -> Bool {
@@ -115,6 +115,20 @@ pub spec fn receives(share: Share, outcome: Outcome) -> Int {
   if outcome.counts_toward(share) { one_lead } else { 0 }
 }
 
+// What an inquiry's lead counts for in deciding who's furthest behind. While anyone in its area is
+// on a pause, that's only the part that was earned from it, and never more than one lead.
+pub spec fn weight(plan: Plan, inquiry: Inquiry) -> Int {
+  opaque
+  if not is_during_pause(plan, inquiry) { return one_lead }
+  min(plan.shares.sum(share => earns(plan, share, inquiry)), one_lead)
+}
+
+pub spec fn is_during_pause(plan: Plan, inquiry: Inquiry) -> Bool {
+  any share in plan.shares {
+    plan.covers(share, inquiry.area) and asked_for_pause(plan, share.agent, inquiry.at)
+  }
+}
+
 pub spec fn History.earned(self, share: Share, grade: Text) -> Int {
   @entries.sum(entry => if entry.inquiry.grade == grade {
     earns(@plan, share, entry.inquiry)
@@ -137,6 +151,23 @@ pub spec fn History.received(self, share: Share, grade: Text) -> Int {
   } else {
     0
   })
+}
+
+// The weights of the leads that the share received.
+pub spec fn History.counted(self, share: Share, grade: Text) -> Int {
+  @entries.sum(entry => if entry.inquiry.grade == grade and entry.outcome.counts_toward(share) {
+    weight(@plan, entry.inquiry)
+  } else {
+    0
+  })
+}
+
+// These are what the share's leads count for, for each of the plan's grades in order.
+pub spec fn History.counts_as(self, share: Share, amounts: [Amount]) -> Bool {
+  opaque
+  grades = @plan.grades.entry_list()
+  amounts.size == grades.size
+    and every at, amount in amounts { amount.units == @counted(share, grades[at].key) }
 }
 
 // The share has a tally for each of the plan's grades, in order, and all of them are right.

@@ -27,6 +27,7 @@ spec fn has_accrued(
   earned = earns(plan, before.share, inquiry)
   waived = waives(plan, before.share, inquiry)
   after.share == before.share
+    and after.counted == before.counted
     and after.burst == before.burst
     and after.drought == before.drought
     and has_grown(after.tallies, before.tallies, grade, earned, waived, received: 0)
@@ -205,9 +206,9 @@ proof fn stake_by_positions(
 proof fn ranks_as_history(dealer: Dealer, inquiry: Inquiry, lead: Lead) {
   require lead.places(inquiry, dealer.plan)
   claim every account in dealer.accounts {
-    lead.grade < account.tallies.size and {
+    lead.grade < account.tallies.size and lead.grade < account.counted.size and {
       tally = account.tallies[lead.grade]
-      tally.earned.units - tally.received.units + account.share.percent.units
+      tally.earned.units - account.counted[lead.grade].units + account.share.percent.units
         == dealer.history().behind(account.share, inquiry)
     }
   }
