@@ -53,6 +53,41 @@ test "a buyer in one month's report stays with their agent in the next month" wi
   })
 }
 
+// Dee has left, and the month's only inquiry is from one of her buyers. `fields` end the plan.
+fn run_after_dee(fields: Str) -> CommandResult {
+  plan = `{"month": "2027-01", "time_zone": "UTC", "grades": {"hot": 1},`
+    + `"neighborhoods": {"East": ["east"]},`
+    + `"agents": {"Ana": {"languages": ["en"]}, "Ben": {"languages": ["en"]}},`
+    + `"shares": [{"agent": "Ana", "neighborhood": "East", "percent": 50, "price": 500},`
+    + `{"agent": "Ben", "neighborhood": "East", "percent": 50, "price": 500}],`
+    + `"buyers": {"kim": "Dee", "lee": "Dee", "max": "Ben"}`
+  write_file("plan", plan + fields + "}")
+  write_file(
+    "inquiries",
+    "id,at,buyer,area,grade,language\nq1,2027-01-01T00:00:00Z,kim,east,hot,\n",
+  )
+  run_command("--json plan inquiries")
+}
+
+test "the buyers of an agent who has left are dealt as new ones" with scenarios {
+  with_demo(() => {
+    printed = json.decode<report.Report>(run_after_dee(`, "former_agents": ["Dee"]`).stdout)
+    expect printed.assignments.map(made => "{made.agent} {made.is_kept}") == ["Ana false"]
+    expect printed.buyers == Map<Text, Text>.of_pairs([("kim", "Ana"), ("max", "Ben")])
+  })
+}
+
+test "a plan is refused unless it's clear who has left" with scenarios {
+  (fields, message) = each(
+    ("", "there's no agent named Dee. If they've left, list them in former_agents"),
+    (`, "former_agents": ["Dee", "Ben"]`, "Ben is in both agents and former_agents"),
+  )
+  with_demo(() => {
+    expect run_after_dee(fields)
+      == CommandResult { exit_code: 1, stderr: "leads: in the plan: {message}\n" }
+  })
+}
+
 // Changes some text in one of the demo's files, and expects the command to refuse it.
 fn expect_refusal(file: Str, good: Str, bad: Str, message: Str) {
   original = if file == "plan" { demo_plan } else { demo_inquiries }
@@ -80,6 +115,13 @@ test "a bad plan is refused with the reason" with scenarios {
       "daily_cap",
       "dailycap",
       `in the plan: "agents.*": line 13: dailycap isn't allowed here. Did you mean daily_cap?`,
+    )
+    expect_refusal(
+      "plan",
+      `"price": 250}` + "\n  ]",
+      `"price": 250}, {"agent": "Dee", "neighborhood": "Eastside", "percent": 5, "price": 50}],`
+        + `"former_agents": ["Dee"]`,
+      "in the plan: Dee is in former_agents, but has a share of Eastside",
     )
     expect_refusal("plan", `"Cy": {`, `"Ben": {`, `in the plan: "agents.*, line 22": appears twice`)
   })

@@ -52,7 +52,7 @@ pub type Dealer {
   claim rules.first_moment(@plan) == @month_start
   claim @accounts.size == @plan.shares.size
   claim every i in 0..@accounts.size { @accounts[i].share == @plan.shares[i] }
-  claim are_distinct(@plan.shares)
+  claim are_distinct(@plan.shares) and @plan.knows_who_has_left()
   claim @plan.is_indexed_by(@accounts_by_area, @plan.shares.size) and is_in_order(@accounts_by_area)
 
 internal spec fn Dealer.history(self) -> History {
@@ -130,11 +130,14 @@ spec fn Dealer.accepts(self, inquiry: Inquiry) -> Bool {
     and every entry in @logbook.entries { entry.inquiry.id != inquiry.id }
 }
 
-// Returns the agent whom the buyer would go back to, or none for a new buyer.
+// Returns the agent whom the buyer would go back to, or none if they're new or their agent has
+// left.
 pub fn Dealer.agent_of(self, buyer: Str) -> Text? {
   claim result == @history().usual_agent(buyer)
 
-  @logbook.latest_agent(buyer) else try @plan.buyers.get(buyer)
+  if @logbook.latest_agent(buyer) is some(latest) { return latest }
+  earlier = try @plan.buyers.get(buyer)
+  if @plan.agents.has(earlier) { earlier } else { none }
 }
 
 // Where an inquiry falls in the plan: its local time, the position of its grade, and the positions

@@ -85,6 +85,11 @@ fn random_plan(edit rng: random.Rng, setting: Setting) -> Plan {
   }
 
   plan.buyers["buyer 0"] = pick(edit rng, "Ana Ben Cy")
+  for number in 1..5 {
+    plan.buyers["buyer {number}"] = pick(edit rng, "Ana Dee Dee")
+  }
+
+  plan.former_agents = ["Dee"]
   plan.catch_up = CatchUp { factor: 1 + rng.below(3), burst: Leads(1 + rng.below(2)) }
   plan
 }
@@ -236,12 +241,20 @@ fn Model.contest(edit self, eligible: [Int], inquiry: Inquiry) -> Int? {
   winner
 }
 
-fn Model.deal(edit self, inquiry: Inquiry) {
-  var usual: Text? = @plan.buyers.get(inquiry.buyer)
+fn Model.buyers(self) -> Map<Text, Text> {
+  var buyers = Map<Text, Text>()
+  for buyer, agent in @plan.buyers { buyers[buyer] = agent }
   for past in @history {
-    if past.inquiry.buyer == inquiry.buyer and past.agent is not none { usual = past.agent }
+    if past.agent is some(agent) { buyers[past.inquiry.buyer] = agent }
   }
 
+  buyers.retain((_, agent) => not @plan.former_agents.has(agent))
+  buyers
+}
+
+fn Model.deal(edit self, inquiry: Inquiry) {
+  buyers = @buyers()
+  usual: Text? = buyers.get(inquiry.buyer)
   @history.push(Past { inquiry })
   covering =
     List.filled_by(@plan.shares.size, share => Int(share)).filter(share => @covers(share, inquiry))
@@ -299,6 +312,7 @@ test "a random month is dealt and credited as the model says" (seed: u32, size: 
     == model.history.filter(past => past.agent is none).map(past => past.inquiry)
   expect month.statements.map(statement => statement.credit.units)
     == List.filled_by(plan.shares.size, share => model.credit_in_cents(share))
+  expect month.buyers == model.buyers()
 }
 
 // These don't use the model. They're about the harm that the rules are meant to prevent.

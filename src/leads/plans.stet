@@ -31,6 +31,7 @@ pub data Plan {
   agents: Map<Name, Agent>,
   shares: List<Share>,
   buyers: Map<Name, Name> = Map(),  // Each earlier buyer's agent, as the month begins.
+  former_agents: List<Name> = [],   // Those who have left. Their buyers are dealt as new ones.
   catch_up: CatchUp = CatchUp {},
 }
 
@@ -43,6 +44,9 @@ pub type PlanError =
   | repeated_share(agent: Text, neighborhood: Text)
   | oversold(neighborhood: Text)
   | prices_too_large
+  | current_and_former(agent: Text)
+  | share_of_former_agent(agent: Text, neighborhood: Text)
+  | unknown_agent_of_buyer(agent: Text)
 
 pub PlanError is Shown {
   fn text(self) -> Text {
@@ -53,18 +57,32 @@ pub PlanError is Shown {
       :repeated_share(agent, neighborhood) => "{agent} has two shares of {neighborhood}"
       :oversold(neighborhood) => "the shares of {neighborhood} add up to more than 100%"
       :prices_too_large => "the prices are too large to add up"
+      :current_and_former(agent) => "{agent} is in both agents and former_agents"
+      :share_of_former_agent(agent, neighborhood) =>
+        "{agent} is in former_agents, but has a share of {neighborhood}"
+      :unknown_agent_of_buyer(agent) =>
+        "there's no agent named {agent}. If they've left, list them in former_agents"
     }
   }
 }
 
 // Fails if the plan names something that it doesn't have, or sells more than it could.
 pub fn Plan.validate(self) fails PlanError {
-  claim if succeeds { are_distinct(@shares) }
+  claim if succeeds { are_distinct(@shares) and @knows_who_has_left() }
+
+  former = Set.of(@former_agents)
+  for name in @former_agents {
+    if @agents.has(name) { fail PlanError.current_and_former(name) }
+  }
 
   var holders = Set<(Text, Text)>(), sold = Map<Text, Hundredths>(), paid: Money = 0
   for at, share in @shares {
     invariant every done in 0..at {
       holders.has((@shares[done].agent, @shares[done].neighborhood))
+    }
+
+    if former.has(share.agent) {
+      fail PlanError.share_of_former_agent(share.agent, share.neighborhood)
     }
 
     if not @agents.has(share.agent) { fail PlanError.unknown_agent(share.agent) }
@@ -85,8 +103,15 @@ pub fn Plan.validate(self) fails PlanError {
   }
 
   for _, agent in @buyers {
-    if not @agents.has(agent) { fail PlanError.unknown_agent(agent) }
+    if not @agents.has(agent) and not former.has(agent) {
+      fail PlanError.unknown_agent_of_buyer(agent)
+    }
   }
+}
+
+// Each earlier buyer's agent is either a current one or a former one, and not both.
+pub spec fn Plan.knows_who_has_left(self) -> Bool {
+  every _, agent in @buyers { @agents.has(agent) != @former_agents.has(agent) }
 }
 
 // No agent has two shares of one neighborhood, so those two names pick out a share.

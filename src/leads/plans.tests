@@ -32,7 +32,26 @@ test "an area is covered once by each share of each neighborhood that lists it" 
     == Map<Text, List<Size>>.of_pairs([("east", [0]), ("middle", [0, 1]), ("west", [1])])
 }
 
-test "an earlier buyer's agent has to be in the plan" {
+test "an earlier buyer's agent has to be a current or a former one" {
   plan = Plan { ..plan_with([]), buyers: Map.of_pairs([("Kim", "Zed")]) }
-  expect plan.validate() fails PlanError.unknown_agent("Zed")
+  expect plan.validate() fails PlanError.unknown_agent_of_buyer("Zed")
+  expect Plan {
+    ..plan,
+    former_agents: ["Dee", "zed"],
+  }.validate() fails PlanError.unknown_agent_of_buyer("Zed")
+
+  // A name that's repeated, or that no buyer has, does no harm.
+  Plan { ..plan, former_agents: ["Zed", "Dee", "Zed"] }.validate()
+}
+
+test "a former agent can't be a current one too, or have a share" {
+  plan = plan_with([share("Dee", "East", 10)])
+  expect Plan { ..plan, former_agents: ["Dee"] }.validate() fails PlanError.share_of_former_agent(
+    "Dee",
+    "East",
+  )
+  expect Plan {
+    ..plan_with([]),
+    former_agents: ["Dee", "Cy"],
+  }.validate() fails PlanError.current_and_former("Cy")
 }

@@ -150,12 +150,16 @@ pub fn Report.of(dealer: Dealer) -> Report {
 }
 
 fn buyers_after(plan: Plan, entries: [Entry]) -> Map<Text, Text> {
+  proved require plan.knows_who_has_left()
   claim every buyer: Text {
     result.get(buyer) == History { plan, entries }.usual_agent(buyer)
   }
 
   var buyers = Map<Text, Text>()
-  for buyer, agent in plan.buyers { buyers[buyer] = agent }
+  for buyer, agent in plan.buyers {
+    if plan.agents.has(agent) { buyers[buyer] = agent }
+  }
+
   for entry in entries {
     if entry.outcome.agent() is some(agent) { buyers[entry.inquiry.buyer] = agent }
   }

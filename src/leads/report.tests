@@ -38,3 +38,18 @@ test "one bad inquiry fails the month" {
     problem: :repeated_id,
   }
 }
+
+test "a former agent's buyer is handed on only once they have a new agent, who then keeps them" {
+  var plan = plan_with([share("Ana", "East", 50), share("Ben", "East", 50)])
+  plan.buyers = Map.of_pairs([("buyer 1", "Dee"), ("buyer 2", "Dee"), ("buyer 3", "Cy")])
+  plan.former_agents = ["Dee"]
+  report = deal_month(plan, [
+    inquiry(1, noon(4)),
+    Inquiry { ..inquiry(2, noon(4)), area: "west" },
+    inquiry(3, noon(4)),
+    Inquiry { ..inquiry(4, noon(4)), buyer: "buyer 1" },
+  ])
+  expect report.assignments.map(made => "{made.agent} {made.is_kept}")
+    == ["Ana false", "Cy true", "Ana true"]
+  expect report.buyers == Map<Text, Text>.of_pairs([("buyer 1", "Ana"), ("buyer 3", "Cy")])
+}

@@ -278,8 +278,11 @@ pub spec fn exact_floor(factor: Int, own: Int, held: Int, rivals: Int) -> Int {
   if rivals <= 0 or whole <= 0 { 0 } else { own * one_lead / whole }
 }
 
+// A buyer whose agent has left has none until they're given another.
 pub spec fn History.usual_agent(self, buyer: Text) -> Text? {
-  last_agent(@entries, buyer) else try @plan.buyers.get(buyer)
+  if last_agent(@entries, buyer) is some(latest) { return latest }
+  earlier = try @plan.buyers.get(buyer)
+  if @plan.former_agents.has(earlier) { none } else { earlier }
 }
 
 // The agent who has to get this inquiry because its buyer is theirs, if there's one.
