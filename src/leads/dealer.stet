@@ -246,6 +246,9 @@ fn accrue(edit accounts: List<Account>, plan: Plan, inquiry: Inquiry, lead: Lead
       }
     }
 
+    invariant earned.units == earned_by(lead.covering[..at], plan, inquiry)
+    invariant is_any_paused == is_paused_among(lead.covering[..at], plan, inquiry)
+
     prove not lead.covering[..at].has(position)
     edit account = accounts[position]
     is_paused = plan.agents[account.share.agent].is_paused(inquiry.at)
@@ -253,6 +256,7 @@ fn accrue(edit accounts: List<Account>, plan: Plan, inquiry: Inquiry, lead: Lead
     if is_paused { is_any_paused = true } else { earned += part_of_a_lead(account.share.percent) }
   }
 
+  proof weight_by_positions(plan, inquiry, lead)
   if is_any_paused { min(earned, 1) } else { 1 }
 }
 

@@ -123,6 +123,19 @@ spec fn stake_of(positions: [Size], shares: [Share], agent: Text?) -> Int {
   })
 }
 
+// Adds up what the shares at these positions earn of the inquiry.
+spec fn earned_by(positions: [Size], plan: Plan, inquiry: Inquiry) -> Int {
+  positions.sum(position => {
+    if plan.shares.get(position) is some(share) { earns(plan, share, inquiry) } else { 0 }
+  })
+}
+
+spec fn is_paused_among(positions: [Size], plan: Plan, inquiry: Inquiry) -> Bool {
+  any position in positions {
+    plan.shares.get(position) is some(share) and asked_for_pause(plan, share.agent, inquiry.at)
+  }
+}
+
 proof fn stays_fair(history: History, entry: Entry) {
   require history.is_fair() and history.allows(entry.inquiry, entry.outcome)
   require rules.is_on(entry.day, history.plan, entry.inquiry.at)
@@ -200,6 +213,37 @@ proof fn stake_by_positions(
   if count > 0 {
     rest = if eligible.last() == count - 1 { eligible[..eligible.size - 1] } else { eligible }
     stake_by_positions(history, inquiry, rest, count - 1, agent)
+  }
+}
+
+proof fn weight_by_positions(plan: Plan, inquiry: Inquiry, lead: Lead) {
+  require lead.places(inquiry, plan)
+  claim rules.weight(plan, inquiry)
+    == if is_paused_among(lead.covering, plan, inquiry) {
+      min(earned_by(lead.covering, plan, inquiry), one_lead)
+    } else {
+      one_lead
+    }
+
+  earned_by_positions(plan, inquiry, lead.covering, plan.shares.size)
+}
+
+// Of the first `count` shares, only those that cover the area earn anything.
+proof fn earned_by_positions(plan: Plan, inquiry: Inquiry, covering: [Size], count: Int) {
+  require 0 <= count <= plan.shares.size and is_rising(covering)
+  require every position in covering { position < count }
+  require every position in 0..count {
+    covering.has(position) == plan.covers(plan.shares[position], inquiry.area)
+  }
+
+  decreases count
+
+  claim earned_by(covering, plan, inquiry)
+    == plan.shares[..count].sum(share => earns(plan, share, inquiry))
+
+  if count > 0 {
+    rest = if covering.last() == count - 1 { covering[..covering.size - 1] } else { covering }
+    earned_by_positions(plan, inquiry, rest, count - 1)
   }
 }
 
