@@ -335,6 +335,30 @@ test "agents who are always there end within two leads of their share of every g
   }
 }
 
+test "whoever paused, each agent gets within two leads of their share of what follows" (seed: u32) {
+  var rng = random.new(seed)
+  first = 1 + rng.below(98)
+  second = 1 + rng.below(99 - first)
+  var plan = plan_with([
+    share("Ana", "East", Hundredths(first)),
+    share("Ben", "East", Hundredths(second)),
+    share("Cy", "East", Hundredths(100 - first - second)),
+  ])
+  for name in ["Ana", "Ben", "Cy"] {
+    from = rng.below(4)
+    plan.agents[name].absences = [
+      Absence { kind: :pause, from: hour(from), until: hour(from + 1 + rng.below(4 - from)) },
+    ]
+  }
+
+  inquiries = List.filled_by(600, number => inquiry(number, hour(number / 100)))
+  afterward = deal_month(plan, inquiries).assignments.filter(made => made.inquiry.at >= hour(4))
+  for bought in plan.shares {
+    leads = afterward.count(made => made.agent == bought.agent)
+    expect (leads * one_lead - 200 * bought.percent.units).abs() < 2 * one_lead
+  }
+}
+
 test "however long Ana was away, Ben isn't shut out when she's back" {
   percent = each(5, 30, 50, 70)
   var plan = plan_with([

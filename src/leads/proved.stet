@@ -1,7 +1,7 @@
 // Harm that can't come of dealing by the rules in rules.stet, which every Dealer does.
 import ./logbook { Entry, Inquiry, Outcome }
 import ./plans { Share, are_distinct }
-import ./rules { History, exact_pace, one_lead }
+import ./rules { History, asked_for_pause, earns, exact_pace, has_come_back, one_lead }
 
 // A lead that's dealt afresh is counted as received by exactly one share, and no lead is by two.
 pub proof fn is_received_once(history: History, inquiry: Inquiry, outcome: Outcome) {
@@ -10,6 +10,55 @@ pub proof fn is_received_once(history: History, inquiry: Inquiry, outcome: Outco
   require are_distinct(history.plan.shares) and history.allows(inquiry, outcome)
 
   claim receivers == if outcome is :dealt(_, _) | :kept(_, some(_)) { 1 } else { 0 }
+}
+
+// Unless an agent who could take a lead is back from an absence, only a returning buyer keeps it
+// from the eligible share that's furthest behind, whatever bursts and droughts there have been.
+pub proof fn nobody_is_held_back(
+  history: History,
+  inquiry: Inquiry,
+  outcome: Outcome,
+  share: Share,
+) {
+  require history.allows(inquiry, outcome) and history.keeper(inquiry) is none
+  require history.plan.shares.has(share) and history.is_eligible(share, inquiry)
+  require every other in history.plan.shares {
+    not (history.is_eligible(other, inquiry)
+      and has_come_back(history.plan, other.agent, inquiry.at))
+  }
+
+  claim any winner in history.plan.shares {
+    outcome.counts_toward(winner)
+      and history.behind(winner, inquiry) >= history.behind(share, inquiry)
+  }
+}
+
+// During a pause, a lead puts a share back by no more than the area's other shares earned from it,
+// and so never by the part that was given up. If all the others are paused, it costs nothing.
+pub proof fn covering_costs_nothing(history: History, entry: Entry, share: Share, next: Inquiry) {
+  spec plan = history.plan
+  spec lost = history.behind(share, next) - history.followed_by(entry).behind(share, next)
+
+  require are_distinct(plan.shares) and plan.shares.has(share)
+  require any paused in plan.shares {
+    plan.covers(paused, entry.inquiry.area)
+      and asked_for_pause(plan, paused.agent, entry.inquiry.at)
+  }
+
+  claim lost
+    <= plan.shares.sum(other => if other == share { 0 } else { earns(plan, other, entry.inquiry) })
+  claim lost <= 0 or any other in plan.shares {
+    other != share
+      and plan.covers(other, entry.inquiry.area)
+      and not asked_for_pause(plan, other.agent, entry.inquiry.at)
+  }
+}
+
+// Nor does the agent who paused move up or down the line meanwhile.
+pub proof fn pause_keeps_its_place(history: History, entry: Entry, share: Share, next: Inquiry) {
+  require history.allows(entry.inquiry, entry.outcome)
+  require asked_for_pause(history.plan, share.agent, entry.inquiry.at)
+  claim history.followed_by(entry).behind(share, next) == history.behind(share, next)
 }
 
 // Take any stretch of the month that ends with a lead that's dealt to a share after an absence.
