@@ -36,9 +36,15 @@ inquiries = [(f"q{n}", rng.randrange(31 * 86_400), f"b{rng.randrange(COUNT * 2)}
               f"z{rng.randrange(4 * NEIGHBORHOODS)}", rng.choice("ABBCCC"),
               rng.choice(["en", "en", "es", ""])) for n in range(COUNT)]
 
+# One buyer in ten is from an earlier month, and most of those have an agent who has since left.
+former = [f"f{n}" for n in range(COUNT // 20)]
+everyone = list(agents) + former
+earlier = {f"b{n}": rng.choice(everyone) for n in range(0, COUNT * 2, 10)}
+
 with open("plan.json", "w") as file:
     json.dump({"month": "2027-01", "time_zone": "America/Chicago", "grades": {"A": 5, "B": 2, "C": 1},
-               "neighborhoods": neighborhoods, "agents": agents, "shares": shares}, file)
+               "neighborhoods": neighborhoods, "agents": agents, "shares": shares,
+               "buyers": earlier, "former_agents": former}, file)
 with open("inquiries.csv", "w") as file:
     file.write("id,at,buyer,area,grade,language\n")
     for name, second, *rest in inquiries:
@@ -54,7 +60,9 @@ listed = [item["inquiry"]["id"] for item in report["assignments"] + report["unas
 assert sorted(listed) == sorted(inquiry[0] for inquiry in inquiries)
 
 given = {item["inquiry"]["id"]: item["agent"] for item in report["assignments"]}
-daily, usual = collections.Counter(), {}
+kept = {item["inquiry"]["id"] for item in report["assignments"] if item["is_kept"]}
+daily = collections.Counter()
+usual = {buyer: agent for buyer, agent in earlier.items() if agent in agents}
 times_by_area = collections.defaultdict(list)
 
 
@@ -74,7 +82,9 @@ for name, second, buyer, area, _, _ in sorted(inquiries, key=lambda inquiry: inq
     at, agent = stamp(second), given.get(name)
     times_by_area[area].append(at)
     if buyer in usual and is_available(usual[buyer], at):
-        assert agent == usual[buyer], name
+        assert agent == usual[buyer] and name in kept, name
+    else:
+        assert name not in kept, name
     if agent:
         assert is_available(agent, at), name
         daily[agent, at[:10]] += 1
