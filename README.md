@@ -16,22 +16,26 @@ output was lost, as on a full disk. A month of a million inquiries takes about 6
    agent is on a pause that they asked for. Each grade is counted apart, so 30% means 30% of the hot
    leads and 30% of the cold ones.
 2. **Returning buyers** go to their agent, if that agent is *available*: not away, within their
-   hours and below their daily cap.
+   hours and below their daily cap. A buyer whose agent has left is dealt as a new one.
 3. **Any other inquiry** goes to the eligible share that's furthest behind on its grade. A share is
    *eligible* if it covers the area, and its agent is available and speaks the buyer's language. If
-   none is, the inquiry is unassigned.
-4. **Catching up is gradual.** Against its eligible rivals, a share is dealt leads as if it were at
-   most twice its size, and can run two leads ahead of that pace. Beyond that, it's passed over for
-   one that's within the limit. So a 20% share that's far behind an 80% one takes three leads in a
-   row, and then one in three. An agent's shares of the same area are enlarged together.
-5. **Nobody is shut out.** Once an eligible agent is back from an absence, each share has a *floor*,
-   which is what it would get if all its rivals were twice their size. A share that would fall more
-   than two leads short of that is *overdue*, and the most overdue goes first. So a 20% share gets
-   one lead in nine while two of 40% catch up.
+   none is, the inquiry is unassigned. A pause isn't won back: while an agent of the area is on one,
+   a lead counts here only as the part that was earned from it. With 40% paused and 60% not, that's
+   0.6 of a lead. Everywhere else it's a whole one.
+4. **Catching up is gradual.** A lead *follows an absence* if one of its eligible agents is back from
+   a pause or an outage that ended after the month's first moment. For those leads only, a share is
+   dealt them as if it were at most twice its size against its eligible rivals, and can run two leads
+   ahead of that pace. Beyond that, it's passed over for one that's within the limit. So a 20% share
+   that an outage left far behind an 80% one takes three leads in a row, and then one in three. An
+   agent's shares of the same area are enlarged together.
+5. **Nobody is shut out.** For a lead that follows an absence, each share also has a *floor*, which
+   is what it would get if all its rivals were twice their size. A share that would fall more than
+   two leads short of that is *overdue*, and the most overdue goes first. So a 20% share gets one
+   lead in nine while two of 40% catch up.
 6. **Credits.** A shortfall is valued by the grades' points, and the same part of the price is owed
    back. Extra leads make up for missing ones of a poorer grade, but never for better ones.
 
-[NOTES.md](NOTES.md) has the finer rules, and the questions that the spec left open.
+[NOTES.md](NOTES.md) has the finer rules.
 
 ## Input
 The plan is JSON, as in [demo/plan.json](demo/plan.json).
@@ -43,7 +47,8 @@ The plan is JSON, as in [demo/plan.json](demo/plan.json).
 | `neighborhoods` | Each one's areas, such as ZIP codes. Two overlap where they list the same area |
 | `agents` | Each one's `languages`, and optionally `hours`, `daily_cap` and `absences` |
 | `shares` | An `agent`, a `neighborhood`, a `percent` and the `price` paid for the month |
-| `buyers` (optional) | Each earlier buyer's agent. Last month's JSON report has this field. Take out the buyers of agents who have left |
+| `buyers` (optional) | Each earlier buyer's agent. Last month's JSON report has this field. |
+| `former_agents` (optional) | The names of agents who have left, whose `buyers` are dealt as new ones. They can't be in `agents` or have a share |
 | `catch_up` (optional) | The limit in steps 4 and 5, which is `{"factor": 2, "burst": 2}` by default |
 
 An absence's `kind` is `pause` if the agent asked for it, and otherwise `outage`. An agent with no
@@ -81,31 +86,37 @@ inquiries went. These are proved for every plan and every sequence of inquiries:
   or it's outside the month, and then nothing changes. Every other is recorded once.
 - **Caps and time off.** No daily cap is exceeded, and nobody gets a lead while away or outside their
   hours. Days and hours are those of the plan's time zone.
-- **Returning buyers** stay with their agent while that agent is available.
-- **Furthest behind.** Any other lead goes to an eligible share that's within the limit on bursts, or
-  to any eligible one if none is. Of those, it goes to the most overdue, and otherwise to the one
-  that's furthest behind on its grade. An inquiry is unassigned only if no share is eligible.
+- **Returning buyers** stay with their agent while that agent is available. A former agent's buyers
+  are dealt as new ones.
+- **Furthest behind.** Any other lead goes to the eligible share that's furthest behind on its grade,
+  unless it follows an absence. Then it goes to an eligible share that's within the limit on bursts,
+  or to any eligible one if none is. Of those, it goes to the most overdue, and otherwise to the one
+  that's furthest behind. An inquiry is unassigned only if no share is eligible.
+- **Pauses.** A lead during a pause leaves the paused share just as far behind on each grade as it
+  was. It puts the share that gets it back by no more than the area's other shares earned from it,
+  and so not at all if they're all paused.
 - **Entitlement.** A share earns exactly its percentage of each inquiry in its neighborhood, under
   that inquiry's grade, and nothing during a pause that its agent asked for.
 - **Leads received.** A lead is counted once, under its grade, by one share of the agent who got it.
   Only a returning buyer outside all of their agent's neighborhoods counts toward none.
-- **Catching up.** In any stretch of the month that ends with a lead dealt to a share, the share took
-  no more than its pace and the plan's `burst`, returning buyers apart. That leaves out a stretch
-  whose last lead found every eligible share at the limit. A pace is never below the share's
-  percentage. Unless an area is sold above 100%, an agent's paces add up to less than a whole lead
-  while they have a rival, before each is rounded up to 0.0001.
-- **Floors.** In any stretch of the month that ends with a share being passed over, it got no less
-  than its floor minus the plan's `burst`. That leaves out a stretch whose last lead went to another
-  overdue share or a returning buyer's agent, or found this one at its own limit on bursts. Once an
-  eligible agent is back from an absence, a share with a rival has a floor of at least its percentage
-  over the `factor`, rounded down to 0.01%, unless the area is sold above 100%.
+- **Catching up.** Count only the leads that follow an absence, returning buyers apart. In any
+  stretch of them that ends with one dealt to a share, the share took no more than its pace and the
+  plan's `burst`. That leaves out a stretch whose last lead found every eligible share at the limit.
+  A pace is never below the share's percentage. Unless an area is sold above 100%, an agent's paces
+  add up to less than a whole lead while they have a rival, before each is rounded up to 0.0001.
+- **Floors.** In any stretch of the month that ends with a share being passed over for a lead that
+  follows an absence, it got no less than its floor minus the plan's `burst`. That leaves out a
+  stretch whose last lead went to another overdue share or a returning buyer's agent, or found this
+  one at its own limit on bursts. For a lead that follows an absence, a share with a rival has a
+  floor of at least its percentage over the `factor`, rounded down to 0.01%, unless the area is sold
+  above 100%.
 - **Credits.** A credit is exactly what step 6 and NOTES.md say, to the cent. It's between zero and
   the price, and never more than was paid for the leads that were earned and not received. Missing
   leads of a grade are paid for in full, however many poorer ones the share got, unless it's ahead
   on another grade that's at least as good.
 - **The report** has each inquiry in exactly one of its two lists, with the agent and the share that
   it went to. Its statements have those amounts and credits, its total is their sum, and it hands on
-  each buyer's latest agent. `deal_month` deals in order of time.
+  each buyer's latest agent, unless that one has left. `deal_month` deals in order of time.
 
 The proofs stop at the `Report` value, and are about calls that return. They take the time zone
 database and the library that reads it as given. Arithmetic and lookups that aren't proved safe are
@@ -113,10 +124,11 @@ checked at run time.
 
 These are only tested:
 - which languages match
-- who wins a tie, and that inquiries with the same time are dealt in the order given
+- who wins a tie, with or without a pause, and that inquiries with the same time are dealt in the order given
 - the reason that's given for an unassigned inquiry
 - which plans are refused, and that `deal_month` accepts a valid month
 - that agents who can all take every lead end the month near their shares
+- that after pauses, such agents get close to their shares of the leads that follow
 - that paces and floors together leave every agent a fair part of the leads after absences
 - reading the files, and printing the tables and the JSON
 
