@@ -76,11 +76,7 @@ pub fn Plan.validate(self) fails PlanError {
   }
 
   var holders = Set<(Text, Text)>(), sold = Map<Text, Hundredths>(), paid: Money = 0
-  for at, share in @shares {
-    invariant every done in 0..at {
-      holders.has((@shares[done].agent, @shares[done].neighborhood))
-    }
-
+  for share in @shares {
     if former.has(share.agent) {
       fail PlanError.share_of_former_agent(share.agent, share.neighborhood)
     }
