@@ -1,24 +1,43 @@
 # Notes
 
 ## Open questions for the owner
-None.
+1. Should an outage that lies wholly inside a pause turn the limit on bursts on? Its time counts as a
+   pause, so it leaves nothing to catch up. For now it does, like any outage that has ended.
 
 ## Rules that must always hold
 1. Each inquiry goes to exactly one agent or to the unassigned list, and it's unassigned only if
-   nobody could take it.
+   nobody could take it in time.
 2. A returning buyer stays with their agent while that agent is available.
-3. I never get more leads in a day than my cap, and none while I'm away or outside my hours.
+3. Held or not, I'm never handed more leads in a day than my cap, nor any while I'm away or outside
+   my hours.
 4. I earn no entitlement, and so no credit, during a pause that I asked for.
 5. Unless the limit on bursts or a floor says otherwise, a lead goes to the eligible agent who is
    furthest behind on leads of that grade, so nobody is left with only the poor ones.
-6. Agents who come back from an absence catch up gradually, and nobody is shut out. They don't take
+6. Agents who come back from an outage catch up gradually, and nobody is shut out. They don't take
    every lead, alone or between them.
 7. I'm credited for what I paid for and didn't get, and never for more than I paid.
-8. Unless an agent who could take a lead is back from an absence, only a returning buyer keeps it
+8. Unless an agent who could take a lead is back from an outage, only a returning buyer keeps it
    from the eligible share that's furthest behind.
 9. Covering the part that a paused agent gave up never puts me further back in line.
+10. A held lead reaches me at the first moment that I can take it, and no buyer waits longer than the
+    plan allows.
 
 ## Other rules
+- An agent's opening for an inquiry is the first moment, from its time on, when they're available. It
+  has to be in the month by the plan's clocks, and at most the hold's `hours` after the inquiry. An
+  agent who's on a pause when the buyer asks has none, however soon it ends. A pause that starts
+  later only puts the opening off, as an outage does.
+- A returning buyer waits for their agent's opening, even if another agent is available sooner. Any
+  other inquiry is held only if no share is eligible when the buyer asks. Then the eligible shares
+  are those whose opening is at most `grace` hours after the soonest, of those that cover the area
+  and speak the language. The lead is handed over at its own agent's opening.
+- `hours` and `grace` count hours that really pass. A plan is refused unless both are whole numbers
+  from 0 to 168.
+- Who gets a lead, and when, is settled when the buyer asks and never reconsidered. From then it
+  counts in the ranking, statements, bursts and floors, and its agent is the buyer's agent.
+  Entitlement, and what a lead counts for during a pause, go by when the buyer asked.
+- Caps go by the day of the handover. A held lead takes its place on that day ahead of later
+  inquiries, and an agent who's at their cap may have an opening on a later day.
 - The site pays for a shortfall that the agent's own hours, cap or languages caused. A share earns on
   every inquiry in its neighborhood outside a pause, even one that ends up unassigned.
 - The site pays where overlapping neighborhoods are sold above 100% of an area. Each share earns its
@@ -39,9 +58,11 @@ None.
   returning buyer's lead. It's one whole lead in statements, credits and daily caps, and toward the
   limit on bursts and the floors.
 - The limit on bursts and the floors apply to a lead only if one of its eligible agents is back from
-  an absence, of either kind, that ended after the month's first moment by the plan's clocks. However
-  short the absence was, that lasts for the rest of the month, and holds for all of the lead's
-  eligible shares, whatever put them behind.
+  an outage, which ended after the month's first moment by the plan's clocks, and by that agent's
+  opening. However short the outage was, that lasts for the rest of the month, and holds for all of
+  the lead's eligible shares, whatever put them behind.
+- A pause never turns the limit on, so in an oversold area an agent may wait a while for leads after
+  one.
 - Any other lead neither adds to a share's burst nor wears it off. It adds nothing to a floor, but
   getting it still makes up for a lead that the share was short of its floor.
 - The limit on bursts never leaves an inquiry unassigned, and returning buyers don't count toward it.
@@ -59,7 +80,8 @@ None.
   `buyers` unless they get a new agent this month. A name that's repeated there, or that no buyer
   has, does no harm. An agent who stays in the plan with no share still keeps their buyers.
 - An unassigned inquiry isn't offered again, and doesn't change who the buyer's agent is. Its reason
-  is that of the agent who came closest, in the order language, away, off hours, at cap.
+  is that of the agent who came closest when the buyer asked, in the order language, away, off hours,
+  at cap.
 - Shifts and absences include their start and not their end. A shift whose `until` isn't after its
   `from` ends on the next day, so 00:00 to 00:00 is a whole day. Where a pause and an outage
   overlap, the time counts as a pause.
