@@ -1,4 +1,4 @@
-// The limit on bursts. Left alone, an agent who is back from an absence would take every lead until
+// The limit on bursts. Left alone, an agent who is back from an outage would take every lead until
 // level. It only applies to leads that such an agent could take.
 //
 // Each share has a pace, which is the part of the contested leads that it may take, and a burst,

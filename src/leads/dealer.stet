@@ -327,7 +327,7 @@ fn Dealer.deal_afresh(self, inquiry: Inquiry, lead: Lead) -> Decision {
   claim result.has_right_contenders(@history(), inquiry)
 
   eligible = lead.covering.filter(position => @obstacle(position, inquiry, lead.wall) is none)
-  is_limited = @follows_absence(eligible, inquiry)
+  is_limited = @follows_outage(eligible, inquiry)
   contenders = @with_limits(eligible, inquiry, is_limited)
   proof ranks_as_history(self, inquiry, lead)
   next = if is_limited {
@@ -351,7 +351,7 @@ fn Dealer.with_limits(
   is_limited: Bool,
 ) -> List<Contender> {
   proved require lists_eligible(eligible, @history(), _inquiry)
-  proved require is_limited == @history().follows_absence(_inquiry)
+  proved require is_limited == @history().follows_outage(_inquiry)
   claim are_eligible(result, @history(), _inquiry)
 
   var held = Map<Str, Amount>(), at_stake: Amount = 0
@@ -393,12 +393,12 @@ fn Dealer.with_limits(
   contenders
 }
 
-fn Dealer.follows_absence(self, eligible: [Size], inquiry: Inquiry) -> Bool {
+fn Dealer.follows_outage(self, eligible: [Size], inquiry: Inquiry) -> Bool {
   proved require lists_eligible(eligible, @history(), inquiry)
-  claim result == @history().follows_absence(inquiry)
+  claim result == @history().follows_outage(inquiry)
 
   eligible.any(
-    position => @plan.agents[@plan.shares[position].agent].has_come_back(
+    position => @plan.agents[@plan.shares[position].agent].is_back_from_outage(
       after: @month_start,
       inquiry.at,
     )
@@ -408,7 +408,7 @@ fn Dealer.follows_absence(self, eligible: [Size], inquiry: Inquiry) -> Bool {
 // The limit on bursts only decides between agents. It never leaves a buyer without one.
 fn Dealer.choose(self, contenders: [Contender], _inquiry: Inquiry, lead: Lead) -> Size? {
   proved require lead.places(_inquiry, @plan) and are_eligible(contenders, @history(), _inquiry)
-  proved require @history().follows_absence(_inquiry)
+  proved require @history().follows_outage(_inquiry)
   claim if result is some(winner) {
     has_contender(contenders, winner) and @history().is_next(@plan.shares[winner], _inquiry)
   } else {

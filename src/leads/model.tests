@@ -186,6 +186,7 @@ fn Model.neediest(self, shares: [Int], grade: Text) -> Int? {
 fn Model.is_anyone_back(self, eligible: [Int], at: Moment) -> Bool {
   eligible
     .flat_map(share => copy @plan.agents[@plan.shares[share].agent].absences)
+    .filter(away => away.kind is :outage)
     .any(away => away.until > @setting.first_moment() and away.until <= at)
 }
 
@@ -423,7 +424,13 @@ test "whoever was away, nobody is shut out once they're back" (seed: u32) {
   }
 
   // If no shareholder was away, there's nothing to catch up on.
-  if plan.shares.all(bought => plan.agents[bought.agent].absences.is_empty()) { return }
+  absences = plan.shares.flat_map(bought => copy plan.agents[bought.agent].absences)
+  if absences.is_empty() { return }
+
+  // The owner accepts that in an oversold area, an agent may wait a while for leads after a pause.
+  sold = plan.shares.sum(bought => bought.percent.units)
+  has_floors = absences.any(away => away.kind is :outage)
+  if sold > one_lead and not has_floors { return }
   inquiries = List.filled_by(800, number => Inquiry {
     ..inquiry(number, hour(number / 100)),
     area: "middle",
@@ -431,13 +438,14 @@ test "whoever was away, nobody is shut out once they're back" (seed: u32) {
   })
 
   afterward = deal_month(plan, inquiries).assignments.filter(made => made.inquiry.at >= hour(4))
-  sold = plan.shares.sum(bought => bought.percent.units)
 
   // Of any 200 leads, an agent gets their part by size over the factor, less three for each share.
+  // Without floors, the unsold part isn't given away by size, so their part is their percentage.
+  whole = if has_floors { sold } else { one_lead }
   for name in names {
     least = plan.shares
       .filter(bought => bought.agent == name)
-      .sum(bought => 200 * bought.percent.units / (sold * plan.catch_up.factor) - 3)
+      .sum(bought => 200 * bought.percent.units / (whole * plan.catch_up.factor) - 3)
     for start in 0..=200 by 20 {
       expect afterward[start..start + 200].count(made => made.agent == name) >= least
     }

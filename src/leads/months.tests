@@ -38,6 +38,15 @@ fn hourly(count: Int) -> List<Inquiry> {
   List.filled_by(count, number => inquiry(number, hour(number)))
 }
 
+fn in_two_languages(count: Int) -> List<Inquiry> {
+  var inquiries = hourly(count)
+  for number in 0..count {
+    inquiries[number].language = if number % 2 == 0 { "en" } else { "es" }
+  }
+
+  inquiries
+}
+
 fn away_for(kind: AbsenceKind, hours: Int) -> List<Absence> {
   [Absence { kind, from: hour(0), until: hour(hours) }]
 }
@@ -55,21 +64,26 @@ fn credits(month: Report) -> List<Money> { month.statements.map(statement => sta
 
 test "an agent with fewer languages isn't held back" {
   set_time_limit(120s)
-  var plan = plan_of([50, 50]), inquiries = hourly(300)
+  var plan = plan_of([50, 50])
   plan.agents["Ana"].languages.push("es")
   if each(false, true) {
     plan.agents["Ben"].absences = [Absence { kind: :outage, from: hour(-48), until: hour(0) }]
   }
 
-  for number in 0..300 {
-    inquiries[number].language = if number % 2 == 0 { "en" } else { "es" }
-  }
-
-  month = deal_month(plan, inquiries)
+  month = deal_month(plan, in_two_languages(300))
   expect leads(month) == [151, 149] and credits(month) == [0, 3.33]
 }
 
-test "nor is an agent with shorter hours" {
+test "a minute's outage holds a rival back all month, and a minute's pause doesn't" {
+  set_time_limit(120s)
+  (kind, expected) = each((AbsenceKind.pause, [151, 149]), (AbsenceKind.outage, [199, 101]))
+  var plan = plan_of([50, 50])
+  plan.agents["Ana"].languages.push("es")
+  plan.agents["Ana"].absences = [Absence { kind, from: hour(0) + 10m, until: hour(0) + 11m }]
+  expect leads(deal_month(plan, in_two_languages(300))) == expected
+}
+
+test "an agent with shorter hours isn't held back" {
   set_time_limit(120s)
   var plan = plan_of([50, 50])
   from = time.time_of_day(hour(8))

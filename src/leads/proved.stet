@@ -1,7 +1,7 @@
 // Harm that can't come of dealing by the rules in rules.stet, which every Dealer does.
 import ./logbook { Entry, Inquiry, Outcome }
 import ./plans { Share, are_distinct }
-import ./rules { History, asked_for_pause, earns, exact_pace, has_come_back, one_lead }
+import ./rules { History, asked_for_pause, earns, exact_pace, is_back_from_outage, one_lead }
 
 // A lead that's dealt afresh is counted as received by exactly one share, and no lead is by two.
 pub proof fn is_received_once(history: History, inquiry: Inquiry, outcome: Outcome) {
@@ -12,7 +12,7 @@ pub proof fn is_received_once(history: History, inquiry: Inquiry, outcome: Outco
   claim receivers == if outcome is :dealt(_, _) | :kept(_, some(_)) { 1 } else { 0 }
 }
 
-// Unless an agent who could take a lead is back from an absence, only a returning buyer keeps it
+// Unless an agent who could take a lead is back from an outage, only a returning buyer keeps it
 // from the eligible share that's furthest behind, whatever bursts and droughts there have been.
 pub proof fn nobody_is_held_back(
   history: History,
@@ -24,7 +24,7 @@ pub proof fn nobody_is_held_back(
   require history.plan.shares.has(share) and history.is_eligible(share, inquiry)
   require every other in history.plan.shares {
     not (history.is_eligible(other, inquiry)
-      and has_come_back(history.plan, other.agent, inquiry.at))
+      and is_back_from_outage(history.plan, other.agent, inquiry.at))
   }
 
   claim any winner in history.plan.shares {
@@ -61,7 +61,7 @@ pub proof fn pause_keeps_its_place(history: History, entry: Entry, share: Share,
   claim history.followed_by(entry).behind(share, next) == history.behind(share, next)
 }
 
-// Take any stretch of the month that ends with a lead that's dealt to a share after an absence.
+// Take any stretch of the month that ends with a lead that's dealt to a share after an outage.
 // However far behind the share was, it took no more of such leads in that stretch than its pace and
 // the plan's burst. This leaves out a stretch whose last lead found every eligible share at the
 // limit, since somebody has to take it.
@@ -70,7 +70,7 @@ pub proof fn catches_up_gradually(history: History, share: Share, from: Int, las
   require 0 <= from <= last < history.entries.size
   require history.entries[last].outcome is :dealt(_, _)
   require history.entries[last].outcome.counts_toward(share)
-  require history.before(last).follows_absence(history.entries[last].inquiry)
+  require history.before(last).follows_outage(history.entries[last].inquiry)
   require has_choice(history.before(last), history.entries[last].inquiry)
   claim excess_between(history, share, from, last + 1) <= history.plan.catch_up.burst.units
 
@@ -89,13 +89,13 @@ pub proof fn rivals_are_left_something(history: History, agent: Text, inquiry: I
 }
 
 // Take any stretch of the month that ends with a lead that a share was passed over for after an
-// absence. However far ahead the share was, it got no less in that stretch than its floor less the
+// outage. However far ahead the share was, it got no less in that stretch than its floor less the
 // plan's burst. This leaves out a stretch whose last lead found the share at its own limit on
 // bursts, or went to another that was overdue.
 pub proof fn is_not_shut_out(history: History, share: Share, from: Int, last: Int) {
   require history.is_fair() and history.plan.shares.has(share)
   require 0 <= from <= last < history.entries.size
-  require history.before(last).follows_absence(history.entries[last].inquiry)
+  require history.before(last).follows_outage(history.entries[last].inquiry)
   require is_passed_over(history.before(last), share, history.entries[last])
   claim missed_between(history, share, from, last + 1) <= history.plan.catch_up.burst.units
 
@@ -110,7 +110,7 @@ pub proof fn floor_is_worth_having(history: History, share: Share, inquiry: Inqu
   spec factor = history.plan.catch_up.factor
   spec held = history.held(share.agent, inquiry)
 
-  require history.follows_absence(inquiry)
+  require history.follows_outage(inquiry)
   require 0 <= held < history.at_stake(inquiry) <= one_lead
 
   claim history.floor(share, inquiry) >= share.percent.units / factor
@@ -165,7 +165,7 @@ spec fn has_choice(history: History, inquiry: Inquiry) -> Bool {
   }
 }
 
-// Of the leads that followed an absence, those that were dealt to the share, less its pace in each
+// Of the leads that followed an outage, those that were dealt to the share, less its pace in each
 // one that it was eligible for.
 spec fn excess_between(history: History, share: Share, from: Int, until: Int) -> Int {
   require 0 <= from <= until <= history.entries.size

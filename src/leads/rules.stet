@@ -55,12 +55,12 @@ pub spec fn History.allows(self, inquiry: Inquiry, outcome: Outcome) -> Bool {
   }
 }
 
-// The share that's further behind on the inquiry's grade comes first. But after an absence, one
+// The share that's further behind on the inquiry's grade comes first. But after an outage, one
 // that's within the limit on bursts comes before one that isn't, and then the more overdue does.
 pub spec fn History.is_next(self, share: Share, inquiry: Inquiry) -> Bool {
   every rival in @plan.shares {
     if @is_eligible(rival, inquiry) {
-      if not @follows_absence(inquiry) {
+      if not @follows_outage(inquiry) {
         @behind(rival, inquiry) <= @behind(share, inquiry)
       } else if @is_within_limit(rival, inquiry) != @is_within_limit(share, inquiry) {
         @is_within_limit(share, inquiry)
@@ -195,11 +195,11 @@ pub spec fn History.burst(self, share: Share) -> Int {
 }
 
 // What the share took of this entry's lead beyond its pace, which is negative if a rival got it.
-// Only a lead that follows an absence counts.
+// Only a lead that follows an outage counts.
 pub spec fn History.excess(self, share: Share, entry: Entry) -> Int {
   if entry.outcome is :dealt(_, _)
       and @is_eligible(share, entry.inquiry)
-      and @follows_absence(entry.inquiry) {
+      and @follows_outage(entry.inquiry) {
     receives(share, entry.outcome) - @pace(share, entry.inquiry)
   } else {
     0
@@ -235,15 +235,15 @@ pub spec fn History.missed(self, share: Share, entry: Entry) -> Int {
 // The part of a lead that an eligible share has to get.
 pub spec fn History.floor(self, share: Share, inquiry: Inquiry) -> Int {
   opaque
-  if not @follows_absence(inquiry) { return 0 }
+  if not @follows_outage(inquiry) { return 0 }
   held = @held(share.agent, inquiry)
   exact_floor(@plan.catch_up.factor, share.percent.units, held, rivals: @at_stake(inquiry) - held)
 }
 
-// An agent who could take the inquiry has come back from an absence this month.
-pub spec fn History.follows_absence(self, inquiry: Inquiry) -> Bool {
+// An agent who could take the inquiry has come back from an outage this month.
+pub spec fn History.follows_outage(self, inquiry: Inquiry) -> Bool {
   any share in @plan.shares {
-    @is_eligible(share, inquiry) and has_come_back(@plan, share.agent, inquiry.at)
+    @is_eligible(share, inquiry) and is_back_from_outage(@plan, share.agent, inquiry.at)
   }
 }
 
@@ -321,10 +321,10 @@ pub spec fn asked_for_pause(plan: Plan, name: Text, at: Moment) -> Bool {
   }
 }
 
-pub spec fn has_come_back(plan: Plan, name: Text, at: Moment) -> Bool {
+pub spec fn is_back_from_outage(plan: Plan, name: Text, at: Moment) -> Bool {
   agent = plan.agents.get(name) else return false
   start = first_moment(plan) else return false
-  any absence in agent.absences { start < absence.until <= at }
+  any absence in agent.absences { absence.kind == :outage and start < absence.until <= at }
 }
 
 // When the plan's month begins. This is none only if its time zone isn't known.
