@@ -69,6 +69,27 @@ pub fn Agent.is_in_hours(self, wall: zone.LocalTime) -> Bool {
   shifts.any(shift => shift.covers(wall))
 }
 
+// Returns the next time of day at which any shift starts, or else the day's end. Both it and `now`
+// count from midnight.
+pub fn Agent.next_start(self, now: Duration) -> Duration {
+  shifts = @hours else return 24h
+  var soonest = 24h
+  for shift in shifts {
+    start = 1ms * shift.from.ms_since_midnight()
+    if now < start < soonest { soonest = start }
+  }
+
+  soonest
+}
+
+// Returns when the last of the agent's current absences ends, or none if they aren't away.
+pub fn Agent.away_until(self, at: Moment) -> Moment? {
+  @absences
+    .filter(absence => absence.from <= at < absence.until)
+    .map(absence => absence.until)
+    .max()
+}
+
 pub fn Agent.is_away(self, at: Moment) -> Bool {
   @absences.any(absence => absence.from <= at < absence.until)
 }
