@@ -21,6 +21,7 @@ pub fn deal_month(take plan: Plan, take inquiries: List<Inquiry>) -> Report
 pub type Plan = plans.Plan
 pub type Share = plans.Share
 pub type CatchUp = plans.CatchUp
+pub type Hold = plans.Hold
 pub type Agent = agents.Agent
 pub type Shift = agents.Shift
 pub type Weekday = agents.Weekday
@@ -57,3 +58,4 @@ pub type Leads = plans.Leads
 pub type Amount = accounts.Amount
 pub type Factor = plans.Factor
 pub type BurstLimit = plans.BurstLimit
+pub type HoldHours = plans.HoldHours

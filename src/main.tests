@@ -127,6 +127,32 @@ test "a bad plan is refused with the reason" with scenarios {
   })
 }
 
+test "a hold's hours and grace are whole numbers from 0 to 168" with scenarios {
+  field = each("hours", "grace")
+  (value, is_valid) = each(
+    ("0", true),
+    ("168", true),
+    ("169", false),
+    ("-1", false),
+    ("1.5", false),
+    (`"2"`, false),
+    ("null", false),
+  )
+  with_demo(() => {
+    write_file(
+      "plan",
+      demo_plan.replace(`"buyers"`, "\"hold\": \{\"{field}\": {value}}, \"buyers\""),
+    )
+    ran = run_command("plan inquiries")
+    if is_valid {
+      expect ran.exit_code == 0 and ran.stderr == ""
+    } else {
+      expect ran.exit_code == 1 and ran.stdout == ""
+      expect ran.stderr.starts_with("leads: in the plan: \"hold.{field}\": ")
+    }
+  })
+}
+
 test "a bad inquiry is refused with the reason" with scenarios {
   with_demo(() => {
     expect_refusal("inquiries", "q2", "q1", "inquiry q1: another inquiry has the same id")

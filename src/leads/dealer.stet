@@ -5,9 +5,11 @@ import zone
 import ./accounts { Account, Amount, Tally, has_counted, has_grown, part_of_a_lead }
 import ./catch_up
 import ./logbook { Entry, Inquiry, Logbook, Obstacle, Outcome, count_leads }
+import ./openings { next_chance }
 import ./plans { Plan, PlanError, Share, are_distinct, is_in_order, is_listed, is_rising }
 import ./rules {
-  History, asked_for_pause, earns, exact_floor, exact_pace, local_time, one_lead, receives, waives,
+  History, asked_for_pause, earns, exact_floor, exact_pace, handover, local_time, one_lead,
+  receives, waives,
 }
 
 part proofs/dealer
@@ -47,7 +49,9 @@ pub type Dealer {
       if agent.daily_cap is some(cap) { count_leads(@logbook.entries, name, day) <= cap }
     }
   }
-  claim every entry in @logbook.entries { entry.day == @clocks.to_local(entry.inquiry.at).date }
+  claim every entry in @logbook.entries {
+    entry.day == @clocks.to_local(handover(entry.inquiry, entry.outcome)).date
+  }
   claim every at: Moment { local_time(@plan, at) == @clocks.to_local(at) }
   claim rules.first_moment(@plan) == @month_start
   claim @accounts.size == @plan.shares.size
@@ -84,8 +88,8 @@ pub fn Dealer.new(take plan: Plan) -> Dealer fails PlanError {
   Dealer { plan, accounts, logbook: Logbook.new(), clocks, month_start, accounts_by_area }
 }
 
-// Gives the inquiry to an agent or leaves it unassigned, and records that in the logbook. An
-// inquiry that fails changes nothing.
+// Gives the inquiry to an agent, at once or at a later moment, or leaves it unassigned, and records
+// that in the logbook. An inquiry that fails changes nothing.
 pub fn Dealer.deal(edit self, take inquiry: Inquiry) -> Outcome fails InquiryError {
   claim succeeds == (old self).accepts(old inquiry)
   claim if fails { identical(self, old self) }
@@ -93,16 +97,16 @@ pub fn Dealer.deal(edit self, take inquiry: Inquiry) -> Outcome fails InquiryErr
 
   // The inquiry is recorded once, with the outcome that's returned.
   claim if succeeds {
-    day = @clocks.to_local(old inquiry.at).date
+    day = @clocks.to_local(handover(old inquiry, result)).date
     @logbook.entries
       == old @logbook.entries + [Entry { inquiry: old inquiry, day, outcome: result }]
   }
 
   claim if succeeds { (old self).history().allows(old inquiry, result) }
 
-  // Only an agent who is available gets a lead.
+  // An agent is only handed a lead while they're available.
   claim if succeeds and result.agent() is some(agent) {
-    (old self).history().is_available(agent, old inquiry.at)
+    (old self).history().is_available(agent, handover(old inquiry, result))
   }
 
   // Nobody earns anything, of any grade, during a pause that they asked for.
@@ -115,7 +119,13 @@ pub fn Dealer.deal(edit self, take inquiry: Inquiry) -> Outcome fails InquiryErr
 
   lead = @admit(inquiry)
   decision = @decide(inquiry, lead)
-  entry = Entry { inquiry, day: lead.wall.date, outcome: decision.outcome }
+  wall = if decision.outcome.held_until() is some(until) {
+    @clocks.to_local(until)
+  } else {
+    lead.wall
+  }
+
+  entry = Entry { inquiry, day: wall.date, outcome: decision.outcome }
   proof stays_fair(@history(), entry)
   settle(edit @accounts, @plan, entry, lead, decision, proof_only(@logbook.entries))
   @logbook.record(entry)
@@ -302,23 +312,29 @@ fn Dealer.decide(self, inquiry: Inquiry, lead: Lead) -> Decision {
   claim @history().allows(inquiry, result.outcome) and result.has_right_receiver(@plan)
   claim result.has_right_contenders(@history(), inquiry)
 
-  match @agent_of(inquiry.buyer) {
-    some(agent) if @unavailability(agent, inquiry.at, lead.wall) is none =>
-      @keep_with(agent, inquiry, lead)
-    else => @deal_afresh(inquiry, lead)
+  if @agent_of(inquiry.buyer) is some(agent) and @opening(agent, inquiry, lead) is some(opening) {
+    @keep_with(agent, opening, inquiry, lead)
+  } else {
+    @deal_afresh(inquiry, lead)
   }
 }
 
-fn Dealer.keep_with(self, agent: Str, _inquiry: Inquiry, lead: Lead) -> Decision {
-  proved require lead.places(_inquiry, @plan) and @history().keeper(_inquiry) == agent
-  claim @history().allows(_inquiry, result.outcome) and result.has_right_receiver(@plan)
-  claim result.has_right_contenders(@history(), _inquiry)
+fn if_later(opening: Moment, inquiry: Inquiry) -> Moment? {
+  if opening > inquiry.at { opening } else { none }
+}
 
-  proof ranks_as_history(self, _inquiry, lead)
+fn Dealer.keep_with(self, agent: Str, opening: Moment, inquiry: Inquiry, lead: Lead) -> Decision {
+  proved require lead.places(inquiry, @plan) and @history().keeper(inquiry) == agent
+  proved require @history().opening(agent, inquiry) == opening
+  claim @history().allows(inquiry, result.outcome) and result.has_right_receiver(@plan)
+  claim result.has_right_contenders(@history(), inquiry)
+
+  proof ranks_as_history(self, inquiry, lead)
+  held_until = if_later(opening, inquiry)
   own = lead.covering.filter(position => @accounts[position].share.agent == agent)
   receiver = furthest_behind(@accounts, own, lead.grade)
-    else return Decision { outcome: :kept(agent, none) }
-  Decision { outcome: :kept(agent, @accounts[receiver].share.neighborhood), receiver }
+    else return Decision { outcome: :kept(agent, none, held_until) }
+  Decision { outcome: :kept(agent, @accounts[receiver].share.neighborhood, held_until), receiver }
 }
 
 fn Dealer.deal_afresh(self, inquiry: Inquiry, lead: Lead) -> Decision {
@@ -438,6 +454,27 @@ fn most_overdue(pool: [Contender]) -> List<Size> {
 
   most = pool.map(contender => contender.overdue).max() else return []
   pool.filter(contender => contender.overdue == most).map(contender => contender.position)
+}
+
+// Returns the first moment, from the inquiry's time on, when the agent is available. That's none if
+// it isn't within the month and the plan's hold, or if they're on a pause when the buyer asks.
+fn Dealer.opening(self, name: Str, inquiry: Inquiry, lead: Lead) -> Moment? {
+  proved require lead.places(inquiry, @plan)
+  claim result == @history().opening(name, inquiry)
+
+  if @unavailability(name, inquiry.at, lead.wall) is none { return inquiry.at }
+  agent = @plan.agents[name]
+  if @plan.hold.hours == 0 or agent.is_paused(inquiry.at) { return none }
+  last = inquiry.at + 1h * @plan.hold.hours
+  var at = inquiry.at
+  loop {
+    at = next_chance(agent, @clocks, at)
+    if at > last { return none }
+    wall = @clocks.to_local(at)
+    if wall.date.year_month() == @plan.month and @unavailability(name, at, wall) is none {
+      return at
+    }
+  }
 }
 
 // Returns why the agent can't take any lead at this time, or none if they're available.

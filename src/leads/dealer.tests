@@ -127,7 +127,7 @@ test "a returning buyer stays with their agent, and counts toward the share" {
   var dealer = Dealer.new(halves())
   expect dealer.deal(from_kim(0, 4)) == :dealt("Ana", "East")
   for number in 1..3 {
-    expect dealer.deal(from_kim(number, 4)) == :kept("Ana", "East")
+    expect dealer.deal(from_kim(number, 4)) == :kept("Ana", "East", none)
   }
 
   expect dealer.deal_many(4) == "BBBA"
@@ -135,7 +135,7 @@ test "a returning buyer stays with their agent, and counts toward the share" {
 
 test "a buyer from an earlier month stays too, in any area and any language" {
   var dealer = Dealer.new(Plan { ..halves(), buyers: Map.of_pairs([("Kim", "Cy")]) })
-  expect dealer.deal(Inquiry { ..from_kim(0, 4), language: "vi" }) == :kept("Cy", none)
+  expect dealer.deal(Inquiry { ..from_kim(0, 4), language: "vi" }) == :kept("Cy", none, none)
   expect dealer.accounts.map(account => account.behind_in_all()) == [0.5, 0.5]
 }
 
@@ -143,9 +143,9 @@ test "a buyer whose agent is at their cap moves to another, and stays there" {
   var plan = Plan { ..halves(), buyers: Map.of_pairs([("Kim", "Ana")]) }
   plan.agents["Ana"].daily_cap = 1
   var dealer = Dealer.new(plan)
-  expect dealer.deal(from_kim(0, 4)) == :kept("Ana", "East")
+  expect dealer.deal(from_kim(0, 4)) == :kept("Ana", "East", none)
   expect dealer.deal(from_kim(1, 4)) == :dealt("Ben", "East")
-  expect dealer.deal(from_kim(2, 5)) == :kept("Ben", "East")
+  expect dealer.deal(from_kim(2, 5)) == :kept("Ben", "East", none)
 }
 
 test "an unassigned inquiry doesn't cost a buyer their agent" {
@@ -154,7 +154,7 @@ test "an unassigned inquiry doesn't cost a buyer their agent" {
   var dealer = Dealer.new(plan)
   expect dealer.deal(from_kim(0, 4)) == :dealt("Ana", "East")
   expect dealer.deal(from_kim(1, 5)) == :unassigned(:away)
-  expect dealer.deal(from_kim(2, 6)) == :kept("Ana", "East")
+  expect dealer.deal(from_kim(2, 6)) == :kept("Ana", "East", none)
 }
 
 // Ana has 20% and Ben has 80%, and Ben takes 50 leads while she's away.
@@ -346,7 +346,7 @@ test "nor does a returning buyer during a pause put their agent back" {
   var dealer = Dealer.new(pausing("Ben", halves().shares))
   expect dealer.deal(from_kim(0, 4)) == :dealt("Ana", "East")
   for number in 1..6 {
-    expect dealer.deal(from_kim(number, 4)) == :kept("Ana", "East")
+    expect dealer.deal(from_kim(number, 4)) == :kept("Ana", "East", none)
   }
 
   expect dealer.deal_many(4, at: noon(5)) == "ABAB"

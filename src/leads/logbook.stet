@@ -19,28 +19,36 @@ pub Inquiry is csv.Csv
 pub type Obstacle = no_share | language | away | off_hours | at_cap
 
 // A lead counts toward the agent's share of `neighborhood`. A returning buyer is `kept` by their
-// agent, who may have no share that covers the area.
+// agent, who may have no share that covers the area. A lead is handed over at once, unless it's
+// `held_until` a later moment.
 pub type Outcome =
   | dealt(agent: Text, neighborhood: Text)
-  | kept(agent: Text, neighborhood: Text?)
+  | kept(agent: Text, neighborhood: Text?, held_until: Moment?)
   | unassigned(Obstacle)
 
 pub fn Outcome.agent(self) -> Str? {
   match self {
-    :dealt(agent, _) | :kept(agent, _) => agent
+    :dealt(agent, _) | :kept(agent, _, _) => agent
     :unassigned(_) => none
+  }
+}
+
+pub fn Outcome.held_until(self) -> Moment? {
+  match self {
+    :kept(_, _, until) => until
+    :dealt(_, _) | :unassigned(_) => none
   }
 }
 
 pub spec fn Outcome.counts_toward(self, share: Share) -> Bool {
   match self {
     :dealt(agent, neighborhood) => share.agent == agent and share.neighborhood == neighborhood
-    :kept(agent, neighborhood) => share.agent == agent and neighborhood == share.neighborhood
+    :kept(agent, neighborhood, _) => share.agent == agent and neighborhood == share.neighborhood
     :unassigned(_) => false
   }
 }
 
-// `day` is the inquiry's date in the plan's time zone.
+// `day` is the date of the handover in the plan's time zone, or the inquiry's if it's unassigned.
 pub data Entry { inquiry: Inquiry, day: time.Date, outcome: Outcome }
 
 // The private fields are indexes of `entries`.

@@ -23,6 +23,12 @@ pub type BurstLimit = Leads where it >= 1, "must be at least 1"
 // `burst` leads short of what it would get against rivals of `factor` times their size.
 pub data CatchUp { factor: Factor = 2, burst: BurstLimit = 2 }
 
+pub type HoldHours = Int where 0 <= it <= 168, "must be from 0 to 168"
+
+// A buyer waits at most `hours` for an agent. Agents whose openings are at most `grace` hours after
+// the soonest share a held lead.
+pub data Hold { hours: HoldHours = 0, grace: HoldHours = 2 }
+
 pub data Plan {
   month: time.YearMonth,
   time_zone: Text,                       // The month, hours and daily caps go by its clocks.
@@ -33,6 +39,7 @@ pub data Plan {
   buyers: Map<Name, Name> = Map(),  // Each earlier buyer's agent, as the month begins.
   former_agents: List<Name> = [],   // Those who have left. Their buyers are dealt as new ones.
   catch_up: CatchUp = CatchUp {},
+  hold: Hold = Hold {},
 }
 
 pub Plan is Json

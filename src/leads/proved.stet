@@ -9,7 +9,7 @@ pub proof fn is_received_once(history: History, inquiry: Inquiry, outcome: Outco
 
   require are_distinct(history.plan.shares) and history.allows(inquiry, outcome)
 
-  claim receivers == if outcome is :dealt(_, _) | :kept(_, some(_)) { 1 } else { 0 }
+  claim receivers == if outcome is :dealt(_, _) | :kept(_, some(_), _) { 1 } else { 0 }
 }
 
 // Unless an agent who could take a lead is back from an outage, only a returning buyer keeps it

@@ -6,12 +6,19 @@ import ./credits
 import ./dealer { Dealer }
 import ./logbook { Entry, Inquiry, Obstacle }
 import ./plans { Money, Plan, Share }
-import ./rules { History, is_at_work, is_on }
+import ./rules { History, handover, is_at_work, is_on }
 
 part proofs/report
 
 // `neighborhood` names the share that the lead counted toward, if any did.
-pub data Assignment { inquiry: Inquiry, agent: Text, neighborhood: Text?, is_kept: Bool }
+pub data Assignment {
+  inquiry: Inquiry,
+  agent: Text,
+  neighborhood: Text?,
+  is_kept: Bool,
+  held_until: Moment? = none,  // When the lead is handed over, if that isn't at once.
+}
+
 pub data Unassigned { inquiry: Inquiry, reason: Obstacle }
 pub data Statement { share: Share, grades: List<Tally>, credit: Money }
 
@@ -25,6 +32,8 @@ pub data Report {
 }
 
 pub Report is Json
+
+pub spec fn Assignment.handover(self) -> Moment { @held_until else @inquiry.at }
 
 spec fn mentions(assignments: [Assignment], unassigned: [Unassigned], inquiry: Inquiry) -> Int {
   assignments.count(item => item.inquiry == inquiry)
@@ -71,12 +80,15 @@ spec fn states_accounts(statements: [Statement], history: History) -> Bool {
 spec fn lists_assigned(assignments: [Assignment], entries: [Entry]) -> Bool {
   assigned = entries.filter(entry => entry.outcome is not :unassigned(_))
   assignments.size == assigned.size and every at, item in assignments {
-    item.inquiry == assigned[at].inquiry and match assigned[at].outcome {
-      :dealt(agent, share) =>
-        item.agent == agent and item.neighborhood == share and not item.is_kept
-      :kept(agent, share) => item.agent == agent and item.neighborhood == share and item.is_kept
-      :unassigned(_) => false
-    }
+    item.inquiry == assigned[at].inquiry
+      and item.held_until == assigned[at].outcome.held_until()
+      and match assigned[at].outcome {
+        :dealt(agent, share) =>
+          item.agent == agent and item.neighborhood == share and not item.is_kept
+        :kept(agent, share, _) =>
+          item.agent == agent and item.neighborhood == share and item.is_kept
+        :unassigned(_) => false
+      }
   }
 }
 
@@ -89,7 +101,7 @@ spec fn lists_unassigned(unassigned: [Unassigned], entries: [Entry]) -> Bool {
 
 spec fn spares_agents(assignments: [Assignment], plan: Plan) -> Bool {
   opaque
-  (every item in assignments { is_at_work(plan, item.agent, item.inquiry.at) })
+  (every item in assignments { is_at_work(plan, item.agent, item.handover()) })
     and every name, agent in plan.agents {
       every day: time.Date {
         if agent.daily_cap is some(cap) { count_assigned(assignments, plan, name, day) <= cap }
@@ -98,7 +110,7 @@ spec fn spares_agents(assignments: [Assignment], plan: Plan) -> Bool {
 }
 
 spec fn count_assigned(assignments: [Assignment], plan: Plan, agent: Text, day: time.Date) -> Int {
-  assignments.count(item => item.agent == agent and is_on(day, plan, item.inquiry.at))
+  assignments.count(item => item.agent == agent and is_on(day, plan, item.handover()))
 }
 
 // Deals the inquiries in order of time. Those with the same time keep the order that they're given
@@ -114,8 +126,8 @@ pub fn deal_month(take plan: Plan, take inquiries: List<Inquiry>) -> Report {
 
   claim if succeeds { result.is_fair(old plan, old inquiries) }
 
-  // By the report's own list, nobody got more than their cap on any day of the plan's time zone, or
-  // any lead while they were away or off hours.
+  // By the report's own list, nobody was handed more than their cap on any day of the plan's time
+  // zone, or any lead while they were away or off hours.
   claim if succeeds { spares_agents(result.assignments, old plan) }
 
   var dealer = Dealer.new(plan)
@@ -179,8 +191,8 @@ fn sort_out(entries: [Entry]) -> (List<Assignment>, List<Unassigned>) {
     match entry.outcome {
       :dealt(agent, neighborhood) =>
         assignments.push(Assignment { inquiry, agent, neighborhood, is_kept: false })
-      :kept(agent, neighborhood) =>
-        assignments.push(Assignment { inquiry, agent, neighborhood, is_kept: true })
+      :kept(agent, neighborhood, held_until) =>
+        assignments.push(Assignment { inquiry, agent, neighborhood, is_kept: true, held_until })
       :unassigned(reason) => unassigned.push(Unassigned { inquiry, reason })
     }
   }

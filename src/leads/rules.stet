@@ -23,24 +23,30 @@ pub spec fn History.followed_by(self, entry: Entry) -> History {
   History { plan: @plan, entries: @entries + [entry] }
 }
 
-// Every inquiry went where the rules allowed at the time, and was counted on its own day.
+// Every inquiry went where the rules allowed at the time, and was counted on the day that it was
+// handed over.
 pub spec fn History.is_fair(self) -> Bool {
   opaque
   every at, entry in @entries {
-    @before(at).allows(entry.inquiry, entry.outcome) and is_on(entry.day, @plan, entry.inquiry.at)
+    @before(at).allows(entry.inquiry, entry.outcome)
+      and is_on(entry.day, @plan, handover(entry.inquiry, entry.outcome))
   }
+}
+
+pub spec fn handover(inquiry: Inquiry, outcome: Outcome) -> Moment {
+  outcome.held_until() else inquiry.at
 }
 
 pub spec fn History.allows(self, inquiry: Inquiry, outcome: Outcome) -> Bool {
   opaque
   keeper = @keeper(inquiry)
-  match outcome {
-    // A returning buyer stays with their agent while that agent is available, and nobody else is
+  @is_on_time(inquiry, outcome) and match outcome {
+    // A returning buyer stays with their agent if that agent has an opening, and nobody else is
     // treated as one. The lead counts toward a share of theirs, if one covers the area.
-    :kept(agent, none) => keeper == agent and every share in @plan.shares {
+    :kept(agent, none, _) => keeper == agent and every share in @plan.shares {
       share.agent != agent or not @plan.covers(share, inquiry.area)
     }
-    :kept(agent, some(_)) => keeper == agent and any share in @plan.shares {
+    :kept(agent, some(_), _) => keeper == agent and any share in @plan.shares {
       outcome.counts_toward(share) and @is_agents_furthest_behind(share, inquiry)
     }
 
@@ -53,6 +59,12 @@ pub spec fn History.allows(self, inquiry: Inquiry, outcome: Outcome) -> Bool {
     :unassigned(_) => keeper is none
       and every share in @plan.shares { not @is_eligible(share, inquiry) }
   }
+}
+
+// A lead is handed over at its own agent's opening, and is called held only if that's later.
+pub spec fn History.is_on_time(self, inquiry: Inquiry, outcome: Outcome) -> Bool {
+  agent = outcome.agent() else return true
+  @opening(agent, inquiry) == handover(inquiry, outcome) and outcome.held_until() != inquiry.at
 }
 
 // The share that's further behind on the inquiry's grade comes first. But after an outage, one
@@ -288,7 +300,7 @@ pub spec fn History.usual_agent(self, buyer: Text) -> Text? {
 // The agent who has to get this inquiry because its buyer is theirs, if there's one.
 pub spec fn History.keeper(self, inquiry: Inquiry) -> Text? {
   agent = try @usual_agent(inquiry.buyer)
-  if @is_available(agent, inquiry.at) { agent } else { none }
+  if @opening(agent, inquiry) is none { none } else { agent }
 }
 
 pub spec fn History.is_eligible(self, share: Share, inquiry: Inquiry) -> Bool {
@@ -298,6 +310,26 @@ pub spec fn History.is_eligible(self, share: Share, inquiry: Inquiry) -> Bool {
 pub spec fn History.can_serve(self, name: Text, inquiry: Inquiry) -> Bool {
   opaque
   @is_available(name, inquiry.at) and @plan.agents[name].speaks(inquiry.language)
+}
+
+// The first moment, from the inquiry's time on, when the agent could be handed it. An agent who's
+// on a pause when the buyer asks has none.
+pub spec fn History.opening(self, name: Text, inquiry: Inquiry) -> Moment? {
+  opaque
+  if asked_for_pause(@plan, name, inquiry.at) { return none }
+  @first_free(name, from: inquiry.at, last: inquiry.at + 1h * @plan.hold.hours)
+}
+
+// This tries every microsecond.
+pub spec fn History.first_free(self, name: Text, from: Moment, last: Moment) -> Moment? {
+  decreases last.micros() - from.micros()
+
+  if @is_free(name, from) { return from }
+  if from >= last { none } else { @first_free(name, from + 1us, last) }
+}
+
+pub spec fn History.is_free(self, name: Text, at: Moment) -> Bool {
+  @is_available(name, at) and is_in_month(@plan, at)
 }
 
 pub spec fn History.is_available(self, name: Text, at: Moment) -> Bool {
@@ -332,6 +364,12 @@ pub spec fn first_moment(plan: Plan) -> Moment? {
   opaque
   clocks = try tzdata.load(plan.time_zone)
   clocks.start_of_day(plan.month.first_day())
+}
+
+pub spec fn is_in_month(plan: Plan, at: Moment) -> Bool {
+  local_time(plan, at) is some(wall)
+    and wall.date.year == plan.month.year
+    and wall.date.month == plan.month.month
 }
 
 pub spec fn is_on(day: time.Date, plan: Plan, at: Moment) -> Bool {

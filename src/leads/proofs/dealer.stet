@@ -3,6 +3,7 @@ part of dealer
 
 spec fn Lead.places(self, inquiry: Inquiry, plan: Plan) -> Bool {
   local_time(plan, inquiry.at) == @wall
+    and rules.is_in_month(plan, inquiry.at)
     and @grade < plan.grades.size
     and plan.grades.entry_list()[@grade].key == inquiry.grade
     and is_rising(@covering)
@@ -138,7 +139,7 @@ spec fn is_paused_among(positions: [Size], plan: Plan, inquiry: Inquiry) -> Bool
 
 proof fn stays_fair(history: History, entry: Entry) {
   require history.is_fair() and history.allows(entry.inquiry, entry.outcome)
-  require rules.is_on(entry.day, history.plan, entry.inquiry.at)
+  require rules.is_on(entry.day, history.plan, handover(entry.inquiry, entry.outcome))
   claim history.followed_by(entry).is_fair()
 }
 

@@ -9,9 +9,9 @@ proof fn spared(dealer: Dealer, assignments: [Assignment]) {
   claim spares_agents(assignments, dealer.plan)
 
   prove every at, entry in history.entries {
-    is_on(entry.day, dealer.plan, entry.inquiry.at)
+    is_on(entry.day, dealer.plan, handover(entry.inquiry, entry.outcome))
       and if entry.outcome.agent() is some(agent) {
-        is_at_work(dealer.plan, agent, entry.inquiry.at)
+        is_at_work(dealer.plan, agent, handover(entry.inquiry, entry.outcome))
       } else {
         true
       }
@@ -37,7 +37,10 @@ proof fn counts_agree(
   day: time.Date,
 ) {
   require lists_assigned(assignments, entries)
-  require every entry in entries { is_on(entry.day, plan, entry.inquiry.at) }
+  require every entry in entries {
+    is_on(entry.day, plan, handover(entry.inquiry, entry.outcome))
+  }
+
   decreases entries.size
   claim count_assigned(assignments, plan, agent, day) == logbook.count_leads(entries, agent, day)
 
