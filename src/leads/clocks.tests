@@ -95,7 +95,7 @@ test "east of UTC, the month runs between local midnights, even if the clocks ch
   first = moment("2027-09-30T14:00:00Z")
   last = moment("2027-10-31T12:59:59.999Z")
   for number, at in [first, last] {
-    expect dealer.deal(inquiry(number, at)) == :dealt("Ana", "East")
+    expect dealer.deal(inquiry(number, at)) == :dealt("Ana", "East", none)
   }
 
   for at in [first - 1ms, last + 1ms] {

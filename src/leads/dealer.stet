@@ -342,8 +342,9 @@ fn Dealer.deal_afresh(self, inquiry: Inquiry, lead: Lead) -> Decision {
   claim @history().allows(inquiry, result.outcome) and result.has_right_receiver(@plan)
   claim result.has_right_contenders(@history(), inquiry)
 
-  eligible = lead.covering.filter(position => @obstacle(position, inquiry, lead.wall) is none)
-  is_limited = @follows_outage(eligible, inquiry)
+  offers = @eligible_offers(inquiry, lead)
+  eligible = offers.map(offer => offer.position)
+  is_limited = @follows_outage(offers, inquiry)
   contenders = @with_limits(eligible, inquiry, is_limited)
   proof ranks_as_history(self, inquiry, lead)
   next = if is_limited {
@@ -354,7 +355,43 @@ fn Dealer.deal_afresh(self, inquiry: Inquiry, lead: Lead) -> Decision {
 
   receiver = next else return Decision { outcome: :unassigned(@closest_obstacle(inquiry, lead)) }
   share = @accounts[receiver].share
-  Decision { outcome: :dealt(share.agent, share.neighborhood), receiver, contenders, is_limited }
+  chosen = offers.first_where(offer => offer.position == receiver) else panic("it's eligible")
+  outcome: Outcome = :dealt(share.agent, share.neighborhood, if_later(chosen.opening, inquiry))
+  Decision { outcome, receiver, contenders, is_limited }
+}
+
+// An account that could take a lead, and its agent's opening.
+data Offer { position: Size, opening: Moment }
+
+// A lead is only held if nobody can take it at once. Then those who open within the grace share it,
+// or whoever opens first would get the whole night's inquiries.
+fn Dealer.eligible_offers(self, inquiry: Inquiry, lead: Lead) -> List<Offer> {
+  proved require lead.places(inquiry, @plan)
+  claim are_eligible_offers(result, @history(), inquiry)
+
+  at_once = lead.covering.filter(position => @obstacle(position, inquiry, lead.wall) is none)
+  if not at_once.is_empty() or @plan.hold.hours == 0 {
+    return at_once.map(position => Offer { position, opening: inquiry.at })
+  }
+
+  offers = @all_offers(inquiry, lead)
+  soonest = offers.map(offer => offer.opening).min() else return []
+  offers.filter(offer => offer.opening <= soonest + 1h * @plan.hold.grace)
+}
+
+fn Dealer.all_offers(self, inquiry: Inquiry, lead: Lead) -> List<Offer> {
+  proved require lead.places(inquiry, @plan)
+
+  var offers = List<Offer>()
+  for position in lead.covering {
+    name = @accounts[position].share.agent
+    if @plan.agents[name].speaks(inquiry.language)
+        and @opening(name, inquiry, lead) is some(opening) {
+      offers.push(Offer { position, opening })
+    }
+  }
+
+  offers
 }
 
 // An account that's eligible for a lead, and its pace and floor against the others that are.
@@ -409,16 +446,14 @@ fn Dealer.with_limits(
   contenders
 }
 
-fn Dealer.follows_outage(self, eligible: [Size], inquiry: Inquiry) -> Bool {
-  proved require lists_eligible(eligible, @history(), inquiry)
-  claim result == @history().follows_outage(inquiry)
+fn Dealer.follows_outage(self, offers: [Offer], _inquiry: Inquiry) -> Bool {
+  proved require are_eligible_offers(offers, @history(), _inquiry)
+  claim result == @history().follows_outage(_inquiry)
 
-  eligible.any(
-    position => @plan.agents[@plan.shares[position].agent].is_back_from_outage(
-      after: @month_start,
-      inquiry.at,
-    )
-  )
+  offers.any(offer => {
+    agent = @plan.agents[@plan.shares[offer.position].agent]
+    agent.is_back_from_outage(after: @month_start, offer.opening)
+  })
 }
 
 // The limit on bursts only decides between agents. It never leaves a buyer without one.
@@ -488,10 +523,12 @@ fn Dealer.unavailability(self, name: Str, at: Moment, wall: zone.LocalTime) -> O
   none
 }
 
-// Returns why an account that covers the inquiry's area isn't eligible for it, or none if it is.
+// Returns why an account that covers the inquiry's area can't take it at once, or none if it can.
 fn Dealer.obstacle(self, position: Size, inquiry: Inquiry, wall: zone.LocalTime) -> Obstacle? {
   claim if local_time(@plan, inquiry.at) == wall {
-    (result is none) == @history().can_serve(@accounts[position].share.agent, inquiry)
+    agent = @accounts[position].share.agent
+    (result is none)
+      == (rules.speaks(@plan, agent, inquiry) and @history().is_available(agent, inquiry.at))
   }
 
   name = @accounts[position].share.agent

@@ -125,7 +125,7 @@ fn from_kim(number: Int, day: Int) -> Inquiry {
 
 test "a returning buyer stays with their agent, and counts toward the share" {
   var dealer = Dealer.new(halves())
-  expect dealer.deal(from_kim(0, 4)) == :dealt("Ana", "East")
+  expect dealer.deal(from_kim(0, 4)) == :dealt("Ana", "East", none)
   for number in 1..3 {
     expect dealer.deal(from_kim(number, 4)) == :kept("Ana", "East", none)
   }
@@ -144,7 +144,7 @@ test "a buyer whose agent is at their cap moves to another, and stays there" {
   plan.agents["Ana"].daily_cap = 1
   var dealer = Dealer.new(plan)
   expect dealer.deal(from_kim(0, 4)) == :kept("Ana", "East", none)
-  expect dealer.deal(from_kim(1, 4)) == :dealt("Ben", "East")
+  expect dealer.deal(from_kim(1, 4)) == :dealt("Ben", "East", none)
   expect dealer.deal(from_kim(2, 5)) == :kept("Ben", "East", none)
 }
 
@@ -152,7 +152,7 @@ test "an unassigned inquiry doesn't cost a buyer their agent" {
   var plan = plan_with([share("Ana", "East", 50)])
   plan.agents["Ana"].absences = [Absence { kind: :pause, from: noon(5), until: noon(6) }]
   var dealer = Dealer.new(plan)
-  expect dealer.deal(from_kim(0, 4)) == :dealt("Ana", "East")
+  expect dealer.deal(from_kim(0, 4)) == :dealt("Ana", "East", none)
   expect dealer.deal(from_kim(1, 5)) == :unassigned(:away)
   expect dealer.deal(from_kim(2, 6)) == :kept("Ana", "East", none)
 }
@@ -197,7 +197,8 @@ test "an agent at the limit still takes a lead that nobody else can" {
   var dealer = after_absence(:outage, CatchUp {})
   dealer.plan.agents["Ana"].languages.push("es")
   expect dealer.deal_many(3, at: noon(5)) == "AAA"
-  expect dealer.deal(Inquiry { ..inquiry(99, noon(5)), language: "es" }) == :dealt("Ana", "East")
+  expect dealer.deal(Inquiry { ..inquiry(99, noon(5)), language: "es" })
+    == :dealt("Ana", "East", none)
 }
 
 test "if every eligible agent is at the limit, the one furthest behind gets the lead" {
@@ -344,7 +345,7 @@ test "covering a pause doesn't lose an agent a tie on another grade" {
 
 test "nor does a returning buyer during a pause put their agent back" {
   var dealer = Dealer.new(pausing("Ben", halves().shares))
-  expect dealer.deal(from_kim(0, 4)) == :dealt("Ana", "East")
+  expect dealer.deal(from_kim(0, 4)) == :dealt("Ana", "East", none)
   for number in 1..6 {
     expect dealer.deal(from_kim(number, 4)) == :kept("Ana", "East", none)
   }

@@ -2,8 +2,8 @@
 import time
 import ./agents { Absence, AbsenceKind, Agent, Shift }
 import ./dealer { Dealer }
-import ./logbook { Inquiry }
-import ./plans { Hold, Plan, Share }
+import ./logbook { Inquiry, Obstacle }
+import ./plans { Hold, Money, Plan, Share }
 import ./report { Report, deal_month }
 import ./samples { inquiry, moment, plan_with, share }
 
@@ -37,6 +37,77 @@ fn handovers(month: Report) -> List<(Text, Moment?)> {
   month.assignments.map(made => (made.agent, made.held_until))
 }
 
+fn asking_at(times: [Moment]) -> List<Inquiry> {
+  List.filled_by(times.size, number => inquiry(number, times[number]))
+}
+
+fn the_four_inquiries() -> List<Inquiry> { asking_at([20, 21, 22, 23].map(hour => on(4, hour))) }
+
+fn reasons(month: Report) -> List<Obstacle> { month.unassigned.map(left => left.reason) }
+fn credits(month: Report) -> List<Money> { month.statements.map(statement => statement.credit) }
+
+fn with_early_ana(hold: Hold) -> Plan {
+  var plan = Plan { ..office(), hold }
+  plan.agents["Ana"].hours = weekdays_from(8)
+  plan
+}
+
+test "case 1: agents who open within the grace share the night's inquiries" {
+  month = deal_month(with_early_ana(Hold { hours: 48, grace: each(1, 2) }), the_four_inquiries())
+  expect handovers(month)
+    == [("Ana", on(5, 8)), ("Ben", on(5, 9)), ("Ana", on(5, 8)), ("Ben", on(5, 9))]
+  expect month.total_credit == 0
+}
+
+test "case 1: with no grace, whoever opens first gets them all" {
+  month = deal_month(with_early_ana(Hold { hours: 48, grace: 0 }), the_four_inquiries())
+  expect handovers(month) == List.filled(4, (Text("Ana"), some(on(5, 8))))
+  expect credits(month) == [0, 500]
+}
+
+test "case 1: by default, nothing is held" {
+  month = deal_month(with_early_ana(Hold {}), the_four_inquiries())
+  expect reasons(month) == List.filled(4, Obstacle.off_hours)
+}
+
+test "case 1: there's no grace while anyone can take a lead at once" {
+  month = deal_month(with_early_ana(Hold { hours: 48 }), asking_at([on(4, 20), on(5, 8) + 30m]))
+  expect handovers(month) == [("Ana", on(5, 8)), ("Ana", none)]
+}
+
+test "case 2: a buyer waits up to the plan's hours, and no longer" {
+  month = deal_month(office(), asking_at([on(9, 9) - each(1m, 1us), on(9, 9)]))
+  expect handovers(month) == [("Ana", on(11, 9))] and month.assignments[0].inquiry.id == "q1"
+  expect reasons(month) == [:off_hours]
+}
+
+test "case 2: nothing is held past the end of the month" {
+  month = deal_month(Plan { ..office(), hold: Hold { hours: 168 } }, asking_at([on(29, 18)]))
+  expect reasons(month) == [:off_hours]
+}
+
+test "the grace doesn't stretch the plan's hours" {
+  month = deal_month(with_early_ana(Hold { hours: 12 }), asking_at([on(4, 20), on(4, 20)]))
+  expect handovers(month) == [("Ana", on(5, 8)), ("Ana", on(5, 8))]
+}
+
+test "the grace runs from the soonest opening of those who speak the language" {
+  var plan = with_early_ana(Hold { hours: 48, grace: 0 })
+  plan.agents["Ben"].languages.push("es")
+  month = deal_month(plan, [Inquiry { ..inquiry(0, on(4, 20)), language: "es" }])
+  expect handovers(month) == [("Ben", on(5, 9))]
+}
+
+test "case 3: held leads fill the caps of later days, ahead of later inquiries" {
+  var plan = Plan { ..office(), shares: [share("Ana", "East", 100)] }
+  plan.agents["Ana"].daily_cap = 2
+  month = deal_month(plan, asking_at(List.filled_by(7, hour => on(4, 10 + hour)) + [on(5, 10)]))
+  expect month.assignments.map(made => made.held_until)
+    == [none, none, on(5, 9), on(5, 9), on(6, 9), on(6, 9), on(7, 9)]
+  expect reasons(month) == [:at_cap] and month.unassigned[0].inquiry.at == on(4, 16)
+  expect credits(month) == [125]
+}
+
 // Ben is always available, and Kim is Ana's buyer.
 fn with_kim() -> Plan {
   var plan = Plan { ..office(), buyers: Map.of_pairs([("kim", "Ana")]) }
@@ -54,6 +125,12 @@ test "case 4: a returning buyer moves on if their agent opens too late" {
   plan = Plan { ..with_kim(), hold: Hold { hours: 12 } }
   month = deal_month(plan, [from_kim(0, on(4, 20)), inquiry(1, on(4, 21))])
   expect handovers(month) == [("Ben", none), ("Ben", none)] and month.buyers["kim"] == "Ben"
+}
+
+test "case 4: a buyer is their agent's while the lead is still held" {
+  month = deal_month(office(), [from_kim(0, on(4, 20)), from_kim(1, on(4, 21))])
+  expect handovers(month) == [("Ana", on(5, 9)), ("Ana", on(5, 9))]
+  expect month.assignments.map(made => made.is_kept) == [false, true]
 }
 
 test "a returning buyer waits out an outage or a later pause, but not a pause that has begun" {
@@ -74,4 +151,32 @@ test "a dealer says at once when a returning buyer is handed over, and counts th
   expect dealer.deal(from_kim(0, on(4, 10))) == :kept("Ana", "East", none)
   expect dealer.deal(from_kim(1, on(4, 11))) == :kept("Ana", "East", on(5, 9))
   expect dealer.deal(from_kim(2, on(5, 10))) == :kept("Ana", "East", on(6, 9))
+}
+
+fn after_night_away(kind: AbsenceKind) -> Report {
+  var plan = office()
+  plan.agents["Ana"].absences = [Absence { kind, from: on(4, 18), until: on(5, 10) + 30m }]
+  deal_month(plan, the_four_inquiries())
+}
+
+test "case 5: an outage puts an opening off" {
+  back = on(5, 10) + 30m
+  expect handovers(after_night_away(:outage))
+    == [("Ana", back), ("Ben", on(5, 9)), ("Ana", back), ("Ben", on(5, 9))]
+}
+
+test "case 5: an agent on a pause has no opening, and earns nothing" {
+  month = after_night_away(:pause)
+  expect handovers(month) == List.filled(4, (Text("Ben"), some(on(5, 9))))
+  expect month.statements[0].grades[0].earned == 0
+}
+
+test "case 6: held leads are limited if an outage ends by its agent's opening" {
+  var plan = office()
+  plan.agents["Ana"].absences = [Absence { kind: :outage, from: on(4, 0), until: on(5, 9) }]
+  month = deal_month(plan, asking_at(List.filled(20, on(4, 10)) + List.filled(12, on(4, 20))))
+  expect month.assignments.map(made => made.agent[..1]).join("") == "B".repeat(20) + "AAAAAABAABAA"
+  expect month.assignments.map(made => made.held_until)
+    == List<Moment?>.filled(20, none) + List.filled(12, some(on(5, 9)))
+  expect credits(month) == [187.5, 0]
 }

@@ -22,27 +22,27 @@ pub type Obstacle = no_share | language | away | off_hours | at_cap
 // agent, who may have no share that covers the area. A lead is handed over at once, unless it's
 // `held_until` a later moment.
 pub type Outcome =
-  | dealt(agent: Text, neighborhood: Text)
+  | dealt(agent: Text, neighborhood: Text, held_until: Moment?)
   | kept(agent: Text, neighborhood: Text?, held_until: Moment?)
   | unassigned(Obstacle)
 
 pub fn Outcome.agent(self) -> Str? {
   match self {
-    :dealt(agent, _) | :kept(agent, _, _) => agent
+    :dealt(agent, _, _) | :kept(agent, _, _) => agent
     :unassigned(_) => none
   }
 }
 
 pub fn Outcome.held_until(self) -> Moment? {
   match self {
-    :kept(_, _, until) => until
-    :dealt(_, _) | :unassigned(_) => none
+    :dealt(_, _, until) | :kept(_, _, until) => until
+    :unassigned(_) => none
   }
 }
 
 pub spec fn Outcome.counts_toward(self, share: Share) -> Bool {
   match self {
-    :dealt(agent, neighborhood) => share.agent == agent and share.neighborhood == neighborhood
+    :dealt(agent, neighborhood, _) => share.agent == agent and share.neighborhood == neighborhood
     :kept(agent, neighborhood, _) => share.agent == agent and neighborhood == share.neighborhood
     :unassigned(_) => false
   }

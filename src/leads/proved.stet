@@ -1,7 +1,7 @@
 // Harm that can't come of dealing by the rules in rules.stet, which every Dealer does.
 import ./logbook { Entry, Inquiry, Outcome }
 import ./plans { Share, are_distinct }
-import ./rules { History, asked_for_pause, earns, exact_pace, is_back_from_outage, one_lead }
+import ./rules { History, asked_for_pause, earns, exact_pace, one_lead }
 
 // A lead that's dealt afresh is counted as received by exactly one share, and no lead is by two.
 pub proof fn is_received_once(history: History, inquiry: Inquiry, outcome: Outcome) {
@@ -9,7 +9,7 @@ pub proof fn is_received_once(history: History, inquiry: Inquiry, outcome: Outco
 
   require are_distinct(history.plan.shares) and history.allows(inquiry, outcome)
 
-  claim receivers == if outcome is :dealt(_, _) | :kept(_, some(_), _) { 1 } else { 0 }
+  claim receivers == if outcome is :dealt(_, _, _) | :kept(_, some(_), _) { 1 } else { 0 }
 }
 
 // Unless an agent who could take a lead is back from an outage, only a returning buyer keeps it
@@ -23,8 +23,7 @@ pub proof fn nobody_is_held_back(
   require history.allows(inquiry, outcome) and history.keeper(inquiry) is none
   require history.plan.shares.has(share) and history.is_eligible(share, inquiry)
   require every other in history.plan.shares {
-    not (history.is_eligible(other, inquiry)
-      and is_back_from_outage(history.plan, other.agent, inquiry.at))
+    not (history.is_eligible(other, inquiry) and history.is_back_for(other.agent, inquiry))
   }
 
   claim any winner in history.plan.shares {
@@ -68,7 +67,7 @@ pub proof fn pause_keeps_its_place(history: History, entry: Entry, share: Share,
 pub proof fn catches_up_gradually(history: History, share: Share, from: Int, last: Int) {
   require history.is_fair() and are_distinct(history.plan.shares) and history.plan.shares.has(share)
   require 0 <= from <= last < history.entries.size
-  require history.entries[last].outcome is :dealt(_, _)
+  require history.entries[last].outcome is :dealt(_, _, _)
   require history.entries[last].outcome.counts_toward(share)
   require history.before(last).follows_outage(history.entries[last].inquiry)
   require has_choice(history.before(last), history.entries[last].inquiry)
@@ -117,7 +116,7 @@ pub proof fn floor_is_worth_having(history: History, share: Share, inquiry: Inqu
 }
 
 spec fn is_passed_over(history: History, share: Share, entry: Entry) -> Bool {
-  entry.outcome is :dealt(_, _)
+  entry.outcome is :dealt(_, _, _)
     and not entry.outcome.counts_toward(share)
     and history.is_eligible(share, entry.inquiry)
     and history.is_within_limit(share, entry.inquiry)

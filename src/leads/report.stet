@@ -83,7 +83,7 @@ spec fn lists_assigned(assignments: [Assignment], entries: [Entry]) -> Bool {
     item.inquiry == assigned[at].inquiry
       and item.held_until == assigned[at].outcome.held_until()
       and match assigned[at].outcome {
-        :dealt(agent, share) =>
+        :dealt(agent, share, _) =>
           item.agent == agent and item.neighborhood == share and not item.is_kept
         :kept(agent, share, _) =>
           item.agent == agent and item.neighborhood == share and item.is_kept
@@ -189,8 +189,8 @@ fn sort_out(entries: [Entry]) -> (List<Assignment>, List<Unassigned>) {
   for entry in entries {
     inquiry = entry.inquiry
     match entry.outcome {
-      :dealt(agent, neighborhood) =>
-        assignments.push(Assignment { inquiry, agent, neighborhood, is_kept: false })
+      :dealt(agent, neighborhood, held_until) =>
+        assignments.push(Assignment { inquiry, agent, neighborhood, is_kept: false, held_until })
       :kept(agent, neighborhood, held_until) =>
         assignments.push(Assignment { inquiry, agent, neighborhood, is_kept: true, held_until })
       :unassigned(reason) => unassigned.push(Unassigned { inquiry, reason })

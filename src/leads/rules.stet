@@ -51,13 +51,13 @@ pub spec fn History.allows(self, inquiry: Inquiry, outcome: Outcome) -> Bool {
     }
 
     // Any other lead goes to the eligible share that's next in line.
-    :dealt(_, _) => keeper is none and any share in @plan.shares {
+    :dealt(_, _, _) => keeper is none and any share in @plan.shares {
       outcome.counts_toward(share) and @is_eligible(share, inquiry) and @is_next(share, inquiry)
     }
 
-    // No inquiry is left unassigned while an agent could take it.
+    // No inquiry is left unassigned while an agent could take it in time.
     :unassigned(_) => keeper is none
-      and every share in @plan.shares { not @is_eligible(share, inquiry) }
+      and every share in @plan.shares { @offer(share, inquiry) is none }
   }
 }
 
@@ -209,7 +209,7 @@ pub spec fn History.burst(self, share: Share) -> Int {
 // What the share took of this entry's lead beyond its pace, which is negative if a rival got it.
 // Only a lead that follows an outage counts.
 pub spec fn History.excess(self, share: Share, entry: Entry) -> Int {
-  if entry.outcome is :dealt(_, _)
+  if entry.outcome is :dealt(_, _, _)
       and @is_eligible(share, entry.inquiry)
       and @follows_outage(entry.inquiry) {
     receives(share, entry.outcome) - @pace(share, entry.inquiry)
@@ -237,7 +237,7 @@ pub spec fn History.drought(self, share: Share) -> Int {
 
 // What the share missed of its floor in this entry's lead, which is negative if it got the lead.
 pub spec fn History.missed(self, share: Share, entry: Entry) -> Int {
-  if entry.outcome is :dealt(_, _) and @is_eligible(share, entry.inquiry) {
+  if entry.outcome is :dealt(_, _, _) and @is_eligible(share, entry.inquiry) {
     @floor(share, entry.inquiry) - receives(share, entry.outcome)
   } else {
     0
@@ -252,11 +252,15 @@ pub spec fn History.floor(self, share: Share, inquiry: Inquiry) -> Int {
   exact_floor(@plan.catch_up.factor, share.percent.units, held, rivals: @at_stake(inquiry) - held)
 }
 
-// An agent who could take the inquiry has come back from an outage this month.
+// An agent who could take the inquiry is back from one of this month's outages by their opening.
 pub spec fn History.follows_outage(self, inquiry: Inquiry) -> Bool {
   any share in @plan.shares {
-    @is_eligible(share, inquiry) and is_back_from_outage(@plan, share.agent, inquiry.at)
+    @is_eligible(share, inquiry) and @is_back_for(share.agent, inquiry)
   }
+}
+
+pub spec fn History.is_back_for(self, name: Text, inquiry: Inquiry) -> Bool {
+  @opening(name, inquiry) is some(opening) and is_back_from_outage(@plan, name, opening)
 }
 
 // How much of the inquiry one agent's eligible shares have paid for.
@@ -303,13 +307,30 @@ pub spec fn History.keeper(self, inquiry: Inquiry) -> Text? {
   if @opening(agent, inquiry) is none { none } else { agent }
 }
 
+// If any share can take the inquiry at once, only those that can are eligible. Otherwise it's those
+// whose opening is within the grace of the soonest.
 pub spec fn History.is_eligible(self, share: Share, inquiry: Inquiry) -> Bool {
-  @plan.covers(share, inquiry.area) and @can_serve(share.agent, inquiry)
+  opaque
+  own = @offer(share, inquiry) else return false
+  every rival in @plan.shares {
+    if @offer(rival, inquiry) is some(theirs) {
+      own <= if theirs == inquiry.at { theirs } else { theirs + 1h * @plan.hold.grace }
+    }
+  }
 }
 
-pub spec fn History.can_serve(self, name: Text, inquiry: Inquiry) -> Bool {
+// The opening of the share's agent, if the share covers the area and they speak the language.
+pub spec fn History.offer(self, share: Share, inquiry: Inquiry) -> Moment? {
+  if @plan.covers(share, inquiry.area) and speaks(@plan, share.agent, inquiry) {
+    @opening(share.agent, inquiry)
+  } else {
+    none
+  }
+}
+
+pub spec fn speaks(plan: Plan, name: Text, inquiry: Inquiry) -> Bool {
   opaque
-  @is_available(name, inquiry.at) and @plan.agents[name].speaks(inquiry.language)
+  plan.agents.get(name) is some(agent) and agent.speaks(inquiry.language)
 }
 
 // The first moment, from the inquiry's time on, when the agent could be handed it. An agent who's

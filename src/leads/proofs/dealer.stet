@@ -73,7 +73,7 @@ spec fn Decision.has_right_receiver(self, plan: Plan) -> Bool {
 }
 
 spec fn Decision.has_right_contenders(self, history: History, inquiry: Inquiry) -> Bool {
-  if @outcome is :dealt(_, _) {
+  if @outcome is :dealt(_, _, _) {
     are_eligible(@contenders, history, inquiry) and @is_limited == history.follows_outage(inquiry)
   } else {
     @contenders.is_empty()
@@ -111,6 +111,14 @@ spec fn lists_eligible(positions: [Size], history: History, inquiry: Inquiry) ->
     and every position, share in history.plan.shares {
       positions.has(position) == history.is_eligible(share, inquiry)
     }
+}
+
+// The offers are those of just the eligible shares, in order, each with its agent's opening.
+spec fn are_eligible_offers(offers: [Offer], history: History, inquiry: Inquiry) -> Bool {
+  lists_eligible(offers.map(offer => offer.position), history, inquiry) and every offer in offers {
+    history.plan.shares.get(offer.position) is some(share)
+      and history.opening(share.agent, inquiry) == offer.opening
+  }
 }
 
 // Adds up the percentages of the shares at these positions, or of those that are one agent's.
