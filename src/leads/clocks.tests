@@ -2,15 +2,16 @@
 import time
 import ./agents { Absence, Agent, Shift, Weekday }
 import ./dealer { Dealer, InquiryError }
-import ./plans { Plan }
+import ./plans { Hold, Plan }
 import ./samples { inquiry, moment, plan_with, share }
 
 // Ana has all of the East, for a month of 2027.
-fn dealer_in(time_zone: Str, month: Int, ana: Agent) -> Dealer {
+fn dealer_in(time_zone: Str, month: Int, ana: Agent, hold: Hold = Hold {}) -> Dealer {
   var plan = Plan {
     ..plan_with([share("Ana", "East", 100)]),
     time_zone,
     month: time.YearMonth { year: 2027, month },
+    hold,
   }
 
   plan.agents["Ana"] = ana
@@ -109,4 +110,54 @@ test "a pause in the repeated hour covers it just once" {
   var dealer = dealer_in("America/Chicago", 11, ana)
   expect deal_from(edit dealer, "2027-11-07T01:00:00-05:00", 30m, 5) == "AA--A"
   expect dealer.accounts[0].tallies[0].earned == 3 and dealer.accounts[0].tallies[0].waived == 2
+}
+
+// Deals one inquiry, and returns when it's held until.
+fn held_until(edit dealer: Dealer, at: Str) -> Moment? {
+  dealer.deal(inquiry(dealer.logbook.entries.size, moment(at))).held_until()
+}
+
+test "a hold counts hours that really pass, and a shift that starts in the skipped one opens after it" {
+  (hours, expected) = each<(Int, Moment?)>((4, moment("2027-03-14T08:00:00Z")), (3, none))
+  var dealer = dealer_in("America/Chicago", 3, working(:sun, "02:30", "12:00"), Hold { hours })
+  expect held_until(edit dealer, "2027-03-13T22:00:00-06:00") == expected
+}
+
+test "a lead that misses a shift in the repeated hour is held until it comes round again" {
+  (from, expected) = each(("00:30", "01:00"), ("01:15", "01:15"))
+  var dealer = dealer_in("America/Chicago", 11, working(:sun, from, "01:30"), Hold { hours: 1 })
+  expect held_until(edit dealer, "2027-11-07T01:45:00-05:00")
+    == moment("2027-11-07T{expected}:00-06:00")
+}
+
+test "an agent at their cap opens when the next day begins, even if it has no midnight" {
+  var dealer = dealer_in("Asia/Beirut", 3, capped(1), Hold { hours: 48 })
+  noon = "2027-03-27T12:00:00+02:00"
+  expect held_until(edit dealer, noon) is none
+  expect held_until(edit dealer, noon) == moment("2027-03-28T01:00:00+03:00")
+  expect held_until(edit dealer, noon) == moment("2027-03-29T00:00:00+03:00")
+}
+
+test "a lead can be held until the month's last moment by the plan's clocks, and no later" {
+  (time_zone, end) = each(
+    ("America/Chicago", moment("2027-02-01T00:00:00-06:00")),
+    ("Asia/Tokyo", moment("2027-02-01T00:00:00+09:00")),
+  )
+  (until, expected) = each<(Moment, Moment?)>((end - 1us, end - 1us), (end, none))
+  ana = Agent { languages: ["en"], absences: [Absence { kind: :outage, from: end - 99h, until }] }
+  var dealer = dealer_in(time_zone, 1, ana, Hold { hours: 168 })
+  expect held_until(edit dealer, "2027-01-31T00:00:00Z") == expected
+}
+
+test "nor is a lead held past the end of the calendar" {
+  var plan = Plan {
+    ..plan_with([share("Ana", "East", 100)]),
+    time_zone: each("America/Chicago", "UTC", "Asia/Tokyo"),
+    month: time.YearMonth { year: 9999, month: 12 },
+    hold: Hold { hours: 168 },
+  }
+
+  plan.agents["Ana"] = working(:mon, "09:00", "17:00")
+  var dealer = Dealer.new(plan)
+  expect dealer.deal(inquiry(0, moment("9999-12-30T00:00:00Z"))) == :unassigned(:off_hours)
 }

@@ -4,7 +4,7 @@ import random
 import time
 import ./agents { Absence, AbsenceKind, Agent, Shift, Weekday }
 import ./logbook { Inquiry }
-import ./plans { CatchUp, Hundredths, Leads, Money, Plan, Share }
+import ./plans { CatchUp, Hold, Hundredths, Leads, Money, Plan, Share }
 import ./report { deal_month }
 import ./samples { inquiry, moment, plan_with, share }
 
@@ -31,6 +31,11 @@ fn Setting.first_moment(self) -> Moment { moment("{@start[..8]}01{@start[10..]}"
 fn Setting.hour_of(self, at: Moment) -> Int {
   elapsed = (at - hour(0, self)).seconds() / 3600
   if elapsed >= @change { elapsed + @jump } else { elapsed }
+}
+
+fn Setting.is_in_month(self, at: Moment) -> Bool {
+  first = time.Date.parse(@start[..10]) else panic("not a date")
+  first.day + @hour_of(at) / 24 <= time.days_in_month(first.year, first.month)
 }
 
 fn pick(edit rng: random.Rng, words: Str) -> Text {
@@ -94,6 +99,11 @@ fn random_plan(edit rng: random.Rng, setting: Setting) -> Plan {
   plan
 }
 
+fn random_hold(edit rng: random.Rng) -> Hold {
+  longest = [6, 30, 168][rng.below(3)]
+  Hold { hours: 1 + rng.below(longest), grace: rng.below(if rng.below(4) == 0 { 169 } else { 4 }) }
+}
+
 fn random_inquiry(edit rng: random.Rng, setting: Setting, number: Int) -> Inquiry {
   Inquiry {
     id: "q{number}",
@@ -106,7 +116,7 @@ fn random_inquiry(edit rng: random.Rng, setting: Setting, number: Int) -> Inquir
 }
 
 // `share` is the position in the plan of the share that the lead counted toward.
-data Past { inquiry: Inquiry, agent: Text? = none, share: Int? = none }
+data Past { inquiry: Inquiry, agent: Text? = none, share: Int? = none, handover: Moment? = none }
 
 data Model {
   setting: Setting,
@@ -126,7 +136,7 @@ fn Model.absences(self, name: Str, at: Moment) -> List<AbsenceKind> {
 
 fn Model.works_at(self, shift: Shift, now: Int) -> Bool {
   length = (shift.until.hour - shift.from.hour + 23) % 24 + 1
-  for day in -1..=4 {
+  for day in now / 24 - 1..=now / 24 {
     start = day * 24 + shift.from.hour
     if shift.days.has(Weekday.all[(Int(@setting.first_day) + day).floor_mod(7)])
         and start <= now < start + length {
@@ -140,12 +150,37 @@ fn Model.works_at(self, shift: Shift, now: Int) -> Bool {
 fn Model.is_available(self, name: Str, at: Moment) -> Bool {
   agent = @plan.agents[name]
   now = @setting.hour_of(at)
-  today = @history.count(
-    past => past.agent == name and @setting.hour_of(past.inquiry.at) / 24 == now / 24
-  )
   if agent.hours is some(shifts) and not shifts.any(shift => @works_at(shift, now)) { return false }
-  if agent.daily_cap is some(cap) and today == cap { return false }
-  @absences(name, at).is_empty()
+  if not @absences(name, at).is_empty() { return false }
+  cap = agent.daily_cap else return true
+  cap != @history.count(past => {
+    past.agent == name and past.handover is some(then) and @setting.hour_of(then) / 24 == now / 24
+  })
+}
+
+fn Model.opening(self, name: Str, asked: Moment) -> Moment? {
+  if @absences(name, asked).has(:pause) { return none }
+  for waited in 0..=@plan.hold.hours {
+    at = asked + 1h * waited
+    if @setting.is_in_month(at) and @is_available(name, at) { return at }
+  }
+
+  none
+}
+
+// Returns the eligible shares, each with its agent's opening.
+fn Model.eligible(self, covering: [Int], inquiry: Inquiry) -> Map<Int, Moment> {
+  var openings = Map<Int, Moment>()
+  for share in covering {
+    name = @plan.shares[share].agent
+    if not @plan.agents[name].languages.has(inquiry.language else "en") { continue }
+    openings[share] = @opening(name, inquiry.at) else continue
+  }
+
+  soonest = openings.values().min() else return openings
+  grace = if soonest == inquiry.at { 0 } else { @plan.hold.grace }
+  openings.retain((_, opening) => opening - soonest <= 1h * grace)
+  openings
 }
 
 // Counts only inquiries of `grade`, if there is one.
@@ -183,11 +218,12 @@ fn Model.neediest(self, shares: [Int], grade: Text) -> Int? {
   shares.sorted_by(share => (-@need(share, grade), -@need(share, none), share)).first()
 }
 
-fn Model.is_anyone_back(self, eligible: [Int], at: Moment) -> Bool {
-  eligible
-    .flat_map(share => copy @plan.agents[@plan.shares[share].agent].absences)
-    .filter(away => away.kind is :outage)
-    .any(away => away.until > @setting.first_moment() and away.until <= at)
+fn Model.is_anyone_back(self, openings: Map<Int, Moment>) -> Bool {
+  openings.any((share, opening) => {
+    @plan.agents[@plan.shares[share].agent].absences
+      .filter(away => away.kind is :outage)
+      .any(away => away.until > @setting.first_moment() and away.until <= opening)
+  })
 }
 
 fn Model.floor(self, share: Int, eligible: [Int]) -> Int {
@@ -201,8 +237,9 @@ fn Model.floor(self, share: Int, eligible: [Int]) -> Int {
     )
 }
 
-fn Model.contest(edit self, eligible: [Int], inquiry: Inquiry) -> Int? {
-  if not @is_anyone_back(eligible, inquiry.at) {
+fn Model.contest(edit self, openings: Map<Int, Moment>, inquiry: Inquiry) -> Int? {
+  eligible = openings.keys()
+  if not @is_anyone_back(openings) {
     neediest = try @neediest(eligible, inquiry.grade)
     @droughts[neediest] = max(@droughts[neediest] - one_lead, 0)
     return neediest
@@ -228,7 +265,7 @@ fn Model.contest(edit self, eligible: [Int], inquiry: Inquiry) -> Int? {
 
   calm =
     eligible.filter(share => @bursts[share] + one_lead - paces[share] <= @plan.catch_up.burst.units)
-  allowed = if calm.is_empty() { eligible } else { calm[..] }
+  allowed = if calm.is_empty() { eligible[..] } else { calm[..] }
   for share in eligible { @droughts[share] += @floor(share, eligible) }
   overdue = allowed.filter(share => {
     @droughts[share] > @plan.catch_up.burst.units
@@ -259,19 +296,20 @@ fn Model.deal(edit self, inquiry: Inquiry) {
   @history.push(Past { inquiry })
   covering =
     List.filled_by(@plan.shares.size, share => Int(share)).filter(share => @covers(share, inquiry))
-  if usual is some(agent) and @is_available(agent, inquiry.at) {
+  if usual is some(agent) and @opening(agent, inquiry.at) is some(handover) {
     share = @neediest(covering.filter(own => @plan.shares[own].agent == agent), inquiry.grade)
-    @history[@history.size - 1] = Past { inquiry, agent, share }
+    @history[@history.size - 1] = Past { inquiry, agent, share, handover }
     return
   }
 
-  eligible = covering.filter(share => {
-    name = @plan.shares[share].agent
-    @is_available(name, inquiry.at) and @plan.agents[name].languages.has(inquiry.language else "en")
-  })
-
-  share = @contest(eligible, inquiry) else return
-  @history[@history.size - 1] = Past { inquiry, agent: @plan.shares[share].agent, share }
+  openings = @eligible(covering, inquiry)
+  share = @contest(openings, inquiry) else return
+  @history[@history.size - 1] = Past {
+    inquiry,
+    agent: @plan.shares[share].agent,
+    share,
+    handover: openings[share],
+  }
 }
 
 // Goes from the best grade to the poorest, carrying a surplus down and settling a lack at once.
@@ -294,7 +332,8 @@ fn Model.credit_in_cents(self, share: Int) -> Int {
 test "a random month is dealt and credited as the model says" (seed: u32, size: u8) {
   setting = each(Setting.all)
   var rng = random.new(seed)
-  plan = random_plan(edit rng, setting)
+  var plan = random_plan(edit rng, setting)
+  if each(false, true) { plan.hold = random_hold(edit rng) }
   inquiries = List.filled_by(size, number => random_inquiry(edit rng, setting, number))
   zeros = List.filled(plan.shares.size, 0)
   var model = Model { setting, plan, bursts: zeros, droughts: zeros }
@@ -309,6 +348,10 @@ test "a random month is dealt and credited as the model says" (seed: u32, size: 
         past.share.map(share => Text(plan.shares[share].neighborhood)),
       )
     )
+  expect month.assignments.map(made => made.held_until)
+    == model.history
+      .filter(past => past.agent is not none)
+      .map(past => if past.handover == past.inquiry.at { none } else { past.handover })
   expect month.unassigned.map(left => left.inquiry)
     == model.history.filter(past => past.agent is none).map(past => past.inquiry)
   expect month.statements.map(statement => statement.credit.units)
