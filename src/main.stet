@@ -4,6 +4,7 @@ import csv
 import io
 import json
 import system
+import tzdata
 import ./leads/dealer { InquiryError }
 import ./leads/logbook { Inquiry }
 import ./leads/plans { Plan, PlanError }
@@ -39,8 +40,10 @@ fn read_inquiries(file: cli.File) -> List<Inquiry> {
 
 fn run(options: Options) -> Text {
   plan = read_plan(options.plan)
+  clocks = tzdata.load(plan.time_zone)
   report = deal_month(plan, read_inquiries(options.inquiries))
-  if options.json { json.encode(report) + "\n" } else { tables.render(report) }
+  if options.json { return json.encode(report) + "\n" }
+  tables.render(report, clocks else panic("a plan with an unknown time zone is refused"))
 }
 
 fn complain(exit_code: u8, message: Str) -> u8 {

@@ -88,6 +88,46 @@ test "a plan is refused unless it's clear who has left" with scenarios {
   })
 }
 
+// Ana works on Sundays from `from`, and Chicago's clocks skip from 02:00 to 03:00 on 14 March. Kim
+// asks twice on the night before, and once at work time.
+fn run_overnight(from: Str, flags: Str = "") -> Text {
+  plan = `{"month": "2027-03", "time_zone": "America/Chicago", "grades": {"hot": 1},`
+    + `"neighborhoods": {"East": ["east"]}, "hold": {"hours": 4},`
+    + `"agents": {"Ana": {"languages": ["en"],`
+    + `"hours": [{"days": ["sun"], "from": "FROM", "until": "12:00"}]}},`
+    + `"shares": [{"agent": "Ana", "neighborhood": "East", "percent": 100, "price": 1000}]}`
+  write_file("plan", plan.replace("FROM", from))
+  write_file(
+    "inquiries",
+    """
+      id,at,buyer,area,grade,language
+      q1,2027-03-13T22:00:00-06:00,kim,east,hot,
+      q2,2027-03-13T23:00:00-06:00,kim,east,hot,
+      q3,2027-03-14T10:00:00-05:00,kim,east,hot,
+      """,
+  )
+  run_command("{flags}plan inquiries").stdout
+}
+
+test "a held lead's note is by the plan's clocks, and has no seconds" with scenarios {
+  (from, shown) = each(("02:30", "2027-03-14 03:00"), ("01:29:59", "2027-03-14 01:29"))
+  with_demo(() => {
+    expect run_overnight(from).lines()[2..5] == [
+      "q1       kim    east  hot    Ana    East   held until {shown}",
+      "q2       kim    east  hot    Ana    East   returning buyer, held until {shown}",
+      "q3       kim    east  hot    Ana    East   returning buyer",
+    ]
+  })
+}
+
+test "in JSON, only a held lead has held_until" with scenarios {
+  with_demo(() => {
+    printed = run_overnight("02:30", "--json ")
+    expect printed.count(`"held_until":"2027-03-14T08:00:00.000Z"`) == 2
+    expect printed.count("held_until") == 2
+  })
+}
+
 // Changes some text in one of the demo's files, and expects the command to refuse it.
 fn expect_refusal(file: Str, good: Str, bad: Str, message: Str) {
   original = if file == "plan" { demo_plan } else { demo_inquiries }

@@ -1,22 +1,34 @@
 // Lays a report out for people to read.
 import unicode
+import zone
 import ./leads/accounts { Tally }
 import ./leads/logbook { Inquiry, Obstacle }
 import ./leads/plans { Leads }
-import ./leads/report { Report, Statement }
+import ./leads/report { Assignment, Report, Statement }
 
-pub fn render(report: Report) -> Text {
-  [assignments(report), unassigned(report), credits(report)].join("\n")
+// Times are shown by `clocks`, which are the plan's.
+pub fn render(report: Report, clocks: zone.Zone) -> Text {
+  [assignments(report, clocks), unassigned(report), credits(report)].join("\n")
 }
 
-fn assignments(report: Report) -> Text {
+fn assignments(report: Report, clocks: zone.Zone) -> Text {
   var rows: List<List<Text>> = [inquiry_heading() + ["Agent", "Share"]]
   for item in report.assignments {
-    note = if item.is_kept { "returning buyer" } else { "" }
+    note = note_on(item, clocks)
     rows.push(inquiry_cells(item.inquiry) + [item.agent, item.neighborhood else "-", note])
   }
 
   "Assigned in {report.month}: {report.assignments.size}\n" + unicode.format_table(rows, [])
+}
+
+fn note_on(item: Assignment, clocks: zone.Zone) -> Text {
+  var notes = List<Text>()
+  if item.is_kept { notes.push("returning buyer") }
+  if item.held_until is some(until) {
+    notes.push(clocks.format("held until %Y-%m-%d %H:%M", until))
+  }
+
+  notes.join(", ")
 }
 
 fn unassigned(report: Report) -> Text {
