@@ -1,11 +1,13 @@
 #!/usr/bin/env python3
 """Deals a large month with the built program, and checks the spec's rules on what it prints.
 
-The optional argument is the number of inquiries.
+The optional arguments are the number of inquiries, and the hours that one may be held for.
 """
 import collections, datetime, decimal, json, os, random, subprocess, sys, time
 
 COUNT = int(sys.argv[1]) if len(sys.argv) > 1 else 200_000
+HOLD = int(sys.argv[2]) if len(sys.argv) > 2 else 0
+GRACE = 2
 NEIGHBORHOODS, AGENTS = 500, 2_000
 START = datetime.datetime.fromisoformat("2027-01-01T00:00:00-06:00")
 WEEK = ["mon", "tue", "wed", "thu", "fri", "sat", "sun"]
@@ -44,7 +46,8 @@ earlier = {f"b{n}": rng.choice(everyone) for n in range(0, COUNT * 2, 10)}
 with open("plan.json", "w") as file:
     json.dump({"month": "2027-01", "time_zone": "America/Chicago", "grades": {"A": 5, "B": 2, "C": 1},
                "neighborhoods": neighborhoods, "agents": agents, "shares": shares,
-               "buyers": earlier, "former_agents": former}, file)
+               "buyers": earlier, "former_agents": former,
+               "hold": {"hours": HOLD, "grace": GRACE}}, file)
 with open("inquiries.csv", "w") as file:
     file.write("id,at,buyer,area,grade,language\n")
     for name, second, *rest in inquiries:
@@ -61,33 +64,59 @@ assert sorted(listed) == sorted(inquiry[0] for inquiry in inquiries)
 
 given = {item["inquiry"]["id"]: item["agent"] for item in report["assignments"]}
 kept = {item["inquiry"]["id"] for item in report["assignments"] if item["is_kept"]}
+held = {item["inquiry"]["id"]: datetime.datetime.fromisoformat(item["held_until"]) - START
+        for item in report["assignments"] if "held_until" in item}
+assert bool(held) == (HOLD > 0)
 daily = collections.Counter()
 usual = {buyer: agent for buyer, agent in earlier.items() if agent in agents}
 times_by_area = collections.defaultdict(list)
+agents_by_area = collections.defaultdict(set)
+for share in shares:
+    for area in neighborhoods[share["neighborhood"]]:
+        agents_by_area[area].add(share["agent"])
+
+# From here on, a time is a number of seconds into the month.
+away = {name: [int((datetime.datetime.fromisoformat(agent["absences"][0][end]) - START).total_seconds())
+               for end in ("from", "until")] for name, agent in agents.items()}
 
 
 def absence_at(name, at):
-    absence = agents[name]["absences"][0]
-    return absence["kind"] if absence["from"] <= at < absence["until"] else None
+    return agents[name]["absences"][0]["kind"] if away[name][0] <= at < away[name][1] else None
 
 
 def is_available(name, at):
-    wall = datetime.datetime.fromisoformat(at)
-    return (absence_at(name, at) is None and 7 <= wall.hour < 22
-            and WEEK[wall.weekday()] in agents[name]["hours"][0]["days"]
-            and daily[name, at[:10]] < agents[name]["daily_cap"])
+    day, second = divmod(at, 86_400)
+    return (7 * 3600 <= second < 22 * 3600 and absence_at(name, at) is None
+            and WEEK[(START.weekday() + day) % 7] in agents[name]["hours"][0]["days"]
+            and daily[name, day] < agents[name]["daily_cap"])
 
 
-for name, second, buyer, area, _, _ in sorted(inquiries, key=lambda inquiry: inquiry[1]):
-    at, agent = stamp(second), given.get(name)
+# Absences end at midnight, so an agent who isn't available at once can only open at 07:00.
+def opening(name, at):
+    if absence_at(name, at) == "pause":
+        return None
+    mornings = range(at + (7 * 3600 - at) % 86_400, min(at + HOLD * 3600 + 1, 31 * 86_400), 86_400)
+    return next((then for then in [at, *mornings] if is_available(name, then)), None)
+
+
+for name, at, buyer, area, _, language in sorted(inquiries, key=lambda inquiry: inquiry[1]):
+    agent = given.get(name)
+    handover = int(held[name].total_seconds()) if name in held else at
     times_by_area[area].append(at)
-    if buyer in usual and is_available(usual[buyer], at):
+    if buyer in usual and opening(usual[buyer], at) is not None:
         assert agent == usual[buyer] and name in kept, name
     else:
         assert name not in kept, name
+        if not agent or name in held:
+            openings = {opening(other, at) for other in agents_by_area[area]
+                        if language in ["", *agents[other]["languages"]]} - {None}
+            if agent:
+                assert at < min(openings) and handover <= min(openings) + GRACE * 3600, name
+            else:
+                assert not openings, name
     if agent:
-        assert is_available(agent, at), name
-        daily[agent, at[:10]] += 1
+        assert handover == opening(agent, at) and (name in held) == (handover > at), name
+        daily[agent, handover // 86_400] += 1
         usual[buyer] = agent
 
 assert report["buyers"] == usual
@@ -102,11 +131,19 @@ assert report["total_credit"] == sum(statement["credit"] for statement in report
 tables = subprocess.run(command, stdout=subprocess.PIPE, check=True).stdout
 assert tables.count(b"\n") == COUNT + len(shares) + 8
 
-# They name the same agents, shares and credits as the JSON.
+
+def note(name):
+    notes = ["returning buyer"] if name in kept else []
+    if name in held:
+        notes.append(f"held until {START + held[name]:%Y-%m-%d %H:%M}")
+    return ", ".join(notes)
+
+
+# They name the same agents, shares, handovers and credits as the JSON.
 assigned, unassigned, credits = ([line.split() for line in table.splitlines()[2:]]
                                  for table in tables.decode().split("\n\n"))
-assert [(row[0], row[4], row[5], row[-1] == "buyer") for row in assigned] == [
-    (item["inquiry"]["id"], item["agent"], item.get("neighborhood") or "-", item["is_kept"])
+assert [(row[0], row[4], row[5], " ".join(row[6:])) for row in assigned] == [
+    (item["inquiry"]["id"], item["agent"], item.get("neighborhood") or "-", note(item["inquiry"]["id"]))
     for item in report["assignments"]]
 assert [row[0] for row in unassigned] == [item["inquiry"]["id"] for item in report["unassigned"]]
 assert [(row[0], row[3], decimal.Decimal(row[5])) for row in credits] == [
