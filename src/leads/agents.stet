@@ -69,9 +69,17 @@ pub fn Agent.is_in_hours(self, wall: zone.LocalTime) -> Bool {
   shifts.any(shift => shift.covers(wall))
 }
 
+pub spec fn Agent.starts_no_shift(self, after: Duration, before: Duration) -> Bool {
+  shifts = @hours else return true
+  every shift in shifts { not (after < 1ms * shift.from.ms_since_midnight() < before) }
+}
+
 // Returns the next time of day at which any shift starts, or else the day's end. Both it and `now`
 // count from midnight.
 pub fn Agent.next_start(self, now: Duration) -> Duration {
+  claim result <= 24h and (result == 24h or now < result)
+  claim @starts_no_shift(after: now, before: result)
+
   shifts = @hours else return 24h
   var soonest = 24h
   for shift in shifts {
@@ -84,6 +92,12 @@ pub fn Agent.next_start(self, now: Duration) -> Duration {
 
 // Returns when the last of the agent's current absences ends, or none if they aren't away.
 pub fn Agent.away_until(self, at: Moment) -> Moment? {
+  claim if result is some(back) {
+    any absence in @absences { absence.from <= at < back and absence.until == back }
+  } else {
+    not @is_away(at)
+  }
+
   @absences
     .filter(absence => absence.from <= at < absence.until)
     .map(absence => absence.until)
@@ -106,4 +120,17 @@ pub fn Agent.is_paused(self, at: Moment) -> Bool {
 pub fn Agent.speaks(self, language: Name?) -> Bool {
   wanted = unicode.name_key(language else return true)
   @languages.any(spoken => unicode.name_key(spoken) == wanted)
+}
+
+// Within a day, an agent only comes to work at the start of a shift.
+pub proof fn only_starts_with_a_shift(agent: Agent, early: zone.LocalTime, late: zone.LocalTime) {
+  spec from = early.time.ms_since_midnight()
+  spec until = late.time.ms_since_midnight()
+
+  require early.date == late.date and from <= until
+  require if agent.hours is some(shifts) {
+    every shift in shifts { not (from < shift.from.ms_since_midnight() <= until) }
+  }
+
+  claim if agent.works_at(late) { agent.works_at(early) }
 }

@@ -5,7 +5,7 @@ import zone
 import ./accounts { Account, Amount, Tally, has_counted, has_grown, part_of_a_lead }
 import ./catch_up
 import ./logbook { Entry, Inquiry, Logbook, Obstacle, Outcome, count_leads }
-import ./openings { next_chance }
+import ./openings { is_no_better, last_chance, next_chance }
 import ./plans { Plan, PlanError, Share, are_distinct, is_in_order, is_listed, is_rising }
 import ./rules {
   History, asked_for_pause, earns, exact_floor, exact_pace, handover, local_time, one_lead,
@@ -368,22 +368,43 @@ data Offer { position: Size, opening: Moment }
 fn Dealer.eligible_offers(self, inquiry: Inquiry, lead: Lead) -> List<Offer> {
   proved require lead.places(inquiry, @plan)
   claim are_eligible_offers(result, @history(), inquiry)
+  claim if result.is_empty() {
+    every share in @plan.shares { @history().offer(share, inquiry) is none }
+  }
 
   at_once = lead.covering.filter(position => @obstacle(position, inquiry, lead.wall) is none)
+  prove every position, share in @plan.shares {
+    at_once.has(position) == (@history().offer(share, inquiry) == inquiry.at)
+  } by {
+    opens_at_once(@history(), share.agent, inquiry)
+  }
+
   if not at_once.is_empty() or @plan.hold.hours == 0 {
-    return at_once.map(position => Offer { position, opening: inquiry.at })
+    offers = at_once.map(position => Offer { position, opening: inquiry.at })
+    prove offers.map(offer => offer.position) == at_once
+    proof eligible_at_once(@history(), inquiry, at_once)
+    return offers
   }
 
   offers = @all_offers(inquiry, lead)
   soonest = offers.map(offer => offer.opening).min() else return []
-  offers.filter(offer => offer.opening <= soonest + 1h * @plan.hold.grace)
+  within_grace = offers.filter(offer => offer.opening <= soonest + 1h * @plan.hold.grace)
+  proof eligible_later(@history(), inquiry, offers, soonest, within_grace)
+  within_grace
 }
 
 fn Dealer.all_offers(self, inquiry: Inquiry, lead: Lead) -> List<Offer> {
   proved require lead.places(inquiry, @plan)
+  claim are_all_offers(result, @history(), inquiry)
 
   var offers = List<Offer>()
-  for position in lead.covering {
+  for at, position in lead.covering {
+    invariant are_offers(offers, @history(), inquiry)
+    invariant every offer in offers { lead.covering[..at].has(offer.position) }
+    invariant every done in lead.covering[..at] {
+      if @history().offer(@plan.shares[done], inquiry) is not none { has_offer(offers, done) }
+    }
+
     name = @accounts[position].share.agent
     if @plan.agents[name].speaks(inquiry.language)
         and @opening(name, inquiry, lead) is some(opening) {
@@ -499,11 +520,23 @@ fn Dealer.opening(self, name: Str, inquiry: Inquiry, lead: Lead) -> Moment? {
 
   if @unavailability(name, inquiry.at, lead.wall) is none { return inquiry.at }
   agent = @plan.agents[name]
-  if @plan.hold.hours == 0 or agent.is_paused(inquiry.at) { return none }
-  last = inquiry.at + 1h * @plan.hold.hours
+  last = last_chance(@plan.hold, inquiry.at)
+  if last == inquiry.at or agent.is_paused(inquiry.at) { return none }
   var at = inquiry.at
   loop {
+    invariant inquiry.at <= at <= last
+    invariant every earlier: Moment {
+      if inquiry.at <= earlier <= at { not @history().is_free(name, earlier) }
+    }
+
+    spec tried = at
     at = next_chance(agent, @clocks, at)
+    prove every between: Moment {
+      if tried <= between < at and between <= last { not @history().is_free(name, between) }
+    } by {
+      still_not_free(self, name, tried, between)
+    }
+
     if at > last { return none }
     wall = @clocks.to_local(at)
     if wall.date.year_month() == @plan.month and @unavailability(name, at, wall) is none {

@@ -1,15 +1,58 @@
-// Where to look next for an agent's opening. Availability only begins at a few kinds of moment, so
-// the search can jump from one of those to the next.
+// Where to look for an agent's opening. Availability only begins at a few kinds of moment, so the
+// search can jump from one of those to the next.
 import time
 import zone
-import ./agents { Agent }
+import ./agents { Agent, only_starts_with_a_shift }
+import ./plans { Hold }
+import ./rules { deadline, is_on_calendar }
+
+part proofs/openings
+
+// Returns the last moment to look at. Clocks show nothing outside the years 0 to 9999, so a moment
+// there would pass for one in the first or the last of their months.
+pub fn last_chance(hold: Hold, asked: Moment) -> Moment {
+  claim result == deadline(hold, asked)
+
+  if not (time.min_millis <= asked.ms() <= time.max_millis) { return asked }
+  min(asked + 1h * hold.hours, Moment.from_ms(time.max_millis) + 999us)
+}
+
+// The agent is away at the `later` moment, or else it's the same day and nothing that kept them
+// from work has ended.
+pub spec fn is_no_better(agent: Agent, clocks: zone.Zone, later: Moment, than: Moment) -> Bool {
+  before = clocks.to_local(than)
+  after = clocks.to_local(later)
+  agent.is_away(later)
+    or (not agent.is_away(than)
+      and after.date == before.date
+      and (agent.works_at(before) or not agent.works_at(after)))
+}
 
 // Returns the next moment at which an agent who isn't available `at` this one might be. That's the
 // end of their absence, or else the start of a shift, midnight or a change of the clocks.
 pub fn next_chance(agent: Agent, clocks: zone.Zone, at: Moment) -> Moment {
+  proved require is_on_calendar(at)
+  claim result > at
+  claim every between: Moment {
+    if at <= between < result and is_on_calendar(between) {
+      is_no_better(agent, clocks, between, than: at)
+    }
+  }
+
   if agent.away_until(at) is some(back) { return back }
   shown = at + 1s * clocks.offset_at(at).seconds
-  midnight = shown.round_down(24h)
-  chance = at + (agent.next_start(shown - midnight) - (shown - midnight))
+  now = shown - shown.round_down(24h)
+  start = agent.next_start(now)
+  chance = at + (start - now)
+  prove every between: Moment {
+    if at <= between < chance
+        and is_on_calendar(between)
+        and clocks.offset_at(between) == clocks.offset_at(at) {
+      is_no_better(agent, clocks, between, than: at)
+    }
+  } by {
+    until_next_start(agent, clocks, at, between, now, start)
+  }
+
   if clocks.next_change(at) is some(change) { min(chance, change) } else { chance }
 }

@@ -1,7 +1,9 @@
 // Harm that can't come of dealing by the rules in rules.stet, which every Dealer does.
 import ./logbook { Entry, Inquiry, Outcome }
 import ./plans { Share, are_distinct }
-import ./rules { History, asked_for_pause, earns, exact_pace, one_lead }
+import ./rules {
+  History, asked_for_pause, earns, exact_pace, is_in_month, is_on_calendar, one_lead, speaks,
+}
 
 // A lead that's dealt afresh is counted as received by exactly one share, and no lead is by two.
 pub proof fn is_received_once(history: History, inquiry: Inquiry, outcome: Outcome) {
@@ -10,6 +12,91 @@ pub proof fn is_received_once(history: History, inquiry: Inquiry, outcome: Outco
   require are_distinct(history.plan.shares) and history.allows(inquiry, outcome)
 
   claim receivers == if outcome is :dealt(_, _, _) | :kept(_, some(_), _) { 1 } else { 0 }
+}
+
+// A lead reaches its agent in the month and within the plan's hours, at a moment when they can take
+// it, and there was no earlier one.
+pub proof fn is_handed_over_promptly(
+  history: History,
+  inquiry: Inquiry,
+  outcome: Outcome,
+  agent: Text,
+) {
+  spec at = outcome.held_until() else inquiry.at
+
+  require history.allows(inquiry, outcome) and outcome.agent() == agent
+
+  claim 0s <= at - inquiry.at <= 1h * history.plan.hold.hours
+  claim is_in_month(history.plan, at) and history.is_available(agent, at)
+  claim every earlier: Moment {
+    if inquiry.at <= earlier < at and is_in_month(history.plan, earlier) {
+      not history.is_available(agent, earlier)
+    }
+  }
+}
+
+// An inquiry isn't unassigned if an agent who suits it is available at any moment of the month that
+// the buyer could wait for, unless they were on a pause when the buyer asked.
+pub proof fn is_assigned_if_possible(
+  history: History,
+  inquiry: Inquiry,
+  outcome: Outcome,
+  agent: Text,
+  at: Moment,
+) {
+  spec plan = history.plan
+
+  require history.allows(inquiry, outcome)
+  require history.usual_agent(inquiry.buyer) == agent or any share in plan.shares {
+    share.agent == agent and plan.covers(share, inquiry.area) and speaks(plan, agent, inquiry)
+  }
+
+  require 0s <= at - inquiry.at <= 1h * plan.hold.hours
+  require is_in_month(plan, at) and is_on_calendar(inquiry.at) and is_on_calendar(at)
+  require history.is_available(agent, at) and not asked_for_pause(plan, agent, inquiry.at)
+
+  claim outcome is not :unassigned(_)
+
+  prove history.is_free(agent, at)
+}
+
+// Whatever the plan's hold, a returning buyer whose agent is available goes to them at once.
+pub proof fn available_agent_keeps_buyer(
+  history: History,
+  inquiry: Inquiry,
+  outcome: Outcome,
+  agent: Text,
+) {
+  require history.allows(inquiry, outcome) and history.usual_agent(inquiry.buyer) == agent
+  require is_in_month(history.plan, inquiry.at) and history.is_available(agent, inquiry.at)
+  claim outcome.agent() == agent and outcome.held_until() is none
+
+  prove history.is_free(agent, inquiry.at)
+}
+
+// A buyer only waits for an agent other than their own if no share could take them at once. Nor do
+// they wait more than the grace beyond the first moment at which one could.
+pub proof fn nobody_waits_needlessly(
+  history: History,
+  inquiry: Inquiry,
+  outcome: Outcome,
+  share: Share,
+  at: Moment,
+) {
+  spec plan = history.plan
+
+  require history.allows(inquiry, outcome) and outcome is :dealt(_, _, _)
+  require plan.shares.has(share)
+    and plan.covers(share, inquiry.area)
+    and speaks(plan, share.agent, inquiry)
+  require inquiry.at <= at and is_in_month(plan, at) and history.is_available(share.agent, at)
+  require not asked_for_pause(plan, share.agent, inquiry.at)
+
+  claim if outcome.held_until() is some(until) {
+    at > inquiry.at and until <= at + 1h * plan.hold.grace
+  }
+
+  prove history.is_free(share.agent, at)
 }
 
 // Unless an agent who could take a lead is back from an outage, only a returning buyer keeps it

@@ -5,7 +5,7 @@ import tzdata
 import zone
 import ./accounts { Amount, Tally }
 import ./logbook { Entry, Inquiry, Outcome, count_leads, last_agent }
-import ./plans { Plan, Share }
+import ./plans { Hold, Plan, Share }
 
 // Amounts here are in ten-thousandths of a lead, which are also hundredths of a percent.
 pub const one_lead = 10_000
@@ -337,19 +337,52 @@ pub spec fn speaks(plan: Plan, name: Text, inquiry: Inquiry) -> Bool {
 // on a pause when the buyer asks has none.
 pub spec fn History.opening(self, name: Text, inquiry: Inquiry) -> Moment? {
   opaque
+
+  claim if asked_for_pause(@plan, name, inquiry.at) {
+    result is none
+  } else {
+    @is_first_free(result, name, inquiry.at, deadline(@plan.hold, inquiry.at))
+  }
+
   if asked_for_pause(@plan, name, inquiry.at) { return none }
-  @first_free(name, from: inquiry.at, last: inquiry.at + 1h * @plan.hold.hours)
+  @first_free(name, from: inquiry.at, last: deadline(@plan.hold, inquiry.at))
+}
+
+// The hold's hours after the buyer asked, as far as the calendar goes.
+pub spec fn deadline(hold: Hold, asked: Moment) -> Moment {
+  end = Moment.from_ms(time.max_millis) + 999us
+  if is_on_calendar(asked) { min(asked + 1h * hold.hours, end) } else { asked }
+}
+
+pub spec fn is_on_calendar(at: Moment) -> Bool { time.min_millis <= at.ms() <= time.max_millis }
+
+// `found` is the first moment in the range when the agent is free, or none if there's no such
+// moment.
+pub spec fn History.is_first_free(
+  self,
+  found: Moment?,
+  name: Text,
+  from: Moment,
+  last: Moment,
+) -> Bool {
+  (if found is some(first) { from <= first <= last and @is_free(name, first) } else { true })
+    and every at: Moment {
+      if from <= at <= last and @is_free(name, at) { found is some(first) and first <= at }
+    }
 }
 
 // This tries every microsecond.
 pub spec fn History.first_free(self, name: Text, from: Moment, last: Moment) -> Moment? {
+  require from <= last
   decreases last.micros() - from.micros()
+  claim @is_first_free(result, name, from, last)
 
   if @is_free(name, from) { return from }
-  if from >= last { none } else { @first_free(name, from + 1us, last) }
+  if from == last { none } else { @first_free(name, from + 1us, last) }
 }
 
 pub spec fn History.is_free(self, name: Text, at: Moment) -> Bool {
+  opaque
   @is_available(name, at) and is_in_month(@plan, at)
 }
 

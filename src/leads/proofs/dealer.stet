@@ -121,6 +121,27 @@ spec fn are_eligible_offers(offers: [Offer], history: History, inquiry: Inquiry)
   }
 }
 
+spec fn has_offer(offers: [Offer], position: Int) -> Bool {
+  any offer in offers { offer.position == position }
+}
+
+// The offers are in the plan's order, and each is its share's.
+spec fn are_offers(offers: [Offer], history: History, inquiry: Inquiry) -> Bool {
+  (every i in 0..offers.size {
+    every j in 0..i { offers[j].position < offers[i].position }
+  })
+    and every offer in offers {
+      history.plan.shares.get(offer.position) is some(share)
+        and history.offer(share, inquiry) == offer.opening
+    }
+}
+
+spec fn are_all_offers(offers: [Offer], history: History, inquiry: Inquiry) -> Bool {
+  are_offers(offers, history, inquiry) and every position, share in history.plan.shares {
+    if history.offer(share, inquiry) is not none { has_offer(offers, position) }
+  }
+}
+
 // Adds up the percentages of the shares at these positions, or of those that are one agent's.
 spec fn stake_of(positions: [Size], shares: [Share], agent: Text?) -> Int {
   positions.sum(position => {
@@ -264,5 +285,74 @@ proof fn ranks_as_history(dealer: Dealer, inquiry: Inquiry, lead: Lead) {
       tally.earned.units - account.counted[lead.grade].units + account.share.percent.units
         == dealer.history().behind(account.share, inquiry)
     }
+  }
+}
+
+proof fn still_not_free(dealer: Dealer, name: Text, tried: Moment, later: Moment) {
+  require dealer.plan.agents.get(name) is some(agent)
+    and is_no_better(agent, dealer.clocks, later, than: tried)
+  require not dealer.history().is_free(name, tried)
+  claim not dealer.history().is_free(name, later)
+}
+
+proof fn opens_at_once(history: History, name: Text, inquiry: Inquiry) {
+  require rules.is_in_month(history.plan, inquiry.at)
+  claim (history.opening(name, inquiry) == inquiry.at) == history.is_available(name, inquiry.at)
+
+  prove history.is_free(name, inquiry.at) == history.is_available(name, inquiry.at)
+}
+
+proof fn eligible_at_once(history: History, inquiry: Inquiry, at_once: [Size]) {
+  spec shares = history.plan.shares
+
+  require not at_once.is_empty() or history.plan.hold.hours == 0
+  require every position in at_once { position < shares.size }
+  require every position, share in shares {
+    at_once.has(position) == (history.offer(share, inquiry) == inquiry.at)
+  }
+
+  claim every position, share in shares {
+    at_once.has(position) == history.is_eligible(share, inquiry)
+  }
+
+  claim if at_once.is_empty() {
+    every share in shares { history.offer(share, inquiry) is none }
+  }
+
+  if at_once.first() is some(first) { prove history.offer(shares[first], inquiry) == inquiry.at }
+}
+
+proof fn eligible_later(
+  history: History,
+  inquiry: Inquiry,
+  offers: [Offer],
+  soonest: Moment,
+  chosen: [Offer],
+) {
+  spec shares = history.plan.shares
+  spec last = soonest + 1h * history.plan.hold.grace
+
+  require are_all_offers(offers, history, inquiry)
+  require every share in shares { history.offer(share, inquiry) != inquiry.at }
+  require offers.map(offer => offer.opening).min() == soonest
+  require chosen == offers.filter(offer => offer.opening <= last)
+
+  claim are_eligible_offers(chosen, history, inquiry) and not chosen.is_empty()
+
+  prove every offer in offers { soonest <= offer.opening }
+  prove any offer in offers { offer.opening == soonest }
+  prove any share in shares { history.offer(share, inquiry) == soonest }
+  prove every share in shares {
+    if history.offer(share, inquiry) is some(opening) { soonest <= opening }
+  }
+
+  prove every share in shares {
+    history.is_eligible(share, inquiry)
+      == (history.offer(share, inquiry) is some(opening) and opening <= last)
+  }
+
+  prove are_offers(chosen, history, inquiry)
+  prove every position, share in shares {
+    has_offer(chosen, position) == history.is_eligible(share, inquiry)
   }
 }

@@ -1,0 +1,42 @@
+// Lemmas for the claims in openings.stet.
+part of openings
+
+proof fn until_next_start(
+  agent: Agent,
+  clocks: zone.Zone,
+  at: Moment,
+  later: Moment,
+  now: Duration,
+  start: Duration,
+) {
+  spec offset = 1s * clocks.offset_at(at).seconds
+
+  require is_on_calendar(at) and is_on_calendar(later) and not agent.is_away(at)
+  require clocks.offset_at(later) == clocks.offset_at(at)
+  require now.micros() == (at + offset).micros().floor_mod(day_micros)
+  require at <= later < at + (start - now) and start <= 24h
+  require agent.starts_no_shift(after: now, before: start)
+
+  claim is_no_better(agent, clocks, later, than: at)
+
+  within_a_day(at + offset, later + offset)
+  only_starts_with_a_shift(agent, clocks.to_local(at), clocks.to_local(later))
+}
+
+const day_micros = 86_400_000_000
+
+// Two moments of one day have the same date, and their times of day are what they seem. Beyond the
+// ends of the calendar, those are the same too.
+proof fn within_a_day(early: Moment, late: Moment) {
+  spec now = early.micros().floor_mod(day_micros)
+  spec then = now + late.micros() - early.micros()
+
+  require early <= late and then < day_micros
+
+  claim time.date(early) == time.date(late)
+  claim time.time_of_day(early).ms_since_midnight() == time.time_of_day(late).ms_since_midnight()
+    or (time.time_of_day(early).ms_since_midnight() == now / 1000
+      and time.time_of_day(late).ms_since_midnight() == then / 1000)
+
+  time.date_round_trip_from_day((time.epoch_ms(early) - time.min_millis) / 86_400_000 - 719_528)
+}
