@@ -298,8 +298,6 @@ proof fn still_not_free(dealer: Dealer, name: Text, tried: Moment, later: Moment
 proof fn opens_at_once(history: History, name: Text, inquiry: Inquiry) {
   require rules.is_in_month(history.plan, inquiry.at)
   claim (history.opening(name, inquiry) == inquiry.at) == history.is_available(name, inquiry.at)
-
-  prove history.is_free(name, inquiry.at) == history.is_available(name, inquiry.at)
 }
 
 proof fn eligible_at_once(history: History, inquiry: Inquiry, at_once: [Size]) {
@@ -341,11 +339,8 @@ proof fn eligible_later(
 
   prove every offer in offers { soonest <= offer.opening }
   prove any offer in offers { offer.opening == soonest }
-  prove any share in shares { history.offer(share, inquiry) == soonest }
-  prove every share in shares {
-    if history.offer(share, inquiry) is some(opening) { soonest <= opening }
-  }
 
+  // To be within the grace of the soonest opening is to be within the grace of them all.
   prove every share in shares {
     history.is_eligible(share, inquiry)
       == (history.offer(share, inquiry) is some(opening) and opening <= last)

@@ -37,6 +37,4 @@ proof fn within_a_day(early: Moment, late: Moment) {
   claim time.time_of_day(early).ms_since_midnight() == time.time_of_day(late).ms_since_midnight()
     or (time.time_of_day(early).ms_since_midnight() == now / 1000
       and time.time_of_day(late).ms_since_midnight() == then / 1000)
-
-  time.date_round_trip_from_day((time.epoch_ms(early) - time.min_millis) / 86_400_000 - 719_528)
 }
