@@ -9,30 +9,38 @@ credits owed for shortfalls. A small command drives it.
     tmp/main demo/plan.json demo/inquiries.csv --json
 
 The command exits with 1 for bad input, 2 for a wrong argument or a file it can't read, and 3 if
-output was lost, as on a full disk. A month of a million inquiries takes about 6 seconds and 750 MB.
+output was lost, as on a full disk. A month of a million inquiries takes about 7 seconds and 800 MB.
+With a `hold` it's about 12 seconds, or 45 if the caps are full for a week ahead all month.
 
 ## How leads are dealt
 1. **Entitlement.** A share earns its percentage of each inquiry in its neighborhood, unless its
    agent is on a pause that they asked for. Each grade is counted apart, so 30% means 30% of the hot
    leads and 30% of the cold ones.
-2. **Returning buyers** go to their agent, if that agent is *available*: not away, within their
-   hours and below their daily cap. A buyer whose agent has left is dealt as a new one.
-3. **Any other inquiry** goes to the eligible share that's furthest behind on its grade. A share is
-   *eligible* if it covers the area, and its agent is available and speaks the buyer's language. If
-   none is, the inquiry is unassigned. A pause isn't won back: while an agent of the area is on one,
-   a lead counts here only as the part that was earned from it. With 40% paused and 60% not, that's
-   0.6 of a lead. Everywhere else it's a whole one.
-4. **Catching up is gradual.** A lead *follows an absence* if one of its eligible agents is back from
-   a pause or an outage that ended after the month's first moment. For those leads only, a share is
+2. **Openings.** An agent is *available* if they're not away, within their hours and below their
+   daily cap. Their *opening* for an inquiry is the first such moment from its time on. It has to be
+   in the month, and within the `hours` of the plan's `hold`, which are 0 by default. An agent who's
+   on a pause when the buyer asks has none. A lead is handed over at its agent's opening, and is
+   *held* if that's later than the inquiry. It counts toward the cap of the day that it's handed
+   over, and toward everything else from when the buyer asks.
+3. **Returning buyers** go to their agent, if that agent has an opening. A buyer whose agent has left
+   is dealt as a new one.
+4. **Any other inquiry** goes to the eligible share that's furthest behind on its grade. A share is
+   *eligible* if it covers the area, and its agent speaks the buyer's language and is available at
+   once. If none is, it's those whose opening is within the hold's `grace` of the soonest, and if
+   none has an opening, the inquiry is unassigned. A pause isn't won back: while an agent of the area
+   is on one, a lead counts here only as the part that was earned from it. With 40% paused and 60%
+   not, that's 0.6 of a lead. Everywhere else it's a whole one.
+5. **Catching up is gradual.** A lead *follows an outage* if one of its eligible agents had one that
+   ended after the month's first moment, and by their opening. For those leads only, a share is
    dealt them as if it were at most twice its size against its eligible rivals, and can run two leads
    ahead of that pace. Beyond that, it's passed over for one that's within the limit. So a 20% share
    that an outage left far behind an 80% one takes three leads in a row, and then one in three. An
    agent's shares of the same area are enlarged together.
-5. **Nobody is shut out.** For a lead that follows an absence, each share also has a *floor*, which
+6. **Nobody is shut out.** For a lead that follows an outage, each share also has a *floor*, which
    is what it would get if all its rivals were twice their size. A share that would fall more than
    two leads short of that is *overdue*, and the most overdue goes first. So a 20% share gets one
    lead in nine while two of 40% catch up.
-6. **Credits.** A shortfall is valued by the grades' points, and the same part of the price is owed
+7. **Credits.** A shortfall is valued by the grades' points, and the same part of the price is owed
    back. Extra leads make up for missing ones of a poorer grade, but never for better ones.
 
 [NOTES.md](NOTES.md) has the finer rules.
@@ -49,7 +57,8 @@ The plan is JSON, as in [demo/plan.json](demo/plan.json).
 | `shares` | An `agent`, a `neighborhood`, a `percent` and the `price` paid for the month |
 | `buyers` (optional) | Each earlier buyer's agent. Last month's JSON report has this field. |
 | `former_agents` (optional) | The names of agents who have left, whose `buyers` are dealt as new ones. They can't be in `agents` or have a share |
-| `catch_up` (optional) | The limit in steps 4 and 5, which is `{"factor": 2, "burst": 2}` by default |
+| `catch_up` (optional) | The limit in steps 5 and 6, which is `{"factor": 2, "burst": 2}` by default |
+| `hold` (optional) | The `hours` that a buyer may wait, and the `grace` in step 4. Both are whole hours from 0 to 168. The default is `{"hours": 0, "grace": 2}`, which holds nothing |
 
 An absence's `kind` is `pause` if the agent asked for it, and otherwise `outage`. An agent with no
 `hours` takes leads at any time, and one with no `daily_cap` takes any number.
@@ -57,11 +66,17 @@ An absence's `kind` is `pause` if the agent asked for it, and otherwise `outage`
 The inquiries are CSV, in any order, as in [demo/inquiries.csv](demo/inquiries.csv). Each time needs
 its offset from UTC. An empty `language` means that any agent will do.
 
+## Held leads in the report
+In JSON, a held assignment has `held_until`, in UTC like an inquiry's `at`. In the table, its note is
+"held until 2027-01-05 09:00", by the plan's clocks.
+
 ## Using the library
 In another project, run `stet add DIR site/leads`, and write `import site/leads` where the example
 has `import leads`. [leads.stet](leads.stet) lists what you get. `deal_month(plan, inquiries)` returns
 a month's `Report`. To deal inquiries as they arrive, keep a `Dealer`. Neither reads a file or a
-clock. Check a name from outside with `Name.of`, since a blank or padded one is a panic.
+clock. An `Outcome` with an agent ends with the moment that the lead is held until, or `none` if it's
+to be handed over at once. Check a name from outside with `Name.of`, since a blank or padded one is
+a panic.
 
 ```stet
 import json
@@ -84,14 +99,19 @@ The rules are stated in [rules.stet](src/leads/rules.stet), in terms of the plan
 inquiries went. These are proved for every plan and every sequence of inquiries:
 - **Nothing is lost.** A `Dealer` refuses an inquiry only if its id is repeated, its grade is unknown
   or it's outside the month, and then nothing changes. Every other is recorded once.
-- **Caps and time off.** No daily cap is exceeded, and nobody gets a lead while away or outside their
-  hours. Days and hours are those of the plan's time zone.
-- **Returning buyers** stay with their agent while that agent is available. A former agent's buyers
-  are dealt as new ones.
+- **Caps and time off.** Held or not, nobody is handed more leads in a day than their cap, nor any
+  while away or outside their hours. Days and hours are those of the plan's time zone.
+- **Held leads.** A lead is handed over at the first moment that its agent is available, counting
+  the leads that were dealt before it. That's in the month, and within the plan's `hours`. Returning
+  buyers apart, a lead is held only if no share could take it at once, and for no more than the
+  `grace` beyond the soonest opening.
+- **Returning buyers** stay with their agent if that agent has an opening, and go to them at once if
+  they're available. A former agent's buyers are dealt as new ones.
 - **Furthest behind.** Any other lead goes to the eligible share that's furthest behind on its grade,
-  unless it follows an absence. Then it goes to an eligible share that's within the limit on bursts,
+  unless it follows an outage. Then it goes to an eligible share that's within the limit on bursts,
   or to any eligible one if none is. Of those, it goes to the most overdue, and otherwise to the one
-  that's furthest behind. An inquiry is unassigned only if no share is eligible.
+  that's furthest behind. An inquiry is unassigned only if there's no opening for the buyer's agent,
+  nor for any agent who covers the area and speaks the language.
 - **Pauses.** A lead during a pause leaves the paused share just as far behind on each grade as it
   was. It puts the share that gets it back by no more than the area's other shares earned from it,
   and so not at all if they're all paused.
@@ -99,28 +119,29 @@ inquiries went. These are proved for every plan and every sequence of inquiries:
   that inquiry's grade, and nothing during a pause that its agent asked for.
 - **Leads received.** A lead is counted once, under its grade, by one share of the agent who got it.
   Only a returning buyer outside all of their agent's neighborhoods counts toward none.
-- **Catching up.** Count only the leads that follow an absence, returning buyers apart. In any
+- **Catching up.** Count only the leads that follow an outage, returning buyers apart. In any
   stretch of them that ends with one dealt to a share, the share took no more than its pace and the
   plan's `burst`. That leaves out a stretch whose last lead found every eligible share at the limit.
   A pace is never below the share's percentage. Unless an area is sold above 100%, an agent's paces
   add up to less than a whole lead while they have a rival, before each is rounded up to 0.0001.
 - **Floors.** In any stretch of the month that ends with a share being passed over for a lead that
-  follows an absence, it got no less than its floor minus the plan's `burst`. That leaves out a
+  follows an outage, it got no less than its floor minus the plan's `burst`. That leaves out a
   stretch whose last lead went to another overdue share or a returning buyer's agent, or found this
-  one at its own limit on bursts. For a lead that follows an absence, a share with a rival has a
+  one at its own limit on bursts. For a lead that follows an outage, a share with a rival has a
   floor of at least its percentage over the `factor`, rounded down to 0.01%, unless the area is sold
   above 100%.
-- **Credits.** A credit is exactly what step 6 and NOTES.md say, to the cent. It's between zero and
+- **Credits.** A credit is exactly what step 7 and NOTES.md say, to the cent. It's between zero and
   the price, and never more than was paid for the leads that were earned and not received. Missing
   leads of a grade are paid for in full, however many poorer ones the share got, unless it's ahead
   on another grade that's at least as good.
 - **The report** has each inquiry in exactly one of its two lists, with the agent and the share that
-  it went to. Its statements have those amounts and credits, its total is their sum, and it hands on
-  each buyer's latest agent, unless that one has left. `deal_month` deals in order of time.
+  it went to, and when it's held until. Its statements have those amounts and credits, its total is
+  their sum, and it hands on each buyer's latest agent, unless that one has left. `deal_month` deals
+  in order of time.
 
 The proofs stop at the `Report` value, and are about calls that return. They take the time zone
 database and the library that reads it as given. Arithmetic and lookups that aren't proved safe are
-checked at run time.
+checked at run time. Nothing is held outside the years 0 to 9999.
 
 These are only tested:
 - which languages match
@@ -129,9 +150,10 @@ These are only tested:
 - which plans are refused, and that `deal_month` accepts a valid month
 - that agents who can all take every lead end the month near their shares
 - that after pauses, such agents get close to their shares of the leads that follow
-- that paces and floors together leave every agent a fair part of the leads after absences
+- that nobody is shut out after pauses, unless the area is sold above 100%
+- that paces and floors together leave every agent a fair part of the leads after outages
 - reading the files, and printing the tables and the JSON
 
-The tests compare the library with a slow model on random months, which include changes of the clocks
-and zones east of UTC. They also check the spec's rules on a month of 200,000 inquiries through the
-built command.
+The tests compare the library with a slow model on random months, which include holds, changes of the
+clocks and zones east of UTC. They also check the spec's rules on a month of 200,000 inquiries
+through the built command, with a hold and without.
