@@ -1,15 +1,16 @@
 # Notes
 
 ## Open questions for the owner
-1. Should an outage that lies wholly inside a pause turn the limit on bursts on? Its time counts as a
-   pause, so it leaves nothing to catch up. For now it does, like any outage that has ended.
+1. What should happen to a lead that's held into next month, if next month's plan then has its agent
+   away, off hours, gone or with a lower cap? For now it stands, since it was settled by the plan of
+   the month in which the buyer asked. It still fills that day's cap, and neither report flags it.
 
 ## Rules that must always hold
 1. Each inquiry goes to exactly one agent or to the unassigned list, and it's unassigned only if
-   nobody could take it in time.
+   nobody could take it within the plan's hours, however late in the month it comes.
 2. A returning buyer stays with their agent while that agent is available.
-3. Held or not, I'm never handed more leads in a day than my cap, nor any while I'm away or outside
-   my hours.
+3. Held or not, I'm never handed more leads in a day than my cap, whichever months they were asked
+   in, nor any while I'm away or outside my hours.
 4. I earn no entitlement, and so no credit, during a pause that I asked for.
 5. Unless the limit on bursts or a floor says otherwise, a lead goes to the eligible agent who is
    furthest behind on leads of that grade, so nobody is left with only the poor ones.
@@ -21,12 +22,18 @@
 9. Covering the part that a paused agent gave up never puts me further back in line.
 10. A held lead reaches me at the first moment that I can take it, and no buyer waits longer than the
     plan allows.
+11. Each lead is listed in one month's report, and counts in no other month's statements.
 
 ## Other rules
 - An agent's opening for an inquiry is the first moment, from its time on, when they're available. It
-  has to be in the month by the plan's clocks, and at most the hold's `hours` after the inquiry. An
-  agent who's on a pause when the buyer asks has none, however soon it ends. A pause that starts
-  later only puts the opening off, as an outage does.
+  has to be at most the hold's `hours` after the inquiry. An agent who's on a pause when the buyer
+  asks has none, however soon it ends. A pause that starts later only puts the opening off, as an
+  outage does.
+- An opening may be after the month's end, where this plan's hours, absences and caps still apply.
+  It's never beyond the year 9999, by the plan's clocks or in UTC. Nor is it on a day of the month
+  before, if the clocks go back across the first midnight, since that day's caps aren't known.
+- A lead belongs to the month in which the buyer asked. It's in that month's report, ranking,
+  statements and `buyers`, even if it's handed over in the next.
 - A returning buyer waits for their agent's opening, even if another agent is available sooner. Any
   other inquiry is held only if no share is eligible when the buyer asks. Then the eligible shares
   are those whose opening is at most `grace` hours after the soonest, of those that cover the area
@@ -38,6 +45,10 @@
   Entitlement, and what a lead counts for during a pause, go by when the buyer asked.
 - Caps go by the day of the handover. A held lead takes its place on that day ahead of later
   inquiries, and an agent who's at their cap may have an opening on a later day.
+- The report's `held_over` has the agent and the moment of each handover after the month's end,
+  whether or not the agent has a cap. In next month's plan, each takes a place in its agent's cap on
+  its day by that plan's clocks, ahead of all that month's inquiries, and counts for nothing else.
+  One that's from an earlier month, is a former agent's or is beyond the cap does no harm.
 - The site pays for a shortfall that the agent's own hours, cap or languages caused. A share earns on
   every inquiry in its neighborhood outside a pause, even one that ends up unassigned.
 - The site pays where overlapping neighborhoods are sold above 100% of an area. Each share earns its
@@ -60,7 +71,8 @@
 - The limit on bursts and the floors apply to a lead only if one of its eligible agents is back from
   an outage, which ended after the month's first moment by the plan's clocks, and by that agent's
   opening. However short the outage was, that lasts for the rest of the month, and holds for all of
-  the lead's eligible shares, whatever put them behind.
+  the lead's eligible shares, whatever put them behind. An outage that lies wholly inside a pause
+  counts like any other.
 - A pause never turns the limit on, so in an oversold area an agent may wait a while for leads after
   one.
 - Any other lead neither adds to a share's burst nor wears it off. It adds nothing to a floor, but
@@ -89,12 +101,12 @@
   a skipped hour isn't worked, and a repeated one is worked twice. Absences go by the exact moment.
 - A credit is the price times the shortfall, over what the share would have earned with no pause.
   Parts of a lead count, and it's rounded to the nearest cent, with a half going to the agent.
-- Nothing carries over to the next month but the buyers' agents.
+- Nothing carries over to the next month but the buyers' agents and `held_over`.
 - A plan is refused if one neighborhood is sold above 100%, an agent has two shares of it, or it has
   a field or names an agent, a neighborhood or a time zone that isn't known.
 - A plan is refused, with the name in the message, if that name is in both `agents` and
-  `former_agents`, if a share belongs to a former agent, or if a buyer's agent is in neither list.
-  That last message mentions `former_agents`.
+  `former_agents`, if a share belongs to a former agent, or if an agent in `buyers` or `held_over`
+  is in neither list. That last message mentions `former_agents`.
 - One bad inquiry fails the whole month. Inquiries with the same time are dealt in the order given.
 - Languages match in any case, and whether an accented letter is one character or two. All other
   names have to match exactly, apart from plain spaces and tabs around a CSV cell. Otherwise a name
