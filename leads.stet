@@ -22,6 +22,7 @@ pub type Plan = plans.Plan
 pub type Share = plans.Share
 pub type CatchUp = plans.CatchUp
 pub type Hold = plans.Hold
+pub type Handover = plans.Handover
 pub type Agent = agents.Agent
 pub type Shift = agents.Shift
 pub type Weekday = agents.Weekday

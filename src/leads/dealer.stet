@@ -8,11 +8,13 @@ import ./logbook { Entry, Inquiry, Logbook, Obstacle, Outcome, count_leads }
 import ./openings { is_no_better, last_chance, next_chance }
 import ./plans { Plan, PlanError, Share, are_distinct, is_in_order, is_listed, is_rising }
 import ./rules {
-  History, asked_for_pause, earns, exact_floor, exact_pace, handover, local_time, one_lead,
-  receives, waives,
+  History, asked_for_pause, count_handovers, earns, exact_floor, exact_pace, handover, has_room,
+  local_time, one_lead, receives, waives,
 }
 
 part proofs/dealer
+
+type DailyCounts = Map<(Text, time.Date), Int>
 
 pub type Dealer {
   pub readonly plan: Plan,
@@ -21,6 +23,7 @@ pub type Dealer {
   clocks: zone.Zone,
   month_start: Moment,
   accounts_by_area: Map<Text, List<Size>>,
+  held_over: DailyCounts,
 }
   // Every inquiry so far went where the rules in rules.stet allowed.
   claim History { plan: @plan, entries: @logbook.entries }.is_fair()
@@ -44,11 +47,12 @@ pub type Dealer {
   }
 
   // No daily cap is exceeded.
-  claim every name, agent in @plan.agents {
+  claim every name, _ in @plan.agents {
     every day: time.Date {
-      if agent.daily_cap is some(cap) { count_leads(@logbook.entries, name, day) <= cap }
+      has_room(@plan, name, day, count_leads(@logbook.entries, name, day))
     }
   }
+  claim are_daily_counts(@held_over, @plan.held_over, @plan)
   claim every entry in @logbook.entries {
     entry.day == @clocks.to_local(handover(entry.inquiry, entry.outcome)).date
   }
@@ -85,7 +89,21 @@ pub fn Dealer.new(take plan: Plan) -> Dealer fails PlanError {
   month_start = clocks.start_of_day(plan.month.first_day())
   accounts = plan.shares.map(share => Account.new(share, plan.grades))
   accounts_by_area = plan.shares_by_area()
-  Dealer { plan, accounts, logbook: Logbook.new(), clocks, month_start, accounts_by_area }
+  held_over = count_held_over(plan, clocks)
+  logbook = Logbook.new()
+  Dealer { plan, accounts, logbook, clocks, month_start, accounts_by_area, held_over }
+}
+
+fn count_held_over(plan: Plan, clocks: zone.Zone) -> DailyCounts {
+  proved require every at: Moment { local_time(plan, at) == clocks.to_local(at) }
+  claim are_daily_counts(result, plan.held_over, plan)
+
+  var counts: DailyCounts = Map()
+  for lead in plan.held_over {
+    counts.increment((lead.agent, clocks.to_local(lead.at).date))
+  }
+
+  counts
 }
 
 // Gives the inquiry to an agent, at once or at a later moment, or leaves it unassigned, and records
@@ -552,8 +570,13 @@ fn Dealer.unavailability(self, name: Str, at: Moment, wall: zone.LocalTime) -> O
   agent = @plan.agents[name]
   if agent.is_away(at) { return :away }
   if not agent.is_in_hours(wall) { return :off_hours }
-  if agent.daily_cap is some(cap) and @logbook.leads_on(name, wall.date) >= cap { return :at_cap }
+  if agent.daily_cap is some(cap) and @leads_on(name, wall.date) >= cap { return :at_cap }
   none
+}
+
+// Last month's leads fill a day's cap as this month's do.
+fn Dealer.leads_on(self, name: Str, day: time.Date) -> Int {
+  (@held_over.get((Text(name), day)) else 0) + @logbook.leads_on(name, day)
 }
 
 // Returns why an account that covers the inquiry's area can't take it at once, or none if it can.

@@ -3,7 +3,7 @@ import time
 import ./agents { Absence, AbsenceKind, Agent, Shift }
 import ./dealer { Dealer }
 import ./logbook { Inquiry, Obstacle }
-import ./plans { Hold, Money, Plan, Share }
+import ./plans { Handover, Hold, Money, Plan, Share }
 import ./report { Report, deal_month }
 import ./samples { inquiry, moment, plan_with, share }
 
@@ -179,4 +179,44 @@ test "case 6: held leads are limited if an outage ends by its agent's opening" {
   expect month.assignments.map(made => made.held_until)
     == List<Moment?>.filled(20, none) + List.filled(12, some(on(5, 9)))
   expect credits(month) == [187.5, 0]
+}
+
+// Ana has the whole neighborhood and a cap of 2, and last month left her these handovers.
+fn after_december(times: [Moment]) -> Plan {
+  held_over = times.map(at => Handover { agent: "Ana", at })
+  var plan = Plan { ..office(), shares: [share("Ana", "East", 100)], held_over }
+  plan.agents["Ana"].daily_cap = 2
+  plan
+}
+
+test "a lead that's held over fills its day's cap, even before it's handed over" {
+  month = deal_month(after_december([on(4, 16)]), asking_at(List.filled(4, on(4, 10))))
+  expect month.assignments.map(made => made.held_until) == [none, on(5, 9), on(5, 9), on(6, 9)]
+}
+
+test "leads that are held over fill the cap with no hold too, and may be beyond a lowered one" {
+  plan = Plan { ..after_december(List.filled(each(2, 3), on(4, 9))), hold: Hold {} }
+  month = deal_month(plan, asking_at([on(4, 10), on(5, 10)]))
+  expect reasons(month) == [:at_cap] and month.unassigned[0].inquiry.at == on(4, 10)
+}
+
+test "a lead that's held over is counted on its day by this month's clocks" {
+  var plan = Plan { ..after_december([on(5, 1), on(5, 2)]), time_zone: "America/Chicago" }
+  plan.agents["Ana"].hours = none
+  expect handovers(deal_month(plan, asking_at([on(4, 12)]))) == [("Ana", on(5, 6))]
+}
+
+test "leads that are held over change nothing else" {
+  var plan = Plan { ..office(), former_agents: ["Dee"] }
+  plan.agents["Ben"].daily_cap = 2
+  held_over = List.filled(
+    3,
+    each(
+      Handover { agent: "Ana", at: on(5, 9) },       // She has no cap.
+      Handover { agent: "Ben", at: on(5 - 31, 9) },  // This was left in the plan from December.
+      Handover { agent: "Dee", at: on(5, 9) },
+    ),
+  )
+  expect deal_month(Plan { ..plan, held_over }, the_four_inquiries())
+    == deal_month(plan, the_four_inquiries())
 }

@@ -29,6 +29,10 @@ pub type HoldHours = Int where 0 <= it <= 168, "must be from 0 to 168"
 // the soonest share a held lead.
 pub data Hold { hours: HoldHours = 0, grace: HoldHours = 2 }
 
+// A lead that's held past the end of its month reaches `agent` at this moment. It takes a place in
+// their cap for that day, and counts for nothing else in the next month.
+pub data Handover { agent: Name, at: Moment }
+
 pub data Plan {
   month: time.YearMonth,
   time_zone: Text,                       // The month, hours and daily caps go by its clocks.
@@ -40,6 +44,7 @@ pub data Plan {
   former_agents: List<Name> = [],   // Those who have left. Their buyers are dealt as new ones.
   catch_up: CatchUp = CatchUp {},
   hold: Hold = Hold {},
+  held_over: List<Handover> = [],  // From last month's report.
 }
 
 pub Plan is Json
@@ -108,6 +113,12 @@ pub fn Plan.validate(self) fails PlanError {
   for _, agent in @buyers {
     if not @agents.has(agent) and not former.has(agent) {
       fail PlanError.unknown_agent_of_buyer(agent)
+    }
+  }
+
+  for lead in @held_over {
+    if not @agents.has(lead.agent) and not former.has(lead.agent) {
+      fail PlanError.unknown_agent_of_buyer(lead.agent)
     }
   }
 }

@@ -1,4 +1,4 @@
-import ./samples { plan_with, share }
+import ./samples { noon, plan_with, share }
 
 test "a share has to name an agent and a neighborhood of the plan" {
   expect plan_with([share("Zed", "East", 10)]).validate() fails PlanError.unknown_agent("Zed")
@@ -42,6 +42,12 @@ test "an earlier buyer's agent has to be a current or a former one" {
 
   // A name that's repeated, or that no buyer has, does no harm.
   Plan { ..plan, former_agents: ["Zed", "Dee", "Zed"] }.validate()
+}
+
+test "so does the agent of a lead that's held over" {
+  plan = Plan { ..plan_with([]), held_over: [Handover { agent: "Zed", at: noon(1) }] }
+  expect plan.validate() fails PlanError.unknown_agent_of_buyer("Zed")
+  Plan { ..plan, former_agents: ["Zed"] }.validate()
 }
 
 test "a former agent can't be a current one too, or have a share" {

@@ -6,7 +6,7 @@ import ./credits
 import ./dealer { Dealer }
 import ./logbook { Entry, Inquiry, Obstacle }
 import ./plans { Money, Plan, Share }
-import ./rules { History, handover, is_at_work, is_on }
+import ./rules { History, handover, has_room, is_at_work, is_on }
 
 part proofs/report
 
@@ -102,9 +102,9 @@ spec fn lists_unassigned(unassigned: [Unassigned], entries: [Entry]) -> Bool {
 spec fn spares_agents(assignments: [Assignment], plan: Plan) -> Bool {
   opaque
   (every item in assignments { is_at_work(plan, item.agent, item.handover()) })
-    and every name, agent in plan.agents {
+    and every name, _ in plan.agents {
       every day: time.Date {
-        if agent.daily_cap is some(cap) { count_assigned(assignments, plan, name, day) <= cap }
+        has_room(plan, name, day, count_assigned(assignments, plan, name, day))
       }
     }
 }
@@ -126,8 +126,8 @@ pub fn deal_month(take plan: Plan, take inquiries: List<Inquiry>) -> Report {
 
   claim if succeeds { result.is_fair(old plan, old inquiries) }
 
-  // By the report's own list, nobody was handed more than their cap on any day of the plan's time
-  // zone, or any lead while they were away or off hours.
+  // By the report's own list and the plan's `held_over`, nobody was handed more than their cap on
+  // any day of the plan's time zone, or any lead while they were away or off hours.
   claim if succeeds { spares_agents(result.assignments, old plan) }
 
   var dealer = Dealer.new(plan)

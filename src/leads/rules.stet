@@ -5,7 +5,7 @@ import tzdata
 import zone
 import ./accounts { Amount, Tally }
 import ./logbook { Entry, Inquiry, Outcome, count_leads, last_agent }
-import ./plans { Hold, Plan, Share }
+import ./plans { Handover, Hold, Plan, Share }
 
 // Amounts here are in ten-thousandths of a lead, which are also hundredths of a percent.
 pub const one_lead = 10_000
@@ -389,8 +389,22 @@ pub spec fn History.is_free(self, name: Text, at: Moment) -> Bool {
 pub spec fn History.is_available(self, name: Text, at: Moment) -> Bool {
   agent = @plan.agents.get(name) else return false
   wall = local_time(@plan, at) else return false
-  if agent.daily_cap is some(cap) and count_leads(@entries, name, wall.date) >= cap { return false }
+  taken = count_handovers(@plan.held_over, @plan, name, wall.date)
+    + count_leads(@entries, name, wall.date)
+  if agent.daily_cap is some(cap) and taken >= cap { return false }
   is_at_work(@plan, name, at)
+}
+
+pub spec fn count_handovers(leads: [Handover], plan: Plan, name: Text, day: time.Date) -> Int {
+  leads.count(lead => lead.agent == name and is_on(day, plan, lead.at))
+}
+
+// The agent's cap has room for this many leads on the day, beside those held over from last month.
+// If those alone are beyond it, there's room for none.
+pub spec fn has_room(plan: Plan, name: Text, day: time.Date, leads: Int) -> Bool {
+  agent = plan.agents.get(name) else return true
+  cap = agent.daily_cap else return true
+  leads <= max(cap - count_handovers(plan.held_over, plan, name, day), 0)
 }
 
 pub spec fn is_at_work(plan: Plan, name: Text, at: Moment) -> Bool {

@@ -13,6 +13,12 @@ spec fn Lead.places(self, inquiry: Inquiry, plan: Plan) -> Bool {
     }
 }
 
+spec fn are_daily_counts(counts: DailyCounts, leads: [plans.Handover], plan: Plan) -> Bool {
+  every key: (Text, time.Date) {
+    (counts.get(key) else 0) == count_handovers(leads, plan, key.0, key.1)
+  }
+}
+
 spec fn belong_to(accounts: [Account], plan: Plan) -> Bool {
   accounts.size == plan.shares.size
     and every i in 0..accounts.size { accounts[i].share == plan.shares[i] }
