@@ -161,3 +161,23 @@ test "nor is a lead held past the end of the calendar" {
   var dealer = Dealer.new(plan)
   expect dealer.deal(inquiry(0, moment("9999-12-30T00:00:00Z"))) == :unassigned(:off_hours)
 }
+
+test "the calendar ends by the plan's clocks or in UTC, whichever comes first" {
+  (time_zone, last) = each(
+    ("America/Chicago", moment("9999-12-31T23:59:59.999999Z")),
+    ("UTC", moment("9999-12-31T23:59:59.999999Z")),
+    ("Asia/Tokyo", moment("9999-12-31T23:59:59.999999+09:00")),
+    ("Australia/Sydney", moment("9999-12-31T23:59:59.999999+11:00")),
+  )
+  (until, expected) = each<(Moment, Moment?)>((last, last), (last + 1us, none))
+  var plan = Plan {
+    ..plan_with([share("Ana", "East", 100)]),
+    time_zone,
+    month: time.YearMonth { year: 9999, month: 12 },
+    hold: Hold { hours: 168 },
+  }
+
+  plan.agents["Ana"].absences = [Absence { kind: :outage, from: last - 99h, until }]
+  var dealer = Dealer.new(plan)
+  expect held_until(edit dealer, "9999-12-30T00:00:00Z") == expected
+}

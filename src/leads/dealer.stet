@@ -5,7 +5,7 @@ import zone
 import ./accounts { Account, Amount, Tally, has_counted, has_grown, part_of_a_lead }
 import ./catch_up
 import ./logbook { Entry, Inquiry, Logbook, Obstacle, Outcome, count_leads }
-import ./openings { is_no_better, last_chance, next_chance }
+import ./openings { calendar_end, is_no_better, last_chance, next_chance }
 import ./plans { Plan, PlanError, Share, are_distinct, is_in_order, is_listed, is_rising }
 import ./rules {
   History, asked_for_pause, count_handovers, earns, exact_floor, exact_pace, handover, has_room,
@@ -22,6 +22,7 @@ pub type Dealer {
   internal readonly logbook: Logbook,
   clocks: zone.Zone,
   month_start: Moment,
+  calendar_end: Moment,
   accounts_by_area: Map<Text, List<Size>>,
   held_over: DailyCounts,
 }
@@ -57,7 +58,7 @@ pub type Dealer {
     entry.day == @clocks.to_local(handover(entry.inquiry, entry.outcome)).date
   }
   claim every at: Moment { local_time(@plan, at) == @clocks.to_local(at) }
-  claim rules.first_moment(@plan) == @month_start
+  claim rules.first_moment(@plan) == @month_start and rules.end_of_9999(@plan) == @calendar_end
   claim @accounts.size == @plan.shares.size
   claim every i in 0..@accounts.size { @accounts[i].share == @plan.shares[i] }
   claim are_distinct(@plan.shares) and @plan.knows_who_has_left()
@@ -90,8 +91,16 @@ pub fn Dealer.new(take plan: Plan) -> Dealer fails PlanError {
   accounts = plan.shares.map(share => Account.new(share, plan.grades))
   accounts_by_area = plan.shares_by_area()
   held_over = count_held_over(plan, clocks)
-  logbook = Logbook.new()
-  Dealer { plan, accounts, logbook, clocks, month_start, accounts_by_area, held_over }
+  Dealer {
+    plan,
+    accounts,
+    logbook: Logbook.new(),
+    clocks,
+    month_start,
+    calendar_end: calendar_end(clocks),
+    accounts_by_area,
+    held_over,
+  }
 }
 
 fn count_held_over(plan: Plan, clocks: zone.Zone) -> DailyCounts {
@@ -538,7 +547,7 @@ fn Dealer.opening(self, name: Str, inquiry: Inquiry, lead: Lead) -> Moment? {
 
   if @unavailability(name, inquiry.at, lead.wall) is none { return inquiry.at }
   agent = @plan.agents[name]
-  last = last_chance(@plan.hold, inquiry.at)
+  last = last_chance(@plan.hold, inquiry.at, @calendar_end)
   if last == inquiry.at or agent.is_paused(inquiry.at) { return none }
   var at = inquiry.at
   loop {

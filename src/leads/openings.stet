@@ -4,17 +4,21 @@ import time
 import zone
 import ./agents { Agent, only_starts_with_a_shift }
 import ./plans { Hold }
-import ./rules { deadline, is_on_calendar }
+import ./rules { is_on_calendar }
 
 part proofs/openings
 
+// Returns the last moment of the year 9999, by these clocks or in UTC, whichever comes first.
+pub fn calendar_end(clocks: zone.Zone) -> Moment {
+  in_utc = Moment.from_ms(time.max_millis) + 999us
+  min(in_utc, in_utc - 1s * clocks.offset_at(in_utc).seconds)
+}
+
 // Returns the last moment to look at. Clocks show nothing outside the years 0 to 9999, so a moment
 // there would pass for one in the first or the last of their months.
-pub fn last_chance(hold: Hold, asked: Moment) -> Moment {
-  claim result == deadline(hold, asked)
-
-  if not (time.min_millis <= asked.ms() <= time.max_millis) { return asked }
-  min(asked + 1h * hold.hours, Moment.from_ms(time.max_millis) + 999us)
+pub fn last_chance(hold: Hold, asked: Moment, end: Moment) -> Moment {
+  if asked.ms() < time.min_millis or asked > end { return asked }
+  min(asked + 1h * hold.hours, end)
 }
 
 // The agent is away at the `later` moment, or else it's the same day and nothing that kept them

@@ -2,7 +2,8 @@
 import ./logbook { Entry, Inquiry, Outcome }
 import ./plans { Share, are_distinct }
 import ./rules {
-  History, asked_for_pause, earns, exact_pace, is_in_month, is_on_calendar, one_lead, speaks,
+  History, asked_for_pause, earns, end_of_9999, exact_pace, is_in_month, is_on_calendar, one_lead,
+  speaks,
 }
 
 // A lead that's dealt afresh is counted as received by exactly one share, and no lead is by two.
@@ -52,7 +53,7 @@ pub proof fn is_assigned_if_possible(
   }
 
   require 0s <= at - inquiry.at <= 1h * plan.hold.hours
-  require is_in_month(plan, at) and is_on_calendar(inquiry.at) and is_on_calendar(at)
+  require is_in_month(plan, at) and is_on_calendar(inquiry.at) and at <= end_of_9999(plan)
   require history.is_available(agent, at) and not asked_for_pause(plan, agent, inquiry.at)
 
   claim outcome is not :unassigned(_)

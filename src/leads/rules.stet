@@ -5,7 +5,7 @@ import tzdata
 import zone
 import ./accounts { Amount, Tally }
 import ./logbook { Entry, Inquiry, Outcome, count_leads, last_agent }
-import ./plans { Handover, Hold, Plan, Share }
+import ./plans { Handover, Plan, Share }
 
 // Amounts here are in ten-thousandths of a lead, which are also hundredths of a percent.
 pub const one_lead = 10_000
@@ -341,17 +341,28 @@ pub spec fn History.opening(self, name: Text, inquiry: Inquiry) -> Moment? {
   claim if asked_for_pause(@plan, name, inquiry.at) {
     result is none
   } else {
-    @is_first_free(result, name, inquiry.at, deadline(@plan.hold, inquiry.at))
+    @is_first_free(result, name, inquiry.at, deadline(@plan, inquiry.at))
   }
 
   if asked_for_pause(@plan, name, inquiry.at) { return none }
-  @first_free(name, from: inquiry.at, last: deadline(@plan.hold, inquiry.at))
+  @first_free(name, from: inquiry.at, last: deadline(@plan, inquiry.at))
 }
 
 // The hold's hours after the buyer asked, as far as the calendar goes.
-pub spec fn deadline(hold: Hold, asked: Moment) -> Moment {
+pub spec fn deadline(plan: Plan, asked: Moment) -> Moment {
+  if not is_on_calendar(asked) { return asked }
+  max(asked, min(asked + 1h * plan.hold.hours, end_of_9999(plan)))
+}
+
+// The year's last moment in UTC, which comes sooner by the plan's clocks if those are ahead.
+pub spec fn end_of_9999(plan: Plan) -> Moment {
+  opaque
+
+  claim result.ms() <= time.max_millis
+
   end = Moment.from_ms(time.max_millis) + 999us
-  if is_on_calendar(asked) { min(asked + 1h * hold.hours, end) } else { asked }
+  clocks = tzdata.load(plan.time_zone) else return end
+  end - 1s * max(clocks.offset_at(end).seconds, 0)
 }
 
 pub spec fn is_on_calendar(at: Moment) -> Bool { time.min_millis <= at.ms() <= time.max_millis }
