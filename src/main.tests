@@ -128,6 +128,60 @@ test "in JSON, only a held lead has held_until" with scenarios {
   })
 }
 
+// Ana and Ben work on weekdays in Chicago, and take one lead a day. `fields` end the plan.
+fn run_office(month: Str, fields: Str, times: [Str], flags: Str = "") -> CommandResult {
+  agent = `{"languages": ["en"], "daily_cap": 1, "hours":`
+    + `[{"days": ["mon", "tue", "wed", "thu", "fri"], "from": "09:00", "until": "17:00"}]}`
+  plan = `{"month": "MONTH", "time_zone": "America/Chicago", "grades": {"hot": 1},`
+    + `"neighborhoods": {"East": ["east"]}, "hold": {"hours": 72},`
+    + `"agents": {"Ana": AGENT, "Ben": AGENT},`
+    + `"shares": [{"agent": "Ana", "neighborhood": "East", "percent": 50, "price": 500},`
+    + `{"agent": "Ben", "neighborhood": "East", "percent": 50, "price": 500}]`
+  write_file("plan", plan.replace("MONTH", month).replace("AGENT", agent) + fields + "}")
+  var inquiries = "id,at,buyer,area,grade,language\n"
+  for number, at in times { inquiries.add("q{number},{at},b{number},east,hot,\n") }
+  write_file("inquiries", inquiries)
+  run_command("{flags}plan inquiries")
+}
+
+test "a lead is held into the next year, and then fills its agent's cap there" with scenarios {
+  with_demo(() => {
+    friday = ["2027-12-31T18:00:00-06:00"]
+    expect run_office("2027-12", "", friday).stdout.lines()[2]
+      == "q0       b0     east  hot    Ana    East   held until 2028-01-03 09:00"
+
+    printed = run_office("2027-12", "", friday, "--json ").stdout
+    held_over = `,"held_over":[{"agent":"Ana","at":"2028-01-03T15:00:00.000Z"}]`
+    expect printed.contains(`"held_until":"2028-01-03T15:00:00.000Z"`)
+    expect printed.ends_with(held_over + "}\n")
+
+    expect run_office("2028-01", held_over, ["2028-01-03T10:00:00-06:00"]).stdout.lines()[2]
+      == "q0       b0     east  hot    Ben    East"
+  })
+}
+
+test "a returning buyer's note has the day of the next month" with scenarios {
+  with_demo(() => {
+    ran = run_office("2027-01", `, "buyers": {"b0": "Ben"}`, ["2027-01-31T20:00:00-06:00"])
+    expect ran.stdout.lines()[2]
+      .ends_with("Ben    East   returning buyer, held until 2027-02-01 09:00")
+  })
+}
+
+test "an inquiry after the month is refused, though a lead could be held until then"
+    with scenarios {
+  with_demo(() => {
+    expect run_office("2027-01", "", ["2027-02-01T00:00:00-06:00"])
+      == CommandResult { exit_code: 1, stderr: "leads: inquiry q0: it isn't in the plan's month\n" }
+  })
+}
+
+test "in JSON, only a month that holds a lead past its end has held_over" with scenarios {
+  with_demo(() => {
+    expect run_overnight("02:30", "--json ").ends_with(`"buyers":{"kim":"Ana"}}` + "\n")
+  })
+}
+
 // Changes some text in one of the demo's files, and expects the command to refuse it.
 fn expect_refusal(file: Str, good: Str, bad: Str, message: Str) {
   original = if file == "plan" { demo_plan } else { demo_inquiries }

@@ -3,6 +3,7 @@ import time
 import ./agents { Absence, Agent, Shift, Weekday }
 import ./dealer { Dealer, InquiryError }
 import ./plans { Hold, Plan }
+import ./report { Report }
 import ./samples { inquiry, moment, plan_with, share }
 
 // Ana has all of the East, for a month of 2027.
@@ -138,18 +139,34 @@ test "an agent at their cap opens when the next day begins, even if it has no mi
   expect held_until(edit dealer, noon) == moment("2027-03-29T00:00:00+03:00")
 }
 
-test "a lead can be held until the month's last moment by the plan's clocks, and no later" {
+test "a lead is held over if it's held past the month's last moment by the plan's clocks" {
   (time_zone, end) = each(
     ("America/Chicago", moment("2027-02-01T00:00:00-06:00")),
     ("Asia/Tokyo", moment("2027-02-01T00:00:00+09:00")),
   )
-  (until, expected) = each<(Moment, Moment?)>((end - 1us, end - 1us), (end, none))
+  (until, is_held_over) = each((end - 1us, false), (end, true))
   ana = Agent { languages: ["en"], absences: [Absence { kind: :outage, from: end - 99h, until }] }
   var dealer = dealer_in(time_zone, 1, ana, Hold { hours: 168 })
-  expect held_until(edit dealer, "2027-01-31T00:00:00Z") == expected
+  expect held_until(edit dealer, "2027-01-31T00:00:00Z") == until
+  expect Report.of(dealer).held_over.map(lead => lead.at) == if is_held_over { [until] } else { [] }
 }
 
-test "nor is a lead held past the end of the calendar" {
+// In St. John's, 00:01 on Sunday 1 November 2009 became 23:01 on the Saturday.
+test "no lead is held for a day of the month before, whose cap may be full" {
+  var plan = Plan {
+    ..plan_with([share("Ana", "East", 100)]),
+    time_zone: "America/St_Johns",
+    month: time.YearMonth { year: 2009, month: 11 },
+    hold: Hold { hours: 48 },
+  }
+
+  plan.agents["Ana"] = Agent { ..working(:sat, "23:30", "00:30"), daily_cap: 1 }
+  var dealer = Dealer.new(plan)
+  expect held_until(edit dealer, "2009-11-01T00:00:30-02:30") is none
+  expect dealer.deal(inquiry(1, moment("2009-11-01T00:00:30-02:30"))) == :unassigned(:at_cap)
+}
+
+test "no lead is held past the end of the calendar" {
   var plan = Plan {
     ..plan_with([share("Ana", "East", 100)]),
     time_zone: each("America/Chicago", "UTC", "Asia/Tokyo"),

@@ -540,7 +540,7 @@ fn most_overdue(pool: [Contender]) -> List<Size> {
 }
 
 // Returns the first moment, from the inquiry's time on, when the agent is available. That's none if
-// it isn't within the month and the plan's hold, or if they're on a pause when the buyer asks.
+// it isn't within the plan's hold, or if they're on a pause when the buyer asks.
 fn Dealer.opening(self, name: Str, inquiry: Inquiry, lead: Lead) -> Moment? {
   proved require lead.places(inquiry, @plan)
   claim result == @history().opening(name, inquiry)
@@ -566,7 +566,9 @@ fn Dealer.opening(self, name: Str, inquiry: Inquiry, lead: Lead) -> Moment? {
 
     if at > last { return none }
     wall = @clocks.to_local(at)
-    if wall.date.year_month() == @plan.month and @unavailability(name, at, wall) is none {
+
+    // Clocks can go back into last month, whose leads aren't counted here.
+    if wall.date.year_month() >= @plan.month and @unavailability(name, at, wall) is none {
       return at
     }
   }

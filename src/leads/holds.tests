@@ -1,7 +1,7 @@
 // Held leads. A test that's named for a case is one of the owner's worked examples.
 import time
-import ./agents { Absence, AbsenceKind, Agent, Shift }
-import ./dealer { Dealer }
+import ./agents { Absence, AbsenceKind, Agent, Name, Shift }
+import ./dealer { Dealer, InquiryError }
 import ./logbook { Inquiry, Obstacle }
 import ./plans { Handover, Hold, Money, Plan, Share }
 import ./report { Report, deal_month }
@@ -78,11 +78,6 @@ test "case 1: there's no grace while anyone can take a lead at once" {
 test "case 2: a buyer waits up to the plan's hours, and no longer" {
   month = deal_month(office(), asking_at([on(9, 9) - each(1m, 1us), on(9, 9)]))
   expect handovers(month) == [("Ana", on(11, 9))] and month.assignments[0].inquiry.id == "q1"
-  expect reasons(month) == [:off_hours]
-}
-
-test "case 2: nothing is held past the end of the month" {
-  month = deal_month(Plan { ..office(), hold: Hold { hours: 168 } }, asking_at([on(29, 18)]))
   expect reasons(month) == [:off_hours]
 }
 
@@ -219,4 +214,97 @@ test "leads that are held over change nothing else" {
   )
   expect deal_month(Plan { ..plan, held_over }, the_four_inquiries())
     == deal_month(plan, the_four_inquiries())
+}
+
+// From here on, the cases are the owner's for the end of the month. February 1 is a Monday.
+fn in_february(day: Int, hour: Int) -> Moment { on(31 + day, hour) }
+
+fn the_last_night() -> List<Inquiry> { asking_at([20, 21, 22, 23].map(hour => on(31, hour))) }
+
+// This copies what README.md says to.
+fn february_after(january: Report, plan: Plan) -> Plan {
+  Plan {
+    ..plan,
+    month: time.YearMonth { year: 2027, month: 2 },
+    buyers: Map.of(january.buyers.entry_list(), entry => (Name(entry.key), Name(entry.value))),
+    held_over: january.held_over,
+  }
+}
+
+test "month's end, case 1: the last night's inquiries are held until the 1st" {
+  month = deal_month(office(), the_last_night())
+  opens = in_february(1, 9)
+  expect handovers(month) == [("Ana", opens), ("Ben", opens), ("Ana", opens), ("Ben", opens)]
+  expect credits(month) == [0, 0]
+  expect month.held_over == ["Ana", "Ben", "Ana", "Ben"].map(agent => Handover { agent, at: opens })
+}
+
+test "month's end, case 1: with no hold, they're unassigned and credited" {
+  month = deal_month(Plan { ..office(), hold: Hold {} }, the_last_night())
+  expect reasons(month) == List.filled(4, Obstacle.off_hours) and credits(month) == [500, 500]
+  expect month.held_over.is_empty()
+}
+
+test "month's end, case 2: a buyer still waits no longer than the plan's hours" {
+  month = deal_month(office(), asking_at([on(30, 9) - each(1m, 1us), on(30, 9)]))
+  expect handovers(month) == [("Ana", in_february(1, 9))]
+  expect month.assignments[0].inquiry.id == "q1" and reasons(month) == [:off_hours]
+}
+
+test "month's end, case 2: a longer hold spans the last weekend" {
+  month = deal_month(Plan { ..office(), hold: Hold { hours: 168 } }, asking_at([on(29, 18)]))
+  expect handovers(month) == [("Ana", in_february(1, 9))]
+}
+
+test "month's end, case 3: a returning buyer waits for their agent into the next month" {
+  month = deal_month(with_kim(), [from_kim(0, on(31, 20))])
+  expect handovers(month) == [("Ana", in_february(1, 9))] and month.assignments[0].is_kept
+  expect month.buyers["kim"] == "Ana"
+}
+
+test "month's end, case 4: the lead isn't in the next month's report or statements" {
+  january = deal_month(with_kim(), [from_kim(0, on(31, 20))])
+  month = deal_month(february_after(january, with_kim()), [from_kim(1, in_february(2, 10))])
+  expect handovers(month) == [("Ana", none)] and month.assignments[0].is_kept
+  expect month.unassigned.is_empty() and month.held_over.is_empty()
+  tally = month.statements[0].grades[0]
+  expect tally.received == 1 and tally.earned == 0.5
+}
+
+fn away_on_the_first(kind: AbsenceKind, until: Moment) -> Report {
+  var plan = office()
+  plan.agents["Ana"].absences = [Absence { kind, from: in_february(1, 0), until }]
+  deal_month(plan, the_last_night())
+}
+
+test "month's end, case 5: an outage after the month puts an opening off" {
+  opens = in_february(1, 9)
+  back = in_february(1, 10) + 30m
+  expect handovers(away_on_the_first(:outage, back))
+    == [("Ana", back), ("Ben", opens), ("Ana", back), ("Ben", opens)]
+}
+
+test "month's end, case 5: so does a pause that hasn't begun, and the agent still earns" {
+  month = away_on_the_first(:pause, in_february(2, 0))
+  expect handovers(month) == List.filled(4, (Text("Ben"), some(in_february(1, 9))))
+  expect credits(month) == [500, 0]
+}
+
+test "month's end, case 7: an inquiry after the month is still refused" {
+  expect deal_month(office(), asking_at([on(31, 20), in_february(1, 0)])) fails InquiryError {
+    id: "q1",
+    problem: :outside_month,
+  }
+}
+
+test "two months' leads share the caps of the second one's first days" {
+  var plan = Plan { ..office(), shares: [share("Ana", "East", 100)] }
+  plan.agents["Ana"].daily_cap = 3
+  january = deal_month(plan, the_last_night())
+  expect january.assignments.map(made => made.held_until)
+    == [in_february(1, 9), in_february(1, 9), in_february(1, 9), in_february(2, 9)]
+
+  month = deal_month(february_after(january, plan), asking_at(List.filled(3, in_february(1, 10))))
+  expect month.assignments.map(made => made.held_until)
+    == [in_february(2, 9), in_february(2, 9), in_february(3, 9)]
 }

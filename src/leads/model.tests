@@ -33,11 +33,6 @@ fn Setting.hour_of(self, at: Moment) -> Int {
   if elapsed >= @change { elapsed + @jump } else { elapsed }
 }
 
-fn Setting.is_in_month(self, at: Moment) -> Bool {
-  first = time.Date.parse(@start[..10]) else panic("not a date")
-  first.day + @hour_of(at) / 24 <= time.days_in_month(first.year, first.month)
-}
-
 fn pick(edit rng: random.Rng, words: Str) -> Text {
   choices = words.words().list()
   choices[rng.below(choices.size)]
@@ -162,7 +157,7 @@ fn Model.opening(self, name: Str, asked: Moment) -> Moment? {
   if @absences(name, asked).has(:pause) { return none }
   for waited in 0..=@plan.hold.hours {
     at = asked + 1h * waited
-    if @setting.is_in_month(at) and @is_available(name, at) { return at }
+    if @is_available(name, at) { return at }
   }
 
   none

@@ -2,8 +2,8 @@
 import ./logbook { Entry, Inquiry, Outcome }
 import ./plans { Share, are_distinct }
 import ./rules {
-  History, asked_for_pause, earns, end_of_9999, exact_pace, is_in_month, is_on_calendar, one_lead,
-  speaks,
+  History, asked_for_pause, earns, end_of_9999, exact_pace, has_begun, is_in_month, is_on_calendar,
+  one_lead, speaks,
 }
 
 // A lead that's dealt afresh is counted as received by exactly one share, and no lead is by two.
@@ -15,8 +15,8 @@ pub proof fn is_received_once(history: History, inquiry: Inquiry, outcome: Outco
   claim receivers == if outcome is :dealt(_, _, _) | :kept(_, some(_), _) { 1 } else { 0 }
 }
 
-// A lead reaches its agent in the month and within the plan's hours, at a moment when they can take
-// it, and there was no earlier one.
+// A lead reaches its agent within the plan's hours, at a moment when they can take it, and there
+// was no earlier one. It's never held beyond the year 9999.
 pub proof fn is_handed_over_promptly(
   history: History,
   inquiry: Inquiry,
@@ -28,16 +28,17 @@ pub proof fn is_handed_over_promptly(
   require history.allows(inquiry, outcome) and outcome.agent() == agent
 
   claim 0s <= at - inquiry.at <= 1h * history.plan.hold.hours
-  claim is_in_month(history.plan, at) and history.is_available(agent, at)
+  claim at == inquiry.at or at <= end_of_9999(history.plan)
+  claim has_begun(history.plan, at) and history.is_available(agent, at)
   claim every earlier: Moment {
-    if inquiry.at <= earlier < at and is_in_month(history.plan, earlier) {
+    if inquiry.at <= earlier < at and has_begun(history.plan, earlier) {
       not history.is_available(agent, earlier)
     }
   }
 }
 
-// An inquiry isn't unassigned if an agent who suits it is available at any moment of the month that
-// the buyer could wait for, unless they were on a pause when the buyer asked.
+// An inquiry isn't unassigned if an agent who suits it is available at any moment that the buyer
+// could wait for, in the month or after it, unless they were on a pause when the buyer asked.
 pub proof fn is_assigned_if_possible(
   history: History,
   inquiry: Inquiry,
@@ -53,7 +54,7 @@ pub proof fn is_assigned_if_possible(
   }
 
   require 0s <= at - inquiry.at <= 1h * plan.hold.hours
-  require is_in_month(plan, at) and is_on_calendar(inquiry.at) and at <= end_of_9999(plan)
+  require has_begun(plan, at) and is_on_calendar(inquiry.at) and at <= end_of_9999(plan)
   require history.is_available(agent, at) and not asked_for_pause(plan, agent, inquiry.at)
 
   claim outcome is not :unassigned(_)
@@ -90,7 +91,7 @@ pub proof fn nobody_waits_needlessly(
   require plan.shares.has(share)
     and plan.covers(share, inquiry.area)
     and speaks(plan, share.agent, inquiry)
-  require inquiry.at <= at and is_in_month(plan, at) and history.is_available(share.agent, at)
+  require inquiry.at <= at and has_begun(plan, at) and history.is_available(share.agent, at)
   require not asked_for_pause(plan, share.agent, inquiry.at)
 
   claim if outcome.held_until() is some(until) {

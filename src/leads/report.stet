@@ -5,8 +5,8 @@ import ./accounts { Account, Tally }
 import ./credits
 import ./dealer { Dealer }
 import ./logbook { Entry, Inquiry, Obstacle }
-import ./plans { Money, Plan, Share }
-import ./rules { History, handover, has_room, is_at_work, is_on }
+import ./plans { Handover, Money, Plan, Share }
+import ./rules { History, handover, has_room, is_at_work, is_in_month, is_on }
 
 part proofs/report
 
@@ -28,10 +28,11 @@ pub data Report {
   unassigned: List<Unassigned>,
   statements: List<Statement>,
   total_credit: Money,
-  buyers: Map<Text, Text>,  // Each buyer's agent, for next month's plan.
+  buyers: Map<Text, Text>,         // Each buyer's agent, for next month's plan.
+  held_over: List<Handover> = [],  // The handovers after the month's end, for that plan too.
 }
 
-pub Report is Json
+pub Report is Json { omits_defaults = true }
 
 pub spec fn Assignment.handover(self) -> Moment { @held_until else @inquiry.at }
 
@@ -64,6 +65,7 @@ internal spec fn Report.tells(self, history: History) -> Bool {
   @month == history.plan.month
     and lists_assigned(@assignments, history.entries)
     and lists_unassigned(@unassigned, history.entries)
+    and lists_held_over(@held_over, history.entries, history.plan)
     and states_accounts(@statements, history)
     and @total_credit.units == @statements.sum(statement => statement.credit.units)
     and every buyer: Text { @buyers.get(buyer) == history.usual_agent(buyer) }
@@ -96,6 +98,18 @@ spec fn lists_unassigned(unassigned: [Unassigned], entries: [Entry]) -> Bool {
   left = entries.filter(entry => entry.outcome is :unassigned(_))
   unassigned.size == left.size and every at, item in unassigned {
     item.inquiry == left[at].inquiry and left[at].outcome == :unassigned(item.reason)
+  }
+}
+
+spec fn lists_held_over(held_over: [Handover], entries: [Entry], plan: Plan) -> Bool {
+  late = entries.filter(entry => {
+    entry.outcome.agent() is not none
+      and not is_in_month(plan, handover(entry.inquiry, entry.outcome))
+  })
+
+  held_over.size == late.size and every at, item in held_over {
+    late[at].outcome.agent() == item.agent
+      and item.at == handover(late[at].inquiry, late[at].outcome)
   }
 }
 
@@ -158,7 +172,20 @@ pub fn Report.of(dealer: Dealer) -> Report {
   statements = dealer.accounts.map(account => statement_of(account))
   total_credit = statements.sum(statement => statement.credit)
   buyers = buyers_after(dealer.plan, dealer.logbook.entries)
-  Report { month: dealer.plan.month, assignments, unassigned, statements, total_credit, buyers }
+  month = dealer.plan.month
+  held_over = held_past_month(dealer.plan, dealer.logbook.entries)
+  Report { month, assignments, unassigned, statements, total_credit, buyers, held_over }
+}
+
+fn held_past_month(plan: Plan, entries: [Entry]) -> List<Handover> {
+  var held_over = List<Handover>()
+  for entry in entries {
+    if entry.day.year_month() != plan.month and entry.outcome.agent() is some(agent) {
+      held_over.push(Handover { agent, at: entry.outcome.held_until() else entry.inquiry.at })
+    }
+  }
+
+  held_over
 }
 
 fn buyers_after(plan: Plan, entries: [Entry]) -> Map<Text, Text> {

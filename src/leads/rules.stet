@@ -394,7 +394,7 @@ pub spec fn History.first_free(self, name: Text, from: Moment, last: Moment) -> 
 
 pub spec fn History.is_free(self, name: Text, at: Moment) -> Bool {
   opaque
-  @is_available(name, at) and is_in_month(@plan, at)
+  @is_available(name, at) and has_begun(@plan, at)
 }
 
 pub spec fn History.is_available(self, name: Text, at: Moment) -> Bool {
@@ -449,6 +449,17 @@ pub spec fn is_in_month(plan: Plan, at: Moment) -> Bool {
   local_time(plan, at) is some(wall)
     and wall.date.year == plan.month.year
     and wall.date.month == plan.month.month
+}
+
+// The clocks show the plan's month or a later one. From an inquiry's time on, that only fails if
+// they go back across the month's first midnight, to a day whose caps last month's leads may have
+// filled.
+pub spec fn has_begun(plan: Plan, at: Moment) -> Bool {
+  local_time(plan, at) is some(wall) and months_after(plan, wall.date) >= 0
+}
+
+pub spec fn months_after(plan: Plan, day: time.Date) -> Int {
+  12 * (day.year - plan.month.year) + day.month - plan.month.month
 }
 
 pub spec fn is_on(day: time.Date, plan: Plan, at: Moment) -> Bool {
