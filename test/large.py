@@ -43,10 +43,16 @@ former = [f"f{n}" for n in range(COUNT // 20)]
 everyone = list(agents) + former
 earlier = {f"b{n}": rng.choice(everyone) for n in range(0, COUNT * 2, 10)}
 
+# With a hold, December left leads for the first two mornings.
+from_december = [(rng.choice(everyone[:AGENTS + 10]), rng.randrange(2))
+                 for _ in range(COUNT // 20 if HOLD else 0)]
+
 with open("plan.json", "w") as file:
     json.dump({"month": "2027-01", "time_zone": "America/Chicago", "grades": {"A": 5, "B": 2, "C": 1},
                "neighborhoods": neighborhoods, "agents": agents, "shares": shares,
                "buyers": earlier, "former_agents": former,
+               "held_over": [{"agent": agent, "at": stamp(day * 86_400 + 7 * 3600)}
+                             for agent, day in from_december],
                "hold": {"hours": HOLD, "grace": GRACE}}, file)
 with open("inquiries.csv", "w") as file:
     file.write("id,at,buyer,area,grade,language\n")
@@ -67,7 +73,10 @@ kept = {item["inquiry"]["id"] for item in report["assignments"] if item["is_kept
 held = {item["inquiry"]["id"]: datetime.datetime.fromisoformat(item["held_until"]) - START
         for item in report["assignments"] if "held_until" in item}
 assert bool(held) == (HOLD > 0)
-daily = collections.Counter()
+held_over = [{"agent": item["agent"], "at": item["held_until"]} for item in report["assignments"]
+             if "held_until" in item and held[item["inquiry"]["id"]].days >= 31]
+assert report.get("held_over", []) == held_over and bool(held_over) == (HOLD > 0)
+daily = collections.Counter(from_december)
 usual = {buyer: agent for buyer, agent in earlier.items() if agent in agents}
 times_by_area = collections.defaultdict(list)
 agents_by_area = collections.defaultdict(set)
@@ -95,7 +104,7 @@ def is_available(name, at):
 def opening(name, at):
     if absence_at(name, at) == "pause":
         return None
-    mornings = range(at + (7 * 3600 - at) % 86_400, min(at + HOLD * 3600 + 1, 31 * 86_400), 86_400)
+    mornings = range(at + (7 * 3600 - at) % 86_400, at + HOLD * 3600 + 1, 86_400)
     return next((then for then in [at, *mornings] if is_available(name, then)), None)
 
 

@@ -2,10 +2,10 @@
 // functions, and works out each balance again from the history.
 import random
 import time
-import ./agents { Absence, AbsenceKind, Agent, Shift, Weekday }
+import ./agents { Absence, AbsenceKind, Agent, Name, Shift, Weekday }
 import ./logbook { Inquiry }
 import ./plans { CatchUp, Hold, Hundredths, Leads, Money, Plan, Share }
-import ./report { deal_month }
+import ./report { Report, deal_month }
 import ./samples { inquiry, moment, plan_with, share }
 
 const one_lead = 10_000
@@ -20,6 +20,7 @@ table Setting    | zone: Str          | start: Str                  | first_day:
   beirut_fall    | "Asia/Beirut"      | "2027-10-28T00:00:00+03:00" | :thu               | 72          | -1
   sydney_fall    | "Australia/Sydney" | "2027-04-01T00:00:00+11:00" | :thu               | 75          | -1
   kathmandu      | "Asia/Kathmandu"   | "2027-06-01T00:00:00+05:45" | :tue               | 0           | 0
+  year_end       | "America/Chicago"  | "2027-12-28T00:00:00-06:00" | :tue               | 0           | 0
 }
 
 fn hour(number: Int, setting: Setting = :january) -> Moment { moment(setting.start) + 1h * number }
@@ -116,6 +117,8 @@ data Past { inquiry: Inquiry, agent: Text? = none, share: Int? = none, handover:
 data Model {
   setting: Setting,
   plan: Plan,
+  first_moment: Moment,
+  last_month: List<Past> = [],  // All of it, since the model doesn't read the plan's `held_over`.
   history: List<Past> = [],
   bursts: List<Int>,
   droughts: List<Int>,
@@ -148,8 +151,12 @@ fn Model.is_available(self, name: Str, at: Moment) -> Bool {
   if agent.hours is some(shifts) and not shifts.any(shift => @works_at(shift, now)) { return false }
   if not @absences(name, at).is_empty() { return false }
   cap = agent.daily_cap else return true
-  cap != @history.count(past => {
-    past.agent == name and past.handover is some(then) and @setting.hour_of(then) / 24 == now / 24
+  cap != @leads_on(now / 24, name, @last_month) + @leads_on(now / 24, name, @history)
+}
+
+fn Model.leads_on(self, day: Int, name: Str, month: [Past]) -> Int {
+  month.count(past => {
+    past.agent == name and past.handover is some(then) and @setting.hour_of(then) / 24 == day
   })
 }
 
@@ -217,7 +224,7 @@ fn Model.is_anyone_back(self, openings: Map<Int, Moment>) -> Bool {
   openings.any((share, opening) => {
     @plan.agents[@plan.shares[share].agent].absences
       .filter(away => away.kind is :outage)
-      .any(away => away.until > @setting.first_moment() and away.until <= opening)
+      .any(away => away.until > @first_moment and away.until <= opening)
   })
 }
 
@@ -324,15 +331,15 @@ fn Model.credit_in_cents(self, share: Int) -> Int {
   }
 }
 
-test "a random month is dealt and credited as the model says" (seed: u32, size: u8) {
-  setting = each(Setting.all)
-  var rng = random.new(seed)
-  var plan = random_plan(edit rng, setting)
-  if each(false, true) { plan.hold = random_hold(edit rng) }
-  inquiries = List.filled_by(size, number => random_inquiry(edit rng, setting, number))
+fn Model.new(setting: Setting, plan: Plan, first_moment: Moment) -> Model {
   zeros = List.filled(plan.shares.size, 0)
-  var model = Model { setting, plan, bursts: zeros, droughts: zeros }
+  Model { setting, plan, first_moment, bursts: zeros, droughts: zeros }
+}
+
+// Deals a month both ways, and returns the library's report.
+fn expect_agreement(edit model: Model, inquiries: List<Inquiry>) -> Report {
   for inquiry in inquiries.sorted_by(inquiry => inquiry.at) { model.deal(inquiry) }
+  plan = model.plan
 
   month = deal_month(plan, inquiries)
   expect month.assignments.map(made => (made.inquiry, made.agent, made.neighborhood))
@@ -352,6 +359,52 @@ test "a random month is dealt and credited as the model says" (seed: u32, size: 
   expect month.statements.map(statement => statement.credit.units)
     == List.filled_by(plan.shares.size, share => model.credit_in_cents(share))
   expect month.buyers == model.buyers()
+  month
+}
+
+test "a random month is dealt and credited as the model says" (seed: u32, size: u8) {
+  setting = each(Setting.all)
+  var rng = random.new(seed)
+  var plan = random_plan(edit rng, setting)
+  if each(false, true) { plan.hold = random_hold(edit rng) }
+  inquiries = List.filled_by(size, number => random_inquiry(edit rng, setting, number))
+  var model = Model.new(setting, plan, setting.first_moment())
+  _ = expect_agreement(edit model, inquiries)
+}
+
+// These settings' months end four days after they start, so the inquiries and absences are put off
+// by two.
+test "so are the days around a month's end, each month by itself" (seed: u32, size: u8) {
+  setting = each(Setting.beirut_fall, Setting.year_end)
+  midnight = hour(96 - setting.jump, setting)
+  var rng = random.new(seed)
+  var plan = Plan { ..random_plan(edit rng, setting), hold: random_hold(edit rng) }
+  for name in plan.agents.keys() {
+    for edit away in plan.agents[name].absences {
+      away = Absence { ..away, from: away.from + 48h, until: away.until + 48h }
+    }
+  }
+
+  var inquiries = List.filled_by(size, number => random_inquiry(edit rng, setting, number))
+  for edit asked in inquiries { asked.at += 48h }
+  var earlier = Model.new(setting, plan, setting.first_moment())
+  first = expect_agreement(edit earlier, inquiries.filter(asked => asked.at < midnight))
+
+  plan.month = plan.month.plus_months(1) else panic("there's a next month")
+  plan.buyers = Map.of(first.buyers.entry_list(), entry => (Name(entry.key), Name(entry.value)))
+  plan.held_over = first.held_over
+  var later = Model { ..Model.new(setting, plan, midnight), last_month: earlier.history }
+  second = expect_agreement(edit later, inquiries.filter(asked => asked.at >= midnight))
+
+  // Whatever the model says, no cap is exceeded by the two reports together.
+  var daily = Map<(Text, Int), Int>()
+  for made in first.assignments + second.assignments {
+    daily.increment((made.agent, setting.hour_of(made.held_until else made.inquiry.at) / 24))
+  }
+
+  for (name, _), leads in daily {
+    if plan.agents[name].daily_cap is some(cap) { expect leads <= cap }
+  }
 }
 
 // These don't use the model. They're about the harm that the rules are meant to prevent.
