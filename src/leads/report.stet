@@ -178,6 +178,12 @@ pub fn Report.of(dealer: Dealer) -> Report {
 }
 
 fn held_past_month(plan: Plan, entries: [Entry]) -> List<Handover> {
+  proved require every entry in entries {
+    is_on(entry.day, plan, handover(entry.inquiry, entry.outcome))
+  }
+
+  claim lists_held_over(result, entries, plan)
+
   var held_over = List<Handover>()
   for entry in entries {
     if entry.day.year_month() != plan.month and entry.outcome.agent() is some(agent) {

@@ -23,12 +23,13 @@ pub spec fn History.followed_by(self, entry: Entry) -> History {
   History { plan: @plan, entries: @entries + [entry] }
 }
 
-// Every inquiry went where the rules allowed at the time, and was counted on the day that it was
-// handed over.
+// Every inquiry is of the plan's month, went where the rules allowed at the time, and was counted
+// on the day that it was handed over.
 pub spec fn History.is_fair(self) -> Bool {
   opaque
   every at, entry in @entries {
-    @before(at).allows(entry.inquiry, entry.outcome)
+    is_in_month(@plan, entry.inquiry.at)
+      and @before(at).allows(entry.inquiry, entry.outcome)
       and is_on(entry.day, @plan, handover(entry.inquiry, entry.outcome))
   }
 }

@@ -175,6 +175,7 @@ spec fn is_paused_among(positions: [Size], plan: Plan, inquiry: Inquiry) -> Bool
 proof fn stays_fair(history: History, entry: Entry) {
   require history.is_fair() and history.allows(entry.inquiry, entry.outcome)
   require rules.is_on(entry.day, history.plan, handover(entry.inquiry, entry.outcome))
+  require rules.is_in_month(history.plan, entry.inquiry.at)
   claim history.followed_by(entry).is_fair()
 }
 
