@@ -361,6 +361,7 @@ fn Dealer.keep_with(self, agent: Str, opening: Moment, inquiry: Inquiry, lead: L
   own = lead.covering.filter(position => @accounts[position].share.agent == agent)
   receiver = furthest_behind(@accounts, own, lead.grade)
     else return Decision { outcome: :kept(agent, none, held_until) }
+  prove @history().is_agents_furthest_behind(@plan.shares[receiver], inquiry)
   Decision { outcome: :kept(agent, @accounts[receiver].share.neighborhood, held_until), receiver }
 }
 

@@ -1,9 +1,11 @@
 // Harm that can't come of dealing by the rules in rules.stet, which every Dealer does.
+import time
 import ./logbook { Entry, Inquiry, Outcome }
-import ./plans { Share, are_distinct }
+import ./plans { Plan, Share, are_distinct }
+import ./report { Report, count_assigned, mentions, spares_agents }
 import ./rules {
-  History, asked_for_pause, earns, end_of_9999, exact_pace, has_begun, is_in_month, is_on_calendar,
-  one_lead, speaks,
+  History, asked_for_pause, earns, end_of_9999, exact_pace, has_begun, count_handovers,
+  months_after, is_in_month, is_on_calendar, one_lead, speaks,
 }
 
 // A lead that's dealt afresh is counted as received by exactly one share, and no lead is by two.
@@ -60,6 +62,49 @@ pub proof fn is_assigned_if_possible(
   claim outcome is not :unassigned(_)
 
   prove history.is_free(agent, at)
+}
+
+// This and the next are about two months that are run by themselves. What they require of each
+// report is what `deal_month` claims. No inquiry is in both reports.
+pub proof fn is_listed_in_one_month(
+  first: Report,
+  plan: Plan,
+  second: Report,
+  other: Plan,
+  inquiry: Inquiry,
+) {
+  require first.keeps_to_month(plan) and second.keeps_to_month(other)
+  require other.time_zone == plan.time_zone and other.month != plan.month
+
+  claim mentions(first.assignments, first.unassigned, inquiry) == 0
+    or mentions(second.assignments, second.unassigned, inquiry) == 0
+}
+
+// If the next plan has the report's `held_over`, the two reports together never hand an agent more
+// than their cap on any day. If their cap changes, it's the larger one that's never exceeded.
+pub proof fn caps_hold_across_months(
+  first: Report,
+  plan: Plan,
+  second: Report,
+  next: Plan,
+  name: Text,
+  cap: Int,
+  day: time.Date,
+) {
+  require first.keeps_to_month(plan) and spares_agents(first.assignments, plan)
+  require second.keeps_to_month(next) and spares_agents(second.assignments, next)
+  require next.time_zone == plan.time_zone and next.month > plan.month
+  require next.held_over == first.held_over
+  require plan.agents.get(name)?.daily_cap is some(before) and before <= cap
+  require next.agents.get(name)?.daily_cap is some(after) and after <= cap
+
+  claim count_assigned(first.assignments, plan, name, day)
+      + count_assigned(second.assignments, next, name, day)
+    <= cap
+
+  prove every at: Moment { rules.local_time(next, at) == rules.local_time(plan, at) }
+  prove count_handovers(first.held_over, next, name, day)
+    == count_handovers(first.held_over, plan, name, day)
 }
 
 // Whatever the plan's hold, a returning buyer whose agent is available goes to them at once.

@@ -6,7 +6,10 @@ import ./credits
 import ./dealer { Dealer }
 import ./logbook { Entry, Inquiry, Obstacle }
 import ./plans { Handover, Money, Plan, Share }
-import ./rules { History, handover, has_room, is_at_work, is_in_month, is_on }
+import ./rules {
+  History, count_handovers, handover, has_begun, has_room, is_at_work, is_in_month, is_on,
+  months_after, one_lead,
+}
 
 part proofs/report
 
@@ -36,7 +39,11 @@ pub Report is Json { omits_defaults = true }
 
 pub spec fn Assignment.handover(self) -> Moment { @held_until else @inquiry.at }
 
-spec fn mentions(assignments: [Assignment], unassigned: [Unassigned], inquiry: Inquiry) -> Int {
+internal spec fn mentions(
+  assignments: [Assignment],
+  unassigned: [Unassigned],
+  inquiry: Inquiry,
+) -> Int {
   assignments.count(item => item.inquiry == inquiry)
     + unassigned.count(item => item.inquiry == inquiry)
 }
@@ -101,19 +108,20 @@ spec fn lists_unassigned(unassigned: [Unassigned], entries: [Entry]) -> Bool {
   }
 }
 
-spec fn lists_held_over(held_over: [Handover], entries: [Entry], plan: Plan) -> Bool {
-  late = entries.filter(entry => {
-    entry.outcome.agent() is not none
-      and not is_in_month(plan, handover(entry.inquiry, entry.outcome))
-  })
+spec fn is_held_over(entry: Entry, plan: Plan) -> Bool {
+  entry.outcome.agent() is not none
+    and not is_in_month(plan, handover(entry.inquiry, entry.outcome))
+}
 
+spec fn lists_held_over(held_over: [Handover], entries: [Entry], plan: Plan) -> Bool {
+  late = entries.filter(entry => is_held_over(entry, plan))
   held_over.size == late.size and every at, item in held_over {
     late[at].outcome.agent() == item.agent
       and item.at == handover(late[at].inquiry, late[at].outcome)
   }
 }
 
-spec fn spares_agents(assignments: [Assignment], plan: Plan) -> Bool {
+internal spec fn spares_agents(assignments: [Assignment], plan: Plan) -> Bool {
   opaque
   (every item in assignments { is_at_work(plan, item.agent, item.handover()) })
     and every name, _ in plan.agents {
@@ -123,8 +131,49 @@ spec fn spares_agents(assignments: [Assignment], plan: Plan) -> Bool {
     }
 }
 
-spec fn count_assigned(assignments: [Assignment], plan: Plan, agent: Text, day: time.Date) -> Int {
+internal spec fn count_assigned(
+  assignments: [Assignment],
+  plan: Plan,
+  agent: Text,
+  day: time.Date,
+) -> Int {
   assignments.count(item => item.agent == agent and is_on(day, plan, item.handover()))
+}
+
+// The report lists only inquiries of the plan's month. None is handed over before it, and
+// `held_over` has as many for each later day as the agent is handed then.
+internal spec fn Report.keeps_to_month(self, plan: Plan) -> Bool {
+  opaque
+  (every item in @assignments {
+    is_in_month(plan, item.inquiry.at) and has_begun(plan, item.handover())
+  })
+    and (every item in @unassigned { is_in_month(plan, item.inquiry.at) })
+    and every name: Text {
+      every day: time.Date {
+        if months_after(plan, day) > 0 {
+          count_handovers(@held_over, plan, name, day)
+            == count_assigned(@assignments, plan, name, day)
+        }
+      }
+    }
+}
+
+// What a statement has received is just what this report lists for its share.
+spec fn Report.counts_own_leads(self) -> Bool {
+  opaque
+  every statement in @statements {
+    every tally in statement.grades {
+      tally.received.units == one_lead * count_received(@assignments, statement.share, tally.grade)
+    }
+  }
+}
+
+spec fn count_received(assignments: [Assignment], share: Share, grade: Text) -> Int {
+  assignments.count(item => {
+    item.agent == share.agent
+      and item.neighborhood == share.neighborhood
+      and item.inquiry.grade == grade
+  })
 }
 
 // Deals the inquiries in order of time. Those with the same time keep the order that they're given
@@ -143,6 +192,9 @@ pub fn deal_month(take plan: Plan, take inquiries: List<Inquiry>) -> Report {
   // By the report's own list and the plan's `held_over`, nobody was handed more than their cap on
   // any day of the plan's time zone, or any lead while they were away or off hours.
   claim if succeeds { spares_agents(result.assignments, old plan) }
+  claim if succeeds {
+    result.keeps_to_month(old plan) and result.counts_own_leads()
+  }
 
   var dealer = Dealer.new(plan)
   inquiries.sort_by(inquiry => inquiry.at)
@@ -163,6 +215,8 @@ pub fn deal_month(take plan: Plan, take inquiries: List<Inquiry>) -> Report {
 pub fn Report.of(dealer: Dealer) -> Report {
   claim result.tells(dealer.history())
   claim spares_agents(result.assignments, dealer.plan) by { spared(dealer, result.assignments) }
+  claim result.keeps_to_month(dealer.plan) by { kept_to_month(result, dealer.history()) }
+  claim result.counts_own_leads() by { counted_own_leads(result, dealer.history()) }
   claim every inquiry: Inquiry {
     mentions(result.assignments, result.unassigned, inquiry)
       == times_logged(dealer.logbook.entries, inquiry)

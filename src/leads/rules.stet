@@ -86,7 +86,7 @@ pub spec fn History.is_next(self, share: Share, inquiry: Inquiry) -> Bool {
   }
 }
 
-spec fn History.is_agents_furthest_behind(self, share: Share, inquiry: Inquiry) -> Bool {
+pub spec fn History.is_agents_furthest_behind(self, share: Share, inquiry: Inquiry) -> Bool {
   @plan.covers(share, inquiry.area) and every other in @plan.shares {
     if other.agent == share.agent and @plan.covers(other, inquiry.area) {
       @behind(other, inquiry) <= @behind(share, inquiry)
