@@ -101,10 +101,6 @@ pub proof fn caps_hold_across_months(
   claim count_assigned(first.assignments, plan, name, day)
       + count_assigned(second.assignments, next, name, day)
     <= cap
-
-  prove every at: Moment { rules.local_time(next, at) == rules.local_time(plan, at) }
-  prove count_handovers(first.held_over, next, name, day)
-    == count_handovers(first.held_over, plan, name, day)
 }
 
 // Whatever the plan's hold, a returning buyer whose agent is available goes to them at once.

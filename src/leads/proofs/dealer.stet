@@ -344,7 +344,6 @@ proof fn eligible_later(
 
   claim are_eligible_offers(chosen, history, inquiry) and not chosen.is_empty()
 
-  prove every offer in offers { soonest <= offer.opening }
   prove any offer in offers { offer.opening == soonest }
 
   // To be within the grace of the soonest opening is to be within the grace of them all.
