@@ -10,7 +10,7 @@ credits owed for shortfalls. A small command drives it.
 
 The command exits with 1 for bad input, 2 for a wrong argument or a file it can't read, and 3 if
 output was lost, as on a full disk. A month of a million inquiries takes about 7 seconds and 800 MB.
-With a `hold` it's about 12 seconds, or 45 if the caps are full for a week ahead all month.
+With a `hold` it's about 12 seconds, or 50 if the caps are full for a week ahead all month.
 
 ## How leads are dealt
 1. **Entitlement.** A share earns its percentage of each inquiry in its neighborhood, unless its
@@ -18,10 +18,10 @@ With a `hold` it's about 12 seconds, or 45 if the caps are full for a week ahead
    leads and 30% of the cold ones.
 2. **Openings.** An agent is *available* if they're not away, within their hours and below their
    daily cap. Their *opening* for an inquiry is the first such moment from its time on. It has to be
-   in the month, and within the `hours` of the plan's `hold`, which are 0 by default. An agent who's
-   on a pause when the buyer asks has none. A lead is handed over at its agent's opening, and is
-   *held* if that's later than the inquiry. It counts toward the cap of the day that it's handed
-   over, and toward everything else from when the buyer asks.
+   within the `hours` of the plan's `hold`, which are 0 by default, and may be in the next month. An
+   agent who's on a pause when the buyer asks has none. A lead is handed over at its agent's opening,
+   and is *held* if that's later than the inquiry. It counts toward the cap of the day that it's
+   handed over. For everything else, it counts from when the buyer asks, and only in that month.
 3. **Returning buyers** go to their agent, if that agent has an opening. A buyer whose agent has left
    is dealt as a new one.
 4. **Any other inquiry** goes to the eligible share that's furthest behind on its grade. A share is
@@ -56,6 +56,7 @@ The plan is JSON, as in [demo/plan.json](demo/plan.json).
 | `agents` | Each one's `languages`, and optionally `hours`, `daily_cap` and `absences` |
 | `shares` | An `agent`, a `neighborhood`, a `percent` and the `price` paid for the month |
 | `buyers` (optional) | Each earlier buyer's agent. Last month's JSON report has this field. |
+| `held_over` (optional) | The `agent` of each lead that last month held into this one, and the moment `at` which they get it. Last month's JSON report has this field, if there are any. |
 | `former_agents` (optional) | The names of agents who have left, whose `buyers` are dealt as new ones. They can't be in `agents` or have a share |
 | `catch_up` (optional) | The limit in steps 5 and 6, which is `{"factor": 2, "burst": 2}` by default |
 | `hold` (optional) | The `hours` that a buyer may wait, and the `grace` in step 4. Both are whole hours from 0 to 168. The default is `{"hours": 0, "grace": 2}`, which holds nothing |
@@ -69,6 +70,19 @@ its offset from UTC. An empty `language` means that any agent will do.
 ## Held leads in the report
 In JSON, a held assignment has `held_until`, in UTC like an inquiry's `at`. In the table, its note is
 "held until 2027-01-05 09:00", by the plan's clocks.
+
+## From one month to the next
+Run the months in order, and copy two fields from each JSON report into the next month's plan, in
+place of any that it has:
+- `buyers`, so that buyers stay with their agents.
+- `held_over`, which the report has only if a lead is held past the month's end. It looks like
+  `[{"agent": "Ana", "at": "2027-02-01T09:00:00.000Z"}]`. Each of those takes a place in its agent's
+  cap for that day, and counts for nothing else. **If you leave it out, an agent can be handed more
+  than their cap in the month's first week,** and nothing will warn you.
+
+A month's plan also decides the handovers in the days after it. So list the absences of next month's
+first week in both plans. A lead that's already held isn't moved for an absence, new hours or a lower
+cap that only the next plan has.
 
 ## Using the library
 In another project, run `stet add DIR site/leads`, and write `import site/leads` where the example
@@ -100,18 +114,23 @@ inquiries went. These are proved for every plan and every sequence of inquiries:
 - **Nothing is lost.** A `Dealer` refuses an inquiry only if its id is repeated, its grade is unknown
   or it's outside the month, and then nothing changes. Every other is recorded once.
 - **Caps and time off.** Held or not, nobody is handed more leads in a day than their cap, nor any
-  while away or outside their hours. Days and hours are those of the plan's time zone.
+  while away or outside their hours. Days and hours are those of the plan's time zone. The plan's
+  `held_over` counts toward the caps, and if that alone fills a day, nothing is added to it.
+- **Two months.** A report lists only inquiries of its own month, and its statements count as
+  received only the leads that it lists. So no inquiry is in the reports of two months with the same
+  time zone. If the second plan also has the first report's `held_over`, the two together hand no
+  agent more than their cap on any day. Where the plans give different caps, that's the larger.
 - **Held leads.** A lead is handed over at the first moment that its agent is available, counting
-  the leads that were dealt before it. That's in the month, and within the plan's `hours`. Returning
-  buyers apart, a lead is held only if no share could take it at once, and for no more than the
-  `grace` beyond the soonest opening.
+  the leads that were dealt before it. That's within the plan's `hours`, in the month or after it.
+  Returning buyers apart, a lead is held only if no share could take it at once, and for no more
+  than the `grace` beyond the soonest opening.
 - **Returning buyers** stay with their agent if that agent has an opening, and go to them at once if
   they're available. A former agent's buyers are dealt as new ones.
 - **Furthest behind.** Any other lead goes to the eligible share that's furthest behind on its grade,
   unless it follows an outage. Then it goes to an eligible share that's within the limit on bursts,
   or to any eligible one if none is. Of those, it goes to the most overdue, and otherwise to the one
   that's furthest behind. An inquiry is unassigned only if there's no opening for the buyer's agent,
-  nor for any agent who covers the area and speaks the language.
+  nor for any agent who covers the area and speaks the language, however late in the month it comes.
 - **Pauses.** A lead during a pause leaves the paused share just as far behind on each grade as it
   was. It puts the share that gets it back by no more than the area's other shares earned from it,
   and so not at all if they're all paused.
@@ -136,12 +155,13 @@ inquiries went. These are proved for every plan and every sequence of inquiries:
   on another grade that's at least as good.
 - **The report** has each inquiry in exactly one of its two lists, with the agent and the share that
   it went to, and when it's held until. Its statements have those amounts and credits, its total is
-  their sum, and it hands on each buyer's latest agent, unless that one has left. `deal_month` deals
-  in order of time.
+  their sum, and it hands on each buyer's latest agent, unless that one has left. Its `held_over`
+  is just the handovers after the month's end. `deal_month` deals in order of time.
 
 The proofs stop at the `Report` value, and are about calls that return. They take the time zone
 database and the library that reads it as given. Arithmetic and lookups that aren't proved safe are
-checked at run time. Nothing is held outside the years 0 to 9999.
+checked at run time. Nothing is held outside the years 0 to 9999, or for a day of the month before
+where the clocks go back across the month's first midnight.
 
 These are only tested:
 - which languages match
@@ -155,5 +175,5 @@ These are only tested:
 - reading the files, and printing the tables and the JSON
 
 The tests compare the library with a slow model on random months, which include holds, changes of the
-clocks and zones east of UTC. They also check the spec's rules on a month of 200,000 inquiries
-through the built command, with a hold and without.
+clocks, zones east of UTC and two months in a row. They also check the spec's rules on a month of
+200,000 inquiries through the built command, with a hold and without.
