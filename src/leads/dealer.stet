@@ -548,7 +548,7 @@ fn Dealer.opening(self, name: Str, inquiry: Inquiry, lead: Lead) -> Moment? {
 
   if @unavailability(name, inquiry.at, lead.wall) is none { return inquiry.at }
   agent = @plan.agents[name]
-  last = last_chance(@plan.hold, inquiry.at, @calendar_end)
+  last = last_chance(@plan, inquiry.at, @calendar_end)
   if last == inquiry.at or agent.is_paused(inquiry.at) { return none }
   var at = inquiry.at
   loop {

@@ -3,8 +3,8 @@
 import time
 import zone
 import ./agents { Agent, only_starts_with_a_shift }
-import ./plans { Hold }
-import ./rules { is_on_calendar }
+import ./plans { Plan }
+import ./rules { deadline, end_of_9999, is_on_calendar }
 
 part proofs/openings
 
@@ -16,9 +16,12 @@ pub fn calendar_end(clocks: zone.Zone) -> Moment {
 
 // Returns the last moment to look at. Clocks show nothing outside the years 0 to 9999, so a moment
 // there would pass for one in the first or the last of their months.
-pub fn last_chance(hold: Hold, asked: Moment, end: Moment) -> Moment {
+pub fn last_chance(plan: Plan, asked: Moment, end: Moment) -> Moment {
+  proved require end == end_of_9999(plan)
+  claim result == deadline(plan, asked)
+
   if asked.ms() < time.min_millis or asked > end { return asked }
-  min(asked + 1h * hold.hours, end)
+  min(asked + 1h * plan.hold.hours, end)
 }
 
 // The agent is away at the `later` moment, or else it's the same day and nothing that kept them
