@@ -109,70 +109,79 @@ test "deal one inquiry, and report so far" {
 ```
 
 ## What's proved, and what's tested
-The rules are stated in [rules.stet](src/leads/rules.stet), in terms of the plan and of where earlier
-inquiries went. These are proved for every plan and every sequence of inquiries:
+The rules are stated in [rules.stet](src/leads/rules.stet). These are proved for every plan and every
+sequence of inquiries:
 - **Nothing is lost.** A `Dealer` refuses an inquiry only if its id is repeated, its grade is unknown
   or it's outside the month, and then nothing changes. Every other is recorded once.
+- **Unassigned inquiries.** An inquiry is unassigned only if there's no opening for the buyer's agent,
+  nor for any agent who covers the area and speaks the language, however late in the month it comes.
 - **Caps and time off.** Held or not, nobody is handed more leads in a day than their cap, nor any
-  while away or outside their hours. Days and hours are those of the plan's time zone. The plan's
-  `held_over` counts toward the caps, and if that alone fills a day, nothing is added to it.
-- **Two months.** A report lists only inquiries of its own month, and its statements count as
-  received only the leads that it lists. So no inquiry is in the reports of two months with the same
-  time zone. If the second plan also has the first report's `held_over`, the two together hand no
-  agent more than their cap on any day. Where the plans give different caps, that's the larger.
-- **Held leads.** A lead is handed over at the first moment that its agent is available, counting
-  the leads that were dealt before it. That's within the plan's `hours`, in the month or after it.
-  Returning buyers apart, a lead is held only if no share could take it at once, and for no more
-  than the `grace` beyond the soonest opening.
+  while away or outside their hours. The plan's `held_over` counts toward the caps, and if that alone
+  fills a day, nothing is added to it.
+- **Two months,** if they have the same time zone. No inquiry is in both reports, and each report's
+  statements count as received only the leads that it lists. If you copy `held_over`, the two months
+  together hand no agent more than their cap on any day, or the larger cap if the plans differ.
+- **Held leads.** A lead is handed over at the first moment that its agent is available, and within
+  the hold's `hours`, even if that's in the next month. Unless it's going back to the buyer's own
+  agent, it's held only if no share could take it at once, and until no later than the `grace` after
+  the soonest opening.
 - **Returning buyers** stay with their agent if that agent has an opening, and go to them at once if
   they're available. A former agent's buyers are dealt as new ones.
-- **Furthest behind.** Any other lead goes to the eligible share that's furthest behind on its grade,
-  unless it follows an outage. Then it goes to an eligible share that's within the limit on bursts,
-  or to any eligible one if none is. Of those, it goes to the most overdue, and otherwise to the one
-  that's furthest behind. An inquiry is unassigned only if there's no opening for the buyer's agent,
-  nor for any agent who covers the area and speaks the language, however late in the month it comes.
-- **Pauses.** A lead during a pause leaves the paused share just as far behind on each grade as it
-  was. It puts the share that gets it back by no more than the area's other shares earned from it,
-  and so not at all if they're all paused.
+- **Furthest behind.** Any other lead goes to the eligible share that's furthest behind on its grade.
+  If the lead follows an outage, two things come before that: first being within the limit on bursts,
+  and then being the most overdue.
+- **Pauses.** While an agent is on a pause, their share gets no further behind or ahead on any grade.
+  Taking a lead meanwhile costs another share no more in the ranking than the area's other shares
+  earned from it, and so nothing if they're all paused. Who gets how many leads after the pause isn't
+  proved.
 - **Entitlement.** A share earns exactly its percentage of each inquiry in its neighborhood, under
   that inquiry's grade, and nothing during a pause that its agent asked for.
 - **Leads received.** A lead is counted once, under its grade, by one share of the agent who got it.
   Only a returning buyer outside all of their agent's neighborhoods counts toward none.
-- **Catching up.** Count only the leads that follow an outage, returning buyers apart. In any
-  stretch of them that ends with one dealt to a share, the share took no more than its pace and the
-  plan's `burst`. That leaves out a stretch whose last lead found every eligible share at the limit.
-  A pace is never below the share's percentage. Unless an area is sold above 100%, an agent's paces
-  add up to less than a whole lead while they have a rival, before each is rounded up to 0.0001.
-- **Floors.** In any stretch of the month that ends with a share being passed over for a lead that
-  follows an outage, it got no less than its floor minus the plan's `burst`. That leaves out a
-  stretch whose last lead went to another overdue share or a returning buyer's agent, or found this
-  one at its own limit on bursts. For a lead that follows an outage, a share with a rival has a
-  floor of at least its percentage over the `factor`, rounded down to 0.01%, unless the area is sold
-  above 100%.
+- **Catching up.** Taking a lead never puts a share more than `burst` leads ahead of its pace in
+  step 5, counting from any earlier point, unless every eligible share is at that limit. A pace is
+  never below the share's percentage. Unless the area is sold above 100%, an agent's paces leave part
+  of each lead to their rivals, before each pace is rounded up to 0.01%.
+- **Floors.** Passing a share over never leaves it more than `burst` leads short of its floor in
+  step 6, counting from any earlier point, unless the lead goes to another overdue share, or this one
+  is at its own limit on bursts. Unless the area is sold above 100%, a share with a rival has a floor
+  of at least its percentage divided by the `factor`, rounded down to 0.01%.
 - **Credits.** A credit is exactly what step 7 and NOTES.md say, to the cent. It's between zero and
   the price, and never more than was paid for the leads that were earned and not received. Missing
   leads of a grade are paid for in full, however many poorer ones the share got, unless it's ahead
   on another grade that's at least as good.
 - **The report** has each inquiry in exactly one of its two lists, with the agent and the share that
-  it went to, and when it's held until. Its statements have those amounts and credits, its total is
-  their sum, and it hands on each buyer's latest agent, unless that one has left. Its `held_over`
-  is just the handovers after the month's end. `deal_month` deals in order of time.
+  it went to, and when it's held until. Its statements have the entitlements, leads and credits
+  above, and its total is the sum of the credits. Its `buyers` has each buyer's latest agent, unless
+  that one has left, and its `held_over` has just the handovers after the month's end. `deal_month`
+  deals in order of time.
 
-The proofs stop at the `Report` value, and are about calls that return. They take the time zone
-database and the library that reads it as given. Arithmetic and lookups that aren't proved safe are
-checked at run time. Nothing is held outside the years 0 to 9999, or for a day of the month before
-where the clocks go back across the month's first midnight.
+Those proofs have these limits:
+- A lead goes by the hours, absences and cap in the plan of the month in which the buyer asked. So a
+  held lead can reach an agent whom only the next month's plan has away, off hours or gone.
+- Paces and floors apply only to leads that follow an outage, that the share is eligible for, and that
+  don't go back to a buyer's own agent. They count all grades together, so they promise a number of
+  leads, and no mix of grades. A pause doesn't turn them on.
+- Nothing is held outside the years 0 to 9999, or for a day of the month before where the clocks go
+  back across the month's first midnight.
+- The proofs stop at the `Report` value, and don't rule out a panic or a call that never ends.
+  Arithmetic and lookups that aren't proved safe are checked at run time. The time zone database, and
+  the library that reads it, are taken as given.
 
 These are only tested:
 - which languages match
 - who wins a tie, with or without a pause, and that inquiries with the same time are dealt in the order given
 - the reason that's given for an unassigned inquiry
 - which plans are refused, and that `deal_month` accepts a valid month
-- that agents who can all take every lead end the month near their shares
-- that after pauses, such agents get close to their shares of the leads that follow
-- that nobody is shut out after pauses, unless the area is sold above 100%
-- that paces and floors together leave every agent a fair part of the leads after outages
 - reading the files, and printing the tables and the JSON
+
+These are tested only for agents who can all take every lead when they aren't away:
+- that with no absences they end the month near their shares, and after pauses get close to their
+  shares of the leads that follow, if the area is sold at exactly 100%
+- that paces and floors together leave every agent a fair part of the leads after outages
+- that nobody is shut out after pauses, unless the area is sold above 100%. **Where agents differ in
+  caps, hours or areas, one can get nothing for days after another's pause.** That's an open bug,
+  in [REVIEWS.md](REVIEWS.md).
 
 The tests compare the library with a slow model on random months, which include holds, changes of the
 clocks, zones east of UTC and two months in a row. They also check the spec's rules on a month of
