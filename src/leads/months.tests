@@ -142,3 +142,52 @@ test "an agent who covers two pauses keeps their place" {
   for name in ["Ana", "Cy"] { plan.agents[name].absences = away_for(:pause, 100) }
   expect leads(deal_month(plan, hourly(300)), from: 100) == [80, 40, 80]
 }
+
+fn working(days: [Weekday], from: Int, until: Int) -> List<Shift> {
+  [
+    Shift {
+      days: copy days,
+      from: time.time_of_day(hour(from)),
+      until: time.time_of_day(hour(until)),
+    },
+  ]
+}
+
+fn office_hours() -> List<Shift> { working([:mon, :tue, :wed, :thu, :fri], 9, 17) }
+
+fn all_working(hours: List<Shift>, percents: [Int]) -> Plan {
+  var plan = plan_of(percents)
+  for name in plan.agents.keys() { plan.agents[name].hours = hours }
+  plan
+}
+
+// A pause from the month's first moment until this day begins.
+fn paused_until(day: Int) -> List<Absence> { away_for(:pause, 24 * (day - 1)) }
+
+test "when most inquiries come after hours, the rest are still divided by size" {
+  set_time_limit(120s)
+  month = deal_month(all_working(office_hours(), [35, 65]), hourly(744))
+  expect leads(month) == [59, 109] and credits(month) == [270.70, 503.49]
+  expect month.unassigned.size == 576
+}
+
+test "so are they when some buyers ask in a language that nobody speaks" {
+  set_time_limit(120s)
+  var inquiries = hourly(744)
+  for number in 0..744 by 4 { inquiries[number].language = "fr" }
+  expect leads(deal_month(plan_of([10, 90]), inquiries)) == [56, 502]
+}
+
+test "the unsold part still makes up for unassigned inquiries, once nobody is owed a lead" {
+  set_time_limit(120s)
+  month = deal_month(all_working(working(Weekday.all, 7, 21), [40, 10]), hourly(744))
+  expect leads(month) == [328, 106] and credits(month) == [0, 0]
+  expect leads(deal_month(all_working(office_hours(), [40, 10]), hourly(744))) == [151, 17]
+}
+
+test "what went unassigned during a pause isn't made up from the agent who paused" {
+  set_time_limit(120s)
+  var plan = all_working(office_hours(), [50, 50])
+  plan.agents["Ana"].absences = paused_until(15)
+  expect leads(deal_month(plan, hourly(744)), from: 14 * 24) == [44, 44]
+}
