@@ -427,6 +427,36 @@ test "agents who are always there end within two leads of their share of every g
   }
 }
 
+// The agents are alike, so each could take any lead. Part of the area may be unsold.
+test "however many inquiries go unassigned, each agent gets their share of the rest" (seed: u32) {
+  var rng = random.new(seed), plan = plan_with([])
+  days = Weekday.all.filter(_ => rng.below(4) > 0)
+  shift = Shift { days, from: random_clock(edit rng), until: random_clock(edit rng) }
+  var unsold = 100
+  for name in ["Ana", "Ben", "Cy"] {
+    percent = rng.below(unsold + 1)
+    unsold -= percent
+    if percent > 0 { plan.shares.push(share(name, "East", Hundredths(percent))) }
+    plan.agents[name].hours = [shift]
+  }
+
+  if rng.below(2) == 0 { plan.hold.hours = rng.below(12) }
+  in_french = rng.below(4)
+  inquiries = List.filled_by(400, number => Inquiry {
+    ..inquiry(number, hour(number)),
+    grade: pick(edit rng, "hot warm warm cold cold cold"),
+    language: if rng.below(4) < in_french { "fr" } else { "en" },
+  })
+
+  month = deal_month(plan, inquiries)
+  for statement in month.statements {
+    for tally in statement.grades {
+      dealt = month.assignments.count(made => made.inquiry.grade == tally.grade)
+      expect tally.received.units > dealt * statement.share.percent.units - 2 * one_lead
+    }
+  }
+}
+
 test "whoever paused, each agent gets within two leads of their share of what follows" (seed: u32) {
   var rng = random.new(seed)
   first = 1 + rng.below(98)

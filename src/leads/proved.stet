@@ -162,6 +162,27 @@ pub proof fn nobody_is_held_back(
   }
 }
 
+// Only a returning buyer, the limit on bursts or a floor sends a lead past an eligible share that's
+// owed it, to one that's owed less.
+pub proof fn owed_shares_come_first(
+  history: History,
+  inquiry: Inquiry,
+  outcome: Outcome,
+  share: Share,
+) {
+  require history.allows(inquiry, outcome) and history.keeper(inquiry) is none
+  require history.plan.shares.has(share) and history.is_eligible(share, inquiry)
+  require history.owed(share, inquiry) > 0
+
+  claim any winner in history.plan.shares {
+    outcome.counts_toward(winner)
+      and (history.owed(winner, inquiry) >= history.owed(share, inquiry)
+        or (history.follows_outage(inquiry)
+          and (not history.is_within_limit(share, inquiry)
+            or history.overdue(winner, inquiry) > 0)))
+  }
+}
+
 // During a pause, a lead puts a share back by no more than the area's other shares earned from it,
 // and so never by the part that was given up. If all the others are paused, it costs nothing.
 pub proof fn covering_costs_nothing(history: History, entry: Entry, share: Share, next: Inquiry) {

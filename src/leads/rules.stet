@@ -101,6 +101,17 @@ pub spec fn History.behind(self, share: Share, inquiry: Inquiry) -> Int {
   @earned(share, inquiry.grade) + share.percent.units - @counted(share, inquiry.grade)
 }
 
+// The same, but counting only the inquiries that were assigned, and this one. The share is owed the
+// lead unless this is zero.
+pub spec fn History.owed(self, share: Share, inquiry: Inquiry) -> Int {
+  opaque
+
+  claim result >= 0
+
+  due = @earned_of_assigned(share, inquiry.grade) + share.percent.units
+  max(due - @counted(share, inquiry.grade), 0)
+}
+
 pub spec fn History.is_within_limit(self, share: Share, inquiry: Inquiry) -> Bool {
   @burst(share) + one_lead - @pace(share, inquiry) <= @plan.catch_up.burst.units
 }
@@ -144,6 +155,14 @@ pub spec fn is_during_pause(plan: Plan, inquiry: Inquiry) -> Bool {
 
 pub spec fn History.earned(self, share: Share, grade: Text) -> Int {
   @entries.sum(entry => if entry.inquiry.grade == grade {
+    earns(@plan, share, entry.inquiry)
+  } else {
+    0
+  })
+}
+
+pub spec fn History.earned_of_assigned(self, share: Share, grade: Text) -> Int {
+  @entries.sum(entry => if entry.inquiry.grade == grade and entry.outcome is not :unassigned(_) {
     earns(@plan, share, entry.inquiry)
   } else {
     0
