@@ -12,13 +12,13 @@
 3. Held or not, I'm never handed more leads in a day than my cap, whichever months they were asked
    in, nor any while I'm away or outside my hours.
 4. I earn no entitlement, and so no credit, during a pause that I asked for.
-5. Unless the limit on bursts or a floor says otherwise, a lead goes to the eligible agent who is
-   furthest behind on leads of that grade, so nobody is left with only the poor ones.
+5. Only a returning buyer, the limit on bursts or a floor sends a lead past the eligible shares that
+   are owed it. Each grade is ranked apart, so nobody is left with only the poor ones.
 6. Agents who come back from an outage catch up gradually, and nobody is shut out. They don't take
    every lead, alone or between them.
 7. I'm credited for what I paid for and didn't get, and never for more than I paid.
 8. Unless an agent who could take a lead is back from an outage, only a returning buyer keeps it
-   from the eligible share that's furthest behind.
+   from the eligible share that ranks highest.
 9. Covering the part that a paused agent gave up never puts me further back in line.
 10. A held lead reaches me at the first moment that I can take it, and no buyer waits longer than the
     plan allows.
@@ -58,12 +58,16 @@
 - A buyer's agent is the last who was given an inquiry of theirs, even one that reached a `Dealer`
   out of order.
 - Each share is an account of its own. Being ahead in one neighborhood doesn't cost an agent leads
-  or credit in another, and a lead in an overlap counts toward just one share, the furthest behind.
+  or credit in another, and a lead in an overlap counts toward just one share, the highest ranked.
 - Being ahead counts for the rest of the month.
 - Each inquiry is a lead, so a buyer who asks ten times counts as ten.
-- A tie goes to the share that's further behind over all grades, and then to the first in the plan.
+- A share is *owed* a lead if it's behind on that grade, counting only this inquiry and those that
+  went to an agent, returning buyers' included. Shares that are owed it rank first, the furthest
+  behind by that count leading. Ties and the rest go by who's furthest behind on the grade counting
+  unassigned inquiries too, then over all grades, and then by the plan's order. The same ranking
+  picks which of an agent's shares a returning buyer's lead counts toward.
 - While the agent of any share that covers an inquiry's area is on a pause, its lead counts for less
-  in deciding who's furthest behind, ties included. It counts as the percentages of the area's
+  in the ranking, by both counts and in ties. It counts as the percentages of the area's
   shares that aren't paused, added up, and never as more than one lead. Those include shares whose
   agents can't take it, as in an outage, so what they miss is still caught up. The same goes for a
   returning buyer's lead. It's one whole lead in statements, credits and daily caps, and toward the

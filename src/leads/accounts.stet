@@ -21,6 +21,9 @@ pub type Account {
   // What each grade's received leads count for in deciding who's furthest behind. That's less than
   // the tally says where a paused agent gave up part of a lead.
   pub readonly counted: List<Amount>,
+
+  // What the share has earned of each grade, leaving out the inquiries that went unassigned.
+  pub readonly due: List<Amount>,
   pub burst: Amount = 0,  // See catch_up.stet for these two.
   pub drought: Amount = 0,
 }
@@ -60,13 +63,20 @@ pub fn part_of_a_lead(percent: Percent) -> Amount { Leads.units(percent.units) }
 
 pub fn Account.new(take share: Share, grades: Map<Name, Points>) -> Account {
   tallies = grades.map((grade, points) => Tally { grade, points })
-  Account { share, tallies, counted: List.filled(grades.size, Amount(0)) }
+  zeros = List.filled(grades.size, Amount(0))
+  Account { share, tallies, counted: zeros, due: zeros }
 }
 
 // Counts an inquiry in the share's neighborhood, whoever gets it.
-pub fn Account.accrue(edit self, grade: Size, is_paused: Bool) {
+pub fn Account.accrue(edit self, grade: Size, is_paused: Bool, is_assigned: Bool) {
   claim @share == old @share and @burst == old @burst and @drought == old @drought
   claim @counted == old @counted
+  claim has_counted(
+    @due,
+    old @due,
+    grade,
+    if is_assigned and not is_paused { @share.percent.units } else { 0 },
+  )
   claim if is_paused {
     has_grown(@tallies, old @tallies, grade, earned: 0, waived: @share.percent.units, received: 0)
   } else {
@@ -77,12 +87,13 @@ pub fn Account.accrue(edit self, grade: Size, is_paused: Bool) {
 
   part = part_of_a_lead(@share.percent)
   if is_paused { @tallies[grade].waived += part } else { @tallies[grade].earned += part }
+  if is_assigned and not is_paused { @due[grade] += part }
 }
 
 // `weight` is what the lead counts for in deciding who's furthest behind.
 pub fn Account.receive(edit self, grade: Size, weight: Amount) {
   claim @share == old @share and @entitlement() == (old self).entitlement()
-  claim @burst == old @burst and @drought == old @drought
+  claim @burst == old @burst and @drought == old @drought and @due == old @due
   claim has_grown(@tallies, old @tallies, grade, earned: 0, waived: 0, received: Leads(1).units)
   claim has_counted(@counted, old @counted, grade, weight.units)
 
@@ -99,4 +110,9 @@ pub fn Account.behind_in_all(self) -> Leads { @tallies.sum(tally => tally.earned
 // lead.
 pub fn Account.behind_with_lead(self, grade: Size) -> Leads {
   @tallies[grade].earned - @counted[grade] + part_of_a_lead(@share.percent)
+}
+
+// The same, leaving out unassigned inquiries. The share is owed the lead unless this is zero.
+pub fn Account.owed(self, grade: Size) -> Amount {
+  max(@due[grade] - @counted[grade] + part_of_a_lead(@share.percent), 0)
 }

@@ -39,6 +39,10 @@ pub type Dealer {
   }
 
   claim every account in @accounts {
+    History { plan: @plan, entries: @logbook.entries }.is_due(account.share, account.due)
+  }
+
+  claim every account in @accounts {
     account.burst.units == History { plan: @plan, entries: @logbook.entries }.burst(account.share)
   }
 
@@ -216,6 +220,7 @@ fn settle(
   proved require entry.outcome == decision.outcome and decision.has_right_receiver(plan)
   proved require every account in accounts { history.adds_up_to(account.share, account.tallies) }
   proved require every account in accounts { history.counts_as(account.share, account.counted) }
+  proved require every account in accounts { history.is_due(account.share, account.due) }
   proved require decision.has_right_contenders(history, entry.inquiry)
   proved require every account in accounts { account.burst.units == history.burst(account.share) }
   proved require every account in accounts {
@@ -239,13 +244,18 @@ fn settle(
     history.followed_by(entry).counts_as(account.share, account.counted)
   }
 
+  claim every account in accounts {
+    history.followed_by(entry).is_due(account.share, account.due)
+  }
+
   claim every i, before in old accounts {
     if asked_for_pause(plan, before.share.agent, entry.inquiry.at) {
       accounts[i].entitlement() == before.entitlement()
     }
   }
 
-  weight = accrue(edit accounts, plan, entry.inquiry, lead)
+  is_assigned = entry.outcome is not :unassigned(_)
+  weight = accrue(edit accounts, plan, entry.inquiry, lead, is_assigned)
   if decision.receiver is some(position) { accounts[position].receive(lead.grade, weight) }
   update_limits(edit accounts, decision)
 
@@ -265,19 +275,25 @@ fn settle(
 
 // Gives each share its part of the inquiry, and returns the lead's weight. If any part was waived,
 // that's only what was earned, or the agent who paused would win it back from whoever covered.
-fn accrue(edit accounts: List<Account>, plan: Plan, inquiry: Inquiry, lead: Lead) -> Amount {
+fn accrue(
+  edit accounts: List<Account>,
+  plan: Plan,
+  inquiry: Inquiry,
+  lead: Lead,
+  is_assigned: Bool,
+) -> Amount {
   proved require belong_to(accounts, plan) and lead.places(inquiry, plan)
   claim result.units == rules.weight(plan, inquiry)
   claim accounts.size == old accounts.size
   claim every i, before in old accounts {
-    has_accrued(accounts[i], before, plan, inquiry, lead.grade)
+    has_accrued(accounts[i], before, plan, inquiry, lead.grade, is_assigned)
   }
 
   var earned: Amount = 0, is_any_paused = false
   for at, position in lead.covering {
     invariant every i, before in old accounts {
       if lead.covering[..at].has(i) {
-        has_accrued(accounts[i], before, plan, inquiry, lead.grade)
+        has_accrued(accounts[i], before, plan, inquiry, lead.grade, is_assigned)
       } else {
         accounts[i] == before
       }
@@ -289,7 +305,7 @@ fn accrue(edit accounts: List<Account>, plan: Plan, inquiry: Inquiry, lead: Lead
     prove not lead.covering[..at].has(position)
     edit account = accounts[position]
     is_paused = plan.agents[account.share.agent].is_paused(inquiry.at)
-    account.accrue(lead.grade, is_paused)
+    account.accrue(lead.grade, is_paused, is_assigned)
     if is_paused { is_any_paused = true } else { earned += part_of_a_lead(account.share.percent) }
   }
 
@@ -305,6 +321,7 @@ fn update_limits(edit accounts: List<Account>, decision: Decision) {
     accounts[i].share == before.share
       and accounts[i].tallies == before.tallies
       and accounts[i].counted == before.counted
+      and accounts[i].due == before.due
   }
 
   claim if decision.is_limited {
@@ -610,20 +627,22 @@ fn Dealer.closest_obstacle(self, inquiry: Inquiry, lead: Lead) -> Obstacle {
   obstacles.max_by(obstacle => Int(obstacle)) else :no_share
 }
 
-// Each candidate is about to earn its part of the lead, so that's counted. A tie goes to the
-// account that's further behind over all grades, so that the first in the plan doesn't get the
-// first lead of every grade.
+// Those that are owed the lead come first, since unassigned inquiries put a large share behind so
+// fast that it could take all the rest. Each candidate is about to earn its part of the lead, so
+// that's counted. A tie goes to the account that's further behind over all grades, so that the
+// first in the plan doesn't get the first lead of every grade.
 fn furthest_behind(accounts: [Account], candidates: [Size], grade: Size) -> Size? {
   claim if result is some(winner) { candidates.has(winner) } else { candidates.is_empty() }
   claim if result is some(winner) {
     every rival in candidates {
-      accounts[rival].behind_with_lead(grade) <= accounts[winner].behind_with_lead(grade)
+      (accounts[rival].owed(grade), accounts[rival].behind_with_lead(grade))
+        <= (accounts[winner].owed(grade), accounts[winner].behind_with_lead(grade))
     }
   }
 
   candidates.max_by(position => {
     account = accounts[position]
     part = part_of_a_lead(account.share.percent)
-    (account.behind_with_lead(grade), account.behind_in_all() + part)
+    (account.owed(grade), account.behind_with_lead(grade), account.behind_in_all() + part)
   })
 }

@@ -216,8 +216,23 @@ fn Model.need(self, share: Int, grade: Text?) -> Int {
   })
 }
 
+// Takes back what the share earned of unassigned inquiries. The last in the history is being dealt.
+fn Model.owed(self, share: Int, grade: Text) -> Int {
+  bought = @plan.shares[share]
+  lost = @history[..@history.size - 1].count(past => {
+    past.agent is none
+      and past.inquiry.grade == grade
+      and @covers(share, past.inquiry)
+      and not @absences(bought.agent, past.inquiry.at).has(:pause)
+  })
+
+  @need(share, grade) - lost * bought.percent.units
+}
+
 fn Model.neediest(self, shares: [Int], grade: Text) -> Int? {
-  shares.sorted_by(share => (-@need(share, grade), -@need(share, none), share)).first()
+  ranked = shares.sorted_by(share => (-@need(share, grade), -@need(share, none), share))
+  owed = ranked.filter(share => @owed(share, grade) > 0)
+  owed.sorted_by(share => -@owed(share, grade)).first() else ranked.first()
 }
 
 fn Model.is_anyone_back(self, openings: Map<Int, Moment>) -> Bool {

@@ -143,7 +143,7 @@ pub proof fn nobody_waits_needlessly(
 }
 
 // Unless an agent who could take a lead is back from an outage, only a returning buyer keeps it
-// from the eligible share that's furthest behind, whatever bursts and droughts there have been.
+// from the eligible share that ranks highest, whatever bursts and droughts there have been.
 pub proof fn nobody_is_held_back(
   history: History,
   inquiry: Inquiry,
@@ -157,8 +157,7 @@ pub proof fn nobody_is_held_back(
   }
 
   claim any winner in history.plan.shares {
-    outcome.counts_toward(winner)
-      and history.behind(winner, inquiry) >= history.behind(share, inquiry)
+    outcome.counts_toward(winner) and history.ranks_as_high(winner, share, inquiry)
   }
 }
 
@@ -184,10 +183,15 @@ pub proof fn owed_shares_come_first(
 }
 
 // During a pause, a lead puts a share back by no more than the area's other shares earned from it,
-// and so never by the part that was given up. If all the others are paused, it costs nothing.
+// and so never by the part that was given up. If all the others are paused, it costs nothing. That
+// goes for both of the ranking's counts.
 pub proof fn covering_costs_nothing(history: History, entry: Entry, share: Share, next: Inquiry) {
   spec plan = history.plan
-  spec lost = history.behind(share, next) - history.followed_by(entry).behind(share, next)
+  spec later = history.followed_by(entry)
+  spec lost = max(
+    history.behind(share, next) - later.behind(share, next),
+    history.owed(share, next) - later.owed(share, next),
+  )
 
   require are_distinct(plan.shares) and plan.shares.has(share)
   require any paused in plan.shares {
@@ -209,6 +213,7 @@ pub proof fn pause_keeps_its_place(history: History, entry: Entry, share: Share,
   require history.allows(entry.inquiry, entry.outcome)
   require asked_for_pause(history.plan, share.agent, entry.inquiry.at)
   claim history.followed_by(entry).behind(share, next) == history.behind(share, next)
+  claim history.followed_by(entry).owed(share, next) == history.owed(share, next)
 }
 
 // Take any stretch of the month that ends with a lead that's dealt to a share after an outage.

@@ -68,19 +68,19 @@ pub spec fn History.is_on_time(self, inquiry: Inquiry, outcome: Outcome) -> Bool
   @opening(agent, inquiry) == handover(inquiry, outcome) and outcome.held_until() != inquiry.at
 }
 
-// The share that's further behind on the inquiry's grade comes first. But after an outage, one
-// that's within the limit on bursts comes before one that isn't, and then the more overdue does.
+// The share that ranks higher comes first. But after an outage, one that's within the limit on
+// bursts comes before one that isn't, and then the more overdue does.
 pub spec fn History.is_next(self, share: Share, inquiry: Inquiry) -> Bool {
   every rival in @plan.shares {
     if @is_eligible(rival, inquiry) {
       if not @follows_outage(inquiry) {
-        @behind(rival, inquiry) <= @behind(share, inquiry)
+        @ranks_as_high(share, rival, inquiry)
       } else if @is_within_limit(rival, inquiry) != @is_within_limit(share, inquiry) {
         @is_within_limit(share, inquiry)
       } else if @overdue(rival, inquiry) != @overdue(share, inquiry) {
         @overdue(rival, inquiry) < @overdue(share, inquiry)
       } else {
-        @behind(rival, inquiry) <= @behind(share, inquiry)
+        @ranks_as_high(share, rival, inquiry)
       }
     }
   }
@@ -89,8 +89,17 @@ pub spec fn History.is_next(self, share: Share, inquiry: Inquiry) -> Bool {
 pub spec fn History.is_agents_furthest_behind(self, share: Share, inquiry: Inquiry) -> Bool {
   @plan.covers(share, inquiry.area) and every other in @plan.shares {
     if other.agent == share.agent and @plan.covers(other, inquiry.area) {
-      @behind(other, inquiry) <= @behind(share, inquiry)
+      @ranks_as_high(share, other, inquiry)
     }
+  }
+}
+
+// Shares rank by what they're owed of the inquiry's grade, and then by how far behind they are.
+pub spec fn History.ranks_as_high(self, share: Share, rival: Share, inquiry: Inquiry) -> Bool {
+  if @owed(rival, inquiry) != @owed(share, inquiry) {
+    @owed(rival, inquiry) < @owed(share, inquiry)
+  } else {
+    @behind(rival, inquiry) <= @behind(share, inquiry)
   }
 }
 
@@ -200,6 +209,14 @@ pub spec fn History.counts_as(self, share: Share, amounts: [Amount]) -> Bool {
   grades = @plan.grades.entry_list()
   amounts.size == grades.size
     and every at, amount in amounts { amount.units == @counted(share, grades[at].key) }
+}
+
+// These are what it earned of the inquiries that were assigned, in the same order.
+pub spec fn History.is_due(self, share: Share, amounts: [Amount]) -> Bool {
+  opaque
+  grades = @plan.grades.entry_list()
+  amounts.size == grades.size
+    and every at, amount in amounts { amount.units == @earned_of_assigned(share, grades[at].key) }
 }
 
 // The share has a tally for each of the plan's grades, in order, and all of them are right.

@@ -30,11 +30,13 @@ spec fn has_accrued(
   plan: Plan,
   inquiry: Inquiry,
   grade: Int,
+  is_assigned: Bool,
 ) -> Bool {
   earned = earns(plan, before.share, inquiry)
   waived = waives(plan, before.share, inquiry)
   after.share == before.share
     and after.counted == before.counted
+    and has_counted(after.due, before.due, grade, if is_assigned { earned } else { 0 })
     and after.burst == before.burst
     and after.drought == before.drought
     and has_grown(after.tallies, before.tallies, grade, earned, waived, received: 0)
@@ -291,6 +293,13 @@ proof fn ranks_as_history(dealer: Dealer, inquiry: Inquiry, lead: Lead) {
       tally = account.tallies[lead.grade]
       tally.earned.units - account.counted[lead.grade].units + account.share.percent.units
         == dealer.history().behind(account.share, inquiry)
+    }
+  }
+
+  claim every account in dealer.accounts {
+    lead.grade < account.due.size and lead.grade < account.counted.size and {
+      lack = account.due[lead.grade].units - account.counted[lead.grade].units
+      max(lack + account.share.percent.units, 0) == dealer.history().owed(account.share, inquiry)
     }
   }
 }
