@@ -7,9 +7,9 @@ import ./plans { Hundredths, Money, Plan, Share }
 import ./report { Report, deal_month }
 import ./samples { inquiry, moment, plan_with }
 
-const names: List<Text> = ["Ana", "Ben", "Cy"]
+const names: List<Text> = ["Ana", "Ben", "Cy", "Di"]
 
-// The percentages are Ana's, Ben's and Cy's, in that order.
+// The percentages are Ana's, Ben's, Cy's and Di's, in that order.
 fn plan_of(percents: [Int]) -> Plan {
   var plan = Plan {
     ..plan_with([]),
@@ -190,4 +190,44 @@ test "what went unassigned during a pause isn't made up from the agent who pause
   var plan = all_working(office_hours(), [50, 50])
   plan.agents["Ana"].absences = paused_until(15)
   expect leads(deal_month(plan, hourly(744)), from: 14 * 24) == [44, 44]
+}
+
+// Ana has 40% and is on a pause, Ben has 20% and is always there, and Cy has 40%.
+fn after_pause_beside(cy: Agent, until: Int) -> Report {
+  var plan = plan_of([40, 20, 40])
+  plan.agents["Ana"].absences = paused_until(until)
+  plan.agents["Cy"] = cy
+  deal_month(plan, hourly(744))
+}
+
+test "an agent who took what a capped rival couldn't isn't shut out after a pause" {
+  set_time_limit(120s)
+  month = after_pause_beside(Agent { languages: ["en"], daily_cap: 2 }, until: 22)
+  expect leads(month, from: 21 * 24) == [178, 42, 20]
+}
+
+test "nor is one who took what came outside a rival's hours" {
+  set_time_limit(120s)
+  month = after_pause_beside(Agent { languages: ["en"], hours: office_hours() }, until: 15)
+  afterward = month.assignments.filter(made => made.inquiry.at >= hour(14 * 24))
+  initials = afterward.map(made => made.agent[..1]).join("")
+  expect initials.split('B').map(run => run.size).max() == 19
+}
+
+test "nor do two agents who come back from pauses take it all between them" {
+  set_time_limit(120s)
+  var plan = plan_of([30, 10, 30, 30])
+  for name in ["Ana", "Cy"] { plan.agents[name].absences = paused_until(15) }
+  plan.agents["Di"].daily_cap = 2
+  expect leads(deal_month(plan, hourly(744)), from: 14 * 24) == [174, 27, 173, 34]
+}
+
+test "a minute's pause, whoever takes it, holds nobody back from leads that they're owed" {
+  set_time_limit(120s)
+  var plan = plan_of([50, 50])
+  plan.agents["Ana"].languages.push("es")
+  plan.agents[each("Ana", "Ben")].absences = [
+    Absence { kind: :pause, from: hour(0) + 10m, until: hour(0) + 11m },
+  ]
+  expect leads(deal_month(plan, in_two_languages(300))) == [151, 149]
 }
