@@ -470,7 +470,7 @@ fn Dealer.with_limits(
   is_limited: Bool,
 ) -> List<Contender> {
   proved require lists_eligible(eligible, @history(), _inquiry)
-  proved require is_limited == @history().follows_outage(_inquiry)
+  proved require is_limited == @history().follows(:outage, _inquiry)
   claim are_eligible(result, @history(), _inquiry)
 
   var held = Map<Str, Amount>(), at_stake: Amount = 0
@@ -514,7 +514,7 @@ fn Dealer.with_limits(
 
 fn Dealer.follows_outage(self, offers: [Offer], _inquiry: Inquiry) -> Bool {
   proved require are_eligible_offers(offers, @history(), _inquiry)
-  claim result == @history().follows_outage(_inquiry)
+  claim result == @history().follows(:outage, _inquiry)
 
   offers.any(offer => {
     agent = @plan.agents[@plan.shares[offer.position].agent]
@@ -525,7 +525,7 @@ fn Dealer.follows_outage(self, offers: [Offer], _inquiry: Inquiry) -> Bool {
 // The limit on bursts only decides between agents. It never leaves a buyer without one.
 fn Dealer.choose(self, contenders: [Contender], _inquiry: Inquiry, lead: Lead) -> Size? {
   proved require lead.places(_inquiry, @plan) and are_eligible(contenders, @history(), _inquiry)
-  proved require @history().follows_outage(_inquiry)
+  proved require @history().follows(:outage, _inquiry)
   claim if result is some(winner) {
     has_contender(contenders, winner) and @history().is_next(@plan.shares[winner], _inquiry)
   } else {

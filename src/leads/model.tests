@@ -587,3 +587,45 @@ test "whoever was away, nobody is shut out once they're back" (seed: u32) {
     }
   }
 }
+
+// Cy's cap, hours, language or outage keep him from most of his share, which leaves leads that
+// nobody is owed. Ben took more of those while Ana was on a pause.
+test "after a pause, nobody is shut out of the leads that no agent who can take them is owed" (
+  seed: u32,
+) {
+  var rng = random.new(seed)
+  ana = 10 + rng.below(31)
+  ben = 10 + rng.below(21)
+  var plan = plan_with([
+    share("Ana", "East", Hundredths(ana)),
+    share("Ben", "East", Hundredths(ben)),
+    share("Cy", "East", Hundredths(100 - ana - ben - rng.below(2) * 10)),
+  ])
+  plan.catch_up.factor = 1 + rng.below(2)
+  back = 100 + rng.below(250)
+  plan.agents["Ana"].absences = [Absence { kind: :pause, from: hour(0), until: hour(back) }]
+  edit cy = plan.agents["Cy"]
+  match rng.below(4) {
+    0 => cy.daily_cap = rng.below(3)
+    1 => cy.hours = [
+      Shift { days: [:mon], from: random_clock(edit rng), until: random_clock(edit rng) },
+    ]
+    2 => cy.languages = ["es"]
+    else => cy.absences = [Absence { kind: :outage, from: hour(0), until: hour(1000) }]
+  }
+
+  inquiries = List.filled_by(back + 300, number => Inquiry {
+    ..inquiry(number, hour(number)),
+    language: "en",
+  })
+
+  afterward = deal_month(plan, inquiries).assignments[back..].map(made => made.agent)
+
+  // Of any 150 leads, Ana is owed her percentage and Cy at most what he takes. Ben gets his
+  // percentage of the rest over the factor, less three.
+  for start in 0..=150 by 10 {
+    window = afterward[start..start + 150]
+    spare = 150 - 150 * ana / 100 - window.count(agent => agent == "Cy")
+    expect window.count(agent => agent == "Ben") >= spare * ben / (100 * plan.catch_up.factor) - 3
+  }
+}

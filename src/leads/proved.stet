@@ -152,9 +152,7 @@ pub proof fn nobody_is_held_back(
 ) {
   require history.allows(inquiry, outcome) and history.keeper(inquiry) is none
   require history.plan.shares.has(share) and history.is_eligible(share, inquiry)
-  require every other in history.plan.shares {
-    not (history.is_eligible(other, inquiry) and history.is_back_for(other.agent, inquiry))
-  }
+  require not history.follows(:outage, inquiry)
 
   claim any winner in history.plan.shares {
     outcome.counts_toward(winner) and history.ranks_as_high(winner, share, inquiry)
@@ -176,7 +174,7 @@ pub proof fn owed_shares_come_first(
   claim any winner in history.plan.shares {
     outcome.counts_toward(winner)
       and (history.owed(winner, inquiry) >= history.owed(share, inquiry)
-        or (history.follows_outage(inquiry)
+        or (history.follows(:outage, inquiry)
           and (not history.is_within_limit(share, inquiry)
             or history.overdue(winner, inquiry) > 0)))
   }
@@ -216,7 +214,7 @@ pub proof fn pause_keeps_its_place(history: History, entry: Entry, share: Share,
   claim history.followed_by(entry).owed(share, next) == history.owed(share, next)
 }
 
-// Take any stretch of the month that ends with a lead that's dealt to a share after an outage.
+// Take any stretch of the month that ends with a lead that's dealt to a share under the limit.
 // However far behind the share was, it took no more of such leads in that stretch than its pace and
 // the plan's burst. This leaves out a stretch whose last lead found every eligible share at the
 // limit, since somebody has to take it.
@@ -225,7 +223,7 @@ pub proof fn catches_up_gradually(history: History, share: Share, from: Int, las
   require 0 <= from <= last < history.entries.size
   require history.entries[last].outcome is :dealt(_, _, _)
   require history.entries[last].outcome.counts_toward(share)
-  require history.before(last).follows_outage(history.entries[last].inquiry)
+  require history.before(last).is_limited(history.entries[last].inquiry)
   require has_choice(history.before(last), history.entries[last].inquiry)
   claim excess_between(history, share, from, last + 1) <= history.plan.catch_up.burst.units
 
@@ -243,14 +241,14 @@ pub proof fn rivals_are_left_something(history: History, agent: Text, inquiry: I
   paces_add_up(history, agent, inquiry, history.plan.shares)
 }
 
-// Take any stretch of the month that ends with a lead that a share was passed over for after an
-// outage. However far ahead the share was, it got no less in that stretch than its floor less the
-// plan's burst. This leaves out a stretch whose last lead found the share at its own limit on
-// bursts, or went to another that was overdue.
+// Take any stretch of the month that ends with a lead that a share was passed over for, after an
+// outage, or after a pause with no eligible share owed it. However far ahead the share was, it got
+// no less in that stretch than its floor less the plan's burst. This leaves out a stretch whose
+// last lead found the share at its own limit on bursts, or went to another that was overdue.
 pub proof fn is_not_shut_out(history: History, share: Share, from: Int, last: Int) {
   require history.is_fair() and history.plan.shares.has(share)
   require 0 <= from <= last < history.entries.size
-  require history.before(last).follows_outage(history.entries[last].inquiry)
+  require history.before(last).is_limited(history.entries[last].inquiry)
   require is_passed_over(history.before(last), share, history.entries[last])
   claim missed_between(history, share, from, last + 1) <= history.plan.catch_up.burst.units
 
@@ -265,7 +263,7 @@ pub proof fn floor_is_worth_having(history: History, share: Share, inquiry: Inqu
   spec factor = history.plan.catch_up.factor
   spec held = history.held(share.agent, inquiry)
 
-  require history.follows_outage(inquiry)
+  require history.is_limited(inquiry)
   require 0 <= held < history.at_stake(inquiry) <= one_lead
 
   claim history.floor(share, inquiry) >= share.percent.units / factor
@@ -320,7 +318,7 @@ spec fn has_choice(history: History, inquiry: Inquiry) -> Bool {
   }
 }
 
-// Of the leads that followed an outage, those that were dealt to the share, less its pace in each
+// Of the leads that the limit applied to, those that were dealt to the share, less its pace in each
 // one that it was eligible for.
 spec fn excess_between(history: History, share: Share, from: Int, until: Int) -> Int {
   require 0 <= from <= until <= history.entries.size

@@ -4,6 +4,7 @@ import time
 import tzdata
 import zone
 import ./accounts { Amount, Tally }
+import ./agents { AbsenceKind }
 import ./logbook { Entry, Inquiry, Outcome, count_leads, last_agent }
 import ./plans { Handover, Plan, Share }
 
@@ -73,7 +74,7 @@ pub spec fn History.is_on_time(self, inquiry: Inquiry, outcome: Outcome) -> Bool
 pub spec fn History.is_next(self, share: Share, inquiry: Inquiry) -> Bool {
   every rival in @plan.shares {
     if @is_eligible(rival, inquiry) {
-      if not @follows_outage(inquiry) {
+      if not @follows(:outage, inquiry) {
         @ranks_as_high(share, rival, inquiry)
       } else if @is_within_limit(rival, inquiry) != @is_within_limit(share, inquiry) {
         @is_within_limit(share, inquiry)
@@ -248,7 +249,7 @@ pub spec fn History.burst(self, share: Share) -> Int {
 pub spec fn History.excess(self, share: Share, entry: Entry) -> Int {
   if entry.outcome is :dealt(_, _, _)
       and @is_eligible(share, entry.inquiry)
-      and @follows_outage(entry.inquiry) {
+      and @follows(:outage, entry.inquiry) {
     receives(share, entry.outcome) - @pace(share, entry.inquiry)
   } else {
     0
@@ -284,20 +285,29 @@ pub spec fn History.missed(self, share: Share, entry: Entry) -> Int {
 // The part of a lead that an eligible share has to get.
 pub spec fn History.floor(self, share: Share, inquiry: Inquiry) -> Int {
   opaque
-  if not @follows_outage(inquiry) { return 0 }
+  if not @follows(:outage, inquiry) { return 0 }
   held = @held(share.agent, inquiry)
   exact_floor(@plan.catch_up.factor, share.percent.units, held, rivals: @at_stake(inquiry) - held)
 }
 
-// An agent who could take the inquiry is back from one of this month's outages by their opening.
-pub spec fn History.follows_outage(self, inquiry: Inquiry) -> Bool {
-  any share in @plan.shares {
-    @is_eligible(share, inquiry) and @is_back_for(share.agent, inquiry)
-  }
+// The limit on bursts and the floors apply after an outage, and after a pause to a lead that no
+// eligible share is owed.
+pub spec fn History.is_limited(self, inquiry: Inquiry) -> Bool {
+  opaque
+  @follows(:outage, inquiry) or (@follows(:pause, inquiry) and not @is_anyone_owed(inquiry))
 }
 
-pub spec fn History.is_back_for(self, name: Text, inquiry: Inquiry) -> Bool {
-  @opening(name, inquiry) is some(opening) and is_back_from_outage(@plan, name, opening)
+pub spec fn History.is_anyone_owed(self, inquiry: Inquiry) -> Bool {
+  any share in @plan.shares { @is_eligible(share, inquiry) and @owed(share, inquiry) > 0 }
+}
+
+// An agent who could take the inquiry is back from one of this month's absences by their opening.
+pub spec fn History.follows(self, kind: AbsenceKind, inquiry: Inquiry) -> Bool {
+  any share in @plan.shares {
+    @is_eligible(share, inquiry)
+      and @opening(share.agent, inquiry) is some(opening)
+      and is_back_from(kind, @plan, share.agent, opening)
+  }
 }
 
 // How much of the inquiry one agent's eligible shares have paid for.
@@ -469,10 +479,10 @@ pub spec fn asked_for_pause(plan: Plan, name: Text, at: Moment) -> Bool {
   }
 }
 
-pub spec fn is_back_from_outage(plan: Plan, name: Text, at: Moment) -> Bool {
+pub spec fn is_back_from(kind: AbsenceKind, plan: Plan, name: Text, at: Moment) -> Bool {
   agent = plan.agents.get(name) else return false
   start = first_moment(plan) else return false
-  any absence in agent.absences { absence.kind == :outage and start < absence.until <= at }
+  any absence in agent.absences { absence.kind == kind and start < absence.until <= at }
 }
 
 // When the plan's month begins. This is none only if its time zone isn't known.
