@@ -15,10 +15,11 @@
 5. Only a returning buyer, the limit on bursts or a floor sends a lead past the eligible shares that
    are owed it. Each grade is ranked apart, so nobody is left with only the poor ones.
 6. Agents who come back from an outage catch up gradually, and nobody is shut out. They don't take
-   every lead, alone or between them.
+   every lead, alone or between them. After a pause, nobody is shut out of the leads that no
+   eligible share is owed.
 7. I'm credited for what I paid for and didn't get, and never for more than I paid.
-8. Unless an agent who could take a lead is back from an outage, only a returning buyer keeps it
-   from the eligible share that ranks highest.
+8. Unless an agent who could take a lead is back from an outage, or is back from a pause and no
+   eligible share is owed it, only a returning buyer keeps it from the one that ranks highest.
 9. Covering the part that a paused agent gave up never puts me further back in line.
 10. A held lead reaches me at the first moment that I can take it, and no buyer waits longer than the
     plan allows.
@@ -72,13 +73,14 @@
   agents can't take it, as in an outage, so what they miss is still caught up. The same goes for a
   returning buyer's lead. It's one whole lead in statements, credits and daily caps, and toward the
   limit on bursts and the floors.
-- The limit on bursts and the floors apply to a lead only if one of its eligible agents is back from
+- The limit on bursts and the floors apply to a lead if one of its eligible agents is back from
   an outage, which ended after the month's first moment by the plan's clocks, and by that agent's
   opening. However short the outage was, that lasts for the rest of the month, and holds for all of
   the lead's eligible shares, whatever put them behind. An outage that lies wholly inside a pause
   counts like any other.
-- A pause never turns the limit on, so in an oversold area an agent may wait a while for leads after
-  one.
+- They also apply, in just the same way, if an eligible agent is back from a pause in that sense and
+  no eligible share is owed the lead. So after a pause an agent can still wait while rivals are owed
+  the leads, and all month if the area is oversold.
 - Any other lead neither adds to a share's burst nor wears it off. It adds nothing to a floor, but
   getting it still makes up for a lead that the share was short of its floor.
 - The limit on bursts never leaves an inquiry unassigned, and returning buyers don't count toward it.

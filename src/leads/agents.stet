@@ -108,8 +108,8 @@ pub fn Agent.is_away(self, at: Moment) -> Bool {
   @absences.any(absence => absence.from <= at < absence.until)
 }
 
-pub fn Agent.is_back_from_outage(self, after: Moment, at: Moment) -> Bool {
-  @absences.any(absence => absence.kind is :outage and after < absence.until <= at)
+pub fn Agent.is_back_from(self, kind: AbsenceKind, after: Moment, at: Moment) -> Bool {
+  @absences.any(absence => absence.kind == kind and after < absence.until <= at)
 }
 
 pub fn Agent.is_paused(self, at: Moment) -> Bool {

@@ -1,5 +1,6 @@
 // The limit on bursts. Left alone, an agent who is back from an outage would take every lead until
-// level. It only applies to leads that such an agent could take.
+// level. It only applies to leads that such an agent could take, and to those that an agent who's
+// back from a pause could take if no eligible share is owed them.
 //
 // Each share has a pace, which is the part of the contested leads that it may take, and a burst,
 // which is how many leads it has lately taken beyond that pace. It's a leaky bucket.

@@ -3,6 +3,7 @@ import time
 import tzdata
 import zone
 import ./accounts { Account, Amount, Tally, has_counted, has_grown, part_of_a_lead }
+import ./agents { AbsenceKind }
 import ./catch_up
 import ./logbook { Entry, Inquiry, Logbook, Obstacle, Outcome, count_leads }
 import ./openings { calendar_end, is_no_better, last_chance, next_chance }
@@ -389,7 +390,7 @@ fn Dealer.deal_afresh(self, inquiry: Inquiry, lead: Lead) -> Decision {
 
   offers = @eligible_offers(inquiry, lead)
   eligible = offers.map(offer => offer.position)
-  is_limited = @follows_outage(offers, inquiry)
+  is_limited = @is_limited(offers, inquiry, lead)
   contenders = @with_limits(eligible, inquiry, is_limited)
   proof ranks_as_history(self, inquiry, lead)
   next = if is_limited {
@@ -470,7 +471,7 @@ fn Dealer.with_limits(
   is_limited: Bool,
 ) -> List<Contender> {
   proved require lists_eligible(eligible, @history(), _inquiry)
-  proved require is_limited == @history().follows(:outage, _inquiry)
+  proved require is_limited == @history().is_limited(_inquiry)
   claim are_eligible(result, @history(), _inquiry)
 
   var held = Map<Str, Amount>(), at_stake: Amount = 0
@@ -512,20 +513,31 @@ fn Dealer.with_limits(
   contenders
 }
 
-fn Dealer.follows_outage(self, offers: [Offer], _inquiry: Inquiry) -> Bool {
+// A pause leaves nobody behind. But those who covered it may be ahead by what a rival couldn't
+// take, and without a floor they'd get none of the leads that nobody is owed.
+fn Dealer.is_limited(self, offers: [Offer], inquiry: Inquiry, lead: Lead) -> Bool {
+  proved require lead.places(inquiry, @plan) and are_eligible_offers(offers, @history(), inquiry)
+  claim result == @history().is_limited(inquiry)
+
+  proof ranks_as_history(self, inquiry, lead)
+  is_anyone_owed = offers.any(offer => @accounts[offer.position].owed(lead.grade) > 0)
+  @follows(:outage, offers, inquiry) or (not is_anyone_owed and @follows(:pause, offers, inquiry))
+}
+
+fn Dealer.follows(self, kind: AbsenceKind, offers: [Offer], _inquiry: Inquiry) -> Bool {
   proved require are_eligible_offers(offers, @history(), _inquiry)
-  claim result == @history().follows(:outage, _inquiry)
+  claim result == @history().follows(kind, _inquiry)
 
   offers.any(offer => {
     agent = @plan.agents[@plan.shares[offer.position].agent]
-    agent.is_back_from_outage(after: @month_start, offer.opening)
+    agent.is_back_from(kind, after: @month_start, offer.opening)
   })
 }
 
 // The limit on bursts only decides between agents. It never leaves a buyer without one.
 fn Dealer.choose(self, contenders: [Contender], _inquiry: Inquiry, lead: Lead) -> Size? {
   proved require lead.places(_inquiry, @plan) and are_eligible(contenders, @history(), _inquiry)
-  proved require @history().follows(:outage, _inquiry)
+  proved require @history().is_limited(_inquiry)
   claim if result is some(winner) {
     has_contender(contenders, winner) and @history().is_next(@plan.shares[winner], _inquiry)
   } else {

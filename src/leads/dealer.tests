@@ -252,7 +252,7 @@ test "nor does an agent who bought all of an oversold area" {
   expect dealer.deal_many(25, at: noon(5), area: "middle") == "A".repeat(10) + "BAAAA".repeat(3)
 }
 
-test "until someone is back from an outage, an agent who's ahead has no floor" {
+test "until someone is back from an absence, an agent who's ahead has no floor" {
   set_time_limit(120s)
   var plan =
     plan_with([share("Ana", "West", 40), share("Ben", "East", 20), share("Cy", "West", 40)])
@@ -264,19 +264,23 @@ test "until someone is back from an outage, an agent who's ahead has no floor" {
   expect dealer.deal_many(30, area: "middle") == "AC".repeat(15)
 }
 
-test "only an outage that ended after the month's first moment, by the plan's clocks, sets a limit" {
+test "only an absence that ended after the month's first moment, by the plan's clocks, sets a limit" {
   set_time_limit(120s)
   (time_zone, first_moment) = each(
     ("America/Chicago", moment("2027-01-01T00:00:00-06:00")),
     ("Asia/Tokyo", moment("2027-01-01T00:00:00+09:00")),
   )
-  (until, expected) = each((first_moment, "BBBBBBBB"), (first_moment + 1ms, "BBBBBBAB"))
+  (kind, until, expected) = each(
+    (AbsenceKind.outage, first_moment, "BBBBBBBB"),
+    (AbsenceKind.pause, first_moment, "BBBBBBBB"),
+    (AbsenceKind.outage, first_moment + 1ms, "BBBBBBAB"),
+    (AbsenceKind.pause, first_moment + 1ms, "BBBBBBBA"),  // Ben is owed the first of these.
+  )
   var plan = Plan { ..plan_with([share("Ana", "West", 50), share("Ben", "East", 50)]), time_zone }
-  kind = each(AbsenceKind.all)
   plan.agents["Ana"].absences = [Absence { kind, from: until - 24h, until }]
   var dealer = Dealer.new(plan)
   expect dealer.deal_many(20, area: "west") == "A".repeat(20)
-  expect dealer.deal_many(8, area: "middle") == if kind is :outage { expected } else { "BBBBBBBB" }
+  expect dealer.deal_many(8, area: "middle") == expected
 }
 
 // Ana and Ben are rivals in the middle, and Cy, who's back from an outage, only works on Mondays.

@@ -235,10 +235,10 @@ fn Model.neediest(self, shares: [Int], grade: Text) -> Int? {
   owed.sorted_by(share => -@owed(share, grade)).first() else ranked.first()
 }
 
-fn Model.is_anyone_back(self, openings: Map<Int, Moment>) -> Bool {
+fn Model.is_anyone_back(self, kind: AbsenceKind, openings: Map<Int, Moment>) -> Bool {
   openings.any((share, opening) => {
     @plan.agents[@plan.shares[share].agent].absences
-      .filter(away => away.kind is :outage)
+      .filter(away => away.kind == kind)
       .any(away => away.until > @first_moment and away.until <= opening)
   })
 }
@@ -256,7 +256,8 @@ fn Model.floor(self, share: Int, eligible: [Int]) -> Int {
 
 fn Model.contest(edit self, openings: Map<Int, Moment>, inquiry: Inquiry) -> Int? {
   eligible = openings.keys()
-  if not @is_anyone_back(openings) {
+  is_spare = eligible.all(share => @owed(share, inquiry.grade) <= 0)
+  if not (@is_anyone_back(:outage, openings) or (is_spare and @is_anyone_back(:pause, openings))) {
     neediest = try @neediest(eligible, inquiry.grade)
     @droughts[neediest] = max(@droughts[neediest] - one_lead, 0)
     return neediest

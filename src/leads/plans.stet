@@ -19,8 +19,8 @@ pub type Factor = Int where it >= 1, "must be at least 1"
 pub type BurstLimit = Leads where it >= 1, "must be at least 1"
 
 // A share that's behind is dealt leads as if it were at most `factor` times its size, and can run
-// `burst` leads ahead of that pace. After an outage, a share goes first if it would fall over
-// `burst` leads short of what it would get against rivals of `factor` times their size.
+// `burst` leads ahead of that pace. A share goes first if it would fall over `burst` leads short of
+// what it would get against rivals of `factor` times their size. Both apply only after an absence.
 pub data CatchUp { factor: Factor = 2, burst: BurstLimit = 2 }
 
 pub type HoldHours = Int where 0 <= it <= 168, "must be from 0 to 168"

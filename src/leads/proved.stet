@@ -142,8 +142,9 @@ pub proof fn nobody_waits_needlessly(
   prove history.is_free(share.agent, at)
 }
 
-// Unless an agent who could take a lead is back from an outage, only a returning buyer keeps it
-// from the eligible share that ranks highest, whatever bursts and droughts there have been.
+// Unless an agent who could take a lead is back from an outage, or from a pause with no eligible
+// share owed it, only a returning buyer keeps it from the eligible share that ranks highest,
+// whatever bursts and droughts there have been.
 pub proof fn nobody_is_held_back(
   history: History,
   inquiry: Inquiry,
@@ -153,6 +154,7 @@ pub proof fn nobody_is_held_back(
   require history.allows(inquiry, outcome) and history.keeper(inquiry) is none
   require history.plan.shares.has(share) and history.is_eligible(share, inquiry)
   require not history.follows(:outage, inquiry)
+  require not history.follows(:pause, inquiry) or history.is_anyone_owed(inquiry)
 
   claim any winner in history.plan.shares {
     outcome.counts_toward(winner) and history.ranks_as_high(winner, share, inquiry)
@@ -160,7 +162,7 @@ pub proof fn nobody_is_held_back(
 }
 
 // Only a returning buyer, the limit on bursts or a floor sends a lead past an eligible share that's
-// owed it, to one that's owed less.
+// owed it, to one that's owed less. The last two only do so after an outage.
 pub proof fn owed_shares_come_first(
   history: History,
   inquiry: Inquiry,

@@ -69,12 +69,12 @@ pub spec fn History.is_on_time(self, inquiry: Inquiry, outcome: Outcome) -> Bool
   @opening(agent, inquiry) == handover(inquiry, outcome) and outcome.held_until() != inquiry.at
 }
 
-// The share that ranks higher comes first. But after an outage, one that's within the limit on
-// bursts comes before one that isn't, and then the more overdue does.
+// The share that ranks higher comes first. But where the limit on bursts applies, one that's within
+// it comes before one that isn't, and then the more overdue does.
 pub spec fn History.is_next(self, share: Share, inquiry: Inquiry) -> Bool {
   every rival in @plan.shares {
     if @is_eligible(rival, inquiry) {
-      if not @follows(:outage, inquiry) {
+      if not @is_limited(inquiry) {
         @ranks_as_high(share, rival, inquiry)
       } else if @is_within_limit(rival, inquiry) != @is_within_limit(share, inquiry) {
         @is_within_limit(share, inquiry)
@@ -245,11 +245,11 @@ pub spec fn History.burst(self, share: Share) -> Int {
 }
 
 // What the share took of this entry's lead beyond its pace, which is negative if a rival got it.
-// Only a lead that follows an outage counts.
+// Only a lead that the limit applies to counts.
 pub spec fn History.excess(self, share: Share, entry: Entry) -> Int {
   if entry.outcome is :dealt(_, _, _)
       and @is_eligible(share, entry.inquiry)
-      and @follows(:outage, entry.inquiry) {
+      and @is_limited(entry.inquiry) {
     receives(share, entry.outcome) - @pace(share, entry.inquiry)
   } else {
     0
@@ -285,7 +285,7 @@ pub spec fn History.missed(self, share: Share, entry: Entry) -> Int {
 // The part of a lead that an eligible share has to get.
 pub spec fn History.floor(self, share: Share, inquiry: Inquiry) -> Int {
   opaque
-  if not @follows(:outage, inquiry) { return 0 }
+  if not @is_limited(inquiry) { return 0 }
   held = @held(share.agent, inquiry)
   exact_floor(@plan.catch_up.factor, share.percent.units, held, rivals: @at_stake(inquiry) - held)
 }

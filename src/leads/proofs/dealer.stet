@@ -82,7 +82,7 @@ spec fn Decision.has_right_receiver(self, plan: Plan) -> Bool {
 
 spec fn Decision.has_right_contenders(self, history: History, inquiry: Inquiry) -> Bool {
   if @outcome is :dealt(_, _, _) {
-    are_eligible(@contenders, history, inquiry) and @is_limited == history.follows(:outage, inquiry)
+    are_eligible(@contenders, history, inquiry) and @is_limited == history.is_limited(inquiry)
   } else {
     @contenders.is_empty()
   }
@@ -213,7 +213,7 @@ proof fn limits_by_positions(history: History, inquiry: Inquiry, eligible: [Size
   claim history.pace(share, inquiry)
     == exact_pace(history.plan.catch_up.factor, share.percent.units, held, rivals)
   claim history.floor(share, inquiry)
-    == if history.follows(:outage, inquiry) {
+    == if history.is_limited(inquiry) {
       exact_floor(history.plan.catch_up.factor, share.percent.units, held, rivals)
     } else {
       0
