@@ -3,7 +3,7 @@ import time
 import ./accounts { Tally }
 import ./agents { Absence, AbsenceKind, Agent, Shift, Weekday }
 import ./logbook { Inquiry }
-import ./plans { Hundredths, Money, Plan, Share }
+import ./plans { Hold, Hundredths, Leads, Money, Plan, Share }
 import ./report { Report, deal_month }
 import ./samples { inquiry, moment, plan_with }
 
@@ -230,4 +230,38 @@ test "a minute's pause, whoever takes it, holds nobody back from leads that they
     Absence { kind: :pause, from: hour(0) + 10m, until: hour(0) + 11m },
   ]
   expect leads(deal_month(plan, in_two_languages(300))) == [151, 149]
+}
+
+// Each day's five inquiries from noon are hot, and the others are cold. Ana has a cap.
+fn graded_month(take plan: Plan, daily_cap: Int) -> Report {
+  plan.grades = Map.of_pairs([("hot", 5), ("cold", 1)])
+  plan.agents["Ana"].daily_cap = daily_cap
+  var inquiries = hourly(744)
+  for number in 0..744 {
+    if not (12 <= number % 24 <= 16) { inquiries[number].grade = "cold" }
+  }
+
+  deal_month(plan, inquiries)
+}
+
+fn anas_hot_and_cold(month: Report) -> List<Leads> {
+  month.statements[0].grades.map(tally => Leads(tally.received))
+}
+
+test "an agent whose cap would fill with the morning's cold leads keeps a place for a hot one" {
+  set_time_limit(120s)
+  month = graded_month(plan_of([20, 80]), daily_cap: 3)
+  expect anas_hot_and_cold(month) == [30, 63] and credits(month)[0] == 43.84
+}
+
+test "no place is kept of a cap of 1, or from a lead that nobody else can take" {
+  set_time_limit(120s)
+  expect anas_hot_and_cold(graded_month(plan_of([20, 80]), daily_cap: 1)) == [0, 31]
+  expect anas_hot_and_cold(graded_month(plan_of([20]), daily_cap: 3)) == [0, 93]
+}
+
+test "a place is kept from the night's held leads too" {
+  set_time_limit(120s)
+  plan = Plan { ..all_working(working(Weekday.all, 9, 18), [30, 30]), hold: Hold { hours: 48 } }
+  expect anas_hot_and_cold(graded_month(plan, daily_cap: 8)) == [31, 223]
 }
