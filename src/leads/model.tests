@@ -630,3 +630,38 @@ test "after a pause, nobody is shut out of the leads that no agent who can take 
     expect window.count(agent => agent == "Ben") >= spare * ben / (100 * plan.catch_up.factor) - 3
   }
 }
+
+// The hot leads come at the same few hours each day. Ben can take every lead that Ana can.
+test "whenever hot leads come, a capped agent gets one a day if she has earned that many" (
+  seed: u32,
+) {
+  var rng = random.new(seed)
+  ana = 10 + rng.below(60)
+  var plan = plan_with([
+    share("Ana", "East", Hundredths(ana)),
+    share("Ben", "East", Hundredths(1 + rng.below(100 - ana))),
+  ])
+  plan.agents["Ana"].daily_cap = 2 + rng.below(5)
+  if rng.below(2) == 0 {
+    shift = Shift { days: Weekday.all, from: random_clock(edit rng), until: random_clock(edit rng) }
+    for name in ["Ana", "Ben"] { plan.agents[name].hours = [shift] }
+    plan.hold.hours = 48
+  }
+
+  days = 20
+  first_hot = rng.below(24)
+  hot_hours = 1 + rng.below(6)
+  inquiries = List.filled_by(24 * days, number => Inquiry {
+    ..inquiry(number, hour(number)),
+    grade: if (number - first_hot).floor_mod(24) < hot_hours {
+      "hot"
+    } else {
+      pick(edit rng, "warm cold")
+    },
+  })
+
+  month = deal_month(plan, inquiries)
+  hot = month.statements[0].grades[0]
+  expect hot.received > min(hot.earned, Leads(days)) - 3
+  expect month.unassigned.is_empty()
+}

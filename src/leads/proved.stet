@@ -182,6 +182,28 @@ pub proof fn owed_shares_come_first(
   }
 }
 
+// A share that's waiting for a better lead doesn't have its agent's last place filled by a poorer
+// one that a rival could take, unless the rival is keeping a place too or is at the limit on
+// bursts, or the share is overdue.
+pub proof fn last_place_is_left_for_better(
+  history: History,
+  inquiry: Inquiry,
+  outcome: Outcome,
+  share: Share,
+  rival: Share,
+) {
+  spec shares = history.plan.shares
+
+  require are_distinct(shares) and shares.has(share) and shares.has(rival)
+  require history.allows(inquiry, outcome) and history.keeper(inquiry) is none
+  require history.keeps_last_place(share, inquiry)
+  require history.is_eligible(rival, inquiry) and not history.keeps_last_place(rival, inquiry)
+  require not history.is_limited(inquiry)
+    or (history.is_within_limit(rival, inquiry) and history.overdue(share, inquiry) == 0)
+
+  claim outcome is :dealt(_, _, _) and not outcome.counts_toward(share)
+}
+
 // During a pause, a lead puts a share back by no more than the area's other shares earned from it,
 // and so never by the part that was given up. If all the others are paused, it costs nothing. That
 // goes for both of the ranking's counts.

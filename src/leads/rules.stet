@@ -131,6 +131,25 @@ pub spec fn History.overdue(self, share: Share, inquiry: Inquiry) -> Int {
   max(@drought(share) + @floor(share, inquiry) - @plan.catch_up.burst.units, 0)
 }
 
+// The agent has a cap of at least 2, with just one place left on the day that they'd be handed the
+// lead, and the share is at least a whole lead behind on a better grade.
+pub spec fn History.keeps_last_place(self, share: Share, inquiry: Inquiry) -> Bool {
+  opaque
+  agent = @plan.agents.get(share.agent) else return false
+  cap = agent.daily_cap else return false
+  opening = @opening(share.agent, inquiry) else return false
+  wall = local_time(@plan, opening) else return false
+  cap >= 2 and cap - @handed(share.agent, wall.date) == 1 and @lacks_better(share, inquiry.grade)
+}
+
+pub spec fn History.lacks_better(self, share: Share, than: Text) -> Bool {
+  opaque
+  least = @plan.grades.get(than) else return false
+  any grade, points in @plan.grades {
+    points > least and @earned(share, grade) - @counted(share, grade) >= one_lead
+  }
+}
+
 // A share earns its percentage of each inquiry in its neighborhood, unless its agent asked for a
 // pause at that time. Then it waives as much.
 pub spec fn earns(plan: Plan, share: Share, inquiry: Inquiry) -> Int {
@@ -447,10 +466,12 @@ pub spec fn History.is_free(self, name: Text, at: Moment) -> Bool {
 pub spec fn History.is_available(self, name: Text, at: Moment) -> Bool {
   agent = @plan.agents.get(name) else return false
   wall = local_time(@plan, at) else return false
-  taken = count_handovers(@plan.held_over, @plan, name, wall.date)
-    + count_leads(@entries, name, wall.date)
-  if agent.daily_cap is some(cap) and taken >= cap { return false }
+  if agent.daily_cap is some(cap) and @handed(name, wall.date) >= cap { return false }
   is_at_work(@plan, name, at)
+}
+
+pub spec fn History.handed(self, name: Text, day: time.Date) -> Int {
+  count_handovers(@plan.held_over, @plan, name, day) + count_leads(@entries, name, day)
 }
 
 pub spec fn count_handovers(leads: [Handover], plan: Plan, name: Text, day: time.Date) -> Int {
