@@ -12,18 +12,20 @@
 3. Held or not, I'm never handed more leads in a day than my cap, whichever months they were asked
    in, nor any while I'm away or outside my hours.
 4. I earn no entitlement, and so no credit, during a pause that I asked for.
-5. Only a returning buyer, the limit on bursts or a floor sends a lead past the eligible shares that
-   are owed it. Each grade is ranked apart, so nobody is left with only the poor ones.
+5. Only a returning buyer, the limit on bursts, a floor or a kept place sends a lead past the
+   eligible shares that are owed it. Each grade is ranked apart.
 6. Agents who come back from an outage catch up gradually, and nobody is shut out. They don't take
    every lead, alone or between them. After a pause, nobody is shut out of the leads that no
    eligible share is owed.
 7. I'm credited for what I paid for and didn't get, and never for more than I paid.
 8. Unless an agent who could take a lead is back from an outage, or is back from a pause and no
-   eligible share is owed it, only a returning buyer keeps it from the one that ranks highest.
+   eligible share is owed it, only a returning buyer or a kept place keeps it from the one that
+   ranks highest.
 9. Covering the part that a paused agent gave up never puts me further back in line.
 10. A held lead reaches me at the first moment that I can take it, and no buyer waits longer than the
     plan allows.
 11. Each lead is listed in one month's report, and counts in no other month's statements.
+12. Keeping a place for a better lead never leaves the poorer one unassigned.
 
 ## Other rules
 - An agent's opening for an inquiry is the first moment, from its time on, when they're available. It
@@ -67,6 +69,12 @@
   behind by that count leading. Ties and the rest go by who's furthest behind on the grade counting
   unassigned inquiries too, then over all grades, and then by the plan's order. The same ranking
   picks which of an agent's shares a returning buyer's lead counts toward.
+- A share *keeps its last place* from a lead if its agent's cap is at least 2 and has exactly one
+  place left on the day of the handover, and it's a whole lead or more behind on a grade with more
+  points. That counts unassigned inquiries too, and this inquiry adds nothing to another grade. Of
+  the shares that remain after the limit on bursts and the floors, those that keep their last place
+  are passed over, unless all of them do. They're still eligible, so no lead is held for that reason.
+  A returning buyer can take the place, and so can another share of the same agent.
 - While the agent of any share that covers an inquiry's area is on a pause, its lead counts for less
   in the ranking, by both counts and in ties. It counts as the percentages of the area's
   shares that aren't paused, added up, and never as more than one lead. Those include shares whose

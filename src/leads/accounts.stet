@@ -116,3 +116,13 @@ pub fn Account.behind_with_lead(self, grade: Size) -> Leads {
 pub fn Account.owed(self, grade: Size) -> Amount {
   max(@due[grade] - @counted[grade] + part_of_a_lead(@share.percent), 0)
 }
+
+// Returns true if the share is a whole lead or more behind on a grade with more points.
+pub fn Account.lacks_better(self, than: Size) -> Bool {
+  least = @tallies[than].points
+  for grade, tally in @tallies {
+    if tally.points > least and tally.earned - @counted[grade] >= 1 { return true }
+  }
+
+  false
+}

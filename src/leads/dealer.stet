@@ -389,17 +389,10 @@ fn Dealer.deal_afresh(self, inquiry: Inquiry, lead: Lead) -> Decision {
   claim result.has_right_contenders(@history(), inquiry)
 
   offers = @eligible_offers(inquiry, lead)
-  eligible = offers.map(offer => offer.position)
   is_limited = @is_limited(offers, inquiry, lead)
-  contenders = @with_limits(eligible, inquiry, is_limited)
-  proof ranks_as_history(self, inquiry, lead)
-  next = if is_limited {
-    @choose(contenders, inquiry, lead)
-  } else {
-    furthest_behind(@accounts, eligible, lead.grade)
-  }
-
-  receiver = next else return Decision { outcome: :unassigned(@closest_obstacle(inquiry, lead)) }
+  contenders = @with_limits(offers, inquiry, lead, is_limited)
+  receiver = @choose(contenders, inquiry, lead, is_limited)
+    else return Decision { outcome: :unassigned(@closest_obstacle(inquiry, lead)) }
   share = @accounts[receiver].share
   chosen = offers.first_where(offer => offer.position == receiver) else panic("it's eligible")
   outcome: Outcome = :dealt(share.agent, share.neighborhood, if_later(chosen.opening, inquiry))
@@ -462,18 +455,26 @@ fn Dealer.all_offers(self, inquiry: Inquiry, lead: Lead) -> List<Offer> {
 }
 
 // An account that's eligible for a lead, and its pace and floor against the others that are.
-data Contender { position: Size, pace: Amount, floor: Amount, overdue: Amount }
+data Contender {
+  position: Size,
+  pace: Amount,
+  floor: Amount,
+  overdue: Amount,
+  keeps_last_place: Bool,
+}
 
 fn Dealer.with_limits(
   self,
-  eligible: [Size],
-  _inquiry: Inquiry,
+  offers: [Offer],
+  inquiry: Inquiry,
+  lead: Lead,
   is_limited: Bool,
 ) -> List<Contender> {
-  proved require lists_eligible(eligible, @history(), _inquiry)
-  proved require is_limited == @history().is_limited(_inquiry)
-  claim are_eligible(result, @history(), _inquiry)
+  proved require lead.places(inquiry, @plan) and are_eligible_offers(offers, @history(), inquiry)
+  proved require is_limited == @history().is_limited(inquiry)
+  claim are_eligible(result, @history(), inquiry)
 
+  eligible = offers.map(offer => offer.position)
   var held = Map<Str, Amount>(), at_stake: Amount = 0
   for at, position in eligible {
     invariant at_stake.units == stake_of(eligible[..at], @plan.shares, none)
@@ -486,7 +487,8 @@ fn Dealer.with_limits(
     at_stake += part_of_a_lead(share.percent)
   }
 
-  contenders = eligible.map(position => {
+  contenders = offers.map(offer => {
+    position = offer.position
     share = @accounts[position].share
     own = held[share.agent]
     rivals = at_stake - own
@@ -498,19 +500,34 @@ fn Dealer.with_limits(
     }
 
     overdue = catch_up.overdue(@plan.catch_up, @accounts[position].drought, floor)
-    Contender { position, pace, floor, overdue }
+    keeps_last_place = @keeps_last_place(offer, inquiry, lead)
+    Contender { position, pace, floor, overdue, keeps_last_place }
   })
 
   prove contenders.size == eligible.size
     and every at, contender in contenders { contender.position == eligible[at] }
   prove every contender in contenders {
-    contender.pace.units == @history().pace(@plan.shares[contender.position], _inquiry)
-      and contender.floor.units == @history().floor(@plan.shares[contender.position], _inquiry)
+    contender.pace.units == @history().pace(@plan.shares[contender.position], inquiry)
+      and contender.floor.units == @history().floor(@plan.shares[contender.position], inquiry)
   } by {
-    limits_by_positions(@history(), _inquiry, eligible, @plan.shares[contender.position])
+    limits_by_positions(@history(), inquiry, eligible, @plan.shares[contender.position])
   }
 
   contenders
+}
+
+// Poor leads could otherwise fill a cap every day before a better one came.
+fn Dealer.keeps_last_place(self, offer: Offer, _inquiry: Inquiry, lead: Lead) -> Bool {
+  proved require lead.places(_inquiry, @plan) and offer.position < @plan.shares.size
+  proved require @history().opening(@plan.shares[offer.position].agent, _inquiry) == offer.opening
+  claim result == @history().keeps_last_place(@plan.shares[offer.position], _inquiry)
+
+  account = @accounts[offer.position]
+  name = account.share.agent
+  cap = @plan.agents[name].daily_cap else return false
+  cap >= 2
+    and account.lacks_better(than: lead.grade)
+    and @leads_on(name, @clocks.to_local(offer.opening).date) == cap - 1
 }
 
 // A pause leaves nobody behind. But those who covered it may be ahead by what a rival couldn't
@@ -534,10 +551,17 @@ fn Dealer.follows(self, kind: AbsenceKind, offers: [Offer], _inquiry: Inquiry) -
   })
 }
 
-// The limit on bursts only decides between agents. It never leaves a buyer without one.
-fn Dealer.choose(self, contenders: [Contender], _inquiry: Inquiry, lead: Lead) -> Size? {
+// The limit on bursts and a kept place only decide between agents. Neither leaves a buyer without
+// one.
+fn Dealer.choose(
+  self,
+  contenders: [Contender],
+  _inquiry: Inquiry,
+  lead: Lead,
+  is_limited: Bool,
+) -> Size? {
   proved require lead.places(_inquiry, @plan) and are_eligible(contenders, @history(), _inquiry)
-  proved require @history().is_limited(_inquiry)
+  proved require is_limited == @history().is_limited(_inquiry)
   claim if result is some(winner) {
     has_contender(contenders, winner) and @history().is_next(@plan.shares[winner], _inquiry)
   } else {
@@ -545,28 +569,51 @@ fn Dealer.choose(self, contenders: [Contender], _inquiry: Inquiry, lead: Lead) -
   }
 
   proof ranks_as_history(self, _inquiry, lead)
+  if not is_limited {
+    return furthest_behind(@accounts, most_willing(contenders), lead.grade)
+  }
+
   within_limit = contenders.filter(contender => {
     catch_up.allows(@plan.catch_up, @accounts[contender.position].burst, contender.pace)
   })
 
   pool = if within_limit.is_empty() { contenders } else { within_limit[..] }
-  furthest_behind(@accounts, most_overdue(pool), lead.grade)
+  furthest_behind(@accounts, most_willing(most_overdue(pool)), lead.grade)
 }
 
-// Returns the positions of the contenders that are most overdue, which is all of them if none is.
-fn most_overdue(pool: [Contender]) -> List<Size> {
+// Returns the contenders that are most overdue, which is all of them if none is.
+fn most_overdue(pool: [Contender]) -> List<Contender> {
   claim result.is_empty() == pool.is_empty()
-  claim every position in result {
-    any first in pool {
-      first.position == position and every other in pool {
-        other.overdue < first.overdue
-          or (other.overdue == first.overdue and result.has(other.position))
-      }
+  claim every first in result {
+    pool.has(first) and every other in pool {
+      other.overdue < first.overdue or (other.overdue == first.overdue and result.has(other))
     }
   }
 
   most = pool.map(contender => contender.overdue).max() else return []
-  pool.filter(contender => contender.overdue == most).map(contender => contender.position)
+  pool.filter(contender => contender.overdue == most)
+}
+
+// Returns the positions of the contenders that don't keep their last place, or of all if they all
+// do.
+fn most_willing(pool: [Contender]) -> List<Size> {
+  claim result.is_empty() == pool.is_empty()
+  claim every position in result {
+    any first in pool {
+      first.position == position and every other in pool {
+        if other.keeps_last_place == first.keeps_last_place {
+          result.has(other.position)
+        } else {
+          other.keeps_last_place
+        }
+      }
+    }
+  }
+
+  do_all_keep = pool.all(contender => contender.keeps_last_place)
+  pool
+    .filter(contender => do_all_keep or not contender.keeps_last_place)
+    .map(contender => contender.position)
 }
 
 // Returns the first moment, from the inquiry's time on, when the agent is available. That's none if

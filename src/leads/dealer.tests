@@ -1,5 +1,5 @@
 import ./agents { Absence, AbsenceKind, Shift }
-import ./plans { CatchUp, Hundredths, Leads }
+import ./plans { CatchUp, Handover, Hundredths, Leads }
 import ./samples { inquiry, moment, noon, plan_with, share }
 
 // The time limits here are for `stet test --coverage`, which replays the rules at each deal.
@@ -375,4 +375,51 @@ test "an outage is still caught up if it came during someone else's pause" {
   // Ben missed four leads, and they come from Cy, who got them.
   afterward = dealer.deal_many(50, at: noon(5))
   expect ["A", "B", "C"].map(initial => afterward.count(initial)) == [20, 10 + 4, 20 - 4]
+}
+
+// Ana has 50% and a cap of 2. She has one place left on the 5th, and is as far behind on hot leads
+// as this many unassigned ones put her.
+fn with_one_place_left(take plan: Plan, missed: Int) -> Dealer {
+  plan.agents["Ana"].daily_cap = 2
+  plan.held_over.push(Handover { agent: "Ana", at: noon(5) })
+  var dealer = Dealer.new(plan)
+  for number in 0..missed {
+    _ = dealer.deal(Inquiry { ..inquiry(number, noon(4)), language: "vi" })
+  }
+
+  dealer
+}
+
+test "a last place is kept only from a poorer lead, by a share that's a whole lead behind" {
+  (missed, grade, cold_points, expected) = each(
+    (1, "cold", 1, "ABBB"),
+    (2, "cold", 1, "BBBB"),
+    (2, "cold", 5, "ABBB"),
+    (2, "hot", 1, "ABBB"),
+  )
+  var plan = halves()
+  plan.grades["cold"] = cold_points
+  var dealer = with_one_place_left(plan, missed)
+  expect dealer.deal_many(4, at: noon(5), grade: grade) == expected
+}
+
+test "if every share keeps its last place, the ranking decides" {
+  var plan = plan_with([share("Ben", "East", 40), share("Ana", "East", 50)])
+  plan.agents["Ben"].daily_cap = 2
+  plan.held_over = [Handover { agent: "Ben", at: noon(5) }]
+  var dealer = with_one_place_left(plan, missed: 3)
+  expect dealer.deal_many(3, at: noon(5), grade: "cold") == "AB-"
+}
+
+test "a returning buyer takes a place that would be kept" {
+  var dealer =
+    with_one_place_left(Plan { ..halves(), buyers: Map.of_pairs([("Kim", "Ana")]) }, missed: 2)
+  expect dealer.deal(Inquiry { ..from_kim(2, 5), grade: "cold" }) == :kept("Ana", "East", none)
+}
+
+test "so does a lead that the limit on bursts or a floor sends to the share" {
+  var plan = halves()
+  plan.agents["Ben"].absences = [Absence { kind: :outage, from: noon(2), until: noon(3) }]
+  var dealer = with_one_place_left(plan, missed: 2)
+  expect dealer.deal_many(8, at: noon(5), grade: "cold") == "BBBBBBAB"
 }

@@ -235,6 +235,21 @@ fn Model.neediest(self, shares: [Int], grade: Text) -> Int? {
   owed.sorted_by(share => -@owed(share, grade)).first() else ranked.first()
 }
 
+fn Model.keeps_place(self, share: Int, opening: Moment, grade: Text) -> Bool {
+  name = @plan.shares[share].agent
+  cap = @plan.agents[name].daily_cap else return false
+  day = @setting.hour_of(opening) / 24
+  left = cap - @leads_on(day, name, @last_month) - @leads_on(day, name, @history)
+  cap >= 2 and left == 1 and @plan.grades.any((other, points) => {
+    points > @plan.grades[grade] and @need(share, other) >= one_lead
+  })
+}
+
+fn Model.pick_from(self, shares: [Int], openings: Map<Int, Moment>, grade: Text) -> Int? {
+  others = shares.filter(share => not @keeps_place(share, openings[share], grade))
+  @neediest(others, grade) else @neediest(shares, grade)
+}
+
 fn Model.is_anyone_back(self, kind: AbsenceKind, openings: Map<Int, Moment>) -> Bool {
   openings.any((share, opening) => {
     @plan.agents[@plan.shares[share].agent].absences
@@ -258,7 +273,7 @@ fn Model.contest(edit self, openings: Map<Int, Moment>, inquiry: Inquiry) -> Int
   eligible = openings.keys()
   is_spare = eligible.all(share => @owed(share, inquiry.grade) <= 0)
   if not (@is_anyone_back(:outage, openings) or (is_spare and @is_anyone_back(:pause, openings))) {
-    neediest = try @neediest(eligible, inquiry.grade)
+    neediest = try @pick_from(eligible, openings, inquiry.grade)
     @droughts[neediest] = max(@droughts[neediest] - one_lead, 0)
     return neediest
   }
@@ -290,7 +305,8 @@ fn Model.contest(edit self, openings: Map<Int, Moment>, inquiry: Inquiry) -> Int
       and allowed.all(other => @droughts[other] <= @droughts[share])
   })
 
-  winner = try @neediest(if overdue.is_empty() { allowed } else { overdue[..] }, inquiry.grade)
+  winner =
+    try @pick_from(if overdue.is_empty() { allowed } else { overdue[..] }, openings, inquiry.grade)
   @droughts[winner] = max(@droughts[winner] - one_lead, 0)
   @bursts[winner] += one_lead
   for share, pace in paces { @bursts[share] = max(@bursts[share] - pace, 0) }

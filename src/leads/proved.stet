@@ -143,8 +143,8 @@ pub proof fn nobody_waits_needlessly(
 }
 
 // Unless an agent who could take a lead is back from an outage, or from a pause with no eligible
-// share owed it, only a returning buyer keeps it from the eligible share that ranks highest,
-// whatever bursts and droughts there have been.
+// share owed it, only a returning buyer or a kept place keeps it from the eligible share that ranks
+// highest, whatever bursts and droughts there have been.
 pub proof fn nobody_is_held_back(
   history: History,
   inquiry: Inquiry,
@@ -155,14 +155,16 @@ pub proof fn nobody_is_held_back(
   require history.plan.shares.has(share) and history.is_eligible(share, inquiry)
   require not history.follows(:outage, inquiry)
   require not history.follows(:pause, inquiry) or history.is_anyone_owed(inquiry)
+  require not history.keeps_last_place(share, inquiry)
 
   claim any winner in history.plan.shares {
     outcome.counts_toward(winner) and history.ranks_as_high(winner, share, inquiry)
   }
 }
 
-// Only a returning buyer, the limit on bursts or a floor sends a lead past an eligible share that's
-// owed it, to one that's owed less. The last two only do so after an outage.
+// Only a returning buyer, the limit on bursts, a floor or a kept place sends a lead past an
+// eligible share that's owed it, to one that's owed less. Bursts and floors only do after an
+// outage.
 pub proof fn owed_shares_come_first(
   history: History,
   inquiry: Inquiry,
@@ -176,6 +178,7 @@ pub proof fn owed_shares_come_first(
   claim any winner in history.plan.shares {
     outcome.counts_toward(winner)
       and (history.owed(winner, inquiry) >= history.owed(share, inquiry)
+        or history.keeps_last_place(share, inquiry)
         or (history.follows(:outage, inquiry)
           and (not history.is_within_limit(share, inquiry)
             or history.overdue(winner, inquiry) > 0)))

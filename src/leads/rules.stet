@@ -69,17 +69,19 @@ pub spec fn History.is_on_time(self, inquiry: Inquiry, outcome: Outcome) -> Bool
   @opening(agent, inquiry) == handover(inquiry, outcome) and outcome.held_until() != inquiry.at
 }
 
-// The share that ranks higher comes first. But where the limit on bursts applies, one that's within
-// it comes before one that isn't, and then the more overdue does.
+// Where the limit on bursts applies, a share that's within it comes before one that isn't, and then
+// the more overdue does. After that, one that keeps its last place comes last, and the ranking
+// decides the rest.
 pub spec fn History.is_next(self, share: Share, inquiry: Inquiry) -> Bool {
+  is_limited = @is_limited(inquiry)
   every rival in @plan.shares {
     if @is_eligible(rival, inquiry) {
-      if not @is_limited(inquiry) {
-        @ranks_as_high(share, rival, inquiry)
-      } else if @is_within_limit(rival, inquiry) != @is_within_limit(share, inquiry) {
+      if is_limited and @is_within_limit(rival, inquiry) != @is_within_limit(share, inquiry) {
         @is_within_limit(share, inquiry)
-      } else if @overdue(rival, inquiry) != @overdue(share, inquiry) {
+      } else if is_limited and @overdue(rival, inquiry) != @overdue(share, inquiry) {
         @overdue(rival, inquiry) < @overdue(share, inquiry)
+      } else if @keeps_last_place(rival, inquiry) != @keeps_last_place(share, inquiry) {
+        @keeps_last_place(rival, inquiry)
       } else {
         @ranks_as_high(share, rival, inquiry)
       }

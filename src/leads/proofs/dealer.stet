@@ -107,6 +107,8 @@ spec fn are_eligible(contenders: [Contender], history: History, inquiry: Inquiry
         and contender.pace.units == history.pace(shares[contender.position], inquiry)
         and contender.floor.units == history.floor(shares[contender.position], inquiry)
         and contender.overdue.units == history.overdue(shares[contender.position], inquiry)
+        and contender.keeps_last_place
+          == history.keeps_last_place(shares[contender.position], inquiry)
     })
     and every position, share in shares {
       has_contender(contenders, position) == history.is_eligible(share, inquiry)
