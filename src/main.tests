@@ -221,6 +221,18 @@ test "a bad plan is refused with the reason" with scenarios {
   })
 }
 
+test "an error in the plan says whose it is" with scenarios {
+  (good, bad, message) = each(
+    (`["en"],`, `["en"], "daily_cap": -1,`, `"agents.Ben.daily_cap, line 16": can't be negative`),
+    (`"cold": 1`, `"cold": 0`, `"grades.cold, line 4": must be at least 1`),
+    (`"Eastside": ["78702"`, `"Uptown": [7`, `"neighborhoods.Uptown[0], line 7": must be a string`),
+    (`"kim": "Ben"`, `"kim": " Ana"`, `"buyers.kim, line 28": can't begin or end with a space`),
+    (`"kim": "Ben"`, `"Jos\u00e9": 7`, `"buyers.José, line 28": must be a string`),
+    (`"kim": "Ben"`, `"a\nb": 7`, `"buyers.a\nb, line 28": must be a string`),
+  )
+  with_demo(() => expect_refusal("plan", good, bad, "in the plan: {message}"))
+}
+
 test "a hold's hours and grace are whole numbers from 0 to 168" with scenarios {
   field = each("hours", "grace")
   (value, is_valid) = each(
