@@ -233,6 +233,17 @@ test "an error in the plan says whose it is" with scenarios {
   with_demo(() => expect_refusal("plan", good, bad, "in the plan: {message}"))
 }
 
+test "whichever value in the plan is wrong, no name is hidden" with scenarios {
+  value = each(0..demo_plan.count(`": `))
+  var parts = demo_plan.split_text(`": `).map(part => Text(part))
+  parts[value + 1] = `true, "unknown": ` + parts[value + 1]
+  with_demo(() => {
+    write_file("plan", parts.join(`": `))
+    ran = run_command("plan inquiries")
+    expect ran.exit_code == 1 and not ran.stderr.contains("*")
+  })
+}
+
 test "a hold's hours and grace are whole numbers from 0 to 168" with scenarios {
   field = each("hours", "grace")
   (value, is_valid) = each(
