@@ -24,7 +24,21 @@ data BadInput { message: Text }
 
 fn read_plan(file: cli.File) -> Plan {
   source = io.read(file.path())
-  json.decode_strict<Plan>(source) catch e { fail BadInput { message: "in the plan: {e}" } }
+  json.decode_strict<Plan>(source) catch e {
+    fail BadInput { message: "in the plan: {with_names(e)}" }
+  }
+}
+
+// An error's own text is meant for logs, so it has * for each name. `public_message` has the names,
+// but drops the line.
+fn with_names(e: json.Error) -> Text {
+  (hidden, line) = e.logged_path().cut_text(", line ")
+  if not hidden.has('*') { return "{e}" }
+
+  // The path is spelled as in the file, escapes and all, and a long name may be cut inside one.
+  path = json.unquote("\"{e.path}\"") else e.path
+  place = if line is some(number) { "{path}, line {number}" } else { path }
+  "\"{place}\": {e.reason}"
 }
 
 fn read_inquiries(file: cli.File) -> List<Inquiry> {

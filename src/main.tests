@@ -208,7 +208,7 @@ test "a bad plan is refused with the reason" with scenarios {
       "plan",
       "daily_cap",
       "dailycap",
-      `in the plan: "agents.*": line 13: dailycap isn't allowed here. Did you mean daily_cap?`,
+      `in the plan: "agents.Ana.dailycap": line 13: dailycap isn't allowed here. Did you mean daily_cap?`,
     )
     expect_refusal(
       "plan",
@@ -217,7 +217,12 @@ test "a bad plan is refused with the reason" with scenarios {
         + `"former_agents": ["Dee"]`,
       "in the plan: Dee is in former_agents, but has a share of Eastside",
     )
-    expect_refusal("plan", `"Cy": {`, `"Ben": {`, `in the plan: "agents.*, line 22": appears twice`)
+    expect_refusal(
+      "plan",
+      `"Cy": {`,
+      `"Ben": {`,
+      `in the plan: "agents.Ben, line 22": appears twice`,
+    )
   })
 }
 
@@ -228,7 +233,7 @@ test "an error in the plan says whose it is" with scenarios {
     (`"Eastside": ["78702"`, `"Uptown": [7`, `"neighborhoods.Uptown[0], line 7": must be a string`),
     (`"kim": "Ben"`, `"kim": " Ana"`, `"buyers.kim, line 28": can't begin or end with a space`),
     (`"kim": "Ben"`, `"Jos\u00e9": 7`, `"buyers.José, line 28": must be a string`),
-    (`"kim": "Ben"`, `"a\nb": 7`, `"buyers.a\nb, line 28": must be a string`),
+    (`"kim": "Ben"`, `"a\nb": 7`, `"buyers.a\x0ab, line 28": must be a string`),
   )
   with_demo(() => expect_refusal("plan", good, bad, "in the plan: {message}"))
 }
@@ -291,7 +296,7 @@ test "a name in the plan that ends in a space is refused, since no cell could ma
       "plan",
       `"kim"`,
       `"kim "`,
-      `in the plan: "buyers.*, line 28": its name can't begin or end with a space`,
+      `in the plan: "buyers.kim , line 28": its name can't begin or end with a space`,
     )
   })
 }
