@@ -176,6 +176,32 @@ test "an inquiry after the month is refused, though a lead could be held until t
   })
 }
 
+test "so is one that's outside the years 0 to 9999 by the plan's clocks" with scenarios {
+  (month, time_zone, at, is_dealt) = each(
+    ("9999-12", "Asia/Tokyo", "9999-12-31T14:59:59Z", true),
+    ("9999-12", "Asia/Tokyo", "9999-12-31T15:00:00Z", false),
+    ("9999-12", "Asia/Tokyo", "9999-12-31T18:00:00Z", false),
+    ("0000-01", "Etc/GMT+8", "0000-01-01T08:00:00Z", true),
+    ("0000-01", "Etc/GMT+8", "0000-01-01T02:00:00Z", false),
+  )
+  with_demo(() => {
+    write_file(
+      "plan",
+      demo_plan.replace(`"2027-01"`, "\"{month}\"").replace("America/Chicago", time_zone),
+    )
+    write_file("inquiries", "id,at,buyer,area,grade,language\nq0,{at},lee,78721,hot,\n")
+    ran = run_command("plan inquiries")
+    if is_dealt {
+      expect ran.exit_code == 0 and ran.stdout.starts_with("Assigned in {month}: 1\n")
+    } else {
+      expect ran == CommandResult {
+        exit_code: 1,
+        stderr: "leads: inquiry q0: it isn't in the plan's month\n",
+      }
+    }
+  })
+}
+
 test "in JSON, only a month that holds a lead past its end has held_over" with scenarios {
   with_demo(() => {
     expect run_overnight("02:30", "--json ").ends_with(`"buyers":{"kim":"Ana"}}` + "\n")
