@@ -2,7 +2,7 @@
 import time
 import ./agents { Absence, Agent, Shift, Weekday }
 import ./dealer { Dealer, InquiryError }
-import ./plans { Hold, Plan }
+import ./plans { Handover, Hold, Plan }
 import ./report { Report }
 import ./samples { inquiry, moment, plan_with, share }
 
@@ -197,4 +197,46 @@ test "the calendar ends by the plan's clocks or in UTC, whichever comes first" {
   plan.agents["Ana"].absences = [Absence { kind: :outage, from: last - 99h, until }]
   var dealer = Dealer.new(plan)
   expect held_until(edit dealer, "9999-12-30T00:00:00Z") == expected
+}
+
+// Returns a plan for the calendar's first or last month, in a zone that's always `ahead` hours
+// ahead of UTC, and the month's first moment. Both months have 31 days.
+fn at_calendars_end(is_last: Bool, ahead: Int, ana: Agent) -> (Plan, Moment) {
+  (month, start) = if is_last {
+    (time.YearMonth { year: 9999, month: 12 }, moment("9999-12-01T00:00:00Z"))
+  } else {
+    (time.YearMonth { year: 0, month: 1 }, moment("0000-01-01T00:00:00Z"))
+  }
+
+  time_zone = if ahead > 0 { "Etc/GMT-{ahead}" } else { "Etc/GMT+{-ahead}" }
+  var plan = Plan { ..plan_with([share("Ana", "East", 100)]), time_zone, month }
+  plan.agents["Ana"] = ana
+  (plan, start - 1h * ahead)
+}
+
+test "at the calendar's ends, the month and the hours go by what the clocks really show" {
+  shift = Shift { days: Weekday.all, from: clock("03:00"), until: clock("21:00") }
+  ana = Agent { languages: ["en"], hours: [shift] }
+  (plan, start) = at_calendars_end(each(false, true), ahead: each(-12..=14), ana)
+  var dealer = Dealer.new(plan)
+  for hours in -48..33 * 24 {
+    for at in [start + 1h * hours, start + 1h * (hours + 1) - 1us] {
+      asked = inquiry(dealer.logbook.entries.size, at)
+      if 0 <= hours < 31 * 24 {
+        expect (dealer.deal(asked).agent() == "Ana") == (3 <= hours % 24 < 21)
+      } else {
+        expect dealer.deal(asked) fails InquiryError { problem: :outside_month, .. }
+      }
+    }
+  }
+}
+
+test "and a lead that's held over fills a cap only on its own day" {
+  is_last = each(false, true)
+  (plan, start) = at_calendars_end(is_last, ahead: each(-12, -1, 0, 1, 14), capped(1))
+  day = if is_last { start + 24h * 30 } else { start }
+  hours = each(-9000, -24, -1, 0, 23, 24, 47, 9000)
+  var dealer =
+    Dealer.new(Plan { ..plan, held_over: [Handover { agent: "Ana", at: day + 1h * hours }] })
+  expect (dealer.deal(inquiry(0, day + 12h)) == :unassigned(:at_cap)) == (0 <= hours < 24)
 }
