@@ -121,6 +121,10 @@
 - A plan is refused, with the name in the message, if that name is in both `agents` and
   `former_agents`, if a share belongs to a former agent, or if an agent in `buyers` or `held_over`
   is in neither list. That last message mentions `former_agents`.
+- An inquiry is in the month if the plan's clocks show that month, even where UTC is outside the
+  years 0 to 9999. If the clocks are outside them, it's in no plan's month.
+- A message about a bad value in the plan names the agent, grade, neighborhood or buyer that it's
+  under, by the first 100 bytes of the name.
 - One bad inquiry fails the whole month. Inquiries with the same time are dealt in the order given.
 - Languages match in any case, and whether an accented letter is one character or two. All other
   names have to match exactly, apart from plain spaces and tabs around a CSV cell. Otherwise a name

@@ -6,7 +6,7 @@ import ./accounts { Account, Amount, Tally, has_counted, has_grown, part_of_a_le
 import ./agents { AbsenceKind }
 import ./catch_up
 import ./logbook { Entry, Inquiry, Logbook, Obstacle, Outcome, count_leads }
-import ./openings { calendar_end, is_no_better, last_chance, next_chance }
+import ./openings { calendar_end, is_no_better, last_chance, next_chance, wall_time }
 import ./plans { Plan, PlanError, Share, are_distinct, is_in_order, is_listed, is_rising }
 import ./rules {
   History, asked_for_pause, count_handovers, earns, exact_floor, exact_pace, handover, has_room,
@@ -60,9 +60,9 @@ pub type Dealer {
   }
   claim are_daily_counts(@held_over, @plan.held_over, @plan)
   claim every entry in @logbook.entries {
-    entry.day == @clocks.to_local(handover(entry.inquiry, entry.outcome)).date
+    rules.is_on(entry.day, @plan, handover(entry.inquiry, entry.outcome))
   }
-  claim every at: Moment { local_time(@plan, at) == @clocks.to_local(at) }
+  claim every at: Moment { local_time(@plan, at) == wall_time(@clocks, at) }
   claim rules.first_moment(@plan) == @month_start and rules.end_of_9999(@plan) == @calendar_end
   claim @accounts.size == @plan.shares.size
   claim every i in 0..@accounts.size { @accounts[i].share == @plan.shares[i] }
@@ -109,12 +109,12 @@ pub fn Dealer.new(take plan: Plan) -> Dealer fails PlanError {
 }
 
 fn count_held_over(plan: Plan, clocks: zone.Zone) -> DailyCounts {
-  proved require every at: Moment { local_time(plan, at) == clocks.to_local(at) }
+  proved require every at: Moment { local_time(plan, at) == wall_time(clocks, at) }
   claim are_daily_counts(result, plan.held_over, plan)
 
   var counts: DailyCounts = Map()
   for lead in plan.held_over {
-    counts.increment((lead.agent, clocks.to_local(lead.at).date))
+    if wall_time(clocks, lead.at) is some(wall) { counts.increment((lead.agent, wall.date)) }
   }
 
   counts
@@ -129,9 +129,9 @@ pub fn Dealer.deal(edit self, take inquiry: Inquiry) -> Outcome fails InquiryErr
 
   // The inquiry is recorded once, with the outcome that's returned.
   claim if succeeds {
-    day = @clocks.to_local(handover(old inquiry, result)).date
-    @logbook.entries
-      == old @logbook.entries + [Entry { inquiry: old inquiry, day, outcome: result }]
+    local_time(@plan, handover(old inquiry, result)) is some(wall)
+      and @logbook.entries
+        == old @logbook.entries + [Entry { inquiry: old inquiry, day: wall.date, outcome: result }]
   }
 
   claim if succeeds { (old self).history().allows(old inquiry, result) }
@@ -151,23 +151,21 @@ pub fn Dealer.deal(edit self, take inquiry: Inquiry) -> Outcome fails InquiryErr
 
   lead = @admit(inquiry)
   decision = @decide(inquiry, lead)
-  wall = if decision.outcome.held_until() is some(until) {
-    @clocks.to_local(until)
-  } else {
-    lead.wall
-  }
-
-  entry = Entry { inquiry, day: wall.date, outcome: decision.outcome }
+  day = if decision.outcome.held_until() is some(until) { @day_of(until) } else { lead.wall.date }
+  entry = Entry { inquiry, day, outcome: decision.outcome }
   proof stays_fair(@history(), entry)
   settle(edit @accounts, @plan, entry, lead, decision, proof_only(@logbook.entries))
   @logbook.record(entry)
   decision.outcome
 }
 
+fn Dealer.day_of(self, opening: Moment) -> time.Date {
+  wall = wall_time(@clocks, opening) else panic("an opening is on the calendar")
+  wall.date
+}
+
 spec fn Dealer.accepts(self, inquiry: Inquiry) -> Bool {
-  date = @clocks.to_local(inquiry.at).date
-  date.year == @plan.month.year
-    and date.month == @plan.month.month
+  rules.is_in_month(@plan, inquiry.at)
     and @plan.grades.has(inquiry.grade)
     and every entry in @logbook.entries { entry.inquiry.id != inquiry.id }
 }
@@ -188,7 +186,7 @@ data Lead { wall: zone.LocalTime, grade: Size, covering: List<Size> }
 
 fn Dealer.admit(self, inquiry: Inquiry) -> Lead {
   claim succeeds == @accepts(inquiry)
-  claim if succeeds { result.wall == @clocks.to_local(inquiry.at) }
+  claim if succeeds { result.wall == wall_time(@clocks, inquiry.at) }
   claim if succeeds { result.places(inquiry, @plan) } by {
     prove every position in result.covering {
       position < @accounts.size and @plan.covers(@plan.shares[position], inquiry.area)
@@ -201,7 +199,7 @@ fn Dealer.admit(self, inquiry: Inquiry) -> Lead {
   if @logbook.has(id) { fail InquiryError { id, problem: :repeated_id } }
   grade = @plan.grades.keys().find(inquiry.grade)
     else fail InquiryError { id, problem: :unknown_grade }
-  wall = @clocks.to_local(inquiry.at)
+  wall = wall_time(@clocks, inquiry.at) else fail InquiryError { id, problem: :outside_month }
   if wall.date.year_month() != @plan.month { fail InquiryError { id, problem: :outside_month } }
   Lead { wall, grade, covering: @accounts_by_area.get(inquiry.area) else [] }
 }
@@ -527,7 +525,7 @@ fn Dealer.keeps_last_place(self, offer: Offer, _inquiry: Inquiry, lead: Lead) ->
   cap = @plan.agents[name].daily_cap else return false
   cap >= 2
     and account.lacks_better(than: lead.grade)
-    and @leads_on(name, @clocks.to_local(offer.opening).date) == cap - 1
+    and @leads_on(name, @day_of(offer.opening)) == cap - 1
 }
 
 // A pause leaves nobody behind. But those who covered it may be ahead by what a rival couldn't
@@ -642,7 +640,7 @@ fn Dealer.opening(self, name: Str, inquiry: Inquiry, lead: Lead) -> Moment? {
     }
 
     if at > last { return none }
-    wall = @clocks.to_local(at)
+    wall = wall_time(@clocks, at) else continue
 
     // Clocks can go back into last month, whose leads aren't counted here.
     if wall.date.year_month() >= @plan.month and @unavailability(name, at, wall) is none {

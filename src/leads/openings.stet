@@ -8,14 +8,22 @@ import ./rules { deadline, end_of_9999, is_on_calendar }
 
 part proofs/openings
 
+// Returns what the clocks show, or none if that's outside the years 0 to 9999. Use this and not
+// `to_local`, which clamps to those years, both by the clocks and in UTC.
+pub fn wall_time(clocks: zone.Zone, at: Moment) -> zone.LocalTime? {
+  shown = at + 1s * clocks.offset_at(at).seconds
+  if not (time.min_millis <= shown.ms() <= time.max_millis) { return none }
+  zone.LocalTime { date: time.date(shown), time: time.time_of_day(shown) }
+}
+
 // Returns the last moment of the year 9999, by these clocks or in UTC, whichever comes first.
 pub fn calendar_end(clocks: zone.Zone) -> Moment {
   in_utc = Moment.from_ms(time.max_millis) + 999us
   min(in_utc, in_utc - 1s * clocks.offset_at(in_utc).seconds)
 }
 
-// Returns the last moment to look at. Clocks show nothing outside the years 0 to 9999, so a moment
-// there would pass for one in the first or the last of their months.
+// Returns the last moment to look at. Nothing is held outside the years 0 to 9999, where the
+// zone's changes aren't known.
 pub fn last_chance(plan: Plan, asked: Moment, end: Moment) -> Moment {
   proved require end == end_of_9999(plan)
   claim result == deadline(plan, asked)
@@ -24,13 +32,13 @@ pub fn last_chance(plan: Plan, asked: Moment, end: Moment) -> Moment {
   min(asked + 1h * plan.hold.hours, end)
 }
 
-// The agent is away at the `later` moment, or else it's the same day and nothing that kept them
-// from work has ended.
+// The agent is away at the `later` moment, or it's off the calendar, or else it's the same day and
+// nothing that kept them from work has ended.
 pub spec fn is_no_better(agent: Agent, clocks: zone.Zone, later: Moment, than: Moment) -> Bool {
-  before = clocks.to_local(than)
-  after = clocks.to_local(later)
+  after = wall_time(clocks, later) else return true
   agent.is_away(later)
     or (not agent.is_away(than)
+      and wall_time(clocks, than) is some(before)
       and after.date == before.date
       and (agent.works_at(before) or not agent.works_at(after)))
 }

@@ -536,9 +536,11 @@ pub spec fn is_on(day: time.Date, plan: Plan, at: Moment) -> Bool {
   local_time(plan, at) is some(wall) and wall.date == day
 }
 
-// This is none only if the plan's time zone isn't known.
+// This is none if the plan's time zone isn't known, or its clocks are outside the years 0 to 9999.
 pub spec fn local_time(plan: Plan, at: Moment) -> zone.LocalTime? {
   opaque
   clocks = try tzdata.load(plan.time_zone)
-  clocks.to_local(at)
+  shown = at + 1s * clocks.offset_at(at).seconds
+  if not is_on_calendar(shown) { return none }
+  zone.LocalTime { date: time.date(shown), time: time.time_of_day(shown) }
 }

@@ -20,7 +20,9 @@ proof fn until_next_start(
   claim is_no_better(agent, clocks, later, than: at)
 
   within_a_day(at + offset, later + offset)
-  only_starts_with_a_shift(agent, clocks.to_local(at), clocks.to_local(later))
+  if wall_time(clocks, at) is some(before) and wall_time(clocks, later) is some(after) {
+    only_starts_with_a_shift(agent, before, after)
+  }
 }
 
 const day_micros = 86_400_000_000
