@@ -117,8 +117,19 @@ pub fn Account.owed(self, grade: Size) -> Amount {
   max(@due[grade] - @counted[grade] + part_of_a_lead(@share.percent), 0)
 }
 
+pub spec fn Account.is_behind_above(self, than: Int) -> Bool {
+  own = @tallies.get(than) else return false
+  any grade, tally in @tallies {
+    tally.points > own.points
+      and @counted.get(grade) is some(counted)
+      and tally.earned.units - counted.units >= Leads(1).units
+  }
+}
+
 // Returns true if the share is a whole lead or more behind on a grade with more points.
 pub fn Account.lacks_better(self, than: Size) -> Bool {
+  claim result == @is_behind_above(than)
+
   least = @tallies[than].points
   for grade, tally in @tallies {
     if tally.points > least and tally.earned - @counted[grade] >= 1 { return true }

@@ -521,6 +521,7 @@ fn Dealer.keeps_last_place(self, offer: Offer, _inquiry: Inquiry, lead: Lead) ->
   claim result == @history().keeps_last_place(@plan.shares[offer.position], _inquiry)
 
   account = @accounts[offer.position]
+  proof lacks_as_history(@history(), account, lead.grade, _inquiry.grade)
   name = account.share.agent
   cap = @plan.agents[name].daily_cap else return false
   cap >= 2

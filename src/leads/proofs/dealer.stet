@@ -306,6 +306,13 @@ proof fn ranks_as_history(dealer: Dealer, inquiry: Inquiry, lead: Lead) {
   }
 }
 
+proof fn lacks_as_history(history: History, account: Account, grade: Size, name: Text) {
+  require history.adds_up_to(account.share, account.tallies)
+  require history.counts_as(account.share, account.counted)
+  require grade < history.plan.grades.size and history.plan.grades.entry_list()[grade].key == name
+  claim account.is_behind_above(grade) == history.lacks_better(account.share, name)
+}
+
 proof fn still_not_free(dealer: Dealer, name: Text, tried: Moment, later: Moment) {
   require dealer.plan.agents.get(name) is some(agent)
     and is_no_better(agent, dealer.clocks, later, than: tried)
