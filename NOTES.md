@@ -1,16 +1,14 @@
 # Notes
 
 ## Open questions for the owner
-1. What should happen to a lead that's held into next month, if next month's plan then has its agent
-   away, off hours, gone or with a lower cap? For now it stands, since it was settled by the plan of
-   the month in which the buyer asked. It still fills that day's cap, and neither report flags it.
+None.
 
 ## Rules that must always hold
 1. Each inquiry goes to exactly one agent or to the unassigned list, and it's unassigned only if
    nobody could take it within the plan's hours, however late in the month it comes.
 2. A returning buyer stays with their agent while that agent is available.
 3. Held or not, I'm never handed more leads in a day than my cap, whichever months they were asked
-   in, nor any while I'm away or outside my hours.
+   in, nor any while I'm away or outside my hours, by the plan of the month in which the buyer asked.
 4. I earn no entitlement, and so no credit, during a pause that I asked for.
 5. Only a returning buyer, the limit on bursts, a floor or a kept place sends a lead past the
    eligible shares that are owed it. Each grade is ranked apart.
@@ -26,6 +24,7 @@
     plan allows.
 11. Each lead is listed in one month's report, and counts in no other month's statements.
 12. Keeping a place for a better lead never leaves the poorer one unassigned.
+13. A held lead stands, whatever next month's plan says.
 
 ## Other rules
 - An agent's opening for an inquiry is the first moment, from its time on, when they're available. It
@@ -52,6 +51,8 @@
   whether or not the agent has a cap. In next month's plan, each takes a place in its agent's cap on
   its day by that plan's clocks, ahead of all that month's inquiries, and counts for nothing else.
   One that's from an earlier month, is a former agent's or is beyond the cap does no harm.
+- If next month's plan has a held lead's agent away, off hours, gone or with a lower cap, the lead
+  still fills that day's cap, and neither report flags it.
 - The site pays for a shortfall that the agent's own hours, cap or languages caused. A share earns on
   every inquiry in its neighborhood outside a pause, even one that ends up unassigned.
 - The site pays where overlapping neighborhoods are sold above 100% of an area. Each share earns its

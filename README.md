@@ -81,8 +81,8 @@ place of any that it has:
   than their cap in the month's first week,** and nothing will warn you.
 
 A month's plan also decides the handovers in the days after it. So list the absences of next month's
-first week in both plans. A lead that's already held isn't moved for an absence, new hours or a lower
-cap that only the next plan has.
+first week in both plans. A lead that's already held stands, whatever the next plan says. It isn't
+moved for an absence, new hours, a lower cap or an agent who has left.
 
 ## Using the library
 In another project, run `stet add DIR site/leads`, and write `import site/leads` where the example

@@ -308,3 +308,25 @@ test "two months' leads share the caps of the second one's first days" {
   expect month.assignments.map(made => made.held_until)
     == [in_february(2, 9), in_february(2, 9), in_february(3, 9)]
 }
+
+test "a held lead stands, whatever next month's plan says of its agent" {
+  january = deal_month(office(), the_last_night())
+  var plan = february_after(january, office())
+  match each(0..4) {
+    0 => plan.agents["Ana"].absences = [
+      Absence { kind: :pause, from: in_february(1, 0), until: in_february(15, 0) },
+    ]
+    1 => plan.agents["Ana"].hours = weekdays_from(12)
+    2 => plan.agents["Ana"].daily_cap = 0
+    else => {
+      _ = plan.agents.swap_remove("Ana")
+      plan.shares.retain(bought => bought.agent != "Ana")
+      plan.former_agents = ["Ana"]
+    }
+  }
+
+  // The plan is accepted, and her two leads are neither dealt again nor flagged.
+  expect plan.held_over.count(lead => lead.agent == "Ana") == 2
+  month = deal_month(plan, [])
+  expect month.assignments.is_empty() and month.unassigned.is_empty() and month.held_over.is_empty()
+}
