@@ -24,23 +24,35 @@ With a `hold` it's about 12 seconds, or 50 if the caps are full for a week ahead
    handed over. For everything else, it counts from when the buyer asks, and only in that month.
 3. **Returning buyers** go to their agent, if that agent has an opening. A buyer whose agent has left
    is dealt as a new one.
-4. **Any other inquiry** goes to the eligible share that's furthest behind on its grade. A share is
-   *eligible* if it covers the area, and its agent speaks the buyer's language and is available at
-   once. If none is, it's those whose opening is within the hold's `grace` of the soonest, and if
-   none has an opening, the inquiry is unassigned. A pause isn't won back: while an agent of the area
-   is on one, a lead counts here only as the part that was earned from it. With 40% paused and 60%
-   not, that's 0.6 of a lead. Everywhere else it's a whole one.
-5. **Catching up is gradual.** A lead *follows an outage* if one of its eligible agents had one that
-   ended after the month's first moment, and by their opening. For those leads only, a share is
-   dealt them as if it were at most twice its size against its eligible rivals, and can run two leads
-   ahead of that pace. Beyond that, it's passed over for one that's within the limit. So a 20% share
-   that an outage left far behind an 80% one takes three leads in a row, and then one in three. An
-   agent's shares of the same area are enlarged together.
-6. **Nobody is shut out.** For a lead that follows an outage, each share also has a *floor*, which
-   is what it would get if all its rivals were twice their size. A share that would fall more than
-   two leads short of that is *overdue*, and the most overdue goes first. So a 20% share gets one
-   lead in nine while two of 40% catch up.
-7. **Credits.** A shortfall is valued by the grades' points, and the same part of the price is owed
+4. **Any other inquiry** goes to the eligible share that ranks highest. A share is *eligible* if it
+   covers the area, and its agent speaks the buyer's language and is available at once. If none is,
+   it's those whose opening is within the hold's `grace` of the soonest, and if none has an opening,
+   the inquiry is unassigned. A share is *owed* the lead if it's behind on that grade, counting only
+   the inquiries that were dealt, and this one. Those that are owed it come first, the furthest behind
+   leading. Ties and the rest go by who's furthest behind counting unassigned inquiries too. A pause
+   isn't won back: while an agent of the area is on one, a lead counts here only as the part that was
+   earned from it. With 40% paused and 60% not, that's 0.6 of a lead. In statements, caps, bursts and
+   floors it's a whole one.
+5. **Catching up is gradual.** An agent is *back* from an absence that ended after the month's first
+   moment, and by their opening. A lead is *limited* if one of its eligible agents is back from an
+   outage, or if one is back from a pause and no eligible share is owed it. For those leads only, a
+   share is dealt them as if it were at most twice its size against its eligible rivals, and can run
+   two leads ahead of that pace. Beyond that, it's passed over for one that's within the limit. So a
+   20% share that an outage left far behind an 80% one takes three leads in a row, and then one in
+   three. An agent's shares of the same area are enlarged together.
+6. **Floors.** For a limited lead, each share also has a *floor*, which is what it would get if all
+   its rivals were twice their size. A share that would fall more than two leads short of that is
+   *overdue*, and the most overdue goes first. So a 20% share gets one lead in nine while two of 40%
+   catch up. Leads from any of a share's areas make up its floor, so it may get none in an overlap if
+   it gets enough elsewhere. After a pause, an agent can still wait while rivals are owed the leads,
+   and all month if the area is oversold.
+7. **A place is kept for a better lead.** A share *keeps its last place* from a lead if its agent has
+   a cap of at least 2 with one place left on the day of the handover, and it's a whole lead or more
+   behind on a grade with more points, counting unassigned inquiries too. Of the shares that remain
+   after steps 5 and 6, those are passed over before the ranking, unless all of them keep a place. A
+   returning buyer can still take it. Nobody knows whether a better lead will come, so this keeps just
+   one place a day, which may go unused, and none for a cap of 1.
+8. **Credits.** A shortfall is valued by the grades' points, and the same part of the price is owed
    back. Extra leads make up for missing ones of a poorer grade, but never for better ones.
 
 [NOTES.md](NOTES.md) has the finer rules.
@@ -127,26 +139,31 @@ sequence of inquiries:
   the soonest opening.
 - **Returning buyers** stay with their agent if that agent has an opening, and go to them at once if
   they're available. A former agent's buyers are dealt as new ones.
-- **Furthest behind.** Any other lead goes to the eligible share that's furthest behind on its grade.
-  If the lead follows an outage, two things come before that: first being within the limit on bursts,
-  and then being the most overdue.
-- **Pauses.** While an agent is on a pause, their share gets no further behind or ahead on any grade.
-  Taking a lead meanwhile costs another share no more in the ranking than the area's other shares
-  earned from it, and so nothing if they're all paused. Who gets how many leads after the pause isn't
-  proved.
+- **Who's next.** Any other lead goes to the eligible share that's owed the most of its grade, and
+  among equals to the one that's furthest behind on it. Only three things come before that, in this
+  order: being within the limit on bursts and being the most overdue, both for limited leads alone,
+  and not keeping a last place. Unless the lead follows an outage, only a kept place sends it past a
+  share that's owed it to one that's owed less.
+- **Kept places.** A share that keeps its last place isn't dealt the lead if an eligible rival keeps
+  none, unless the lead is limited and that rival is at the limit or the share is overdue. Keeping a
+  place never leaves the lead unassigned.
+- **Pauses.** While an agent is on a pause, their share gets no further behind or ahead on any grade,
+  by either count. Taking a lead meanwhile costs another share no more in the ranking than the area's
+  other shares earned from it, and so nothing if they're all paused. After the pause, the paces and
+  floors below hold for limited leads. How many leads each agent gets in all isn't proved.
 - **Entitlement.** A share earns exactly its percentage of each inquiry in its neighborhood, under
   that inquiry's grade, and nothing during a pause that its agent asked for.
 - **Leads received.** A lead is counted once, under its grade, by one share of the agent who got it.
   Only a returning buyer outside all of their agent's neighborhoods counts toward none.
-- **Catching up.** Taking a lead never puts a share more than `burst` leads ahead of its pace in
-  step 5, counting from any earlier point, unless every eligible share is at that limit. A pace is
+- **Catching up.** Taking a limited lead never puts a share more than `burst` leads ahead of its pace
+  in step 5, counting from any earlier point, unless every eligible share is at that limit. A pace is
   never below the share's percentage. Unless the area is sold above 100%, an agent's paces leave part
   of each lead to their rivals, before each pace is rounded up to 0.01%.
-- **Floors.** Passing a share over never leaves it more than `burst` leads short of its floor in
-  step 6, counting from any earlier point, unless the lead goes to another overdue share, or this one
-  is at its own limit on bursts. Unless the area is sold above 100%, a share with a rival has a floor
-  of at least its percentage divided by the `factor`, rounded down to 0.01%.
-- **Credits.** A credit is exactly what step 7 and NOTES.md say, to the cent. It's between zero and
+- **Floors.** Passing a share over for a limited lead never leaves it more than `burst` leads short
+  of its floor in step 6, counting from any earlier point, unless the lead goes to another overdue
+  share, or this one is at its own limit on bursts. Unless the area is sold above 100%, a share with a
+  rival has a floor of at least its percentage divided by the `factor`, rounded down to 0.01%.
+- **Credits.** A credit is exactly what step 8 and NOTES.md say, to the cent. It's between zero and
   the price, and never more than was paid for the leads that were earned and not received. Missing
   leads of a grade are paid for in full, however many poorer ones the share got, unless it's ahead
   on another grade that's at least as good.
@@ -159,9 +176,9 @@ sequence of inquiries:
 Those proofs have these limits:
 - A lead goes by the hours, absences and cap in the plan of the month in which the buyer asked. So a
   held lead can reach an agent whom only the next month's plan has away, off hours or gone.
-- Paces and floors apply only to leads that follow an outage, that the share is eligible for, and that
-  don't go back to a buyer's own agent. They count all grades together, so they promise a number of
-  leads, and no mix of grades. A pause doesn't turn them on.
+- Paces and floors apply only to limited leads that the share is eligible for, and that don't go back
+  to a buyer's own agent. They count all grades together, so they promise a number of leads, and no
+  mix of grades.
 - Nothing is held outside the years 0 to 9999, or for a day of the month before where the clocks go
   back across the month's first midnight.
 - The proofs stop at the `Report` value, and don't rule out a panic or a call that never ends.
@@ -173,15 +190,19 @@ These are only tested:
 - who wins a tie, with or without a pause, and that inquiries with the same time are dealt in the order given
 - the reason that's given for an unassigned inquiry
 - which plans are refused, and that `deal_month` accepts a valid month
-- reading the files, and printing the tables and the JSON
+- reading the files, the messages about them, and printing the tables and the JSON
 
-These are tested only for agents who can all take every lead when they aren't away:
-- that with no absences they end the month near their shares, and after pauses get close to their
-  shares of the leads that follow, if the area is sold at exactly 100%
-- that paces and floors together leave every agent a fair part of the leads after outages
-- that nobody is shut out after pauses, unless the area is sold above 100%. **Where agents differ in
-  caps, hours or areas, one can get nothing for days after another's pause.** That's an open bug,
-  in [REVIEWS.md](REVIEWS.md).
+That the rules add up to fair shares is only tested, and in these kinds of month:
+- Among agents who can all take every lead when they aren't away, each ends the month near their share
+  if there are no absences, and after pauses gets close to their share of the leads that follow, if
+  the area is sold at exactly 100%. Paces and floors leave each a fair part of the leads after outages,
+  and nobody is shut out after pauses unless the area is sold above 100%.
+- Among agents with the same hours and languages, each gets at least their percentage of the leads that
+  are dealt, less two of each grade, however many inquiries go unassigned.
+- After a pause, an agent who's always available gets a part of the leads that a rival's cap, hours,
+  language or outage leaves over.
+- Beside a rival with no cap, an agent with a cap of 2 or more gets about a hot lead a day, if they
+  earn that many.
 
 The tests compare the library with a slow model on random months, which include holds, changes of the
 clocks, zones east of UTC and two months in a row. They also check the spec's rules on a month of
