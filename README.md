@@ -142,8 +142,8 @@ sequence of inquiries:
 - **Who's next.** Any other lead goes to the eligible share that's owed the most of its grade, and
   among equals to the one that's furthest behind on it. Only three things come before that, in this
   order: being within the limit on bursts and being the most overdue, both for limited leads alone,
-  and not keeping a last place. Unless the lead follows an outage, only a kept place sends it past a
-  share that's owed it to one that's owed less.
+  and not keeping a last place. Unless an eligible agent is back from an outage, only a kept place
+  sends the lead past a share that's owed it to one that's owed less.
 - **Kept places.** A share that keeps its last place isn't dealt the lead if an eligible rival keeps
   none, unless the lead is limited and that rival is at the limit or the share is overdue. Keeping a
   place never leaves the lead unassigned.
