@@ -1,9 +1,10 @@
+import ./samples { moment }
+
 fn agent(fields: Str) -> Agent {
   json.decode_strict<Agent>(`{"languages": ["en", "ES"]` + fields + "}")
 }
 
 fn wall(text: Str) -> zone.LocalTime { zone.LocalTime.read(text) else panic("not a local time") }
-fn moment(text: Str) -> Moment { time.parse(text) else panic("not a timestamp") }
 
 // 4 January 2027 is a Monday.
 test "a shift includes its start but not its end" {

@@ -1,10 +1,10 @@
 // Hours, caps and months on days when the clocks change, and east of UTC.
 import time
-import ./agents { Absence, Agent, Shift, Weekday }
+import ./agents { Absence, Agent, Weekday }
 import ./dealer { Dealer, InquiryError }
 import ./plans { Handover, Hold, Plan }
 import ./report { Report }
-import ./samples { inquiry, moment, plan_with, share }
+import ./samples { inquiry, moment, plan_with, share, shift, working }
 
 // Ana has all of the East, for a month of 2027.
 fn dealer_in(time_zone: Str, month: Int, ana: Agent, hold: Hold = Hold {}) -> Dealer {
@@ -18,15 +18,6 @@ fn dealer_in(time_zone: Str, month: Int, ana: Agent, hold: Hold = Hold {}) -> De
   plan.agents["Ana"] = ana
   Dealer.new(plan)
 }
-
-fn working(day: Weekday, from: Str, until: Str) -> Agent {
-  Agent {
-    languages: ["en"],
-    hours: [Shift { days: [day], from: clock(from), until: clock(until) }],
-  }
-}
-
-fn clock(text: Str) -> time.TimeOfDay { time.TimeOfDay.read(text) else panic("not a time of day") }
 
 fn capped(daily_cap: Int) -> Agent { Agent { languages: ["en"], daily_cap } }
 
@@ -44,26 +35,26 @@ fn deal_from(edit dealer: Dealer, start: Str, step: Duration, count: Int) -> Tex
 // In Chicago, 02:00 becomes 03:00 on Sunday 14 March, and 01:00 on Sunday 7 November.
 
 test "a shift follows the clocks on the day that they change" {
-  var spring = dealer_in("America/Chicago", 3, working(:sun, "09:00", "11:00"))
+  var spring = dealer_in("America/Chicago", 3, working([shift([:sun], "09:00", "11:00")]))
   expect deal_from(edit spring, "2027-03-07T13:00:00Z", 1h, 5) == "--AA-"
   expect deal_from(edit spring, "2027-03-14T13:00:00Z", 1h, 5) == "-AA--"
 
-  var fall = dealer_in("America/Chicago", 11, working(:sun, "09:00", "11:00"))
+  var fall = dealer_in("America/Chicago", 11, working([shift([:sun], "09:00", "11:00")]))
   expect deal_from(edit fall, "2027-11-07T13:00:00Z", 1h, 5) == "--AA-"
 }
 
 test "a night shift is an hour shorter in spring, and an hour longer in fall" {
-  ana = working(:sat, "22:00", "04:00")
+  ana = working([shift([:sat], "22:00", "04:00")])
   var spring = dealer_in("America/Chicago", 3, ana), fall = dealer_in("America/Chicago", 11, ana)
   expect deal_from(edit spring, "2027-03-13T21:00:00-06:00", 1h, 9) == "-AAAAA---"
   expect deal_from(edit fall, "2027-11-06T21:00:00-05:00", 1h, 9) == "-AAAAAAA-"
 }
 
 test "a shift inside the skipped hour doesn't happen, and one in the repeated hour happens twice" {
-  var spring = dealer_in("America/Chicago", 3, working(:sun, "02:00", "02:30"))
+  var spring = dealer_in("America/Chicago", 3, working([shift([:sun], "02:00", "02:30")]))
   expect deal_from(edit spring, "2027-03-14T01:00:00-06:00", 30m, 6) == "------"
 
-  var fall = dealer_in("America/Chicago", 11, working(:sun, "01:00", "01:30"))
+  var fall = dealer_in("America/Chicago", 11, working([shift([:sun], "01:00", "01:30")]))
   expect deal_from(edit fall, "2027-11-07T00:30:00-05:00", 30m, 6) == "-A-A--"
 }
 
@@ -87,7 +78,7 @@ test "east of UTC, a cap starts again at local midnight and not at UTC's" {
 }
 
 test "east of UTC, a shift goes by the local day of the week" {
-  var dealer = dealer_in("Pacific/Auckland", 1, working(:mon, "09:00", "10:00"))
+  var dealer = dealer_in("Pacific/Auckland", 1, working([shift([:mon], "09:00", "10:00")]))
   expect deal_from(edit dealer, "2027-01-03T19:30:00Z", 30m, 4) == "-AA-"  // It's Sunday in UTC.
   expect deal_from(edit dealer, "2027-01-04T19:30:00Z", 30m, 4) == "----"
 }
@@ -120,13 +111,15 @@ fn held_until(edit dealer: Dealer, at: Str) -> Moment? {
 
 test "a hold counts hours that really pass, and a shift that starts in the skipped one opens after it" {
   (hours, expected) = each<(Int, Moment?)>((4, moment("2027-03-14T08:00:00Z")), (3, none))
-  var dealer = dealer_in("America/Chicago", 3, working(:sun, "02:30", "12:00"), Hold { hours })
+  var dealer =
+    dealer_in("America/Chicago", 3, working([shift([:sun], "02:30", "12:00")]), Hold { hours })
   expect held_until(edit dealer, "2027-03-13T22:00:00-06:00") == expected
 }
 
 test "a lead that misses a shift in the repeated hour is held until it comes round again" {
   (from, expected) = each(("00:30", "01:00"), ("01:15", "01:15"))
-  var dealer = dealer_in("America/Chicago", 11, working(:sun, from, "01:30"), Hold { hours: 1 })
+  var dealer =
+    dealer_in("America/Chicago", 11, working([shift([:sun], from, "01:30")]), Hold { hours: 1 })
   expect held_until(edit dealer, "2027-11-07T01:45:00-05:00")
     == moment("2027-11-07T{expected}:00-06:00")
 }
@@ -160,7 +153,7 @@ test "no lead is held for a day of the month before, whose cap may be full" {
     hold: Hold { hours: 48 },
   }
 
-  plan.agents["Ana"] = Agent { ..working(:sat, "23:30", "00:30"), daily_cap: 1 }
+  plan.agents["Ana"] = Agent { ..working([shift([:sat], "23:30", "00:30")]), daily_cap: 1 }
   var dealer = Dealer.new(plan)
   expect held_until(edit dealer, "2009-11-01T00:00:30-02:30") is none
   expect dealer.deal(inquiry(1, moment("2009-11-01T00:00:30-02:30"))) == :unassigned(:at_cap)
@@ -174,7 +167,7 @@ test "no lead is held past the end of the calendar" {
     hold: Hold { hours: 168 },
   }
 
-  plan.agents["Ana"] = working(:mon, "09:00", "17:00")
+  plan.agents["Ana"] = working([shift([:mon], "09:00", "17:00")])
   var dealer = Dealer.new(plan)
   expect dealer.deal(inquiry(0, moment("9999-12-30T00:00:00Z"))) == :unassigned(:off_hours)
 }
@@ -215,8 +208,7 @@ fn at_calendars_end(is_last: Bool, ahead: Int, ana: Agent) -> (Plan, Moment) {
 }
 
 test "at the calendar's ends, the month and the hours go by what the clocks really show" {
-  shift = Shift { days: Weekday.all, from: clock("03:00"), until: clock("21:00") }
-  ana = Agent { languages: ["en"], hours: [shift] }
+  ana = working([shift(Weekday.all, "03:00", "21:00")])
   (plan, start) = at_calendars_end(each(false, true), ahead: each(-12..=14), ana)
   var dealer = Dealer.new(plan)
   for hours in -48..33 * 24 {

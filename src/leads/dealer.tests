@@ -1,6 +1,6 @@
-import ./agents { Absence, AbsenceKind, Shift }
+import ./agents { Absence, AbsenceKind }
 import ./plans { CatchUp, Handover, Hundredths, Leads }
-import ./samples { inquiry, moment, noon, plan_with, share }
+import ./samples { from_kim, inquiry, moment, noon, plan_with, share, shift }
 
 // The time limits here are for `stet test --coverage`, which replays the rules at each deal.
 
@@ -83,8 +83,7 @@ test "an unassigned inquiry is explained by the agent who came closest" {
   plan.agents["Ana"].absences = [Absence { kind: :outage, from: noon(4), until: noon(9) }]
   plan.agents["Ana"].languages.push("es")
   plan.agents["Ben"].daily_cap = 0
-  midnight = time.time_of_day(Moment.epoch())
-  plan.agents["Ben"].hours = [Shift { days: [:mon], from: midnight, until: midnight }]
+  plan.agents["Ben"].hours = [shift([:mon], "00:00", "00:00")]
   var dealer = Dealer.new(plan)
   expect dealer.deal(Inquiry { ..inquiry(1, noon(4)), area: "west" }) == :unassigned(:no_share)
   expect dealer.deal(Inquiry { ..inquiry(2, noon(4)), language: "vi" }) == :unassigned(:language)
@@ -119,42 +118,38 @@ test "a dealer needs a valid plan and a real time zone" {
   )
 }
 
-fn from_kim(number: Int, day: Int) -> Inquiry {
-  Inquiry { ..inquiry(number, noon(day)), buyer: "Kim" }
-}
-
 test "a returning buyer stays with their agent, and counts toward the share" {
   var dealer = Dealer.new(halves())
-  expect dealer.deal(from_kim(0, 4)) == :dealt("Ana", "East", none)
+  expect dealer.deal(from_kim(0, noon(4))) == :dealt("Ana", "East", none)
   for number in 1..3 {
-    expect dealer.deal(from_kim(number, 4)) == :kept("Ana", "East", none)
+    expect dealer.deal(from_kim(number, noon(4))) == :kept("Ana", "East", none)
   }
 
   expect dealer.deal_many(4) == "BBBA"
 }
 
 test "a buyer from an earlier month stays too, in any area and any language" {
-  var dealer = Dealer.new(Plan { ..halves(), buyers: Map.of_pairs([("Kim", "Cy")]) })
-  expect dealer.deal(Inquiry { ..from_kim(0, 4), language: "vi" }) == :kept("Cy", none, none)
+  var dealer = Dealer.new(Plan { ..halves(), buyers: Map.of_pairs([("kim", "Cy")]) })
+  expect dealer.deal(Inquiry { ..from_kim(0, noon(4)), language: "vi" }) == :kept("Cy", none, none)
   expect dealer.accounts.map(account => account.behind_in_all()) == [0.5, 0.5]
 }
 
 test "a buyer whose agent is at their cap moves to another, and stays there" {
-  var plan = Plan { ..halves(), buyers: Map.of_pairs([("Kim", "Ana")]) }
+  var plan = Plan { ..halves(), buyers: Map.of_pairs([("kim", "Ana")]) }
   plan.agents["Ana"].daily_cap = 1
   var dealer = Dealer.new(plan)
-  expect dealer.deal(from_kim(0, 4)) == :kept("Ana", "East", none)
-  expect dealer.deal(from_kim(1, 4)) == :dealt("Ben", "East", none)
-  expect dealer.deal(from_kim(2, 5)) == :kept("Ben", "East", none)
+  expect dealer.deal(from_kim(0, noon(4))) == :kept("Ana", "East", none)
+  expect dealer.deal(from_kim(1, noon(4))) == :dealt("Ben", "East", none)
+  expect dealer.deal(from_kim(2, noon(5))) == :kept("Ben", "East", none)
 }
 
 test "an unassigned inquiry doesn't cost a buyer their agent" {
   var plan = plan_with([share("Ana", "East", 50)])
   plan.agents["Ana"].absences = [Absence { kind: :pause, from: noon(5), until: noon(6) }]
   var dealer = Dealer.new(plan)
-  expect dealer.deal(from_kim(0, 4)) == :dealt("Ana", "East", none)
-  expect dealer.deal(from_kim(1, 5)) == :unassigned(:away)
-  expect dealer.deal(from_kim(2, 6)) == :kept("Ana", "East", none)
+  expect dealer.deal(from_kim(0, noon(4))) == :dealt("Ana", "East", none)
+  expect dealer.deal(from_kim(1, noon(5))) == :unassigned(:away)
+  expect dealer.deal(from_kim(2, noon(6))) == :kept("Ana", "East", none)
 }
 
 // Ana has 20% and Ben has 80%, and Ben takes 50 leads while she's away.
@@ -287,8 +282,7 @@ test "only an absence that ended after the month's first moment, by the plan's c
 fn beside_cy() -> Dealer {
   var plan =
     plan_with([share("Ana", "West", 40), share("Ben", "East", 40), share("Cy", "East", 20)])
-  midnight = time.time_of_day(Moment.epoch())
-  plan.agents["Cy"].hours = [Shift { days: [:mon], from: midnight, until: midnight }]
+  plan.agents["Cy"].hours = [shift([:mon], "00:00", "00:00")]
   plan.agents["Cy"].absences = [Absence { kind: :outage, from: noon(2), until: noon(3) }]
   plan.catch_up.factor = 1
   var dealer = Dealer.new(plan)
@@ -349,9 +343,9 @@ test "covering a pause doesn't lose an agent a tie on another grade" {
 
 test "nor does a returning buyer during a pause put their agent back" {
   var dealer = Dealer.new(pausing("Ben", halves().shares))
-  expect dealer.deal(from_kim(0, 4)) == :dealt("Ana", "East", none)
+  expect dealer.deal(from_kim(0, noon(4))) == :dealt("Ana", "East", none)
   for number in 1..6 {
-    expect dealer.deal(from_kim(number, 4)) == :kept("Ana", "East", none)
+    expect dealer.deal(from_kim(number, noon(4))) == :kept("Ana", "East", none)
   }
 
   expect dealer.deal_many(4, at: noon(5)) == "ABAB"
@@ -413,8 +407,9 @@ test "if every share keeps its last place, the ranking decides" {
 
 test "a returning buyer takes a place that would be kept" {
   var dealer =
-    with_one_place_left(Plan { ..halves(), buyers: Map.of_pairs([("Kim", "Ana")]) }, missed: 2)
-  expect dealer.deal(Inquiry { ..from_kim(2, 5), grade: "cold" }) == :kept("Ana", "East", none)
+    with_one_place_left(Plan { ..halves(), buyers: Map.of_pairs([("kim", "Ana")]) }, missed: 2)
+  expect dealer.deal(Inquiry { ..from_kim(2, noon(5)), grade: "cold" })
+    == :kept("Ana", "East", none)
 }
 
 test "so does a lead that the limit on bursts or a floor sends to the share" {

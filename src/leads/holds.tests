@@ -1,54 +1,24 @@
 // Held leads. A test that's named for a case is one of the owner's worked examples.
 import time
-import ./agents { Absence, AbsenceKind, Agent, Name, Shift }
+import ./agents { Absence, AbsenceKind, Name }
 import ./dealer { Dealer, InquiryError }
 import ./logbook { Inquiry, Obstacle }
-import ./plans { Handover, Hold, Money, Plan, Share }
+import ./plans { Handover, Hold, Plan }
 import ./report { Report, deal_month }
-import ./samples { inquiry, moment, plan_with, share }
-
-// This is in UTC, on a day of January 2027. The 4th is a Monday.
-fn on(day: Int, hour: Int) -> Moment {
-  moment("2027-01-01T00:00:00Z") + 24h * (day - 1) + 1h * hour
-}
-
-fn weekdays_from(hour: Int) -> List<Shift> {
-  from = time.time_of_day(on(1, hour))
-  [Shift { days: [:mon, :tue, :wed, :thu, :fri], from, until: time.time_of_day(on(1, 17)) }]
-}
-
-// Ana and Ben have half each, and work from 09:00 to 17:00 on weekdays.
-fn office() -> Plan {
-  agent = Agent { languages: ["en"], hours: weekdays_from(9) }
-  Plan {
-    ..plan_with(["Ana", "Ben"].map(name => Share { ..share(name, "East", 50), price: 500 })),
-    time_zone: "UTC",
-    grades: Map.of_pairs([("hot", 1)]),
-    neighborhoods: Map.of_pairs([("East", ["east"])]),
-    agents: Map.of_pairs([("Ana", agent), ("Ben", agent)]),
-    hold: Hold { hours: 48 },
-  }
-}
-
-fn from_kim(number: Int, at: Moment) -> Inquiry { Inquiry { ..inquiry(number, at), buyer: "kim" } }
+import ./samples { asking_at, credits, from_kim, inquiry, office, office_hours, on, share }
 
 // Lists each lead's agent, and when it's held until.
 fn handovers(month: Report) -> List<(Text, Moment?)> {
   month.assignments.map(made => (made.agent, made.held_until))
 }
 
-fn asking_at(times: [Moment]) -> List<Inquiry> {
-  List.filled_by(times.size, number => inquiry(number, times[number]))
-}
-
 fn the_four_inquiries() -> List<Inquiry> { asking_at([20, 21, 22, 23].map(hour => on(4, hour))) }
 
 fn reasons(month: Report) -> List<Obstacle> { month.unassigned.map(left => left.reason) }
-fn credits(month: Report) -> List<Money> { month.statements.map(statement => statement.credit) }
 
 fn with_early_ana(hold: Hold) -> Plan {
   var plan = Plan { ..office(), hold }
-  plan.agents["Ana"].hours = weekdays_from(8)
+  plan.agents["Ana"].hours = [office_hours(from: "08:00")]
   plan
 }
 
@@ -316,7 +286,7 @@ test "a held lead stands, whatever next month's plan says of its agent" {
     0 => plan.agents["Ana"].absences = [
       Absence { kind: :pause, from: in_february(1, 0), until: in_february(15, 0) },
     ]
-    1 => plan.agents["Ana"].hours = weekdays_from(12)
+    1 => plan.agents["Ana"].hours = [office_hours(from: "12:00")]
     2 => plan.agents["Ana"].daily_cap = 0
     else => {
       _ = plan.agents.swap_remove("Ana")

@@ -1,42 +1,10 @@
 // The owner's worked examples. Each is January 2027 in UTC, with one area and one grade.
-import time
 import ./accounts { Tally }
-import ./agents { Absence, AbsenceKind, Agent, Shift, Weekday }
+import ./agents { Absence, AbsenceKind, Agent, Weekday }
 import ./logbook { Inquiry }
-import ./plans { Hold, Hundredths, Leads, Money, Plan, Share }
+import ./plans { Hold, Leads, Plan }
 import ./report { Report, deal_month }
-import ./samples { inquiry, moment, plan_with }
-
-const names: List<Text> = ["Ana", "Ben", "Cy", "Di"]
-
-// The percentages are Ana's, Ben's, Cy's and Di's, in that order.
-fn plan_of(percents: [Int]) -> Plan {
-  var plan = Plan {
-    ..plan_with([]),
-    time_zone: "UTC",
-    grades: Map.of_pairs([("hot", 1)]),
-    neighborhoods: Map.of_pairs([("East", ["east"])]),
-    agents: Map(),
-  }
-
-  for at, percent in percents {
-    plan.agents[names[at]] = Agent { languages: ["en"] }
-    plan.shares.push(Share {
-      agent: names[at],
-      neighborhood: "East",
-      percent: Hundredths(percent),
-      price: Money(10 * percent),
-    })
-  }
-
-  plan
-}
-
-fn hour(number: Int) -> Moment { moment("2027-01-01T00:00:00Z") + 1h * number }
-
-fn hourly(count: Int) -> List<Inquiry> {
-  List.filled_by(count, number => inquiry(number, hour(number)))
-}
+import ./samples { credits, hourly, office_hours, on, shift, simple_plan, working }
 
 fn in_two_languages(count: Int) -> List<Inquiry> {
   var inquiries = hourly(count)
@@ -48,26 +16,24 @@ fn in_two_languages(count: Int) -> List<Inquiry> {
 }
 
 fn away_for(kind: AbsenceKind, hours: Int) -> List<Absence> {
-  [Absence { kind, from: hour(0), until: hour(hours) }]
+  [Absence { kind, from: on(1, 0), until: on(1, hours) }]
 }
 
 // Counts the leads of each share's agent, from this hour on.
 fn leads(month: Report, from: Int = 0) -> List<Int> {
   month.statements.map(
     statement => month.assignments.count(
-      made => made.agent == statement.share.agent and made.inquiry.at >= hour(from)
+      made => made.agent == statement.share.agent and made.inquiry.at >= on(1, from)
     )
   )
 }
 
-fn credits(month: Report) -> List<Money> { month.statements.map(statement => statement.credit) }
-
 test "an agent with fewer languages isn't held back" {
   set_time_limit(120s)
-  var plan = plan_of([50, 50])
+  var plan = simple_plan([50, 50])
   plan.agents["Ana"].languages.push("es")
   if each(false, true) {
-    plan.agents["Ben"].absences = [Absence { kind: :outage, from: hour(-48), until: hour(0) }]
+    plan.agents["Ben"].absences = [Absence { kind: :outage, from: on(1, -48), until: on(1, 0) }]
   }
 
   month = deal_month(plan, in_two_languages(300))
@@ -77,24 +43,23 @@ test "an agent with fewer languages isn't held back" {
 test "a minute's outage holds a rival back all month, and a minute's pause doesn't" {
   set_time_limit(120s)
   (kind, expected) = each((AbsenceKind.pause, [151, 149]), (AbsenceKind.outage, [199, 101]))
-  var plan = plan_of([50, 50])
+  var plan = simple_plan([50, 50])
   plan.agents["Ana"].languages.push("es")
-  plan.agents["Ana"].absences = [Absence { kind, from: hour(0) + 10m, until: hour(0) + 11m }]
+  plan.agents["Ana"].absences = [Absence { kind, from: on(1, 0) + 10m, until: on(1, 0) + 11m }]
   expect leads(deal_month(plan, in_two_languages(300))) == expected
 }
 
 test "an agent with shorter hours isn't held back" {
   set_time_limit(120s)
-  var plan = plan_of([50, 50])
-  from = time.time_of_day(hour(8))
-  plan.agents["Ben"].hours = [Shift { days: Weekday.all, from, until: time.time_of_day(hour(20)) }]
+  var plan = simple_plan([50, 50])
+  plan.agents["Ben"].hours = [shift(Weekday.all, "08:00", "20:00")]
   month = deal_month(plan, hourly(720))
   expect leads(month) == [362, 358] and credits(month) == [0, 2.78]
 }
 
 test "what's missed in an outage is caught up gradually" {
   set_time_limit(120s)
-  var plan = plan_of([50, 50])
+  var plan = simple_plan([50, 50])
   plan.agents["Ana"].absences = away_for(:outage, 100)
   month = deal_month(plan, hourly(300))
   expect leads(month, from: 100) == [135, 65] and credits(month) == [50, 0]
@@ -104,14 +69,14 @@ test "what's missed in an outage is caught up gradually" {
 
 test "two outages are caught up together, and don't shut out the agent who stayed" {
   set_time_limit(120s)
-  var plan = plan_of([40, 20, 40])
+  var plan = simple_plan([40, 20, 40])
   for name in ["Ana", "Cy"] { plan.agents[name].absences = away_for(:outage, 100) }
   expect leads(deal_month(plan, hourly(300)), from: 100) == [90, 21, 89]
 }
 
 test "a pause isn't won back, and the statements count whole leads" {
   set_time_limit(120s)
-  var plan = plan_of([50, 50])
+  var plan = simple_plan([50, 50])
   plan.agents["Ana"].absences = away_for(:pause, 100)
   month = deal_month(plan, hourly(300))
   expect leads(month, from: 100) == [100, 100] and credits(month) == [0, 0]
@@ -123,14 +88,14 @@ test "a pause isn't won back, and the statements count whole leads" {
 
 test "nor is it where part of the neighborhood is unsold" {
   set_time_limit(120s)
-  var plan = plan_of([30, 30])
+  var plan = simple_plan([30, 30])
   plan.agents["Ana"].absences = away_for(:pause, 100)
   expect leads(deal_month(plan, hourly(300)), from: 100) == [100, 100]
 }
 
 test "those who cover a pause divide its leads by size, and keep their places" {
   set_time_limit(120s)
-  var plan = plan_of([40, 20, 40])
+  var plan = simple_plan([40, 20, 40])
   plan.agents["Ana"].absences = away_for(:pause, 90)
   month = deal_month(plan, hourly(290))
   expect leads(month) == [80, 30 + 40, 60 + 80] and leads(month, from: 90) == [80, 40, 80]
@@ -138,27 +103,9 @@ test "those who cover a pause divide its leads by size, and keep their places" {
 
 test "an agent who covers two pauses keeps their place" {
   set_time_limit(120s)
-  var plan = plan_of([40, 20, 40])
+  var plan = simple_plan([40, 20, 40])
   for name in ["Ana", "Cy"] { plan.agents[name].absences = away_for(:pause, 100) }
   expect leads(deal_month(plan, hourly(300)), from: 100) == [80, 40, 80]
-}
-
-fn working(days: [Weekday], from: Int, until: Int) -> List<Shift> {
-  [
-    Shift {
-      days: copy days,
-      from: time.time_of_day(hour(from)),
-      until: time.time_of_day(hour(until)),
-    },
-  ]
-}
-
-fn office_hours() -> List<Shift> { working([:mon, :tue, :wed, :thu, :fri], 9, 17) }
-
-fn all_working(hours: List<Shift>, percents: [Int]) -> Plan {
-  var plan = plan_of(percents)
-  for name in plan.agents.keys() { plan.agents[name].hours = hours }
-  plan
 }
 
 // A pause from the month's first moment until this day begins.
@@ -166,7 +113,7 @@ fn paused_until(day: Int) -> List<Absence> { away_for(:pause, 24 * (day - 1)) }
 
 test "when most inquiries come after hours, the rest are still divided by size" {
   set_time_limit(120s)
-  month = deal_month(all_working(office_hours(), [35, 65]), hourly(744))
+  month = deal_month(simple_plan([35, 65], [office_hours()]), hourly(744))
   expect leads(month) == [59, 109] and credits(month) == [270.70, 503.49]
   expect month.unassigned.size == 576
 }
@@ -175,26 +122,26 @@ test "so are they when some buyers ask in a language that nobody speaks" {
   set_time_limit(120s)
   var inquiries = hourly(744)
   for number in 0..744 by 4 { inquiries[number].language = "fr" }
-  expect leads(deal_month(plan_of([10, 90]), inquiries)) == [56, 502]
+  expect leads(deal_month(simple_plan([10, 90]), inquiries)) == [56, 502]
 }
 
 test "the unsold part still makes up for unassigned inquiries, once nobody is owed a lead" {
   set_time_limit(120s)
-  month = deal_month(all_working(working(Weekday.all, 7, 21), [40, 10]), hourly(744))
+  month = deal_month(simple_plan([40, 10], [shift(Weekday.all, "07:00", "21:00")]), hourly(744))
   expect leads(month) == [328, 106] and credits(month) == [0, 0]
-  expect leads(deal_month(all_working(office_hours(), [40, 10]), hourly(744))) == [151, 17]
+  expect leads(deal_month(simple_plan([40, 10], [office_hours()]), hourly(744))) == [151, 17]
 }
 
 test "what went unassigned during a pause isn't made up from the agent who paused" {
   set_time_limit(120s)
-  var plan = all_working(office_hours(), [50, 50])
+  var plan = simple_plan([50, 50], [office_hours()])
   plan.agents["Ana"].absences = paused_until(15)
   expect leads(deal_month(plan, hourly(744)), from: 14 * 24) == [44, 44]
 }
 
 // Ana has 40% and is on a pause, Ben has 20% and is always there, and Cy has 40%.
 fn after_pause_beside(cy: Agent, until: Int) -> Report {
-  var plan = plan_of([40, 20, 40])
+  var plan = simple_plan([40, 20, 40])
   plan.agents["Ana"].absences = paused_until(until)
   plan.agents["Cy"] = cy
   deal_month(plan, hourly(744))
@@ -208,15 +155,15 @@ test "an agent who took what a capped rival couldn't isn't shut out after a paus
 
 test "nor is one who took what came outside a rival's hours" {
   set_time_limit(120s)
-  month = after_pause_beside(Agent { languages: ["en"], hours: office_hours() }, until: 15)
-  afterward = month.assignments.filter(made => made.inquiry.at >= hour(14 * 24))
+  month = after_pause_beside(working([office_hours()]), until: 15)
+  afterward = month.assignments.filter(made => made.inquiry.at >= on(15, 0))
   initials = afterward.map(made => made.agent[..1]).join("")
   expect initials.split('B').map(run => run.size).max() == 19
 }
 
 test "nor do two agents who come back from pauses take it all between them" {
   set_time_limit(120s)
-  var plan = plan_of([30, 10, 30, 30])
+  var plan = simple_plan([30, 10, 30, 30])
   for name in ["Ana", "Cy"] { plan.agents[name].absences = paused_until(15) }
   plan.agents["Di"].daily_cap = 2
   expect leads(deal_month(plan, hourly(744)), from: 14 * 24) == [174, 27, 173, 34]
@@ -224,10 +171,10 @@ test "nor do two agents who come back from pauses take it all between them" {
 
 test "a minute's pause, whoever takes it, holds nobody back from leads that they're owed" {
   set_time_limit(120s)
-  var plan = plan_of([50, 50])
+  var plan = simple_plan([50, 50])
   plan.agents["Ana"].languages.push("es")
   plan.agents[each("Ana", "Ben")].absences = [
-    Absence { kind: :pause, from: hour(0) + 10m, until: hour(0) + 11m },
+    Absence { kind: :pause, from: on(1, 0) + 10m, until: on(1, 0) + 11m },
   ]
   expect leads(deal_month(plan, in_two_languages(300))) == [151, 149]
 }
@@ -250,18 +197,22 @@ fn anas_hot_and_cold(month: Report) -> List<Leads> {
 
 test "an agent whose cap would fill with the morning's cold leads keeps a place for a hot one" {
   set_time_limit(120s)
-  month = graded_month(plan_of([20, 80]), daily_cap: 3)
+  month = graded_month(simple_plan([20, 80]), daily_cap: 3)
   expect anas_hot_and_cold(month) == [30, 63] and credits(month)[0] == 43.84
 }
 
 test "no place is kept of a cap of 1, or from a lead that nobody else can take" {
   set_time_limit(120s)
-  expect anas_hot_and_cold(graded_month(plan_of([20, 80]), daily_cap: 1)) == [0, 31]
-  expect anas_hot_and_cold(graded_month(plan_of([20]), daily_cap: 3)) == [0, 93]
+  expect anas_hot_and_cold(graded_month(simple_plan([20, 80]), daily_cap: 1)) == [0, 31]
+  expect anas_hot_and_cold(graded_month(simple_plan([20]), daily_cap: 3)) == [0, 93]
 }
 
 test "a place is kept from the night's held leads too" {
   set_time_limit(120s)
-  plan = Plan { ..all_working(working(Weekday.all, 9, 18), [30, 30]), hold: Hold { hours: 48 } }
+  plan = Plan {
+    ..simple_plan([30, 30], [shift(Weekday.all, "09:00", "18:00")]),
+    hold: Hold { hours: 48 },
+  }
+
   expect anas_hot_and_cold(graded_month(plan, daily_cap: 8)) == [31, 223]
 }

@@ -1,12 +1,9 @@
 import tzdata
-import ./agents { Absence, Shift, Weekday }
-import ./samples { moment }
-
-fn clock(text: Str) -> time.TimeOfDay { time.TimeOfDay.read(text) else panic("not a time of day") }
+import ./agents { Absence, Weekday }
+import ./samples { moment, shift, working }
 
 fn starting_at(times: [Str]) -> Agent {
-  hours = times.map(from => Shift { days: Weekday.all, from: clock(from), until: clock("23:00") })
-  Agent { languages: ["en"], hours }
+  working(times.map(from => shift(Weekday.all, from, "23:00")))
 }
 
 fn chance_in_chicago(agent: Agent, at: Str) -> Moment {

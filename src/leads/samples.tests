@@ -1,14 +1,38 @@
-// Small plans and inquiries for the library's tests.
+// Small plans and inquiries for the tests, and short ways to read what became of them.
 import time
-import ./agents { Agent }
+import ./agents { Agent, Shift, Weekday }
 import ./logbook { Inquiry }
-import ./plans { Percent, Plan, Share }
+import ./plans { Hold, Hundredths, Money, Percent, Plan, Share }
+import ./report { Report }
+
+pub fn moment(text: Str) -> Moment { time.parse(text) else panic("not a timestamp") }
+
+// This is in UTC, counting days from January 1, 2027. The 4th is a Monday.
+pub fn on(day: Int, hour: Int) -> Moment {
+  moment("2027-01-01T00:00:00Z") + 24h * (day - 1) + 1h * hour
+}
+
+// Noon in Chicago, whose clocks `plan_with` goes by.
+pub fn noon(day: Int) -> Moment { on(day, 18) }
+
+fn clock(text: Str) -> time.TimeOfDay { time.TimeOfDay.read(text) else panic("not a time of day") }
+
+pub fn shift(days: [Weekday], from: Str, until: Str) -> Shift {
+  Shift { days: copy days, from: clock(from), until: clock(until) }
+}
+
+pub fn office_hours(from: Str = "09:00") -> Shift {
+  shift([:mon, :tue, :wed, :thu, :fri], from, "17:00")
+}
+
+pub fn working(take hours: List<Shift>) -> Agent { Agent { languages: ["en"], hours } }
 
 pub fn share(agent: Str, neighborhood: Str, percent: Percent) -> Share {
   Share { agent, neighborhood, percent, price: 1000 }
 }
 
-// Ana, Ben and Cy speak English and are always available. East and West overlap in "middle".
+// January 2027 in Chicago, with three grades. Ana, Ben and Cy speak English and are always
+// available. East and West overlap in "middle".
 pub fn plan_with(shares: [Share]) -> Plan {
   agent = Agent { languages: ["en"] }
   Plan {
@@ -21,12 +45,49 @@ pub fn plan_with(shares: [Share]) -> Plan {
   }
 }
 
-pub fn moment(text: Str) -> Moment { time.parse(text) else panic("not a timestamp") }
+const names: List<Text> = ["Ana", "Ben", "Cy", "Di"]
 
-// This is in Chicago, on a day of January 2027. The 4th is a Monday.
-pub fn noon(day: Int) -> Moment { moment("2027-01-{day.zero_pad(2)}T12:00:00-06:00") }
+// The plan of the owner's worked examples: January 2027 in UTC, with one area and one grade. The
+// percentages are Ana's, Ben's, Cy's and Di's, in that order, and each percent costs 10.
+pub fn simple_plan(percents: [Int], hours: List<Shift>? = none) -> Plan {
+  var plan = Plan {
+    ..plan_with([]),
+    time_zone: "UTC",
+    grades: Map.of_pairs([("hot", 1)]),
+    neighborhoods: Map.of_pairs([("East", ["east"])]),
+    agents: Map(),
+  }
+
+  for at, percent in percents {
+    plan.agents[names[at]] = Agent { languages: ["en"], hours }
+    plan.shares.push(Share {
+      ..share(names[at], "East", Hundredths(percent)),
+      price: Money(10 * percent),
+    })
+  }
+
+  plan
+}
+
+// Ana and Ben have half each and work office hours, and a buyer can wait two days.
+pub fn office() -> Plan {
+  Plan { ..simple_plan([50, 50], [office_hours()]), hold: Hold { hours: 48 } }
+}
 
 // A hot inquiry in the east, from a new buyer.
 pub fn inquiry(number: Int, at: Moment) -> Inquiry {
   Inquiry { id: "q{number}", at, buyer: "buyer {number}", area: "east", grade: "hot" }
 }
+
+pub fn from_kim(number: Int, at: Moment) -> Inquiry {
+  Inquiry { ..inquiry(number, at), buyer: "kim" }
+}
+
+pub fn asking_at(times: [Moment]) -> List<Inquiry> {
+  List.filled_by(times.size, number => inquiry(number, times[number]))
+}
+
+// A new buyer asks every hour from the month's first moment in UTC.
+pub fn hourly(count: Int) -> List<Inquiry> { asking_at(List.filled_by(count, hour => on(1, hour))) }
+
+pub fn credits(month: Report) -> List<Money> { month.statements.map(statement => statement.credit) }
