@@ -1,5 +1,9 @@
 // These tests run the real main on a simulated machine.
+import time
 import server/scenarios { CommandResult, run_command, start_command, write_file }
+import ./leads/agents { Name }
+import ./leads/plans { Hold }
+import ./leads/samples { from_kim, moment, office, on, shift, simple_plan }
 
 const demo_plan: Str = embed "../demo/plan.json"
 const demo_inquiries: Str = embed "../demo/inquiries.csv"
@@ -8,6 +12,17 @@ const demo_report: Str = embed "../demo/report.txt"
 fn with_demo(scene: fn()) {
   files = [("plan", demo_plan.bytes), ("inquiries", demo_inquiries.bytes)]
   scenarios.run(main, autostart: false, files: files, scene)
+}
+
+fn write_month(plan: Plan, inquiries: [Inquiry]) {
+  write_file("plan", json.encode(plan))
+  var rows = "id,at,buyer,area,grade,language\n"
+  for asked in inquiries {
+    rows.add("{asked.id},{asked.at},{asked.buyer},{asked.area},{asked.grade},")
+    rows.add("{asked.language else ""}\n")
+  }
+
+  write_file("inquiries", rows)
 }
 
 test "the demo's report is printed as tables" with scenarios {
@@ -53,66 +68,56 @@ test "a buyer in one month's report stays with their agent in the next month" wi
   })
 }
 
-// Dee has left, and the month's only inquiry is from one of her buyers. `fields` end the plan.
-fn run_after_dee(fields: Str) -> CommandResult {
-  plan = `{"month": "2027-01", "time_zone": "UTC", "grades": {"hot": 1},`
-    + `"neighborhoods": {"East": ["east"]},`
-    + `"agents": {"Ana": {"languages": ["en"]}, "Ben": {"languages": ["en"]}},`
-    + `"shares": [{"agent": "Ana", "neighborhood": "East", "percent": 50, "price": 500},`
-    + `{"agent": "Ben", "neighborhood": "East", "percent": 50, "price": 500}],`
-    + `"buyers": {"kim": "Dee", "lee": "Dee", "max": "Ben"}`
-  write_file("plan", plan + fields + "}")
-  write_file(
-    "inquiries",
-    "id,at,buyer,area,grade,language\nq1,2027-01-01T00:00:00Z,kim,east,hot,\n",
-  )
-  run_command("--json plan inquiries")
+// Kim and Lee are the buyers of Dee, who isn't one of the agents. Only Kim asks this month.
+fn write_month_without_dee(former_agents: List<Name>) {
+  var plan = Plan { ..simple_plan([50, 50]), former_agents }
+  plan.buyers = Map.of_pairs([("kim", "Dee"), ("lee", "Dee"), ("max", "Ben")])
+  write_month(plan, [from_kim(1, on(1, 0))])
 }
 
 test "the buyers of an agent who has left are dealt as new ones" with scenarios {
   with_demo(() => {
-    printed = json.decode<report.Report>(run_after_dee(`, "former_agents": ["Dee"]`).stdout)
+    write_month_without_dee(former_agents: ["Dee"])
+    printed = json.decode<report.Report>(run_command("--json plan inquiries").stdout)
     expect printed.assignments.map(made => "{made.agent} {made.is_kept}") == ["Ana false"]
     expect printed.buyers == Map<Text, Text>.of_pairs([("kim", "Ana"), ("max", "Ben")])
   })
 }
 
 test "a plan is refused unless it's clear who has left" with scenarios {
-  (fields, message) = each(
-    ("", "there's no agent named Dee. If they've left, list them in former_agents"),
-    (`, "former_agents": ["Dee", "Ben"]`, "Ben is in both agents and former_agents"),
+  (former_agents, message) = each<(List<Name>, Str)>(
+    ([], "there's no agent named Dee. If they've left, list them in former_agents"),
+    (["Dee", "Ben"], "Ben is in both agents and former_agents"),
   )
   with_demo(() => {
-    expect run_after_dee(fields)
+    write_month_without_dee(former_agents)
+    expect run_command("--json plan inquiries")
       == CommandResult { exit_code: 1, stderr: "leads: in the plan: {message}\n" }
   })
 }
 
 // Ana works on Sundays from `from`, and Chicago's clocks skip from 02:00 to 03:00 on 14 March. Kim
 // asks twice on the night before, and once at work time.
-fn run_overnight(from: Str, flags: Str = "") -> Text {
-  plan = `{"month": "2027-03", "time_zone": "America/Chicago", "grades": {"hot": 1},`
-    + `"neighborhoods": {"East": ["east"]}, "hold": {"hours": 4},`
-    + `"agents": {"Ana": {"languages": ["en"],`
-    + `"hours": [{"days": ["sun"], "from": "FROM", "until": "12:00"}]}},`
-    + `"shares": [{"agent": "Ana", "neighborhood": "East", "percent": 100, "price": 1000}]}`
-  write_file("plan", plan.replace("FROM", from))
-  write_file(
-    "inquiries",
-    """
-      id,at,buyer,area,grade,language
-      q1,2027-03-13T22:00:00-06:00,kim,east,hot,
-      q2,2027-03-13T23:00:00-06:00,kim,east,hot,
-      q3,2027-03-14T10:00:00-05:00,kim,east,hot,
-      """,
-  )
-  run_command("{flags}plan inquiries").stdout
+fn write_overnight_month(from: Str) {
+  plan = Plan {
+    ..simple_plan([100], [shift([:sun], from, "12:00")]),
+    month: time.YearMonth { year: 2027, month: 3 },
+    time_zone: "America/Chicago",
+    hold: Hold { hours: 4 },
+  }
+
+  write_month(plan, [
+    from_kim(1, moment("2027-03-13T22:00:00-06:00")),
+    from_kim(2, moment("2027-03-13T23:00:00-06:00")),
+    from_kim(3, moment("2027-03-14T10:00:00-05:00")),
+  ])
 }
 
 test "a held lead's note is by the plan's clocks, and has no seconds" with scenarios {
   (from, shown) = each(("02:30", "2027-03-14 03:00"), ("01:29:59", "2027-03-14 01:29"))
   with_demo(() => {
-    expect run_overnight(from).lines()[2..5] == [
+    write_overnight_month(from)
+    expect run_command("plan inquiries").stdout.lines()[2..5] == [
       "q1       kim    east  hot    Ana    East   held until {shown}",
       "q2       kim    east  hot    Ana    East   returning buyer, held until {shown}",
       "q3       kim    east  hot    Ana    East   returning buyer",
@@ -122,47 +127,52 @@ test "a held lead's note is by the plan's clocks, and has no seconds" with scena
 
 test "in JSON, only a held lead has held_until" with scenarios {
   with_demo(() => {
-    printed = run_overnight("02:30", "--json ")
+    write_overnight_month(from: "02:30")
+    printed = run_command("--json plan inquiries").stdout
     expect printed.count(`"held_until":"2027-03-14T08:00:00.000Z"`) == 2
     expect printed.count("held_until") == 2
   })
 }
 
-// Ana and Ben work on weekdays in Chicago, and take one lead a day. `fields` end the plan.
-fn run_office(month: Str, fields: Str, times: [Str], flags: Str = "") -> CommandResult {
-  agent = `{"languages": ["en"], "daily_cap": 1, "hours":`
-    + `[{"days": ["mon", "tue", "wed", "thu", "fri"], "from": "09:00", "until": "17:00"}]}`
-  plan = `{"month": "MONTH", "time_zone": "America/Chicago", "grades": {"hot": 1},`
-    + `"neighborhoods": {"East": ["east"]}, "hold": {"hours": 72},`
-    + `"agents": {"Ana": AGENT, "Ben": AGENT},`
-    + `"shares": [{"agent": "Ana", "neighborhood": "East", "percent": 50, "price": 500},`
-    + `{"agent": "Ben", "neighborhood": "East", "percent": 50, "price": 500}]`
-  write_file("plan", plan.replace("MONTH", month).replace("AGENT", agent) + fields + "}")
-  var inquiries = "id,at,buyer,area,grade,language\n"
-  for number, at in times { inquiries.add("q{number},{at},b{number},east,hot,\n") }
-  write_file("inquiries", inquiries)
-  run_command("{flags}plan inquiries")
+// Ana and Ben work office hours in Chicago, and take one lead a day. A buyer can wait three days.
+fn chicago_office(year: Int, month: Int) -> Plan {
+  var plan = Plan {
+    ..office(),
+    month: time.YearMonth { year, month },
+    time_zone: "America/Chicago",
+    hold: Hold { hours: 72 },
+  }
+
+  for name in ["Ana", "Ben"] { plan.agents[name].daily_cap = 1 }
+  plan
 }
 
 test "a lead is held into the next year, and then fills its agent's cap there" with scenarios {
   with_demo(() => {
-    friday = ["2027-12-31T18:00:00-06:00"]
-    expect run_office("2027-12", "", friday).stdout.lines()[2]
-      == "q0       b0     east  hot    Ana    East   held until 2028-01-03 09:00"
+    friday = moment("2027-12-31T18:00:00-06:00")
+    write_month(chicago_office(2027, 12), [from_kim(0, friday)])
+    expect run_command("plan inquiries").stdout.lines()[2]
+      == "q0       kim    east  hot    Ana    East   held until 2028-01-03 09:00"
 
-    printed = run_office("2027-12", "", friday, "--json ").stdout
+    printed = run_command("--json plan inquiries").stdout
     held_over = `,"held_over":[{"agent":"Ana","at":"2028-01-03T15:00:00.000Z"}]`
     expect printed.contains(`"held_until":"2028-01-03T15:00:00.000Z"`)
     expect printed.ends_with(held_over + "}\n")
 
-    expect run_office("2028-01", held_over, ["2028-01-03T10:00:00-06:00"]).stdout.lines()[2]
-      == "q0       b0     east  hot    Ben    East"
+    // The field is pasted into January's plan just as it was printed.
+    january = chicago_office(2028, 1)
+    write_month(january, [from_kim(0, moment("2028-01-03T10:00:00-06:00"))])
+    write_file("plan", json.encode(january).replace(`,"held_over":[]`, held_over))
+    expect run_command("plan inquiries").stdout.lines()[2]
+      == "q0       kim    east  hot    Ben    East"
   })
 }
 
 test "a returning buyer's note has the day of the next month" with scenarios {
   with_demo(() => {
-    ran = run_office("2027-01", `, "buyers": {"b0": "Ben"}`, ["2027-01-31T20:00:00-06:00"])
+    plan = Plan { ..chicago_office(2027, 1), buyers: Map.of_pairs([("kim", "Ben")]) }
+    write_month(plan, [from_kim(0, moment("2027-01-31T20:00:00-06:00"))])
+    ran = run_command("plan inquiries")
     expect ran.stdout.lines()[2]
       .ends_with("Ben    East   returning buyer, held until 2027-02-01 09:00")
   })
@@ -171,7 +181,8 @@ test "a returning buyer's note has the day of the next month" with scenarios {
 test "an inquiry after the month is refused, though a lead could be held until then"
     with scenarios {
   with_demo(() => {
-    expect run_office("2027-01", "", ["2027-02-01T00:00:00-06:00"])
+    write_month(chicago_office(2027, 1), [from_kim(0, moment("2027-02-01T00:00:00-06:00"))])
+    expect run_command("plan inquiries")
       == CommandResult { exit_code: 1, stderr: "leads: inquiry q0: it isn't in the plan's month\n" }
   })
 }
@@ -204,7 +215,8 @@ test "so is one that's outside the years 0 to 9999 by the plan's clocks" with sc
 
 test "in JSON, only a month that holds a lead past its end has held_over" with scenarios {
   with_demo(() => {
-    expect run_overnight("02:30", "--json ").ends_with(`"buyers":{"kim":"Ana"}}` + "\n")
+    write_overnight_month(from: "02:30")
+    expect run_command("--json plan inquiries").stdout.ends_with(`"buyers":{"kim":"Ana"}}` + "\n")
   })
 }
 
