@@ -1,4 +1,5 @@
 // Small plans and inquiries for the tests, and short ways to read what became of them.
+import random
 import time
 import ./agents { Agent, Shift, Weekday }
 import ./logbook { Inquiry }
@@ -91,3 +92,12 @@ pub fn asking_at(times: [Moment]) -> List<Inquiry> {
 pub fn hourly(count: Int) -> List<Inquiry> { asking_at(List.filled_by(count, hour => on(1, hour))) }
 
 pub fn credits(month: Report) -> List<Money> { month.statements.map(statement => statement.credit) }
+
+pub fn pick(edit rng: random.Rng, words: Str) -> Text {
+  choices = words.words().list()
+  choices[rng.below(choices.size)]
+}
+
+pub fn random_clock(edit rng: random.Rng) -> time.TimeOfDay {
+  time.TimeOfDay { hour: rng.below(24), minute: 0, second: 0, ms: 0 }
+}
