@@ -29,7 +29,6 @@ fn leads(month: Report, from: Int = 0) -> List<Int> {
 }
 
 test "an agent with fewer languages isn't held back" {
-  set_time_limit(120s)
   var plan = simple_plan([50, 50])
   plan.agents["Ana"].languages.push("es")
   if each(false, true) {
@@ -41,7 +40,6 @@ test "an agent with fewer languages isn't held back" {
 }
 
 test "a minute's outage holds a rival back all month, and a minute's pause doesn't" {
-  set_time_limit(120s)
   (kind, expected) = each((AbsenceKind.pause, [151, 149]), (AbsenceKind.outage, [199, 101]))
   var plan = simple_plan([50, 50])
   plan.agents["Ana"].languages.push("es")
@@ -50,7 +48,6 @@ test "a minute's outage holds a rival back all month, and a minute's pause doesn
 }
 
 test "an agent with shorter hours isn't held back" {
-  set_time_limit(120s)
   var plan = simple_plan([50, 50])
   plan.agents["Ben"].hours = [shift(Weekday.all, "08:00", "20:00")]
   month = deal_month(plan, hourly(720))
@@ -58,7 +55,6 @@ test "an agent with shorter hours isn't held back" {
 }
 
 test "what's missed in an outage is caught up gradually" {
-  set_time_limit(120s)
   var plan = simple_plan([50, 50])
   plan.agents["Ana"].absences = away_for(:outage, 100)
   month = deal_month(plan, hourly(300))
@@ -68,14 +64,12 @@ test "what's missed in an outage is caught up gradually" {
 }
 
 test "two outages are caught up together, and don't shut out the agent who stayed" {
-  set_time_limit(120s)
   var plan = simple_plan([40, 20, 40])
   for name in ["Ana", "Cy"] { plan.agents[name].absences = away_for(:outage, 100) }
   expect leads(deal_month(plan, hourly(300)), from: 100) == [90, 21, 89]
 }
 
 test "a pause isn't won back, and the statements count whole leads" {
-  set_time_limit(120s)
   var plan = simple_plan([50, 50])
   plan.agents["Ana"].absences = away_for(:pause, 100)
   month = deal_month(plan, hourly(300))
@@ -87,14 +81,12 @@ test "a pause isn't won back, and the statements count whole leads" {
 }
 
 test "nor is it where part of the neighborhood is unsold" {
-  set_time_limit(120s)
   var plan = simple_plan([30, 30])
   plan.agents["Ana"].absences = away_for(:pause, 100)
   expect leads(deal_month(plan, hourly(300)), from: 100) == [100, 100]
 }
 
 test "those who cover a pause divide its leads by size, and keep their places" {
-  set_time_limit(120s)
   var plan = simple_plan([40, 20, 40])
   plan.agents["Ana"].absences = away_for(:pause, 90)
   month = deal_month(plan, hourly(290))
@@ -102,7 +94,6 @@ test "those who cover a pause divide its leads by size, and keep their places" {
 }
 
 test "an agent who covers two pauses keeps their place" {
-  set_time_limit(120s)
   var plan = simple_plan([40, 20, 40])
   for name in ["Ana", "Cy"] { plan.agents[name].absences = away_for(:pause, 100) }
   expect leads(deal_month(plan, hourly(300)), from: 100) == [80, 40, 80]
@@ -112,28 +103,24 @@ test "an agent who covers two pauses keeps their place" {
 fn paused_until(day: Int) -> List<Absence> { away_for(:pause, 24 * (day - 1)) }
 
 test "when most inquiries come after hours, the rest are still divided by size" {
-  set_time_limit(120s)
   month = deal_month(simple_plan([35, 65], [office_hours()]), hourly(744))
   expect leads(month) == [59, 109] and credits(month) == [270.70, 503.49]
   expect month.unassigned.size == 576
 }
 
 test "so are they when some buyers ask in a language that nobody speaks" {
-  set_time_limit(120s)
   var inquiries = hourly(744)
   for number in 0..744 by 4 { inquiries[number].language = "fr" }
   expect leads(deal_month(simple_plan([10, 90]), inquiries)) == [56, 502]
 }
 
 test "the unsold part still makes up for unassigned inquiries, once nobody is owed a lead" {
-  set_time_limit(120s)
   month = deal_month(simple_plan([40, 10], [shift(Weekday.all, "07:00", "21:00")]), hourly(744))
   expect leads(month) == [328, 106] and credits(month) == [0, 0]
   expect leads(deal_month(simple_plan([40, 10], [office_hours()]), hourly(744))) == [151, 17]
 }
 
 test "what went unassigned during a pause isn't made up from the agent who paused" {
-  set_time_limit(120s)
   var plan = simple_plan([50, 50], [office_hours()])
   plan.agents["Ana"].absences = paused_until(15)
   expect leads(deal_month(plan, hourly(744)), from: 14 * 24) == [44, 44]
@@ -148,13 +135,11 @@ fn after_pause_beside(cy: Agent, until: Int) -> Report {
 }
 
 test "an agent who took what a capped rival couldn't isn't shut out after a pause" {
-  set_time_limit(120s)
   month = after_pause_beside(Agent { languages: ["en"], daily_cap: 2 }, until: 22)
   expect leads(month, from: 21 * 24) == [178, 42, 20]
 }
 
 test "nor is one who took what came outside a rival's hours" {
-  set_time_limit(120s)
   month = after_pause_beside(working([office_hours()]), until: 15)
   afterward = month.assignments.filter(made => made.inquiry.at >= on(15, 0))
   initials = afterward.map(made => made.agent[..1]).join("")
@@ -162,7 +147,6 @@ test "nor is one who took what came outside a rival's hours" {
 }
 
 test "nor do two agents who come back from pauses take it all between them" {
-  set_time_limit(120s)
   var plan = simple_plan([30, 10, 30, 30])
   for name in ["Ana", "Cy"] { plan.agents[name].absences = paused_until(15) }
   plan.agents["Di"].daily_cap = 2
@@ -170,7 +154,6 @@ test "nor do two agents who come back from pauses take it all between them" {
 }
 
 test "a minute's pause, whoever takes it, holds nobody back from leads that they're owed" {
-  set_time_limit(120s)
   var plan = simple_plan([50, 50])
   plan.agents["Ana"].languages.push("es")
   plan.agents[each("Ana", "Ben")].absences = [
@@ -196,19 +179,16 @@ fn anas_hot_and_cold(month: Report) -> List<Leads> {
 }
 
 test "an agent whose cap would fill with the morning's cold leads keeps a place for a hot one" {
-  set_time_limit(120s)
   month = graded_month(simple_plan([20, 80]), daily_cap: 3)
   expect anas_hot_and_cold(month) == [30, 63] and credits(month)[0] == 43.84
 }
 
 test "no place is kept of a cap of 1, or from a lead that nobody else can take" {
-  set_time_limit(120s)
   expect anas_hot_and_cold(graded_month(simple_plan([20, 80]), daily_cap: 1)) == [0, 31]
   expect anas_hot_and_cold(graded_month(simple_plan([20]), daily_cap: 3)) == [0, 93]
 }
 
 test "a place is kept from the night's held leads too" {
-  set_time_limit(120s)
   plan = Plan {
     ..simple_plan([30, 30], [shift(Weekday.all, "09:00", "18:00")]),
     hold: Hold { hours: 48 },
