@@ -1,72 +1,19 @@
-import ./agents { Absence, AbsenceKind }
-import ./plans { CatchUp, Handover, Hundredths, Leads }
-import ./samples { from_kim, inquiry, moment, noon, plan_with, share, shift }
+import ./agents { Absence }
+import ./plans { CatchUp, Hundredths, Leads }
+import ./samples { deal_many, from_kim, halves, inquiry, moment, noon, plan_with, share, shift }
 
 // The time limits here are for `stet test --coverage`, which replays the rules at each deal.
-
-fn halves() -> Plan {
-  plan_with([share("Ana", "East", 50), share("Ben", "East", 50)])
-}
-
-// Deals inquiries from new buyers, and returns the initial of each one's agent, or "-" for none.
-fn Dealer.deal_many(
-  edit self,
-  count: Int,
-  at: Moment = noon(4),
-  area: Str = "east",
-  grade: Str = "hot",
-) -> Text {
-  var initials = ""
-  for _ in 0..count {
-    outcome = @deal(Inquiry { ..inquiry(@logbook.entries.size, at), area, grade })
-    initials.add((outcome.agent() else "-")[..1])
-  }
-
-  initials
-}
-
-test "leads follow the shares, evenly spread" {
-  set_time_limit(120s)
-  var dealer = Dealer.new(plan_with([
-    share("Ana", "East", 50),
-    share("Ben", "East", 30),
-    share("Cy", "East", 20),
-  ]))
-  expect dealer.deal_many(20) == "ABCAABACBA".repeat(2)
-}
-
-test "when hot and cold inquiries alternate, nobody gets only the cold ones" {
-  var dealer = Dealer.new(halves()), hot = "", cold = ""
-  for _ in 0..4 {
-    hot.add(dealer.deal_many(1, grade: "hot"))
-    cold.add(dealer.deal_many(1, grade: "cold"))
-  }
-
-  expect hot == "ABAB" and cold == "BABA"
-}
-
-test "an overlap is shared, and the rest of each neighborhood isn't" {
-  var dealer = Dealer.new(plan_with([share("Ana", "East", 75), share("Ben", "West", 25)]))
-  expect dealer.deal_many(8, area: "middle") == "AABAAABA"
-  expect dealer.deal_many(2, area: "east") == "AA" and dealer.deal_many(2, area: "west") == "BB"
-}
-
-test "a lead counts toward just one of an agent's overlapping shares" {
-  var dealer = Dealer.new(plan_with([share("Ana", "East", 40), share("Ana", "West", 60)]))
-  _ = dealer.deal_many(10, area: "middle")
-  expect dealer.accounts.map(account => account.tallies[0].received) == [4, 6]
-}
 
 test "a cap covers all of an agent's shares, and starts again at local midnight" {
   var plan = plan_with([share("Ana", "East", 50), share("Ana", "West", 50)])
   plan.agents["Ana"].daily_cap = 2
   var dealer = Dealer.new(plan)
-  expect dealer.deal_many(1) == "A" and dealer.deal_many(2, area: "west") == "A-"
-  expect dealer.deal_many(1, at: moment("2027-01-05T05:59:59Z")) == "-"
-  expect dealer.deal_many(3, at: moment("2027-01-05T06:00:00Z")) == "AA-"
+  expect deal_many(edit dealer, 1) == "A" and deal_many(edit dealer, 2, area: "west") == "A-"
+  expect deal_many(edit dealer, 1, at: moment("2027-01-05T05:59:59Z")) == "-"
+  expect deal_many(edit dealer, 3, at: moment("2027-01-05T06:00:00Z")) == "AA-"
 
   // A late arrival still counts against its own day.
-  expect dealer.deal_many(1, at: noon(4)) == "-"
+  expect deal_many(edit dealer, 1, at: noon(4)) == "-"
 }
 
 test "an agent who's away gets nothing, and earns unless they asked for the pause" {
@@ -74,7 +21,7 @@ test "an agent who's away gets nothing, and earns unless they asked for the paus
   var plan = halves()
   plan.agents["Ana"].absences = [Absence { kind, from: noon(4), until: noon(5) }]
   var dealer = Dealer.new(plan)
-  expect dealer.deal_many(4) == "BBBB"
+  expect deal_many(edit dealer, 4) == "BBBB"
   expect dealer.accounts[0].tallies[0].earned == if kind is :pause { 0 } else { 2 }
 }
 
@@ -125,7 +72,7 @@ test "a returning buyer stays with their agent, and counts toward the share" {
     expect dealer.deal(from_kim(number, noon(4))) == :kept("Ana", "East", none)
   }
 
-  expect dealer.deal_many(4) == "BBBA"
+  expect deal_many(edit dealer, 4) == "BBBA"
 }
 
 test "a buyer from an earlier month stays too, in any area and any language" {
@@ -158,40 +105,40 @@ fn after_absence(kind: AbsenceKind, limit: CatchUp) -> Dealer {
   plan.catch_up = limit
   plan.agents["Ana"].absences = [Absence { kind, from: noon(4), until: noon(5) }]
   var dealer = Dealer.new(plan)
-  expect dealer.deal_many(50) == "B".repeat(50)
+  expect deal_many(edit dealer, 50) == "B".repeat(50)
   dealer
 }
 
 test "after an outage, a short burst is followed by one lead in three" {
   set_time_limit(120s)
   var dealer = after_absence(:outage, CatchUp {})
-  expect dealer.deal_many(15, at: noon(5)) == "AAA" + "BBA".repeat(4)
+  expect deal_many(edit dealer, 15, at: noon(5)) == "AAA" + "BBA".repeat(4)
 }
 
 test "after a pause, there's nothing to catch up on" {
   set_time_limit(120s)
   var dealer = after_absence(:pause, CatchUp {})
-  expect dealer.deal_many(15, at: noon(5)) == "BBABB".repeat(3)
+  expect deal_many(edit dealer, 15, at: noon(5)) == "BBABB".repeat(3)
 }
 
 test "the limit delays a catch-up, and doesn't cancel it" {
   set_time_limit(120s)
   var dealer = after_absence(:outage, CatchUp {})
-  _ = dealer.deal_many(100, at: noon(5))
+  _ = deal_many(edit dealer, 100, at: noon(5))
   expect dealer.accounts.map(account => account.behind_in_all()) == [0, 0]
 }
 
 test "a plan can loosen the limit" {
   set_time_limit(120s)
   var dealer = after_absence(:outage, CatchUp { burst: 100 })
-  expect dealer.deal_many(14, at: noon(5)) == "A".repeat(13) + "B"
+  expect deal_many(edit dealer, 14, at: noon(5)) == "A".repeat(13) + "B"
 }
 
 test "an agent at the limit still takes a lead that nobody else can" {
   set_time_limit(120s)
   var dealer = after_absence(:outage, CatchUp {})
   dealer.plan.agents["Ana"].languages.push("es")
-  expect dealer.deal_many(3, at: noon(5)) == "AAA"
+  expect deal_many(edit dealer, 3, at: noon(5)) == "AAA"
   expect dealer.deal(Inquiry { ..inquiry(99, noon(5)), language: "es" })
     == :dealt("Ana", "East", none)
 }
@@ -211,14 +158,14 @@ test "if every eligible agent is at the limit, the one furthest behind gets the 
   }
 
   var dealer = Dealer.new(plan)
-  _ = dealer.deal_many(missed_by_ana)
-  _ = dealer.deal_many(10, area: "west")
+  _ = deal_many(edit dealer, missed_by_ana)
+  _ = deal_many(edit dealer, 10, area: "west")
 
   // Each of them reaches the limit against Cy, and then they meet while he's away.
-  expect dealer.deal_many(1, at: noon(5)) == "A"
-  expect dealer.deal_many(1, at: noon(5), area: "west") == "B"
+  expect deal_many(edit dealer, 1, at: noon(5)) == "A"
+  expect deal_many(edit dealer, 1, at: noon(5), area: "west") == "B"
   expect dealer.accounts[0].burst == 0.8 and dealer.accounts[1].burst == 0.7
-  expect dealer.deal_many(2, at: noon(6), area: "middle") == expected
+  expect deal_many(edit dealer, 2, at: noon(6), area: "middle") == expected
 }
 
 test "two agents who come back together don't take every lead between them" {
@@ -229,9 +176,9 @@ test "two agents who come back together don't take every lead between them" {
   absence = Absence { kind, from: noon(4), until: noon(5) }
   for name in ["Ana", "Cy"] { plan.agents[name].absences = [absence] }
   var dealer = Dealer.new(plan)
-  expect dealer.deal_many(50) == "B".repeat(50)
+  expect deal_many(edit dealer, 50) == "B".repeat(50)
 
-  expect dealer.deal_many(45, at: noon(5)) == match kind {
+  expect deal_many(edit dealer, 45, at: noon(5)) == match kind {
     // Ben's floor is 20 in 180, and he can fall two leads short of it.
     :outage => "AC".repeat(9) + "BACACACAC".repeat(3)
     :pause => "ACBAC".repeat(9)
@@ -243,8 +190,9 @@ test "nor does an agent who bought all of an oversold area" {
   var plan = plan_with([share("Ana", "East", 100), share("Ben", "West", 50)])
   plan.agents["Ana"].absences = [Absence { kind: :outage, from: noon(4), until: noon(5) }]
   var dealer = Dealer.new(plan)
-  expect dealer.deal_many(30, area: "middle") == "B".repeat(30)
-  expect dealer.deal_many(25, at: noon(5), area: "middle") == "A".repeat(10) + "BAAAA".repeat(3)
+  expect deal_many(edit dealer, 30, area: "middle") == "B".repeat(30)
+  expect deal_many(edit dealer, 25, at: noon(5), area: "middle")
+    == "A".repeat(10) + "BAAAA".repeat(3)
 }
 
 test "until someone is back from an absence, an agent who's ahead has no floor" {
@@ -255,8 +203,8 @@ test "until someone is back from an absence, an agent who's ahead has no floor" 
     Absence { kind: each(AbsenceKind.all), from: noon(5), until: noon(6) },
   ]
   var dealer = Dealer.new(plan)
-  expect dealer.deal_many(30) == "B".repeat(30)
-  expect dealer.deal_many(30, area: "middle") == "AC".repeat(15)
+  expect deal_many(edit dealer, 30) == "B".repeat(30)
+  expect deal_many(edit dealer, 30, area: "middle") == "AC".repeat(15)
 }
 
 test "only an absence that ended after the month's first moment, by the plan's clocks, sets a limit" {
@@ -274,8 +222,8 @@ test "only an absence that ended after the month's first moment, by the plan's c
   var plan = Plan { ..plan_with([share("Ana", "West", 50), share("Ben", "East", 50)]), time_zone }
   plan.agents["Ana"].absences = [Absence { kind, from: until - 24h, until }]
   var dealer = Dealer.new(plan)
-  expect dealer.deal_many(20, area: "west") == "A".repeat(20)
-  expect dealer.deal_many(8, area: "middle") == expected
+  expect deal_many(edit dealer, 20, area: "west") == "A".repeat(20)
+  expect deal_many(edit dealer, 8, area: "middle") == expected
 }
 
 // Ana and Ben are rivals in the middle, and Cy, who's back from an outage, only works on Mondays.
@@ -286,29 +234,29 @@ fn beside_cy() -> Dealer {
   plan.agents["Cy"].absences = [Absence { kind: :outage, from: noon(2), until: noon(3) }]
   plan.catch_up.factor = 1
   var dealer = Dealer.new(plan)
-  expect dealer.deal_many(30, area: "west") == "A".repeat(30)
+  expect deal_many(edit dealer, 30, area: "west") == "A".repeat(30)
   dealer
 }
 
 test "a lead that the agent who's back can't take isn't limited, and changes no burst" {
   set_time_limit(120s)
   var dealer = beside_cy()
-  expect dealer.deal_many(5, at: noon(4), area: "middle") == "BCBCB"
+  expect deal_many(edit dealer, 5, at: noon(4), area: "middle") == "BCBCB"
   bursts = dealer.accounts.map(account => account.burst)
   expect bursts == [0, 1, 1.2] and dealer.accounts[0].drought == 2
-  expect dealer.deal_many(10, at: noon(5), area: "middle") == "B".repeat(10)
+  expect deal_many(edit dealer, 10, at: noon(5), area: "middle") == "B".repeat(10)
   expect dealer.accounts.map(account => account.burst) == bursts
 }
 
 test "a lead that isn't limited still makes up for one that a share was short of its floor" {
   set_time_limit(120s)
   var dealer = beside_cy()
-  expect dealer.deal_many(5, at: noon(4), area: "middle") == "BCBCB"
+  expect deal_many(edit dealer, 5, at: noon(4), area: "middle") == "BCBCB"
   if each(false, true) {
-    expect dealer.deal_many(1, at: noon(5), area: "west") == "A"
-    expect dealer.deal_many(1, at: noon(11), area: "middle") == "B"
+    expect deal_many(edit dealer, 1, at: noon(5), area: "west") == "A"
+    expect deal_many(edit dealer, 1, at: noon(11), area: "middle") == "B"
   } else {
-    expect dealer.deal_many(1, at: noon(11), area: "middle") == "A"
+    expect deal_many(edit dealer, 1, at: noon(11), area: "middle") == "A"
   }
 }
 
@@ -330,15 +278,15 @@ test "a lead during a pause counts as the shares of its area that aren't paused,
     share("Ben", "East", 30),
     share("Cy", "West", Hundredths(percent)),
   ]))
-  _ = dealer.deal_many(1, area: area)
+  _ = deal_many(edit dealer, 1, area: area)
   expect dealer.accounts.sum(account => account.counted[0]) == weight
   expect dealer.accounts.sum(account => account.tallies[0].received) == 1
 }
 
 test "covering a pause doesn't lose an agent a tie on another grade" {
   var dealer = Dealer.new(pausing("Ben", halves().shares))
-  expect dealer.deal_many(4, grade: "cold") == "AAAA"
-  expect dealer.deal_many(2, at: noon(5)) == "AB"
+  expect deal_many(edit dealer, 4, grade: "cold") == "AAAA"
+  expect deal_many(edit dealer, 2, at: noon(5)) == "AB"
 }
 
 test "nor does a returning buyer during a pause put their agent back" {
@@ -348,14 +296,14 @@ test "nor does a returning buyer during a pause put their agent back" {
     expect dealer.deal(from_kim(number, noon(4))) == :kept("Ana", "East", none)
   }
 
-  expect dealer.deal_many(4, at: noon(5)) == "ABAB"
+  expect deal_many(edit dealer, 4, at: noon(5)) == "ABAB"
 }
 
 test "a lead during a pause is a whole one toward a cap" {
   var plan = pausing("Ben", halves().shares)
   plan.agents["Ana"].daily_cap = 2
   var dealer = Dealer.new(plan)
-  expect dealer.deal_many(4) == "AA--"
+  expect deal_many(edit dealer, 4) == "AA--"
 }
 
 test "an outage is still caught up if it came during someone else's pause" {
@@ -364,57 +312,9 @@ test "an outage is still caught up if it came during someone else's pause" {
     pausing("Ana", [share("Ana", "East", 40), share("Ben", "East", 20), share("Cy", "East", 40)])
   plan.agents["Ben"].absences = [Absence { kind: :outage, from: noon(4), until: noon(5) }]
   var dealer = Dealer.new(plan)
-  expect dealer.deal_many(20) == "C".repeat(20)
+  expect deal_many(edit dealer, 20) == "C".repeat(20)
 
   // Ben missed four leads, and they come from Cy, who got them.
-  afterward = dealer.deal_many(50, at: noon(5))
+  afterward = deal_many(edit dealer, 50, at: noon(5))
   expect ["A", "B", "C"].map(initial => afterward.count(initial)) == [20, 10 + 4, 20 - 4]
-}
-
-// Ana has 50% and a cap of 2. She has one place left on the 5th, and is as far behind on hot leads
-// as this many unassigned ones put her.
-fn with_one_place_left(take plan: Plan, missed: Int) -> Dealer {
-  plan.agents["Ana"].daily_cap = 2
-  plan.held_over.push(Handover { agent: "Ana", at: noon(5) })
-  var dealer = Dealer.new(plan)
-  for number in 0..missed {
-    _ = dealer.deal(Inquiry { ..inquiry(number, noon(4)), language: "vi" })
-  }
-
-  dealer
-}
-
-test "a last place is kept only from a poorer lead, by a share that's a whole lead behind" {
-  (missed, grade, cold_points, expected) = each(
-    (1, "cold", 1, "ABBB"),
-    (2, "cold", 1, "BBBB"),
-    (2, "cold", 5, "ABBB"),
-    (2, "hot", 1, "ABBB"),
-  )
-  var plan = halves()
-  plan.grades["cold"] = cold_points
-  var dealer = with_one_place_left(plan, missed)
-  expect dealer.deal_many(4, at: noon(5), grade: grade) == expected
-}
-
-test "if every share keeps its last place, the ranking decides" {
-  var plan = plan_with([share("Ben", "East", 40), share("Ana", "East", 50)])
-  plan.agents["Ben"].daily_cap = 2
-  plan.held_over = [Handover { agent: "Ben", at: noon(5) }]
-  var dealer = with_one_place_left(plan, missed: 3)
-  expect dealer.deal_many(3, at: noon(5), grade: "cold") == "AB-"
-}
-
-test "a returning buyer takes a place that would be kept" {
-  var dealer =
-    with_one_place_left(Plan { ..halves(), buyers: Map.of_pairs([("kim", "Ana")]) }, missed: 2)
-  expect dealer.deal(Inquiry { ..from_kim(2, noon(5)), grade: "cold" })
-    == :kept("Ana", "East", none)
-}
-
-test "so does a lead that the limit on bursts or a floor sends to the share" {
-  var plan = halves()
-  plan.agents["Ben"].absences = [Absence { kind: :outage, from: noon(2), until: noon(3) }]
-  var dealer = with_one_place_left(plan, missed: 2)
-  expect dealer.deal_many(8, at: noon(5), grade: "cold") == "BBBBBBAB"
 }

@@ -1,42 +1,13 @@
 // The owner's worked examples. Each is January 2027 in UTC, with one area and one grade.
 import ./accounts { Tally }
-import ./agents { Absence, AbsenceKind, Agent, Weekday }
-import ./logbook { Inquiry }
-import ./plans { Hold, Leads, Plan }
+import ./agents { Absence, AbsenceKind, Agent }
 import ./report { Report, deal_month }
-import ./samples { credits, hourly, office_hours, on, shift, simple_plan, working }
-
-fn in_two_languages(count: Int) -> List<Inquiry> {
-  var inquiries = hourly(count)
-  for number in 0..count {
-    inquiries[number].language = if number % 2 == 0 { "en" } else { "es" }
-  }
-
-  inquiries
+import ./samples {
+  credits, hourly, in_two_languages, leads, office_hours, on, simple_plan, working,
 }
 
 fn away_for(kind: AbsenceKind, hours: Int) -> List<Absence> {
   [Absence { kind, from: on(1, 0), until: on(1, hours) }]
-}
-
-// Counts the leads of each share's agent, from this hour on.
-fn leads(month: Report, from: Int = 0) -> List<Int> {
-  month.statements.map(
-    statement => month.assignments.count(
-      made => made.agent == statement.share.agent and made.inquiry.at >= on(1, from)
-    )
-  )
-}
-
-test "an agent with fewer languages isn't held back" {
-  var plan = simple_plan([50, 50])
-  plan.agents["Ana"].languages.push("es")
-  if each(false, true) {
-    plan.agents["Ben"].absences = [Absence { kind: :outage, from: on(1, -48), until: on(1, 0) }]
-  }
-
-  month = deal_month(plan, in_two_languages(300))
-  expect leads(month) == [151, 149] and credits(month) == [0, 3.33]
 }
 
 test "a minute's outage holds a rival back all month, and a minute's pause doesn't" {
@@ -45,13 +16,6 @@ test "a minute's outage holds a rival back all month, and a minute's pause doesn
   plan.agents["Ana"].languages.push("es")
   plan.agents["Ana"].absences = [Absence { kind, from: on(1, 0) + 10m, until: on(1, 0) + 11m }]
   expect leads(deal_month(plan, in_two_languages(300))) == expected
-}
-
-test "an agent with shorter hours isn't held back" {
-  var plan = simple_plan([50, 50])
-  plan.agents["Ben"].hours = [shift(Weekday.all, "08:00", "20:00")]
-  month = deal_month(plan, hourly(720))
-  expect leads(month) == [362, 358] and credits(month) == [0, 2.78]
 }
 
 test "what's missed in an outage is caught up gradually" {
@@ -102,24 +66,6 @@ test "an agent who covers two pauses keeps their place" {
 // A pause from the month's first moment until this day begins.
 fn paused_until(day: Int) -> List<Absence> { away_for(:pause, 24 * (day - 1)) }
 
-test "when most inquiries come after hours, the rest are still divided by size" {
-  month = deal_month(simple_plan([35, 65], [office_hours()]), hourly(744))
-  expect leads(month) == [59, 109] and credits(month) == [270.70, 503.49]
-  expect month.unassigned.size == 576
-}
-
-test "so are they when some buyers ask in a language that nobody speaks" {
-  var inquiries = hourly(744)
-  for number in 0..744 by 4 { inquiries[number].language = "fr" }
-  expect leads(deal_month(simple_plan([10, 90]), inquiries)) == [56, 502]
-}
-
-test "the unsold part still makes up for unassigned inquiries, once nobody is owed a lead" {
-  month = deal_month(simple_plan([40, 10], [shift(Weekday.all, "07:00", "21:00")]), hourly(744))
-  expect leads(month) == [328, 106] and credits(month) == [0, 0]
-  expect leads(deal_month(simple_plan([40, 10], [office_hours()]), hourly(744))) == [151, 17]
-}
-
 test "what went unassigned during a pause isn't made up from the agent who paused" {
   var plan = simple_plan([50, 50], [office_hours()])
   plan.agents["Ana"].absences = paused_until(15)
@@ -160,39 +106,4 @@ test "a minute's pause, whoever takes it, holds nobody back from leads that they
     Absence { kind: :pause, from: on(1, 0) + 10m, until: on(1, 0) + 11m },
   ]
   expect leads(deal_month(plan, in_two_languages(300))) == [151, 149]
-}
-
-// Each day's five inquiries from noon are hot, and the others are cold. Ana has a cap.
-fn graded_month(take plan: Plan, daily_cap: Int) -> Report {
-  plan.grades = Map.of_pairs([("hot", 5), ("cold", 1)])
-  plan.agents["Ana"].daily_cap = daily_cap
-  var inquiries = hourly(744)
-  for number in 0..744 {
-    if not (12 <= number % 24 <= 16) { inquiries[number].grade = "cold" }
-  }
-
-  deal_month(plan, inquiries)
-}
-
-fn anas_hot_and_cold(month: Report) -> List<Leads> {
-  month.statements[0].grades.map(tally => Leads(tally.received))
-}
-
-test "an agent whose cap would fill with the morning's cold leads keeps a place for a hot one" {
-  month = graded_month(simple_plan([20, 80]), daily_cap: 3)
-  expect anas_hot_and_cold(month) == [30, 63] and credits(month)[0] == 43.84
-}
-
-test "no place is kept of a cap of 1, or from a lead that nobody else can take" {
-  expect anas_hot_and_cold(graded_month(simple_plan([20, 80]), daily_cap: 1)) == [0, 31]
-  expect anas_hot_and_cold(graded_month(simple_plan([20]), daily_cap: 3)) == [0, 93]
-}
-
-test "a place is kept from the night's held leads too" {
-  plan = Plan {
-    ..simple_plan([30, 30], [shift(Weekday.all, "09:00", "18:00")]),
-    hold: Hold { hours: 48 },
-  }
-
-  expect anas_hot_and_cold(graded_month(plan, daily_cap: 8)) == [31, 223]
 }

@@ -2,6 +2,7 @@
 import random
 import time
 import ./agents { Agent, Shift, Weekday }
+import ./dealer { Dealer }
 import ./logbook { Inquiry }
 import ./plans { Hold, Hundredths, Money, Percent, Plan, Share }
 import ./report { Report }
@@ -100,4 +101,44 @@ pub fn pick(edit rng: random.Rng, words: Str) -> Text {
 
 pub fn random_clock(edit rng: random.Rng) -> time.TimeOfDay {
   time.TimeOfDay { hour: rng.below(24), minute: 0, second: 0, ms: 0 }
+}
+
+// Ana and Ben have half of the East each.
+pub fn halves() -> Plan {
+  plan_with([share("Ana", "East", 50), share("Ben", "East", 50)])
+}
+
+// Deals inquiries from new buyers, and returns the initial of each one's agent, or "-" for none.
+pub fn deal_many(
+  edit dealer: Dealer,
+  count: Int,
+  at: Moment = noon(4),
+  area: Str = "east",
+  grade: Str = "hot",
+) -> Text {
+  var initials = ""
+  for _ in 0..count {
+    outcome = dealer.deal(Inquiry { ..inquiry(dealer.logbook.entries.size, at), area, grade })
+    initials.add((outcome.agent() else "-")[..1])
+  }
+
+  initials
+}
+
+pub fn in_two_languages(count: Int) -> List<Inquiry> {
+  var inquiries = hourly(count)
+  for number in 0..count {
+    inquiries[number].language = if number % 2 == 0 { "en" } else { "es" }
+  }
+
+  inquiries
+}
+
+// Counts the leads of each share's agent, from this hour on.
+pub fn leads(month: Report, from: Int = 0) -> List<Int> {
+  month.statements.map(
+    statement => month.assignments.count(
+      made => made.agent == statement.share.agent and made.inquiry.at >= on(1, from)
+    )
+  )
 }
