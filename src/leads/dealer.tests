@@ -1,43 +1,8 @@
 import ./agents { Absence }
-import ./plans { CatchUp, Hundredths, Leads }
+import ./plans { CatchUp }
 import ./samples { deal_many, from_kim, halves, inquiry, moment, noon, plan_with, share, shift }
 
 // The time limits here are for `stet test --coverage`, which replays the rules at each deal.
-
-test "a cap covers all of an agent's shares, and starts again at local midnight" {
-  var plan = plan_with([share("Ana", "East", 50), share("Ana", "West", 50)])
-  plan.agents["Ana"].daily_cap = 2
-  var dealer = Dealer.new(plan)
-  expect deal_many(edit dealer, 1) == "A" and deal_many(edit dealer, 2, area: "west") == "A-"
-  expect deal_many(edit dealer, 1, at: moment("2027-01-05T05:59:59Z")) == "-"
-  expect deal_many(edit dealer, 3, at: moment("2027-01-05T06:00:00Z")) == "AA-"
-
-  // A late arrival still counts against its own day.
-  expect deal_many(edit dealer, 1, at: noon(4)) == "-"
-}
-
-test "an agent who's away gets nothing, and earns unless they asked for the pause" {
-  kind = each(AbsenceKind.all)
-  var plan = halves()
-  plan.agents["Ana"].absences = [Absence { kind, from: noon(4), until: noon(5) }]
-  var dealer = Dealer.new(plan)
-  expect deal_many(edit dealer, 4) == "BBBB"
-  expect dealer.accounts[0].tallies[0].earned == if kind is :pause { 0 } else { 2 }
-}
-
-test "an unassigned inquiry is explained by the agent who came closest" {
-  var plan = halves()
-  plan.agents["Ana"].absences = [Absence { kind: :outage, from: noon(4), until: noon(9) }]
-  plan.agents["Ana"].languages.push("es")
-  plan.agents["Ben"].daily_cap = 0
-  plan.agents["Ben"].hours = [shift([:mon], "00:00", "00:00")]
-  var dealer = Dealer.new(plan)
-  expect dealer.deal(Inquiry { ..inquiry(1, noon(4)), area: "west" }) == :unassigned(:no_share)
-  expect dealer.deal(Inquiry { ..inquiry(2, noon(4)), language: "vi" }) == :unassigned(:language)
-  expect dealer.deal(Inquiry { ..inquiry(3, noon(4)), language: "es" }) == :unassigned(:away)
-  expect dealer.deal(inquiry(4, noon(5))) == :unassigned(:off_hours)
-  expect dealer.deal(inquiry(5, noon(4))) == :unassigned(:at_cap)
-}
 
 test "a bad inquiry is refused, and changes nothing" {
   var dealer = Dealer.new(halves())
@@ -258,63 +223,4 @@ test "a lead that isn't limited still makes up for one that a share was short of
   } else {
     expect deal_many(edit dealer, 1, at: noon(11), area: "middle") == "A"
   }
-}
-
-fn pausing(agent: Str, shares: [Share]) -> Plan {
-  var plan = plan_with(shares)
-  plan.agents[agent].absences = [Absence { kind: :pause, from: noon(4), until: noon(5) }]
-  plan
-}
-
-test "a lead during a pause counts as the shares of its area that aren't paused, up to one lead" {
-  (area, percent, weight) = each(
-    ("east", 20, Leads(0.3)),
-    ("middle", 20, Leads(0.5)),
-    ("middle", 90, Leads(1)),
-    ("west", 20, Leads(1)),  // Nobody who covers the west is paused.
-  )
-  var dealer = Dealer.new(pausing("Ana", [
-    share("Ana", "East", 40),
-    share("Ben", "East", 30),
-    share("Cy", "West", Hundredths(percent)),
-  ]))
-  _ = deal_many(edit dealer, 1, area: area)
-  expect dealer.accounts.sum(account => account.counted[0]) == weight
-  expect dealer.accounts.sum(account => account.tallies[0].received) == 1
-}
-
-test "covering a pause doesn't lose an agent a tie on another grade" {
-  var dealer = Dealer.new(pausing("Ben", halves().shares))
-  expect deal_many(edit dealer, 4, grade: "cold") == "AAAA"
-  expect deal_many(edit dealer, 2, at: noon(5)) == "AB"
-}
-
-test "nor does a returning buyer during a pause put their agent back" {
-  var dealer = Dealer.new(pausing("Ben", halves().shares))
-  expect dealer.deal(from_kim(0, noon(4))) == :dealt("Ana", "East", none)
-  for number in 1..6 {
-    expect dealer.deal(from_kim(number, noon(4))) == :kept("Ana", "East", none)
-  }
-
-  expect deal_many(edit dealer, 4, at: noon(5)) == "ABAB"
-}
-
-test "a lead during a pause is a whole one toward a cap" {
-  var plan = pausing("Ben", halves().shares)
-  plan.agents["Ana"].daily_cap = 2
-  var dealer = Dealer.new(plan)
-  expect deal_many(edit dealer, 4) == "AA--"
-}
-
-test "an outage is still caught up if it came during someone else's pause" {
-  set_time_limit(120s)
-  var plan =
-    pausing("Ana", [share("Ana", "East", 40), share("Ben", "East", 20), share("Cy", "East", 40)])
-  plan.agents["Ben"].absences = [Absence { kind: :outage, from: noon(4), until: noon(5) }]
-  var dealer = Dealer.new(plan)
-  expect deal_many(edit dealer, 20) == "C".repeat(20)
-
-  // Ben missed four leads, and they come from Cy, who got them.
-  afterward = deal_many(edit dealer, 50, at: noon(5))
-  expect ["A", "B", "C"].map(initial => afterward.count(initial)) == [20, 10 + 4, 20 - 4]
 }

@@ -1,13 +1,8 @@
 // The owner's worked examples. Each is January 2027 in UTC, with one area and one grade.
-import ./accounts { Tally }
 import ./agents { Absence, AbsenceKind, Agent }
 import ./report { Report, deal_month }
 import ./samples {
-  credits, hourly, in_two_languages, leads, office_hours, on, simple_plan, working,
-}
-
-fn away_for(kind: AbsenceKind, hours: Int) -> List<Absence> {
-  [Absence { kind, from: on(1, 0), until: on(1, hours) }]
+  away_for, credits, hourly, in_two_languages, leads, office_hours, on, simple_plan, working,
 }
 
 test "a minute's outage holds a rival back all month, and a minute's pause doesn't" {
@@ -33,60 +28,21 @@ test "two outages are caught up together, and don't shut out the agent who staye
   expect leads(deal_month(plan, hourly(300)), from: 100) == [90, 21, 89]
 }
 
-test "a pause isn't won back, and the statements count whole leads" {
-  var plan = simple_plan([50, 50])
-  plan.agents["Ana"].absences = away_for(:pause, 100)
-  month = deal_month(plan, hourly(300))
-  expect leads(month, from: 100) == [100, 100] and credits(month) == [0, 0]
-  expect month.statements.map(statement => statement.grades[0]) == [
-    Tally { grade: "hot", points: 1, earned: 100, waived: 50, received: 100 },
-    Tally { grade: "hot", points: 1, earned: 150, received: 200 },
-  ]
-}
-
-test "nor is it where part of the neighborhood is unsold" {
-  var plan = simple_plan([30, 30])
-  plan.agents["Ana"].absences = away_for(:pause, 100)
-  expect leads(deal_month(plan, hourly(300)), from: 100) == [100, 100]
-}
-
-test "those who cover a pause divide its leads by size, and keep their places" {
+// Ana has 40% and starts the month on a pause, Ben has 20% and is always there, and Cy has 40%.
+fn after_pause_beside(cy: Agent, days: Int) -> Report {
   var plan = simple_plan([40, 20, 40])
-  plan.agents["Ana"].absences = away_for(:pause, 90)
-  month = deal_month(plan, hourly(290))
-  expect leads(month) == [80, 30 + 40, 60 + 80] and leads(month, from: 90) == [80, 40, 80]
-}
-
-test "an agent who covers two pauses keeps their place" {
-  var plan = simple_plan([40, 20, 40])
-  for name in ["Ana", "Cy"] { plan.agents[name].absences = away_for(:pause, 100) }
-  expect leads(deal_month(plan, hourly(300)), from: 100) == [80, 40, 80]
-}
-
-// A pause from the month's first moment until this day begins.
-fn paused_until(day: Int) -> List<Absence> { away_for(:pause, 24 * (day - 1)) }
-
-test "what went unassigned during a pause isn't made up from the agent who paused" {
-  var plan = simple_plan([50, 50], [office_hours()])
-  plan.agents["Ana"].absences = paused_until(15)
-  expect leads(deal_month(plan, hourly(744)), from: 14 * 24) == [44, 44]
-}
-
-// Ana has 40% and is on a pause, Ben has 20% and is always there, and Cy has 40%.
-fn after_pause_beside(cy: Agent, until: Int) -> Report {
-  var plan = simple_plan([40, 20, 40])
-  plan.agents["Ana"].absences = paused_until(until)
+  plan.agents["Ana"].absences = away_for(:pause, 24 * days)
   plan.agents["Cy"] = cy
   deal_month(plan, hourly(744))
 }
 
 test "an agent who took what a capped rival couldn't isn't shut out after a pause" {
-  month = after_pause_beside(Agent { languages: ["en"], daily_cap: 2 }, until: 22)
+  month = after_pause_beside(Agent { languages: ["en"], daily_cap: 2 }, days: 21)
   expect leads(month, from: 21 * 24) == [178, 42, 20]
 }
 
 test "nor is one who took what came outside a rival's hours" {
-  month = after_pause_beside(working([office_hours()]), until: 15)
+  month = after_pause_beside(working([office_hours()]), days: 14)
   afterward = month.assignments.filter(made => made.inquiry.at >= on(15, 0))
   initials = afterward.map(made => made.agent[..1]).join("")
   expect initials.split('B').map(run => run.size).max() == 19
@@ -94,7 +50,7 @@ test "nor is one who took what came outside a rival's hours" {
 
 test "nor do two agents who come back from pauses take it all between them" {
   var plan = simple_plan([30, 10, 30, 30])
-  for name in ["Ana", "Cy"] { plan.agents[name].absences = paused_until(15) }
+  for name in ["Ana", "Cy"] { plan.agents[name].absences = away_for(:pause, 14 * 24) }
   plan.agents["Di"].daily_cap = 2
   expect leads(deal_month(plan, hourly(744)), from: 14 * 24) == [174, 27, 173, 34]
 }

@@ -1,7 +1,7 @@
 // Small plans and inquiries for the tests, and short ways to read what became of them.
 import random
 import time
-import ./agents { Agent, Shift, Weekday }
+import ./agents { Absence, AbsenceKind, Agent, Shift, Weekday }
 import ./dealer { Dealer }
 import ./logbook { Inquiry }
 import ./plans { Hold, Hundredths, Money, Percent, Plan, Share }
@@ -141,4 +141,9 @@ pub fn leads(month: Report, from: Int = 0) -> List<Int> {
       made => made.agent == statement.share.agent and made.inquiry.at >= on(1, from)
     )
   )
+}
+
+// One absence, from the month's first moment in UTC.
+pub fn away_for(kind: AbsenceKind, hours: Int) -> List<Absence> {
+  [Absence { kind, from: on(1, 0), until: on(1, hours) }]
 }
