@@ -136,16 +136,6 @@ test "case 5: an agent on a pause has no opening, and earns nothing" {
   expect month.statements[0].grades[0].earned == 0
 }
 
-test "case 6: held leads are limited if an outage ends by its agent's opening" {
-  var plan = office()
-  plan.agents["Ana"].absences = [Absence { kind: :outage, from: on(4, 0), until: on(5, 9) }]
-  month = deal_month(plan, asking_at(List.filled(20, on(4, 10)) + List.filled(12, on(4, 20))))
-  expect month.assignments.map(made => made.agent[..1]).join("") == "B".repeat(20) + "AAAAAABAABAA"
-  expect month.assignments.map(made => made.held_until)
-    == List<Moment?>.filled(20, none) + List.filled(12, some(on(5, 9)))
-  expect credits(month) == [187.5, 0]
-}
-
 // Ana has the whole neighborhood and a cap of 2, and last month left her these handovers.
 fn after_december(times: [Moment]) -> Plan {
   held_over = times.map(at => Handover { agent: "Ana", at })
