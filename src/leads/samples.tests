@@ -3,7 +3,7 @@ import random
 import time
 import ./agents { Absence, AbsenceKind, Agent, Shift, Weekday }
 import ./dealer { Dealer }
-import ./logbook { Inquiry }
+import ./logbook { Inquiry, Obstacle }
 import ./plans { Hold, Hundredths, Money, Percent, Plan, Share }
 import ./report { Report }
 
@@ -146,4 +146,23 @@ pub fn leads(month: Report, from: Int = 0) -> List<Int> {
 // One absence, from the month's first moment in UTC.
 pub fn away_for(kind: AbsenceKind, hours: Int) -> List<Absence> {
   [Absence { kind, from: on(1, 0), until: on(1, hours) }]
+}
+
+// Four new buyers ask after hours, from 20:00 to 23:00.
+pub fn night_of(day: Int) -> List<Inquiry> {
+  asking_at([20, 21, 22, 23].map(hour => on(day, hour)))
+}
+
+// Lists each lead's agent, and when it's held until.
+pub fn handovers(month: Report) -> List<(Text, Moment?)> {
+  month.assignments.map(made => (made.agent, made.held_until))
+}
+
+pub fn reasons(month: Report) -> List<Obstacle> { month.unassigned.map(left => left.reason) }
+
+// The same office, but Ben is always available, and Kim is Ana's buyer.
+pub fn office_with_kim() -> Plan {
+  var plan = Plan { ..office(), buyers: Map.of_pairs([("kim", "Ana")]) }
+  plan.agents["Ben"].hours = none
+  plan
 }
