@@ -187,7 +187,8 @@ test "an inquiry after the month is refused, though a lead could be held until t
   })
 }
 
-test "so is one that's outside the years 0 to 9999 by the plan's clocks" with scenarios {
+test "an inquiry that's outside the years 0 to 9999 by the plan's clocks is refused"
+    with scenarios {
   (month, time_zone, at, is_dealt) = each(
     ("9999-12", "Asia/Tokyo", "9999-12-31T14:59:59Z", true),
     ("9999-12", "Asia/Tokyo", "9999-12-31T15:00:00Z", false),

@@ -223,7 +223,7 @@ test "at the calendar's ends, the month and the hours go by what the clocks real
   }
 }
 
-test "and a lead that's held over fills a cap only on its own day" {
+test "at the calendar's ends, a lead that's held over fills a cap only on its own day" {
   is_last = each(false, true)
   (plan, start) = at_calendars_end(is_last, ahead: each(-12, -1, 0, 1, 14), capped(1))
   day = if is_last { start + 24h * 30 } else { start }

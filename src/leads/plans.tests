@@ -44,7 +44,7 @@ test "an earlier buyer's agent has to be a current or a former one" {
   Plan { ..plan, former_agents: ["Zed", "Dee", "Zed"] }.validate()
 }
 
-test "so does the agent of a lead that's held over" {
+test "the agent of a lead that's held over has to be a current or a former one" {
   plan = Plan { ..plan_with([]), held_over: [Handover { agent: "Zed", at: noon(1) }] }
   expect plan.validate() fails PlanError.unknown_agent_of_buyer("Zed")
   Plan { ..plan, former_agents: ["Zed"] }.validate()

@@ -17,6 +17,10 @@ pub fn on(day: Int, hour: Int) -> Moment {
 // Noon in Chicago, whose clocks `plan_with` goes by.
 pub fn noon(day: Int) -> Moment { on(day, 18) }
 
+pub fn random_clock(edit rng: random.Rng) -> time.TimeOfDay {
+  time.TimeOfDay { hour: rng.below(24), minute: 0, second: 0, ms: 0 }
+}
+
 fn clock(text: Str) -> time.TimeOfDay { time.TimeOfDay.read(text) else panic("not a time of day") }
 
 pub fn shift(days: [Weekday], from: Str, until: Str) -> Shift {
@@ -28,6 +32,11 @@ pub fn office_hours(from: Str = "09:00") -> Shift {
 }
 
 pub fn working(take hours: List<Shift>) -> Agent { Agent { languages: ["en"], hours } }
+
+// One absence, from the month's first moment in UTC.
+pub fn away_for(kind: AbsenceKind, hours: Int) -> List<Absence> {
+  [Absence { kind, from: on(1, 0), until: on(1, hours) }]
+}
 
 pub fn share(agent: Str, neighborhood: Str, percent: Percent) -> Share {
   Share { agent, neighborhood, percent, price: 1000 }
@@ -45,6 +54,11 @@ pub fn plan_with(shares: [Share]) -> Plan {
     agents: Map.of_pairs([("Ana", agent), ("Ben", agent), ("Cy", agent)]),
     shares: copy shares,
   }
+}
+
+// Ana and Ben have half of the East each.
+pub fn halves() -> Plan {
+  plan_with([share("Ana", "East", 50), share("Ben", "East", 50)])
 }
 
 const names: List<Text> = ["Ana", "Ben", "Cy", "Di"]
@@ -76,6 +90,13 @@ pub fn office() -> Plan {
   Plan { ..simple_plan([50, 50], [office_hours()]), hold: Hold { hours: 48 } }
 }
 
+// The same office, but Ben is always available, and Kim is Ana's buyer.
+pub fn office_with_kim() -> Plan {
+  var plan = Plan { ..office(), buyers: Map.of_pairs([("kim", "Ana")]) }
+  plan.agents["Ben"].hours = none
+  plan
+}
+
 // A hot inquiry in the east, from a new buyer.
 pub fn inquiry(number: Int, at: Moment) -> Inquiry {
   Inquiry { id: "q{number}", at, buyer: "buyer {number}", area: "east", grade: "hot" }
@@ -92,20 +113,24 @@ pub fn asking_at(times: [Moment]) -> List<Inquiry> {
 // A new buyer asks every hour from the month's first moment in UTC.
 pub fn hourly(count: Int) -> List<Inquiry> { asking_at(List.filled_by(count, hour => on(1, hour))) }
 
-pub fn credits(month: Report) -> List<Money> { month.statements.map(statement => statement.credit) }
+// The same, in English and Spanish by turns.
+pub fn in_two_languages(count: Int) -> List<Inquiry> {
+  var inquiries = hourly(count)
+  for number in 0..count {
+    inquiries[number].language = if number % 2 == 0 { "en" } else { "es" }
+  }
+
+  inquiries
+}
+
+// Four new buyers ask after hours, from 20:00 to 23:00.
+pub fn night_of(day: Int) -> List<Inquiry> {
+  asking_at([20, 21, 22, 23].map(hour => on(day, hour)))
+}
 
 pub fn pick(edit rng: random.Rng, words: Str) -> Text {
   choices = words.words().list()
   choices[rng.below(choices.size)]
-}
-
-pub fn random_clock(edit rng: random.Rng) -> time.TimeOfDay {
-  time.TimeOfDay { hour: rng.below(24), minute: 0, second: 0, ms: 0 }
-}
-
-// Ana and Ben have half of the East each.
-pub fn halves() -> Plan {
-  plan_with([share("Ana", "East", 50), share("Ben", "East", 50)])
 }
 
 // Deals inquiries from new buyers, and returns the initial of each one's agent, or "-" for none.
@@ -125,15 +150,6 @@ pub fn deal_many(
   initials
 }
 
-pub fn in_two_languages(count: Int) -> List<Inquiry> {
-  var inquiries = hourly(count)
-  for number in 0..count {
-    inquiries[number].language = if number % 2 == 0 { "en" } else { "es" }
-  }
-
-  inquiries
-}
-
 // Counts the leads of each share's agent, from this hour on.
 pub fn leads(month: Report, from: Int = 0) -> List<Int> {
   month.statements.map(
@@ -143,16 +159,6 @@ pub fn leads(month: Report, from: Int = 0) -> List<Int> {
   )
 }
 
-// One absence, from the month's first moment in UTC.
-pub fn away_for(kind: AbsenceKind, hours: Int) -> List<Absence> {
-  [Absence { kind, from: on(1, 0), until: on(1, hours) }]
-}
-
-// Four new buyers ask after hours, from 20:00 to 23:00.
-pub fn night_of(day: Int) -> List<Inquiry> {
-  asking_at([20, 21, 22, 23].map(hour => on(day, hour)))
-}
-
 // Lists each lead's agent, and when it's held until.
 pub fn handovers(month: Report) -> List<(Text, Moment?)> {
   month.assignments.map(made => (made.agent, made.held_until))
@@ -160,9 +166,4 @@ pub fn handovers(month: Report) -> List<(Text, Moment?)> {
 
 pub fn reasons(month: Report) -> List<Obstacle> { month.unassigned.map(left => left.reason) }
 
-// The same office, but Ben is always available, and Kim is Ana's buyer.
-pub fn office_with_kim() -> Plan {
-  var plan = Plan { ..office(), buyers: Map.of_pairs([("kim", "Ana")]) }
-  plan.agents["Ben"].hours = none
-  plan
-}
+pub fn credits(month: Report) -> List<Money> { month.statements.map(statement => statement.credit) }
