@@ -2,8 +2,8 @@
 import time
 import server/scenarios { CommandResult, run_command, start_command, write_file }
 import ./leads/agents { Name }
-import ./leads/plans { Hold }
-import ./leads/samples { from_kim, moment, office, on, shift, simple_plan }
+import ./leads/plans { Handover, Hold }
+import ./leads/samples { away_for, from_kim, hourly, moment, office, on, share, shift, simple_plan }
 
 const demo_plan: Str = embed "../demo/plan.json"
 const demo_inquiries: Str = embed "../demo/inquiries.csv"
@@ -12,6 +12,10 @@ const demo_report: Str = embed "../demo/report.txt"
 fn with_demo(scene: fn()) {
   files = [("plan", demo_plan.bytes), ("inquiries", demo_inquiries.bytes)]
   scenarios.run(main, autostart: false, files: files, scene)
+}
+
+fn refusal(message: Str) -> CommandResult {
+  CommandResult { exit_code: 1, stderr: "leads: {message}\n" }
 }
 
 fn write_month(plan: Plan, inquiries: [Inquiry]) {
@@ -38,6 +42,23 @@ test "the demo's report reads back as JSON" with scenarios {
       == deal_month(json.decode<Plan>(demo_plan), csv.decode<Inquiry>(demo_inquiries, ','))
     expect printed.assignments.size == 6 and printed.unassigned.size == 4
     expect printed.total_credit == 134.07
+  })
+}
+
+test "the table says when nobody speaks the language, and when everyone is away" with scenarios {
+  var plan = simple_plan([100]), inquiries = hourly(2)
+  plan.agents["Ana"].absences = away_for(:outage, 24)
+  inquiries[0].language = "fr"
+  with_demo(() => {
+    write_month(plan, inquiries)
+    expect run_command("plan inquiries").stdout.lines()[5..] == [
+      "q0       buyer 0  east  hot    no agent there speaks the language",
+      "q1       buyer 1  east  hot    every suitable agent is away",
+      "",
+      "Credits owed: 1000.00",
+      "Agent  Share           Price   Credit  Leads received/earned",
+      "Ana    100% of East  1000.00  1000.00  hot 0/2",
+    ]
   })
 }
 
@@ -91,8 +112,7 @@ test "a plan is refused unless it's clear who has left" with scenarios {
   )
   with_demo(() => {
     write_month_without_dee(former_agents)
-    expect run_command("--json plan inquiries")
-      == CommandResult { exit_code: 1, stderr: "leads: in the plan: {message}\n" }
+    expect run_command("--json plan inquiries") == refusal("in the plan: {message}")
   })
 }
 
@@ -182,8 +202,7 @@ test "an inquiry after the month is refused, though a lead could be held until t
     with scenarios {
   with_demo(() => {
     write_month(chicago_office(2027, 1), [from_kim(0, moment("2027-02-01T00:00:00-06:00"))])
-    expect run_command("plan inquiries")
-      == CommandResult { exit_code: 1, stderr: "leads: inquiry q0: it isn't in the plan's month\n" }
+    expect run_command("plan inquiries") == refusal("inquiry q0: it isn't in the plan's month")
   })
 }
 
@@ -206,10 +225,7 @@ test "an inquiry that's outside the years 0 to 9999 by the plan's clocks is refu
     if is_dealt {
       expect ran.exit_code == 0 and ran.stdout.starts_with("Assigned in {month}: 1\n")
     } else {
-      expect ran == CommandResult {
-        exit_code: 1,
-        stderr: "leads: inquiry q0: it isn't in the plan's month\n",
-      }
+      expect ran == refusal("inquiry q0: it isn't in the plan's month")
     }
   })
 }
@@ -225,8 +241,7 @@ test "in JSON, only a month that holds a lead past its end has held_over" with s
 fn expect_refusal(file: Str, good: Str, bad: Str, message: Str) {
   original = if file == "plan" { demo_plan } else { demo_inquiries }
   write_file(file, original.replace(good, bad))
-  expect run_command("plan inquiries")
-    == CommandResult { exit_code: 1, stderr: "leads: {message}\n" }
+  expect run_command("plan inquiries") == refusal(message)
 }
 
 test "a bad plan is refused with the reason" with scenarios {
@@ -262,6 +277,28 @@ test "a bad plan is refused with the reason" with scenarios {
       `"Ben": {`,
       `in the plan: "agents.Ben, line 22": appears twice`,
     )
+  })
+}
+
+test "a plan that names what it doesn't have, or repeats a share, is refused" with scenarios {
+  good = simple_plan([50, 50])
+  anas = good.shares[0]
+  (plan, message) = each(
+    (Plan { ..good, time_zone: "Mars" }, "there's no time zone named Mars"),
+    (Plan { ..good, shares: [anas, share("Zed", "East", 50)] }, "there's no agent named Zed"),
+    (
+      Plan { ..good, shares: [anas, share("Ben", "North", 50)] },
+      "there's no neighborhood named North",
+    ),
+    (Plan { ..good, shares: [anas, anas] }, "Ana has two shares of East"),
+    (
+      Plan { ..good, held_over: [Handover { agent: "Zed", at: on(1, 9) }] },
+      "there's no agent named Zed. If they've left, list them in former_agents",
+    ),
+  )
+  with_demo(() => {
+    write_month(plan, hourly(1))
+    expect run_command("plan inquiries") == refusal("in the plan: {message}")
   })
 }
 
@@ -324,6 +361,20 @@ test "a bad inquiry is refused with the reason" with scenarios {
       "09:15:00",
       "in the inquiries: at: must be a date and time, such as 2026-01-02T03:04:05Z, on line 2",
     )
+  })
+}
+
+test "an inquiry whose grade isn't in the plan is refused" with scenarios {
+  with_demo(() => {
+    write_month(simple_plan([50, 50]), [Inquiry { ..hourly(1)[0], grade: "tepid" }])
+    expect run_command("plan inquiries") == refusal("inquiry q0: its grade isn't in the plan")
+  })
+}
+
+test "inquiries that aren't UTF-8 are refused" with scenarios {
+  with_demo(() => {
+    write_file("inquiries", demo_inquiries.bytes.replace("lee", ['l', 0xE9, 'e']))
+    expect run_command("plan inquiries") == refusal("the inquiries aren't UTF-8 text")
   })
 }
 

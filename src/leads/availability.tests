@@ -2,7 +2,12 @@
 import ./agents { Absence }
 import ./dealer { Dealer }
 import ./logbook { Inquiry }
-import ./samples { deal_many, halves, inquiry, moment, noon, plan_with, share, shift }
+import ./plans { Hold, Plan }
+import ./report { deal_month }
+import ./samples {
+  asking_at, credits, deal_many, halves, handovers, inquiry, moment, noon, office_hours, on,
+  plan_with, reasons, share, shift, simple_plan,
+}
 
 test "a cap covers all of an agent's shares, and starts again at local midnight" {
   var plan = plan_with([share("Ana", "East", 50), share("Ana", "West", 50)])
@@ -28,4 +33,12 @@ test "an unassigned inquiry is explained by the agent who came closest" {
   expect dealer.deal(Inquiry { ..inquiry(3, noon(4)), language: "es" }) == :unassigned(:away)
   expect dealer.deal(inquiry(4, noon(5))) == :unassigned(:off_hours)
   expect dealer.deal(inquiry(5, noon(4))) == :unassigned(:at_cap)
+}
+
+test "the reason is what stood in the way when the buyer asked, and not the full cap of a later day" {
+  var plan = Plan { ..simple_plan([100], [office_hours()]), hold: Hold { hours: 24 } }
+  plan.agents["Ana"].daily_cap = 1
+  month = deal_month(plan, asking_at([on(4, 20), on(4, 21)]))
+  expect handovers(month) == [("Ana", on(5, 9))] and month.assignments[0].inquiry.id == "q0"
+  expect reasons(month) == [:off_hours] and credits(month) == [500]
 }

@@ -2,11 +2,11 @@
 import ./agents { Absence, AbsenceKind }
 import ./dealer { Dealer }
 import ./logbook { Inquiry }
-import ./plans { Hold, Plan }
+import ./plans { Hold, Plan, Share }
 import ./report { deal_month }
 import ./samples {
   deal_many, from_kim, halves, handovers, inquiry, noon, office, office_with_kim, on, plan_with,
-  share,
+  share, simple_plan,
 }
 
 test "a returning buyer stays with their agent, and counts toward the share" {
@@ -79,4 +79,33 @@ test "a dealer says at once when a returning buyer is handed over, and counts th
   expect dealer.deal(from_kim(0, on(4, 10))) == :kept("Ana", "East", none)
   expect dealer.deal(from_kim(1, on(4, 11))) == :kept("Ana", "East", on(5, 9))
   expect dealer.deal(from_kim(2, on(5, 10))) == :kept("Ana", "East", on(6, 9))
+}
+
+test "a returning buyer's lead counts toward their agent's share that ranks highest" {
+  var plan = Plan { ..simple_plan([40]), buyers: Map.of_pairs([("kim", "Ana")]) }
+  plan.neighborhoods["West"] = ["east"]
+  plan.shares.push(Share { ..share("Ana", "West", 60), price: 600 })
+  month = deal_month(plan, List.filled_by(5, number => from_kim(number, on(1, number))))
+  expect month.assignments.all(made => made.is_kept)
+  expect month.assignments.map(made => made.neighborhood)
+    == ["West", "East", "West", "East", "West"]
+}
+
+test "a buyer's agent is the last who was given an inquiry of theirs, even one out of order" {
+  var plan = simple_plan([50, 50])
+  plan.agents["Ana"].absences = [Absence { kind: :outage, from: on(4, 0), until: on(5, 0) }]
+  inquiries = [from_kim(0, on(5, 12)), from_kim(1, on(4, 12)), from_kim(2, on(6, 12))]
+
+  var dealer = Dealer.new(plan)
+  expect dealer.agent_of("kim") is none
+  expect dealer.deal(inquiries[0]) == :dealt("Ana", "East", none)
+  expect dealer.agent_of("kim") == "Ana"
+  expect dealer.deal(inquiries[1]) == :dealt("Ben", "East", none)
+  expect dealer.agent_of("kim") == "Ben"
+  expect dealer.deal(inquiries[2]) == :kept("Ben", "East", none)
+  expect dealer.agent_of("kim") == "Ben"
+
+  // `deal_month` puts them in order first.
+  expect deal_month(plan, inquiries).assignments.map(made => "{made.agent} {made.is_kept}")
+    == ["Ben false", "Ben true", "Ben true"]
 }

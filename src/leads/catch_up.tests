@@ -238,3 +238,14 @@ test "two agents who come back from pauses don't take every lead between them" {
   plan.agents["Di"].daily_cap = 2
   expect leads(deal_month(plan, hourly(744)), from: 14 * 24) == [174, 27, 173, 34]
 }
+
+test "an outage that lies wholly inside a pause still holds a rival back all month" {
+  var plan = simple_plan([50, 50])
+  plan.agents["Ana"].languages.push("es")
+  plan.agents["Ana"].absences = [
+    Absence { kind: :pause, from: on(1, 0) + 10m, until: on(1, 0) + 20m },
+    Absence { kind: :outage, from: on(1, 0) + 12m, until: on(1, 0) + 13m },
+  ]
+  month = deal_month(plan, in_two_languages(300))
+  expect leads(month) == [199, 101] and credits(month) == [0, 163.33]
+}

@@ -2,7 +2,7 @@
 import ./agents { Absence, Weekday }
 import ./dealer { Dealer }
 import ./logbook { Inquiry }
-import ./plans { Handover, Hold, Leads, Plan }
+import ./plans { Handover, Hold, Leads, Plan, Share }
 import ./report { Report, deal_month }
 import ./samples {
   credits, deal_many, from_kim, halves, hourly, inquiry, noon, plan_with, share, shift, simple_plan,
@@ -89,4 +89,21 @@ test "a place is kept from the night's held leads too" {
   }
 
   expect anas_hot_and_cold(graded_month(plan, daily_cap: 8)) == [31, 223]
+}
+
+test "an agent's other share can take the place that one of them kept" {
+  var plan = simple_plan([50, 50])
+  plan.grades = Map.of_pairs([("hot", 5), ("cold", 1)])
+  plan.neighborhoods["West"] = ["west"]
+  plan.shares += plan.shares.map(bought => Share { ..bought, neighborhood: "West" })
+  plan.agents["Ana"].daily_cap = 2
+  var inquiries = hourly(7)
+  for number in 0..2 { inquiries[number].language = "fr" }
+  for number in 2..6 { inquiries[number].grade = "cold" }
+  inquiries[5].area = "west"
+
+  month = deal_month(plan, inquiries)
+  expect month.unassigned.map(left => left.inquiry.id) == ["q0", "q1"]
+  expect month.assignments.map(made => made.agent) == ["Ana", "Ben", "Ben", "Ana", "Ben"]
+  expect month.assignments[3].neighborhood == "West"
 }

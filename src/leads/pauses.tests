@@ -112,3 +112,12 @@ test "what went unassigned during a pause isn't made up from the agent who pause
   plan.agents["Ana"].absences = away_for(:pause, 14 * 24)
   expect leads(deal_month(plan, hourly(744)), from: 14 * 24) == [44, 44]
 }
+
+test "time that's both a pause and an outage counts as a pause" {
+  var plan = simple_plan([50, 50])
+  plan.agents["Ana"].absences = away_for(:pause, 100) + away_for(:outage, 100)
+  month = deal_month(plan, hourly(300))
+  expect month.statements[0].grades
+    == [Tally { grade: "hot", points: 1, earned: 100, waived: 50, received: 100 }]
+  expect leads(month) == [100, 200] and credits(month) == [0, 0]
+}
