@@ -4,7 +4,7 @@ import csv
 import io
 import json
 import system
-import tzdata
+import ./leads/calendar { load_clocks }
 import ./leads/dealer { InquiryError }
 import ./leads/logbook { Inquiry }
 import ./leads/plans { Plan, PlanError }
@@ -54,10 +54,10 @@ fn read_inquiries(file: cli.File) -> List<Inquiry> {
 
 fn run(options: Options) -> Text {
   plan = read_plan(options.plan)
-  clocks = tzdata.load(plan.time_zone)
+  time_zone = copy plan.time_zone  // So that the plan can be handed over, and not copied whole.
   report = deal_month(plan, read_inquiries(options.inquiries))
   if options.json { return json.encode(report) + "\n" }
-  tables.render(report, clocks else panic("a plan with an unknown time zone is refused"))
+  tables.render(report, load_clocks(time_zone))
 }
 
 fn complain(exit_code: u8, message: Str) -> u8 {

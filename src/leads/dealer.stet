@@ -1,12 +1,12 @@
 // Deals inquiries among the agents, one at a time.
 import time
-import tzdata
 import zone
 import ./accounts { Account, Amount, Tally, has_counted, has_grown, part_of_a_lead }
 import ./agents { AbsenceKind }
+import ./calendar { Calendar }
 import ./catch_up
 import ./logbook { Entry, Inquiry, Logbook, Obstacle, Outcome, count_leads }
-import ./openings { calendar_end, is_no_better, last_chance, next_chance, wall_time }
+import ./openings { is_no_better, next_chance }
 import ./plans { Plan, PlanError, Share, are_distinct, is_in_order, is_listed, is_rising }
 import ./rules {
   History, asked_for_pause, count_handovers, earns, exact_floor, exact_pace, handover, has_room,
@@ -21,9 +21,7 @@ pub type Dealer {
   pub readonly plan: Plan,
   internal readonly accounts: List<Account>,  // One for each of the plan's shares, in order.
   internal readonly logbook: Logbook,
-  clocks: zone.Zone,
-  month_start: Moment,
-  calendar_end: Moment,
+  calendar: Calendar,
   accounts_by_area: Map<Text, List<Size>>,
   held_over: DailyCounts,
 }
@@ -62,8 +60,7 @@ pub type Dealer {
   claim every entry in @logbook.entries {
     rules.is_on(entry.day, @plan, handover(entry.inquiry, entry.outcome))
   }
-  claim every at: Moment { local_time(@plan, at) == wall_time(@clocks, at) }
-  claim rules.first_moment(@plan) == @month_start and rules.end_of_9999(@plan) == @calendar_end
+  claim @calendar.is_for(@plan)
   claim @accounts.size == @plan.shares.size
   claim every i in 0..@accounts.size { @accounts[i].share == @plan.shares[i] }
   claim are_distinct(@plan.shares) and @plan.knows_who_has_left()
@@ -91,30 +88,20 @@ pub fn Dealer.new(take plan: Plan) -> Dealer fails PlanError {
   }
 
   plan.validate()
-  clocks = tzdata.load(plan.time_zone) else fail PlanError.unknown_time_zone(plan.time_zone)
-  month_start = clocks.start_of_day(plan.month.first_day())
+  calendar = Calendar.new(plan)
   accounts = plan.shares.map(share => Account.new(share, plan.grades))
   accounts_by_area = plan.shares_by_area()
-  held_over = count_held_over(plan, clocks)
-  Dealer {
-    plan,
-    accounts,
-    logbook: Logbook.new(),
-    clocks,
-    month_start,
-    calendar_end: calendar_end(clocks),
-    accounts_by_area,
-    held_over,
-  }
+  held_over = count_held_over(plan, calendar)
+  Dealer { plan, accounts, logbook: Logbook.new(), calendar, accounts_by_area, held_over }
 }
 
-fn count_held_over(plan: Plan, clocks: zone.Zone) -> DailyCounts {
-  proved require every at: Moment { local_time(plan, at) == wall_time(clocks, at) }
+fn count_held_over(plan: Plan, calendar: Calendar) -> DailyCounts {
+  proved require calendar.is_for(plan)
   claim are_daily_counts(result, plan.held_over, plan)
 
   var counts: DailyCounts = Map()
   for lead in plan.held_over {
-    if wall_time(clocks, lead.at) is some(wall) { counts.increment((lead.agent, wall.date)) }
+    if calendar.wall_time(lead.at) is some(wall) { counts.increment((lead.agent, wall.date)) }
   }
 
   counts
@@ -151,17 +138,17 @@ pub fn Dealer.deal(edit self, take inquiry: Inquiry) -> Outcome fails InquiryErr
 
   lead = @admit(inquiry)
   decision = @decide(inquiry, lead)
-  day = if decision.outcome.held_until() is some(until) { @day_of(until) } else { lead.wall.date }
+  day = if decision.outcome.held_until() is some(until) {
+    @calendar.day_of(until)
+  } else {
+    lead.wall.date
+  }
+
   entry = Entry { inquiry, day, outcome: decision.outcome }
   proof stays_fair(@history(), entry)
   settle(edit @accounts, @plan, entry, lead, decision, proof_only(@logbook.entries))
   @logbook.record(entry)
   decision.outcome
-}
-
-fn Dealer.day_of(self, opening: Moment) -> time.Date {
-  wall = wall_time(@clocks, opening) else panic("an opening is on the calendar")
-  wall.date
 }
 
 spec fn Dealer.accepts(self, inquiry: Inquiry) -> Bool {
@@ -186,7 +173,7 @@ data Lead { wall: zone.LocalTime, grade: Size, covering: List<Size> }
 
 fn Dealer.admit(self, inquiry: Inquiry) -> Lead {
   claim succeeds == @accepts(inquiry)
-  claim if succeeds { result.wall == wall_time(@clocks, inquiry.at) }
+  claim if succeeds { result.wall == @calendar.wall_time(inquiry.at) }
   claim if succeeds { result.places(inquiry, @plan) } by {
     prove every position in result.covering {
       position < @accounts.size and @plan.covers(@plan.shares[position], inquiry.area)
@@ -199,7 +186,7 @@ fn Dealer.admit(self, inquiry: Inquiry) -> Lead {
   if @logbook.has(id) { fail InquiryError { id, problem: :repeated_id } }
   grade = @plan.grades.keys().find(inquiry.grade)
     else fail InquiryError { id, problem: :unknown_grade }
-  wall = wall_time(@clocks, inquiry.at) else fail InquiryError { id, problem: :outside_month }
+  wall = @calendar.wall_time(inquiry.at) else fail InquiryError { id, problem: :outside_month }
   if wall.date.year_month() != @plan.month { fail InquiryError { id, problem: :outside_month } }
   Lead { wall, grade, covering: @accounts_by_area.get(inquiry.area) else [] }
 }
@@ -526,7 +513,7 @@ fn Dealer.keeps_last_place(self, offer: Offer, _inquiry: Inquiry, lead: Lead) ->
   cap = @plan.agents[name].daily_cap else return false
   cap >= 2
     and account.lacks_better(than: lead.grade)
-    and @leads_on(name, @day_of(offer.opening)) == cap - 1
+    and @leads_on(name, @calendar.day_of(offer.opening)) == cap - 1
 }
 
 // A pause leaves nobody behind. But those who covered it may be ahead by what a rival couldn't
@@ -546,7 +533,7 @@ fn Dealer.follows(self, kind: AbsenceKind, offers: [Offer], _inquiry: Inquiry) -
 
   offers.any(offer => {
     agent = @plan.agents[@plan.shares[offer.position].agent]
-    agent.is_back_from(kind, after: @month_start, offer.opening)
+    agent.is_back_from(kind, after: @calendar.month_start, offer.opening)
   })
 }
 
@@ -623,7 +610,7 @@ fn Dealer.opening(self, name: Str, inquiry: Inquiry, lead: Lead) -> Moment? {
 
   if @unavailability(name, inquiry.at, lead.wall) is none { return inquiry.at }
   agent = @plan.agents[name]
-  last = last_chance(@plan, inquiry.at, @calendar_end)
+  last = @calendar.deadline(@plan, inquiry.at)
   if last == inquiry.at or agent.is_paused(inquiry.at) { return none }
   var at = inquiry.at
   loop {
@@ -633,7 +620,7 @@ fn Dealer.opening(self, name: Str, inquiry: Inquiry, lead: Lead) -> Moment? {
     }
 
     spec tried = at
-    at = next_chance(agent, @clocks, at)
+    at = next_chance(agent, @calendar, at)
     prove every between: Moment {
       if tried <= between < at and between <= last { not @history().is_free(name, between) }
     } by {
@@ -641,7 +628,7 @@ fn Dealer.opening(self, name: Str, inquiry: Inquiry, lead: Lead) -> Moment? {
     }
 
     if at > last { return none }
-    wall = wall_time(@clocks, at) else continue
+    wall = @calendar.wall_time(at) else continue
 
     // Clocks can go back into last month, whose leads aren't counted here.
     if wall.date.year_month() >= @plan.month and @unavailability(name, at, wall) is none {

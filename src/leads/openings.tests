@@ -1,13 +1,12 @@
-import tzdata
 import ./agents { Absence, Weekday }
-import ./samples { moment, shift, working }
+import ./samples { moment, plan_with, shift, working }
 
 fn starting_at(times: [Str]) -> Agent {
   working(times.map(from => shift(Weekday.all, from, "23:00")))
 }
 
 fn chance_in_chicago(agent: Agent, at: Str) -> Moment {
-  next_chance(agent, tzdata.load("America/Chicago") else panic("that's a zone"), moment(at))
+  next_chance(agent, Calendar.new(plan_with([])), moment(at))
 }
 
 test "the next chance is the day's next shift, in whatever order they're listed, or else midnight" {

@@ -428,7 +428,7 @@ pub spec fn end_of_9999(plan: Plan) -> Moment {
 
   claim result.ms() <= time.max_millis
 
-  end = Moment.from_ms(time.max_millis) + 999us
+  end = Moment.from_ms(time.max_millis) + 999us  // The last microsecond of that millisecond.
   clocks = tzdata.load(plan.time_zone) else return end
   end - 1s * max(clocks.offset_at(end).seconds, 0)
 }

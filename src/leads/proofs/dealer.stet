@@ -315,7 +315,7 @@ proof fn lacks_as_history(history: History, account: Account, grade: Size, name:
 
 proof fn still_not_free(dealer: Dealer, name: Text, tried: Moment, later: Moment) {
   require dealer.plan.agents.get(name) is some(agent)
-    and is_no_better(agent, dealer.clocks, later, than: tried)
+    and is_no_better(agent, dealer.calendar, later, than: tried)
   require not dealer.history().is_free(name, tried)
   claim not dealer.history().is_free(name, later)
 }

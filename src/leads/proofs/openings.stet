@@ -3,24 +3,24 @@ part of openings
 
 proof fn until_next_start(
   agent: Agent,
-  clocks: zone.Zone,
+  calendar: Calendar,
   at: Moment,
   later: Moment,
   now: Duration,
   start: Duration,
 ) {
-  spec offset = 1s * clocks.offset_at(at).seconds
+  spec offset = 1s * calendar.clocks.offset_at(at).seconds
 
   require is_on_calendar(at) and is_on_calendar(later) and not agent.is_away(at)
-  require clocks.offset_at(later) == clocks.offset_at(at)
+  require calendar.clocks.offset_at(later) == calendar.clocks.offset_at(at)
   require now.micros() == (at + offset).micros().floor_mod(day_micros)
   require at <= later < at + (start - now) and start <= 24h
   require agent.starts_no_shift(after: now, before: start)
 
-  claim is_no_better(agent, clocks, later, than: at)
+  claim is_no_better(agent, calendar, later, than: at)
 
   within_a_day(at + offset, later + offset)
-  if wall_time(clocks, at) is some(before) and wall_time(clocks, later) is some(after) {
+  if calendar.wall_time(at) is some(before) and calendar.wall_time(later) is some(after) {
     only_starts_with_a_shift(agent, before, after)
   }
 }

@@ -1,8 +1,7 @@
 // Hours, caps and months on days when the clocks change, and east of UTC.
-import time
 import ./agents { Absence, Agent, Weekday }
 import ./dealer { Dealer, InquiryError }
-import ./plans { Handover, Hold, Plan }
+import ./plans { Handover, Hold }
 import ./report { Report }
 import ./samples { inquiry, moment, plan_with, share, shift, working }
 
