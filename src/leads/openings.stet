@@ -1,26 +1,74 @@
-// Where to look for an agent's opening. Availability only begins at a few kinds of moment, so the
-// search can jump from one of those to the next.
-import time
-import ./agents { Agent, only_starts_with_a_shift }
-import ./calendar { Calendar }
-import ./rules { is_on_calendar }
+// An agent's opening for an inquiry, which is the first moment when they could be handed it.
+part of dealer
 
-part proofs/openings
+// Returns the first moment, from the inquiry's time on, when the agent is available. That's none if
+// it isn't within the plan's hold, or if they're on a pause when the buyer asks.
+fn Dealer.opening(self, name: Str, inquiry: Inquiry, lead: Lead) -> Moment? {
+  proved require lead.places(inquiry, @plan)
+  claim result == @history().opening(name, inquiry)
 
-// The agent is away at the `later` moment, or it's off the calendar, or else it's the same day and
-// nothing that kept them from work has ended.
-pub spec fn is_no_better(agent: Agent, calendar: Calendar, later: Moment, than: Moment) -> Bool {
-  after = calendar.wall_time(later) else return true
-  agent.is_away(later)
-    or (not agent.is_away(than)
-      and calendar.wall_time(than) is some(before)
-      and after.date == before.date
-      and (agent.works_at(before) or not agent.works_at(after)))
+  if @unavailability(name, inquiry.at, lead.wall) is none { return inquiry.at }
+  agent = @plan.agents[name]
+  last = @calendar.deadline(@plan, inquiry.at)
+  if last == inquiry.at or agent.is_paused(inquiry.at) { return none }
+  var at = inquiry.at
+  loop {
+    invariant inquiry.at <= at <= last
+    invariant every earlier: Moment {
+      if inquiry.at <= earlier <= at { not @history().is_free(name, earlier) }
+    }
+
+    spec tried = at
+    at = next_chance(agent, @calendar, at)
+    prove every between: Moment {
+      if tried <= between < at and between <= last { not @history().is_free(name, between) }
+    } by {
+      still_not_free(self, name, tried, between)
+    }
+
+    if at > last { return none }
+    wall = @calendar.wall_time(at) else continue
+
+    // Clocks can go back into last month, whose leads aren't counted here.
+    if wall.date.year_month() >= @plan.month and @unavailability(name, at, wall) is none {
+      return at
+    }
+  }
+}
+
+// Returns why the agent can't take any lead at this time, or none if they're available.
+fn Dealer.unavailability(self, name: Str, at: Moment, wall: zone.LocalTime) -> Obstacle? {
+  claim if local_time(@plan, at) == wall { (result is none) == @history().is_available(name, at) }
+
+  agent = @plan.agents[name]
+  if agent.is_away(at) { return :away }
+  if not agent.is_in_hours(wall) { return :off_hours }
+  if agent.daily_cap is some(cap) and @leads_on(name, wall.date) >= cap { return :at_cap }
+  none
+}
+
+// Last month's leads fill a day's cap as this month's do.
+fn Dealer.leads_on(self, name: Str, day: time.Date) -> Int {
+  (@held_over.get((Text(name), day)) else 0) + @logbook.leads_on(name, day)
+}
+
+type DailyCounts = Map<(Text, time.Date), Int>
+
+fn count_held_over(plan: Plan, calendar: Calendar) -> DailyCounts {
+  proved require calendar.is_for(plan)
+  claim are_daily_counts(result, plan.held_over, plan)
+
+  var counts: DailyCounts = Map()
+  for lead in plan.held_over {
+    if calendar.wall_time(lead.at) is some(wall) { counts.increment((lead.agent, wall.date)) }
+  }
+
+  counts
 }
 
 // Returns the next moment at which an agent who isn't available `at` this one might be. That's the
 // end of their absence, or else the start of a shift, midnight or a change of the clocks.
-pub fn next_chance(agent: Agent, calendar: Calendar, at: Moment) -> Moment {
+fn next_chance(agent: Agent, calendar: Calendar, at: Moment) -> Moment {
   proved require is_on_calendar(at)
   claim result > at
   claim every between: Moment {

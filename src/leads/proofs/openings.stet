@@ -1,5 +1,29 @@
-// Lemmas for the claims in openings.stet.
-part of openings
+// The terms and lemmas for the claims in openings.stet.
+part of dealer
+
+spec fn are_daily_counts(counts: DailyCounts, leads: [plans.Handover], plan: Plan) -> Bool {
+  every key: (Text, time.Date) {
+    (counts.get(key) else 0) == count_handovers(leads, plan, key.0, key.1)
+  }
+}
+
+// The agent is away at the `later` moment, or it's off the calendar, or else it's the same day and
+// nothing that kept them from work has ended.
+spec fn is_no_better(agent: Agent, calendar: Calendar, later: Moment, than: Moment) -> Bool {
+  after = calendar.wall_time(later) else return true
+  agent.is_away(later)
+    or (not agent.is_away(than)
+      and calendar.wall_time(than) is some(before)
+      and after.date == before.date
+      and (agent.works_at(before) or not agent.works_at(after)))
+}
+
+proof fn still_not_free(dealer: Dealer, name: Text, tried: Moment, later: Moment) {
+  require dealer.plan.agents.get(name) is some(agent)
+    and is_no_better(agent, dealer.calendar, later, than: tried)
+  require not dealer.history().is_free(name, tried)
+  claim not dealer.history().is_free(name, later)
+}
 
 proof fn until_next_start(
   agent: Agent,
