@@ -18,12 +18,12 @@ pub type Account {
   pub readonly share: Share,
   pub readonly tallies: List<Tally>,
 
-  // What each grade's received leads count for in deciding who's furthest behind. That's less than
+  // What each grade's received leads count for in the ranking. That's less than
   // the tally says where a paused agent gave up part of a lead.
   pub readonly counted: List<Amount>,
 
   // What the share has earned of each grade, leaving out the inquiries that went unassigned.
-  pub readonly due: List<Amount>,
+  pub readonly earned_of_assigned: List<Amount>,
   pub burst: Amount = 0,  // See catch_up.stet for these two.
   pub drought: Amount = 0,
 }
@@ -64,7 +64,7 @@ pub fn part_of_a_lead(percent: Percent) -> Amount { Leads.units(percent.units) }
 pub fn Account.new(take share: Share, grades: Map<Name, Points>) -> Account {
   tallies = grades.map((grade, points) => Tally { grade, points })
   zeros = List.filled(grades.size, Amount(0))
-  Account { share, tallies, counted: zeros, due: zeros }
+  Account { share, tallies, counted: zeros, earned_of_assigned: zeros }
 }
 
 // Counts an inquiry in the share's neighborhood, whoever gets it.
@@ -72,8 +72,8 @@ pub fn Account.accrue(edit self, grade: Size, is_paused: Bool, is_assigned: Bool
   claim @share == old @share and @burst == old @burst and @drought == old @drought
   claim @counted == old @counted
   claim has_counted(
-    @due,
-    old @due,
+    @earned_of_assigned,
+    old @earned_of_assigned,
     grade,
     if is_assigned and not is_paused { @share.percent.units } else { 0 },
   )
@@ -87,13 +87,15 @@ pub fn Account.accrue(edit self, grade: Size, is_paused: Bool, is_assigned: Bool
 
   part = part_of_a_lead(@share.percent)
   if is_paused { @tallies[grade].waived += part } else { @tallies[grade].earned += part }
-  if is_assigned and not is_paused { @due[grade] += part }
+  if is_assigned and not is_paused { @earned_of_assigned[grade] += part }
 }
 
-// `weight` is what the lead counts for in deciding who's furthest behind.
+// `weight` is what the lead counts for in the ranking.
 pub fn Account.receive(edit self, grade: Size, weight: Amount) {
   claim @share == old @share and @entitlement() == (old self).entitlement()
-  claim @burst == old @burst and @drought == old @drought and @due == old @due
+  claim @burst == old @burst
+    and @drought == old @drought
+    and @earned_of_assigned == old @earned_of_assigned
   claim has_grown(@tallies, old @tallies, grade, earned: 0, waived: 0, received: Leads(1).units)
   claim has_counted(@counted, old @counted, grade, weight.units)
 
@@ -101,23 +103,24 @@ pub fn Account.receive(edit self, grade: Size, weight: Amount) {
   @counted[grade] += weight
 }
 
-// This is negative if the share is ahead.
+// How many leads the statement is short of, which is negative if the share is ahead. Credits go by
+// this, and the ranking goes by an account's deficits.
 pub fn Tally.behind(self) -> Leads { @earned - @received }
 
-pub fn Account.behind_in_all(self) -> Leads { @tallies.sum(tally => tally.earned) - @counted.sum() }
+// A deficit is what the share has earned, less what its leads count for in the ranking.
+pub fn Account.total_deficit(self) -> Leads { @tallies.sum(tally => tally.earned) - @counted.sum() }
 
-// Returns how far behind the share will be on a grade, once it has earned its part of one more
-// lead.
-pub fn Account.behind_with_lead(self, grade: Size) -> Leads {
+// Returns the share's deficit on a grade, once it has earned its part of one more lead.
+pub fn Account.deficit_with_lead(self, grade: Size) -> Leads {
   @tallies[grade].earned - @counted[grade] + part_of_a_lead(@share.percent)
 }
 
 // The same, leaving out unassigned inquiries. The share is owed the lead unless this is zero.
 pub fn Account.owed(self, grade: Size) -> Amount {
-  max(@due[grade] - @counted[grade] + part_of_a_lead(@share.percent), 0)
+  max(@earned_of_assigned[grade] - @counted[grade] + part_of_a_lead(@share.percent), 0)
 }
 
-pub spec fn Account.is_behind_above(self, than: Int) -> Bool {
+pub spec fn Account.has_deficit_above(self, than: Int) -> Bool {
   own = @tallies.get(than) else return false
   any grade, tally in @tallies {
     tally.points > own.points
@@ -128,7 +131,7 @@ pub spec fn Account.is_behind_above(self, than: Int) -> Bool {
 
 // Returns true if the share is a whole lead or more behind on a grade with more points.
 pub fn Account.lacks_better(self, than: Size) -> Bool {
-  claim result == @is_behind_above(than)
+  claim result == @has_deficit_above(than)
 
   least = @tallies[than].points
   for grade, tally in @tallies {

@@ -22,7 +22,7 @@ test "a returning buyer stays with their agent, and counts toward the share" {
 test "a buyer from an earlier month stays too, in any area and any language" {
   var dealer = Dealer.new(Plan { ..halves(), buyers: Map.of_pairs([("kim", "Cy")]) })
   expect dealer.deal(Inquiry { ..from_kim(0, noon(4)), language: "vi" }) == :kept("Cy", none, none)
-  expect dealer.accounts.map(account => account.behind_in_all()) == [0.5, 0.5]
+  expect dealer.accounts.map(account => account.total_deficit()) == [0.5, 0.5]
 }
 
 test "a buyer whose agent is at their cap moves to another, and stays there" {

@@ -36,7 +36,7 @@ test "the limit delays a catch-up, and doesn't cancel it" {
   set_time_limit(120s)
   var dealer = after_absence(:outage, CatchUp {})
   _ = deal_many(edit dealer, 100, at: noon(5))
-  expect dealer.accounts.map(account => account.behind_in_all()) == [0, 0]
+  expect dealer.accounts.map(account => account.total_deficit()) == [0, 0]
 }
 
 test "a plan can loosen the limit" {

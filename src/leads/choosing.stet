@@ -43,26 +43,26 @@ fn Dealer.with_limits(
   claim are_eligible(result, @history(), inquiry)
 
   eligible = offers.map(offer => offer.position)
-  var held = Map<Str, Amount>(), at_stake: Amount = 0
+  var stakes = Map<Str, Amount>(), at_stake: Amount = 0
   for at, position in eligible {
     invariant at_stake.units == stake_of(eligible[..at], @plan.shares, none)
     invariant every agent: Text {
-      (held.get(agent) else 0).units == stake_of(eligible[..at], @plan.shares, agent)
+      (stakes.get(agent) else 0).units == stake_of(eligible[..at], @plan.shares, agent)
     }
 
     share = @accounts[position].share
-    held.get_or_insert(share.agent, 0) += part_of_a_lead(share.percent)
+    stakes.get_or_insert(share.agent, 0) += part_of_a_lead(share.percent)
     at_stake += part_of_a_lead(share.percent)
   }
 
   contenders = offers.map(offer => {
     position = offer.position
     share = @accounts[position].share
-    own = held[share.agent]
+    own = stakes[share.agent]
     rivals = at_stake - own
-    pace = catch_up.pace_of(@plan.catch_up, share.percent, held: own, rivals)
+    pace = catch_up.pace_of(@plan.catch_up, share.percent, agents_stake: own, rivals)
     floor: Amount = if is_limited {
-      catch_up.floor_of(@plan.catch_up, share.percent, held: own, rivals)
+      catch_up.floor_of(@plan.catch_up, share.percent, agents_stake: own, rivals)
     } else {
       0
     }
@@ -103,7 +103,7 @@ fn Dealer.choose(
 
   proof ranks_as_history(self, _inquiry, lead)
   if not is_limited {
-    return furthest_behind(@accounts, most_willing(contenders), lead.grade)
+    return highest_ranked(@accounts, without_kept_places(contenders), lead.grade)
   }
 
   within_limit = contenders.filter(contender => {
@@ -111,7 +111,7 @@ fn Dealer.choose(
   })
 
   pool = if within_limit.is_empty() { contenders } else { within_limit[..] }
-  furthest_behind(@accounts, most_willing(most_overdue(pool)), lead.grade)
+  highest_ranked(@accounts, without_kept_places(most_overdue(pool)), lead.grade)
 }
 
 // Returns the contenders that are most overdue, which is all of them if none is.
@@ -129,7 +129,7 @@ fn most_overdue(pool: [Contender]) -> List<Contender> {
 
 // Returns the positions of the contenders that don't keep their last place, or of all if they all
 // do.
-fn most_willing(pool: [Contender]) -> List<Size> {
+fn without_kept_places(pool: [Contender]) -> List<Size> {
   claim result.is_empty() == pool.is_empty()
   claim every position in result {
     any first in pool {
@@ -168,18 +168,18 @@ fn Dealer.keeps_last_place(self, offer: Offer, _inquiry: Inquiry, lead: Lead) ->
 // fast that it could take all the rest. Each candidate is about to earn its part of the lead, so
 // that's counted. A tie goes to the account that's further behind over all grades, so that the
 // first in the plan doesn't get the first lead of every grade.
-fn furthest_behind(accounts: [Account], candidates: [Size], grade: Size) -> Size? {
+fn highest_ranked(accounts: [Account], candidates: [Size], grade: Size) -> Size? {
   claim if result is some(winner) { candidates.has(winner) } else { candidates.is_empty() }
   claim if result is some(winner) {
     every rival in candidates {
-      (accounts[rival].owed(grade), accounts[rival].behind_with_lead(grade))
-        <= (accounts[winner].owed(grade), accounts[winner].behind_with_lead(grade))
+      (accounts[rival].owed(grade), accounts[rival].deficit_with_lead(grade))
+        <= (accounts[winner].owed(grade), accounts[winner].deficit_with_lead(grade))
     }
   }
 
   candidates.max_by(position => {
     account = accounts[position]
     part = part_of_a_lead(account.share.percent)
-    (account.owed(grade), account.behind_with_lead(grade), account.behind_in_all() + part)
+    (account.owed(grade), account.deficit_with_lead(grade), account.total_deficit() + part)
   })
 }

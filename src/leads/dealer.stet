@@ -36,7 +36,9 @@ pub type Dealer {
   }
 
   claim every account in @accounts {
-    History { plan: @plan, entries: @logbook.entries }.is_due(account.share, account.due)
+    History { plan: @plan, entries: @logbook.entries }.is_due(
+      account.share, account.earned_of_assigned,
+    )
   }
 
   claim every account in @accounts {
@@ -191,7 +193,7 @@ fn Dealer.decide(self, inquiry: Inquiry, lead: Lead) -> Decision {
   claim result.has_right_contenders(@history(), inquiry)
 
   if @agent_of(inquiry.buyer) is some(agent) and @opening(agent, inquiry, lead) is some(opening) {
-    @keep_with(agent, opening, inquiry, lead)
+    @return_to_agent(agent, opening, inquiry, lead)
   } else {
     @deal_afresh(inquiry, lead)
   }
@@ -201,8 +203,14 @@ fn if_later(opening: Moment, inquiry: Inquiry) -> Moment? {
   if opening > inquiry.at { opening } else { none }
 }
 
-fn Dealer.keep_with(self, agent: Str, opening: Moment, inquiry: Inquiry, lead: Lead) -> Decision {
-  proved require lead.places(inquiry, @plan) and @history().keeper(inquiry) == agent
+fn Dealer.return_to_agent(
+  self,
+  agent: Str,
+  opening: Moment,
+  inquiry: Inquiry,
+  lead: Lead,
+) -> Decision {
+  proved require lead.places(inquiry, @plan) and @history().returns_to(inquiry) == agent
   proved require @history().opening(agent, inquiry) == opening
   claim @history().allows(inquiry, result.outcome) and result.has_right_receiver(@plan)
   claim result.has_right_contenders(@history(), inquiry)
@@ -210,14 +218,14 @@ fn Dealer.keep_with(self, agent: Str, opening: Moment, inquiry: Inquiry, lead: L
   proof ranks_as_history(self, inquiry, lead)
   held_until = if_later(opening, inquiry)
   own = lead.covering.filter(position => @accounts[position].share.agent == agent)
-  receiver = furthest_behind(@accounts, own, lead.grade)
+  receiver = highest_ranked(@accounts, own, lead.grade)
     else return Decision { outcome: :kept(agent, none, held_until) }
-  prove @history().is_agents_furthest_behind(@plan.shares[receiver], inquiry)
+  prove @history().ranks_highest_of_own(@plan.shares[receiver], inquiry)
   Decision { outcome: :kept(agent, @accounts[receiver].share.neighborhood, held_until), receiver }
 }
 
 fn Dealer.deal_afresh(self, inquiry: Inquiry, lead: Lead) -> Decision {
-  proved require lead.places(inquiry, @plan) and @history().keeper(inquiry) is none
+  proved require lead.places(inquiry, @plan) and @history().returns_to(inquiry) is none
   claim @history().allows(inquiry, result.outcome) and result.has_right_receiver(@plan)
   claim result.has_right_contenders(@history(), inquiry)
 

@@ -19,8 +19,8 @@ pub Inquiry is csv.Csv
 pub type Obstacle = no_share | language | away | off_hours | at_cap
 
 // A lead counts toward the agent's share of `neighborhood`. A returning buyer is `kept` by their
-// agent, who may have no share that covers the area. A lead is handed over at once, unless it's
-// `held_until` a later moment.
+// agent, who may have no share that covers the area. (That has nothing to do with a kept place.) A
+// lead is handed over at once, unless it's `held_until` a later moment.
 pub type Outcome =
   | dealt(agent: Text, neighborhood: Text, held_until: Moment?)
   | kept(agent: Text, neighborhood: Text?, held_until: Moment?)

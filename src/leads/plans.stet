@@ -58,7 +58,7 @@ pub type PlanError =
   | prices_too_large
   | current_and_former(agent: Text)
   | share_of_former_agent(agent: Text, neighborhood: Text)
-  | unknown_agent_of_buyer(agent: Text)
+  | unknown_agent_of_buyer(agent: Text)  // Named in `buyers`, or in `held_over`.
 
 pub PlanError is Shown {
   fn text(self) -> Text {

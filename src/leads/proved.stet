@@ -151,7 +151,7 @@ pub proof fn nobody_is_held_back(
   outcome: Outcome,
   share: Share,
 ) {
-  require history.allows(inquiry, outcome) and history.keeper(inquiry) is none
+  require history.allows(inquiry, outcome) and history.returns_to(inquiry) is none
   require history.plan.shares.has(share) and history.is_eligible(share, inquiry)
   require not history.follows(:outage, inquiry)
   require not history.follows(:pause, inquiry) or history.is_anyone_owed(inquiry)
@@ -171,7 +171,7 @@ pub proof fn owed_shares_come_first(
   outcome: Outcome,
   share: Share,
 ) {
-  require history.allows(inquiry, outcome) and history.keeper(inquiry) is none
+  require history.allows(inquiry, outcome) and history.returns_to(inquiry) is none
   require history.plan.shares.has(share) and history.is_eligible(share, inquiry)
   require history.owed(share, inquiry) > 0
 
@@ -198,7 +198,7 @@ pub proof fn last_place_is_left_for_better(
   spec shares = history.plan.shares
 
   require are_distinct(shares) and shares.has(share) and shares.has(rival)
-  require history.allows(inquiry, outcome) and history.keeper(inquiry) is none
+  require history.allows(inquiry, outcome) and history.returns_to(inquiry) is none
   require history.keeps_last_place(share, inquiry)
   require history.is_eligible(rival, inquiry) and not history.keeps_last_place(rival, inquiry)
   require not history.is_limited(inquiry)
@@ -214,7 +214,7 @@ pub proof fn covering_costs_nothing(history: History, entry: Entry, share: Share
   spec plan = history.plan
   spec later = history.followed_by(entry)
   spec lost = max(
-    history.behind(share, next) - later.behind(share, next),
+    history.deficit_with_lead(share, next) - later.deficit_with_lead(share, next),
     history.owed(share, next) - later.owed(share, next),
   )
 
@@ -237,7 +237,8 @@ pub proof fn covering_costs_nothing(history: History, entry: Entry, share: Share
 pub proof fn pause_keeps_its_place(history: History, entry: Entry, share: Share, next: Inquiry) {
   require history.allows(entry.inquiry, entry.outcome)
   require asked_for_pause(history.plan, share.agent, entry.inquiry.at)
-  claim history.followed_by(entry).behind(share, next) == history.behind(share, next)
+  claim history.followed_by(entry).deficit_with_lead(share, next)
+    == history.deficit_with_lead(share, next)
   claim history.followed_by(entry).owed(share, next) == history.owed(share, next)
 }
 
@@ -262,7 +263,7 @@ pub proof fn catches_up_gradually(history: History, share: Share, from: Int, las
 // Unless an area is oversold, the paces of an agent's shares leave their rivals part of each lead,
 // however many shares they have. That's before each is rounded up by less than 0.0001.
 pub proof fn rivals_are_left_something(history: History, agent: Text, inquiry: Inquiry) {
-  require history.held(agent, inquiry) < history.at_stake(inquiry) <= one_lead
+  require history.agents_stake(agent, inquiry) < history.at_stake(inquiry) <= one_lead
   claim paces_rounded_down(history, agent, inquiry, history.plan.shares) < one_lead
 
   paces_add_up(history, agent, inquiry, history.plan.shares)
@@ -288,10 +289,10 @@ pub proof fn is_not_shut_out(history: History, share: Share, from: Int, last: In
 // however many rivals are catching up.
 pub proof fn floor_is_worth_having(history: History, share: Share, inquiry: Inquiry) {
   spec factor = history.plan.catch_up.factor
-  spec held = history.held(share.agent, inquiry)
+  spec agents_stake = history.agents_stake(share.agent, inquiry)
 
   require history.is_limited(inquiry)
-  require 0 <= held < history.at_stake(inquiry) <= one_lead
+  require 0 <= agents_stake < history.at_stake(inquiry) <= one_lead
 
   claim history.floor(share, inquiry) >= share.percent.units / factor
 }
@@ -369,24 +370,28 @@ proof fn burst_covers_excess(history: History, share: Share, from: Int, until: I
 
 proof fn paces_add_up(history: History, agent: Text, inquiry: Inquiry, shares: [Share]) {
   spec factor = history.plan.catch_up.factor
-  spec held = history.held(agent, inquiry)
-  spec rivals = history.at_stake(inquiry) - held
+  spec agents_stake = history.agents_stake(agent, inquiry)
+  spec rivals = history.at_stake(inquiry) - agents_stake
   spec own =
     shares.sum(share => if share.agent == agent { history.stake(share, inquiry) } else { 0 })
 
-  require held >= 0 and rivals > 0 and held + rivals <= one_lead
+  require agents_stake >= 0 and rivals > 0 and agents_stake + rivals <= one_lead
 
-  claim (held * factor + rivals) * paces_rounded_down(history, agent, inquiry, shares)
+  claim (agents_stake * factor + rivals) * paces_rounded_down(history, agent, inquiry, shares)
     <= factor * one_lead * own
 
   if shares.last() is some(last) {
     paces_add_up(history, agent, inquiry, shares[..shares.size - 1])
-    pace_is_in_proportion(factor, last.percent.units, held, rivals)
+    pace_is_in_proportion(factor, last.percent.units, agents_stake, rivals)
   }
 }
 
-proof fn pace_is_in_proportion(factor: Int, own: Int, held: Int, rivals: Int) {
-  require factor >= 1 and own > 0 and held >= 0 and rivals > 0 and held + rivals <= one_lead
-  claim (held * factor + rivals) * (exact_pace(factor, own, held, rivals) - 1)
+proof fn pace_is_in_proportion(factor: Int, own: Int, agents_stake: Int, rivals: Int) {
+  require factor >= 1
+    and own > 0
+    and agents_stake >= 0
+    and rivals > 0
+    and agents_stake + rivals <= one_lead
+  claim (agents_stake * factor + rivals) * (exact_pace(factor, own, agents_stake, rivals) - 1)
     <= factor * one_lead * own
 }

@@ -41,24 +41,24 @@ pub spec fn handover(inquiry: Inquiry, outcome: Outcome) -> Moment {
 
 pub spec fn History.allows(self, inquiry: Inquiry, outcome: Outcome) -> Bool {
   opaque
-  keeper = @keeper(inquiry)
+  returns_to = @returns_to(inquiry)
   @is_on_time(inquiry, outcome) and match outcome {
     // A returning buyer stays with their agent if that agent has an opening, and nobody else is
     // treated as one. The lead counts toward a share of theirs, if one covers the area.
-    :kept(agent, none, _) => keeper == agent and every share in @plan.shares {
+    :kept(agent, none, _) => returns_to == agent and every share in @plan.shares {
       share.agent != agent or not @plan.covers(share, inquiry.area)
     }
-    :kept(agent, some(_), _) => keeper == agent and any share in @plan.shares {
-      outcome.counts_toward(share) and @is_agents_furthest_behind(share, inquiry)
+    :kept(agent, some(_), _) => returns_to == agent and any share in @plan.shares {
+      outcome.counts_toward(share) and @ranks_highest_of_own(share, inquiry)
     }
 
     // Any other lead goes to the eligible share that's next in line.
-    :dealt(_, _, _) => keeper is none and any share in @plan.shares {
+    :dealt(_, _, _) => returns_to is none and any share in @plan.shares {
       outcome.counts_toward(share) and @is_eligible(share, inquiry) and @is_next(share, inquiry)
     }
 
     // No inquiry is left unassigned while an agent could take it in time.
-    :unassigned(_) => keeper is none
+    :unassigned(_) => returns_to is none
       and every share in @plan.shares { @offer(share, inquiry) is none }
   }
 }
@@ -89,7 +89,8 @@ pub spec fn History.is_next(self, share: Share, inquiry: Inquiry) -> Bool {
   }
 }
 
-pub spec fn History.is_agents_furthest_behind(self, share: Share, inquiry: Inquiry) -> Bool {
+// Of its agent's shares that cover the area, none ranks higher than this one.
+pub spec fn History.ranks_highest_of_own(self, share: Share, inquiry: Inquiry) -> Bool {
   @plan.covers(share, inquiry.area) and every other in @plan.shares {
     if other.agent == share.agent and @plan.covers(other, inquiry.area) {
       @ranks_as_high(share, other, inquiry)
@@ -97,18 +98,18 @@ pub spec fn History.is_agents_furthest_behind(self, share: Share, inquiry: Inqui
   }
 }
 
-// Shares rank by what they're owed of the inquiry's grade, and then by how far behind they are.
+// Shares rank by what they're owed of the inquiry's grade, and then by their deficit on it.
 pub spec fn History.ranks_as_high(self, share: Share, rival: Share, inquiry: Inquiry) -> Bool {
   if @owed(rival, inquiry) != @owed(share, inquiry) {
     @owed(rival, inquiry) < @owed(share, inquiry)
   } else {
-    @behind(rival, inquiry) <= @behind(share, inquiry)
+    @deficit_with_lead(rival, inquiry) <= @deficit_with_lead(share, inquiry)
   }
 }
 
-// How far behind a share that could take the inquiry is on its grade, counting its part of this
-// one.
-pub spec fn History.behind(self, share: Share, inquiry: Inquiry) -> Int {
+// A deficit is what a share has earned, less what its leads count for in the ranking. This is the
+// one on the inquiry's grade, for a share that could take it and so earns its part.
+pub spec fn History.deficit_with_lead(self, share: Share, inquiry: Inquiry) -> Int {
   opaque
   @earned(share, inquiry.grade) + share.percent.units - @counted(share, inquiry.grade)
 }
@@ -120,8 +121,8 @@ pub spec fn History.owed(self, share: Share, inquiry: Inquiry) -> Int {
 
   claim result >= 0
 
-  due = @earned_of_assigned(share, inquiry.grade) + share.percent.units
-  max(due - @counted(share, inquiry.grade), 0)
+  with_lead = @earned_of_assigned(share, inquiry.grade) + share.percent.units
+  max(with_lead - @counted(share, inquiry.grade), 0)
 }
 
 pub spec fn History.is_within_limit(self, share: Share, inquiry: Inquiry) -> Bool {
@@ -170,8 +171,8 @@ pub spec fn receives(share: Share, outcome: Outcome) -> Int {
   if outcome.counts_toward(share) { one_lead } else { 0 }
 }
 
-// What an inquiry's lead counts for in deciding who's furthest behind. While anyone in its area is
-// on a pause, that's only the part that was earned from it, and never more than one lead.
+// What an inquiry's lead counts for in the ranking. While anyone in its area is on a pause,
+// that's only the part that was earned from it, and never more than one lead.
 pub spec fn weight(plan: Plan, inquiry: Inquiry) -> Int {
   opaque
   if not is_during_pause(plan, inquiry) { return one_lead }
@@ -280,8 +281,13 @@ pub spec fn History.excess(self, share: Share, entry: Entry) -> Int {
 // The part of a lead that an eligible share may take.
 pub spec fn History.pace(self, share: Share, inquiry: Inquiry) -> Int {
   opaque
-  held = @held(share.agent, inquiry)
-  exact_pace(@plan.catch_up.factor, share.percent.units, held, rivals: @at_stake(inquiry) - held)
+  agents_stake = @agents_stake(share.agent, inquiry)
+  exact_pace(
+    @plan.catch_up.factor,
+    share.percent.units,
+    agents_stake,
+    rivals: @at_stake(inquiry) - agents_stake,
+  )
 }
 
 // How far the share has lately fallen short of its floor.
@@ -307,8 +313,13 @@ pub spec fn History.missed(self, share: Share, entry: Entry) -> Int {
 pub spec fn History.floor(self, share: Share, inquiry: Inquiry) -> Int {
   opaque
   if not @is_limited(inquiry) { return 0 }
-  held = @held(share.agent, inquiry)
-  exact_floor(@plan.catch_up.factor, share.percent.units, held, rivals: @at_stake(inquiry) - held)
+  agents_stake = @agents_stake(share.agent, inquiry)
+  exact_floor(
+    @plan.catch_up.factor,
+    share.percent.units,
+    agents_stake,
+    rivals: @at_stake(inquiry) - agents_stake,
+  )
 }
 
 // The limit on bursts and the floors apply after an outage, and after a pause to a lead that no
@@ -332,7 +343,7 @@ pub spec fn History.follows(self, kind: AbsenceKind, inquiry: Inquiry) -> Bool {
 }
 
 // How much of the inquiry one agent's eligible shares have paid for.
-pub spec fn History.held(self, agent: Text, inquiry: Inquiry) -> Int {
+pub spec fn History.agents_stake(self, agent: Text, inquiry: Inquiry) -> Int {
   @plan.shares.sum(share => if share.agent == agent { @stake(share, inquiry) } else { 0 })
 }
 
@@ -347,18 +358,18 @@ pub spec fn History.stake(self, share: Share, inquiry: Inquiry) -> Int {
 
 // The share's part of a lead that's split by size, once its agent's shares are `factor` times as
 // large. That's rounded up, and is never below the share's `own` percentage.
-pub spec fn exact_pace(factor: Int, own: Int, held: Int, rivals: Int) -> Int {
+pub spec fn exact_pace(factor: Int, own: Int, agents_stake: Int, rivals: Int) -> Int {
   opaque
-  whole = held * factor + rivals
+  whole = agents_stake * factor + rivals
   if rivals <= 0 or whole <= 0 { return one_lead }
   max((own * factor * one_lead + whole - 1) / whole, own)
 }
 
 // The share's part of a lead that's split by size, once all its rivals are `factor` times as large.
 // That's rounded down. With no rivals, there's nobody to be shut out by.
-pub spec fn exact_floor(factor: Int, own: Int, held: Int, rivals: Int) -> Int {
+pub spec fn exact_floor(factor: Int, own: Int, agents_stake: Int, rivals: Int) -> Int {
   opaque
-  whole = held + rivals * factor
+  whole = agents_stake + rivals * factor
   if rivals <= 0 or whole <= 0 { 0 } else { own * one_lead / whole }
 }
 
@@ -370,7 +381,7 @@ pub spec fn History.usual_agent(self, buyer: Text) -> Text? {
 }
 
 // The agent who has to get this inquiry because its buyer is theirs, if there's one.
-pub spec fn History.keeper(self, inquiry: Inquiry) -> Text? {
+pub spec fn History.returns_to(self, inquiry: Inquiry) -> Text? {
   agent = try @usual_agent(inquiry.buyer)
   if @opening(agent, inquiry) is none { none } else { agent }
 }

@@ -16,7 +16,10 @@ fn settle(
   proved require entry.outcome == decision.outcome and decision.has_right_receiver(plan)
   proved require every account in accounts { history.adds_up_to(account.share, account.tallies) }
   proved require every account in accounts { history.counts_as(account.share, account.counted) }
-  proved require every account in accounts { history.is_due(account.share, account.due) }
+  proved require every account in accounts {
+    history.is_due(account.share, account.earned_of_assigned)
+  }
+
   proved require decision.has_right_contenders(history, entry.inquiry)
   proved require every account in accounts { account.burst.units == history.burst(account.share) }
   proved require every account in accounts {
@@ -41,7 +44,7 @@ fn settle(
   }
 
   claim every account in accounts {
-    history.followed_by(entry).is_due(account.share, account.due)
+    history.followed_by(entry).is_due(account.share, account.earned_of_assigned)
   }
 
   claim every i, before in old accounts {
@@ -117,7 +120,7 @@ fn update_limits(edit accounts: List<Account>, decision: Decision) {
     accounts[i].share == before.share
       and accounts[i].tallies == before.tallies
       and accounts[i].counted == before.counted
-      and accounts[i].due == before.due
+      and accounts[i].earned_of_assigned == before.earned_of_assigned
   }
 
   claim if decision.is_limited {

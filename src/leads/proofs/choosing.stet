@@ -41,16 +41,16 @@ spec fn stake_of(positions: [Size], shares: [Share], agent: Text?) -> Int {
 
 proof fn limits_by_positions(history: History, inquiry: Inquiry, eligible: [Size], share: Share) {
   spec shares = history.plan.shares
-  spec held = stake_of(eligible, shares, share.agent)
-  spec rivals = stake_of(eligible, shares, none) - held
+  spec agents_stake = stake_of(eligible, shares, share.agent)
+  spec rivals = stake_of(eligible, shares, none) - agents_stake
 
   require lists_eligible(eligible, history, inquiry)
 
   claim history.pace(share, inquiry)
-    == exact_pace(history.plan.catch_up.factor, share.percent.units, held, rivals)
+    == exact_pace(history.plan.catch_up.factor, share.percent.units, agents_stake, rivals)
   claim history.floor(share, inquiry)
     == if history.is_limited(inquiry) {
-      exact_floor(history.plan.catch_up.factor, share.percent.units, held, rivals)
+      exact_floor(history.plan.catch_up.factor, share.percent.units, agents_stake, rivals)
     } else {
       0
     }
@@ -97,13 +97,13 @@ proof fn ranks_as_history(dealer: Dealer, inquiry: Inquiry, lead: Lead) {
     lead.grade < account.tallies.size and lead.grade < account.counted.size and {
       tally = account.tallies[lead.grade]
       tally.earned.units - account.counted[lead.grade].units + account.share.percent.units
-        == dealer.history().behind(account.share, inquiry)
+        == dealer.history().deficit_with_lead(account.share, inquiry)
     }
   }
 
   claim every account in dealer.accounts {
-    lead.grade < account.due.size and lead.grade < account.counted.size and {
-      lack = account.due[lead.grade].units - account.counted[lead.grade].units
+    lead.grade < account.earned_of_assigned.size and lead.grade < account.counted.size and {
+      lack = account.earned_of_assigned[lead.grade].units - account.counted[lead.grade].units
       max(lack + account.share.percent.units, 0) == dealer.history().owed(account.share, inquiry)
     }
   }
@@ -113,5 +113,5 @@ proof fn lacks_as_history(history: History, account: Account, grade: Size, name:
   require history.adds_up_to(account.share, account.tallies)
   require history.counts_as(account.share, account.counted)
   require grade < history.plan.grades.size and history.plan.grades.entry_list()[grade].key == name
-  claim account.is_behind_above(grade) == history.lacks_better(account.share, name)
+  claim account.has_deficit_above(grade) == history.lacks_better(account.share, name)
 }

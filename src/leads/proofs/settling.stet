@@ -18,7 +18,12 @@ spec fn has_accrued(
   waived = waives(plan, before.share, inquiry)
   after.share == before.share
     and after.counted == before.counted
-    and has_counted(after.due, before.due, grade, if is_assigned { earned } else { 0 })
+    and has_counted(
+      after.earned_of_assigned,
+      before.earned_of_assigned,
+      grade,
+      if is_assigned { earned } else { 0 },
+    )
     and after.burst == before.burst
     and after.drought == before.drought
     and has_grown(after.tallies, before.tallies, grade, earned, waived, received: 0)
