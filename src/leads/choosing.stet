@@ -12,18 +12,21 @@ data Contender {
 
 // A pause leaves nobody behind. But those who covered it may be ahead by what a rival couldn't
 // take, and without a floor they'd get none of the leads that nobody is owed.
-fn Dealer.is_limited(self, offers: [Offer], inquiry: Inquiry, lead: Lead) -> Bool {
-  proved require lead.places(inquiry, @plan) and are_eligible_offers(offers, @history(), inquiry)
-  claim result == @history().is_limited(inquiry)
+fn Dealer.is_limited(self, offers: [Offer], lead: Lead) -> Bool {
+  proved require lead.is_placed_in(@plan) and are_eligible_offers(offers, @history(), lead.inquiry)
+  claim result == @history().is_limited(lead.inquiry)
 
-  proof ranks_as_history(self, inquiry, lead)
+  proof ranks_as_history(self, lead)
   is_anyone_owed = offers.any(offer => @accounts[offer.position].owed(lead.grade) > 0)
-  @follows(:outage, offers, inquiry) or (not is_anyone_owed and @follows(:pause, offers, inquiry))
+  @follows(:outage, offers) or (not is_anyone_owed and @follows(:pause, offers))
 }
 
-fn Dealer.follows(self, kind: AbsenceKind, offers: [Offer], _inquiry: Inquiry) -> Bool {
-  proved require are_eligible_offers(offers, @history(), _inquiry)
-  claim result == @history().follows(kind, _inquiry)
+fn Dealer.follows(self, kind: AbsenceKind, offers: [Offer]) -> Bool {
+  claim every inquiry: Inquiry {
+    if are_eligible_offers(offers, @history(), inquiry) {
+      result == @history().follows(kind, inquiry)
+    }
+  }
 
   offers.any(offer => {
     agent = @plan.agents[@plan.shares[offer.position].agent]
@@ -31,16 +34,10 @@ fn Dealer.follows(self, kind: AbsenceKind, offers: [Offer], _inquiry: Inquiry) -
   })
 }
 
-fn Dealer.with_limits(
-  self,
-  offers: [Offer],
-  inquiry: Inquiry,
-  lead: Lead,
-  is_limited: Bool,
-) -> List<Contender> {
-  proved require lead.places(inquiry, @plan) and are_eligible_offers(offers, @history(), inquiry)
-  proved require is_limited == @history().is_limited(inquiry)
-  claim are_eligible(result, @history(), inquiry)
+fn Dealer.with_limits(self, offers: [Offer], lead: Lead, is_limited: Bool) -> List<Contender> {
+  proved require lead.is_placed_in(@plan) and are_eligible_offers(offers, @history(), lead.inquiry)
+  proved require is_limited == @history().is_limited(lead.inquiry)
+  claim are_eligible(result, @history(), lead.inquiry)
 
   eligible = offers.map(offer => offer.position)
   var stakes = Map<Str, Amount>(), at_stake: Amount = 0
@@ -68,17 +65,17 @@ fn Dealer.with_limits(
     }
 
     overdue = catch_up.overdue(@plan.catch_up, @accounts[position].drought, floor)
-    keeps_last_place = @keeps_last_place(offer, inquiry, lead)
+    keeps_last_place = @keeps_last_place(offer, lead)
     Contender { position, pace, floor, overdue, keeps_last_place }
   })
 
   prove contenders.size == eligible.size
     and every at, contender in contenders { contender.position == eligible[at] }
   prove every contender in contenders {
-    contender.pace.units == @history().pace(@plan.shares[contender.position], inquiry)
-      and contender.floor.units == @history().floor(@plan.shares[contender.position], inquiry)
+    contender.pace.units == @history().pace(@plan.shares[contender.position], lead.inquiry)
+      and contender.floor.units == @history().floor(@plan.shares[contender.position], lead.inquiry)
   } by {
-    limits_by_positions(@history(), inquiry, eligible, @plan.shares[contender.position])
+    limits_by_positions(@history(), lead.inquiry, eligible, @plan.shares[contender.position])
   }
 
   contenders
@@ -86,22 +83,16 @@ fn Dealer.with_limits(
 
 // The limit on bursts and a kept place only decide between agents. Neither leaves a buyer without
 // one.
-fn Dealer.choose(
-  self,
-  contenders: [Contender],
-  _inquiry: Inquiry,
-  lead: Lead,
-  is_limited: Bool,
-) -> Size? {
-  proved require lead.places(_inquiry, @plan) and are_eligible(contenders, @history(), _inquiry)
-  proved require is_limited == @history().is_limited(_inquiry)
+fn Dealer.choose(self, contenders: [Contender], lead: Lead, is_limited: Bool) -> Size? {
+  proved require lead.is_placed_in(@plan) and are_eligible(contenders, @history(), lead.inquiry)
+  proved require is_limited == @history().is_limited(lead.inquiry)
   claim if result is some(winner) {
-    has_contender(contenders, winner) and @history().is_next(@plan.shares[winner], _inquiry)
+    has_contender(contenders, winner) and @history().is_next(@plan.shares[winner], lead.inquiry)
   } else {
     contenders.is_empty()
   }
 
-  proof ranks_as_history(self, _inquiry, lead)
+  proof ranks_as_history(self, lead)
   if not is_limited {
     return highest_ranked(@accounts, without_kept_places(contenders), lead.grade)
   }
@@ -150,13 +141,14 @@ fn without_kept_places(pool: [Contender]) -> List<Size> {
 }
 
 // Poor leads could otherwise fill a cap every day before a better one came.
-fn Dealer.keeps_last_place(self, offer: Offer, _inquiry: Inquiry, lead: Lead) -> Bool {
-  proved require lead.places(_inquiry, @plan) and offer.position < @plan.shares.size
-  proved require @history().opening(@plan.shares[offer.position].agent, _inquiry) == offer.opening
-  claim result == @history().keeps_last_place(@plan.shares[offer.position], _inquiry)
+fn Dealer.keeps_last_place(self, offer: Offer, lead: Lead) -> Bool {
+  proved require lead.is_placed_in(@plan) and offer.position < @plan.shares.size
+  proved require @history().opening(@plan.shares[offer.position].agent, lead.inquiry)
+    == offer.opening
+  claim result == @history().keeps_last_place(@plan.shares[offer.position], lead.inquiry)
 
   account = @accounts[offer.position]
-  proof lacks_as_history(@history(), account, lead.grade, _inquiry.grade)
+  proof lacks_as_history(@history(), account, lead.grade, lead.inquiry.grade)
   name = account.share.agent
   cap = @plan.agents[name].daily_cap else return false
   cap >= 2

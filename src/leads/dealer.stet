@@ -125,17 +125,17 @@ pub fn Dealer.deal(edit self, take inquiry: Inquiry) -> Outcome fails InquiryErr
   }
 
   lead = @admit(inquiry)
-  decision = @decide(inquiry, lead)
+  decision = @decide(lead)
   day = if decision.outcome.held_until() is some(until) {
     @calendar.day_of(until)
   } else {
     lead.wall.date
   }
 
-  entry = Entry { inquiry, day, outcome: decision.outcome }
+  spec entry = Entry { inquiry: lead.inquiry, day, outcome: decision.outcome }
   proof stays_fair(@history(), entry)
-  settle(edit @accounts, @plan, entry, lead, decision, proof_only(@logbook.entries))
-  @logbook.record(entry)
+  settle(edit @accounts, @plan, lead, decision, proof_only(@logbook.entries), proof_only(entry))
+  @logbook.record(Entry { inquiry: take lead.inquiry, day, outcome: decision.outcome })
   decision.outcome
 }
 
@@ -155,18 +155,18 @@ pub fn Dealer.agent_of(self, buyer: Str) -> Text? {
   if @plan.agents.has(earlier) { earlier } else { none }
 }
 
-// Where an inquiry falls in the plan: its local time, the position of its grade, and the positions
-// of the accounts that cover its area.
-data Lead { wall: zone.LocalTime, grade: Size, covering: List<Size> }
+// An inquiry, and where it falls in the plan: its local time, the position of its grade, and the
+// positions of the accounts that cover its area.
+data Lead { inquiry: Inquiry, wall: zone.LocalTime, grade: Size, covering: List<Size> }
 
-fn Dealer.admit(self, inquiry: Inquiry) -> Lead {
-  claim succeeds == @accepts(inquiry)
-  claim if succeeds { result.wall == @calendar.wall_time(inquiry.at) }
-  claim if succeeds { result.places(inquiry, @plan) } by {
+fn Dealer.admit(self, take inquiry: Inquiry) -> Lead {
+  claim succeeds == @accepts(old inquiry)
+  claim if succeeds { result.inquiry == old inquiry }
+  claim if succeeds { result.is_placed_in(@plan) } by {
     prove every position in result.covering {
-      position < @accounts.size and @plan.covers(@plan.shares[position], inquiry.area)
+      position < @accounts.size and @plan.covers(@plan.shares[position], result.inquiry.area)
     } by {
-      prove is_listed(@accounts_by_area, inquiry.area, position)
+      prove is_listed(@accounts_by_area, result.inquiry.area, position)
     }
   }
 
@@ -176,7 +176,8 @@ fn Dealer.admit(self, inquiry: Inquiry) -> Lead {
     else fail InquiryError { id, problem: :unknown_grade }
   wall = @calendar.wall_time(inquiry.at) else fail InquiryError { id, problem: :outside_month }
   if wall.date.year_month() != @plan.month { fail InquiryError { id, problem: :outside_month } }
-  Lead { wall, grade, covering: @accounts_by_area.get(inquiry.area) else [] }
+  covering: List<Size> = @accounts_by_area.get(inquiry.area) else []
+  Lead { covering, inquiry, wall, grade }
 }
 
 // Where an inquiry is to go. `receiver` is the position of the account that it counts toward.
@@ -187,15 +188,15 @@ data Decision {
   is_limited: Bool = false,  // The limit on bursts and the floors apply to this lead.
 }
 
-fn Dealer.decide(self, inquiry: Inquiry, lead: Lead) -> Decision {
-  proved require lead.places(inquiry, @plan)
-  claim @history().allows(inquiry, result.outcome) and result.has_right_receiver(@plan)
-  claim result.has_right_contenders(@history(), inquiry)
+fn Dealer.decide(self, lead: Lead) -> Decision {
+  proved require lead.is_placed_in(@plan)
+  claim @history().allows(lead.inquiry, result.outcome) and result.has_right_receiver(@plan)
+  claim result.has_right_contenders(@history(), lead.inquiry)
 
-  if @agent_of(inquiry.buyer) is some(agent) and @opening(agent, inquiry, lead) is some(opening) {
-    @return_to_agent(agent, opening, inquiry, lead)
+  if @agent_of(lead.inquiry.buyer) is some(agent) and @opening(agent, lead) is some(opening) {
+    @return_to_agent(agent, opening, lead)
   } else {
-    @deal_afresh(inquiry, lead)
+    @deal_afresh(lead)
   }
 }
 
@@ -203,39 +204,33 @@ fn if_later(opening: Moment, inquiry: Inquiry) -> Moment? {
   if opening > inquiry.at { opening } else { none }
 }
 
-fn Dealer.return_to_agent(
-  self,
-  agent: Str,
-  opening: Moment,
-  inquiry: Inquiry,
-  lead: Lead,
-) -> Decision {
-  proved require lead.places(inquiry, @plan) and @history().returns_to(inquiry) == agent
-  proved require @history().opening(agent, inquiry) == opening
-  claim @history().allows(inquiry, result.outcome) and result.has_right_receiver(@plan)
-  claim result.has_right_contenders(@history(), inquiry)
+fn Dealer.return_to_agent(self, agent: Str, opening: Moment, lead: Lead) -> Decision {
+  proved require lead.is_placed_in(@plan) and @history().returns_to(lead.inquiry) == agent
+  proved require @history().opening(agent, lead.inquiry) == opening
+  claim @history().allows(lead.inquiry, result.outcome) and result.has_right_receiver(@plan)
+  claim result.has_right_contenders(@history(), lead.inquiry)
 
-  proof ranks_as_history(self, inquiry, lead)
-  held_until = if_later(opening, inquiry)
+  proof ranks_as_history(self, lead)
+  held_until = if_later(opening, lead.inquiry)
   own = lead.covering.filter(position => @accounts[position].share.agent == agent)
   receiver = highest_ranked(@accounts, own, lead.grade)
     else return Decision { outcome: :kept(agent, none, held_until) }
-  prove @history().ranks_highest_of_own(@plan.shares[receiver], inquiry)
+  prove @history().ranks_highest_of_own(@plan.shares[receiver], lead.inquiry)
   Decision { outcome: :kept(agent, @accounts[receiver].share.neighborhood, held_until), receiver }
 }
 
-fn Dealer.deal_afresh(self, inquiry: Inquiry, lead: Lead) -> Decision {
-  proved require lead.places(inquiry, @plan) and @history().returns_to(inquiry) is none
-  claim @history().allows(inquiry, result.outcome) and result.has_right_receiver(@plan)
-  claim result.has_right_contenders(@history(), inquiry)
+fn Dealer.deal_afresh(self, lead: Lead) -> Decision {
+  proved require lead.is_placed_in(@plan) and @history().returns_to(lead.inquiry) is none
+  claim @history().allows(lead.inquiry, result.outcome) and result.has_right_receiver(@plan)
+  claim result.has_right_contenders(@history(), lead.inquiry)
 
-  offers = @eligible_offers(inquiry, lead)
-  is_limited = @is_limited(offers, inquiry, lead)
-  contenders = @with_limits(offers, inquiry, lead, is_limited)
-  receiver = @choose(contenders, inquiry, lead, is_limited)
-    else return Decision { outcome: :unassigned(@closest_obstacle(inquiry, lead)) }
+  offers = @eligible_offers(lead)
+  is_limited = @is_limited(offers, lead)
+  contenders = @with_limits(offers, lead, is_limited)
+  receiver = @choose(contenders, lead, is_limited)
+    else return Decision { outcome: :unassigned(@closest_obstacle(lead)) }
   share = @accounts[receiver].share
   chosen = offers.first_where(offer => offer.position == receiver) else panic("it's eligible")
-  outcome: Outcome = :dealt(share.agent, share.neighborhood, if_later(chosen.opening, inquiry))
+  outcome: Outcome = :dealt(share.agent, share.neighborhood, if_later(chosen.opening, lead.inquiry))
   Decision { outcome, receiver, contenders, is_limited }
 }

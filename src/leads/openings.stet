@@ -3,19 +3,19 @@ part of dealer
 
 // Returns the first moment, from the inquiry's time on, when the agent is available. That's none if
 // it isn't within the plan's hold, or if they're on a pause when the buyer asks.
-fn Dealer.opening(self, name: Str, inquiry: Inquiry, lead: Lead) -> Moment? {
-  proved require lead.places(inquiry, @plan)
-  claim result == @history().opening(name, inquiry)
+fn Dealer.opening(self, name: Str, lead: Lead) -> Moment? {
+  proved require lead.is_placed_in(@plan)
+  claim result == @history().opening(name, lead.inquiry)
 
-  if @unavailability(name, inquiry.at, lead.wall) is none { return inquiry.at }
+  if @unavailability(name, lead.inquiry.at, lead.wall) is none { return lead.inquiry.at }
   agent = @plan.agents[name]
-  last = @calendar.deadline(@plan, inquiry.at)
-  if last == inquiry.at or agent.is_paused(inquiry.at) { return none }
-  var at = inquiry.at
+  last = @calendar.deadline(@plan, lead.inquiry.at)
+  if last == lead.inquiry.at or agent.is_paused(lead.inquiry.at) { return none }
+  var at = lead.inquiry.at
   loop {
-    invariant inquiry.at <= at <= last
+    invariant lead.inquiry.at <= at <= last
     invariant every earlier: Moment {
-      if inquiry.at <= earlier <= at { not @history().is_free(name, earlier) }
+      if lead.inquiry.at <= earlier <= at { not @history().is_free(name, earlier) }
     }
 
     spec tried = at

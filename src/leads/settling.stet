@@ -5,14 +5,16 @@ part of dealer
 fn settle(
   edit accounts: List<Account>,
   plan: Plan,
-  entry: Entry,
   lead: Lead,
   decision: Decision,
   earlier: ProofOnly<List<Entry>>,
+  entry: ProofOnly<Entry>,
 ) {
   spec history = History { plan, entries: earlier }
 
-  proved require belong_to(accounts, plan) and lead.places(entry.inquiry, plan)
+  proved require belong_to(accounts, plan)
+    and lead.is_placed_in(plan)
+    and entry.inquiry == lead.inquiry
   proved require entry.outcome == decision.outcome and decision.has_right_receiver(plan)
   proved require every account in accounts { history.adds_up_to(account.share, account.tallies) }
   proved require every account in accounts { history.counts_as(account.share, account.counted) }
@@ -53,8 +55,8 @@ fn settle(
     }
   }
 
-  is_assigned = entry.outcome is not :unassigned(_)
-  weight = accrue(edit accounts, plan, entry.inquiry, lead, is_assigned)
+  is_assigned = decision.outcome is not :unassigned(_)
+  weight = accrue(edit accounts, plan, lead, is_assigned)
   if decision.receiver is some(position) { accounts[position].receive(lead.grade, weight) }
   update_limits(edit accounts, decision)
 
@@ -74,41 +76,35 @@ fn settle(
 
 // Gives each share its part of the inquiry, and returns the lead's weight. If any part was waived,
 // that's only what was earned, or the agent who paused would win it back from whoever covered.
-fn accrue(
-  edit accounts: List<Account>,
-  plan: Plan,
-  inquiry: Inquiry,
-  lead: Lead,
-  is_assigned: Bool,
-) -> Amount {
-  proved require belong_to(accounts, plan) and lead.places(inquiry, plan)
-  claim result.units == rules.weight(plan, inquiry)
+fn accrue(edit accounts: List<Account>, plan: Plan, lead: Lead, is_assigned: Bool) -> Amount {
+  proved require belong_to(accounts, plan) and lead.is_placed_in(plan)
+  claim result.units == rules.weight(plan, lead.inquiry)
   claim accounts.size == old accounts.size
   claim every i, before in old accounts {
-    has_accrued(accounts[i], before, plan, inquiry, lead.grade, is_assigned)
+    has_accrued(accounts[i], before, plan, lead.inquiry, lead.grade, is_assigned)
   }
 
   var earned: Amount = 0, is_any_paused = false
   for at, position in lead.covering {
     invariant every i, before in old accounts {
       if lead.covering[..at].has(i) {
-        has_accrued(accounts[i], before, plan, inquiry, lead.grade, is_assigned)
+        has_accrued(accounts[i], before, plan, lead.inquiry, lead.grade, is_assigned)
       } else {
         accounts[i] == before
       }
     }
 
-    invariant earned.units == earned_by(lead.covering[..at], plan, inquiry)
-    invariant is_any_paused == is_paused_among(lead.covering[..at], plan, inquiry)
+    invariant earned.units == earned_by(lead.covering[..at], plan, lead.inquiry)
+    invariant is_any_paused == is_paused_among(lead.covering[..at], plan, lead.inquiry)
 
     prove not lead.covering[..at].has(position)
     edit account = accounts[position]
-    is_paused = plan.agents[account.share.agent].is_paused(inquiry.at)
+    is_paused = plan.agents[account.share.agent].is_paused(lead.inquiry.at)
     account.accrue(lead.grade, is_paused, is_assigned)
     if is_paused { is_any_paused = true } else { earned += part_of_a_lead(account.share.percent) }
   }
 
-  proof weight_by_positions(plan, inquiry, lead)
+  proof weight_by_positions(plan, lead)
   if is_any_paused { min(earned, 1) } else { 1 }
 }
 

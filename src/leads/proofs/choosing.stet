@@ -91,20 +91,21 @@ proof fn stake_by_positions(
   }
 }
 
-proof fn ranks_as_history(dealer: Dealer, inquiry: Inquiry, lead: Lead) {
-  require lead.places(inquiry, dealer.plan)
+proof fn ranks_as_history(dealer: Dealer, lead: Lead) {
+  require lead.is_placed_in(dealer.plan)
   claim every account in dealer.accounts {
     lead.grade < account.tallies.size and lead.grade < account.counted.size and {
       tally = account.tallies[lead.grade]
       tally.earned.units - account.counted[lead.grade].units + account.share.percent.units
-        == dealer.history().deficit_with_lead(account.share, inquiry)
+        == dealer.history().deficit_with_lead(account.share, lead.inquiry)
     }
   }
 
   claim every account in dealer.accounts {
     lead.grade < account.earned_of_assigned.size and lead.grade < account.counted.size and {
       lack = account.earned_of_assigned[lead.grade].units - account.counted[lead.grade].units
-      max(lack + account.share.percent.units, 0) == dealer.history().owed(account.share, inquiry)
+      max(lack + account.share.percent.units, 0)
+        == dealer.history().owed(account.share, lead.inquiry)
     }
   }
 }

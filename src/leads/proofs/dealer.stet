@@ -1,15 +1,15 @@
 // The terms and lemmas for the claims in dealer.stet.
 part of dealer
 
-spec fn Lead.places(self, inquiry: Inquiry, plan: Plan) -> Bool {
-  local_time(plan, inquiry.at) == @wall
-    and rules.is_in_month(plan, inquiry.at)
+spec fn Lead.is_placed_in(self, plan: Plan) -> Bool {
+  local_time(plan, @inquiry.at) == @wall
+    and rules.is_in_month(plan, @inquiry.at)
     and @grade < plan.grades.size
-    and plan.grades.entry_list()[@grade].key == inquiry.grade
+    and plan.grades.entry_list()[@grade].key == @inquiry.grade
     and is_rising(@covering)
     and (every position in @covering { position < plan.shares.size })
     and every position, share in plan.shares {
-      @covering.has(position) == plan.covers(share, inquiry.area)
+      @covering.has(position) == plan.covers(share, @inquiry.area)
     }
 }
 

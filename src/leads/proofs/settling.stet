@@ -98,16 +98,16 @@ proof fn still_adds_up(
   claim history.followed_by(entry).adds_up_to(share, after)
 }
 
-proof fn weight_by_positions(plan: Plan, inquiry: Inquiry, lead: Lead) {
-  require lead.places(inquiry, plan)
-  claim rules.weight(plan, inquiry)
-    == if is_paused_among(lead.covering, plan, inquiry) {
-      min(earned_by(lead.covering, plan, inquiry), one_lead)
+proof fn weight_by_positions(plan: Plan, lead: Lead) {
+  require lead.is_placed_in(plan)
+  claim rules.weight(plan, lead.inquiry)
+    == if is_paused_among(lead.covering, plan, lead.inquiry) {
+      min(earned_by(lead.covering, plan, lead.inquiry), one_lead)
     } else {
       one_lead
     }
 
-  earned_by_positions(plan, inquiry, lead.covering, plan.shares.size)
+  earned_by_positions(plan, lead.inquiry, lead.covering, plan.shares.size)
 }
 
 // Of the first `count` shares, only those that cover the area earn anything.
