@@ -120,6 +120,14 @@ pub fn Account.owed(self, grade: Size) -> Amount {
   max(@earned_of_assigned[grade] - @counted[grade] + part_of_a_lead(@share.percent), 0)
 }
 
+// The share with the greatest rank gets a lead. Those that are owed it come first, since unassigned
+// inquiries put a large share behind so fast that it could take all the rest. A tie goes to the
+// greater deficit over all grades, so that the first in the plan doesn't get the first lead of
+// every grade.
+pub fn Account.rank(self, grade: Size) -> (Amount, Leads, Leads) {
+  (@owed(grade), @deficit_with_lead(grade), @total_deficit() + part_of_a_lead(@share.percent))
+}
+
 pub spec fn Account.has_deficit_above(self, than: Int) -> Bool {
   own = @tallies.get(than) else return false
   any grade, tally in @tallies {

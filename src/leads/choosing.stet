@@ -1,108 +1,40 @@
-// Which of the eligible shares gets a lead.
+// Steps 4 to 7: which of the eligible shares gets a lead.
 part of dealer
 
-// An account that's eligible for a lead, and its pace and floor against the others that are.
+// An eligible share's offer, and where the share stands under the limit on bursts and its floor.
+// The defaults are for a lead that isn't limited, which holds nobody back and moves nobody up.
 data Contender {
-  position: Size,
-  pace: Amount,
-  floor: Amount,
-  overdue: Amount,
-  keeps_last_place: Bool,
+  offer: Offer,
+  pace: Amount? = none,
+  is_at_limit: Bool = false,
+  floor: Amount = 0,
+  overdue: Amount = 0,
 }
 
-// A pause leaves nobody behind. But those who covered it may be ahead by what a rival couldn't
-// take, and without a floor they'd get none of the leads that nobody is owed.
-fn Dealer.is_limited(self, offers: [Offer], lead: Lead) -> Bool {
-  proved require lead.is_placed_in(@plan) and are_eligible_offers(offers, @history(), lead.inquiry)
-  claim result == @history().is_limited(lead.inquiry)
-
-  proof ranks_as_history(self, lead)
-  is_anyone_owed = offers.any(offer => @accounts[offer.position].owed(lead.grade) > 0)
-  @follows(:outage, offers) or (not is_anyone_owed and @follows(:pause, offers))
-}
-
-fn Dealer.follows(self, kind: AbsenceKind, offers: [Offer]) -> Bool {
-  claim every inquiry: Inquiry {
-    if are_eligible_offers(offers, @history(), inquiry) {
-      result == @history().follows(kind, inquiry)
-    }
-  }
-
-  offers.any(offer => {
-    agent = @plan.agents[@plan.shares[offer.position].agent]
-    agent.is_back_from(kind, after: @calendar.month_start, offer.opening)
-  })
-}
-
-fn Dealer.with_limits(self, offers: [Offer], lead: Lead, is_limited: Bool) -> List<Contender> {
-  proved require lead.is_placed_in(@plan) and are_eligible_offers(offers, @history(), lead.inquiry)
-  proved require is_limited == @history().is_limited(lead.inquiry)
-  claim are_eligible(result, @history(), lead.inquiry)
-
-  eligible = offers.map(offer => offer.position)
-  var stakes = Map<Str, Amount>(), at_stake: Amount = 0
-  for at, position in eligible {
-    invariant at_stake.units == stake_of(eligible[..at], @plan.shares, none)
-    invariant every agent: Text {
-      (stakes.get(agent) else 0).units == stake_of(eligible[..at], @plan.shares, agent)
-    }
-
-    share = @accounts[position].share
-    stakes.get_or_insert(share.agent, 0) += part_of_a_lead(share.percent)
-    at_stake += part_of_a_lead(share.percent)
-  }
-
-  contenders = offers.map(offer => {
-    position = offer.position
-    share = @accounts[position].share
-    own = stakes[share.agent]
-    rivals = at_stake - own
-    pace = catch_up.pace_of(@plan.catch_up, share.percent, agents_stake: own, rivals)
-    floor: Amount = if is_limited {
-      catch_up.floor_of(@plan.catch_up, share.percent, agents_stake: own, rivals)
-    } else {
-      0
-    }
-
-    overdue = catch_up.overdue(@plan.catch_up, @accounts[position].drought, floor)
-    keeps_last_place = @keeps_last_place(offer, lead)
-    Contender { position, pace, floor, overdue, keeps_last_place }
-  })
-
-  prove contenders.size == eligible.size
-    and every at, contender in contenders { contender.position == eligible[at] }
-  prove every contender in contenders {
-    contender.pace.units == @history().pace(@plan.shares[contender.position], lead.inquiry)
-      and contender.floor.units == @history().floor(@plan.shares[contender.position], lead.inquiry)
-  } by {
-    limits_by_positions(@history(), lead.inquiry, eligible, @plan.shares[contender.position])
-  }
-
-  contenders
-}
-
-// The limit on bursts and a kept place only decide between agents. Neither leaves a buyer without
-// one.
-fn Dealer.choose(self, contenders: [Contender], lead: Lead, is_limited: Bool) -> Size? {
+// Each step narrows the field and never empties it, so this is none only if nobody is eligible.
+fn Dealer.choose(self, contenders: [Contender], lead: Lead) -> Offer? {
   proved require lead.is_placed_in(@plan) and are_eligible(contenders, @history(), lead.inquiry)
-  proved require is_limited == @history().is_limited(lead.inquiry)
   claim if result is some(winner) {
-    has_contender(contenders, winner) and @history().is_next(@plan.shares[winner], lead.inquiry)
+    (any contender in contenders { contender.offer == winner })
+      and @history().is_next(@plan.shares[winner.position], lead.inquiry)
   } else {
     contenders.is_empty()
   }
 
   proof ranks_as_history(self, lead)
-  if not is_limited {
-    return highest_ranked(@accounts, without_kept_places(contenders), lead.grade)
-  }
 
-  within_limit = contenders.filter(contender => {
-    catch_up.allows(@plan.catch_up, @accounts[contender.position].burst, contender.pace)
-  })
+  // Step 4 is the limit on bursts, step 5 the floors, step 6 kept places and step 7 the ranking.
+  within_limit = prefer(contenders, contender => not contender.is_at_limit)
+  overdue = most_overdue(within_limit)
+  finalists = prefer(overdue, contender => not @keeps_last_place(contender.offer, lead))
+  winner = try finalists.max_by(contender => @accounts[contender.offer.position].rank(lead.grade))
+  winner.offer
+}
 
-  pool = if within_limit.is_empty() { contenders } else { within_limit[..] }
-  highest_ranked(@accounts, without_kept_places(most_overdue(pool)), lead.grade)
+// Returns the contenders that pass the test, or all of them if none does.
+fn prefer(pool: [Contender], test: fn(Contender) -> Bool) -> List<Contender> {
+  preferred = pool.filter(test)
+  if preferred.is_empty() { copy pool } else { preferred }
 }
 
 // Returns the contenders that are most overdue, which is all of them if none is.
@@ -118,26 +50,78 @@ fn most_overdue(pool: [Contender]) -> List<Contender> {
   pool.filter(contender => contender.overdue == most)
 }
 
-// Returns the positions of the contenders that don't keep their last place, or of all if they all
-// do.
-fn without_kept_places(pool: [Contender]) -> List<Size> {
-  claim result.is_empty() == pool.is_empty()
-  claim every position in result {
-    any first in pool {
-      first.position == position and every other in pool {
-        if other.keeps_last_place == first.keeps_last_place {
-          result.has(other.position)
-        } else {
-          other.keeps_last_place
-        }
-      }
+fn Dealer.contenders(self, offers: [Offer], lead: Lead) -> List<Contender> {
+  proved require lead.is_placed_in(@plan) and are_eligible_offers(offers, @history(), lead.inquiry)
+  claim are_eligible(result, @history(), lead.inquiry)
+
+  if not @is_limited(offers, lead) { return offers.map(offer => Contender { offer }) }
+  stakes = @stakes_of(offers)
+  proof stakes_by_positions(@history(), lead.inquiry, offers, stakes)
+  offers.map(offer => @with_limits(offer, stakes))
+}
+
+// A pause leaves nobody behind. But those who covered it may be ahead by what a rival couldn't
+// take, and without a floor they'd get none of the leads that nobody is owed.
+fn Dealer.is_limited(self, offers: [Offer], lead: Lead) -> Bool {
+  proved require lead.is_placed_in(@plan) and are_eligible_offers(offers, @history(), lead.inquiry)
+  claim result == @history().is_limited(lead.inquiry)
+
+  proof ranks_as_history(self, lead)
+  is_anyone_owed = offers.any(offer => @accounts[offer.position].owed(lead.grade) > 0)
+  @is_anyone_back(:outage, offers) or (not is_anyone_owed and @is_anyone_back(:pause, offers))
+}
+
+fn Dealer.is_anyone_back(self, kind: AbsenceKind, offers: [Offer]) -> Bool {
+  claim every inquiry: Inquiry {
+    if are_eligible_offers(offers, @history(), inquiry) {
+      result == @history().follows(kind, inquiry)
     }
   }
 
-  do_all_keep = pool.all(contender => contender.keeps_last_place)
-  pool
-    .filter(contender => do_all_keep or not contender.keeps_last_place)
-    .map(contender => contender.position)
+  offers.any(offer => {
+    agent = @plan.agents[@plan.shares[offer.position].agent]
+    agent.is_back_from(kind, after: @calendar.month_start, offer.opening)
+  })
+}
+
+// How much of a lead the eligible shares have paid for.
+data Stakes { by_agent: Map<Str, Amount> = Map(), total: Amount = 0 }
+
+fn Dealer.stakes_of(self, offers: [Offer]) -> Stakes {
+  claim result.add_up(offers, @plan.shares)
+
+  var stakes = Stakes {}
+  for at, offer in offers {
+    invariant stakes.add_up(offers[..at], @plan.shares)
+
+    share = @plan.shares[offer.position]
+    stakes.by_agent.get_or_insert(share.agent, 0) += part_of_a_lead(share.percent)
+    stakes.total += part_of_a_lead(share.percent)
+  }
+
+  stakes
+}
+
+fn Dealer.with_limits(self, offer: Offer, stakes: Stakes) -> Contender {
+  claim result.offer == offer
+  claim every inquiry: Inquiry {
+    if @history().is_limited(inquiry) and stakes.are_right(@history(), inquiry) {
+      result.has_right_limits(@history(), inquiry)
+    }
+  }
+
+  account = @accounts[offer.position]
+  agents_stake = stakes.by_agent[account.share.agent]
+  rivals = stakes.total - agents_stake
+  pace = catch_up.pace_of(@plan.catch_up, account.share.percent, agents_stake, rivals)
+  floor = catch_up.floor_of(@plan.catch_up, account.share.percent, agents_stake, rivals)
+  Contender {
+    offer,
+    pace,
+    is_at_limit: not catch_up.allows(@plan.catch_up, account.burst, pace),
+    floor,
+    overdue: catch_up.overdue(@plan.catch_up, account.drought, floor),
+  }
 }
 
 // Poor leads could otherwise fill a cap every day before a better one came.
@@ -154,24 +138,4 @@ fn Dealer.keeps_last_place(self, offer: Offer, lead: Lead) -> Bool {
   cap >= 2
     and account.lacks_better(than: lead.grade)
     and @leads_on(name, @calendar.day_of(offer.opening)) == cap - 1
-}
-
-// Those that are owed the lead come first, since unassigned inquiries put a large share behind so
-// fast that it could take all the rest. Each candidate is about to earn its part of the lead, so
-// that's counted. A tie goes to the account that's further behind over all grades, so that the
-// first in the plan doesn't get the first lead of every grade.
-fn highest_ranked(accounts: [Account], candidates: [Size], grade: Size) -> Size? {
-  claim if result is some(winner) { candidates.has(winner) } else { candidates.is_empty() }
-  claim if result is some(winner) {
-    every rival in candidates {
-      (accounts[rival].owed(grade), accounts[rival].deficit_with_lead(grade))
-        <= (accounts[winner].owed(grade), accounts[winner].deficit_with_lead(grade))
-    }
-  }
-
-  candidates.max_by(position => {
-    account = accounts[position]
-    part = part_of_a_lead(account.share.percent)
-    (account.owed(grade), account.deficit_with_lead(grade), account.total_deficit() + part)
-  })
 }

@@ -181,12 +181,7 @@ fn Dealer.admit(self, take inquiry: Inquiry) -> Lead {
 }
 
 // Where an inquiry is to go. `receiver` is the position of the account that it counts toward.
-data Decision {
-  outcome: Outcome,
-  receiver: Size? = none,
-  contenders: List<Contender> = [],
-  is_limited: Bool = false,  // The limit on bursts and the floors apply to this lead.
-}
+data Decision { outcome: Outcome, receiver: Size? = none, contenders: List<Contender> = [] }
 
 fn Dealer.decide(self, lead: Lead) -> Decision {
   proved require lead.is_placed_in(@plan)
@@ -213,7 +208,7 @@ fn Dealer.return_to_agent(self, agent: Str, opening: Moment, lead: Lead) -> Deci
   proof ranks_as_history(self, lead)
   held_until = if_later(opening, lead.inquiry)
   own = lead.covering.filter(position => @accounts[position].share.agent == agent)
-  receiver = highest_ranked(@accounts, own, lead.grade)
+  receiver = own.max_by(position => @accounts[position].rank(lead.grade))
     else return Decision { outcome: :kept(agent, none, held_until) }
   prove @history().ranks_highest_of_own(@plan.shares[receiver], lead.inquiry)
   Decision { outcome: :kept(agent, @accounts[receiver].share.neighborhood, held_until), receiver }
@@ -224,13 +219,10 @@ fn Dealer.deal_afresh(self, lead: Lead) -> Decision {
   claim @history().allows(lead.inquiry, result.outcome) and result.has_right_receiver(@plan)
   claim result.has_right_contenders(@history(), lead.inquiry)
 
-  offers = @eligible_offers(lead)
-  is_limited = @is_limited(offers, lead)
-  contenders = @with_limits(offers, lead, is_limited)
-  receiver = @choose(contenders, lead, is_limited)
+  contenders = @contenders(@eligible_offers(lead), lead)
+  winner = @choose(contenders, lead)
     else return Decision { outcome: :unassigned(@closest_obstacle(lead)) }
-  share = @accounts[receiver].share
-  chosen = offers.first_where(offer => offer.position == receiver) else panic("it's eligible")
-  outcome: Outcome = :dealt(share.agent, share.neighborhood, if_later(chosen.opening, lead.inquiry))
-  Decision { outcome, receiver, contenders, is_limited }
+  share = @accounts[winner.position].share
+  outcome: Outcome = :dealt(share.agent, share.neighborhood, if_later(winner.opening, lead.inquiry))
+  Decision { outcome, receiver: winner.position, contenders }
 }

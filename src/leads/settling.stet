@@ -110,7 +110,7 @@ fn accrue(edit accounts: List<Account>, plan: Plan, lead: Lead, is_assigned: Boo
 
 fn update_limits(edit accounts: List<Account>, decision: Decision) {
   proved require are_apart(decision.contenders)
-  proved require every contender in decision.contenders { contender.position < accounts.size }
+  proved require every contender in decision.contenders { contender.offer.position < accounts.size }
   claim accounts.size == old accounts.size
   claim every i, before in old accounts {
     accounts[i].share == before.share
@@ -119,19 +119,14 @@ fn update_limits(edit accounts: List<Account>, decision: Decision) {
       and accounts[i].earned_of_assigned == before.earned_of_assigned
   }
 
-  claim if decision.is_limited {
-    have_bursts_after(accounts, old accounts, decision.contenders, decision.receiver)
-  } else {
-    every i, before in old accounts { accounts[i].burst == before.burst }
-  }
-
+  claim have_bursts_after(accounts, old accounts, decision.contenders, decision.receiver)
   claim have_droughts_after(accounts, old accounts, decision.contenders, decision.receiver)
 
   for contender in decision.contenders {
-    takes_lead = decision.receiver == contender.position
-    edit account = accounts[contender.position]
-    if decision.is_limited {
-      account.burst = catch_up.burst_after(account.burst, contender.pace, takes_lead)
+    takes_lead = decision.receiver == contender.offer.position
+    edit account = accounts[contender.offer.position]
+    if contender.pace is some(pace) {
+      account.burst = catch_up.burst_after(account.burst, pace, takes_lead)
     }
 
     account.drought = catch_up.drought_after(account.drought, contender.floor, takes_lead)

@@ -2,30 +2,47 @@
 part of dealer
 
 spec fn has_contender(contenders: [Contender], position: Int) -> Bool {
-  any contender in contenders { contender.position == position }
+  any contender in contenders { contender.offer.position == position }
 }
 
 spec fn are_apart(contenders: [Contender]) -> Bool {
   every i in 0..contenders.size {
-    every j in 0..i { contenders[j].position != contenders[i].position }
+    every j in 0..i { contenders[j].offer.position != contenders[i].offer.position }
   }
 }
 
-// The contenders are just the eligible shares, each once and with its pace and floor.
+// If the lead is limited, the contender has its share's pace and floor, and says whether it's at
+// the limit and how overdue it is. Otherwise it has the defaults.
+spec fn Contender.has_right_limits(self, history: History, inquiry: Inquiry) -> Bool {
+  share = history.plan.shares.get(@offer.position) else return false
+  @floor.units == history.floor(share, inquiry)
+    and if history.is_limited(inquiry) {
+      @pace is some(pace)
+        and pace.units == history.pace(share, inquiry)
+        and @is_at_limit != history.is_within_limit(share, inquiry)
+        and @overdue.units == history.overdue(share, inquiry)
+    } else {
+      @pace is none and not @is_at_limit and @overdue == 0
+    }
+}
+
+// The contenders are just the eligible shares, each once, with their openings and limits.
 spec fn are_eligible(contenders: [Contender], history: History, inquiry: Inquiry) -> Bool {
-  shares = history.plan.shares
   are_apart(contenders)
     and (every contender in contenders {
-      contender.position < shares.size
-        and contender.pace.units == history.pace(shares[contender.position], inquiry)
-        and contender.floor.units == history.floor(shares[contender.position], inquiry)
-        and contender.overdue.units == history.overdue(shares[contender.position], inquiry)
-        and contender.keeps_last_place
-          == history.keeps_last_place(shares[contender.position], inquiry)
+      contender.offer.is_at_opening(history, inquiry)
+        and contender.has_right_limits(history, inquiry)
     })
-    and every position, share in shares {
+    and every position, share in history.plan.shares {
       has_contender(contenders, position) == history.is_eligible(share, inquiry)
     }
+}
+
+spec fn Stakes.add_up(self, offers: [Offer], shares: [Share]) -> Bool {
+  positions = offers.map(offer => offer.position)
+  @total.units == stake_of(positions, shares, none) and every agent: Text {
+    (@by_agent.get(agent) else 0).units == stake_of(positions, shares, agent)
+  }
 }
 
 // Adds up the percentages of the shares at these positions, or of those that are one agent's.
@@ -39,23 +56,26 @@ spec fn stake_of(positions: [Size], shares: [Share], agent: Text?) -> Int {
   })
 }
 
-proof fn limits_by_positions(history: History, inquiry: Inquiry, eligible: [Size], share: Share) {
+spec fn Stakes.are_right(self, history: History, inquiry: Inquiry) -> Bool {
+  @total.units == history.at_stake(inquiry) and every agent: Text {
+    (@by_agent.get(agent) else 0).units == history.agents_stake(agent, inquiry)
+  }
+}
+
+proof fn stakes_by_positions(history: History, inquiry: Inquiry, offers: [Offer], stakes: Stakes) {
   spec shares = history.plan.shares
-  spec agents_stake = stake_of(eligible, shares, share.agent)
-  spec rivals = stake_of(eligible, shares, none) - agents_stake
+  spec eligible = offers.map(offer => offer.position)
 
-  require lists_eligible(eligible, history, inquiry)
+  require lists_eligible(eligible, history, inquiry) and stakes.add_up(offers, shares)
 
-  claim history.pace(share, inquiry)
-    == exact_pace(history.plan.catch_up.factor, share.percent.units, agents_stake, rivals)
-  claim history.floor(share, inquiry)
-    == if history.is_limited(inquiry) {
-      exact_floor(history.plan.catch_up.factor, share.percent.units, agents_stake, rivals)
-    } else {
-      0
-    }
+  claim stakes.are_right(history, inquiry)
 
-  stake_by_positions(history, inquiry, eligible, shares.size, share.agent)
+  stake_by_positions(history, inquiry, eligible, shares.size, "")
+  prove every agent: Text {
+    stake_of(eligible, shares, agent) == history.agents_stake(agent, inquiry)
+  } by {
+    stake_by_positions(history, inquiry, eligible, shares.size, agent)
+  }
 }
 
 // A sum over the positions of the first `count` shares that are eligible is a sum over those

@@ -19,7 +19,7 @@ spec fn Decision.has_right_receiver(self, plan: Plan) -> Bool {
 
 spec fn Decision.has_right_contenders(self, history: History, inquiry: Inquiry) -> Bool {
   if @outcome is :dealt(_, _, _) {
-    are_eligible(@contenders, history, inquiry) and @is_limited == history.is_limited(inquiry)
+    are_eligible(@contenders, history, inquiry)
   } else {
     @contenders.is_empty()
   }

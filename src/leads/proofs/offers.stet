@@ -11,10 +11,13 @@ spec fn lists_eligible(positions: [Size], history: History, inquiry: Inquiry) ->
 
 // The offers are those of just the eligible shares, in order, each with its agent's opening.
 spec fn are_eligible_offers(offers: [Offer], history: History, inquiry: Inquiry) -> Bool {
-  lists_eligible(offers.map(offer => offer.position), history, inquiry) and every offer in offers {
-    history.plan.shares.get(offer.position) is some(share)
-      and history.opening(share.agent, inquiry) == offer.opening
-  }
+  lists_eligible(offers.map(offer => offer.position), history, inquiry)
+    and every offer in offers { offer.is_at_opening(history, inquiry) }
+}
+
+spec fn Offer.is_at_opening(self, history: History, inquiry: Inquiry) -> Bool {
+  history.plan.shares.get(@position) is some(share)
+    and history.opening(share.agent, inquiry) == @opening
 }
 
 spec fn has_offer(offers: [Offer], position: Int) -> Bool {

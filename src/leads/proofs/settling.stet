@@ -39,8 +39,13 @@ spec fn have_bursts_after(
     taken = if receiver == i { one_lead } else { 0 }
     (has_contender(contenders, i) or account.burst == before[i].burst)
       and every contender in contenders {
-        if contender.position == i {
-          account.burst.units == max(before[i].burst.units + taken - contender.pace.units, 0)
+        if contender.offer.position == i {
+          account.burst.units
+            == if contender.pace is some(pace) {
+              max(before[i].burst.units + taken - pace.units, 0)
+            } else {
+              before[i].burst.units
+            }
         }
       }
   }
@@ -56,7 +61,7 @@ spec fn have_droughts_after(
     taken = if receiver == i { one_lead } else { 0 }
     (has_contender(contenders, i) or account.drought == before[i].drought)
       and every contender in contenders {
-        if contender.position == i {
+        if contender.offer.position == i {
           account.drought.units == max(before[i].drought.units + contender.floor.units - taken, 0)
         }
       }
