@@ -100,7 +100,7 @@ test "a pause in the repeated hour covers it just once" {
   ana = Agent { languages: ["en"], absences: [Absence { kind: :pause, from, until: from + 1h }] }
   var dealer = dealer_in("America/Chicago", 11, ana)
   expect deal_from(edit dealer, "2027-11-07T01:00:00-05:00", 30m, 5) == "AA--A"
-  expect dealer.accounts[0].tallies[0].earned == 3 and dealer.accounts[0].tallies[0].waived == 2
+  expect dealer.accounts[0].tallies()[0].earned == 3 and dealer.accounts[0].tallies()[0].waived == 2
 }
 
 // Deals one inquiry, and returns when it's held until.

@@ -1,7 +1,7 @@
 // Deals inquiries among the agents, one at a time.
 import time
 import zone
-import ./accounts { Account, Amount, Tally, has_counted, has_grown, part_of_a_lead }
+import ./accounts { Account, Amount, part_of_a_lead }
 import ./agents { AbsenceKind, Agent, only_starts_with_a_shift }
 import ./calendar { Calendar }
 import ./catch_up
@@ -26,29 +26,8 @@ pub type Dealer {
   // Every inquiry so far went where the rules in rules.stet allowed.
   claim History { plan: @plan, entries: @logbook.entries }.is_fair()
 
-  // Each account holds just what its share has earned, waived and received of those inquiries.
-  claim every account in @accounts {
-    History { plan: @plan, entries: @logbook.entries }.adds_up_to(account.share, account.tallies)
-  }
-
-  claim every account in @accounts {
-    History { plan: @plan, entries: @logbook.entries }.counts_as(account.share, account.counted)
-  }
-
-  claim every account in @accounts {
-    History { plan: @plan, entries: @logbook.entries }.is_due(
-      account.share, account.earned_of_assigned,
-    )
-  }
-
-  claim every account in @accounts {
-    account.burst.units == History { plan: @plan, entries: @logbook.entries }.burst(account.share)
-  }
-
-  claim every account in @accounts {
-    account.drought.units
-      == History { plan: @plan, entries: @logbook.entries }.drought(account.share)
-  }
+  // Each account holds just what those inquiries gave its share.
+  claim History { plan: @plan, entries: @logbook.entries }.explains(@accounts)
 
   // No daily cap is exceeded.
   claim every name, _ in @plan.agents {
@@ -61,8 +40,6 @@ pub type Dealer {
     rules.is_on(entry.day, @plan, handover(entry.inquiry, entry.outcome))
   }
   claim @calendar.is_for(@plan)
-  claim @accounts.size == @plan.shares.size
-  claim every i in 0..@accounts.size { @accounts[i].share == @plan.shares[i] }
   claim are_distinct(@plan.shares) and @plan.knows_who_has_left()
   claim @plan.is_indexed_by(@accounts_by_area, @plan.shares.size) and is_in_order(@accounts_by_area)
 
@@ -134,7 +111,13 @@ pub fn Dealer.deal(edit self, take inquiry: Inquiry) -> Outcome fails InquiryErr
 
   spec entry = Entry { inquiry: lead.inquiry, day, outcome: decision.outcome }
   proof stays_fair(@history(), entry)
-  settle(edit @accounts, @plan, lead, decision, proof_only(@logbook.entries), proof_only(entry))
+  settle(
+    edit @accounts,
+    @plan,
+    lead,
+    decision,
+    proof_only(Turn { earlier: @logbook.entries, entry }),
+  )
   @logbook.record(Entry { inquiry: take lead.inquiry, day, outcome: decision.outcome })
   decision.outcome
 }
@@ -185,8 +168,7 @@ data Decision { outcome: Outcome, receiver: Size? = none, contenders: List<Conte
 
 fn Dealer.decide(self, lead: Lead) -> Decision {
   proved require lead.is_placed_in(@plan)
-  claim @history().allows(lead.inquiry, result.outcome) and result.has_right_receiver(@plan)
-  claim result.has_right_contenders(@history(), lead.inquiry)
+  claim result.is_right(@history(), lead)
 
   if @agent_of(lead.inquiry.buyer) is some(agent) and @opening(agent, lead) is some(opening) {
     @return_to_agent(agent, opening, lead)
@@ -202,8 +184,7 @@ fn if_later(opening: Moment, inquiry: Inquiry) -> Moment? {
 fn Dealer.return_to_agent(self, agent: Str, opening: Moment, lead: Lead) -> Decision {
   proved require lead.is_placed_in(@plan) and @history().returns_to(lead.inquiry) == agent
   proved require @history().opening(agent, lead.inquiry) == opening
-  claim @history().allows(lead.inquiry, result.outcome) and result.has_right_receiver(@plan)
-  claim result.has_right_contenders(@history(), lead.inquiry)
+  claim result.is_right(@history(), lead)
 
   proof ranks_as_history(self, lead)
   held_until = if_later(opening, lead.inquiry)
@@ -216,8 +197,7 @@ fn Dealer.return_to_agent(self, agent: Str, opening: Moment, lead: Lead) -> Deci
 
 fn Dealer.deal_afresh(self, lead: Lead) -> Decision {
   proved require lead.is_placed_in(@plan) and @history().returns_to(lead.inquiry) is none
-  claim @history().allows(lead.inquiry, result.outcome) and result.has_right_receiver(@plan)
-  claim result.has_right_contenders(@history(), lead.inquiry)
+  claim result.is_right(@history(), lead)
 
   contenders = @contenders(@eligible_offers(lead), lead)
   winner = @choose(contenders, lead)

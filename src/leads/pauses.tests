@@ -15,7 +15,7 @@ test "an agent who's away gets nothing, and earns unless they asked for the paus
   plan.agents["Ana"].absences = [Absence { kind, from: noon(4), until: noon(5) }]
   var dealer = Dealer.new(plan)
   expect deal_many(edit dealer, 4) == "BBBB"
-  expect dealer.accounts[0].tallies[0].earned == if kind is :pause { 0 } else { 2 }
+  expect dealer.accounts[0].tallies()[0].earned == if kind is :pause { 0 } else { 2 }
 }
 
 fn pausing(agent: Str, shares: [Share]) -> Plan {
@@ -37,8 +37,8 @@ test "a lead during a pause counts as the shares of its area that aren't paused,
     share("Cy", "West", Hundredths(percent)),
   ]))
   _ = deal_many(edit dealer, 1, area: area)
-  expect dealer.accounts.sum(account => account.counted[0]) == weight
-  expect dealer.accounts.sum(account => account.tallies[0].received) == 1
+  expect dealer.accounts.sum(account => account.balances[0].counted) == weight
+  expect dealer.accounts.sum(account => account.tallies()[0].received) == 1
 }
 
 test "covering a pause doesn't lose an agent a tie on another grade" {

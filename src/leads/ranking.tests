@@ -37,7 +37,7 @@ test "an overlap is shared, and the rest of each neighborhood isn't" {
 test "a lead counts toward just one of an agent's overlapping shares" {
   var dealer = Dealer.new(plan_with([share("Ana", "East", 40), share("Ana", "West", 60)]))
   _ = deal_many(edit dealer, 10, area: "middle")
-  expect dealer.accounts.map(account => account.tallies[0].received) == [4, 6]
+  expect dealer.accounts.map(account => account.tallies()[0].received) == [4, 6]
 }
 
 test "an agent with fewer languages isn't held back" {

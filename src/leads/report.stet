@@ -288,9 +288,11 @@ fn sort_out(entries: [Entry]) -> (List<Assignment>, List<Unassigned>) {
 }
 
 fn statement_of(account: Account) -> Statement {
-  claim result.share == account.share and result.grades == account.tallies
-  claim result.credit.units == credits.cents_owed(account.share.price, account.tallies)
+  claim result.share == account.share
+    and result.grades == account.balances.map(balance => balance.tally)
+  claim result.credit.units == credits.cents_owed(account.share.price, result.grades)
 
-  credit = credits.credit(account.share.price, account.tallies)
-  Statement { share: account.share, grades: account.tallies, credit }
+  grades = account.tallies()
+  credit = credits.credit(account.share.price, grades)
+  Statement { share: account.share, grades, credit }
 }

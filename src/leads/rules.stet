@@ -3,7 +3,7 @@
 import time
 import tzdata
 import zone
-import ./accounts { Amount, Tally }
+import ./accounts { Account, Balance, Tally }
 import ./agents { AbsenceKind }
 import ./logbook { Entry, Inquiry, Outcome, count_leads, last_agent }
 import ./plans { Handover, Plan, Share }
@@ -226,33 +226,41 @@ pub spec fn History.counted(self, share: Share, grade: Text) -> Int {
   })
 }
 
-// These are what the share's leads count for, for each of the plan's grades in order.
-pub spec fn History.counts_as(self, share: Share, amounts: [Amount]) -> Bool {
-  opaque
-  grades = @plan.grades.entry_list()
-  amounts.size == grades.size
-    and every at, amount in amounts { amount.units == @counted(share, grades[at].key) }
+// Each of the plan's shares has an account, in order, which holds just what this history gives it.
+pub spec fn History.explains(self, accounts: [Account]) -> Bool {
+  accounts.size == @plan.shares.size and every at, account in accounts {
+    account.share == @plan.shares[at]
+      and @are_balances(account.share, account.balances)
+      and account.burst.units == @burst(account.share)
+      and account.drought.units == @drought(account.share)
+  }
 }
 
-// These are what it earned of the inquiries that were assigned, in the same order.
-pub spec fn History.is_due(self, share: Share, amounts: [Amount]) -> Bool {
+// The share has a balance for each of the plan's grades, in order, and all of them are right.
+pub spec fn History.are_balances(self, share: Share, balances: [Balance]) -> Bool {
   opaque
   grades = @plan.grades.entry_list()
-  amounts.size == grades.size
-    and every at, amount in amounts { amount.units == @earned_of_assigned(share, grades[at].key) }
+  balances.size == grades.size and every at, balance in balances {
+    @is_tally(share, grades[at].key, grades[at].value, balance.tally)
+      and balance.earned_of_assigned.units == @earned_of_assigned(share, grades[at].key)
+      and balance.counted.units == @counted(share, grades[at].key)
+  }
 }
 
-// The share has a tally for each of the plan's grades, in order, and all of them are right.
+// The same for a statement, which has only the tallies.
 pub spec fn History.adds_up_to(self, share: Share, tallies: [Tally]) -> Bool {
   opaque
   grades = @plan.grades.entry_list()
-  tallies.size == grades.size and every at, tally in tallies {
-    tally.grade == grades[at].key
-      and tally.points == grades[at].value
-      and tally.earned.units == @earned(share, tally.grade)
-      and tally.waived.units == @waived(share, tally.grade)
-      and tally.received.units == @received(share, tally.grade)
-  }
+  tallies.size == grades.size
+    and every at, tally in tallies { @is_tally(share, grades[at].key, grades[at].value, tally) }
+}
+
+spec fn History.is_tally(self, share: Share, grade: Text, points: Int, tally: Tally) -> Bool {
+  tally.grade == grade
+    and tally.points == points
+    and tally.earned.units == @earned(share, grade)
+    and tally.waived.units == @waived(share, grade)
+    and tally.received.units == @received(share, grade)
 }
 
 // How far the share has lately run ahead of its pace. It never goes below zero, so a share can't

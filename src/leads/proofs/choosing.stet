@@ -114,25 +114,19 @@ proof fn stake_by_positions(
 proof fn ranks_as_history(dealer: Dealer, lead: Lead) {
   require lead.is_placed_in(dealer.plan)
   claim every account in dealer.accounts {
-    lead.grade < account.tallies.size and lead.grade < account.counted.size and {
-      tally = account.tallies[lead.grade]
-      tally.earned.units - account.counted[lead.grade].units + account.share.percent.units
-        == dealer.history().deficit_with_lead(account.share, lead.inquiry)
-    }
-  }
-
-  claim every account in dealer.accounts {
-    lead.grade < account.earned_of_assigned.size and lead.grade < account.counted.size and {
-      lack = account.earned_of_assigned[lead.grade].units - account.counted[lead.grade].units
-      max(lack + account.share.percent.units, 0)
-        == dealer.history().owed(account.share, lead.inquiry)
+    lead.grade < account.balances.size and {
+      balance = account.balances[lead.grade]
+      part = account.share.percent.units
+      balance.tally.earned.units - balance.counted.units + part
+          == dealer.history().deficit_with_lead(account.share, lead.inquiry)
+        and max(balance.earned_of_assigned.units - balance.counted.units + part, 0)
+          == dealer.history().owed(account.share, lead.inquiry)
     }
   }
 }
 
 proof fn lacks_as_history(history: History, account: Account, grade: Size, name: Text) {
-  require history.adds_up_to(account.share, account.tallies)
-  require history.counts_as(account.share, account.counted)
+  require history.are_balances(account.share, account.balances)
   require grade < history.plan.grades.size and history.plan.grades.entry_list()[grade].key == name
   claim account.has_deficit_above(grade) == history.lacks_better(account.share, name)
 }

@@ -13,16 +13,19 @@ spec fn Lead.is_placed_in(self, plan: Plan) -> Bool {
     }
 }
 
-spec fn Decision.has_right_receiver(self, plan: Plan) -> Bool {
-  every position, share in plan.shares { (@receiver == position) == @outcome.counts_toward(share) }
-}
-
-spec fn Decision.has_right_contenders(self, history: History, inquiry: Inquiry) -> Bool {
-  if @outcome is :dealt(_, _, _) {
-    are_eligible(@contenders, history, inquiry)
-  } else {
-    @contenders.is_empty()
-  }
+// The rules allow the outcome, the receiver is the account that it counts toward, and the
+// contenders are those that a lead was dealt among.
+spec fn Decision.is_right(self, history: History, lead: Lead) -> Bool {
+  history.allows(lead.inquiry, @outcome)
+    and (if @receiver is some(position) { lead.covering.has(position) } else { true })
+    and (every position, share in history.plan.shares {
+      (@receiver == position) == @outcome.counts_toward(share)
+    })
+    and if @outcome is :dealt(_, _, _) {
+      are_eligible(@contenders, history, lead.inquiry)
+    } else {
+      @contenders.is_empty()
+    }
 }
 
 proof fn stays_fair(history: History, entry: Entry) {

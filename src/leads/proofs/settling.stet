@@ -1,32 +1,24 @@
 // The terms and lemmas for the claims in settling.stet.
 part of dealer
 
-spec fn belong_to(accounts: [Account], plan: Plan) -> Bool {
-  accounts.size == plan.shares.size
-    and every i in 0..accounts.size { accounts[i].share == plan.shares[i] }
+// An entry that's about to follow the `earlier` ones.
+spec data Turn { earlier: List<Entry>, entry: Entry }
+
+spec fn Turn.before(self, plan: Plan) -> History { History { plan, entries: @earlier } }
+spec fn Turn.after(self, plan: Plan) -> History { @before(plan).followed_by(@entry) }
+
+spec fn Turn.is_of(self, plan: Plan, lead: Lead, decision: Decision) -> Bool {
+  @entry.inquiry == lead.inquiry
+    and @entry.outcome == decision.outcome
+    and lead.is_placed_in(plan)
+    and decision.is_right(@before(plan), lead)
 }
 
-spec fn has_accrued(
-  after: Account,
-  before: Account,
-  plan: Plan,
-  inquiry: Inquiry,
-  grade: Int,
-  is_assigned: Bool,
-) -> Bool {
-  earned = earns(plan, before.share, inquiry)
-  waived = waives(plan, before.share, inquiry)
-  after.share == before.share
-    and after.counted == before.counted
-    and has_counted(
-      after.earned_of_assigned,
-      before.earned_of_assigned,
-      grade,
-      if is_assigned { earned } else { 0 },
-    )
-    and after.burst == before.burst
-    and after.drought == before.drought
-    and has_grown(after.tallies, before.tallies, grade, earned, waived, received: 0)
+spec fn says_who_paused(are_paused: [Bool], plan: Plan, lead: Lead) -> Bool {
+  are_paused.size == lead.covering.size and every at, position in lead.covering {
+    plan.shares.get(position) is some(share)
+      and are_paused[at] == asked_for_pause(plan, share.agent, lead.inquiry.at)
+  }
 }
 
 spec fn have_bursts_after(
@@ -79,28 +71,6 @@ spec fn is_paused_among(positions: [Size], plan: Plan, inquiry: Inquiry) -> Bool
   any position in positions {
     plan.shares.get(position) is some(share) and asked_for_pause(plan, share.agent, inquiry.at)
   }
-}
-
-proof fn still_adds_up(
-  history: History,
-  entry: Entry,
-  share: Share,
-  grade: Int,
-  before: [Tally],
-  after: [Tally],
-) {
-  require history.adds_up_to(share, before)
-  require 0 <= grade < history.plan.grades.size
-  require history.plan.grades.entry_list()[grade].key == entry.inquiry.grade
-  require has_grown(
-    after,
-    before,
-    grade,
-    earns(history.plan, share, entry.inquiry),
-    waives(history.plan, share, entry.inquiry),
-    receives(share, entry.outcome),
-  )
-  claim history.followed_by(entry).adds_up_to(share, after)
 }
 
 proof fn weight_by_positions(plan: Plan, lead: Lead) {
