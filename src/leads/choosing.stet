@@ -68,10 +68,11 @@ fn Dealer.is_limited(self, offers: [Offer], lead: Lead) -> Bool {
 
   proof ranks_as_history(self, lead)
   is_anyone_owed = offers.any(offer => @accounts[offer.position].owed(lead.grade) > 0)
-  @is_anyone_back(:outage, offers) or (not is_anyone_owed and @is_anyone_back(:pause, offers))
+  @follows(:outage, offers) or (not is_anyone_owed and @follows(:pause, offers))
 }
 
-fn Dealer.is_anyone_back(self, kind: AbsenceKind, offers: [Offer]) -> Bool {
+// Returns true if an eligible agent is back from this kind of absence by their opening.
+fn Dealer.follows(self, kind: AbsenceKind, offers: [Offer]) -> Bool {
   claim every inquiry: Inquiry {
     if are_eligible_offers(offers, @history(), inquiry) {
       result == @history().follows(kind, inquiry)

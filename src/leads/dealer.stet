@@ -1,4 +1,10 @@
-// Deals inquiries among the agents, one at a time.
+// Deals inquiries among the agents, one at a time. This file admits an inquiry and takes it through
+// README.md's steps, which are in these places:
+//   1       Openings                                      openings.stet
+//   2       Returning buyers                              `decide`, below
+//   3       Eligible shares                               offers.stet
+//   4 to 7  Bursts, floors, kept places and the ranking   choosing.stet
+//   8       The accounts                                  settling.stet
 import time
 import zone
 import ./accounts { Account, Amount, part_of_a_lead }
@@ -8,8 +14,8 @@ import ./catch_up
 import ./logbook { Entry, Inquiry, Logbook, Obstacle, Outcome, count_leads }
 import ./plans { Plan, PlanError, Share, are_distinct, is_in_order, is_listed, is_rising }
 import ./rules {
-  History, asked_for_pause, count_handovers, earns, exact_floor, exact_pace, handover, has_room,
-  is_on_calendar, local_time, one_lead, receives, waives,
+  History, asked_for_pause, count_handovers, earns, handover, has_room, is_on_calendar, local_time,
+  one_lead,
 }
 
 part openings, offers, choosing, settling
@@ -35,6 +41,8 @@ pub type Dealer {
       has_room(@plan, name, day, count_leads(@logbook.entries, name, day))
     }
   }
+
+  // The days and the indexes agree with the plan, and the plan is valid.
   claim are_daily_counts(@held_over, @plan.held_over, @plan)
   claim every entry in @logbook.entries {
     rules.is_on(entry.day, @plan, handover(entry.inquiry, entry.outcome))
@@ -110,37 +118,22 @@ pub fn Dealer.deal(edit self, take inquiry: Inquiry) -> Outcome fails InquiryErr
   }
 
   spec entry = Entry { inquiry: lead.inquiry, day, outcome: decision.outcome }
+  spec turn = Turn { earlier: @logbook.entries, entry }
   proof stays_fair(@history(), entry)
-  settle(
-    edit @accounts,
-    @plan,
-    lead,
-    decision,
-    proof_only(Turn { earlier: @logbook.entries, entry }),
-  )
+  settle(edit @accounts, @plan, lead, decision, proof_only(turn))
   @logbook.record(Entry { inquiry: take lead.inquiry, day, outcome: decision.outcome })
   decision.outcome
 }
+
+// An inquiry, and where it falls in the plan: its local time, the position of its grade, and the
+// positions of the accounts that cover its area.
+data Lead { inquiry: Inquiry, wall: zone.LocalTime, grade: Size, covering: List<Size> }
 
 spec fn Dealer.accepts(self, inquiry: Inquiry) -> Bool {
   rules.is_in_month(@plan, inquiry.at)
     and @plan.grades.has(inquiry.grade)
     and every entry in @logbook.entries { entry.inquiry.id != inquiry.id }
 }
-
-// Returns the agent whom the buyer would go back to, or none if they're new or their agent has
-// left.
-pub fn Dealer.agent_of(self, buyer: Str) -> Text? {
-  claim result == @history().usual_agent(buyer)
-
-  if @logbook.latest_agent(buyer) is some(latest) { return latest }
-  earlier = try @plan.buyers.get(buyer)
-  if @plan.agents.has(earlier) { earlier } else { none }
-}
-
-// An inquiry, and where it falls in the plan: its local time, the position of its grade, and the
-// positions of the accounts that cover its area.
-data Lead { inquiry: Inquiry, wall: zone.LocalTime, grade: Size, covering: List<Size> }
 
 fn Dealer.admit(self, take inquiry: Inquiry) -> Lead {
   claim succeeds == @accepts(old inquiry)
@@ -163,9 +156,11 @@ fn Dealer.admit(self, take inquiry: Inquiry) -> Lead {
   Lead { covering, inquiry, wall, grade }
 }
 
-// Where an inquiry is to go. `receiver` is the position of the account that it counts toward.
+// Where an inquiry is to go. `receiver` is the position of the account that it counts toward, and
+// `contenders` are the shares that it was dealt among, unless it's a returning buyer's.
 data Decision { outcome: Outcome, receiver: Size? = none, contenders: List<Contender> = [] }
 
+// A returning buyer goes to their agent, if that agent has an opening.
 fn Dealer.decide(self, lead: Lead) -> Decision {
   proved require lead.is_placed_in(@plan)
   claim result.is_right(@history(), lead)
@@ -177,10 +172,17 @@ fn Dealer.decide(self, lead: Lead) -> Decision {
   }
 }
 
-fn if_later(opening: Moment, inquiry: Inquiry) -> Moment? {
-  if opening > inquiry.at { opening } else { none }
+// Returns the agent whom the buyer would go back to, or none if they're new or their agent has
+// left.
+pub fn Dealer.agent_of(self, buyer: Str) -> Text? {
+  claim result == @history().usual_agent(buyer)
+
+  if @logbook.latest_agent(buyer) is some(latest) { return latest }
+  earlier = try @plan.buyers.get(buyer)
+  if @plan.agents.has(earlier) { earlier } else { none }
 }
 
+// The lead counts toward the highest ranked of the agent's shares that cover the area, if any does.
 fn Dealer.return_to_agent(self, agent: Str, opening: Moment, lead: Lead) -> Decision {
   proved require lead.is_placed_in(@plan) and @history().returns_to(lead.inquiry) == agent
   proved require @history().opening(agent, lead.inquiry) == opening
@@ -195,6 +197,7 @@ fn Dealer.return_to_agent(self, agent: Str, opening: Moment, lead: Lead) -> Deci
   Decision { outcome: :kept(agent, @accounts[receiver].share.neighborhood, held_until), receiver }
 }
 
+// Steps 3 to 7, for any other inquiry.
 fn Dealer.deal_afresh(self, lead: Lead) -> Decision {
   proved require lead.is_placed_in(@plan) and @history().returns_to(lead.inquiry) is none
   claim result.is_right(@history(), lead)
@@ -205,4 +208,8 @@ fn Dealer.deal_afresh(self, lead: Lead) -> Decision {
   share = @accounts[winner.position].share
   outcome: Outcome = :dealt(share.agent, share.neighborhood, if_later(winner.opening, lead.inquiry))
   Decision { outcome, receiver: winner.position, contenders }
+}
+
+fn if_later(opening: Moment, inquiry: Inquiry) -> Moment? {
+  if opening > inquiry.at { opening } else { none }
 }

@@ -1,4 +1,4 @@
-// Which shares are eligible for a lead, or why none is.
+// Step 3: which shares are eligible for a lead, or why none is.
 part of dealer
 
 // An account that could take a lead, and its agent's opening.

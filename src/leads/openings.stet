@@ -1,4 +1,4 @@
-// An agent's opening for an inquiry, which is the first moment when they could be handed it.
+// Step 1: an agent's opening, which is the first moment when they could be handed a lead.
 part of dealer
 
 // Returns the first moment, from the inquiry's time on, when the agent is available. That's none if
@@ -66,8 +66,9 @@ fn count_held_over(plan: Plan, calendar: Calendar) -> DailyCounts {
   counts
 }
 
-// Returns the next moment at which an agent who isn't available `at` this one might be. That's the
-// end of their absence, or else the start of a shift, midnight or a change of the clocks.
+// Returns the next moment at which an agent who isn't available `at` this one might be, so that the
+// search can jump there. That's the end of their absence, or else the start of a shift, midnight or
+// a change of the clocks.
 fn next_chance(agent: Agent, calendar: Calendar, at: Moment) -> Moment {
   proved require is_on_calendar(at)
   claim result > at
