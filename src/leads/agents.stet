@@ -113,7 +113,8 @@ pub fn Agent.is_back_from(self, kind: AbsenceKind, after: Moment, at: Moment) ->
 }
 
 pub fn Agent.is_paused(self, at: Moment) -> Bool {
-  @absences.any(absence => absence.kind is :pause and absence.from <= at < absence.until)
+  // The times rule out nearly every absence, so testing them first is quicker.
+  @absences.any(absence => absence.from <= at < absence.until and absence.kind is :pause)
 }
 
 // A buyer who names no language can talk to anyone.

@@ -38,16 +38,17 @@ fn prefer(pool: [Contender], test: fn(Contender) -> Bool) -> List<Contender> {
 }
 
 // Returns the contenders that are most overdue, which is all of them if none is.
-fn most_overdue(pool: [Contender]) -> List<Contender> {
-  claim result.is_empty() == pool.is_empty()
+fn most_overdue(take pool: List<Contender>) -> List<Contender> {
+  claim result.is_empty() == (old pool).is_empty()
   claim every first in result {
-    pool.has(first) and every other in pool {
+    (old pool).has(first) and every other in old pool {
       other.overdue < first.overdue or (other.overdue == first.overdue and result.has(other))
     }
   }
 
   most = pool.map(contender => contender.overdue).max() else return []
-  pool.filter(contender => contender.overdue == most)
+  pool.retain(contender => contender.overdue == most)
+  pool
 }
 
 fn Dealer.contenders(self, offers: [Offer], lead: Lead) -> List<Contender> {
