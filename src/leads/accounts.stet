@@ -20,7 +20,7 @@ pub data Tally {
 // this, and the ranking goes by a balance's deficit.
 pub fn Tally.behind(self) -> Leads { @earned - @received }
 
-// All that an account keeps of one grade. `History.are_balances` says what each field has to hold.
+// All that an account keeps of one grade. `History.is_balance` says what each field has to hold.
 pub data Balance {
   tally: Tally,
   earned_of_assigned: Amount = 0,  // This leaves out the inquiries that went unassigned.

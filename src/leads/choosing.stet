@@ -1,16 +1,6 @@
 // Steps 4 to 7: which of the eligible shares gets a lead.
 part of dealer
 
-// An eligible share's offer, and where the share stands under the limit on bursts and its floor.
-// The defaults are for a lead that isn't limited, which holds nobody back and moves nobody up.
-data Contender {
-  offer: Offer,
-  pace: Amount? = none,
-  is_at_limit: Bool = false,
-  floor: Amount = 0,
-  overdue: Amount = 0,
-}
-
 // Each step narrows the field and never empties it, so this is none only if nobody is eligible.
 fn Dealer.choose(self, contenders: [Contender], lead: Lead) -> Offer? {
   proved require lead.is_placed_in(@plan) and are_eligible(contenders, @history(), lead.inquiry)
@@ -21,23 +11,35 @@ fn Dealer.choose(self, contenders: [Contender], lead: Lead) -> Offer? {
     contenders.is_empty()
   }
 
-  proof ranks_as_history(self, lead)
+  allowed = within_limit(contenders)
+  overdue = most_overdue(allowed)
+  finalists = @without_kept_places(overdue, lead)
+  winner = try @highest_ranked(finalists, lead)
+  prove overdue.has(winner) and contenders.has(winner)
+  prove every other in contenders {
+    if other.is_at_limit == winner.is_at_limit and other.overdue == winner.overdue {
+      overdue.has(other)
+    }
+  }
 
-  // Step 4 is the limit on bursts, step 5 the floors, step 6 kept places and step 7 the ranking.
-  within_limit = prefer(contenders, contender => not contender.is_at_limit)
-  overdue = most_overdue(within_limit)
-  finalists = prefer(overdue, contender => not @keeps_last_place(contender.offer, lead))
-  winner = try finalists.max_by(contender => @accounts[contender.offer.position].rank(lead.grade))
+  proof is_next_in_line(@history(), lead.inquiry, contenders, winner)
   winner.offer
 }
 
-// Returns the contenders that pass the test, or all of them if none does.
-fn prefer(pool: [Contender], test: fn(Contender) -> Bool) -> List<Contender> {
-  preferred = pool.filter(test)
-  if preferred.is_empty() { copy pool } else { preferred }
+// Step 4. If they're all at the limit, somebody still has to take the lead.
+fn within_limit(pool: [Contender]) -> List<Contender> {
+  claim result.is_empty() == pool.is_empty()
+  claim every first in result {
+    pool.has(first) and every other in pool {
+      if other.is_at_limit == first.is_at_limit { result.has(other) } else { other.is_at_limit }
+    }
+  }
+
+  allowed = pool.filter(contender => not contender.is_at_limit)
+  if allowed.is_empty() { copy pool } else { allowed }
 }
 
-// Returns the contenders that are most overdue, which is all of them if none is.
+// Step 5. If none is overdue, that's all of them.
 fn most_overdue(take pool: List<Contender>) -> List<Contender> {
   claim result.is_empty() == (old pool).is_empty()
   claim every first in result {
@@ -51,87 +53,39 @@ fn most_overdue(take pool: List<Contender>) -> List<Contender> {
   pool
 }
 
-fn Dealer.contenders(self, offers: [Offer], lead: Lead) -> List<Contender> {
-  proved require lead.is_placed_in(@plan) and are_eligible_offers(offers, @history(), lead.inquiry)
-  claim are_eligible(result, @history(), lead.inquiry)
-
-  if not @is_limited(offers, lead) { return offers.map(offer => Contender { offer }) }
-  stakes = @stakes_of(offers)
-  proof stakes_by_positions(@history(), lead.inquiry, offers, stakes)
-  offers.map(offer => @with_limits(offer, stakes))
-}
-
-// A pause leaves nobody behind. But those who covered it may be ahead by what a rival couldn't
-// take, and without a floor they'd get none of the leads that nobody is owed.
-fn Dealer.is_limited(self, offers: [Offer], lead: Lead) -> Bool {
-  proved require lead.is_placed_in(@plan) and are_eligible_offers(offers, @history(), lead.inquiry)
-  claim result == @history().is_limited(lead.inquiry)
-
-  proof ranks_as_history(self, lead)
-  is_anyone_owed = offers.any(offer => @accounts[offer.position].owed(lead.grade) > 0)
-  @follows(:outage, offers) or (not is_anyone_owed and @follows(:pause, offers))
-}
-
-// Returns true if an eligible agent is back from this kind of absence by their opening.
-fn Dealer.follows(self, kind: AbsenceKind, offers: [Offer]) -> Bool {
-  claim every inquiry: Inquiry {
-    if are_eligible_offers(offers, @history(), inquiry) {
-      result == @history().follows(kind, inquiry)
+// Step 6. Poor leads could otherwise fill a cap every day before a better one came.
+fn Dealer.without_kept_places(self, pool: [Contender], lead: Lead) -> List<Contender> {
+  proved require lead.is_placed_in(@plan)
+  proved require every contender in pool { contender.offer.is_at_opening(@history(), lead.inquiry) }
+  claim result.is_empty() == pool.is_empty()
+  claim every first in result {
+    pool.has(first) and every other in pool {
+      keeps = other.offer.keeps_last_place(@history(), lead.inquiry)
+      if keeps == first.offer.keeps_last_place(@history(), lead.inquiry) {
+        result.has(other)
+      } else {
+        keeps
+      }
     }
   }
 
-  offers.any(offer => {
-    agent = @plan.agents[@plan.shares[offer.position].agent]
-    agent.is_back_from(kind, after: @calendar.month_start, offer.opening)
-  })
-}
+  others = pool.filter(contender => not @keeps_last_place(contender.offer, lead))
 
-// How much of a lead the eligible shares have paid for.
-data Stakes { by_agent: Map<Str, Amount> = Map(), total: Amount = 0 }
-
-fn Dealer.stakes_of(self, offers: [Offer]) -> Stakes {
-  claim result.add_up(offers, @plan.shares)
-
-  var stakes = Stakes {}
-  for at, offer in offers {
-    invariant stakes.add_up(offers[..at], @plan.shares)
-
-    share = @plan.shares[offer.position]
-    stakes.by_agent.get_or_insert(share.agent, 0) += part_of_a_lead(share.percent)
-    stakes.total += part_of_a_lead(share.percent)
+  // These two steps make the proof much quicker.
+  prove every other in others {
+    pool.has(other) and not other.offer.keeps_last_place(@history(), lead.inquiry)
   }
 
-  stakes
-}
-
-fn Dealer.with_limits(self, offer: Offer, stakes: Stakes) -> Contender {
-  claim result.offer == offer
-  claim every inquiry: Inquiry {
-    if @history().is_limited(inquiry) and stakes.are_right(@history(), inquiry) {
-      result.has_right_limits(@history(), inquiry)
-    }
+  prove every other in pool {
+    others.has(other) or other.offer.keeps_last_place(@history(), lead.inquiry)
   }
 
-  account = @accounts[offer.position]
-  agents_stake = stakes.by_agent[account.share.agent]
-  rivals = stakes.total - agents_stake
-  pace = catch_up.pace_of(@plan.catch_up, account.share.percent, agents_stake, rivals)
-  floor = catch_up.floor_of(@plan.catch_up, account.share.percent, agents_stake, rivals)
-  Contender {
-    offer,
-    pace,
-    is_at_limit: not catch_up.allows(@plan.catch_up, account.burst, pace),
-    floor,
-    overdue: catch_up.overdue(@plan.catch_up, account.drought, floor),
-  }
+  if others.is_empty() { copy pool } else { others }
 }
 
-// Poor leads could otherwise fill a cap every day before a better one came.
 fn Dealer.keeps_last_place(self, offer: Offer, lead: Lead) -> Bool {
-  proved require lead.is_placed_in(@plan) and offer.position < @plan.shares.size
-  proved require @history().opening(@plan.shares[offer.position].agent, lead.inquiry)
-    == offer.opening
-  claim result == @history().keeps_last_place(@plan.shares[offer.position], lead.inquiry)
+  proved require lead.is_placed_in(@plan) and offer.is_at_opening(@history(), lead.inquiry)
+  claim result == offer.keeps_last_place(@history(), lead.inquiry)
 
   account = @accounts[offer.position]
   proof lacks_as_history(@history(), account, lead.grade, lead.inquiry.grade)
@@ -140,4 +94,24 @@ fn Dealer.keeps_last_place(self, offer: Offer, lead: Lead) -> Bool {
   cap >= 2
     and account.lacks_better(than: lead.grade)
     and @leads_on(name, @calendar.day_of(offer.opening)) == cap - 1
+}
+
+// Step 7.
+fn Dealer.highest_ranked(self, pool: [Contender], lead: Lead) -> Contender? {
+  proved require lead.is_placed_in(@plan)
+  proved require every contender in pool { contender.offer.position < @plan.shares.size }
+  claim if result is some(winner) {
+    pool.has(winner) and every rival in pool {
+      @history().ranks_as_high(
+        @plan.shares[winner.offer.position],
+        @plan.shares[rival.offer.position],
+        lead.inquiry,
+      )
+    }
+  } else {
+    pool.is_empty()
+  }
+
+  proof ranks_as_history(self, lead)
+  pool.max_by(contender => @accounts[contender.offer.position].rank(lead.grade))
 }

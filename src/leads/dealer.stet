@@ -3,7 +3,7 @@
 //   1       Openings                                      openings.stet
 //   2       Returning buyers                              `decide`, below
 //   3       Eligible shares                               offers.stet
-//   4 to 7  Bursts, floors, kept places and the ranking   choosing.stet
+//   4 to 7  Bursts, floors, kept places and the ranking   limits.stet, and then choosing.stet
 //   8       The accounts                                  settling.stet
 import time
 import zone
@@ -18,8 +18,8 @@ import ./rules {
   one_lead,
 }
 
-part openings, offers, choosing, settling
-part proofs/dealer, proofs/openings, proofs/offers, proofs/choosing, proofs/settling
+part openings, offers, limits, choosing, settling
+part proofs/dealer, proofs/openings, proofs/offers, proofs/limits, proofs/choosing, proofs/settling
 
 pub type Dealer {
   pub readonly plan: Plan,
@@ -121,6 +121,7 @@ pub fn Dealer.deal(edit self, take inquiry: Inquiry) -> Outcome fails InquiryErr
   spec turn = Turn { earlier: @logbook.entries, entry }
   proof stays_fair(@history(), entry)
   settle(edit @accounts, @plan, lead, decision, proof_only(turn))
+  proof pauses_earn_nothing(turn.before(@plan), entry, old @accounts, @accounts)
   @logbook.record(Entry { inquiry: take lead.inquiry, day, outcome: decision.outcome })
   decision.outcome
 }

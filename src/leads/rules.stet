@@ -241,10 +241,20 @@ pub spec fn History.are_balances(self, share: Share, balances: [Balance]) -> Boo
   opaque
   grades = @plan.grades.entry_list()
   balances.size == grades.size and every at, balance in balances {
-    @is_tally(share, grades[at].key, grades[at].value, balance.tally)
-      and balance.earned_of_assigned.units == @earned_of_assigned(share, grades[at].key)
-      and balance.counted.units == @counted(share, grades[at].key)
+    @is_balance(share, grades[at].key, grades[at].value, balance)
   }
+}
+
+pub spec fn History.is_balance(
+  self,
+  share: Share,
+  grade: Text,
+  points: Int,
+  balance: Balance,
+) -> Bool {
+  @is_tally(share, grade, points, balance.tally)
+    and balance.earned_of_assigned.units == @earned_of_assigned(share, grade)
+    and balance.counted.units == @counted(share, grade)
 }
 
 // The same for a statement, which has only the tallies.

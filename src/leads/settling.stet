@@ -52,6 +52,14 @@ fn update_balances(
     if decision.receiver == position {
       account.receive(lead.grade, weight_of(plan, lead, are_paused))
     }
+
+    proof still_balanced(
+      turn.before(plan),
+      turn.entry,
+      lead.grade,
+      (old accounts)[position],
+      account,
+    )
   }
 }
 

@@ -34,3 +34,26 @@ proof fn stays_fair(history: History, entry: Entry) {
   require rules.is_in_month(history.plan, entry.inquiry.at)
   claim history.followed_by(entry).is_fair()
 }
+
+proof fn pauses_earn_nothing(history: History, entry: Entry, before: [Account], after: [Account]) {
+  require history.explains(before) and history.followed_by(entry).explains(after)
+  claim every i, account in before {
+    if asked_for_pause(history.plan, account.share.agent, entry.inquiry.at) {
+      after[i].entitlement() == account.entitlement()
+    }
+  } by {
+    pause_earns_nothing(history, entry, account, after[i])
+  }
+}
+
+proof fn pause_earns_nothing(history: History, entry: Entry, before: Account, after: Account) {
+  require history.are_balances(before.share, before.balances)
+  require history.followed_by(entry).are_balances(before.share, after.balances)
+  require asked_for_pause(history.plan, before.share.agent, entry.inquiry.at)
+  claim after.entitlement() == before.entitlement()
+
+  prove after.balances.size == before.balances.size
+  prove every at, balance in before.balances {
+    after.balances[at].tally.earned == balance.tally.earned
+  }
+}

@@ -73,6 +73,37 @@ spec fn is_paused_among(positions: [Size], plan: Plan, inquiry: Inquiry) -> Bool
   }
 }
 
+// An entry only changes the balance of its own grade, so the others are still right.
+proof fn still_balanced(
+  history: History,
+  entry: Entry,
+  grade: Size,
+  before: Account,
+  after: Account,
+) {
+  spec grades = history.plan.grades.entry_list()
+  spec later = history.followed_by(entry)
+
+  require history.are_balances(before.share, before.balances)
+  require after.balances.size == before.balances.size and grade < after.balances.size
+  require grade < grades.size and grades[grade].key == entry.inquiry.grade
+  require every at, balance in after.balances { at == grade or balance == before.balances[at] }
+  require later.is_balance(
+    before.share,
+    grades[grade].key,
+    grades[grade].value,
+    after.balances[grade],
+  )
+
+  claim later.are_balances(before.share, after.balances)
+
+  prove every at, balance in after.balances {
+    later.is_balance(before.share, grades[at].key, grades[at].value, balance)
+  } by {
+    cases at == grade
+  }
+}
+
 proof fn weight_by_positions(plan: Plan, lead: Lead) {
   require lead.is_placed_in(plan)
   claim rules.weight(plan, lead.inquiry)
