@@ -191,8 +191,8 @@ The inquiries are dealt in order of time, and each goes through these steps.
    and so can another share of the same agent. Nobody knows whether a better lead will come, so this
    keeps just one place a day, which may go unused, and none for a cap of 1.
 7. **The ranking.** The share that's owed the most of the lead's grade gets it. If there's a tie, or
-   none is owed it, it goes by the greatest deficit on that grade, which counts unassigned inquiries
-   too. After that it goes by the deficit over all grades, and then by the plan's order.
+   none is owed it, it goes by the greatest deficit on that grade, counting this inquiry and the
+   unassigned ones too. After that it goes by the deficit over all grades, and then by the plan's order.
 8. **The accounts.** The lead is handed over at its agent's opening, and is *held* if that's later than
    the inquiry. It counts toward the cap of the day that it's handed over. For everything else, it
    counts from when the buyer asked, and only in that month.
@@ -264,9 +264,9 @@ sequence of inquiries:
   none, unless the lead is limited and that rival is at the limit or the share is overdue. Keeping a
   place never leaves the lead unassigned.
 - **Pauses.** While an agent is on a pause, neither their share's deficits nor what it's owed can
-  change. Taking a lead meanwhile costs another share no more in the ranking than the area's
-  other shares earned from it, and so nothing if they're all paused. After the pause, the paces and
-  floors below hold for limited leads. How many leads each agent gets in all isn't proved.
+  change. Taking a lead meanwhile costs another share no more in the ranking than the area's other
+  shares earned from it, and so nothing if they're all paused. After the pause, the paces and floors
+  below hold for limited leads. How many leads each agent gets in all isn't proved.
 - **Entitlement.** A share earns exactly its percentage of each inquiry in its neighborhood, under
   that inquiry's grade, and nothing during a pause that its agent asked for.
 - **Leads received.** A lead is counted once, under its grade, by one share of the agent who got it.

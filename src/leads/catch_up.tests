@@ -21,32 +21,27 @@ fn after_absence(kind: AbsenceKind, limit: CatchUp, anas_languages: List<Name> =
 }
 
 test "after an outage, a short burst is followed by one lead in three" {
-  set_time_limit(120s)
   var dealer = after_absence(:outage, CatchUp {})
   expect deal_many(edit dealer, 15, at: noon(5)) == "AAA" + "BBA".repeat(4)
 }
 
 test "after a pause, there's nothing to catch up on" {
-  set_time_limit(120s)
   var dealer = after_absence(:pause, CatchUp {})
   expect deal_many(edit dealer, 15, at: noon(5)) == "BBABB".repeat(3)
 }
 
 test "the limit delays a catch-up, and doesn't cancel it" {
-  set_time_limit(120s)
   var dealer = after_absence(:outage, CatchUp {})
   _ = deal_many(edit dealer, 100, at: noon(5))
   expect dealer.accounts.map(account => account.total_deficit()) == [0, 0]
 }
 
 test "a plan can loosen the limit" {
-  set_time_limit(120s)
   var dealer = after_absence(:outage, CatchUp { burst: 100 })
   expect deal_many(edit dealer, 14, at: noon(5)) == "A".repeat(13) + "B"
 }
 
 test "an agent at the limit still takes a lead that nobody else can" {
-  set_time_limit(120s)
   var dealer = after_absence(:outage, CatchUp {}, anas_languages: ["en", "es"])
   expect deal_many(edit dealer, 3, at: noon(5)) == "AAA"
   expect dealer.deal(Inquiry { ..inquiry(99, noon(5)), language: "es" })
@@ -54,7 +49,6 @@ test "an agent at the limit still takes a lead that nobody else can" {
 }
 
 test "if every eligible agent is at the limit, the one furthest behind gets the lead" {
-  set_time_limit(120s)
   (missed_by_ana, expected) = each((10, "BA"), (20, "AB"))
   var plan = plan_with([
     share("Ana", "East", 20),
@@ -98,7 +92,6 @@ test "held leads are limited if an outage ends by their agent's opening" {
 }
 
 test "two agents who come back together don't take every lead between them" {
-  set_time_limit(120s)
   var plan =
     plan_with([share("Ana", "East", 40), share("Ben", "East", 20), share("Cy", "East", 40)])
   kind = each(AbsenceKind.all)
@@ -115,7 +108,6 @@ test "two agents who come back together don't take every lead between them" {
 }
 
 test "an agent who bought all of an oversold area doesn't take every lead when she's back" {
-  set_time_limit(120s)
   var plan = plan_with([share("Ana", "East", 100), share("Ben", "West", 50)])
   plan.agents["Ana"].absences = [Absence { kind: :outage, from: noon(4), until: noon(5) }]
   var dealer = Dealer.new(plan)
@@ -131,7 +123,6 @@ test "two outages are caught up together, and don't shut out the agent who staye
 }
 
 test "until someone is back from an absence, an agent who's ahead has no floor" {
-  set_time_limit(120s)
   var plan =
     plan_with([share("Ana", "West", 40), share("Ben", "East", 20), share("Cy", "West", 40)])
   plan.agents["Ana"].absences = [
@@ -143,7 +134,6 @@ test "until someone is back from an absence, an agent who's ahead has no floor" 
 }
 
 test "only an absence that ended after the month's first moment, by the plan's clocks, sets a limit" {
-  set_time_limit(120s)
   (time_zone, first_moment) = each(
     ("America/Chicago", moment("2027-01-01T00:00:00-06:00")),
     ("Asia/Tokyo", moment("2027-01-01T00:00:00+09:00")),
@@ -174,7 +164,6 @@ fn beside_cy() -> Dealer {
 }
 
 test "a lead that the agent who's back can't take isn't limited, and changes no burst" {
-  set_time_limit(120s)
   var dealer = beside_cy()
   expect deal_many(edit dealer, 5, at: noon(4), area: "middle") == "BCBCB"
   bursts = dealer.accounts.map(account => account.burst)
@@ -184,7 +173,6 @@ test "a lead that the agent who's back can't take isn't limited, and changes no 
 }
 
 test "a lead that isn't limited still makes up for one that a share was short of its floor" {
-  set_time_limit(120s)
   var dealer = beside_cy()
   expect deal_many(edit dealer, 5, at: noon(4), area: "middle") == "BCBCB"
   if each(false, true) {

@@ -1,7 +1,5 @@
 import ./samples { halves, inquiry, moment, noon, plan_with, share }
 
-// The time limits here are for `stet test --coverage`, which replays the rules at each deal.
-
 test "a bad inquiry is refused, and changes nothing" {
   var dealer = Dealer.new(halves())
   _ = dealer.deal(inquiry(1, noon(4)))

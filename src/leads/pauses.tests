@@ -65,7 +65,6 @@ test "a lead during a pause is a whole one toward a cap" {
 }
 
 test "an outage is still caught up if it came during someone else's pause" {
-  set_time_limit(120s)
   var plan =
     pausing("Ana", [share("Ana", "East", 40), share("Ben", "East", 20), share("Cy", "East", 40)])
   plan.agents["Ben"].absences = [Absence { kind: :outage, from: noon(4), until: noon(5) }]

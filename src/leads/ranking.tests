@@ -8,7 +8,6 @@ import ./samples {
 }
 
 test "leads follow the shares, evenly spread" {
-  set_time_limit(120s)
   var dealer = Dealer.new(plan_with([
     share("Ana", "East", 50),
     share("Ben", "East", 30),
